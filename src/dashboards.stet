@@ -3,17 +3,48 @@ import json { Json }
 import server/http { Created, Reply, Request, Response, SignedIn }
 import server/private_rows { Private }
 import server/verbs { Verbs }
-import ./state { Dashboard, Name, database }
+import ./access
+import ./state { Dashboard, Name, Role, database }
 
-pub fn add_routes(edit router: http.Router<Text>) { router.write("POST /dashboards", create) }
+pub fn add_routes(edit router: http.Router<Text>) {
+  router.write("POST /dashboards", create)
+  router.read("GET /dashboards", list)
+  router.write("DELETE /dashboards/:id", delete)
+}
 
 data NewDashboard is Json { name: Name }
-data Summary is Json { id: Text, name: Text }
+data Summary is Json { id: Text, name: Text, role: Role }
 
 fn create(caller: SignedIn<Text>, request: Request, new: NewDashboard) -> Response {
   database.write(request, caller, (state, tx) => {
     id = tx.new_id()
     state.dashboards.insert(id, Private(id, Dashboard { name: new.name, creator: tx.user_id }))
-    Created(Summary { id, name: new.name }).respond()
+    state.seats.insert((id, tx.user_id), :owner)
+    Created(Summary { id, name: new.name, role: :owner }).respond()
+  })
+}
+
+type PageSize = Int where 1 <= it <= 200
+data Wanted is http.Query { from: Text = "", limit: PageSize = 50 }
+
+data Listing { dashboards: List<Summary>, next: Text? }
+Listing is Json { writes_null = true }
+
+fn list(caller: SignedIn<Text>, request: Request, wanted: Wanted) -> Listing {
+  database.read(request, state => {
+    seats = state.seats.all_with_key(it => it.user, caller.id)
+    page = seats.page(wanted.from, wanted.limit, ((id, _), role) => {
+      Summary { id, name: access.reader_of(state, caller, id).dashboard(state).name, role }
+    })
+
+    Listing { dashboards: page.items, next: page.next }
+  })
+}
+
+fn delete(caller: SignedIn<Text>, request: Request, id: Str) -> Response {
+  database.write(request, caller, (state, tx) => {
+    access.writer_of(state, tx, id).permit(:manage)
+    state.remove_dashboard(id)
+    http.empty(204)
   })
 }

@@ -7,10 +7,16 @@ import server/auth
 import server/config
 import server/http
 import server/members
+import server/private_rows
 import server/saved_state
+import ./access
 import ./accounts
 import ./dashboards
 import ./state { database }
+
+// A dashboard's rows can only be read for one of its members. That takes this claim and the two in
+// src/access.stet.
+claim never uses private_rows.read_as except [access.reader_of, access.writer_of]
 
 fn add_routes(edit router: http.Router<Text>) {
   accounts.add_routes(edit router)

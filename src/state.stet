@@ -1,4 +1,5 @@
 // The stored data, and the rules that every change to it has to pass.
+import json { Json }
 import server/private_rows { Private }
 import server/saved_state { Tx }
 import server/store
@@ -15,15 +16,34 @@ DashboardIndexes is store.Indexes<Text, Private<Dashboard>> {
   }
 }
 
+pub type Role = owner | editor | viewer
+pub Role is Json
+
+pub data SeatIndexes { user: store.Index<Text> }
+
+SeatIndexes is store.Indexes<(Text, Text), Role> {
+  fn add_keys(edit self, key: (Text, Text), _role: Role) { @user.add(key.1) }
+}
+
 // The owner of a Private row is the id of the dashboard that it belongs to.
 pub type State {
   pub dashboards: store.Table<Text, Private<Dashboard>, store.InMemory, DashboardIndexes> =
     store.Table(),
+  // Each member's role, by dashboard and user.
+  pub seats: store.Table<(Text, Text), Role, store.InMemory, SeatIndexes> = store.Table(),
 }
 
 pub State is store.Tables
 
 pub const database = saved_state.Database<State>.new()
+
+pub fn State.role(self, dashboard_id: Str, user: Str) -> Role? { @seats.get((dashboard_id, user)) }
+
+pub fn State.remove_dashboard(edit self, id: Str) {
+  State { dashboards: _, seats: _ } = self  // A new table won't compile until it's listed here.
+  @dashboards.remove(id)
+  _ = @seats.remove_range(:under(id))
+}
 
 const max_dashboards = 1_000
 
@@ -33,7 +53,19 @@ pub State is saved_state.Stored {
   keeps_members = true
 
   fn rules(before: State, after: State, edit tx: Tx) {
-    State { dashboards: _ } = after  // A new table won't compile until it's listed here.
+    State { dashboards, seats } = after  // A new table won't compile until it's listed here.
+
+    by_owner = dashboards.all_changes(before.dashboards, (id, was, _) => {
+      was is none or before.role(id, tx.user_id) == :owner
+    })
+
+    tx.guard_rule("only an owner changes or deletes a dashboard", by_owner)
+
+    seated_by_owner = seats.all_changes(before.seats, ((id, _), _, _) => {
+      not before.dashboards.has(id) or before.role(id, tx.user_id) == :owner
+    })
+
+    tx.guard_rule("only an owner changes who is a member", seated_by_owner)
 
     created = after.count_created_by(tx.user_id)
     tx.guard_rule(

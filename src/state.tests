@@ -10,6 +10,31 @@ fn is_allowed(before: State, user: Str, change: fn(edit State)) -> Bool {
 
 fn create(edit state: State, user: Str, id: Str) {
   state.dashboards.insert(id, Private(id, Dashboard { name: "Ops", creator: user }))
+  state.seats.insert((id, user), :owner)
+}
+
+// Ann owns "ops", Bo edits it and Cy views it.
+fn team() -> State {
+  var state = State {}
+  create(edit state, "ann", "ops")
+  state.seats.insert(("ops", "bo"), :editor)
+  state.seats.insert(("ops", "cy"), :viewer)
+  state
+}
+
+test "only an owner deletes a dashboard" {
+  expect is_allowed(team(), "ann", state => state.remove_dashboard("ops"))
+  expect not is_allowed(
+    team(),
+    each("bo", "cy", "eve", ""),
+    state => state.dashboards.remove("ops"),
+  )
+}
+
+test "only an owner changes who is a member" {
+  expect is_allowed(team(), "ann", state => state.seats.put(("ops", "eve"), :editor))
+  user = each("bo", "cy", "eve", "")
+  expect not is_allowed(team(), user, state => state.seats.put(("ops", user), :owner))
 }
 
 test "a user creates at most 1,000 dashboards" {

@@ -1,0 +1,43 @@
+// Who may do what. Handlers look inside rows only through these functions, and don't test the
+// caller themselves.
+import error
+import server/http
+import server/private_rows { Reader }
+import server/saved_state { Tx }
+import ./state { Dashboard, Role, State }
+
+// A member of one dashboard. The fields are private, so that only this module can make one.
+pub check Member { reader: Reader, role: Role }
+
+// A stranger gets 404, as if the dashboard didn't exist.
+pub fn reader_of(state: State, caller: http.SignedIn<Text>, dashboard_id: Str) -> Member {
+  claim if succeeds { state.role(result.reader.owner, caller.id) == result.role }
+
+  role = error.found(state.role(dashboard_id, caller.id))
+  Member { reader: private_rows.read_as(dashboard_id), role }
+}
+
+// The member whom a change is for. Their role is read in the change, so it can't be out of date.
+pub fn writer_of(state: State, tx: Tx, dashboard_id: Str) -> Member {
+  claim if succeeds { state.role(result.reader.owner, tx.user_id) == result.role }
+
+  role = error.found(state.role(dashboard_id, tx.user_id))
+  Member { reader: private_rows.read_as(dashboard_id), role }
+}
+
+// What takes more than being a member.
+pub type Right = manage
+
+table has_right(role: Role, right: Right) -> Bool {
+  :owner | _ => true
+  _      | _ => false
+}
+
+pub fn Member.permit(self, right: Right) {
+  if not has_right(@role, right) { fail error.forbidden(code: "not_allowed") }
+}
+
+pub fn Member.dashboard(self, state: State) -> Dashboard {
+  stored = state.dashboards.get(@reader.owner) else panic("a seat has no dashboard")
+  stored.read(@reader) else panic("a dashboard is stored under another's id")
+}
