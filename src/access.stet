@@ -7,14 +7,14 @@ import server/saved_state { Tx }
 import ./state { Dashboard, Role, State }
 
 // A member of one dashboard. The fields are private, so that only this module can make one.
-pub check Member { reader: Reader, role: Role }
+pub check Member { reader: Reader, user: Text, role: Role }
 
 // A stranger gets 404, as if the dashboard didn't exist.
 pub fn reader_of(state: State, caller: http.SignedIn<Text>, dashboard_id: Str) -> Member {
   claim if succeeds { state.role(result.reader.owner, caller.id) == result.role }
 
   role = error.found(state.role(dashboard_id, caller.id))
-  Member { reader: private_rows.read_as(dashboard_id), role }
+  Member { reader: private_rows.read_as(dashboard_id), user: caller.id, role }
 }
 
 // The member whom a change is for. Their role is read in the change, so it can't be out of date.
@@ -22,7 +22,7 @@ pub fn writer_of(state: State, tx: Tx, dashboard_id: Str) -> Member {
   claim if succeeds { state.role(result.reader.owner, tx.user_id) == result.role }
 
   role = error.found(state.role(dashboard_id, tx.user_id))
-  Member { reader: private_rows.read_as(dashboard_id), role }
+  Member { reader: private_rows.read_as(dashboard_id), user: tx.user_id, role }
 }
 
 // What takes more than being a member.
@@ -35,6 +35,16 @@ table has_right(role: Role, right: Right) -> Bool {
 
 pub fn Member.permit(self, right: Right) {
   if not has_right(@role, right) { fail error.forbidden(code: "not_allowed") }
+}
+
+// Any member may leave.
+pub fn Member.permit_removal_of(self, user: Str) {
+  if user != @user { @permit(:manage) }
+}
+
+// Returns the user id and the role of each member.
+pub fn Member.seats(self, state: State) -> List<(Text, Role)> {
+  state.seats.all().under(@reader.owner).to_list().map((((_, user), role)) => (user, role))
 }
 
 pub fn Member.dashboard(self, state: State) -> Dashboard {

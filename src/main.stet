@@ -13,6 +13,7 @@ import ./access
 import ./accounts
 import ./dashboards
 import ./state { database }
+import ./team
 
 // A dashboard's rows can only be read for one of its members. That takes this claim and the two in
 // src/access.stet.
@@ -21,6 +22,7 @@ claim never uses private_rows.read_as except [access.reader_of, access.writer_of
 fn add_routes(edit router: http.Router<Text>) {
   accounts.add_routes(edit router)
   dashboards.add_routes(edit router)
+  team.add_routes(edit router)
   router.health("/healthz", () => true)
 }
 

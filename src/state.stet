@@ -46,6 +46,7 @@ pub fn State.remove_dashboard(edit self, id: Str) {
 }
 
 const max_dashboards = 1_000
+const max_members = 1_000
 
 fn State.count_created_by(self, user: Str) -> Int { @dashboards.count_by(it => it.creator, user) }
 
@@ -61,11 +62,24 @@ pub State is saved_state.Stored {
 
     tx.guard_rule("only an owner changes or deletes a dashboard", by_owner)
 
-    seated_by_owner = seats.all_changes(before.seats, ((id, _), _, _) => {
-      not before.dashboards.has(id) or before.role(id, tx.user_id) == :owner
+    seated_by_owner = seats.all_changes(before.seats, ((id, user), _, role) => {
+      is_leaving = user == tx.user_id and role is none
+      is_leaving or not before.dashboards.has(id) or before.role(id, tx.user_id) == :owner
     })
 
-    tx.guard_rule("only an owner changes who is a member", seated_by_owner)
+    tx.guard_rule("only an owner changes who is a member, but anyone may leave", seated_by_owner)
+
+    keeps_owner = seats.all_changes(before.seats, ((id, _), _, _) => {
+      not dashboards.has(id) or seats.all().under(id).values().has(:owner)
+    })
+
+    tx.guard_rule("a dashboard has an owner", keeps_owner, message: "A dashboard needs an owner.")
+
+    tx.guard_rule(
+      "a dashboard has at most 1,000 members",
+      seats.all_changes(before.seats, ((id, _), _, _) => seats.count_under(id) <= max_members),
+      message: "The dashboard has too many members.",
+    )
 
     created = after.count_created_by(tx.user_id)
     tx.guard_rule(

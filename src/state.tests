@@ -49,3 +49,18 @@ test "a user creates at most 1,000 dashboards" {
     state => for i in 0..1_001 { create(edit state, "ann", "{i}") },
   )
 }
+
+test "a member may leave, but can't remove another or the last owner" {
+  expect is_allowed(team(), "cy", state => state.seats.remove(("ops", "cy")))
+  expect not is_allowed(team(), "cy", state => state.seats.remove(("ops", "bo")))
+  expect not is_allowed(team(), "ann", state => state.seats.remove(("ops", "ann")))
+}
+
+fn add_viewers(edit state: State, count: Int) {
+  for i in 0..count { state.seats.insert(("ops", "{i}"), :viewer) }
+}
+
+test "a dashboard has at most 1,000 members" {
+  expect is_allowed(team(), "ann", state => add_viewers(edit state, 997))
+  expect not is_allowed(team(), "ann", state => add_viewers(edit state, 998))
+}
