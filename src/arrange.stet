@@ -1,0 +1,157 @@
+// Makes room on a grid for the tiles that an edit put somewhere, by pushing others down.
+import ./grid { Rect, all_apart, apart, is_at_top_of_gap, same_but_row }
+
+// Why a tile wants its place. When two want the same cell, the one that's listed first gets it.
+pub type Stance =
+  | pinned
+  | moved    // This edit put it there.
+  | resized  // This edit changed its size.
+  | held     // Someone put it there, in a move that this editor hadn't seen.
+  | loose    // It's just there, and may be pushed.
+
+pub data Piece { rect: Rect, stance: Stance }
+
+// Returns where each piece ends up, once all of them have a place and the gaps have closed.
+pub fn arrange(pieces: [Piece]) -> List<Rect> {
+  claim result.size == pieces.size
+  claim if pins_are_apart(pieces) { all_apart(result) }
+  claim every i, piece in pieces { same_but_row(result[i], piece.rect) }
+  claim every i, piece in pieces {
+    if piece.stance is :pinned {
+      result[i] == piece.rect
+    } else {
+      is_at_top_of_gap(result, result[i])
+    }
+  }
+
+  // Displacement never costs a deliberately placed tile its place. It can only rise.
+  claim every i, piece in pieces {
+    if is_deliberate(piece) and is_uncontested(pieces, i) { result[i].y <= piece.rect.y }
+  }
+
+  var rects = pieces.map(piece => piece.rect)
+  make_room(pieces, edit rects, places_kept(pieces))
+  grid.settle(edit rects, pieces.map(piece => piece.stance is :pinned))
+  rects
+}
+
+pub spec fn pins_are_apart(pieces: [Piece]) -> Bool {
+  every i, a in pieces {
+    every j, b in pieces {
+      if i != j and a.stance is :pinned and b.stance is :pinned { apart(a.rect, b.rect) }
+    }
+  }
+}
+
+pub spec fn is_deliberate(piece: Piece) -> Bool {
+  piece.stance is :pinned | :moved | :resized | :held
+}
+
+// No other tile was deliberately put on any of the cells of piece `i`.
+pub spec fn is_uncontested(pieces: [Piece], i: Int) -> Bool {
+  0 <= i < pieces.size and every j, other in pieces {
+    if j != i and is_deliberate(other) { apart(pieces[i].rect, other.rect) }
+  }
+}
+
+spec fn placed_are_apart(rects: [Rect], is_placed: [Bool]) -> Bool {
+  is_placed.size == rects.size and every i in 0..rects.size {
+    every j in 0..rects.size {
+      if i != j and is_placed[i] and is_placed[j] { apart(rects[i], rects[j]) }
+    }
+  }
+}
+
+// Returns whether each piece gets just the place that it wants.
+fn places_kept(pieces: [Piece]) -> List<Bool> {
+  claim result.size == pieces.size
+  claim if pins_are_apart(pieces) { placed_are_apart(pieces.map(piece => piece.rect), result) }
+  claim every i, piece in pieces {
+    if piece.stance is :pinned or (is_deliberate(piece) and is_uncontested(pieces, i)) { result[i] }
+  }
+
+  var is_kept = List<Bool>()
+  for i in 0..pieces.size {
+    invariant is_kept.size == i and every j in 0..i { is_kept[j] == keeps_place(pieces, j) }
+
+    is_kept.push(keeps_place(pieces, i))
+  }
+
+  is_kept
+}
+
+fn keeps_place(pieces: [Piece], i: Size) -> Bool {
+  require i < pieces.size
+
+  piece = pieces[i]
+  match piece.stance {
+    :pinned => true
+    :moved | :resized | :held => every j, other in pieces {
+      j == i or Int(other.stance) > Int(piece.stance) or not other.rect.overlaps(piece.rect)
+    }
+    :loose => false
+  }
+}
+
+// Finds a free row for each piece that hasn't kept its place, starting with the strongest stance.
+fn make_room(pieces: [Piece], edit rects: List<Rect>, is_kept: [Bool]) {
+  require rects.size == pieces.size, is_kept.size == pieces.size
+  claim has_changed_only_rows(old rects, rects, is_kept)
+  claim if placed_are_apart(old rects, is_kept) { all_apart(rects) }
+
+  var order = grid.reading_order(rects), is_placed = copy is_kept
+  order.sort_by_int(i => Int(pieces[i].stance))
+  for at, i in order {
+    invariant is_placed.size == rects.size and has_changed_only_rows(old rects, rects, is_kept)
+    invariant if placed_are_apart(old rects, is_kept) { placed_are_apart(rects, is_placed) }
+    invariant every j in order[..at] { is_placed[j] }
+
+    if is_kept[i] { continue }
+    wanted = rects[i].at_row(first_row_to_try(pieces, rects, i))
+    rects[i].y = first_free_row(rects, is_placed, wanted)
+    is_placed[i] = true
+  }
+}
+
+spec fn has_changed_only_rows(before: [Rect], after: [Rect], is_kept: [Bool]) -> Bool {
+  after.size == before.size and is_kept.size == before.size and every i in 0..before.size {
+    same_but_row(after[i], before[i]) and (not is_kept[i] or after[i].y == before[i].y)
+  }
+}
+
+// A tile that was put somewhere starts from there. Any other starts under the tiles that were above
+// it, which keeps a stack in order as it's pushed, and lets it fill the room that a move has left.
+fn first_row_to_try(pieces: [Piece], rects: [Rect], i: Size) -> Size {
+  piece = pieces[i]
+  if piece.stance is :moved { return piece.rect.y }
+
+  var row: Size = 0
+  for j, other in pieces {
+    was_above = other.stance is not :moved and other.rect.y < piece.rect.y
+    if was_above and other.rect.shares_columns(piece.rect) { row = max(row, rects[j].bottom()) }
+  }
+
+  row
+}
+
+// Returns the first row, from `rect`'s own downward, where it's clear of all that has been placed.
+fn first_free_row(rects: [Rect], is_placed: [Bool], rect: Rect) -> Size {
+  require is_placed.size == rects.size
+  claim every j, other in rects {
+    if is_placed[j] { apart(Rect { ..rect, y: result }, other) }
+  }
+
+  var row = rect.y
+  loop {
+    start = row
+    for j, other in rects {
+      invariant row >= start
+      invariant row > start
+        or every k in 0..j { not is_placed[k] or apart(Rect { ..rect, y: row }, rects[k]) }
+
+      if is_placed[j] and other.overlaps(rect.at_row(row)) { row = other.bottom() }
+    }
+
+    if row == start { return row }
+  }
+}
