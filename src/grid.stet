@@ -114,3 +114,36 @@ pub fn settle(edit rects: List<Rect>, is_pinned: [Bool]) {
     if not has_risen { return }
   }
 }
+
+// Returns the highest place that a new rectangle can slide up to from below, the leftmost of
+// equals.
+pub fn place_at_bottom(rects: [Rect], columns: Width, w: Width, h: Height) -> Rect {
+  require w <= columns
+  claim result.w == w and result.h == h and result.x + w <= columns
+  claim every other in rects { apart(result, other) }
+
+  var best = under_all(rects, Rect { x: 0, y: 0, w, h })
+  for x in 1..columns - w + 1 {
+    candidate = under_all(rects, Rect { x, y: 0, w, h })
+    if candidate.y < best.y { best = candidate }
+  }
+
+  best
+}
+
+// Moves `rect` under everything else in its columns.
+fn under_all(rects: [Rect], rect: Rect) -> Rect {
+  claim same_but_row(result, rect)
+  claim every other in rects { apart(result, other) }
+
+  var row: Size = 0
+  for at, other in rects {
+    invariant every seen in rects[..at] {
+      if seen.shares_columns(rect) { seen.bottom() <= row }
+    }
+
+    if other.shares_columns(rect) { row = max(row, other.bottom()) }
+  }
+
+  rect.at_row(row)
+}

@@ -1,0 +1,186 @@
+// A dashboard's tiles, and where each one is on every screen. Only this module can move one.
+import json { Json }
+import server/store
+import ./grid { Column, Height, Rect, Width, all_apart, apart, same_but_row }
+
+pub table Screen | columns: Width {
+  wide           | 12
+  medium         | 6
+  narrow         | 2
+}
+
+pub Screen is Json
+
+const id_characters = ascii_set_where(c => c is 'a'..='z' | 'A'..='Z' | '0'..='9' | '-' | '_')
+
+pub type TileId = Text
+  where 1 <= it.size <= 64 and it.bytes.all(c => id_characters.has(c)),
+    "must be 1 to 64 letters, digits, - or _"
+
+pub type Title = Text where it.char_count() <= 200
+
+// A tile's place on one screen.
+pub data Slot {
+  rect: Rect,
+  moved_in: Size = 0,  // The last revision in which someone deliberately moved it.
+}
+
+pub data Tile {
+  id: TileId,
+  title: Title,
+  added_in: Size,
+  is_pinned: Bool = false,
+  wide: Slot,
+  medium: Slot,
+  narrow: Slot,
+}
+
+pub fn Tile.on(self, screen: Screen) -> Slot {
+  match screen {
+    :wide => @wide
+    :medium => @medium
+    :narrow => @narrow
+  }
+}
+
+fn Tile.with_slot(self, screen: Screen, slot: Slot) -> Tile {
+  match screen {
+    :wide => Tile { ..self, wide: slot }
+    :medium => Tile { ..self, medium: slot }
+    :narrow => Tile { ..self, narrow: slot }
+  }
+}
+
+pub const max_tiles = 200
+
+pub type Board { pub readonly revision: Size = 0, pub readonly tiles: List<Tile> = [] }
+  claim @tiles.size <= max_tiles
+  // allow(slow-guard): there are at most `max_tiles`
+  claim ids_differ(@tiles)
+  // allow(slow-guard): there are at most `max_tiles`
+  claim is_sound(@tiles, :wide) and is_sound(@tiles, :medium) and is_sound(@tiles, :narrow)
+
+pub Board is store.Row
+
+pub spec fn ids_differ(tiles: [Tile]) -> Bool {
+  every i in 0..tiles.size {
+    every j in 0..tiles.size { i == j or tiles[i].id != tiles[j].id }
+  }
+}
+
+// No tile extends past the grid, or overlaps another.
+pub spec fn is_sound(tiles: [Tile], screen: Screen) -> Bool {
+  every i in 0..tiles.size {
+    fits(tiles[i].on(screen).rect, screen) and every j in 0..tiles.size {
+      i == j or apart(tiles[i].on(screen).rect, tiles[j].on(screen).rect)
+    }
+  }
+}
+
+pub spec fn fits(rect: Rect, screen: Screen) -> Bool { rect.x + rect.w <= screen.columns }
+
+pub fn Board.new() -> Board { Board {} }
+
+pub fn Board.find(self, id: Str) -> Size? {
+  claim match result {
+    some(index) => index < @tiles.size and @tiles[index].id == id
+    none => every tile in @tiles { tile.id != id }
+  }
+
+  @tiles.find_where(tile => tile.id == id)
+}
+
+pub fn Board.rects(self, screen: Screen) -> List<Rect> { @tiles.map(tile => tile.on(screen).rect) }
+
+// What follows, up to the next call, belongs to a new revision.
+pub fn Board.start_revision(edit self) { @revision += 1 }
+
+// Adds a tile at the bottom of each screen, where nothing has to move for it.
+pub fn Board.add(edit self, id: TileId, title: Title, w: Width, h: Height) {
+  require @find(id) is none and @tiles.size < max_tiles
+  claim @tiles.size == (old @tiles).size + 1 and (old @tiles).is_prefix_of(@tiles)
+  claim @tiles[@tiles.size - 1].id == id
+
+  @tiles.push(Tile {
+    id,
+    title,
+    added_in: @revision,
+    wide: @slot_at_bottom(:wide, w, h),
+    medium: @slot_at_bottom(:medium, w, h),
+    narrow: @slot_at_bottom(:narrow, w, h),
+  })
+}
+
+fn Board.slot_at_bottom(self, screen: Screen, w: Width, h: Height) -> Slot {
+  claim fits(result.rect, screen)
+  claim every tile in @tiles { apart(result.rect, tile.on(screen).rect) }
+
+  Slot { rect: grid.place_at_bottom(@rects(screen), screen.columns, min(w, screen.columns), h) }
+}
+
+pub fn Board.remove(edit self, index: Size) {
+  require index < @tiles.size and not @tiles[index].is_pinned
+  claim @tiles.size == (old @tiles).size - 1
+  claim every i, tile in @tiles {
+    tile.id == (old @tiles)[if i < index { i } else { i + 1 }].id
+  }
+
+  _ = @tiles.remove(index)
+  @close_gaps(:wide)
+  @close_gaps(:medium)
+  @close_gaps(:narrow)
+}
+
+fn Board.close_gaps(edit self, screen: Screen) {
+  claim only_rects_differ(old @tiles, @tiles, screen)
+
+  var rects = @rects(screen)
+  grid.settle(edit rects, @tiles.map(tile => tile.is_pinned))
+  @set_rects(screen, rects)
+}
+
+fn Board.set_rects(edit self, screen: Screen, rects: [Rect]) {
+  require rects.size == @tiles.size
+  proved require all_apart(rects) and every rect in rects { fits(rect, screen) }
+  proved require every i, tile in @tiles {
+    if tile.is_pinned { rects[i] == tile.on(screen).rect }
+  }
+
+  claim only_rects_differ(old @tiles, @tiles, screen)
+  claim every i, tile in @tiles { tile.on(screen).rect == rects[i] }
+
+  @tiles = List.filled_by(rects.size, i => {
+    @tiles[i].with_slot(screen, Slot { ..@tiles[i].on(screen), rect: rects[i] })
+  })
+}
+
+spec fn only_rects_differ(before: [Tile], after: [Tile], screen: Screen) -> Bool {
+  after.size == before.size and every i in 0..before.size {
+    after[i] == before[i].with_slot(screen, Slot {
+      ..before[i].on(screen),
+      rect: after[i].on(screen).rect,
+    }) and (not before[i].is_pinned or after[i] == before[i])
+  }
+}
+
+// A tile, as a client is shown it on one screen.
+pub data Placement is Json { id: TileId, x: Column, y: Size, w: Width, h: Height }
+
+pub fn Placement.rect(self) -> Rect { Rect { x: @x, y: @y, w: @w, h: @h } }
+
+pub fn Board.layout(self, screen: Screen) -> List<Placement> {
+  claim result.size == @tiles.size
+  claim every i, shown in result {
+    shown.id == @tiles[i].id and shown.rect() == @tiles[i].on(screen).rect
+  }
+
+  claim every i, a in result {
+    fits(a.rect(), screen)
+      and every j, b in result { i == j or (a.id != b.id and apart(a.rect(), b.rect())) }
+  }
+
+  @tiles.map(tile => {
+    Rect { x, y, w, h } = tile.on(screen).rect
+    Placement { id: tile.id, x, y, w, h }
+  })
+}
