@@ -1,6 +1,7 @@
 // A dashboard's tiles, and where each one is on every screen. Only this module can move one.
 import json { Json }
 import server/store
+import ./arrange { Piece, Stance }
 import ./grid { Column, Height, Rect, Width, all_apart, apart, same_but_row }
 
 pub table Screen | columns: Width {
@@ -129,6 +130,86 @@ pub fn Board.remove(edit self, index: Size) {
   @close_gaps(:wide)
   @close_gaps(:medium)
   @close_gaps(:narrow)
+}
+
+pub data Position { x: Column, y: Size }
+pub data Extent { w: Width, h: Height }
+
+// What an editor deliberately did to one tile.
+pub data Change { position: Position? = none, extent: Extent? = none }
+
+// Whether someone moved the tile after revision `base`, which this revision's editor started from.
+pub fn Board.has_unseen_move(self, slot: Slot, base: Size) -> Bool { base < slot.moved_in < @revision }
+
+// Makes the changes together, on one screen. There's one for each tile, and most are empty.
+pub fn Board.place(edit self, screen: Screen, base: Size, changes: [Change]) {
+  require changes.size == @tiles.size
+  claim only_screen_differs(old @tiles, @tiles, screen)
+
+  // A tile that the editor didn't touch keeps its column and size, and doesn't count as moved.
+  claim every i, was in old @tiles {
+    if changes[i] == Change {} { only_row_differs(was.on(screen), @tiles[i].on(screen)) }
+  }
+
+  // A move that the editor hadn't seen isn't pushed down, unless they aimed a tile right at it.
+  claim every i, was in old @tiles {
+    if base < was.on(screen).moved_in < @revision and is_not_aimed_at(old @tiles, screen, changes, i) {
+      @tiles[i].on(screen).rect.y <= was.on(screen).rect.y
+    }
+  }
+
+  pieces = List.filled_by(changes.size, i => @piece_for(@tiles[i], screen, base, changes[i]))
+  @set_rects(screen, arrange.arrange(pieces))
+  @tiles = List.filled_by(changes.size, i => @tiles[i].noting(screen, changes[i], @revision))
+}
+
+pub spec fn only_screen_differs(before: [Tile], after: [Tile], screen: Screen) -> Bool {
+  after.size == before.size and every i in 0..before.size {
+    after[i] == before[i].with_slot(screen, after[i].on(screen)) and (not before[i].is_pinned or after[i] == before[i])
+  }
+}
+
+pub spec fn only_row_differs(before: Slot, after: Slot) -> Bool {
+  same_but_row(before.rect, after.rect) and after == Slot { ..before, rect: after.rect }
+}
+
+// Tile `i` isn't changed, and no other is moved or resized onto its cells.
+pub spec fn is_not_aimed_at(tiles: [Tile], screen: Screen, changes: [Change], i: Int) -> Bool {
+  0 <= i < tiles.size and changes.size == tiles.size and changes[i] == Change {} and every j, change in changes {
+    change == Change {} or apart(change.applied_to(tiles[j].on(screen).rect, screen), tiles[i].on(screen).rect)
+  }
+}
+
+fn Board.piece_for(self, tile: Tile, screen: Screen, base: Size, change: Change) -> Piece {
+  slot = tile.on(screen)
+  if tile.is_pinned { return Piece { rect: slot.rect, stance: :pinned } }
+
+  stance: Stance = if change.position is not none {
+    :moved
+  } else if change.extent is not none {
+    :resized
+  } else if @has_unseen_move(slot, base) {
+    :held
+  } else {
+    :loose
+  }
+
+  Piece { rect: change.applied_to(slot.rect, screen), stance }
+}
+
+// A move and a resize may each fit and not both together, so the result is shifted left to fit.
+fn Change.applied_to(self, rect: Rect, screen: Screen) -> Rect {
+  claim fits(result, screen)
+
+  w = min(@extent?.w else rect.w, screen.columns)
+  x = min(@position?.x else rect.x, screen.columns - w)
+  Rect { x, y: @position?.y else rect.y, w, h: @extent?.h else rect.h }
+}
+
+// Records what was deliberate about a change. Being pushed leaves no record.
+fn Tile.noting(self, screen: Screen, change: Change, revision: Size) -> Tile {
+  if @is_pinned or change.position is none { return self }
+  @with_slot(screen, Slot { ..@on(screen), moved_in: revision })
 }
 
 fn Board.close_gaps(edit self, screen: Screen) {

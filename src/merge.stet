@@ -1,0 +1,65 @@
+// Replays what an editor did to a stale copy on the board as it is now.
+import json { Json }
+import ./board { Board, Change, Extent, Position, Screen, TileId, Title, max_tiles }
+
+pub data NewTile { id: TileId, title: Title, extent: Extent }
+
+// One deliberate step. What it pushed aside in the editor's copy is no part of it.
+pub type Step = add(NewTile) | remove(TileId) | place(List<(TileId, Change)>)
+
+// `base` is the revision that the editor's copy was of.
+pub data Edit { base: Size, screen: Screen, steps: List<Step> }
+
+pub type Reason = missing | id_taken | full
+pub data Skipped is Json { tile: TileId, reason: Reason }
+
+// Makes a new revision. Returns the parts of the edit that couldn't be replayed.
+pub fn merge(edit board: Board, given: Edit) -> List<Skipped> {
+  require given.base <= board.revision
+
+  var skipped = List<Skipped>()
+  board.start_revision()
+  for step in given.steps {
+    match step {
+      :add(tile) => add(edit board, tile) catch Skipped(skip) { skipped.push(skip) }
+      :remove(id) => board.remove(find(board, given.base, id)) catch Skipped(skip) {
+        skipped.push(skip)
+      }
+      :place(wanted) => skipped.append(place(edit board, given, wanted))
+    }
+  }
+
+  skipped
+}
+
+// Finds the tile that the editor meant. One that someone else has added since `base` isn't it,
+// though it has the same id.
+fn find(board: Board, base: Size, id: TileId) -> Size {
+  index = board.find(id) else fail Skipped { tile: id, reason: :missing }
+  if base < board.tiles[index].added_in < board.revision {
+    fail Skipped { tile: id, reason: :missing }
+  }
+
+  index
+}
+
+fn add(edit board: Board, tile: NewTile) {
+  if board.find(tile.id) is not none { fail Skipped { tile: tile.id, reason: :id_taken } }
+  if board.tiles.size >= max_tiles { fail Skipped { tile: tile.id, reason: :full } }
+  board.add(tile.id, tile.title, tile.extent.w, tile.extent.h)
+}
+
+fn place(edit board: Board, given: Edit, wanted: [(TileId, Change)]) -> List<Skipped> {
+  var changes = List.filled(board.tiles.size, Change {}), skipped = List<Skipped>()
+  for (id, change) in wanted {
+    index = find(board, given.base, id) catch Skipped(skip) {
+      skipped.push(skip)
+      continue
+    }
+
+    changes[index] = change
+  }
+
+  board.place(given.screen, given.base, changes)
+  skipped
+}

@@ -1,0 +1,91 @@
+import ./grid { Column, Height, Width }
+import ./helpers { picture }
+
+fn added(id: TileId, w: Width, h: Height = 1) -> Step {
+  :add(NewTile { id, title: "", extent: Extent { w, h } })
+}
+
+fn moved(id: TileId, x: Column, y: Size) -> Step {
+  :place([(id, Change { position: Position { x, y } })])
+}
+
+fn resized(id: TileId, w: Width, h: Height) -> Step {
+  :place([(id, Change { extent: Extent { w, h } })])
+}
+
+// Merges steps from a copy of revision `base`, and returns why any were skipped.
+fn send(edit board: Board, base: Size, steps: List<Step>, screen: Screen = :wide) -> List<Reason> {
+  merge(edit board, Edit { base, screen, steps }).map(skip => skip.reason)
+}
+
+// At revision 1: aaaaaabbbbbb/ccccccdddddd
+fn four_tiles() -> Board {
+  var board = Board()
+  _ = send(edit board, 0, [added("a", 6), added("b", 6), added("c", 6), added("d", 6)])
+  board
+}
+
+test "a move pushes tiles down, and others rise into its gap" {
+  var board = four_tiles()
+  expect send(edit board, 1, [moved("b", 0, 0)]) == []
+  expect picture(board) == "bbbbbbdddddd/aaaaaa....../cccccc......" and board.revision == 2
+}
+
+test "a tile that was pushed in a stale copy stays where someone else moved it" {
+  var board = four_tiles()
+  _ = send(edit board, 1, [moved("a", 6, 0)])
+  _ = send(edit board, 1, [moved("d", 0, 0)])  // In this copy, that pushed a down.
+  expect picture(board) == "ddddddaaaaaa/ccccccbbbbbb"
+}
+
+test "a pushed tile goes around a move that the editor hadn't seen, but pushes one that they had" {
+  var stale = four_tiles()
+  _ = send(edit stale, 1, [moved("b", 0, 1)])
+  var fresh = copy stale
+  _ = send(edit stale, 1, [moved("d", 0, 0)])
+  _ = send(edit fresh, 2, [moved("d", 0, 0)])
+  expect picture(stale) == "dddddd....../bbbbbb....../aaaaaa....../cccccc......"
+  expect picture(fresh) == "dddddd....../aaaaaa....../bbbbbb....../cccccc......"
+}
+
+test "an editor's later step pushes their own earlier move" {
+  var board = four_tiles()
+  _ = send(edit board, 1, [moved("b", 0, 1), moved("d", 0, 0)])
+  expect picture(board) == "dddddd....../aaaaaa....../bbbbbb....../cccccc......"
+}
+
+test "of two moves of a tile, or to a place, the later wins" {
+  var board = four_tiles()
+  _ = send(edit board, 1, [moved("a", 6, 0)])
+  _ = send(edit board, 1, [moved("a", 0, 1)])
+  expect picture(board) == "ccccccbbbbbb/aaaaaadddddd"
+  _ = send(edit board, 1, [moved("d", 0, 1)])
+  expect picture(board) == "ccccccbbbbbb/dddddd....../aaaaaa......"
+}
+
+test "a move and a resize of one tile both count, in either order" {
+  var board = four_tiles(), steps = [moved("a", 6, 0), resized("a", 8, 1)]
+  if each(false, true) { steps.reverse() }
+  for step in steps { expect send(edit board, 1, [step]) == [] }
+  expect board.tiles[0].wide.rect.x == 4 and board.tiles[0].wide.rect.w == 8
+}
+
+test "a stale step doesn't bring back a removed tile, or touch a new one with its id" {
+  var board = four_tiles()
+  _ = send(edit board, 1, [:remove("a")])
+  expect send(edit board, 1, [moved("a", 6, 0), :remove("a"), :remove("b")]) == [:missing, :missing]
+  _ = send(edit board, 3, [added("a", 6)])
+  expect send(edit board, 1, [moved("a", 0, 0), :remove("a")]) == [:missing, :missing]
+  expect picture(board) == "ccccccdddddd/aaaaaa......"
+}
+
+test "when two editors add the same id, the second one's steps leave the first's tile alone" {
+  var board = four_tiles()
+  _ = send(edit board, 1, [added("e", 6)])
+  expect send(edit board, 1, [added("e", 2), moved("e", 0, 0)]) == [:id_taken, :missing]
+}
+
+test "a dashboard has at most 200 tiles" {
+  var board = Board()
+  expect send(edit board, 0, List.filled_by(201, i => added("t{i}", 1))) == [:full]
+}
