@@ -4,6 +4,7 @@ import error
 import server/http
 import server/private_rows { Reader }
 import server/saved_state { Tx }
+import ./board { Board }
 import ./state { Dashboard, Role, State }
 
 // A member of one dashboard. The fields are private, so that only this module can make one.
@@ -26,11 +27,12 @@ pub fn writer_of(state: State, tx: Tx, dashboard_id: Str) -> Member {
 }
 
 // What takes more than being a member.
-pub type Right = manage
+pub type Right = rearrange | manage
 
 table has_right(role: Role, right: Right) -> Bool {
-  :owner | _ => true
-  _      | _ => false
+  :owner  | _          => true
+  :editor | :rearrange => true
+  _       | _          => false
 }
 
 pub fn Member.permit(self, right: Right) {
@@ -50,4 +52,9 @@ pub fn Member.seats(self, state: State) -> List<(Text, Role)> {
 pub fn Member.dashboard(self, state: State) -> Dashboard {
   stored = state.dashboards.get(@reader.owner) else panic("a seat has no dashboard")
   stored.read(@reader) else panic("a dashboard is stored under another's id")
+}
+
+pub fn Member.board(self, state: State) -> Board {
+  stored = state.boards.get(@reader.owner) else panic("a seat has no board")
+  stored.read(@reader) else panic("a board is stored under another's id")
 }

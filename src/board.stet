@@ -139,7 +139,9 @@ pub data Extent { w: Width, h: Height }
 pub data Change { position: Position? = none, extent: Extent? = none }
 
 // Whether someone moved the tile after revision `base`, which this revision's editor started from.
-pub fn Board.has_unseen_move(self, slot: Slot, base: Size) -> Bool { base < slot.moved_in < @revision }
+pub fn Board.has_unseen_move(self, slot: Slot, base: Size) -> Bool {
+  base < slot.moved_in < @revision
+}
 
 // Makes the changes together, on one screen. There's one for each tile, and most are empty.
 pub fn Board.place(edit self, screen: Screen, base: Size, changes: [Change]) {
@@ -153,7 +155,8 @@ pub fn Board.place(edit self, screen: Screen, base: Size, changes: [Change]) {
 
   // A move that the editor hadn't seen isn't pushed down, unless they aimed a tile right at it.
   claim every i, was in old @tiles {
-    if base < was.on(screen).moved_in < @revision and is_not_aimed_at(old @tiles, screen, changes, i) {
+    if base < was.on(screen).moved_in < @revision
+        and is_not_aimed_at(old @tiles, screen, changes, i) {
       @tiles[i].on(screen).rect.y <= was.on(screen).rect.y
     }
   }
@@ -165,7 +168,8 @@ pub fn Board.place(edit self, screen: Screen, base: Size, changes: [Change]) {
 
 pub spec fn only_screen_differs(before: [Tile], after: [Tile], screen: Screen) -> Bool {
   after.size == before.size and every i in 0..before.size {
-    after[i] == before[i].with_slot(screen, after[i].on(screen)) and (not before[i].is_pinned or after[i] == before[i])
+    after[i] == before[i].with_slot(screen, after[i].on(screen))
+      and (not before[i].is_pinned or after[i] == before[i])
   }
 }
 
@@ -175,9 +179,13 @@ pub spec fn only_row_differs(before: Slot, after: Slot) -> Bool {
 
 // Tile `i` isn't changed, and no other is moved or resized onto its cells.
 pub spec fn is_not_aimed_at(tiles: [Tile], screen: Screen, changes: [Change], i: Int) -> Bool {
-  0 <= i < tiles.size and changes.size == tiles.size and changes[i] == Change {} and every j, change in changes {
-    change == Change {} or apart(change.applied_to(tiles[j].on(screen).rect, screen), tiles[i].on(screen).rect)
-  }
+  0 <= i < tiles.size
+    and changes.size == tiles.size
+    and changes[i] == Change {}
+    and every j, change in changes {
+      change == Change {}
+        or apart(change.applied_to(tiles[j].on(screen).rect, screen), tiles[i].on(screen).rect)
+    }
 }
 
 fn Board.piece_for(self, tile: Tile, screen: Screen, base: Size, change: Change) -> Piece {
@@ -245,7 +253,7 @@ spec fn only_rects_differ(before: [Tile], after: [Tile], screen: Screen) -> Bool
 }
 
 // A tile, as a client is shown it on one screen.
-pub data Placement is Json { id: TileId, x: Column, y: Size, w: Width, h: Height }
+pub data Placement is Json { id: TileId, title: Title, x: Column, y: Size, w: Width, h: Height }
 
 pub fn Placement.rect(self) -> Rect { Rect { x: @x, y: @y, w: @w, h: @h } }
 
@@ -262,6 +270,6 @@ pub fn Board.layout(self, screen: Screen) -> List<Placement> {
 
   @tiles.map(tile => {
     Rect { x, y, w, h } = tile.on(screen).rect
-    Placement { id: tile.id, x, y, w, h }
+    Placement { id: tile.id, title: tile.title, x, y, w, h }
   })
 }

@@ -4,11 +4,14 @@ import server/http { Created, Reply, Request, Response, SignedIn }
 import server/private_rows { Private }
 import server/verbs { Verbs }
 import ./access
+import ./board { Board }
 import ./state { Dashboard, Name, Role, database }
+import ./view { View }
 
 pub fn add_routes(edit router: http.Router<Text>) {
   router.write("POST /dashboards", create)
   router.read("GET /dashboards", list)
+  router.read("GET /dashboards/:id", show)
   router.write("DELETE /dashboards/:id", delete)
 }
 
@@ -19,6 +22,7 @@ fn create(caller: SignedIn<Text>, request: Request, new: NewDashboard) -> Respon
   database.write(request, caller, (state, tx) => {
     id = tx.new_id()
     state.dashboards.insert(id, Private(id, Dashboard { name: new.name, creator: tx.user_id }))
+    state.boards.insert(id, Private(id, Board()))
     state.seats.insert((id, tx.user_id), :owner)
     Created(Summary { id, name: new.name, role: :owner }).respond()
   })
@@ -38,6 +42,13 @@ fn list(caller: SignedIn<Text>, request: Request, wanted: Wanted) -> Listing {
     })
 
     Listing { dashboards: page.items, next: page.next }
+  })
+}
+
+fn show(caller: SignedIn<Text>, request: Request, id: Str) -> View {
+  database.read(request, state => {
+    member = access.reader_of(state, caller, id)
+    View(id, member.dashboard(state), member.board(state))
   })
 }
 

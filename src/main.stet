@@ -12,6 +12,7 @@ import server/saved_state
 import ./access
 import ./accounts
 import ./dashboards
+import ./edits
 import ./state { database }
 import ./team
 
@@ -22,6 +23,7 @@ claim never uses private_rows.read_as except [access.reader_of, access.writer_of
 fn add_routes(edit router: http.Router<Text>) {
   accounts.add_routes(edit router)
   dashboards.add_routes(edit router)
+  edits.add_routes(edit router)
   team.add_routes(edit router)
   router.health("/healthz", () => true)
 }

@@ -3,7 +3,7 @@ import json
 import tasks
 import server/access_test { Customer }
 import server/request_search
-import server/scenarios { Reply, TestClient, anonymous, as_user }
+import server/scenarios { Reply, TestClient, anonymous, as_user, kill, start }
 
 with scenarios
 
@@ -88,16 +88,135 @@ test "when two owners step down at once, one of them stays" {
   })
 }
 
+// `actions` is JSON objects, with commas between them.
+fn send(editor: TestClient, path: Str, base: Int, actions: Str, screen: Str = "wide") -> Reply {
+  editor.post("{path}/edits", "\{\"base\":{base},\"screen\":\"{screen}\",\"actions\":[{actions}]}")
+}
+
+fn add_action(id: Str) -> Text {
+  json.object().put("type", "add").put("id", id).put("w", 6).put("h", 2).finish()
+}
+
+fn move_action(id: Str, x: Int, y: Int) -> Text {
+  json.object().put("type", "move").put("id", id).put("x", x).put("y", y).finish()
+}
+
+// Returns the path of a dashboard at revision 1, where a and b are side by side, and c is under a.
+fn create_three_tiles(owner: TestClient) -> Text {
+  path = create_dashboard(owner)
+  expect send(owner, path, 0, ["a", "b", "c"].map(id => add_action(id)).join(",")).status() == 200
+  path
+}
+
+// Lists each tile's column and row on one screen.
+fn corners(reply: Reply, screen: Str = "wide") -> Text {
+  List
+    .filled_by(reply.int_at("layouts.{screen}.tiles.size"), i => {
+      tile = "layouts.{screen}.tiles.{i}"
+      "{reply.text_at("{tile}.id")}:{reply.int_at("{tile}.x")},{reply.int_at("{tile}.y")}"
+    })
+    .join(" ")
+}
+
+test "tiles are added, moved, resized and removed, and outlast a crash" {
+  with_server(() => {
+    ann = sign_up("ann")
+    path = create_three_tiles(ann)
+    edited = send(
+      ann,
+      path,
+      1,
+      [
+        `{"type":"add","id":"d","title":"Errors","w":3,"h":1,"x":0,"y":0}`,
+        `{"type":"remove","id":"b"}`,
+        move_action("c", 6, 9),
+        `{"type":"resize","id":"d","w":12,"h":3}`,
+        move_action("b", 0, 0),
+      ].join(","),
+    )
+
+    expect corners(edited) == "a:0,3 c:6,3 d:0,0"
+    expect edited.json_at("skipped") == `[{"tile":"b","reason":"missing"}]`
+
+    kill()
+    start([])
+    shown = ann.get(path)
+    expect shown.json_at("layouts") == edited.json_at("layouts") and shown.int_at("revision") == 2
+    expect shown.text_at("layouts.narrow.tiles.2.title") == "Errors"
+  })
+}
+
+test "a bad edit is refused whole" {
+  with_server(() => {
+    ann = sign_up("ann")
+    path = create_three_tiles(ann)
+    good = move_action("c", 0, 0)
+    for (bad, status) in [
+      (move_action("a", 2, 0), 422),
+      (`{"type":"resize","id":"a","w":3,"h":1}`, 422),
+      (move_action("a", 0, -1), 400),
+      (`{"type":"resize","id":"a","w":1,"h":0}`, 400),
+      (`{"type":"add","id":"d","w":1,"h":1,"x":0}`, 400),
+      (add_action("not an id"), 400),
+    ] {
+      expect send(ann, path, 1, "{good},{bad}", "narrow").status() == status
+    }
+
+    expect send(ann, path, 2, good).text_at("error") == "unknown_base"
+    expect send(invite(ann, path, "cy", "viewer"), path, 1, good).status() == 403
+    expect ann.get(path).int_at("revision") == 1
+  })
+}
+
+test "two editors at once both get their move, though each pushes the other's tile" {
+  with_server(() => {
+    ann = sign_up("ann")
+    path = create_three_tiles(ann)
+    moves = [
+      (ann, move_action("a", 6, 0)),
+      (invite(ann, path, "bo", "editor"), move_action("b", 0, 0)),
+    ]
+    replies =
+      simulate(only: [], () => tasks.map_index(2, i => send(moves[i].0, path, 1, moves[i].1)))
+    expect replies.map(reply => reply.int_at("revision")).sorted() == [2, 3]
+    expect corners(ann.get(path)) == "a:6,0 b:0,0 c:0,2"
+  })
+}
+
+fn add_once(editor: TestClient, path: Str, i: Int) -> Reply {
+  send(editor.with_header("idempotency-key", "key-{i}"), path, 0, add_action("tile-{i}"))
+}
+
+test "whatever fails, an acknowledged edit is kept and a retry doesn't replay it" {
+  with_server(() => {
+    ann = sign_up("ann")
+    path = create_dashboard(ann)
+    replies = simulate(() => tasks.map_index(3, i => add_once(ann, path, i)))
+    saved = ann.get(path)
+    for i, reply in replies {
+      if reply.end is :status(200) { expect saved.contains("tile-{i}") }
+    }
+
+    retries = tasks.map_index(3, i => add_once(ann, path, i))
+    expect retries.all(reply => reply.int_at("skipped.size") == 0)
+    expect ann.get(path).int_at("revision") == 3
+  })
+}
+
 // A customer is one dashboard's team. The next two tests find each route by themselves.
 fn set_up_customer(name: Str) -> Customer {
   owner = sign_up(name)
   path = create_dashboard(owner, "{name}'s dashboard")
+  added =
+    send(owner, path, 0, `{"type":"add","id":"a","x":0,"y":0,"w":6,"h":1,"title":"` + name + `"}`)
+  expect added.status() == 200
   editor = invite(owner, path, "{name}-editor", "editor")
   viewer = invite(owner, path, "{name}-viewer", "viewer")
   spare = sign_up("{name}-spare")
   spare_id = set_role(owner, path, "{name}-spare", "owner").text_at("id")
   Customer {
     people: [owner, editor, viewer],
+    refused: [(viewer, "POST /dashboards/:id/edits")],
     leavers: [(spare, owner.new_request("DELETE", "{path}/members/{spare_id}", ""))],
   }
 }

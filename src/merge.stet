@@ -2,7 +2,8 @@
 import json { Json }
 import ./board { Board, Change, Extent, Position, Screen, TileId, Title, max_tiles }
 
-pub data NewTile { id: TileId, title: Title, extent: Extent }
+// Without a position, a new tile goes at the bottom.
+pub data NewTile { id: TileId, title: Title, extent: Extent, position: Position? = none }
 
 // One deliberate step. What it pushed aside in the editor's copy is no part of it.
 pub type Step = add(NewTile) | remove(TileId) | place(List<(TileId, Change)>)
@@ -21,7 +22,7 @@ pub fn merge(edit board: Board, given: Edit) -> List<Skipped> {
   board.start_revision()
   for step in given.steps {
     match step {
-      :add(tile) => add(edit board, tile) catch Skipped(skip) { skipped.push(skip) }
+      :add(tile) => add(edit board, given, tile) catch Skipped(skip) { skipped.push(skip) }
       :remove(id) => board.remove(find(board, given.base, id)) catch Skipped(skip) {
         skipped.push(skip)
       }
@@ -43,10 +44,14 @@ fn find(board: Board, base: Size, id: TileId) -> Size {
   index
 }
 
-fn add(edit board: Board, tile: NewTile) {
+fn add(edit board: Board, given: Edit, tile: NewTile) {
   if board.find(tile.id) is not none { fail Skipped { tile: tile.id, reason: :id_taken } }
   if board.tiles.size >= max_tiles { fail Skipped { tile: tile.id, reason: :full } }
   board.add(tile.id, tile.title, tile.extent.w, tile.extent.h)
+  if tile.position is not none {
+    changes = List.filled(board.tiles.size - 1, Change {}) + [Change { position: tile.position }]
+    board.place(given.screen, given.base, changes)
+  }
 }
 
 fn place(edit board: Board, given: Edit, wanted: [(TileId, Change)]) -> List<Skipped> {

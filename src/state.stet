@@ -3,6 +3,7 @@ import json { Json }
 import server/private_rows { Private }
 import server/saved_state { Tx }
 import server/store
+import ./board { Board }
 
 pub type Name = Text where 1 <= it.char_count() <= 200
 
@@ -29,6 +30,7 @@ SeatIndexes is store.Indexes<(Text, Text), Role> {
 pub type State {
   pub dashboards: store.Table<Text, Private<Dashboard>, store.InMemory, DashboardIndexes> =
     store.Table(),
+  pub boards: store.Table<Text, Private<Board>> = store.Table(),
   // Each member's role, by dashboard and user.
   pub seats: store.Table<(Text, Text), Role, store.InMemory, SeatIndexes> = store.Table(),
 }
@@ -40,8 +42,10 @@ pub const database = saved_state.Database<State>.new()
 pub fn State.role(self, dashboard_id: Str, user: Str) -> Role? { @seats.get((dashboard_id, user)) }
 
 pub fn State.remove_dashboard(edit self, id: Str) {
-  State { dashboards: _, seats: _ } = self  // A new table won't compile until it's listed here.
+  // A new table won't compile until it's listed here.
+  State { dashboards: _, boards: _, seats: _ } = self
   @dashboards.remove(id)
+  @boards.remove(id)
   _ = @seats.remove_range(:under(id))
 }
 
@@ -54,13 +58,20 @@ pub State is saved_state.Stored {
   keeps_members = true
 
   fn rules(before: State, after: State, edit tx: Tx) {
-    State { dashboards, seats } = after  // A new table won't compile until it's listed here.
+    // A new table won't compile until it's listed here.
+    State { dashboards, boards, seats } = after
 
     by_owner = dashboards.all_changes(before.dashboards, (id, was, _) => {
       was is none or before.role(id, tx.user_id) == :owner
     })
 
     tx.guard_rule("only an owner changes or deletes a dashboard", by_owner)
+
+    by_editor = boards.all_changes(before.boards, (id, was, _) => {
+      was is none or before.role(id, tx.user_id) is some(:owner | :editor)
+    })
+
+    tx.guard_rule("only an editor or an owner changes a layout", by_editor)
 
     seated_by_owner = seats.all_changes(before.seats, ((id, user), _, role) => {
       is_leaving = user == tx.user_id and role is none

@@ -10,6 +10,7 @@ fn is_allowed(before: State, user: Str, change: fn(edit State)) -> Bool {
 
 fn create(edit state: State, user: Str, id: Str) {
   state.dashboards.insert(id, Private(id, Dashboard { name: "Ops", creator: user }))
+  state.boards.insert(id, Private(id, Board()))
   state.seats.insert((id, user), :owner)
 }
 
@@ -63,4 +64,17 @@ fn add_viewers(edit state: State, count: Int) {
 test "a dashboard has at most 1,000 members" {
   expect is_allowed(team(), "ann", state => add_viewers(edit state, 997))
   expect not is_allowed(team(), "ann", state => add_viewers(edit state, 998))
+}
+
+// Has the rules judge an edit of "ops", which starts as `board`.
+fn may_edit(user: Str, board: Board, change: fn(edit Board)) -> Bool {
+  var before = team(), edited = copy board
+  before.boards.put("ops", Private("ops", board))
+  change(edit edited)
+  is_allowed(before, user, state => state.boards.put("ops", Private("ops", edited)))
+}
+
+test "only an editor or an owner changes a layout" {
+  expect may_edit(each("ann", "bo"), Board(), board => board.add("a", "", 1, 1))
+  expect not may_edit(each("cy", "eve", ""), Board(), board => board.add("a", "", 1, 1))
 }

@@ -1,0 +1,87 @@
+// The routes that change a dashboard's layout.
+import error
+import format
+import json { Json }
+import server/http { Request, Response, SignedIn }
+import server/private_rows { Private }
+import server/verbs { Verbs }
+import ./access
+import ./board { Change, Extent, Position, Screen, TileId, Title }
+import ./grid { Column, Height, Width }
+import ./merge { Edit, NewTile, Skipped, Step }
+import ./state { database }
+import ./view { View }
+
+pub fn add_routes(edit router: http.Router<Text>) {
+  router.with(http.Options { max_body: 2 << 20, cpu: 1s }, group => {
+    group.write("POST /dashboards/:id/edits", post_actions)
+  })
+}
+
+// Far below any real layout, and small enough that sums of rows can't overflow.
+type Row = Int where 0 <= it <= 1_000_000_000
+
+data Add { id: TileId, title: Title = "", w: Width, h: Height, x: Column? = none, y: Row? = none }
+  where (x is none) == (y is none), "needs both x and y, or neither"
+
+data Move { id: TileId, x: Column, y: Row }
+data Resize { id: TileId, w: Width, h: Height }
+data Target { id: TileId }
+
+type Action = add(Add) | move(Move) | resize(Resize) | remove(Target)
+Action is Json { tag = :member("type") }
+
+type Actions = List<Action> where 1 <= it.size <= 200
+data ActionsBody is Json { base: Size, screen: Screen = :wide, actions: Actions }
+
+fn post_actions(caller: SignedIn<Text>, request: Request, id: Str, body: ActionsBody) -> Response {
+  steps = body.actions.map(action => action.to_step(body.screen))
+  save(caller, request, id, Edit { base: body.base, screen: body.screen, steps })
+}
+
+fn Action.to_step(self, screen: Screen) -> Step {
+  match self {
+    :add(Add { id, title, w, h, x, y }) => {
+      position = if x is some(column) and y is some(row) {
+        some(position_on(screen, column, row))
+      } else {
+        none
+      }
+
+      :add(NewTile { id, title, extent: Extent { w, h }, position })
+    }
+    :move(Move { id, x, y }) => :place([(id, Change { position: position_on(screen, x, y) })])
+    :resize(Resize { id, w, h }) => {
+      if w > screen.columns { fail outside_grid() }
+      :place([(id, Change { extent: Extent { w, h } })])
+    }
+    :remove(Target { id }) => :remove(id)
+  }
+}
+
+fn position_on(screen: Screen, x: Column, y: Row) -> Position {
+  if x >= screen.columns { fail outside_grid() }
+  Position { x, y }
+}
+
+fn outside_grid() -> error.Error {
+  error.new(422, "That is outside the screen's columns.", code: "outside_grid")
+}
+
+data Merged is Json { dashboard: format.Flat<View>, skipped: List<Skipped> }
+
+fn save(caller: SignedIn<Text>, request: Request, id: Str, given: Edit) -> Response {
+  database.write(request, caller, (state, tx) => {
+    member = access.writer_of(state, tx, id)
+    member.permit(:rearrange)
+    var board = member.board(state)
+    if given.base > board.revision {
+      fail error.conflict("The dashboard has no such revision.", code: "unknown_base")
+    }
+
+    skipped = merge.merge(edit board, given)
+    dashboard = format.Flat(View(id, member.dashboard(state), board))
+    state.boards.put(id, Private(id, board))
+    http.json_of(200, Merged { dashboard, skipped })
+  })
+}
