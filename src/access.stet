@@ -27,7 +27,7 @@ pub fn writer_of(state: State, tx: Tx, dashboard_id: Str) -> Member {
 }
 
 // What takes more than being a member.
-pub type Right = rearrange | manage
+pub type Right = rearrange | pin | manage
 
 table has_right(role: Role, right: Right) -> Bool {
   :owner  | _          => true

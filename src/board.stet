@@ -60,6 +60,12 @@ pub type Board { pub readonly revision: Size = 0, pub readonly tiles: List<Tile>
   claim ids_differ(@tiles)
   // allow(slow-guard): there are at most `max_tiles`
   claim is_sound(@tiles, :wide) and is_sound(@tiles, :medium) and is_sound(@tiles, :narrow)
+  // Nothing about a pinned tile changes, on any screen, until it's unpinned.
+  claim every method except [unpin] {
+    every tile in (old self).tiles {
+      if tile.is_pinned { @tiles.has(tile) }
+    }
+  }
 
 pub Board is store.Row
 
@@ -127,6 +133,27 @@ pub fn Board.remove(edit self, index: Size) {
   }
 
   _ = @tiles.remove(index)
+  @close_gaps(:wide)
+  @close_gaps(:medium)
+  @close_gaps(:narrow)
+}
+
+// Fixes a tile where it is now, on every screen.
+pub fn Board.pin(edit self, index: Size) {
+  require index < @tiles.size
+  claim @tiles == (old @tiles).with_item_at(index, Tile { ..(old @tiles)[index], is_pinned: true })
+
+  @tiles[index].is_pinned = true
+}
+
+pub fn Board.unpin(edit self, index: Size) {
+  require index < @tiles.size
+  claim @tiles.size == (old @tiles).size and not @tiles[index].is_pinned
+  claim every i, was in old @tiles {
+    @tiles[i].id == was.id and if i != index and was.is_pinned { @tiles[i] == was }
+  }
+
+  @tiles[index].is_pinned = false
   @close_gaps(:wide)
   @close_gaps(:medium)
   @close_gaps(:narrow)
@@ -253,7 +280,15 @@ spec fn only_rects_differ(before: [Tile], after: [Tile], screen: Screen) -> Bool
 }
 
 // A tile, as a client is shown it on one screen.
-pub data Placement is Json { id: TileId, title: Title, x: Column, y: Size, w: Width, h: Height }
+pub data Placement is Json {
+  id: TileId,
+  title: Title,
+  x: Column,
+  y: Size,
+  w: Width,
+  h: Height,
+  pinned: Bool,
+}
 
 pub fn Placement.rect(self) -> Rect { Rect { x: @x, y: @y, w: @w, h: @h } }
 
@@ -270,6 +305,6 @@ pub fn Board.layout(self, screen: Screen) -> List<Placement> {
 
   @tiles.map(tile => {
     Rect { x, y, w, h } = tile.on(screen).rect
-    Placement { id: tile.id, title: tile.title, x, y, w, h }
+    Placement { id: tile.id, title: tile.title, x, y, w, h, pinned: tile.is_pinned }
   })
 }

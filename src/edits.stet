@@ -16,6 +16,9 @@ pub fn add_routes(edit router: http.Router<Text>) {
   router.with(http.Options { max_body: 2 << 20, cpu: 1s }, group => {
     group.write("POST /dashboards/:id/edits", post_actions)
   })
+
+  router.write("PUT /dashboards/:id/pins/:tile", pin)
+  router.write("DELETE /dashboards/:id/pins/:tile", unpin)
 }
 
 // Far below any real layout, and small enough that sums of rows can't overflow.
@@ -83,5 +86,32 @@ fn save(caller: SignedIn<Text>, request: Request, id: Str, given: Edit) -> Respo
     dashboard = format.Flat(View(id, member.dashboard(state), board))
     state.boards.put(id, Private(id, board))
     http.json_of(200, Merged { dashboard, skipped })
+  })
+}
+
+fn pin(caller: SignedIn<Text>, request: Request, id: Str, tile: Str) -> Response {
+  set_pinned(caller, request, id, tile, true)
+}
+
+fn unpin(caller: SignedIn<Text>, request: Request, id: Str, tile: Str) -> Response {
+  set_pinned(caller, request, id, tile, false)
+}
+
+fn set_pinned(
+  caller: SignedIn<Text>,
+  request: Request,
+  id: Str,
+  tile: Str,
+  is_pinned: Bool,
+) -> Response {
+  database.write(request, caller, (state, tx) => {
+    member = access.writer_of(state, tx, id)
+    member.permit(:pin)
+    var board = member.board(state)
+    index = error.found(board.find(tile))
+    merge.set_pinned(edit board, index, is_pinned)
+    dashboard = View(id, member.dashboard(state), board)
+    state.boards.put(id, Private(id, board))
+    http.json_of(200, dashboard)
   })
 }

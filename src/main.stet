@@ -16,9 +16,9 @@ import ./edits
 import ./state { database }
 import ./team
 
-// A dashboard's rows can only be read for one of its members. That takes this claim and the two in
-// src/access.stet.
-claim never uses private_rows.read_as except [access.reader_of, access.writer_of]
+// A dashboard's rows can only be read for one of its members, or by the rules that check a change.
+// That takes this claim and the two in src/access.stet.
+claim never uses private_rows.read_as except [access.reader_of, access.writer_of, state.State.rules]
 
 fn add_routes(edit router: http.Router<Text>) {
   accounts.add_routes(edit router)

@@ -183,6 +183,26 @@ test "two editors at once both get their move, though each pushes the other's ti
   })
 }
 
+test "an owner pins a tile, and it stays until an owner unpins it" {
+  with_server(() => {
+    ann = sign_up("ann")
+    path = create_three_tiles(ann)
+    bo = invite(ann, path, "bo", "editor")
+    expect bo.put("{path}/pins/c", "").status() == 403
+    expect ann.put("{path}/pins/nothing", "").status() == 404
+    for _ in 0..2 {
+      pinned = ann.put("{path}/pins/c", "")
+      expect pinned.int_at("revision") == 2
+        and pinned.json_at("layouts.narrow.tiles.2.pinned") == "true"
+    }
+
+    edited = send(bo, path, 1, "{move_action("c", 6, 0)},{move_action("a", 6, 0)}")
+    expect corners(edited) == "a:6,0 b:6,2 c:0,2" and edited.text_at("skipped.0.reason") == "pinned"
+    expect bo.delete("{path}/pins/c").status() == 403
+    expect corners(ann.delete("{path}/pins/c")) == "a:6,0 b:6,2 c:0,0"
+  })
+}
+
 fn add_once(editor: TestClient, path: Str, i: Int) -> Reply {
   send(editor.with_header("idempotency-key", "key-{i}"), path, 0, add_action("tile-{i}"))
 }
@@ -210,13 +230,17 @@ fn set_up_customer(name: Str) -> Customer {
   added =
     send(owner, path, 0, `{"type":"add","id":"a","x":0,"y":0,"w":6,"h":1,"title":"` + name + `"}`)
   expect added.status() == 200
+  expect owner.put("{path}/pins/a", "").status() == 200
   editor = invite(owner, path, "{name}-editor", "editor")
   viewer = invite(owner, path, "{name}-viewer", "viewer")
   spare = sign_up("{name}-spare")
   spare_id = set_role(owner, path, "{name}-spare", "owner").text_at("id")
   Customer {
     people: [owner, editor, viewer],
-    refused: [(viewer, "POST /dashboards/:id/edits")],
+    refused: [
+      (viewer, "POST /dashboards/:id/edits"),
+      (editor, "PUT DELETE /dashboards/:id/pins/:tile"),
+    ],
     leavers: [(spare, owner.new_request("DELETE", "{path}/members/{spare_id}", ""))],
   }
 }

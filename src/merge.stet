@@ -11,7 +11,7 @@ pub type Step = add(NewTile) | remove(TileId) | place(List<(TileId, Change)>)
 // `base` is the revision that the editor's copy was of.
 pub data Edit { base: Size, screen: Screen, steps: List<Step> }
 
-pub type Reason = missing | id_taken | full
+pub type Reason = missing | pinned | id_taken | full
 pub data Skipped is Json { tile: TileId, reason: Reason }
 
 // Makes a new revision. Returns the parts of the edit that couldn't be replayed.
@@ -33,14 +33,15 @@ pub fn merge(edit board: Board, given: Edit) -> List<Skipped> {
   skipped
 }
 
-// Finds the tile that the editor meant. One that someone else has added since `base` isn't it,
-// though it has the same id.
+// Finds the tile that the editor meant, if it may be changed. One that someone else has added since
+// `base` isn't it, though it has the same id.
 fn find(board: Board, base: Size, id: TileId) -> Size {
   index = board.find(id) else fail Skipped { tile: id, reason: :missing }
   if base < board.tiles[index].added_in < board.revision {
     fail Skipped { tile: id, reason: :missing }
   }
 
+  if board.tiles[index].is_pinned { fail Skipped { tile: id, reason: :pinned } }
   index
 }
 
@@ -67,4 +68,11 @@ fn place(edit board: Board, given: Edit, wanted: [(TileId, Change)]) -> List<Ski
 
   board.place(given.screen, given.base, changes)
   skipped
+}
+
+// Makes a new revision, unless the tile is already as asked.
+pub fn set_pinned(edit board: Board, index: Size, is_pinned: Bool) {
+  if board.tiles[index].is_pinned == is_pinned { return }
+  board.start_revision()
+  if is_pinned { board.pin(index) } else { board.unpin(index) }
 }

@@ -89,3 +89,13 @@ test "a dashboard has at most 200 tiles" {
   var board = Board()
   expect send(edit board, 0, List.filled_by(201, i => added("t{i}", 1))) == [:full]
 }
+
+test "a pinned tile can't be moved, resized, removed or pushed, even from before it was pinned" {
+  var board = four_tiles()
+  set_pinned(edit board, 2, true)
+  steps = [moved("c", 6, 0), resized("c", 1, 1), :remove("c"), moved("b", 0, 0), :remove("b")]
+  expect send(edit board, 1, steps) == [:pinned, :pinned, :pinned]
+  expect picture(board) == "......dddddd/cccccc....../aaaaaa......"
+  set_pinned(edit board, 1, false)
+  expect picture(board) == "ccccccdddddd/aaaaaa......"
+}

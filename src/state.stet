@@ -1,9 +1,9 @@
 // The stored data, and the rules that every change to it has to pass.
 import json { Json }
-import server/private_rows { Private }
+import server/private_rows { Private, Reader }
 import server/saved_state { Tx }
 import server/store
-import ./board { Board }
+import ./board { Board, Tile }
 
 pub type Name = Text where 1 <= it.char_count() <= 200
 
@@ -54,6 +54,12 @@ const max_members = 1_000
 
 fn State.count_created_by(self, user: Str) -> Int { @dashboards.count_by(it => it.creator, user) }
 
+fn pinned_tiles(row: Private<Board>?, reader: Reader) -> List<Tile> {
+  stored = row else return []
+  board = stored.read(reader) else panic("a board is stored under another's id")
+  board.tiles.filter(tile => tile.is_pinned)
+}
+
 pub State is saved_state.Stored {
   keeps_members = true
 
@@ -72,6 +78,14 @@ pub State is saved_state.Stored {
     })
 
     tx.guard_rule("only an editor or an owner changes a layout", by_editor)
+
+    pins_by_owner = boards.all_changes(before.boards, (id, was, now) => {
+      reader = private_rows.read_as(id)
+      before.role(id, tx.user_id) == :owner
+        or pinned_tiles(was, reader) == pinned_tiles(now, reader)
+    })
+
+    tx.guard_rule("only an owner changes what's pinned", pins_by_owner)
 
     seated_by_owner = seats.all_changes(before.seats, ((id, user), _, role) => {
       is_leaving = user == tx.user_id and role is none

@@ -78,3 +78,15 @@ test "only an editor or an owner changes a layout" {
   expect may_edit(each("ann", "bo"), Board(), board => board.add("a", "", 1, 1))
   expect not may_edit(each("cy", "eve", ""), Board(), board => board.add("a", "", 1, 1))
 }
+
+test "only an owner changes what's pinned" {
+  var free = Board()
+  free.add("a", "", 1, 1)
+  var pinned = copy free
+  pinned.pin(0)
+  expect may_edit("ann", free, board => board.pin(0))
+    and may_edit("ann", pinned, board => board.unpin(0))
+  expect not may_edit("bo", free, board => board.pin(0))
+  expect not may_edit("bo", pinned, board => board.unpin(0))
+  expect may_edit("bo", pinned, board => board.add("b", "", 1, 1))
+}
