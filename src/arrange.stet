@@ -135,7 +135,7 @@ fn first_row_to_try(pieces: [Piece], rects: [Rect], i: Size) -> Size {
 }
 
 // Returns the first row, from `rect`'s own downward, where it's clear of all that has been placed.
-fn first_free_row(rects: [Rect], is_placed: [Bool], rect: Rect) -> Size {
+pub fn first_free_row(rects: [Rect], is_placed: [Bool], rect: Rect) -> Size {
   require is_placed.size == rects.size
   claim every j, other in rects {
     if is_placed[j] { apart(Rect { ..rect, y: result }, other) }

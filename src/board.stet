@@ -2,6 +2,7 @@
 import json { Json }
 import server/store
 import ./arrange { Piece, Stance }
+import ./flow
 import ./grid { Column, Height, Rect, Width, all_apart, apart, same_but_row }
 
 pub table Screen | columns: Width {
@@ -159,6 +160,28 @@ pub fn Board.unpin(edit self, index: Size) {
   @close_gaps(:narrow)
 }
 
+// Lays a narrower screen out again, with the tiles in the wide layout's order and at its sizes.
+pub fn Board.follow_wide(edit self, screen: Screen) {
+  require screen is not :wide
+  claim only_rects_differ(old @tiles, @tiles, screen)
+  claim every tile in @tiles { tile.is_pinned or follows_wide(tile, screen) }
+
+  var pieces = @tiles.map(tile => tile.piece_to_flow(screen))
+  flow.flow(edit pieces, grid.reading_order(@rects(:wide)), screen.columns)
+  @set_rects(screen, arrange.arrange(pieces))
+}
+
+pub spec fn follows_wide(tile: Tile, screen: Screen) -> Bool {
+  rect = tile.on(screen).rect
+  rect.w == min(tile.wide.rect.w, screen.columns) and rect.h == tile.wide.rect.h
+}
+
+fn Tile.piece_to_flow(self, screen: Screen) -> Piece {
+  if @is_pinned { return Piece { rect: @on(screen).rect, stance: :pinned } }
+  rect = Rect { x: 0, y: 0, w: min(@wide.rect.w, screen.columns), h: @wide.rect.h }
+  Piece { rect, stance: :loose }
+}
+
 pub data Position { x: Column, y: Size }
 pub data Extent { w: Width, h: Height }
 
@@ -270,7 +293,7 @@ fn Board.set_rects(edit self, screen: Screen, rects: [Rect]) {
   })
 }
 
-spec fn only_rects_differ(before: [Tile], after: [Tile], screen: Screen) -> Bool {
+pub spec fn only_rects_differ(before: [Tile], after: [Tile], screen: Screen) -> Bool {
   after.size == before.size and every i in 0..before.size {
     after[i] == before[i].with_slot(screen, Slot {
       ..before[i].on(screen),

@@ -14,11 +14,14 @@ pub data Edit { base: Size, screen: Screen, steps: List<Step> }
 pub type Reason = missing | pinned | id_taken | full
 pub data Skipped is Json { tile: TileId, reason: Reason }
 
+const narrower_screens: List<Screen> = [:medium, :narrow]
+
 // Makes a new revision. Returns the parts of the edit that couldn't be replayed.
 pub fn merge(edit board: Board, given: Edit) -> List<Skipped> {
   require given.base <= board.revision
 
   var skipped = List<Skipped>()
+  wide_before = board.layout(:wide)
   board.start_revision()
   for step in given.steps {
     match step {
@@ -30,7 +33,24 @@ pub fn merge(edit board: Board, given: Edit) -> List<Skipped> {
     }
   }
 
+  if board.layout(:wide) != wide_before {
+    // A screen that the editor has just rearranged stays as they saw it.
+    for screen in narrower_screens {
+      if screen != given.screen or not given.steps.any(step => step.is_placement()) {
+        board.follow_wide(screen)
+      }
+    }
+  }
+
   skipped
+}
+
+fn Step.is_placement(self) -> Bool {
+  match self {
+    :add(tile) => tile.position is not none
+    :remove(_) => false
+    :place(wanted) => not wanted.is_empty()
+  }
 }
 
 // Finds the tile that the editor meant, if it may be changed. One that someone else has added since
@@ -74,5 +94,7 @@ fn place(edit board: Board, given: Edit, wanted: [(TileId, Change)]) -> List<Ski
 pub fn set_pinned(edit board: Board, index: Size, is_pinned: Bool) {
   if board.tiles[index].is_pinned == is_pinned { return }
   board.start_revision()
-  if is_pinned { board.pin(index) } else { board.unpin(index) }
+  if is_pinned { return board.pin(index) }
+  board.unpin(index)
+  for screen in narrower_screens { board.follow_wide(screen) }
 }

@@ -99,3 +99,20 @@ test "a pinned tile can't be moved, resized, removed or pushed, even from before
   set_pinned(edit board, 1, false)
   expect picture(board) == "ccccccdddddd/aaaaaa......"
 }
+
+test "narrower screens follow the wide layout's order and sizes" {
+  var board = four_tiles()
+  _ = send(edit board, 1, [resized("a", 3, 2), resized("b", 1, 1), moved("d", 0, 0)])
+  expect picture(board) == "ddddddb...../aaa........./aaa........./cccccc......"
+  expect picture(board, :medium) == "dddddd/baaa../.aaa../cccccc"
+  expect picture(board, :narrow) == "dd/b./aa/aa/cc"
+}
+
+test "on a narrower screen, tiles flow around a pinned one, which follows again once it's unpinned" {
+  var board = four_tiles()
+  set_pinned(edit board, 1, true)
+  _ = send(edit board, 2, [moved("d", 0, 0), resized("d", 6, 2)])
+  expect picture(board, :narrow) == "../bb/dd/dd/aa/cc"
+  set_pinned(edit board, 1, false)
+  expect picture(board, :narrow) == "dd/dd/bb/aa/cc"
+}
