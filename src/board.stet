@@ -21,10 +21,17 @@ pub type TileId = Text
 
 pub type Title = Text where it.char_count() <= 200
 
+// What was done by hand to a tile on a narrower screen, and so doesn't follow the wide one.
+pub type Adjustment =
+  | automatic
+  | sized           // It keeps its size, and still follows the wide layout's order.
+  | anchored(Rect)  // It keeps this place. It may rise from there, and returns when the gap fills.
+
 // A tile's place on one screen.
 pub data Slot {
   rect: Rect,
   moved_in: Size = 0,  // The last revision in which someone deliberately moved it.
+  adjustment: Adjustment = :automatic,
 }
 
 pub data Tile {
@@ -61,6 +68,8 @@ pub type Board { pub readonly revision: Size = 0, pub readonly tiles: List<Tile>
   claim ids_differ(@tiles)
   // allow(slow-guard): there are at most `max_tiles`
   claim is_sound(@tiles, :wide) and is_sound(@tiles, :medium) and is_sound(@tiles, :narrow)
+  // allow(slow-guard): there are at most `max_tiles`
+  claim anchors_are_sound(@tiles, :medium) and anchors_are_sound(@tiles, :narrow)
   // Nothing about a pinned tile changes, on any screen, until it's unpinned.
   claim every method except [unpin] {
     every tile in (old self).tiles {
@@ -82,6 +91,28 @@ pub spec fn is_sound(tiles: [Tile], screen: Screen) -> Bool {
     fits(tiles[i].on(screen).rect, screen) and every j in 0..tiles.size {
       i == j or apart(tiles[i].on(screen).rect, tiles[j].on(screen).rect)
     }
+  }
+}
+
+// Each anchored tile could return to its anchor, since no pin or other anchor is in the way.
+spec fn anchors_are_sound(tiles: [Tile], screen: Screen) -> Bool {
+  every i in 0..tiles.size {
+    if reserved(tiles[i], screen) is some(place) {
+      fits(place, screen) and every j in 0..tiles.size {
+        if i != j and reserved(tiles[j], screen) is some(other) { apart(place, other) }
+      }
+    }
+  }
+}
+
+spec fn reserved(tile: Tile, screen: Screen) -> Rect? {
+  slot = tile.on(screen)
+  if tile.is_pinned {
+    slot.rect
+  } else if slot.adjustment is :anchored(anchor) {
+    anchor
+  } else {
+    none
   }
 }
 
@@ -142,44 +173,91 @@ pub fn Board.remove(edit self, index: Size) {
 // Fixes a tile where it is now, on every screen.
 pub fn Board.pin(edit self, index: Size) {
   require index < @tiles.size
-  claim @tiles == (old @tiles).with_item_at(index, Tile { ..(old @tiles)[index], is_pinned: true })
+  claim @tiles.size == (old @tiles).size
+  claim every i, was in old @tiles {
+    @tiles[i].id == was.id
+      and @tiles[i].is_pinned == (was.is_pinned or i == index)
+      and every screen: Screen { @tiles[i].on(screen).rect == was.on(screen).rect }
+  }
+
+  // The new pin may be on a place that an anchored tile has risen from.
+  @tiles = @tiles.map(tile => if tile.is_pinned {
+    tile
+  } else {
+    Tile { ..tile, medium: tile.medium.reanchored(), narrow: tile.narrow.reanchored() }
+  })
 
   @tiles[index].is_pinned = true
 }
 
+// Moves the anchor, if there is one, to where the tile is now.
+fn Slot.reanchored(self) -> Slot {
+  if @adjustment is :anchored(_) { Slot { ..self, adjustment: :anchored(@rect) } } else { self }
+}
+
 pub fn Board.unpin(edit self, index: Size) {
-  require index < @tiles.size
+  require index < @tiles.size and @tiles[index].is_pinned
   claim @tiles.size == (old @tiles).size and not @tiles[index].is_pinned
   claim every i, was in old @tiles {
     @tiles[i].id == was.id and if i != index and was.is_pinned { @tiles[i] == was }
   }
 
-  @tiles[index].is_pinned = false
+  tile = @tiles[index]
+  @tiles[index] = Tile {
+    ..tile,
+    is_pinned: false,
+    medium: tile.medium.reanchored(),
+    narrow: tile.narrow.reanchored(),
+  }
+
   @close_gaps(:wide)
   @close_gaps(:medium)
   @close_gaps(:narrow)
 }
 
-// Lays a narrower screen out again, with the tiles in the wide layout's order and at its sizes.
+// Lays a narrower screen out again, with the tiles in the wide layout's order and at its sizes,
+// apart from what was adjusted by hand.
 pub fn Board.follow_wide(edit self, screen: Screen) {
   require screen is not :wide
   claim only_rects_differ(old @tiles, @tiles, screen)
-  claim every tile in @tiles { tile.is_pinned or follows_wide(tile, screen) }
+  claim every i, tile in @tiles {
+    tile.is_pinned or is_in_step((old @tiles)[i], screen, tile.on(screen).rect)
+  }
 
   var pieces = @tiles.map(tile => tile.piece_to_flow(screen))
   flow.flow(edit pieces, grid.reading_order(@rects(:wide)), screen.columns)
   @set_rects(screen, arrange.arrange(pieces))
 }
 
-pub spec fn follows_wide(tile: Tile, screen: Screen) -> Bool {
-  rect = tile.on(screen).rect
-  rect.w == min(tile.wide.rect.w, screen.columns) and rect.h == tile.wide.rect.h
+pub spec fn is_in_step(tile: Tile, screen: Screen, rect: Rect) -> Bool {
+  slot = tile.on(screen)
+  match slot.adjustment {
+    :automatic => rect.w == min(tile.wide.rect.w, screen.columns) and rect.h == tile.wide.rect.h
+    :sized => rect.w == slot.rect.w and rect.h == slot.rect.h
+    :anchored(anchor) => same_but_row(rect, anchor) and rect.y <= anchor.y
+  }
 }
 
 fn Tile.piece_to_flow(self, screen: Screen) -> Piece {
-  if @is_pinned { return Piece { rect: @on(screen).rect, stance: :pinned } }
-  rect = Rect { x: 0, y: 0, w: min(@wide.rect.w, screen.columns), h: @wide.rect.h }
-  Piece { rect, stance: :loose }
+  slot = @on(screen)
+  if @is_pinned { return Piece { rect: slot.rect, stance: :pinned } }
+  match slot.adjustment {
+    :automatic => {
+      rect = Rect { x: 0, y: 0, w: min(@wide.rect.w, screen.columns), h: @wide.rect.h }
+      Piece { rect, stance: :loose }
+    }
+    :sized => Piece { rect: slot.rect, stance: :loose }
+    :anchored(anchor) => Piece { rect: anchor, stance: :held }
+  }
+}
+
+// Forgets what was done by hand to a tile on a narrower screen.
+pub fn Board.reset(edit self, screen: Screen, index: Size) {
+  require screen is not :wide and index < @tiles.size and not @tiles[index].is_pinned
+  claim only_screen_differs(old @tiles, @tiles, screen)
+
+  @tiles[index] = @tiles[index].with_slot(screen, Slot { rect: @tiles[index].on(screen).rect })
+  @follow_wide(screen)
 }
 
 pub data Position { x: Column, y: Size }
@@ -203,6 +281,13 @@ pub fn Board.place(edit self, screen: Screen, base: Size, changes: [Change]) {
     if changes[i] == Change {} { only_row_differs(was.on(screen), @tiles[i].on(screen)) }
   }
 
+  // On a narrower screen, a move anchors its tile where it lands.
+  claim every i, tile in @tiles {
+    if screen is not :wide and changes[i].position is not none and not tile.is_pinned {
+      tile.on(screen).adjustment == :anchored(tile.on(screen).rect)
+    }
+  }
+
   // A move that the editor hadn't seen isn't pushed down, unless they aimed a tile right at it.
   claim every i, was in old @tiles {
     if base < was.on(screen).moved_in < @revision
@@ -224,7 +309,12 @@ pub spec fn only_screen_differs(before: [Tile], after: [Tile], screen: Screen) -
 }
 
 pub spec fn only_row_differs(before: Slot, after: Slot) -> Bool {
-  same_but_row(before.rect, after.rect) and after == Slot { ..before, rect: after.rect }
+  same_but_row(before.rect, after.rect)
+    and after.moved_in == before.moved_in
+    and match before.adjustment {
+      :anchored(_) => after.adjustment is :anchored(_)
+      else => after.adjustment == before.adjustment
+    }
 }
 
 // Tile `i` isn't changed, and no other is moved or resized onto its cells.
@@ -264,10 +354,21 @@ fn Change.applied_to(self, rect: Rect, screen: Screen) -> Rect {
   Rect { x, y: @position?.y else rect.y, w, h: @extent?.h else rect.h }
 }
 
-// Records what was deliberate about a change. Being pushed leaves no record.
+// Records what was deliberate about a change, once the tile is in its new place. Being pushed only
+// takes an anchor along.
 fn Tile.noting(self, screen: Screen, change: Change, revision: Size) -> Tile {
-  if @is_pinned or change.position is none { return self }
-  @with_slot(screen, Slot { ..@on(screen), moved_in: revision })
+  if @is_pinned { return self }
+  var slot = @on(screen).reanchored()
+  if change.position is not none { slot.moved_in = revision }
+  if screen is not :wide {
+    if change.position is not none {
+      slot.adjustment = :anchored(slot.rect)
+    } else if change.extent is not none and slot.adjustment is :automatic {
+      slot.adjustment = :sized
+    }
+  }
+
+  @with_slot(screen, slot)
 }
 
 fn Board.close_gaps(edit self, screen: Screen) {
@@ -311,6 +412,7 @@ pub data Placement is Json {
   w: Width,
   h: Height,
   pinned: Bool,
+  manual: Bool,
 }
 
 pub fn Placement.rect(self) -> Rect { Rect { x: @x, y: @y, w: @w, h: @h } }
@@ -328,6 +430,7 @@ pub fn Board.layout(self, screen: Screen) -> List<Placement> {
 
   @tiles.map(tile => {
     Rect { x, y, w, h } = tile.on(screen).rect
-    Placement { id: tile.id, title: tile.title, x, y, w, h, pinned: tile.is_pinned }
+    manual = tile.on(screen).adjustment is not :automatic
+    Placement { id: tile.id, title: tile.title, x, y, w, h, pinned: tile.is_pinned, manual }
   })
 }

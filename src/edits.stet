@@ -31,7 +31,7 @@ data Move { id: TileId, x: Column, y: Row }
 data Resize { id: TileId, w: Width, h: Height }
 data Target { id: TileId }
 
-type Action = add(Add) | move(Move) | resize(Resize) | remove(Target)
+type Action = add(Add) | move(Move) | resize(Resize) | remove(Target) | reset(Target)
 Action is Json { tag = :member("type") }
 
 type Actions = List<Action> where 1 <= it.size <= 200
@@ -59,6 +59,13 @@ fn Action.to_step(self, screen: Screen) -> Step {
       :place([(id, Change { extent: Extent { w, h } })])
     }
     :remove(Target { id }) => :remove(id)
+    :reset(Target { id }) => {
+      if screen is :wide {
+        fail error.new(422, "The wide screen follows no other.", code: "nothing_to_reset")
+      }
+
+      :reset(id)
+    }
   }
 }
 

@@ -203,6 +203,24 @@ test "an owner pins a tile, and it stays until an owner unpins it" {
   })
 }
 
+test "a move on a narrower screen is kept through a restart and a wide edit, until it's reset" {
+  with_server(() => {
+    ann = sign_up("ann")
+    path = create_three_tiles(ann)
+    moved = send(ann, path, 1, move_action("c", 0, 0), "narrow")
+    expect moved.json_at("layouts.narrow.tiles.2.manual") == "true"
+    expect corners(moved) == "a:0,0 b:6,0 c:0,2"
+
+    kill()
+    start([])
+    expect corners(send(ann, path, 1, move_action("b", 0, 0)), "narrow") == "a:0,4 b:0,2 c:0,0"
+
+    reset = `{"type":"reset","id":"c"}`
+    expect send(ann, path, 3, reset).text_at("error") == "nothing_to_reset"
+    expect corners(send(ann, path, 3, reset, "narrow"), "narrow") == "a:0,2 b:0,0 c:0,4"
+  })
+}
+
 fn add_once(editor: TestClient, path: Str, i: Int) -> Reply {
   send(editor.with_header("idempotency-key", "key-{i}"), path, 0, add_action("tile-{i}"))
 }

@@ -6,7 +6,7 @@ import ./board { Board, Change, Extent, Position, Screen, TileId, Title, max_til
 pub data NewTile { id: TileId, title: Title, extent: Extent, position: Position? = none }
 
 // One deliberate step. What it pushed aside in the editor's copy is no part of it.
-pub type Step = add(NewTile) | remove(TileId) | place(List<(TileId, Change)>)
+pub type Step = add(NewTile) | remove(TileId) | reset(TileId) | place(List<(TileId, Change)>)
 
 // `base` is the revision that the editor's copy was of.
 pub data Edit { base: Size, screen: Screen, steps: List<Step> }
@@ -29,6 +29,9 @@ pub fn merge(edit board: Board, given: Edit) -> List<Skipped> {
       :remove(id) => board.remove(find(board, given.base, id)) catch Skipped(skip) {
         skipped.push(skip)
       }
+      :reset(id) => board.reset(given.screen, find(board, given.base, id)) catch Skipped(skip) {
+        skipped.push(skip)
+      }
       :place(wanted) => skipped.append(place(edit board, given, wanted))
     }
   }
@@ -48,7 +51,7 @@ pub fn merge(edit board: Board, given: Edit) -> List<Skipped> {
 fn Step.is_placement(self) -> Bool {
   match self {
     :add(tile) => tile.position is not none
-    :remove(_) => false
+    :remove(_) | :reset(_) => false
     :place(wanted) => not wanted.is_empty()
   }
 }

@@ -116,3 +116,37 @@ test "on a narrower screen, tiles flow around a pinned one, which follows again 
   set_pinned(edit board, 1, false)
   expect picture(board, :narrow) == "dd/dd/bb/aa/cc"
 }
+
+test "a tile that's resized on a narrower screen keeps that size, and follows the wide order" {
+  var board = four_tiles()
+  _ = send(edit board, 1, [resized("d", 1, 2)], :narrow)
+  _ = send(edit board, 1, [moved("d", 0, 0), resized("d", 12, 1)])
+  expect picture(board, :narrow) == "d./d./aa/bb/cc"
+  expect picture(board, :medium) == "dddddd/aaaaaa/bbbbbb/cccccc"
+}
+
+test "a tile that was only pushed on a narrower screen still follows the wide one" {
+  var board = four_tiles()
+  _ = send(edit board, 1, [moved("d", 0, 0)], :narrow)
+  expect board.layout(:narrow).map(tile => tile.manual) == [false, false, false, true]
+  _ = send(edit board, 2, [moved("c", 0, 0), added("e", 12)])
+  expect picture(board, :narrow) == "dd/cc/bb/aa/ee"
+}
+
+test "an anchored tile rises into a gap, and returns when the gap fills" {
+  var board = four_tiles()
+  _ = send(edit board, 1, [moved("a", 0, 2)], :narrow)
+  _ = send(edit board, 2, [resized("c", 6, 2)])
+  expect picture(board, :narrow) == "bb/aa/cc/cc/dd"
+  _ = send(edit board, 3, [resized("c", 6, 1)])
+  expect picture(board, :narrow) == "bb/cc/aa/dd"
+}
+
+test "a pin on the place that an anchored tile rose from doesn't send that tile under it" {
+  var board = four_tiles()
+  _ = send(edit board, 1, [moved("a", 0, 2)], :narrow)
+  _ = send(edit board, 2, [resized("c", 6, 2)])
+  set_pinned(edit board, 2, true)
+  _ = send(edit board, 4, [added("e", 12)])
+  expect picture(board, :narrow) == "bb/aa/cc/cc/dd/ee"
+}
