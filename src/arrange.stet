@@ -7,6 +7,7 @@ pub type Stance =
   | moved    // This edit put it there.
   | resized  // This edit changed its size.
   | held     // Someone put it there, in a move that this editor hadn't seen.
+  | guessed  // This edit seems to have put it there, but it may only have been pushed.
   | loose    // It's just there, and may be pushed.
 
 pub data Piece { rect: Rect, stance: Stance }
@@ -89,7 +90,7 @@ fn keeps_place(pieces: [Piece], i: Size) -> Bool {
     :moved | :resized | :held => every j, other in pieces {
       j == i or Int(other.stance) > Int(piece.stance) or not other.rect.overlaps(piece.rect)
     }
-    :loose => false
+    :guessed | :loose => false
   }
 }
 
@@ -123,11 +124,11 @@ spec fn has_changed_only_rows(before: [Rect], after: [Rect], is_kept: [Bool]) ->
 // it, which keeps a stack in order as it's pushed, and lets it fill the room that a move has left.
 fn first_row_to_try(pieces: [Piece], rects: [Rect], i: Size) -> Size {
   piece = pieces[i]
-  if piece.stance is :moved { return piece.rect.y }
+  if piece.stance is :moved | :guessed { return piece.rect.y }
 
   var row: Size = 0
   for j, other in pieces {
-    was_above = other.stance is not :moved and other.rect.y < piece.rect.y
+    was_above = other.stance is not :moved | :guessed and other.rect.y < piece.rect.y
     if was_above and other.rect.shares_columns(piece.rect) { row = max(row, rects[j].bottom()) }
   }
 

@@ -264,7 +264,19 @@ pub data Position { x: Column, y: Size }
 pub data Extent { w: Width, h: Height }
 
 // What an editor deliberately did to one tile.
-pub data Change { position: Position? = none, extent: Extent? = none }
+pub data Change {
+  position: Position? = none,
+  extent: Extent? = none,
+  // The position was inferred, and the tile may only have been pushed there.
+  is_guess: Bool = false,
+}
+
+pub fn Change.certain_part(self) -> Change {
+  claim result.extent == @extent and not result.is_guess
+  claim result.position == if @is_guess { none } else { @position }
+
+  if @is_guess { Change { extent: @extent } } else { self }
+}
 
 // Whether someone moved the tile after revision `base`, which this revision's editor started from.
 pub fn Board.has_unseen_move(self, slot: Slot, base: Size) -> Bool {
@@ -281,9 +293,18 @@ pub fn Board.place(edit self, screen: Screen, base: Size, changes: [Change]) {
     if changes[i] == Change {} { only_row_differs(was.on(screen), @tiles[i].on(screen)) }
   }
 
+  // Nor does a guess take a tile from where an unseen move put it.
+  claim every i, was in old @tiles {
+    if base < was.on(screen).moved_in < @revision and changes[i].certain_part() == Change {} {
+      only_row_differs(was.on(screen), @tiles[i].on(screen))
+    }
+  }
+
   // On a narrower screen, a move anchors its tile where it lands.
   claim every i, tile in @tiles {
-    if screen is not :wide and changes[i].position is not none and not tile.is_pinned {
+    if screen is not :wide
+        and changes[i].certain_part().position is not none
+        and not tile.is_pinned {
       tile.on(screen).adjustment == :anchored(tile.on(screen).rect)
     }
   }
@@ -296,9 +317,18 @@ pub fn Board.place(edit self, screen: Screen, base: Size, changes: [Change]) {
     }
   }
 
-  pieces = List.filled_by(changes.size, i => @piece_for(@tiles[i], screen, base, changes[i]))
+  // A guess gives way to a move of the same tile that the editor hadn't seen.
+  accepted = List.filled_by(changes.size, i => {
+    if @has_unseen_move(@tiles[i].on(screen), base) {
+      changes[i].certain_part()
+    } else {
+      changes[i]
+    }
+  })
+
+  pieces = List.filled_by(changes.size, i => @piece_for(@tiles[i], screen, base, accepted[i]))
   @set_rects(screen, arrange.arrange(pieces))
-  @tiles = List.filled_by(changes.size, i => @tiles[i].noting(screen, changes[i], @revision))
+  @tiles = List.filled_by(changes.size, i => @tiles[i].noting(screen, accepted[i], @revision))
 }
 
 pub spec fn only_screen_differs(before: [Tile], after: [Tile], screen: Screen) -> Bool {
@@ -317,14 +347,17 @@ pub spec fn only_row_differs(before: Slot, after: Slot) -> Bool {
     }
 }
 
-// Tile `i` isn't changed, and no other is moved or resized onto its cells.
+// Guesses aside, tile `i` isn't changed, and no other is moved or resized onto its cells.
 pub spec fn is_not_aimed_at(tiles: [Tile], screen: Screen, changes: [Change], i: Int) -> Bool {
   0 <= i < tiles.size
     and changes.size == tiles.size
-    and changes[i] == Change {}
+    and changes[i].certain_part() == Change {}
     and every j, change in changes {
-      change == Change {}
-        or apart(change.applied_to(tiles[j].on(screen).rect, screen), tiles[i].on(screen).rect)
+      change.certain_part() == Change {}
+        or apart(
+          change.certain_part().applied_to(tiles[j].on(screen).rect, screen),
+          tiles[i].on(screen).rect,
+        )
     }
 }
 
@@ -333,7 +366,7 @@ fn Board.piece_for(self, tile: Tile, screen: Screen, base: Size, change: Change)
   if tile.is_pinned { return Piece { rect: slot.rect, stance: :pinned } }
 
   stance: Stance = if change.position is not none {
-    :moved
+    if change.is_guess { :guessed } else { :moved }
   } else if change.extent is not none {
     :resized
   } else if @has_unseen_move(slot, base) {

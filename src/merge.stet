@@ -11,7 +11,7 @@ pub type Step = add(NewTile) | remove(TileId) | reset(TileId) | place(List<(Tile
 // `base` is the revision that the editor's copy was of.
 pub data Edit { base: Size, screen: Screen, steps: List<Step> }
 
-pub type Reason = missing | pinned | id_taken | full
+pub type Reason = missing | pinned | moved_by_other | id_taken | full
 pub data Skipped is Json { tile: TileId, reason: Reason }
 
 const narrower_screens: List<Screen> = [:medium, :narrow]
@@ -87,6 +87,9 @@ fn place(edit board: Board, given: Edit, wanted: [(TileId, Change)]) -> List<Ski
     }
 
     changes[index] = change
+    if change.is_guess and board.has_unseen_move(board.tiles[index].on(given.screen), given.base) {
+      skipped.push(Skipped { tile: id, reason: :moved_by_other })
+    }
   }
 
   board.place(given.screen, given.base, changes)

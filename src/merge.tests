@@ -150,3 +150,22 @@ test "a pin on the place that an anchored tile rose from doesn't send that tile 
   _ = send(edit board, 4, [added("e", 12)])
   expect picture(board, :narrow) == "bb/aa/cc/cc/dd/ee"
 }
+
+fn guessed(id: TileId, x: Column, y: Size) -> Step {
+  :place([(id, Change { position: Position { x, y }, is_guess: true })])
+}
+
+test "a guessed move counts, unless the tile has a move that the editor hadn't seen" {
+  var board = four_tiles()
+  expect send(edit board, 1, [guessed("d", 6, 0)]) == []
+  _ = send(edit board, 1, [moved("a", 6, 2)])
+  expect send(edit board, 1, [guessed("a", 0, 1)]) == [:moved_by_other]
+  expect picture(board) == "ccccccdddddd/......bbbbbb/......aaaaaa"
+}
+
+test "a guessed move goes under a tile that someone else has put there" {
+  var board = four_tiles()
+  _ = send(edit board, 1, [moved("b", 0, 0)])
+  expect send(edit board, 1, [guessed("c", 0, 0)]) == []
+  expect picture(board) == "bbbbbbdddddd/cccccc....../aaaaaa......"
+}
