@@ -120,16 +120,22 @@ spec fn has_changed_only_rows(before: [Rect], after: [Rect], is_kept: [Bool]) ->
   }
 }
 
-// A tile that was put somewhere starts from there. Any other starts under the tiles that were above
-// it, which keeps a stack in order as it's pushed, and lets it fill the room that a move has left.
+// A tile that was put somewhere starts from there. Any other starts under the tiles that are above
+// it, which keeps a stack in order as it's pushed. A tile that was dropped onto it doesn't count,
+// so it can take the room that the move has left.
 fn first_row_to_try(pieces: [Piece], rects: [Rect], i: Size) -> Size {
   piece = pieces[i]
   if piece.stance is :moved | :guessed { return piece.rect.y }
 
   var row: Size = 0
   for j, other in pieces {
-    was_above = other.stance is not :moved | :guessed and other.rect.y < piece.rect.y
-    if was_above and other.rect.shares_columns(piece.rect) { row = max(row, rects[j].bottom()) }
+    is_above = if other.stance is :moved | :guessed {
+      other.rect.bottom() <= piece.rect.y
+    } else {
+      other.rect.y < piece.rect.y
+    }
+
+    if is_above and other.rect.shares_columns(piece.rect) { row = max(row, rects[j].bottom()) }
   }
 
   row

@@ -44,6 +44,14 @@ test "a move onto a held tile wins, and the held tile gets the next place" {
   expect rows([bar(0), bar(2, :held), tall]) == [5, 3, 0]
 }
 
+test "a move to a tile's own place doesn't let the one under it jump into a gap above" {
+  expect rows([
+    Piece { rect: rect(1, 0, 1, 1), stance: :loose },
+    Piece { rect: rect(0, 1, 2, 1), stance: :moved },
+    Piece { rect: rect(0, 2, 1, 1), stance: :loose },
+  ]) == [0, 1, 2]
+}
+
 test "arranging a layout again changes nothing" (pieces: List<Piece>) {
   // Pins are left out of the first round, since generated ones may overlap each other.
   rects = arrange(pieces.map(piece => Piece {
