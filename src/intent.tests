@@ -1,0 +1,112 @@
+import ./board { Board, Screen }
+import ./grid { Column, Width }
+import ./helpers { rect }
+import ./merge { Edit }
+
+// Reads a picture such as "aab/cc.", where each letter is a tile, and a capital is a pinned one.
+fn copy_of(picture: Str) -> List<Seen> {
+  var tiles = List<Seen>()
+  for y, row in picture.split('/').list() {
+    for x, letter in row.bytes {
+      if letter == '.' { continue }
+      id = "{Char(letter.lower_ascii())}"
+      if tiles.find_where(tile => tile.id == id) is some(i) {
+        corner = tiles[i].rect
+        tiles[i].rect = rect(corner.x, corner.y, x - corner.x + 1, y - corner.y + 1)
+      } else {
+        tiles.push(Seen { id, rect: rect(x, y, 1, 1), is_pinned: letter is 'A'..='Z' })
+      }
+    }
+  }
+
+  tiles
+}
+
+// Says in words what was found to be deliberate.
+fn found(before: Str, after: Str) -> Text {
+  var words = List<Text>()
+  for step in steps_between(copy_of(before), copy_of(after)) {
+    match step {
+      :add(tile) => words.push("add {tile.id}")
+      :remove(id) => words.push("remove {id}")
+      :reset(id) => words.push("reset {id}")
+      :place(changes) => for (id, change) in changes {
+        if change.position is not none {
+          words.push(if change.is_guess { "guess {id}" } else { "move {id}" })
+        }
+
+        if change.extent is not none { words.push("resize {id}") }
+      }
+    }
+  }
+
+  words.join(", ")
+}
+
+test "tiles that were pushed or rose aren't moves" {
+  expect found("ab/cd", "ab/cd") == ""
+  expect found("ab/cd", "bd/a./c.") == "move b"
+  expect found("ab/cd", "aa/cb/.d") == "resize a"
+  expect found("a/b/c", "n/a/b/c") == "add n, move n"
+  expect found("a/b/c", "b/c") == "remove a"
+  expect found("a/b/c", "./b/c") == "remove a"
+  expect found("an/P./b.", "n./P./a./b.") == "move n"
+}
+
+test "a tile that was dragged along a stack is the one move" {
+  expect found("a/b/c/d/e", "b/c/d/e/a") == "guess a"
+  expect found("a/b/c/d/e", "e/a/b/c/d") == "guess e"
+  expect found("a/b/c/d/e/f", "b/c/a/f/d/e") == "guess a, guess f"
+  expect found("./P/a", "a/P") == "guess a"
+}
+
+test "of two tiles that traded places, the one that went up is taken to have moved" {
+  expect found("a/b", "b/a") == "guess b"
+}
+
+test "a pushed tile that was also resized has only its size taken" {
+  expect found("a.n/b../c..", "n../a../bb./c..") == "resize b, move n"
+}
+
+type Small = Int where 0 <= it <= 5
+type Key = Int where 0 <= it <= 9
+data Drop { key: Key, x: Small, y: Small, w: Small, h: Small }
+
+fn drop(edit board: Board, screen: Screen, drops: [Drop]) {
+  for given in drops {
+    (id, position) = ("t{given.key}", Position { x: given.x % screen.columns, y: given.y })
+    extent = Extent { w: given.w % screen.columns + 1, h: given.h % 3 + 1 }
+    steps: List<Step> = [
+      :add(NewTile { id, title: "", extent }),
+      :place([(id, Change { position, extent })]),
+    ]
+    _ = merge.merge(edit board, Edit { base: board.revision, screen, steps })
+  }
+}
+
+fn seen_on(board: Board, screen: Screen) -> List<Seen> {
+  board.layout(screen).map(tile => Seen { id: tile.id, rect: tile.rect(), is_pinned: tile.pinned })
+}
+
+test "with nobody else editing, the replay gives just the editor's layout" (
+  screen: Screen,
+  history: List<Drop>,
+  pins: List<Key>,
+  removed: List<Key>,
+  drops: List<Drop>,
+) {
+  var board = Board()
+  drop(edit board, screen, history)
+  for key in pins.first_items(2) {
+    if board.find("t{key}") is some(index) { merge.set_pinned(edit board, index, true) }
+  }
+
+  var edited = copy board
+  steps: List<Step> = removed.first_items(2).map(key => Step.remove("t{key}"))
+  _ = merge.merge(edit edited, Edit { base: edited.revision, screen, steps })
+  drop(edit edited, screen, drops)
+
+  inferred = steps_between(seen_on(board, screen), seen_on(edited, screen))
+  expect merge.merge(edit board, Edit { base: board.revision, screen, steps: inferred }) == []
+  expect Set.of(seen_on(board, screen)) == Set.of(seen_on(edited, screen))
+}
