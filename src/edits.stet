@@ -6,8 +6,9 @@ import server/http { Request, Response, SignedIn }
 import server/private_rows { Private }
 import server/verbs { Verbs }
 import ./access
-import ./board { Change, Extent, Position, Screen, TileId, Title }
-import ./grid { Column, Height, Width }
+import ./board { Change, Extent, Position, Screen, TileId, Title, max_tiles }
+import ./grid { Column, Height, Rect, Width }
+import ./intent { Seen }
 import ./merge { Edit, NewTile, Skipped, Step }
 import ./state { database }
 import ./view { View }
@@ -15,6 +16,7 @@ import ./view { View }
 pub fn add_routes(edit router: http.Router<Text>) {
   router.with(http.Options { max_body: 2 << 20, cpu: 1s }, group => {
     group.write("POST /dashboards/:id/edits", post_actions)
+    group.write("POST /dashboards/:id/layouts", post_layout)
   })
 
   router.write("PUT /dashboards/:id/pins/:tile", pin)
@@ -76,6 +78,54 @@ fn position_on(screen: Screen, x: Column, y: Row) -> Position {
 
 fn outside_grid() -> error.Error {
   error.new(422, "That is outside the screen's columns.", code: "outside_grid")
+}
+
+// A tile as `board.Placement` shows it, so that a client can send back what it was given.
+data SentTile {
+  id: TileId,
+  title: Title = "",
+  x: Column,
+  y: Row,
+  w: Width,
+  h: Height,
+  pinned: Bool = false,
+  manual: Bool = false,
+}
+
+type SentLayout = List<SentTile> where it.size <= max_tiles
+
+// The client sends the layout that it began with, so a copy can be of any age.
+data LayoutBody is Json {
+  base: Size,
+  screen: Screen = :wide,
+  before: SentLayout,
+  after: SentLayout,
+}
+
+fn post_layout(caller: SignedIn<Text>, request: Request, id: Str, body: LayoutBody) -> Response {
+  (before, after) =
+    (checked_layout(body.before, body.screen), checked_layout(body.after, body.screen))
+  steps = request.compute(() => intent.steps_between(before, after))
+  save(caller, request, id, Edit { base: body.base, screen: body.screen, steps })
+}
+
+fn checked_layout(sent: [SentTile], screen: Screen) -> List<Seen> {
+  var tiles = List<Seen>()
+  for tile in sent {
+    rect = Rect { x: tile.x, y: tile.y, w: tile.w, h: tile.h }
+    if rect.x + rect.w > screen.columns { fail outside_grid() }
+    if tiles.any(other => other.id == tile.id) {
+      fail error.new(422, "A layout has a tile twice.", code: "duplicate_tile")
+    }
+
+    if tiles.any(other => other.rect.overlaps(rect)) {
+      fail error.new(422, "Two tiles of a layout overlap.", code: "overlap")
+    }
+
+    tiles.push(Seen { id: tile.id, title: tile.title, rect, is_pinned: tile.pinned })
+  }
+
+  tiles
 }
 
 data Merged is Json { dashboard: format.Flat<View>, skipped: List<Skipped> }

@@ -1,5 +1,4 @@
 import ./board { Board, Screen }
-import ./grid { Column, Width }
 import ./helpers { rect }
 import ./merge { Edit }
 

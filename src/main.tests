@@ -221,6 +221,61 @@ test "a move on a narrower screen is kept through a restart and a wide edit, unt
   })
 }
 
+// `before` and `after` are JSON lists of tiles.
+fn send_layout(editor: TestClient, path: Str, base: Int, before: Str, after: Str) -> Reply {
+  editor.post("{path}/layouts", "\{\"base\":{base},\"before\":{before},\"after\":{after}}")
+}
+
+// Writes tiles of the usual size, given each one's id, column and row.
+fn layout(tiles: [(Str, Int, Int)]) -> Text {
+  objects = tiles.map(
+    ((id, x, y)) => json.object()
+      .put("id", id)
+      .put("x", x)
+      .put("y", y)
+      .put("w", 6)
+      .put("h", 2)
+      .finish()
+  )
+  "[{objects.join(",")}]"
+}
+
+test "a stale layout brings its own move, and not the displacement that it shows" {
+  with_server(() => {
+    ann = sign_up("ann")
+    path = create_three_tiles(ann)
+    before = ann.get(path).json_at("layouts.wide.tiles")
+    expect send(ann, path, 1, "{move_action("c", 6, 0)},{add_action("d")}").status() == 200
+
+    merged = send_layout(ann, path, 1, before, layout([("b", 0, 0), ("a", 0, 2), ("c", 0, 4)]))
+    expect corners(merged) == "a:0,2 b:0,0 c:6,0 d:0,4" and merged.int_at("skipped.size") == 0
+
+    merged_again = send_layout(ann, path, 1, before, layout([
+      ("c", 0, 0),
+      ("a", 0, 2),
+      ("e", 6, 2),
+      ("b", 6, 0),
+    ]))
+    expect merged_again.json_at("skipped") == `[{"tile":"c","reason":"moved_by_other"}]`
+    expect corners(merged_again) == "a:0,2 b:0,0 c:6,0 d:0,4 e:6,2"
+  })
+}
+
+test "a layout that no grid could show is refused" {
+  with_server(() => {
+    ann = sign_up("ann")
+    path = create_dashboard(ann)
+    for (bad, code) in [
+      (layout([("a", 7, 0)]), "outside_grid"),
+      (layout([("a", 0, 0), ("a", 6, 0)]), "duplicate_tile"),
+      (layout([("a", 0, 0), ("b", 5, 1)]), "overlap"),
+    ] {
+      expect send_layout(ann, path, 0, "[]", bad).text_at("error") == code
+      expect send_layout(ann, path, 0, bad, "[]").text_at("error") == code
+    }
+  })
+}
+
 fn add_once(editor: TestClient, path: Str, i: Int) -> Reply {
   send(editor.with_header("idempotency-key", "key-{i}"), path, 0, add_action("tile-{i}"))
 }
@@ -248,6 +303,8 @@ fn set_up_customer(name: Str) -> Customer {
   added =
     send(owner, path, 0, `{"type":"add","id":"a","x":0,"y":0,"w":6,"h":1,"title":"` + name + `"}`)
   expect added.status() == 200
+  expect send(owner, path, 1, `{"type":"reset","id":"a"}`, "narrow").status() == 200
+  expect send_layout(owner, path, 1, layout([("a", 0, 0)]), layout([("a", 6, 0)])).status() == 200
   expect owner.put("{path}/pins/a", "").status() == 200
   editor = invite(owner, path, "{name}-editor", "editor")
   viewer = invite(owner, path, "{name}-viewer", "viewer")
@@ -257,6 +314,7 @@ fn set_up_customer(name: Str) -> Customer {
     people: [owner, editor, viewer],
     refused: [
       (viewer, "POST /dashboards/:id/edits"),
+      (viewer, "POST /dashboards/:id/layouts"),
       (editor, "PUT DELETE /dashboards/:id/pins/:tile"),
     ],
     leavers: [(spare, owner.new_request("DELETE", "{path}/members/{spare_id}", ""))],
