@@ -1,4 +1,4 @@
-import ./grid { Column, Height, Width }
+import ./grid { Column, Height, Rect, Width }
 import ./helpers { picture }
 
 fn added(id: TileId, w: Width, h: Height = 1) -> Step {
@@ -168,4 +168,118 @@ test "a guessed move goes under a tile that someone else has put there" {
   _ = send(edit board, 1, [moved("b", 0, 0)])
   expect send(edit board, 1, [guessed("c", 0, 0)]) == []
   expect picture(board) == "bbbbbbdddddd/cccccc....../aaaaaa......"
+}
+
+// What follows plays random sessions of stale editors, and checks the rules cell by cell, with none
+// of the code's geometry.
+
+type Key = Int where 0 <= it <= 5
+type Small = Int where 0 <= it <= 7
+type Deed = add | move | guess | resize | remove | reset | pin | unpin
+data Turn { deed: Deed, key: Key, screen: Screen, age: Small, x: Small, y: Small }
+
+fn cells(rect: Rect) -> Set<(Int, Int)> {
+  var covered = Set<(Int, Int)>()
+  for x in rect.x..rect.x + rect.w {
+    for y in rect.y..rect.y + rect.h { covered.add((x, y)) }
+  }
+
+  covered
+}
+
+fn expect_tidy(board: Board, screen: Screen, live: Set<Text>) {
+  layout = board.layout(screen)
+  expect layout.size == live.size and Set.of(layout.map(tile => Text(tile.id))) == live
+
+  var taken = Set<(Int, Int)>()
+  for tile in layout {
+    expect tile.x + tile.w <= screen.columns and not taken.has_any(cells(tile.rect()))
+    taken.add_all(cells(tile.rect()))
+  }
+
+  for tile in layout {
+    expect tile.pinned
+      or tile.y == 0
+      or any x in tile.x..tile.x + tile.w { taken.has((x, tile.y - 1)) }
+  }
+}
+
+fn Turn.step(self, id: TileId) -> Step {
+  match @deed {
+    :add => added(id, @x + 1, @y % 3 + 1)
+    :move => moved(id, @x % @screen.columns, @y)
+    :guess => guessed(id, @x % @screen.columns, @y)
+    :resize => resized(id, @x % @screen.columns + 1, @y % 3 + 1)
+    :remove => :remove(id)
+    :reset | :pin | :unpin => if @screen is :wide { :place([]) } else { :reset(id) }
+  }
+}
+
+// The cells that a turn deliberately asks for.
+fn Turn.aim(self, was: Rect) -> Set<(Int, Int)> {
+  columns = @screen.columns
+  w = @x % columns + 1
+  match @deed {
+    :move => cells(Rect { ..was, x: min(@x % columns, columns - was.w), y: @y })
+    :resize => cells(Rect { x: min(was.x, columns - w), y: was.y, w, h: @y % 3 + 1 })
+    else => Set()
+  }
+}
+
+test "the rules hold through any session" (turns: List<Turn>) {
+  var board = Board(), live = Set<Text>()
+  var last_move = Map<(Text, Screen), Int>()
+  for key in 0..4 {
+    _ = send(edit board, 0, [added("t{key}", 3 * key + 2, key % 2 + 1)])
+    live.add("t{key}")
+  }
+
+  for turn in turns {
+    (before, id, base) = (copy board, "t{turn.key}", max(board.revision - turn.age, 0))
+    var is_applied = false
+    if turn.deed is :pin | :unpin {
+      if board.find(id) is some(index) { set_pinned(edit board, index, turn.deed is :pin) }
+    } else {
+      is_applied = send(edit board, base, [turn.step(id)], turn.screen) == []
+    }
+
+    if is_applied and turn.deed is :add { live.add(id) }
+    if is_applied and turn.deed is :remove { _ = live.swap_remove(id) }
+    for screen in Screen.all { expect_tidy(board, screen, live) }
+
+    aim = if before.find(id) is some(i) {
+      turn.aim(before.tiles[i].on(turn.screen).rect)
+    } else {
+      Set()
+    }
+
+    for was in before.tiles {
+      now = board.tiles[board.find(was.id) else continue]
+      for screen in Screen.all {
+        (from, to) = (was.on(screen).rect, now.on(screen).rect)
+        if was.is_pinned and now.is_pinned { expect to == from }
+
+        moved_in = last_move.get((was.id, screen)) else continue
+        if was.id == id
+            and screen == turn.screen
+            and turn.deed is :move | :guess | :resize | :reset {
+          if turn.deed is not :guess or moved_in <= base { continue }
+        }
+
+        expect to.x == from.x and to.w == from.w and to.h == from.h
+        is_pushing_here = screen == turn.screen and turn.deed is :move | :guess | :resize
+        if is_pushing_here and moved_in > base and not aim.has_any(cells(from)) {
+          expect to.y <= from.y
+        }
+      }
+    }
+
+    if not is_applied { continue }
+    if turn.deed is :move | :guess { last_move[(id, turn.screen)] = board.revision }
+    if turn.deed is :reset and turn.screen is not :wide {
+      _ = last_move.swap_remove((id, turn.screen))
+    }
+
+    if turn.deed is :remove { last_move.retain(((tile, _), _) => tile != id) }
+  }
 }
