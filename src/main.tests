@@ -300,11 +300,25 @@ test "whatever fails, an acknowledged edit is kept and a retry doesn't replay it
 fn set_up_customer(name: Str) -> Customer {
   owner = sign_up(name)
   path = create_dashboard(owner, "{name}'s dashboard")
-  added =
-    send(owner, path, 0, `{"type":"add","id":"a","x":0,"y":0,"w":6,"h":1,"title":"` + name + `"}`)
-  expect added.status() == 200
-  expect send(owner, path, 1, `{"type":"reset","id":"a"}`, "narrow").status() == 200
-  expect send_layout(owner, path, 1, layout([("a", 0, 0)]), layout([("a", 6, 0)])).status() == 200
+  actions = [
+    `{"type":"add","id":"a","x":0,"y":0,"w":6,"h":1,"title":"` + name + `"}`,
+    add_action("b"),
+    move_action("b", 0, 0),
+    `{"type":"resize","id":"a","w":2,"h":2}`,
+    `{"type":"reset","id":"a"}`,
+    `{"type":"remove","id":"b"}`,
+  ]
+
+  for base, action in actions {
+    expect send(owner, path, base, action, "narrow").status() == 200
+  }
+
+  for screen in ["wide", "medium", "narrow"] {
+    tile = `[{"id":"c","x":0,"y":0,"w":1,"h":1}]`
+    body = `{"base":6,"screen":"` + screen + `","before":[],"after":` + tile + "}"
+    expect owner.post("{path}/layouts", body).status() == 200
+  }
+
   expect owner.put("{path}/pins/a", "").status() == 200
   editor = invite(owner, path, "{name}-editor", "editor")
   viewer = invite(owner, path, "{name}-viewer", "viewer")
