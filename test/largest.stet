@@ -1,0 +1,115 @@
+// Sends the built server the largest and slowest requests that it allows, and then kills it.
+import exec
+import json { Json }
+import random
+import settings
+import unix
+import web
+
+const max_tiles = 200
+
+data Login is Json { name: Text, password: Text }
+data Joined is Json { token: Text }
+data Created is Json { id: Text }
+data Tile is Json { id: Text, title: Text, x: Int, y: Int, w: Int, h: Int }
+data Layout { tiles: List<Tile> }
+data Layouts { wide: Layout, medium: Layout, narrow: Layout }
+data Dashboard is Json { revision: Int, layouts: Layouts }
+data Rearranged is Json { base: Int, before: List<Tile>, after: List<Tile> }
+
+data Action {
+  kind: Text,
+  id: Text = "",
+  x: Int? = none,
+  y: Int? = none,
+  w: Int? = none,
+  h: Int? = none,
+}
+
+Action is Json { kind as "type" }
+data Edit is Json { base: Int, screen: Text, actions: List<Action> }
+
+// Starts the server, and waits until it says that it's ready.
+fn start() -> exec.Child {
+  program = settings.program("PROGRAM") else panic("PROGRAM isn't set")
+  options = exec.Start { output: :pipe, error: :inherit, overrides: exec.any_environment() }
+  :started(server) = exec.start(program, options) else panic("the server didn't start")
+  if Exec.stream(server, :output)?.next() is none { panic("the server didn't start") }
+  server
+}
+
+fn tile_id(i: Int) -> Text { i.zero_pad(64) }
+
+// Returns one column of the tallest tiles, with the longest ids and titles.
+fn stack(order: [Int]) -> List<Tile> {
+  List.filled_by(order.size, i => {
+    Tile {
+      id: tile_id(order[i]),
+      title: "📈".repeat(200),
+      x: 0,
+      y: i * 100,
+      w: 1 + order[i] % 12,
+      h: 100,
+    }
+  })
+}
+
+// A request that's over the server's limit on CPU time fails, and so fails this script.
+fn timed<T: Json>(api: web.Client, label: Str, path: Url, body: T) -> Dashboard {
+  started = Clock.monotonic()
+  dashboard = api.post_json<Dashboard>(path, json.encode(body))
+  Console.print("{label}: {(Clock.monotonic() - started).ms()} ms")
+  dashboard
+}
+
+// The same action for each tile, from a copy that showed none of the moves since revision 1.
+fn for_all(screen: Str, action: Action) -> Edit {
+  Edit {
+    base: 1,
+    screen,
+    actions: List.filled_by(max_tiles, i => Action { ..action, id: tile_id(i) }),
+  }
+}
+
+fn main() {
+  url = settings.url("URL") else panic("URL isn't set")
+  var api = web.Client { site: web.site(url) }, server = start()
+  login = Login { name: "ann", password: "a long password" }
+  api.auth = web.bearer_from_secret(api.post_json<Joined>("/join", json.encode(login)).token, url)
+  id = api.post_json<Created>("/dashboards", `{"name":"Ops"}`).id
+
+  var order = List.filled_by(max_tiles, i => Int(i)), before = List<Tile>(), rng = random.new(1)
+  for base, label in ["add all", "reverse", "shuffle"] {
+    if label == "reverse" { order.reverse() }
+    if label == "shuffle" { rng.shuffle(edit order) }
+    after = stack(order)
+    merged = timed(api, label, "/dashboards/{id}/layouts", Rearranged { base, before, after })
+    if merged.layouts.wide.tiles.sorted_by(tile => tile.y) != after {
+      panic("the layout isn't the editor's")
+    }
+
+    before = after
+  }
+
+  edits: Url = "/dashboards/{id}/edits"
+  for screen in ["wide", "medium", "narrow"] {
+    for y in [0, 50, 10_000] {
+      _ = timed(api, "move on {screen}", edits, for_all(screen, Action { kind: "move", x: 0, y }))
+    }
+  }
+
+  _ = timed(api, "resize", edits, for_all("wide", Action { kind: "resize", w: 1, h: 99 }))
+  saved = timed(api, "reset", edits, for_all("medium", Action { kind: "reset" }))
+
+  _ = exec.stop(server, :kill, 0s)
+  server = start()
+  if api.get_json<Dashboard>("/dashboards/{id}") != saved { panic("an edit was lost") }
+
+  emptied = timed(api, "remove", edits, for_all("wide", Action { kind: "remove" }))
+  if not emptied.layouts.narrow.tiles.is_empty() { panic("a removed tile is still there") }
+
+  // On Windows, :term is a kill.
+  if exec.stop(server, :term, 10s) is not :exited(0) and Process.system() is not :windows {
+    panic("the server didn't stop cleanly")
+  }
+}
