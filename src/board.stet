@@ -288,6 +288,15 @@ pub fn Board.place(edit self, screen: Screen, base: Size, changes: [Change]) {
   require changes.size == @tiles.size
   claim only_screen_differs(old @tiles, @tiles, screen)
 
+  // A deliberate change gives its tile the column and size that were asked for, and a move is
+  // recorded.
+  claim every i, was in old @tiles {
+    if not was.is_pinned and not changes[i].is_guess {
+      same_but_row(@tiles[i].on(screen).rect, changes[i].applied_to(was.on(screen).rect, screen))
+        and (changes[i].position is none or @tiles[i].on(screen).moved_in == @revision)
+    }
+  }
+
   // A tile that the editor didn't touch keeps its column and size, and doesn't count as moved.
   claim every i, was in old @tiles {
     if changes[i] == Change {} { only_row_differs(was.on(screen), @tiles[i].on(screen)) }
@@ -381,6 +390,18 @@ fn Board.piece_for(self, tile: Tile, screen: Screen, base: Size, change: Change)
 // A move and a resize may each fit and not both together, so the result is shifted left to fit.
 fn Change.applied_to(self, rect: Rect, screen: Screen) -> Rect {
   claim fits(result, screen)
+  claim if @extent is some(asked) {
+    result.h == asked.h and (asked.w > screen.columns or result.w == asked.w)
+  }
+
+  claim if @position is some(asked) {
+    result.y == asked.y and (asked.x + result.w > screen.columns or result.x == asked.x)
+  }
+
+  claim if @extent is none and fits(rect, screen) { result.w == rect.w and result.h == rect.h }
+  claim if @position is none {
+    result.y == rect.y and (rect.x + result.w > screen.columns or result.x == rect.x)
+  }
 
   w = min(@extent?.w else rect.w, screen.columns)
   x = min(@position?.x else rect.x, screen.columns - w)
