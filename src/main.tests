@@ -309,13 +309,10 @@ fn set_up_customer(name: Str) -> Customer {
     `{"type":"remove","id":"b"}`,
   ]
 
-  for base, action in actions {
-    expect send(owner, path, base, action, "narrow").status() == 200
-  }
-
+  expect send(owner, path, 0, actions.join(","), "narrow").status() == 200
   for screen in ["wide", "medium", "narrow"] {
-    tile = `[{"id":"c","x":0,"y":0,"w":1,"h":1}]`
-    body = `{"base":6,"screen":"` + screen + `","before":[],"after":` + tile + "}"
+    tiles = `[{"id":"a","x":0,"y":0,"w":1,"h":1},{"id":"b","x":1,"y":0,"w":1,"h":1}]`
+    body = `{"base":1,"screen":"` + screen + `","before":` + tiles + `,"after":` + tiles + "}"
     expect owner.post("{path}/layouts", body).status() == 200
   }
 
