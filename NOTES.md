@@ -3,10 +3,13 @@
 ## Open questions about the spec
 - **Does an editor send actions, or the layout that they ended with?** The service takes both. A
   layout can't always show who moved what: a swap of two stacked tiles looks the same whichever was
-  dragged. So there, a move that changes only a tile's row gives way to any move that its editor
-  hadn't seen.
+  dragged. So there, a move that changes only a tile's row is a guess, and gives way to any move that
+  its editor hadn't seen. Once merged, a guess counts as a move. So if two stale layouts both seem to
+  move one tile up or down, the first wins even if it was a wrong guess, and the second editor is
+  told. Actions have no such doubt.
 - **How long does a deliberate move hold its place?** Against every edit from a copy that didn't
-  show it. An editor who has seen a tile may push it down like any other.
+  show it. An editor who has seen a tile may push it down like any other. It always rises if
+  the tiles above it go, even if they were pushed away.
 - **Which of two deliberate moves wins?** The one that arrives later.
 - **Which screen widths are there?** Wide (12 columns), medium (6) and narrow (2). The wide layout
   leads, and the others follow it.
@@ -21,3 +24,27 @@
 5. What I adjusted by hand at one width isn't undone by an edit at another.
 6. Only a dashboard's members see it, and only its editors and owners change it.
 7. An edit that was acknowledged is never lost.
+
+## Other rules
+- Moves and resizes of one tile merge. If together they'd pass the right edge, the tile shifts left.
+- A move is replayed at the column and row that it named, whatever has changed around it since.
+- A tile that's dropped onto a pinned one, or grows into one, goes to the first free place below.
+- A tile that another is dropped onto goes up, if the move has left room there, and otherwise down.
+- Tiles rise straight up and never through another, so a gap above a pin may stay open.
+- A removal beats a move or a resize, in either order. A pinned tile has to be unpinned first.
+- A pin fixes a tile where it is when the request arrives.
+- A stale edit never touches a tile that someone else added since, even under an id that it knows.
+- Every accepted edit makes a revision, even if all of it was skipped. One from a revision that
+  doesn't exist yet gets 409, and one with any malformed part is refused whole.
+- When the wide layout changes, the narrower ones wrap their tiles in its reading order, at its sizes
+  or the screen's width. A screen on which that same edit moved or resized a tile isn't wrapped again.
+- Resizing a tile on a narrower screen keeps only its size. Moving it there anchors its size and
+  place. It may rise from its anchor, and returns when the gap fills. A move or a resize on that
+  screen, or any new pin, sets each anchor to where its tile then is.
+- A tile that's added on a narrower screen gets that size on the others, and goes at the wide one's
+  bottom.
+- An owner can add any user by name, without their consent. Accounts can't be deleted.
+- Someone who isn't a member gets 404, and a member without the right gets 403.
+- Limits: 200 tiles, 200 actions in an edit, a height of 100 rows, a row number of 1,000,000,000 in a
+  request, 200 characters in a title or a dashboard's name, 1,000 members, and 1,000 dashboards that
+  one user created. A tile's id is 1 to 64 letters, digits, `-` or `_`.

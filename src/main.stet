@@ -1,4 +1,8 @@
 // A server for shared dashboards, which merges edits that were made on stale copies.
+//
+// An edit comes in by edits.stet, as actions or as a whole layout whose moves intent.stet works
+// out. merge.stet replays it on the Board of board.stet, whose claims hold the rules about tiles.
+// The geometry is in grid.stet (rising), arrange.stet (pushing) and flow.stet (wrapping).
 
 import cores
 import settings
