@@ -88,12 +88,14 @@ couldn't be replayed. The reason is `missing`, `pinned`, `moved_by_other` (for a
 Proved, of every board that the code can make (src/board.stet):
 - No tiles overlap or extend past the grid, and each screen's layout has each tile exactly once.
 - No operation on a board changes a pinned tile, on any screen, but for unpinning that tile.
-- When a step moves or resizes tiles, it gives them the column and size that were asked for, if those
-  fit. It leaves the other screens alone, and the untouched tiles in their columns.
+- A step that deliberately moves or resizes unpinned tiles gives them the column and size that were
+  asked for, if those fit. It leaves the other screens alone, and other tiles in their columns.
 - That step never pushes down a tile whose move the editor hadn't seen, or changes its column or
-  size, unless it deliberately changes that tile or puts another on its cells. A guess does neither.
-- When a narrower screen follows the wide one, a tile that was resized there keeps its size, and one
-  that was moved there also keeps its column, and is no lower than its anchor (see NOTES.md).
+  size, unless it deliberately changes that tile or puts another on its cells. A guessed move
+  doesn't count as deliberate here.
+- On a narrower screen, that step marks a tile that it resizes, and anchors one that it moves. When
+  the screen follows the wide one, a marked tile keeps its size, and an anchored one has its anchor's
+  column and size, and is no lower (see NOTES.md).
 
 It's also proved that a dashboard's name and tiles are only read for its members, and by the checks
 below.
@@ -102,7 +104,8 @@ Checked on every change, before it's saved: only editors and owners change a lay
 change pins and members (though anyone may leave), and each dashboard keeps an owner.
 
 Only tested:
-- Turning requests into steps, deciding which are skipped, and writing the replies.
+- Turning requests into steps, numbering revisions, deciding what's skipped, and writing replies.
+- That marks and anchors outlast pinning and unpinning.
 - Telling moves from displacement in a whole layout, and that replaying them gives that layout.
 - Which rows moved and pushed tiles end up in, the order on narrower screens, and that no gap is left.
 - That an acknowledged edit outlasts crashes and disk faults, and that edits at the same time merge.

@@ -318,6 +318,17 @@ pub fn Board.place(edit self, screen: Screen, base: Size, changes: [Change]) {
     }
   }
 
+  // Any change there, but for a guess that gave way, marks its tile as adjusted by hand.
+  claim every i, was in old @tiles {
+    is_accepted = not changes[i].is_guess or not base < was.on(screen).moved_in < @revision
+    if screen is not :wide and not was.is_pinned {
+      (changes[i].extent is none or @tiles[i].on(screen).adjustment is not :automatic)
+        and (changes[i].position is none
+          or not is_accepted
+          or @tiles[i].on(screen).adjustment is :anchored(_))
+    }
+  }
+
   // A move that the editor hadn't seen isn't pushed down, unless they aimed a tile right at it.
   claim every i, was in old @tiles {
     if base < was.on(screen).moved_in < @revision
