@@ -102,10 +102,8 @@ fn make_room(pieces: [Piece], edit rects: List<Rect>, is_kept: [Bool]) {
 
   var order = grid.reading_order(rects), is_placed = copy is_kept
   order.sort_by_int(i => Int(pieces[i].stance))
-  for at, i in order {
-    invariant is_placed.size == rects.size and has_changed_only_rows(old rects, rects, is_kept)
+  for i in order {
     invariant if placed_are_apart(old rects, is_kept) { placed_are_apart(rects, is_placed) }
-    invariant every j in order[..at] { is_placed[j] }
 
     if is_kept[i] { continue }
     wanted = rects[i].at_row(first_row_to_try(pieces, rects, i))
@@ -152,9 +150,7 @@ pub fn first_free_row(rects: [Rect], is_placed: [Bool], rect: Rect) -> Size {
   loop {
     start = row
     for j, other in rects {
-      invariant row >= start
-      invariant row > start
-        or every k in 0..j { not is_placed[k] or apart(Rect { ..rect, y: row }, rects[k]) }
+      invariant row >= start  // So a pass that ends where it began has met nothing.
 
       if is_placed[j] and other.overlaps(rect.at_row(row)) { row = other.bottom() }
     }

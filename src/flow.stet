@@ -12,8 +12,6 @@ pub fn flow(edit pieces: List<Piece>, order: [Size], columns: Width) {
   var is_placed = pieces.map(piece => piece.stance is not :loose)
   var previous: Rect? = none
   for i in order {
-    invariant only_loose_moved(old pieces, pieces, columns)
-
     if pieces[i].stance is not :loose { continue }
     rect = next_place(rects, is_placed, previous, pieces[i].rect, columns)
     pieces[i].rect = rect

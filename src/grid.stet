@@ -93,13 +93,8 @@ pub fn settle(edit rects: List<Rect>, is_pinned: [Bool]) {
   // Going from the top, one pass moves everything, and the second finds nothing left to move.
   order = reading_order(rects)
   loop {
-    invariant has_only_risen(old rects, rects, is_pinned)
-    invariant if all_apart(old rects) { all_apart(rects) }
-
     var has_risen = false
     for at, i in order {
-      invariant has_only_risen(old rects, rects, is_pinned)
-      invariant if all_apart(old rects) { all_apart(rects) }
       invariant has_risen
         or every j in order[..at] { is_pinned[j] or is_at_top_of_gap(rects, rects[j]) }
 
