@@ -221,6 +221,88 @@ test "a move on a narrower screen is kept through a restart and a wide edit, unt
   })
 }
 
+fn resize_action(id: Str, w: Int, h: Int) -> Text {
+  json.object().put("type", "resize").put("id", id).put("w", w).put("h", h).finish()
+}
+
+// Returns the path of a dashboard at revision 2, on which a tile was moved to `row` on `screen`.
+fn create_with_move(owner: TestClient, ids: [Str], screen: Str, moved: Str, row: Int) -> Text {
+  path = create_dashboard(owner)
+  expect send(owner, path, 0, ids.map(id => add_action(id)).join(",")).status() == 200
+  expect send(owner, path, 1, move_action(moved, 0, row), screen).status() == 200
+  path
+}
+
+// Lists a screen's one column of tiles from the top, each with its row, and a star if it's manual.
+fn stack(reply: Reply, screen: Str) -> Text {
+  tiles = List.filled_by(reply.int_at("layouts.{screen}.tiles.size"), i => {
+    tile = "layouts.{screen}.tiles.{i}"
+    expect reply.int_at("{tile}.x") == 0
+    row = reply.int_at("{tile}.y")
+    star = if reply.json_at("{tile}.manual") == "true" { "*" } else { "" }
+    (row, "{reply.text_at("{tile}.id")}{row}{star}")
+  })
+
+  tiles.sorted().map(((_, text)) => copy text).join(" ")
+}
+
+test "a hand-moved tile stays under one that grows on wide, until it's reset" {
+  with_server(() => {
+    ann = sign_up("ann")
+    path = create_with_move(ann, ["a", "b"], "narrow", "a", 2)
+    grown = send(ann, path, 2, resize_action("b", 6, 3))
+    expect stack(grown, "narrow") == "b0 a3*" and stack(grown, "medium") == "a0 b2"
+    expect stack(send(ann, path, 3, `{"type":"reset","id":"a"}`, "narrow"), "narrow") == "a0 b2"
+  })
+}
+
+test "a hand-moved tile keeps its place when a tile is added at the top on wide" {
+  with_server(() => {
+    ann = sign_up("ann")
+    path = create_with_move(ann, ["a", "b"], "narrow", "a", 2)
+    added = send(ann, path, 2, `{"type":"add","id":"z","w":12,"h":2,"x":0,"y":0}`)
+    expect stack(added, "narrow") == "z0 b2 a4*"
+  })
+}
+
+test "a hand-moved tile keeps its place on medium, after a restart" {
+  with_server(() => {
+    ann = sign_up("ann")
+    path = create_with_move(ann, ["a", "b", "c", "d"], "medium", "a", 6)
+    expect stack(ann.get(path), "medium") == "b0 c2 d4 a6*"
+    kill()
+    start([])
+    expect stack(send(ann, path, 2, resize_action("c", 6, 4)), "medium") == "b0 c2 d6 a8*"
+  })
+}
+
+test "a tile that rises on wide doesn't pass a hand-moved one" {
+  with_server(() => {
+    ann = sign_up("ann")
+    path = create_with_move(ann, ["a", "b", "c", "d"], "narrow", "d", 4)
+    expect stack(ann.get(path), "narrow") == "a0 b2 d4* c6"
+    expect stack(send(ann, path, 2, `{"type":"remove","id":"a"}`), "narrow") == "b0 d2* c4"
+  })
+}
+
+test "a tile that was moved by hand to the top row stays there" {
+  with_server(() => {
+    ann = sign_up("ann")
+    path = create_with_move(ann, ["a", "b", "c", "d"], "narrow", "d", 0)
+    actions = [move_action("c", 0, 0), `{"type":"add","id":"e","w":12,"h":2}`]
+    expect stack(send(ann, path, 2, actions.join(",")), "narrow") == "d0* c2 b4 a6 e8"
+  })
+}
+
+test "a hand-moved tile passes a pinned one to find room" {
+  with_server(() => {
+    ann = sign_up("ann")
+    path = create_with_move(ann, ["a", "b", "c"], "narrow", "a", 2)
+    expect stack(ann.put("{path}/pins/c", ""), "narrow") == "b0 a2* c4"
+    expect stack(send(ann, path, 3, resize_action("b", 6, 3)), "narrow") == "b0 c4 a6*"
+  })
+}
+
 // `before` and `after` are JSON lists of tiles.
 fn send_layout(editor: TestClient, path: Str, base: Int, before: Str, after: Str) -> Reply {
   editor.post("{path}/layouts", "\{\"base\":{base},\"before\":{before},\"after\":{after}}")
