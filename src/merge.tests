@@ -1,3 +1,4 @@
+import ./board { Tile }
 import ./grid { Column, Height, Rect, Width }
 import ./helpers { picture }
 
@@ -281,5 +282,81 @@ test "the rules hold through any session" (turns: List<Turn>) {
     }
 
     if turn.deed is :remove { last_move.retain(((tile, _), _) => tile != id) }
+  }
+}
+
+// What follows plays sessions on a dashboard that was rearranged by hand, and checks that its order
+// lasts. An edit takes its screen and its age from its first turn.
+
+type Few = List<Turn> where it.size <= 3
+data Round { first: Turn, more: Few }
+
+fn is_anchored(tile: Tile, screen: Screen) -> Bool { tile.on(screen).adjustment is :anchored(_) }
+
+fn columns_of(rect: Rect) -> Set<Int> { Set.of(cells(rect).map(((x, _)) => x)) }
+
+// Says whether `a` is above `b`, or none if they share no column.
+fn is_above(a: Tile, b: Tile, screen: Screen) -> Bool? {
+  (first, second) = (a.on(screen).rect, b.on(screen).rect)
+  if columns_of(first).has_any(columns_of(second)) { first.y < second.y } else { none }
+}
+
+// `exempt` has the tiles that the edit reset on this screen, or deliberately moved on wide.
+fn expect_order_kept(before: Board, after: Board, screen: Screen, exempt: Set<Text>) {
+  survivors = before.tiles.filter_map(was => {
+    now = after.tiles[try after.find(was.id)]
+    if now.added_in == was.added_in { some((copy was, copy now)) } else { none }
+  })
+
+  for (was, now) in survivors {
+    if not is_anchored(was, screen) or (exempt.has(was.id) and not is_anchored(now, screen)) {
+      continue
+    }
+
+    (from, to) = (was.on(screen).rect, now.on(screen).rect)
+    expect is_anchored(now, screen) and to.at_row(0) == from.at_row(0)
+    if from.y == 0 { expect to.y == 0 }
+    for (other_was, other_now) in survivors {
+      if now.is_pinned or other_now.is_pinned { continue }
+      if exempt.has(other_was.id) and not is_anchored(other_now, screen) { continue }
+      was_above = is_above(other_was, was, screen) else continue
+      expect (is_above(other_now, now, screen) else continue) == was_above
+    }
+  }
+}
+
+test "only a move or a resize on a screen changes the order that was set by hand there" (
+  rounds: List<Round>,
+) {
+  var board = Board()
+  _ = send(edit board, 0, List.filled_by(5, key => added("t{key}", [6, 3, 1, 3, 6][key], 2)))
+  _ = send(edit board, 1, [moved("t1", 3, 4)], :medium)
+  _ = send(edit board, 2, [moved("t0", 0, 4)], :narrow)
+
+  for Round { first, more } in rounds {
+    before = copy board
+    var turns = List<Turn>()
+    if first.deed is :pin | :unpin {
+      set_pinned(edit board, board.find("t{first.key}") else continue, first.deed is :pin)
+    } else {
+      turns = ([first] + more).map(turn => Turn { ..turn, screen: first.screen })
+      steps = turns.map(turn => turn.step("t{turn.key}"))
+      _ = send(edit board, max(board.revision - first.age, 0), steps, first.screen)
+    }
+
+    for screen in [Screen.medium, :narrow] {
+      expect_tidy(board, screen, Set.of(board.tiles.map(tile => Text(tile.id))))
+      if turns.any(turn => turn.screen == screen and turn.deed is :move | :guess | :resize) {
+        continue
+      }
+
+      exempting = turns.filter(turn => match turn.deed {
+        :move => turn.screen is :wide
+        :reset | :pin | :unpin => turn.screen == screen
+        else => false
+      })
+
+      expect_order_kept(before, board, screen, Set.of(exempting.map(turn => "t{turn.key}")))
+    }
   }
 }
