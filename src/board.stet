@@ -3,7 +3,7 @@ import json { Json }
 import server/store
 import ./arrange { Piece, Stance }
 import ./flow
-import ./grid { Column, Height, Rect, Width, all_apart, apart, same_but_row }
+import ./grid { Column, Height, Rect, Width, all_apart, apart, is_above, same_but_row }
 
 pub table Screen | columns: Width {
   wide           | 12
@@ -216,12 +216,19 @@ pub fn Board.unpin(edit self, index: Size) {
 }
 
 // Lays a narrower screen out again, with the tiles in the wide layout's order and at its sizes,
-// apart from what was adjusted by hand.
-pub fn Board.follow_wide(edit self, screen: Screen) {
+// apart from what was adjusted by hand. Only the `newcomers` may change sides of a hand-moved tile.
+pub fn Board.follow_wide(edit self, screen: Screen, newcomers: Set<TileId>) {
   require screen is not :wide
   claim only_rects_differ(old @tiles, @tiles, screen)
   claim every i, tile in @tiles {
     tile.is_pinned or is_in_step((old @tiles)[i], screen, tile.on(screen).rect)
+  }
+
+  claim keeps_hand_order(old @tiles, @tiles, screen, newcomers)
+  claim every i, was in old @tiles {
+    if is_hand_moved(was, screen) and was.on(screen).rect.y == 0 {
+      @tiles[i].on(screen).rect.y == 0
+    }
   }
 
   var pieces = @tiles.map(tile => tile.piece_to_flow(screen))
@@ -238,6 +245,33 @@ pub spec fn is_in_step(tile: Tile, screen: Screen, rect: Rect) -> Bool {
   }
 }
 
+// No tile that was above a hand-moved one is now below it, nor the other way round.
+pub spec fn keeps_hand_order(
+  before: [Tile],
+  after: [Tile],
+  screen: Screen,
+  newcomers: Set<TileId>,
+) -> Bool {
+  after.size == before.size and every i, upper in before {
+    every j, lower in before {
+      if (is_hand_moved(upper, screen) or is_hand_moved(lower, screen))
+          and not may_change_sides(upper, screen, newcomers)
+          and not may_change_sides(lower, screen, newcomers)
+          and is_above(upper.on(screen).rect, lower.on(screen).rect) {
+        not is_above(after[j].on(screen).rect, after[i].on(screen).rect)
+      }
+    }
+  }
+}
+
+pub spec fn is_hand_moved(tile: Tile, screen: Screen) -> Bool {
+  tile.on(screen).adjustment is :anchored(_)
+}
+
+pub spec fn may_change_sides(tile: Tile, screen: Screen, newcomers: Set<TileId>) -> Bool {
+  tile.is_pinned or (newcomers.has(tile.id) and not is_hand_moved(tile, screen))
+}
+
 fn Tile.piece_to_flow(self, screen: Screen) -> Piece {
   slot = @on(screen)
   if @is_pinned { return Piece { rect: slot.rect, stance: :pinned } }
@@ -251,13 +285,12 @@ fn Tile.piece_to_flow(self, screen: Screen) -> Piece {
   }
 }
 
-// Forgets what was done by hand to a tile on a narrower screen.
+// Forgets what was done by hand to a tile on a narrower screen, so that it can follow the wide one.
 pub fn Board.reset(edit self, screen: Screen, index: Size) {
   require screen is not :wide and index < @tiles.size and not @tiles[index].is_pinned
   claim only_screen_differs(old @tiles, @tiles, screen)
 
   @tiles[index] = @tiles[index].with_slot(screen, Slot { rect: @tiles[index].on(screen).rect })
-  @follow_wide(screen)
 }
 
 pub data Position { x: Column, y: Size }

@@ -36,6 +36,11 @@ pub spec fn all_apart(rects: [Rect]) -> Bool {
 // The two differ at most in their row.
 pub spec fn same_but_row(a: Rect, b: Rect) -> Bool { a.x == b.x and a.w == b.w and a.h == b.h }
 
+// The two share a column, and `a` is higher in it.
+pub spec fn is_above(a: Rect, b: Rect) -> Bool {
+  a.x < b.x + b.w and b.x < a.x + a.w and a.y + a.h <= b.y
+}
+
 // It's in the top row, or directly under another rectangle, so it has no gap to rise into.
 pub spec fn is_at_top_of_gap(rects: [Rect], rect: Rect) -> Bool {
   rect.y == 0 or any above in rects {

@@ -20,29 +20,38 @@ const narrower_screens: List<Screen> = [:medium, :narrow]
 pub fn merge(edit board: Board, given: Edit) -> List<Skipped> {
   require given.base <= board.revision
 
-  var skipped = List<Skipped>()
+  // The newcomers are the tiles that this edit adds, or surely moves on wide.
+  var skipped = List<Skipped>(), newcomers = Set<TileId>(), reset = Set<TileId>()
   wide_before = board.layout(:wide)
+  is_rearranged = given.steps.any(step => step.is_placement())
   board.start_revision()
   for step in given.steps {
     match step {
-      :add(tile) => add(edit board, given, tile) catch Skipped(skip) { skipped.push(skip) }
-      :remove(id) => board.remove(find(board, given.base, id)) catch Skipped(skip) {
-        skipped.push(skip)
+      :add(tile) => {
+        add(edit board, given, tile)
+        newcomers.add(tile.id)
       }
-      :reset(id) => board.reset(given.screen, find(board, given.base, id)) catch Skipped(skip) {
-        skipped.push(skip)
+      :remove(id) => board.remove(find(board, given.base, id))
+      :reset(id) => {
+        board.reset(given.screen, find(board, given.base, id))
+        reset.add(id)
+        if is_rearranged { board.follow_wide(given.screen, Set.of([id])) }
       }
-      :place(wanted) => skipped.append(place(edit board, given, wanted))
+      :place(wanted) => skipped.append(place(edit board, given, wanted, edit newcomers))
+    } catch Skipped(skip) {
+      skipped.push(skip)
     }
   }
 
-  if board.layout(:wide) != wide_before {
-    // A screen that the editor has just rearranged stays as they saw it.
-    for screen in narrower_screens {
-      if screen != given.screen or not given.steps.any(step => step.is_placement()) {
-        board.follow_wide(screen)
-      }
-    }
+  is_wide_changed = board.layout(:wide) != wide_before
+  for screen in narrower_screens {
+    if is_wide_changed and screen != given.screen { board.follow_wide(screen, newcomers) }
+  }
+
+  // A screen that the editor has just rearranged stays as they saw it. Otherwise it's laid out once
+  // for the whole edit, or a tile could get past a hand-moved one by way of another column.
+  if given.screen is not :wide and not is_rearranged and (is_wide_changed or not reset.is_empty()) {
+    board.follow_wide(given.screen, newcomers.union(reset))
   }
 
   skipped
@@ -78,7 +87,12 @@ fn add(edit board: Board, given: Edit, tile: NewTile) {
   }
 }
 
-fn place(edit board: Board, given: Edit, wanted: [(TileId, Change)]) -> List<Skipped> {
+fn place(
+  edit board: Board,
+  given: Edit,
+  wanted: [(TileId, Change)],
+  edit newcomers: Set<TileId>,
+) -> List<Skipped> {
   var changes = List.filled(board.tiles.size, Change {}), skipped = List<Skipped>()
   for (id, change) in wanted {
     index = find(board, given.base, id) catch Skipped(skip) {
@@ -87,6 +101,7 @@ fn place(edit board: Board, given: Edit, wanted: [(TileId, Change)]) -> List<Ski
     }
 
     changes[index] = change
+    if given.screen is :wide and change.certain_part().position is not none { newcomers.add(id) }
     if change.is_guess and board.has_unseen_move(board.tiles[index].on(given.screen), given.base) {
       skipped.push(Skipped { tile: id, reason: :moved_by_other })
     }
@@ -102,5 +117,5 @@ pub fn set_pinned(edit board: Board, index: Size, is_pinned: Bool) {
   board.start_revision()
   if is_pinned { return board.pin(index) }
   board.unpin(index)
-  for screen in narrower_screens { board.follow_wide(screen) }
+  for screen in narrower_screens { board.follow_wide(screen, Set()) }
 }
