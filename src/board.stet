@@ -2,7 +2,7 @@
 import json { Json }
 import server/store
 import ./arrange { Piece, Stance }
-import ./flow
+import ./flow { Item }
 import ./grid { Column, Height, Rect, Width, all_apart, apart, is_above, same_but_row }
 
 pub table Screen | columns: Width {
@@ -24,8 +24,10 @@ pub type Title = Text where it.char_count() <= 200
 // What was done by hand to a tile on a narrower screen, and so doesn't follow the wide one.
 pub type Adjustment =
   | automatic
-  | sized           // It keeps its size, and still follows the wide layout's order.
-  | anchored(Rect)  // It keeps this place. It may rise from there, and returns when the gap fills.
+  | sized  // It keeps its size, and still follows the wide layout's order.
+  // It was moved by hand to this place, and keeps its column, its size and its order among the
+  // other tiles. It may go lower to do so. If it has risen, it returns when the gap fills.
+  | anchored(Rect)
 
 // A tile's place on one screen.
 pub data Slot {
@@ -231,9 +233,8 @@ pub fn Board.follow_wide(edit self, screen: Screen, newcomers: Set<TileId>) {
     }
   }
 
-  var pieces = @tiles.map(tile => tile.piece_to_flow(screen))
-  flow.flow(edit pieces, grid.reading_order(@rects(:wide)), screen.columns)
-  @set_rects(screen, arrange.arrange(pieces))
+  items = @tiles.map(tile => tile.item_to_flow(screen, newcomers.has(tile.id)))
+  @set_rects(screen, flow.flow(items, grid.reading_order(@rects(:wide)), screen.columns))
 }
 
 pub spec fn is_in_step(tile: Tile, screen: Screen, rect: Rect) -> Bool {
@@ -241,7 +242,7 @@ pub spec fn is_in_step(tile: Tile, screen: Screen, rect: Rect) -> Bool {
   match slot.adjustment {
     :automatic => rect.w == min(tile.wide.rect.w, screen.columns) and rect.h == tile.wide.rect.h
     :sized => rect.w == slot.rect.w and rect.h == slot.rect.h
-    :anchored(anchor) => same_but_row(rect, anchor) and rect.y <= anchor.y
+    :anchored(_) => same_but_row(rect, slot.rect)
   }
 }
 
@@ -272,17 +273,19 @@ pub spec fn may_change_sides(tile: Tile, screen: Screen, newcomers: Set<TileId>)
   tile.is_pinned or (newcomers.has(tile.id) and not is_hand_moved(tile, screen))
 }
 
-fn Tile.piece_to_flow(self, screen: Screen) -> Piece {
-  slot = @on(screen)
-  if @is_pinned { return Piece { rect: slot.rect, stance: :pinned } }
-  match slot.adjustment {
-    :automatic => {
-      rect = Rect { x: 0, y: 0, w: min(@wide.rect.w, screen.columns), h: @wide.rect.h }
-      Piece { rect, stance: :loose }
-    }
-    :sized => Piece { rect: slot.rect, stance: :loose }
-    :anchored(anchor) => Piece { rect: anchor, stance: :held }
+fn Tile.item_to_flow(self, screen: Screen, is_newcomer: Bool) -> Item {
+  Slot { rect: now, adjustment, .. } = @on(screen)
+  is_hand_moved = adjustment is :anchored(_)
+  is_fixed = @is_pinned or (is_hand_moved and now.y == 0)
+  rect = match adjustment {
+    _ if is_fixed => now
+    :automatic => Rect { x: 0, y: 0, w: min(@wide.rect.w, screen.columns), h: @wide.rect.h }
+    :sized => now
+    :anchored(anchor) => now.at_row(max(now.y, anchor.y))
   }
+
+  keeps_side = is_hand_moved or not (@is_pinned or is_newcomer)
+  Item { rect, was: if keeps_side { now } else { none }, is_hand_moved, is_fixed }
 }
 
 // Forgets what was done by hand to a tile on a narrower screen, so that it can follow the wide one.

@@ -132,7 +132,7 @@ pub fn place_at_bottom(rects: [Rect], columns: Width, w: Width, h: Height) -> Re
 }
 
 // Moves `rect` under everything else in its columns.
-fn under_all(rects: [Rect], rect: Rect) -> Rect {
+pub fn under_all(rects: [Rect], rect: Rect) -> Rect {
   claim same_but_row(result, rect)
   claim every other in rects { apart(result, other) }
 

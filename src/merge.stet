@@ -26,6 +26,13 @@ pub fn merge(edit board: Board, given: Edit) -> List<Skipped> {
   is_rearranged = given.steps.any(step => step.is_placement())
   board.start_revision()
   for step in given.steps {
+    // The editor placed tiles on a screen that showed their resets. Otherwise those wait for the
+    // end, since in two layouts a tile could get past a hand-moved one by way of another column.
+    if is_rearranged and step is not :reset(_) and not reset.is_empty() {
+      board.follow_wide(given.screen, reset)
+      reset.clear()
+    }
+
     match step {
       :add(tile) => {
         add(edit board, given, tile)
@@ -35,7 +42,6 @@ pub fn merge(edit board: Board, given: Edit) -> List<Skipped> {
       :reset(id) => {
         board.reset(given.screen, find(board, given.base, id))
         reset.add(id)
-        if is_rearranged { board.follow_wide(given.screen, Set.of([id])) }
       }
       :place(wanted) => skipped.append(place(edit board, given, wanted, edit newcomers))
     } catch Skipped(skip) {
@@ -48,9 +54,9 @@ pub fn merge(edit board: Board, given: Edit) -> List<Skipped> {
     if is_wide_changed and screen != given.screen { board.follow_wide(screen, newcomers) }
   }
 
-  // A screen that the editor has just rearranged stays as they saw it. Otherwise it's laid out once
-  // for the whole edit, or a tile could get past a hand-moved one by way of another column.
-  if given.screen is not :wide and not is_rearranged and (is_wide_changed or not reset.is_empty()) {
+  // A screen that the editor has just rearranged stays as they saw it.
+  is_behind = not reset.is_empty() or (is_wide_changed and not is_rearranged)
+  if given.screen is not :wide and is_behind {
     board.follow_wide(given.screen, newcomers.union(reset))
   }
 

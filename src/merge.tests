@@ -134,22 +134,72 @@ test "a tile that was only pushed on a narrower screen still follows the wide on
   expect picture(board, :narrow) == "dd/cc/bb/aa/ee"
 }
 
+// At revision 2, medium is aaabbb/cccfff/eeeddd, and f was moved there by hand.
+fn six_tiles() -> Board {
+  var board = Board()
+  _ = send(edit board, 0, ["a", "b", "c", "d", "e", "f"].map(id => added(id, 3)))
+  _ = send(edit board, 1, [moved("f", 3, 1)], :medium)
+  board
+}
+
 test "an anchored tile rises into a gap, and returns when the gap fills" {
   var board = four_tiles()
   _ = send(edit board, 1, [moved("a", 0, 2)], :narrow)
-  _ = send(edit board, 2, [resized("c", 6, 2)])
-  expect picture(board, :narrow) == "bb/aa/cc/cc/dd"
-  _ = send(edit board, 3, [resized("c", 6, 1)])
-  expect picture(board, :narrow) == "bb/cc/aa/dd"
+  _ = send(edit board, 2, [:remove("b")])
+  expect picture(board, :narrow) == "cc/aa/dd"
+  _ = send(edit board, 3, [resized("c", 6, 2)])
+  expect picture(board, :narrow) == "cc/cc/aa/dd"
+
+  // The gap may also be filled by a tile that was in other columns.
+  board = six_tiles()
+  _ = send(edit board, 2, [moved("f", 3, 2)], :medium)
+  expect picture(board, :medium) == "aaabbb/cccddd/eeefff"
+  _ = send(edit board, 3, [:remove("d")])
+  expect picture(board, :medium) == "aaabbb/ccceee/...fff"
 }
 
 test "a pin on the place that an anchored tile rose from doesn't send that tile under it" {
   var board = four_tiles()
   _ = send(edit board, 1, [moved("a", 0, 2)], :narrow)
-  _ = send(edit board, 2, [resized("c", 6, 2)])
+  _ = send(edit board, 2, [:remove("b")])
   set_pinned(edit board, 2, true)
   _ = send(edit board, 4, [added("e", 12)])
-  expect picture(board, :narrow) == "bb/aa/cc/cc/dd/ee"
+  expect picture(board, :narrow) == "cc/aa/dd/ee"
+}
+
+test "tiles that were beside an anchored one go around it, and don't push it down" {
+  var board = six_tiles()
+  _ = send(edit board, 2, [:remove("d"), guessed("e", 3, 0), resized("a", 3, 3)])
+  expect picture(board) == "aaaeeeccc.../aaabbb....../aaafff......"
+  expect picture(board, :medium) == "aaaeee/aaafff/aaaccc/bbb..."
+}
+
+test "a move that follows a reset in one edit is made on the screen as it was reset" {
+  var board = four_tiles()
+  _ = send(edit board, 1, [moved("d", 0, 0)], :narrow)
+  _ = send(edit board, 2, [:reset("d"), moved("c", 0, 1)], :narrow)
+  expect picture(board, :narrow) == "aa/cc/bb/dd"
+}
+
+test "an unpinned tile stays on its side of an anchored one" {
+  var board = four_tiles()
+  _ = send(edit board, 1, [moved("a", 0, 1)], :narrow)
+  set_pinned(edit board, 2, true)
+  _ = send(edit board, 3, [resized("b", 6, 2)])
+  expect picture(board, :narrow) == "bb/bb/cc/aa/dd"
+  set_pinned(edit board, 2, false)
+  expect picture(board, :narrow) == "bb/bb/cc/aa/dd"
+}
+
+test "no tile passes a pin for want of the room that an anchored tile has risen from" {
+  var board = four_tiles()
+  _ = send(edit board, 1, [resized("b", 6, 3)])
+  _ = send(edit board, 2, [moved("a", 0, 3)], :narrow)
+  set_pinned(edit board, 3, true)
+  _ = send(edit board, 4, [resized("b", 6, 1)])
+  expect picture(board, :narrow) == "bb/aa/cc/../../dd"
+  _ = send(edit board, 5, [resized("c", 6, 3)])
+  expect picture(board, :narrow) == "bb/aa/cc/cc/cc/dd"
 }
 
 fn guessed(id: TileId, x: Column, y: Size) -> Step {
@@ -169,6 +219,19 @@ test "a guessed move goes under a tile that someone else has put there" {
   _ = send(edit board, 1, [moved("b", 0, 0)])
   expect send(edit board, 1, [guessed("c", 0, 0)]) == []
   expect picture(board) == "bbbbbbdddddd/cccccc....../aaaaaa......"
+}
+
+test "a move on wide takes a tile past an anchored one, but a guess or a skipped step doesn't" {
+  for (step, narrow) in [
+    (moved("c", 0, 0), "cc/bb/aa/dd"),
+    (guessed("c", 0, 0), "bb/aa/cc/dd"),
+    (added("c", 6), "bb/aa/cc/dd"),
+  ] {
+    var board = four_tiles()
+    _ = send(edit board, 1, [moved("a", 0, 1)], :narrow)
+    _ = send(edit board, 2, [step, moved("a", 0, 1)])
+    expect picture(board) == "ccccccbbbbbb/aaaaaadddddd" and picture(board, :narrow) == narrow
+  }
 }
 
 // What follows plays random sessions of stale editors, and checks the rules cell by cell, with none
@@ -357,6 +420,61 @@ test "only a move or a resize on a screen changes the order that was set by hand
       })
 
       expect_order_kept(before, board, screen, Set.of(exempting.map(turn => "t{turn.key}")))
+    }
+  }
+}
+
+// Returns a screen's ids in reading order.
+fn ids_on(board: Board, screen: Screen) -> List<Text> {
+  board.layout(screen).sorted_by(tile => (tile.y, tile.x)).map(tile => Text(tile.id))
+}
+
+// README.md's rule, for a screen that's one stack. `rank` gives each tile's place in the wide
+// order.
+fn restacked(
+  stack: [Text],
+  by_hand: Set<Text>,
+  newcomer: Text?,
+  rank: Map<Text, Int>,
+) -> List<Text> {
+  var ids = List<Text>()
+  for run in stack.filter(id => id != newcomer).chunks_by(id => by_hand.has(id)) {
+    ids.append(if by_hand.has(run[0]) { copy run } else { run.sorted_by(id => rank[id]) })
+  }
+
+  new = newcomer else return ids
+  after_last = (ids.find_last_where(id => rank[id] < rank[new]) else -1) + 1
+  before_first = ids.find_where(id => not by_hand.has(id) and rank[id] > rank[new]) else ids.size
+  top = if stack.first() is some(id) and by_hand.has(id) { 1 } else { 0 }
+  ids.insert(max(min(after_last, before_first), top), new)
+  ids
+}
+
+test "a stack follows the wide order wherever the hand order lets it" (turns: List<Turn>) {
+  var board = four_tiles(), by_hand = Set<Text>()
+  for turn in turns {
+    id: TileId = ["a", "b", "c", "d", "e", "f"][turn.key]
+    (step, screen) = match turn.deed {
+      :add => (added(id, turn.x + 2, turn.y % 3 + 1), Screen.wide)
+      :move => (moved(id, turn.x, turn.y), Screen.wide)
+      :resize => (resized(id, turn.x + 2, turn.y % 3 + 1), Screen.wide)
+      :remove => (Step.remove(id), Screen.wide)
+      :reset => (Step.reset(id), Screen.narrow)
+      :guess | :pin | :unpin => (moved(id, 0, turn.y), Screen.narrow)
+    }
+
+    before = copy board
+    if send(edit board, board.revision, [step], screen) != [] { continue }
+    if turn.deed is :remove | :reset { _ = by_hand.swap_remove(id) }
+    if screen is :narrow and turn.deed is not :reset {
+      by_hand.add(id)
+    } else if screen is :narrow or board.layout(:wide) != before.layout(:wide) {
+      wide = ids_on(board, :wide)
+      stack = ids_on(before, :narrow).filter(each => wide.has(each))
+      is_newcomer = turn.deed is :add | :move | :reset and not by_hand.has(id)
+      rank = Map.of_pairs(List.filled_by(wide.size, i => (copy wide[i], Int(i))))
+      newcomer: Text? = if is_newcomer { id } else { none }
+      expect ids_on(board, :narrow) == restacked(stack, by_hand, newcomer, rank)
     }
   }
 }

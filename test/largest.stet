@@ -99,6 +99,14 @@ fn main() {
   }
 
   _ = timed(api, "resize", edits, for_all("wide", Action { kind: "resize", w: 1, h: 99 }))
+
+  // Each move has the screen laid out again for the reset before it, around the hand-moved tiles.
+  var resets = for_all("narrow", Action { kind: "reset" })
+  for i in 1..max_tiles by 2 {
+    resets.actions[i] = Action { kind: "move", id: tile_id(i), x: 0, y: 0 }
+  }
+
+  _ = timed(api, "reset and move", edits, resets)
   saved = timed(api, "reset", edits, for_all("medium", Action { kind: "reset" }))
 
   _ = exec.stop(server, :kill, 0s)
