@@ -55,7 +55,7 @@ pub spec fn is_uncontested(pieces: [Piece], i: Int) -> Bool {
   }
 }
 
-spec fn placed_are_apart(rects: [Rect], is_placed: [Bool]) -> Bool {
+pub spec fn placed_are_apart(rects: [Rect], is_placed: [Bool]) -> Bool {
   is_placed.size == rects.size and every i in 0..rects.size {
     every j in 0..rects.size {
       if i != j and is_placed[i] and is_placed[j] { apart(rects[i], rects[j]) }
@@ -142,6 +142,7 @@ fn first_row_to_try(pieces: [Piece], rects: [Rect], i: Size) -> Size {
 // Returns the first row, from `rect`'s own downward, where it's clear of all that has been placed.
 pub fn first_free_row(rects: [Rect], is_placed: [Bool], rect: Rect) -> Size {
   require is_placed.size == rects.size
+  claim result >= rect.y
   claim every j, other in rects {
     if is_placed[j] { apart(Rect { ..rect, y: result }, other) }
   }

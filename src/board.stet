@@ -166,6 +166,10 @@ pub fn Board.remove(edit self, index: Size) {
     tile.id == (old @tiles)[if i < index { i } else { i + 1 }].id
   }
 
+  claim every screen: Screen {
+    keeps_all_order((old @tiles)[..index] + (old @tiles)[index + 1..], @tiles, screen)
+  }
+
   _ = @tiles.remove(index)
   @close_gaps(:wide)
   @close_gaps(:medium)
@@ -203,6 +207,8 @@ pub fn Board.unpin(edit self, index: Size) {
   claim every i, was in old @tiles {
     @tiles[i].id == was.id and if i != index and was.is_pinned { @tiles[i] == was }
   }
+
+  claim every screen: Screen { keeps_all_order(old @tiles, @tiles, screen) }
 
   tile = @tiles[index]
   @tiles[index] = Tile {
@@ -474,10 +480,22 @@ fn Tile.noting(self, screen: Screen, change: Change, revision: Size) -> Tile {
 
 fn Board.close_gaps(edit self, screen: Screen) {
   claim only_rects_differ(old @tiles, @tiles, screen)
+  claim keeps_all_order(old @tiles, @tiles, screen)
 
   var rects = @rects(screen)
   grid.settle(edit rects, @tiles.map(tile => tile.is_pinned))
   @set_rects(screen, rects)
+}
+
+// Each tile that was above another still is.
+pub spec fn keeps_all_order(before: [Tile], after: [Tile], screen: Screen) -> Bool {
+  after.size == before.size and every i, upper in before {
+    every j, lower in before {
+      if is_above(upper.on(screen).rect, lower.on(screen).rect) {
+        is_above(after[i].on(screen).rect, after[j].on(screen).rect)
+      }
+    }
+  }
 }
 
 fn Board.set_rects(edit self, screen: Screen, rects: [Rect]) {

@@ -66,6 +66,10 @@ fn ceiling(rects: [Rect], rect: Rect) -> Size {
     if apart(rect, other) { apart(Rect { ..rect, y: result }, other) }
   }
 
+  claim every other in rects {
+    if is_above(other, rect) { is_above(other, Rect { ..rect, y: result }) }
+  }
+
   claim is_at_top_of_gap(rects, Rect { ..rect, y: result })
 
   var row: Size = 0
@@ -88,11 +92,21 @@ pub spec fn has_only_risen(before: [Rect], after: [Rect], is_pinned: [Bool]) -> 
   }
 }
 
+// No rectangle has passed another.
+pub spec fn keeps_order(before: [Rect], after: [Rect]) -> Bool {
+  after.size == before.size and every i in 0..before.size {
+    every j in 0..before.size {
+      if is_above(before[i], before[j]) { is_above(after[i], after[j]) }
+    }
+  }
+}
+
 // Slides each rectangle that isn't pinned straight up, until it meets another or the top row.
 pub fn settle(edit rects: List<Rect>, is_pinned: [Bool]) {
   require is_pinned.size == rects.size
   claim has_only_risen(old rects, rects, is_pinned)
   claim if all_apart(old rects) { all_apart(rects) }
+  claim keeps_order(old rects, rects)
   claim every i, rect in rects { is_pinned[i] or is_at_top_of_gap(rects, rect) }
 
   // Going from the top, one pass moves everything, and the second finds nothing left to move.
@@ -134,7 +148,7 @@ pub fn place_at_bottom(rects: [Rect], columns: Width, w: Width, h: Height) -> Re
 // Moves `rect` under everything else in its columns.
 pub fn under_all(rects: [Rect], rect: Rect) -> Rect {
   claim same_but_row(result, rect)
-  claim every other in rects { apart(result, other) }
+  claim every other in rects { apart(result, other) and not is_above(result, other) }
 
   var row: Size = 0
   for at, other in rects {
