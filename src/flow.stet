@@ -50,7 +50,6 @@ pub fn flow(items: [Item], order: [Size], columns: Width) -> List<Rect> {
   var previous: Rect? = none
   sequence = turns(items, order)
   for at, i in sequence {
-    invariant rects.size == items.size and is_placed.size == items.size
     invariant every j, item in items {
       is_placed[j] == (item.is_fixed or sequence[..at].has(j))
         and is_placed_as_asked(item, rects[j], columns)

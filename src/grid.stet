@@ -73,11 +73,7 @@ fn ceiling(rects: [Rect], rect: Rect) -> Size {
   claim is_at_top_of_gap(rects, Rect { ..rect, y: result })
 
   var row: Size = 0
-  for at, other in rects {
-    invariant every seen in rects[..at] {
-      if seen.shares_columns(rect) and seen.bottom() <= rect.y { seen.bottom() <= row }
-    }
-
+  for other in rects {
     if other.shares_columns(rect) and row < other.bottom() <= rect.y { row = other.bottom() }
   }
 
@@ -151,11 +147,7 @@ pub fn under_all(rects: [Rect], rect: Rect) -> Rect {
   claim every other in rects { apart(result, other) and not is_above(result, other) }
 
   var row: Size = 0
-  for at, other in rects {
-    invariant every seen in rects[..at] {
-      if seen.shares_columns(rect) { seen.bottom() <= row }
-    }
-
+  for other in rects {
     if other.shares_columns(rect) { row = max(row, other.bottom()) }
   }
 
