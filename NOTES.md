@@ -1,6 +1,7 @@
 # Notes
 
 ## Open questions about the spec
+None. The owner has settled these:
 - **Does an editor send actions, or the layout that they ended with?** The service takes both. A
   layout can't always show who moved what: a swap of two stacked tiles looks the same whichever was
   dragged. So there, a move that changes only a tile's row is a guess, and gives way to any move that
@@ -21,7 +22,8 @@
 2. A pinned tile never moves, and only an owner can pin or unpin it.
 3. A tile that was merely pushed aside never overrides someone's deliberate move.
 4. Every live tile appears exactly once at every screen width.
-5. What I adjusted by hand at one width isn't undone by an edit at another.
+5. What I adjusted by hand at one width isn't undone by an edit at another, and nor is the order
+   that I set there. README.md has the exceptions.
 6. Only a dashboard's members see it, and only its editors and owners change it.
 7. An edit that was acknowledged is never lost.
 
@@ -38,9 +40,11 @@
   doesn't exist yet gets 409, and one with any malformed part is refused whole.
 - When the wide layout changes, the narrower ones wrap their tiles in its reading order, at its sizes
   or the screen's width. A screen on which that same edit moved or resized a tile isn't wrapped again.
-- Resizing a tile on a narrower screen keeps only its size. Moving it there anchors its size and
-  place. It may rise from its anchor, and returns when the gap fills. A move or a resize on that
-  screen, or any new pin, sets each anchor to where its tile then is.
+- Resizing a tile on a narrower screen keeps only its size. Moving it there anchors it. If it rises
+  from its anchor, short of the top row, it returns when the gap fills, which a tile from other
+  columns may do. A move or a resize on that screen, or any new pin, sets each anchor to where its
+  tile then is.
+- A hand-moved tile that has gone under a pinned one to find room stays under it, even after an unpin.
 - A tile that's added on a narrower screen gets that size on the others, and goes at the wide one's
   bottom.
 - An owner can add any user by name, without their consent. Accounts can't be deleted.

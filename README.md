@@ -83,6 +83,21 @@ Either way, the reply is the merged dashboard, and `skipped`, a list of `{tile, 
 couldn't be replayed. The reason is `missing`, `pinned`, `moved_by_other` (for a guess), `id_taken` or
 `full`. NOTES.md has the finer rules and the limits.
 
+### Order on the narrower screens
+
+Medium and narrow follow the wide order, which is top to bottom and then left to right. But a tile
+that was moved by hand on one of them keeps its column, its size and its place among the others
+there, through edits at other widths, unpins, and resets of other tiles. What was above it stays
+above and what was below stays below, wherever the two share a column both before and after. It may
+go lower to stay so, and gaps still close. There are two exceptions:
+
+- Any tile may pass a pinned one to find room.
+- A tile that an edit adds, resets on that screen, or deliberately moves on wide takes a new place,
+  unless it's hand-moved there. **It goes just after the last tile that's ahead of it on wide, or
+  just before the first automatic tile that's behind it on wide, whichever comes first.** A hand-moved
+  tile in the top row stays there. A guess doesn't give a tile a new place, since the tile may only
+  have been pushed.
+
 ## What's proved, and what's only tested
 
 Proved, of every board that the code can make (src/board.stet):
@@ -94,8 +109,11 @@ Proved, of every board that the code can make (src/board.stet):
   size, unless it deliberately changes that tile or puts another on its cells. A guessed move
   doesn't count as deliberate here.
 - On a narrower screen, that step marks a tile that it resizes, and anchors one that it moves. When
-  the screen follows the wide one, a marked tile keeps its size, and an anchored one has its anchor's
-  column and size, and is no lower (see NOTES.md).
+  the screen follows the wide one, a marked tile keeps its size. An anchored one also keeps its
+  column, and stays in the top row if it's there.
+- When a screen follows the wide one, no tile changes sides of an anchored one, unless one of the two
+  is pinned, or the other isn't anchored and was named as taking a new place. The gaps that close
+  after a removal or an unpin take no tile past another.
 
 It's also proved that a dashboard's name and tiles are only read for its members, and by the checks
 below.
@@ -107,6 +125,8 @@ Only tested:
 - Turning requests into steps, numbering revisions, deciding what's skipped, and writing replies.
 - That marks and anchors outlast pinning and unpinning.
 - Telling moves from displacement in a whole layout, and that replaying them gives that layout.
-- Which rows moved and pushed tiles end up in, the order on narrower screens, and that no gap is left.
+- Which tiles an edit names as taking a new place, and so that a whole edit keeps the hand order.
+- Which rows moved and pushed tiles end up in, that automatic tiles follow the wide order, and that no
+  gap is left.
 - That an acknowledged edit outlasts crashes and disk faults, and that edits at the same time merge.
 - The largest requests, which take up to about 0.2 s each (test/largest.stet).
