@@ -4,6 +4,7 @@ import tasks
 import server/access_test { Customer }
 import server/request_search
 import server/scenarios { Reply, TestClient, anonymous, as_user, kill, start }
+import server/two_worlds
 
 with scenarios
 
@@ -378,7 +379,8 @@ test "whatever fails, an acknowledged edit is kept and a retry doesn't replay it
   })
 }
 
-// A customer is one dashboard's team. The next two tests find each route by themselves.
+// A customer is one dashboard's team. The access test and the search of requests find each route
+// by themselves.
 fn set_up_customer(name: Str) -> Customer {
   owner = sign_up(name)
   path = create_dashboard(owner, "{name}'s dashboard")
@@ -414,6 +416,9 @@ fn set_up_customer(name: Str) -> Customer {
   }
 }
 
+// This notes that no edit worked with `x`, `y` or one of the actions. It tries each optional input
+// alone, whatever the set-up sends, and the API refuses an `x` without a `y`, and a reset on wide.
+// The next test covers those.
 test "each route keeps teams apart" {
   set_time_limit(5m)
 
@@ -421,6 +426,97 @@ test "each route keeps teams apart" {
   access_test.run(with_server, set_up_customer, [
     :shared_input("POST /dashboards/:id/members", "name"),
   ])
+}
+
+test "every kind of action works for an editor, and for nobody with less right" {
+  with_server(() => {
+    ann = sign_up("ann")
+    path = create_three_tiles(ann)
+    (bo, eve) = (invite(ann, path, "bo", "editor"), sign_up("eve"))
+    other_path = create_three_tiles(eve)  // She owns tiles with the same ids.
+    others = eve.get(other_path).body
+    leaver = invite(ann, path, "di", "owner")
+    seat = set_role(ann, path, "di", "owner").text_at("id")
+    expect ann.delete("{path}/members/{seat}").status() == 204
+    refusals = [
+      (invite(ann, path, "cy", "viewer"), 403),
+      (eve, 404),
+      (leaver, 404),
+      (anonymous(), 401),
+    ]
+
+    for action in [
+      add_action("d"),
+      `{"type":"add","id":"e","w":2,"h":1,"x":0,"y":0}`,
+      move_action("c", 0, 0),
+      resize_action("a", 1, 1),
+      `{"type":"reset","id":"c"}`,
+      `{"type":"remove","id":"b"}`,
+    ] {
+      shown = ann.get(path)
+      for (client, status) in refusals {
+        refused = send(client, path, shown.int_at("revision"), action, "narrow")
+        expect refused.status() == status and not refused.contains("layouts")
+      }
+
+      expect ann.get(path).body == shown.body
+      edited = send(bo, path, shown.int_at("revision"), action, "narrow")
+      expect edited.json_at("skipped") == "[]"
+        and edited.json_at("layouts") != shown.json_at("layouts")
+    }
+
+    expect eve.get(other_path).body == others
+  })
+}
+
+test "a removed member can't see the dashboard by repeating an edit" {
+  with_server(() => {
+    ann = sign_up("ann")
+    path = create_dashboard(ann)
+    bo = invite(ann, path, "bo", "editor")
+    expect add_once(bo, path, 0).contains("layouts") and add_once(bo, path, 0).contains("layouts")
+    seat = set_role(ann, path, "bo", "editor").text_at("id")
+    expect ann.delete("{path}/members/{seat}").status() == 204
+    repeated = add_once(bo, path, 0)
+    expect repeated.status() == 409 and not repeated.contains("layouts")
+  })
+}
+
+test "an outsider can't tell that a dashboard exists" {
+  two_worlds.run(with_server, worlds => {
+    (ann, eve) = (sign_up("ann"), sign_up("eve"))
+    expect send_layout(eve, create_dashboard(eve), 0, "[]", layout([("a", 0, 0)])).status() == 200
+    shown = worlds.secretly(
+      owner: ann,
+      outsiders: [eve, anonymous()],
+      () => ann.get(create_three_tiles(ann)),
+    )
+
+    path = "/dashboards/{shown.text_at("id")}"
+    expect send_layout(eve, path, 0, "[]", layout([("a", 0, 0)])).status() == 404
+    worlds.also_get(["/dashboards?limit=1"])
+  })
+}
+
+test "someone who has left can't tell what's done to the dashboard afterward" {
+  two_worlds.run(with_server, worlds => {
+    ann = sign_up("ann")
+    path = create_three_tiles(ann)
+    (bo, _) = (invite(ann, path, "bo", "owner"), sign_up("cy"))
+    seat = set_role(ann, path, "bo", "owner").text_at("id")
+    expect bo.delete("{path}/members/{seat}").status() == 204
+    _ = worlds.secretly(owner: ann, outsiders: [bo, anonymous()], () => {
+      expect send(ann, path, 1, add_action("secret")).status() == 200
+      expect set_role(ann, path, "cy", "viewer").status() == 200
+      ann.put("{path}/pins/secret", "")
+    })
+
+    // Only in one world is there such a revision, or such a tile.
+    expect send(bo, path, 3, move_action("secret", 0, 0)).status() == 404
+    expect send_layout(bo, path, 3, layout([("secret", 0, 0)]), "[]").status() == 404
+    expect send_layout(bo, create_dashboard(bo), 0, "[]", "[]").status() == 200
+    expect bo.delete("{path}/pins/secret").status() == 404
+  })
 }
 
 test "no sequence of requests breaks a rule" (seed: request_search.Seed) {
