@@ -1,6 +1,8 @@
 // What the tests of layouts share.
-import ./board { Board, Screen }
+import ./board { Board, Change, Extent, Position, Screen, Tile, TileId }
 import ./grid { Column, Height, Rect, Width }
+import ./intent { Seen }
+import ./merge { NewTile, Step }
 
 pub fn rect(x: Column, y: Size, w: Width, h: Height) -> Rect { Rect { x, y, w, h } }
 
@@ -16,4 +18,84 @@ pub fn picture(board: Board, screen: Screen = :wide) -> Text {
   }
 
   rows.map(row => row.utf8_lossy()).join("/")
+}
+
+pub fn seen_on(board: Board, screen: Screen) -> List<Seen> {
+  board.layout(screen).map(tile => {
+    Seen { id: tile.id, title: tile.title, rect: tile.rect(), is_pinned: tile.pinned }
+  })
+}
+
+pub fn added(id: TileId, w: Width, h: Height = 1) -> Step {
+  :add(NewTile { id, title: "", extent: Extent { w, h } })
+}
+
+pub fn moved(id: TileId, x: Column, y: Size) -> Step {
+  :place([(id, Change { position: Position { x, y } })])
+}
+
+pub fn resized(id: TileId, w: Width, h: Height) -> Step {
+  :place([(id, Change { extent: Extent { w, h } })])
+}
+
+// What follows checks the rules cell by cell, with none of the code's geometry.
+
+pub fn cells(rect: Rect) -> Set<(Int, Int)> {
+  var covered = Set<(Int, Int)>()
+  for x in rect.x..rect.x + rect.w {
+    for y in rect.y..rect.y + rect.h { covered.add((x, y)) }
+  }
+
+  covered
+}
+
+pub fn expect_tidy(board: Board, screen: Screen, live: Set<Text>) {
+  layout = board.layout(screen)
+  expect layout.size == live.size and Set.of(layout.map(tile => Text(tile.id))) == live
+
+  var taken = Set<(Int, Int)>()
+  for tile in layout {
+    expect tile.x + tile.w <= screen.columns and not taken.has_any(cells(tile.rect()))
+    taken.add_all(cells(tile.rect()))
+  }
+
+  for tile in layout {
+    expect tile.pinned
+      or tile.y == 0
+      or any x in tile.x..tile.x + tile.w { taken.has((x, tile.y - 1)) }
+  }
+}
+
+fn is_anchored(tile: Tile, screen: Screen) -> Bool { tile.on(screen).adjustment is :anchored(_) }
+
+pub fn columns_of(rect: Rect) -> Set<Int> { Set.of(cells(rect).map(((x, _)) => x)) }
+
+// Says whether `a` is above `b`, or none if they share no column.
+fn is_above(a: Tile, b: Tile, screen: Screen) -> Bool? {
+  (first, second) = (a.on(screen).rect, b.on(screen).rect)
+  if columns_of(first).has_any(columns_of(second)) { first.y < second.y } else { none }
+}
+
+// `exempt` has the tiles that the edit reset on this screen, or deliberately moved on wide.
+pub fn expect_order_kept(before: Board, after: Board, screen: Screen, exempt: Set<Text>) {
+  survivors = before.tiles.filter_map(was => {
+    now = after.tiles[try after.find(was.id)]
+    if now.added_in == was.added_in { some((copy was, copy now)) } else { none }
+  })
+
+  for (was, now) in survivors {
+    if not is_anchored(was, screen) or (exempt.has(was.id) and not is_anchored(now, screen)) {
+      continue
+    }
+
+    (from, to) = (was.on(screen).rect, now.on(screen).rect)
+    expect is_anchored(now, screen) and to.at_row(0) == from.at_row(0)
+    if from.y == 0 { expect to.y == 0 }
+    for (other_was, other_now) in survivors {
+      if now.is_pinned or other_now.is_pinned { continue }
+      if exempt.has(other_was.id) and not is_anchored(other_now, screen) { continue }
+      was_above = is_above(other_was, was, screen) else continue
+      expect (is_above(other_now, now, screen) else continue) == was_above
+    }
+  }
 }

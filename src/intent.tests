@@ -1,5 +1,5 @@
 import ./board { Board, Screen }
-import ./helpers { rect }
+import ./helpers { rect, seen_on }
 import ./merge { Edit }
 
 // Reads a picture such as "aab/cc.", where each letter is a tile, and a capital is a pinned one.
@@ -81,10 +81,6 @@ fn drop(edit board: Board, screen: Screen, drops: [Drop]) {
     ]
     _ = merge.merge(edit board, Edit { base: board.revision, screen, steps })
   }
-}
-
-fn seen_on(board: Board, screen: Screen) -> List<Seen> {
-  board.layout(screen).map(tile => Seen { id: tile.id, rect: tile.rect(), is_pinned: tile.pinned })
 }
 
 test "with nobody else editing, the replay gives just the editor's layout" (

@@ -1,18 +1,6 @@
 import ./board { Tile }
 import ./grid { Column, Height, Rect, Width }
-import ./helpers { picture }
-
-fn added(id: TileId, w: Width, h: Height = 1) -> Step {
-  :add(NewTile { id, title: "", extent: Extent { w, h } })
-}
-
-fn moved(id: TileId, x: Column, y: Size) -> Step {
-  :place([(id, Change { position: Position { x, y } })])
-}
-
-fn resized(id: TileId, w: Width, h: Height) -> Step {
-  :place([(id, Change { extent: Extent { w, h } })])
-}
+import ./helpers { added, cells, expect_order_kept, expect_tidy, moved, picture, resized }
 
 // Merges steps from a copy of revision `base`, and returns why any were skipped.
 fn send(edit board: Board, base: Size, steps: List<Step>, screen: Screen = :wide) -> List<Reason> {
@@ -242,32 +230,6 @@ type Small = Int where 0 <= it <= 7
 type Deed = add | move | guess | resize | remove | reset | pin | unpin
 data Turn { deed: Deed, key: Key, screen: Screen, age: Small, x: Small, y: Small }
 
-fn cells(rect: Rect) -> Set<(Int, Int)> {
-  var covered = Set<(Int, Int)>()
-  for x in rect.x..rect.x + rect.w {
-    for y in rect.y..rect.y + rect.h { covered.add((x, y)) }
-  }
-
-  covered
-}
-
-fn expect_tidy(board: Board, screen: Screen, live: Set<Text>) {
-  layout = board.layout(screen)
-  expect layout.size == live.size and Set.of(layout.map(tile => Text(tile.id))) == live
-
-  var taken = Set<(Int, Int)>()
-  for tile in layout {
-    expect tile.x + tile.w <= screen.columns and not taken.has_any(cells(tile.rect()))
-    taken.add_all(cells(tile.rect()))
-  }
-
-  for tile in layout {
-    expect tile.pinned
-      or tile.y == 0
-      or any x in tile.x..tile.x + tile.w { taken.has((x, tile.y - 1)) }
-  }
-}
-
 fn Turn.step(self, id: TileId) -> Step {
   match @deed {
     :add => added(id, @x + 1, @y % 3 + 1)
@@ -353,40 +315,6 @@ test "the rules hold through any session" (turns: List<Turn>) {
 
 type Few = List<Turn> where it.size <= 3
 data Round { first: Turn, more: Few }
-
-fn is_anchored(tile: Tile, screen: Screen) -> Bool { tile.on(screen).adjustment is :anchored(_) }
-
-fn columns_of(rect: Rect) -> Set<Int> { Set.of(cells(rect).map(((x, _)) => x)) }
-
-// Says whether `a` is above `b`, or none if they share no column.
-fn is_above(a: Tile, b: Tile, screen: Screen) -> Bool? {
-  (first, second) = (a.on(screen).rect, b.on(screen).rect)
-  if columns_of(first).has_any(columns_of(second)) { first.y < second.y } else { none }
-}
-
-// `exempt` has the tiles that the edit reset on this screen, or deliberately moved on wide.
-fn expect_order_kept(before: Board, after: Board, screen: Screen, exempt: Set<Text>) {
-  survivors = before.tiles.filter_map(was => {
-    now = after.tiles[try after.find(was.id)]
-    if now.added_in == was.added_in { some((copy was, copy now)) } else { none }
-  })
-
-  for (was, now) in survivors {
-    if not is_anchored(was, screen) or (exempt.has(was.id) and not is_anchored(now, screen)) {
-      continue
-    }
-
-    (from, to) = (was.on(screen).rect, now.on(screen).rect)
-    expect is_anchored(now, screen) and to.at_row(0) == from.at_row(0)
-    if from.y == 0 { expect to.y == 0 }
-    for (other_was, other_now) in survivors {
-      if now.is_pinned or other_now.is_pinned { continue }
-      if exempt.has(other_was.id) and not is_anchored(other_now, screen) { continue }
-      was_above = is_above(other_was, was, screen) else continue
-      expect (is_above(other_now, now, screen) else continue) == was_above
-    }
-  }
-}
 
 test "only a move or a resize on a screen changes the order that was set by hand there" (
   rounds: List<Round>,
