@@ -330,6 +330,9 @@ pub fn Board.place(edit self, screen: Screen, base: Size, changes: [Change]) {
   require changes.size == @tiles.size
   claim only_screen_differs(old @tiles, @tiles, screen)
 
+  // A step that changes no tile leaves even the anchors alone.
+  claim if every change in changes { change == Change {} } { @tiles == old @tiles }
+
   // A deliberate change gives its tile the column and size that were asked for, and a move is
   // recorded.
   claim every i, was in old @tiles {
@@ -387,6 +390,8 @@ pub fn Board.place(edit self, screen: Screen, base: Size, changes: [Change]) {
       changes[i]
     }
   })
+
+  if accepted.all(change => change == Change {}) { return }
 
   pieces = List.filled_by(changes.size, i => @piece_for(@tiles[i], screen, base, accepted[i]))
   @set_rects(screen, arrange.arrange(pieces))

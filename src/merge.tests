@@ -146,6 +146,18 @@ test "an anchored tile rises into a gap, and returns when the gap fills" {
   expect picture(board, :medium) == "aaabbb/ccceee/...fff"
 }
 
+// An unchanged layout is sent as `:place([])`.
+test "an edit that moves nothing doesn't stop an anchored tile from returning" {
+  var board = six_tiles()
+  _ = send(edit board, 2, [moved("f", 3, 2)], :medium)
+  _ = send(edit board, 3, [:remove("d"), :remove("e")])
+  expect picture(board, :medium) == "aaabbb/cccfff"
+  idle: List<Step> = each([], [:place([])], [moved("d", 0, 0)], [guessed("f", 3, 0)])
+  _ = send(edit board, 2, idle, :medium)
+  _ = send(edit board, 5, [resized("a", 3, 2)])
+  expect picture(board, :medium) == "aaabbb/aaaccc/...fff"
+}
+
 test "a pin on the place that an anchored tile rose from doesn't send that tile under it" {
   var board = four_tiles()
   _ = send(edit board, 1, [moved("a", 0, 2)], :narrow)
