@@ -49,7 +49,9 @@ pub fn merge(edit board: Board, given: Edit) -> List<Skipped> {
     }
   }
 
-  is_wide_changed = board.layout(:wide) != wide_before
+  // A tile may have been removed, and then added just as it was.
+  is_wide_changed =
+    board.layout(:wide) != wide_before or board.tiles.any(tile => tile.added_in == board.revision)
   for screen in narrower_screens {
     if is_wide_changed and screen != given.screen { board.follow_wide(screen, newcomers) }
   }

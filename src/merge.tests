@@ -158,6 +158,21 @@ test "an edit that moves nothing doesn't stop an anchored tile from returning" {
   expect picture(board, :medium) == "aaabbb/aaaccc/...fff"
 }
 
+test "a tile that's removed and added again as it was follows the wide order" {
+  var board = four_tiles()
+  _ = send(edit board, 1, [moved("d", 0, 0)])
+  again = NewTile {
+    id: "d",
+    title: "",
+    extent: Extent { w: 6, h: 1 },
+    position: Position { x: 0, y: 0 },
+  }
+
+  expect send(edit board, 2, [:remove("d"), :add(again)]) == []
+  expect picture(board) == "ddddddbbbbbb/aaaaaa....../cccccc......"
+  expect picture(board, :narrow) == "dd/bb/aa/cc"
+}
+
 test "a pin on the place that an anchored tile rose from doesn't send that tile under it" {
   var board = four_tiles()
   _ = send(edit board, 1, [moved("a", 0, 2)], :narrow)
