@@ -541,7 +541,20 @@ pub data Placement is Json {
 
 pub fn Placement.rect(self) -> Rect { Rect { x: @x, y: @y, w: @w, h: @h } }
 
+// The layout has each tile once, just as it is on that screen.
+pub spec fn shows(layout: [Placement], tiles: [Tile], screen: Screen) -> Bool {
+  layout.size == tiles.size and every i, tile in tiles {
+    (shown, slot) = (layout[i], tile.on(screen))
+    shown.id == tile.id
+      and shown.title == tile.title
+      and Rect { x: shown.x, y: shown.y, w: shown.w, h: shown.h } == slot.rect
+      and shown.pinned == tile.is_pinned
+      and shown.manual == (slot.adjustment is :sized | :anchored(_))
+  }
+}
+
 pub fn Board.layout(self, screen: Screen) -> List<Placement> {
+  claim shows(result, @tiles, screen)
   claim result.size == @tiles.size
   claim every i, shown in result {
     shown.id == @tiles[i].id and shown.rect() == @tiles[i].on(screen).rect

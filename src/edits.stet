@@ -5,12 +5,12 @@ import json { Json }
 import server/http { Request, Response, SignedIn }
 import server/private_rows { Private }
 import server/verbs { Verbs }
-import ./access
-import ./board { Change, Extent, Position, Screen, TileId, Title, max_tiles }
+import ./access { Member }
+import ./board { Board, Change, Extent, Position, Screen, TileId, Title, max_tiles }
 import ./grid { Column, Height, Rect, Width }
 import ./intent { Seen }
 import ./merge { Edit, NewTile, Skipped, Step }
-import ./state { database }
+import ./state { State, database }
 import ./view { View }
 
 pub fn add_routes(edit router: http.Router<Text>) {
@@ -140,10 +140,18 @@ fn save(caller: SignedIn<Text>, request: Request, id: Str, given: Edit) -> Respo
     }
 
     skipped = merge.merge(edit board, given)
-    dashboard = format.Flat(View(id, member.dashboard(state), board))
-    state.boards.put(id, Private(id, board))
+    dashboard = format.Flat(store_board(edit state, member, id, board))
     http.json_of(200, Merged { dashboard, skipped })
   })
+}
+
+// Returns the dashboard to reply with, which is the one that was stored.
+fn store_board(edit state: State, member: Member, id: Str, take board: Board) -> View {
+  claim state.boards.row(id) == Private(id, old board) and result.is_of(old board)
+
+  dashboard = View(id, member.dashboard(state), board)
+  state.boards.put(id, Private(id, board))
+  dashboard
 }
 
 fn pin(caller: SignedIn<Text>, request: Request, id: Str, tile: Str) -> Response {
@@ -167,8 +175,6 @@ fn set_pinned(
     var board = member.board(state)
     index = error.found(board.find(tile))
     merge.set_pinned(edit board, index, is_pinned)
-    dashboard = View(id, member.dashboard(state), board)
-    state.boards.put(id, Private(id, board))
-    http.json_of(200, dashboard)
+    http.json_of(200, store_board(edit state, member, id, board))
   })
 }
