@@ -131,6 +131,18 @@ pub fn Board.find(self, id: Str) -> Size? {
   @tiles.find_where(tile => tile.id == id)
 }
 
+// Claims that span several operations find a tile by its id, since a removal shifts the indexes.
+pub spec fn Board.tile(self, id: Str) -> Tile? {
+  opaque
+
+  claim if result is some(tile) { tile.id == id and @tiles.has(tile) }
+  claim every tile in @tiles {
+    if tile.id == id { result == tile }
+  }
+
+  @tiles[try @tiles.find_where(tile => tile.id == id)]
+}
+
 pub fn Board.rects(self, screen: Screen) -> List<Rect> { @tiles.map(tile => tile.on(screen).rect) }
 
 // What follows, up to the next call, belongs to a new revision.
@@ -141,6 +153,11 @@ pub fn Board.add(edit self, id: TileId, title: Title, w: Width, h: Height) {
   require @find(id) is none and @tiles.size < max_tiles
   claim @tiles.size == (old @tiles).size + 1 and (old @tiles).is_prefix_of(@tiles)
   claim @tiles[@tiles.size - 1].id == id
+  claim @tile(id) is some(tile)
+    and tile.title == title
+    and tile.added_in == @revision
+    and not tile.is_pinned
+  claim every other: Str { other == id or @tile(other) == (old self).tile(other) }
 
   @tiles.push(Tile {
     id,
@@ -170,10 +187,35 @@ pub fn Board.remove(edit self, index: Size) {
     keeps_all_order((old @tiles)[..index] + (old @tiles)[index + 1..], @tiles, screen)
   }
 
+  claim @tile((old @tiles)[index].id) is none
+  claim every id: Str {
+    id == (old @tiles)[index].id or match ((old self).tile(id), @tile(id)) {
+      (some(was), some(now)) => has_only_risen(was, now)
+      (was, now) => was is none and now is none
+    }
+  }
+
   _ = @tiles.remove(index)
   @close_gaps(:wide)
   @close_gaps(:medium)
   @close_gaps(:narrow)
+}
+
+// Nothing about the tile differs, but that it may be higher if it isn't pinned.
+pub spec fn has_only_risen(was: Tile, now: Tile) -> Bool {
+  is_same_tile(was, now) and every screen: Screen {
+    (from, to) = (was.on(screen), now.on(screen))
+    to == Slot { ..from, rect: from.rect.at_row(to.rect.y) } and to.rect.y <= from.rect.y
+  }
+}
+
+// The two differ at most in their slots, and not at all if they're pinned.
+pub spec fn is_same_tile(was: Tile, now: Tile) -> Bool {
+  now.id == was.id
+    and now.title == was.title
+    and now.added_in == was.added_in
+    and now.is_pinned == was.is_pinned
+    and (not was.is_pinned or now == was)
 }
 
 // Fixes a tile where it is now, on every screen.
@@ -486,6 +528,7 @@ fn Tile.noting(self, screen: Screen, change: Change, revision: Size) -> Tile {
 fn Board.close_gaps(edit self, screen: Screen) {
   claim only_rects_differ(old @tiles, @tiles, screen)
   claim keeps_all_order(old @tiles, @tiles, screen)
+  claim every i, was in old @tiles { has_only_risen(was, @tiles[i]) }
 
   var rects = @rects(screen)
   grid.settle(edit rects, @tiles.map(tile => tile.is_pinned))

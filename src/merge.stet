@@ -1,6 +1,8 @@
 // Replays what an editor did to a stale copy on the board as it is now.
 import json { Json }
-import ./board { Board, Change, Extent, Position, Screen, TileId, Title, max_tiles }
+import ./board {
+  Board, Change, Extent, Position, Screen, Tile, TileId, Title, is_same_tile, max_tiles,
+}
 
 // Without a position, a new tile goes at the bottom.
 pub data NewTile { id: TileId, title: Title, extent: Extent, position: Position? = none }
@@ -19,13 +21,20 @@ const narrower_screens: List<Screen> = [:medium, :narrow]
 // Makes a new revision. Returns the parts of the edit that couldn't be replayed.
 pub fn merge(edit board: Board, given: Edit) -> List<Skipped> {
   require given.base <= board.revision
+  claim board.revision == (old board).revision + 1
+  claim has_the_right_tiles(old board, board, given.base, given.steps)
+  claim has_each_new_tile(board, given.steps, result)
 
   // The newcomers are the tiles that this edit adds, or surely moves on wide.
   var skipped = List<Skipped>(), newcomers = Set<TileId>(), reset = Set<TileId>()
   wide_before = board.layout(:wide)
   is_rearranged = given.steps.any(step => step.is_placement())
   board.start_revision()
-  for step in given.steps {
+  for done, step in given.steps {
+    invariant board.revision == (old board).revision + 1
+    invariant has_the_right_tiles(old board, board, given.base, given.steps[..done])
+    invariant has_each_new_tile(board, given.steps[..done], skipped)
+
     // The editor placed tiles on a screen that showed their resets. Otherwise those wait for the
     // end, since in two layouts a tile could get past a hand-moved one by way of another column.
     if is_rearranged and step is not :reset(_) and not reset.is_empty() {
@@ -33,26 +42,17 @@ pub fn merge(edit board: Board, given: Edit) -> List<Skipped> {
       reset.clear()
     }
 
-    match step {
-      :add(tile) => {
-        add(edit board, given, tile)
-        newcomers.add(tile.id)
-      }
-      :remove(id) => board.remove(find(board, given.base, id))
-      :reset(id) => {
-        board.reset(given.screen, find(board, given.base, id))
-        reset.add(id)
-      }
-      :place(wanted) => skipped.append(place(edit board, given, wanted, edit newcomers))
-    } catch Skipped(skip) {
-      skipped.push(skip)
-    }
+    skipped.append(replay(edit board, given, step, edit newcomers, edit reset))
   }
 
   // A tile may have been removed, and then added just as it was.
   is_wide_changed =
     board.layout(:wide) != wide_before or board.tiles.any(tile => tile.added_in == board.revision)
   for screen in narrower_screens {
+    invariant board.revision == (old board).revision + 1
+    invariant has_the_right_tiles(old board, board, given.base, given.steps)
+    invariant has_each_new_tile(board, given.steps, skipped)
+
     if is_wide_changed and screen != given.screen { board.follow_wide(screen, newcomers) }
   }
 
@@ -63,6 +63,83 @@ pub fn merge(edit board: Board, given: Edit) -> List<Skipped> {
   }
 
   skipped
+}
+
+// An editor can't change a tile that's pinned, or that their copy didn't have.
+spec fn may_change(before: Board, base: Int, tile: Tile) -> Bool {
+  not tile.is_pinned and not base < tile.added_in <= before.revision
+}
+
+spec fn Step.removes(self, id: Str) -> Bool { self is :remove(named) and named == id }
+
+spec fn Step.adds(self, tile: Tile) -> Bool {
+  self is :add(new) and new.id == tile.id and new.title == tile.title and not tile.is_pinned
+}
+
+// A tile is gone just if the edit removes it, and any other that's there is one that the edit adds.
+spec fn has_the_right_tiles(before: Board, after: Board, base: Int, steps: [Step]) -> Bool {
+  every id: Str {
+    if before.tile(id) is some(was)
+        and not (may_change(before, base, was) and steps.any(step => step.removes(id))) {
+      after.tile(id) is some(now) and is_same_tile(was, now)
+    } else if after.tile(id) is some(new) {
+      new.added_in == after.revision and steps.any(step => step.adds(new))
+    }
+  }
+}
+
+// An id that the edit adds is there, unless it removes that id too, or says that there was no room.
+spec fn has_each_new_tile(after: Board, steps: [Step], skipped: [Skipped]) -> Bool {
+  every step in steps {
+    if step is :add(new) {
+      after.tile(new.id) is not none
+        or steps.any(other => other.removes(new.id))
+        or skipped.has(Skipped { tile: new.id, reason: :full })
+    }
+  }
+}
+
+fn replay(
+  edit board: Board,
+  given: Edit,
+  step: Step,
+  edit newcomers: Set<TileId>,
+  edit reset: Set<TileId>,
+) -> List<Skipped> {
+  claim board.revision == (old board).revision
+  claim every id: Str {
+    if (old board).tile(id) is some(was) {
+      if step.removes(id) and not was.is_pinned and not given.base < was.added_in < board.revision {
+        board.tile(id) is none
+      } else {
+        board.tile(id) is some(now) and is_same_tile(was, now)
+      }
+    } else if board.tile(id) is some(new) {
+      new.added_in == board.revision and step.adds(new)
+    }
+  }
+
+  claim if step is :add(new) {
+    board.tile(new.id) is not none
+      or (board.tiles.size == max_tiles and result.has(Skipped { tile: new.id, reason: :full }))
+  }
+
+  match step {
+    :add(tile) => {
+      add(edit board, given, tile)
+      newcomers.add(tile.id)
+    }
+    :remove(id) => board.remove(find(board, given.base, id))
+    :reset(id) => {
+      board.reset(given.screen, find(board, given.base, id))
+      reset.add(id)
+    }
+    :place(wanted) => return place(edit board, given, wanted, edit newcomers)
+  } catch Skipped(skip) {
+    return [skip]
+  }
+
+  []
 }
 
 fn Step.is_placement(self) -> Bool {
