@@ -143,6 +143,13 @@ pub spec fn Board.tile(self, id: Str) -> Tile? {
   @tiles[try @tiles.find_where(tile => tile.id == id)]
 }
 
+// Both tiles are there, they share a column on that screen, and `upper` is higher in it.
+pub spec fn Board.has_above(self, upper: Str, lower: Str, screen: Screen) -> Bool {
+  @tile(upper) is some(a)
+    and @tile(lower) is some(b)
+    and is_above(a.on(screen).rect, b.on(screen).rect)
+}
+
 pub fn Board.rects(self, screen: Screen) -> List<Rect> { @tiles.map(tile => tile.on(screen).rect) }
 
 // What follows, up to the next call, belongs to a new revision.
@@ -203,10 +210,12 @@ pub fn Board.remove(edit self, index: Size) {
 
 // Nothing about the tile differs, but that it may be higher if it isn't pinned.
 pub spec fn has_only_risen(was: Tile, now: Tile) -> Bool {
-  is_same_tile(was, now) and every screen: Screen {
-    (from, to) = (was.on(screen), now.on(screen))
-    to == Slot { ..from, rect: from.rect.at_row(to.rect.y) } and to.rect.y <= from.rect.y
-  }
+  is_same_tile(was, now)
+    and every screen: Screen { has_only_risen_on(was.on(screen), now.on(screen)) }
+}
+
+pub spec fn has_only_risen_on(was: Slot, now: Slot) -> Bool {
+  now == Slot { ..was, rect: Rect { ..was.rect, y: now.rect.y } } and now.rect.y <= was.rect.y
 }
 
 // The two differ at most in their slots, and not at all if they're pinned.
@@ -275,6 +284,30 @@ pub fn Board.follow_wide(edit self, screen: Screen, newcomers: Set<TileId>) {
   }
 
   claim keeps_hand_order(old @tiles, @tiles, screen, newcomers)
+  claim every id: Str {
+    if (old self).tile(id) is some(was) {
+      @tile(id) is some(now)
+        and is_same_tile(was, now)
+        and is_still_as_adjusted(was.on(screen), now.on(screen), screen)
+        and every other: Screen { other == screen or now.on(other) == was.on(other) }
+    } else {
+      @tile(id) is none
+    }
+  }
+
+  claim every a: Str {
+    every b: Str {
+      if (old self).tile(a) is some(upper)
+          and (old self).tile(b) is some(lower)
+          and (is_hand_moved(upper, screen) or is_hand_moved(lower, screen))
+          and not may_change_sides(upper, screen, newcomers)
+          and not may_change_sides(lower, screen, newcomers)
+          and (old self).has_above(a, b, screen) {
+        not @has_above(b, a, screen)
+      }
+    }
+  }
+
   claim every i, was in old @tiles {
     if is_hand_moved(was, screen) and was.on(screen).rect.y == 0 {
       @tiles[i].on(screen).rect.y == 0
@@ -283,6 +316,17 @@ pub fn Board.follow_wide(edit self, screen: Screen, newcomers: Set<TileId>) {
 
   items = @tiles.map(tile => tile.item_to_flow(screen, newcomers.has(tile.id)))
   @set_rects(screen, flow.flow(items, grid.reading_order(@rects(:wide)), screen.columns))
+}
+
+// Everything on wide counts as having been put there by hand.
+pub spec fn is_still_as_adjusted(was: Slot, now: Slot, screen: Screen) -> Bool {
+  (from, to) = (was.rect, now.rect)
+  now.adjustment == was.adjustment and now.moved_in == was.moved_in and match was.adjustment {
+    _ if screen is :wide => same_but_row(from, to) and to.y <= from.y
+    :automatic => true
+    :sized => to.w == from.w and to.h == from.h
+    :anchored(_) => same_but_row(from, to) and (from.y > 0 or to.y == 0)
+  }
 }
 
 pub spec fn is_in_step(tile: Tile, screen: Screen, rect: Rect) -> Bool {

@@ -1,7 +1,10 @@
 // Replays what an editor did to a stale copy on the board as it is now.
+part merge_terms
+
 import json { Json }
 import ./board {
-  Board, Change, Extent, Position, Screen, Tile, TileId, Title, is_same_tile, max_tiles,
+  Board, Change, Extent, Position, Screen, Slot, Tile, TileId, Title, has_only_risen_on,
+  is_hand_moved, is_same_tile, is_still_as_adjusted, max_tiles, only_screen_differs,
 }
 
 // Without a position, a new tile goes at the bottom.
@@ -24,6 +27,8 @@ pub fn merge(edit board: Board, given: Edit) -> List<Skipped> {
   claim board.revision == (old board).revision + 1
   claim has_the_right_tiles(old board, board, given.base, given.steps)
   claim has_each_new_tile(board, given.steps, result)
+  claim keeps_adjustments(old board, board, given, given.steps)
+  claim every screen: Screen { keeps_order_set_by_hand(old board, board, given, screen) }
 
   // The newcomers are the tiles that this edit adds, or surely moves on wide.
   var skipped = List<Skipped>(), newcomers = Set<TileId>(), reset = Set<TileId>()
@@ -34,6 +39,22 @@ pub fn merge(edit board: Board, given: Edit) -> List<Skipped> {
     invariant board.revision == (old board).revision + 1
     invariant has_the_right_tiles(old board, board, given.base, given.steps[..done])
     invariant has_each_new_tile(board, given.steps[..done], skipped)
+    invariant keeps_adjustments(old board, board, given, given.steps[..done])
+    invariant every screen: Screen {
+      keeps_all_order(old board, board, given, given.steps[..done], screen)
+    }
+
+    invariant every id in newcomers {
+      if survivor(old board, given.base, given.steps[..done], id) is some(was) {
+        is_moved_on_wide(old board, given, given.steps[..done], was)
+      }
+    }
+
+    invariant every id in reset {
+      if survivor(old board, given.base, given.steps[..done], id) is some(was) {
+        is_reset(old board, given, given.steps[..done], was)
+      }
+    }
 
     // The editor placed tiles on a screen that showed their resets. Otherwise those wait for the
     // end, since in two layouts a tile could get past a hand-moved one by way of another column.
@@ -48,10 +69,18 @@ pub fn merge(edit board: Board, given: Edit) -> List<Skipped> {
   // A tile may have been removed, and then added just as it was.
   is_wide_changed =
     board.layout(:wide) != wide_before or board.tiles.any(tile => tile.added_in == board.revision)
-  for screen in narrower_screens {
+  for done, screen in narrower_screens {
     invariant board.revision == (old board).revision + 1
     invariant has_the_right_tiles(old board, board, given.base, given.steps)
     invariant has_each_new_tile(board, given.steps, skipped)
+    invariant keeps_adjustments(old board, board, given, given.steps)
+    invariant every other: Screen {
+      if other != given.screen and narrower_screens[..done].has(other) {
+        keeps_order_set_by_hand(old board, board, given, other)
+      } else {
+        keeps_all_order(old board, board, given, given.steps, other)
+      }
+    }
 
     if is_wide_changed and screen != given.screen { board.follow_wide(screen, newcomers) }
   }
@@ -65,40 +94,6 @@ pub fn merge(edit board: Board, given: Edit) -> List<Skipped> {
   skipped
 }
 
-// An editor can't change a tile that's pinned, or that their copy didn't have.
-spec fn may_change(before: Board, base: Int, tile: Tile) -> Bool {
-  not tile.is_pinned and not base < tile.added_in <= before.revision
-}
-
-spec fn Step.removes(self, id: Str) -> Bool { self is :remove(named) and named == id }
-
-spec fn Step.adds(self, tile: Tile) -> Bool {
-  self is :add(new) and new.id == tile.id and new.title == tile.title and not tile.is_pinned
-}
-
-// A tile is gone just if the edit removes it, and any other that's there is one that the edit adds.
-spec fn has_the_right_tiles(before: Board, after: Board, base: Int, steps: [Step]) -> Bool {
-  every id: Str {
-    if before.tile(id) is some(was)
-        and not (may_change(before, base, was) and steps.any(step => step.removes(id))) {
-      after.tile(id) is some(now) and is_same_tile(was, now)
-    } else if after.tile(id) is some(new) {
-      new.added_in == after.revision and steps.any(step => step.adds(new))
-    }
-  }
-}
-
-// An id that the edit adds is there, unless it removes that id too, or says that there was no room.
-spec fn has_each_new_tile(after: Board, steps: [Step], skipped: [Skipped]) -> Bool {
-  every step in steps {
-    if step is :add(new) {
-      after.tile(new.id) is not none
-        or steps.any(other => other.removes(new.id))
-        or skipped.has(Skipped { tile: new.id, reason: :full })
-    }
-  }
-}
-
 fn replay(
   edit board: Board,
   given: Edit,
@@ -108,12 +103,10 @@ fn replay(
 ) -> List<Skipped> {
   claim board.revision == (old board).revision
   claim every id: Str {
-    if (old board).tile(id) is some(was) {
-      if step.removes(id) and not was.is_pinned and not given.base < was.added_in < board.revision {
-        board.tile(id) is none
-      } else {
-        board.tile(id) is some(now) and is_same_tile(was, now)
-      }
+    if step.removes(id) and is_changeable(old board, given.base, id) {
+      board.tile(id) is none
+    } else if (old board).tile(id) is some(was) {
+      board.tile(id) is some(now) and is_same_tile(was, now)
     } else if board.tile(id) is some(new) {
       new.added_in == board.revision and step.adds(new)
     }
@@ -122,6 +115,42 @@ fn replay(
   claim if step is :add(new) {
     board.tile(new.id) is not none
       or (board.tiles.size == max_tiles and result.has(Skipped { tile: new.id, reason: :full }))
+  }
+
+  claim every screen: Screen {
+    every id: Str {
+      is_undone = step.resets(id) and is_changeable(old board, given.base, id)
+      if (screen != given.screen or not (step.places_a_tile() or is_undone))
+          and (old board).tile(id) is some(was)
+          and board.tile(id) is some(now) {
+        has_only_risen_on(was.on(screen), now.on(screen))
+      }
+    }
+  }
+
+  claim every screen: Screen {
+    every a: Str {
+      every b: Str {
+        if (screen != given.screen or not step.places_a_tile())
+            and (old board).has_above(a, b, screen)
+            and board.tile(a) is not none
+            and board.tile(b) is not none {
+          board.has_above(a, b, screen)
+        }
+      }
+    }
+  }
+
+  claim every id in newcomers {
+    (old newcomers).has(id)
+      or (old board).tile(id) is none
+      or (given.screen is :wide
+        and step.surely_moves(id)
+        and is_changeable(old board, given.base, id))
+  }
+
+  claim every id in reset {
+    (old reset).has(id) or (step.resets(id) and is_changeable(old board, given.base, id))
   }
 
   match step {
@@ -178,6 +207,10 @@ fn place(
   wanted: [(TileId, Change)],
   edit newcomers: Set<TileId>,
 ) -> List<Skipped> {
+  claim board.revision == (old board).revision
+  claim only_screen_differs((old board).tiles, board.tiles, given.screen)
+  claim if wanted.is_empty() { board == old board }
+
   var changes = List.filled(board.tiles.size, Change {}), skipped = List<Skipped>()
   for (id, change) in wanted {
     index = find(board, given.base, id) catch Skipped(skip) {
