@@ -532,7 +532,7 @@ fn Board.piece_for(self, tile: Tile, screen: Screen, base: Size, change: Change)
 }
 
 // A move and a resize may each fit and not both together, so the result is shifted left to fit.
-fn Change.applied_to(self, rect: Rect, screen: Screen) -> Rect {
+pub fn Change.applied_to(self, rect: Rect, screen: Screen) -> Rect {
   claim fits(result, screen)
   claim if @extent is some(asked) {
     result.h == asked.h and (asked.w > screen.columns or result.w == asked.w)

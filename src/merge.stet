@@ -4,8 +4,10 @@ part merge_terms
 import json { Json }
 import ./board {
   Board, Change, Extent, Position, Screen, Slot, Tile, TileId, Title, has_only_risen_on,
-  is_hand_moved, is_same_tile, is_still_as_adjusted, max_tiles, only_screen_differs,
+  is_hand_moved, is_same_tile, is_still_as_adjusted, max_tiles, only_row_differs,
+  only_screen_differs,
 }
+import ./grid { apart }
 
 // Without a position, a new tile goes at the bottom.
 pub data NewTile { id: TileId, title: Title, extent: Extent, position: Position? = none }
@@ -29,6 +31,12 @@ pub fn merge(edit board: Board, given: Edit) -> List<Skipped> {
   claim has_each_new_tile(board, given.steps, result)
   claim keeps_adjustments(old board, board, given, given.steps)
   claim every screen: Screen { keeps_order_set_by_hand(old board, board, given, screen) }
+  claim keeps_unseen_moves(old board, board, given, given.steps)
+  claim pushes_no_unseen_move(old board, board, given, given.steps)
+
+  // That last claim lets off what `changes_for` was asked to aim at, which is only the edit's
+  // steps.
+  claim before changes_for(_, _, wanted, _) { given.steps.any(step => step.asks_for(wanted)) }
 
   // The newcomers are the tiles that this edit adds, or surely moves on wide.
   var skipped = List<Skipped>(), newcomers = Set<TileId>(), reset = Set<TileId>()
@@ -40,6 +48,9 @@ pub fn merge(edit board: Board, given: Edit) -> List<Skipped> {
     invariant has_the_right_tiles(old board, board, given.base, given.steps[..done])
     invariant has_each_new_tile(board, given.steps[..done], skipped)
     invariant keeps_adjustments(old board, board, given, given.steps[..done])
+    invariant keeps_unseen_moves(old board, board, given, given.steps[..done])
+    invariant pushes_no_unseen_move(old board, board, given, given.steps[..done])
+    invariant reset.is_empty() or given.steps.any(each => each is :reset(_))
     invariant every screen: Screen {
       keeps_all_order(old board, board, given, given.steps[..done], screen)
     }
@@ -74,6 +85,8 @@ pub fn merge(edit board: Board, given: Edit) -> List<Skipped> {
     invariant has_the_right_tiles(old board, board, given.base, given.steps)
     invariant has_each_new_tile(board, given.steps, skipped)
     invariant keeps_adjustments(old board, board, given, given.steps)
+    invariant keeps_unseen_moves(old board, board, given, given.steps)
+    invariant pushes_no_unseen_move(old board, board, given, given.steps)
     invariant every other: Screen {
       if other != given.screen and narrower_screens[..done].has(other) {
         keeps_order_set_by_hand(old board, board, given, other)
@@ -141,6 +154,15 @@ fn replay(
     }
   }
 
+  claim every id: Str {
+    if not step.surely_changes(id) and not step.resets(id) {
+      keeps_unseen_move(old board, board, given, id)
+    }
+  }
+
+  claim step is :reset(_) or reset == old reset
+  claim before changes_for(_, _, wanted, _) { step.asks_for(wanted) }
+
   claim every id in newcomers {
     (old newcomers).has(id)
       or (old board).tile(id) is none
@@ -155,8 +177,16 @@ fn replay(
 
   match step {
     :add(tile) => {
-      add(edit board, given, tile)
+      add(edit board, tile)
       newcomers.add(tile.id)
+      if tile.position is not none {
+        return place(
+          edit board,
+          given,
+          [(tile.id, Change { position: tile.position })],
+          edit newcomers,
+        )
+      }
     }
     :remove(id) => board.remove(find(board, given.base, id))
     :reset(id) => {
@@ -191,14 +221,19 @@ fn find(board: Board, base: Size, id: TileId) -> Size {
   index
 }
 
-fn add(edit board: Board, given: Edit, tile: NewTile) {
+fn add(edit board: Board, tile: NewTile) {
+  claim fails == ((old board).tile(tile.id) is not none or (old board).tiles.size == max_tiles)
+  claim every screen: Screen {
+    every a: Str {
+      every b: Str {
+        if (old board).has_above(a, b, screen) { board.has_above(a, b, screen) }
+      }
+    }
+  }
+
   if board.find(tile.id) is not none { fail Skipped { tile: tile.id, reason: :id_taken } }
   if board.tiles.size >= max_tiles { fail Skipped { tile: tile.id, reason: :full } }
   board.add(tile.id, tile.title, tile.extent.w, tile.extent.h)
-  if tile.position is not none {
-    changes = List.filled(board.tiles.size - 1, Change {}) + [Change { position: tile.position }]
-    board.place(given.screen, given.base, changes)
-  }
 }
 
 fn place(
@@ -210,6 +245,38 @@ fn place(
   claim board.revision == (old board).revision
   claim only_screen_differs((old board).tiles, board.tiles, given.screen)
   claim if wanted.is_empty() { board == old board }
+  claim every id: Str {
+    if (old board).tile(id) is some(was) {
+      board.tile(id) is some(now)
+        and is_same_tile(was, now)
+        and every other: Screen { other == given.screen or now.on(other) == was.on(other) }
+    } else {
+      board.tile(id) is none
+    }
+  }
+
+  claim every id: Str {
+    if not surely_changes(wanted, id) { keeps_unseen_move(old board, board, given, id) }
+  }
+
+  (changes, skipped) = changes_for(board, given, wanted, edit newcomers)
+  board.place(given.screen, given.base, changes)
+  skipped
+}
+
+// Returns a change for each of the board's tiles, and what can't be done.
+fn changes_for(
+  board: Board,
+  given: Edit,
+  wanted: [(TileId, Change)],
+  edit newcomers: Set<TileId>,
+) -> (List<Change>, List<Skipped>) {
+  claim result.0.size == board.tiles.size
+  claim every i, change in result.0 {
+    change == Change {} or any (id, asked) in wanted {
+      id == board.tiles[i].id and asked == change and is_changeable(board, given.base, id)
+    }
+  }
 
   var changes = List.filled(board.tiles.size, Change {}), skipped = List<Skipped>()
   for (id, change) in wanted {
@@ -225,8 +292,7 @@ fn place(
     }
   }
 
-  board.place(given.screen, given.base, changes)
-  skipped
+  (changes, skipped)
 }
 
 // Makes a new revision, unless the tile is already as asked.

@@ -130,3 +130,88 @@ spec fn keeps_all_order(
 spec fn is_changeable(board: Board, base: Int, id: Str) -> Bool {
   board.tile(id) is some(tile) and not tile.is_pinned and not base < tile.added_in < board.revision
 }
+
+// The change has a size, or a position that isn't a guess.
+spec fn is_sure(change: Change) -> Bool {
+  change.extent is not none or (change.position is not none and not change.is_guess)
+}
+
+spec fn surely_changes(wanted: [(TileId, Change)], id: Str) -> Bool {
+  any (named, change) in wanted { named == id and is_sure(change) }
+}
+
+spec fn Step.surely_changes(self, id: Str) -> Bool {
+  self is :place(wanted) and surely_changes(wanted, id)
+}
+
+spec fn Step.asks_for(self, wanted: [(TileId, Change)]) -> Bool {
+  match self {
+    :add(new) => wanted == [(new.id, Change { position: new.position })]
+    :remove(_) | :reset(_) => false
+    :place(asked) => wanted == asked
+  }
+}
+
+// The slot of a tile that someone else has moved since `given.base`, unless these steps remove,
+// reset, resize or surely move that tile.
+spec fn unseen_move(before: Board, given: Edit, steps: [Step], id: Str) -> Slot? {
+  slot = (try survivor(before, given.base, steps, id)).on(given.screen)
+  is_left_alone = not steps.any(step => step.surely_changes(id) or step.resets(id))
+  if is_left_alone and given.base < slot.moved_in <= before.revision { slot } else { none }
+}
+
+// Such a tile keeps its column and size, and still counts as moved. On a narrower screen, a move
+// is one that anchors its tile.
+spec fn keeps_unseen_moves(before: Board, after: Board, given: Edit, steps: [Step]) -> Bool {
+  every id: Str {
+    if unseen_move(before, given, steps, id) is some(was)
+        and (given.screen is :wide or was.adjustment is :anchored(_)) {
+      after.tile(id) is some(now) and only_row_differs(was, now.on(given.screen))
+    }
+  }
+}
+
+// Some step surely put another tile on the cells that this one had at that point in the edit.
+spec fn has_been_aimed_at(given: Edit, id: Str) -> Bool {
+  any changes_for(then, _, wanted, _) returned _ { aims_at(then, given, wanted, id) }
+}
+
+spec fn aims_at(board: Board, given: Edit, wanted: [(TileId, Change)], id: Str) -> Bool {
+  screen = given.screen
+  board.tile(id) is some(target) and any (other, change) in wanted {
+    is_sure(change)
+      and is_changeable(board, given.base, other)
+      and board.tile(other) is some(tile)
+      and not apart(
+        change.certain_part().applied_to(tile.on(screen).rect, screen),
+        target.on(screen).rect,
+      )
+  }
+}
+
+// The edit's own screen isn't wrapped again, which could take a hand-moved tile lower.
+spec fn Edit.is_only_pushing(self) -> Bool {
+  @screen is :wide
+    or (not @places_nothing_on(@screen) and not @steps.any(step => step is :reset(_)))
+}
+
+// Nor does such a tile end up lower, unless it was aimed at. So no push or guess displaces it.
+spec fn pushes_no_unseen_move(before: Board, after: Board, given: Edit, steps: [Step]) -> Bool {
+  every id: Str {
+    if given.is_only_pushing() and unseen_move(before, given, steps, id) is some(was) {
+      after.tile(id) is some(now)
+        and now.on(given.screen).moved_in == was.moved_in
+        and (now.on(given.screen).rect.y <= was.rect.y or has_been_aimed_at(given, id))
+    }
+  }
+}
+
+// Both of those rules, for one step.
+spec fn keeps_unseen_move(before: Board, after: Board, given: Edit, id: Str) -> Bool {
+  if before.tile(id) is some(was)
+      and after.tile(id) is some(now)
+      and given.base < was.on(given.screen).moved_in < before.revision {
+    (from, to) = (was.on(given.screen), now.on(given.screen))
+    only_row_differs(from, to) and (to.rect.y <= from.rect.y or has_been_aimed_at(given, id))
+  }
+}
