@@ -29,6 +29,7 @@ pub fn merge(edit board: Board, given: Edit) -> List<Skipped> {
   claim board.revision == (old board).revision + 1
   claim has_the_right_tiles(old board, board, given.base, given.steps)
   claim has_each_new_tile(board, given.steps, result)
+  claim does_as_asked(old board, board, given, given.steps)
   claim keeps_adjustments(old board, board, given, given.steps)
   claim every screen: Screen { keeps_order_set_by_hand(old board, board, given, screen) }
   claim keeps_unseen_moves(old board, board, given, given.steps)
@@ -47,6 +48,7 @@ pub fn merge(edit board: Board, given: Edit) -> List<Skipped> {
     invariant board.revision == (old board).revision + 1
     invariant has_the_right_tiles(old board, board, given.base, given.steps[..done])
     invariant has_each_new_tile(board, given.steps[..done], skipped)
+    invariant does_as_asked(old board, board, given, given.steps[..done])
     invariant keeps_adjustments(old board, board, given, given.steps[..done])
     invariant keeps_unseen_moves(old board, board, given, given.steps[..done])
     invariant pushes_no_unseen_move(old board, board, given, given.steps[..done])
@@ -84,6 +86,7 @@ pub fn merge(edit board: Board, given: Edit) -> List<Skipped> {
     invariant board.revision == (old board).revision + 1
     invariant has_the_right_tiles(old board, board, given.base, given.steps)
     invariant has_each_new_tile(board, given.steps, skipped)
+    invariant does_as_asked(old board, board, given, given.steps)
     invariant keeps_adjustments(old board, board, given, given.steps)
     invariant keeps_unseen_moves(old board, board, given, given.steps)
     invariant pushes_no_unseen_move(old board, board, given, given.steps)
@@ -158,6 +161,22 @@ fn replay(
     if not step.surely_changes(id) and not step.resets(id) {
       keeps_unseen_move(old board, board, given, id)
     }
+  }
+
+  claim every id: Str {
+    match step {
+      :place(wanted) => applies(old board, board, given, change_in(wanted, id), id)
+      else => step.resets(id) or applies(old board, board, given, none, id)
+    }
+  }
+
+  claim if step is :add(new)
+      and (old board).tile(new.id) is none
+      and board.tile(new.id) is some(now) {
+    slot = now.on(given.screen)
+    slot.rect.w == min(new.extent.w, given.screen.columns)
+      and slot.rect.h == new.extent.h
+      and is_as_asked(slot, Change { position: new.position }, given.screen, board.revision)
   }
 
   claim step is :reset(_) or reset == old reset
@@ -259,6 +278,8 @@ fn place(
     if not surely_changes(wanted, id) { keeps_unseen_move(old board, board, given, id) }
   }
 
+  claim every id: Str { applies(old board, board, given, change_in(wanted, id), id) }
+
   (changes, skipped) = changes_for(board, given, wanted, edit newcomers)
   board.place(given.screen, given.base, changes)
   skipped
@@ -278,8 +299,14 @@ fn changes_for(
     }
   }
 
+  claim every i, tile in board.tiles { result.0[i] == change_to(board, given, wanted, tile.id) }
+
   var changes = List.filled(board.tiles.size, Change {}), skipped = List<Skipped>()
-  for (id, change) in wanted {
+  for done, (id, change) in wanted {
+    invariant changes.size == board.tiles.size and every i, tile in board.tiles {
+      changes[i] == change_to(board, given, wanted[..done], tile.id)
+    }
+
     index = find(board, given.base, id) catch Skipped(skip) {
       skipped.push(skip)
       continue

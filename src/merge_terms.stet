@@ -215,3 +215,63 @@ spec fn keeps_unseen_move(before: Board, after: Board, given: Edit, id: Str) -> 
     only_row_differs(from, to) and (to.rect.y <= from.rect.y or has_been_aimed_at(given, id))
   }
 }
+
+spec fn change_in(wanted: [(TileId, Change)], id: Str) -> Change? {
+  (named, change) = try wanted.last()
+  if named == id { change } else { change_in(wanted[..wanted.size - 1], id) }
+}
+
+spec fn change_to(board: Board, given: Edit, wanted: [(TileId, Change)], id: Str) -> Change {
+  if is_changeable(board, given.base, id) {
+    change_in(wanted, id) else Change {}
+  } else {
+    Change {}
+  }
+}
+
+// The edit's last move or resize of a tile, unless it goes on to add or reset that id.
+spec fn last_change(steps: [Step], id: Str) -> Change? {
+  match try steps.last() {
+    :place(wanted) if change_in(wanted, id) is some(change) => change
+    :add(new) if new.id == id => none
+    :reset(named) if named == id => none
+    else => last_change(steps[..steps.size - 1], id)
+  }
+}
+
+// The slot has the size and column that were asked for, as far as they fit. A move is recorded, and
+// on a narrower screen either change is marked as made by hand.
+spec fn is_as_asked(slot: Slot, change: Change, screen: Screen, revision: Int) -> Bool {
+  (change.extent is not some(extent)
+      or (slot.rect.w == min(extent.w, screen.columns)
+        and slot.rect.h == extent.h
+        and (screen is :wide or slot.adjustment is not :automatic)))
+    and (change.position is not some(position)
+      or (slot.rect.x == min(position.x, screen.columns - slot.rect.w)
+        and slot.moved_in == revision
+        and (screen is :wide or slot.adjustment is :anchored(_))))
+}
+
+// Each tile that the editor may change ends up as they last asked, unless that was a guess.
+spec fn does_as_asked(before: Board, after: Board, given: Edit, steps: [Step]) -> Bool {
+  every id: Str {
+    if last_change(steps, id) is some(change)
+        and not change.is_guess
+        and (before.tile(id) is not some(was) or may_change(before, given.base, was))
+        and after.tile(id) is some(now) {
+      is_as_asked(now.on(given.screen), change, given.screen, after.revision)
+    }
+  }
+}
+
+// One step does as it was asked with a tile, and at most pushes one that it doesn't name.
+spec fn applies(before: Board, after: Board, given: Edit, change: Change?, id: Str) -> Bool {
+  if before.tile(id) is some(was) and after.tile(id) is some(now) {
+    match change {
+      none => only_row_differs(was.on(given.screen), now.on(given.screen))
+      some(asked) => asked.is_guess
+        or not is_changeable(before, given.base, id)
+        or is_as_asked(now.on(given.screen), asked, given.screen, after.revision)
+    }
+  }
+}
