@@ -4,7 +4,7 @@
 // For the rest, it looks for a few moves that give the editor's layout when they're replayed.
 import ./arrange { Piece }
 import ./board { Change, Extent, Position, TileId, Title }
-import ./grid { Rect }
+import ./grid { Rect, same_but_row }
 import ./merge { NewTile, Step }
 
 // A tile in the editor's copy.
@@ -13,14 +13,32 @@ pub data Seen { id: TileId, title: Title = "", rect: Rect, is_pinned: Bool = fal
 // Returns steps that turn `before` into `after`. In each, ids must differ and tiles mustn't
 // overlap.
 pub fn steps_between(before: [Seen], after: [Seen]) -> List<Step> {
+  claim every step in result { is_shown(before, after, step) }
+  claim every was in before { has_id(after, was.id) or result.has(:remove(was.id)) }
+  claim every tile in after { has_id(before, tile.id) or adds(result, tile.id) }
+
   now = Map.of(after, tile => (copy tile.id, tile.rect))
+  prove every id, rect in now {
+    any tile in after { tile.id == id and tile.rect == rect }
+  }
+
+  prove every tile in after { now.has(tile.id) }
   var steps: List<Step> =
     before.filter(tile => not now.has(tile.id)).map(tile => Step.remove(tile.id))
+
+  prove every was in before { has_id(after, was.id) or steps.has(:remove(was.id)) }
+  prove every step in steps { is_shown(before, after, step) }
 
   // Resizing goes before moving, so that a tile can be both resized and pushed.
   kept = before.filter(tile => now.has(tile.id))
   var pieces = List<Piece>(), resizes = List<(TileId, Change)>()
   for i, rect in settled(kept) {
+    invariant pieces.size == i and every j, piece in pieces {
+      piece.rect.x == kept[j].rect.x and piece.stance is not :moved | :guessed
+    }
+
+    invariant every (id, change) in resizes { is_change_shown(before, after, id, change) }
+
     piece = piece_to_resize(kept[i], rect, now[kept[i].id])
     if piece.stance is :resized {
       resizes.push((kept[i].id, Change { extent: extent_of(piece.rect) }))
@@ -31,9 +49,28 @@ pub fn steps_between(before: [Seen], after: [Seen]) -> List<Step> {
 
   steps.push(:place(resizes))
   var ids = kept.map(tile => copy tile.id)
-  for i, rect in arrange.arrange(pieces) { pieces[i] = piece_to_move(pieces[i], rect, now[ids[i]]) }
+  for i, rect in arrange.arrange(pieces) {
+    invariant pieces.size == kept.size and every j, piece in pieces {
+      piece.stance is not :guessed
+        and (piece.stance is not :moved
+          or now.get(ids[j]) is some(goal) and goal.x != kept[j].rect.x)
+    }
 
-  for tile in after {
+    pieces[i] = piece_to_move(pieces[i], rect, now[ids[i]])
+  }
+
+  for done, tile in after {
+    invariant every step in steps { is_shown(before, after, step) }
+    invariant every was in before { has_id(after, was.id) or steps.has(:remove(was.id)) }
+    invariant every earlier in after[..done] { ids.has(earlier.id) }
+    invariant every id in ids { has_id(before, id) or adds(steps, id) }
+    invariant kept.size <= ids.size == pieces.size and every j, was in kept { ids[j] == was.id }
+    invariant every j, piece in pieces {
+      piece.stance is not :guessed
+        and (piece.stance is not :moved
+          or now.get(ids[j]) is some(goal) and is_new_column(before, ids[j], goal.x))
+    }
+
     if ids.has(tile.id) { continue }
     steps.push(:add(NewTile { id: tile.id, title: tile.title, extent: extent_of(tile.rect) }))
     ids.push(tile.id)
@@ -43,7 +80,10 @@ pub fn steps_between(before: [Seen], after: [Seen]) -> List<Step> {
   // The editor's copy may have gaps, which no replay would leave.
   var goals = ids.map(id => now[id]), moves = List<(TileId, Change)>()
   grid.settle(edit goals, pieces.map(piece => piece.stance is :pinned))
+  prove every j, id in ids { now.get(id) is some(goal) and same_but_row(goals[j], goal) }
   for i, piece in explain(pieces, goals) {
+    invariant every (id, change) in moves { is_change_shown(before, after, id, change) }
+
     if piece.stance is not :moved | :guessed { continue }
     is_new_size =
       piece.stance is :moved and i < kept.size and extent_of(kept[i].rect) != extent_of(piece.rect)
@@ -63,8 +103,48 @@ pub fn steps_between(before: [Seen], after: [Seen]) -> List<Step> {
   steps
 }
 
+spec fn has_id(tiles: [Seen], id: Str) -> Bool {
+  any tile in tiles { tile.id == id }
+}
+
+spec fn adds(steps: [Step], id: Str) -> Bool {
+  any step in steps { step is :add(new) and new.id == id }
+}
+
+// The two layouts show that the step was deliberate, or else it's marked as a guess.
+spec fn is_shown(before: [Seen], after: [Seen], step: Step) -> Bool {
+  match step {
+    :add(new) => new.position is none and not has_id(before, new.id) and any tile in after {
+      tile.id == new.id and tile.title == new.title and has_size(tile, new.extent)
+    }
+    :remove(id) => has_id(before, id) and not has_id(after, id)
+    :reset(_) => false
+    :place(wanted) => every (id, change) in wanted { is_change_shown(before, after, id, change) }
+  }
+}
+
+// Pushing changes only rows, so nothing is sure of a tile that kept its column and size.
+spec fn is_change_shown(before: [Seen], after: [Seen], id: Str, change: Change) -> Bool {
+  (change.position is not some(position)
+      or ((any now in after { now.id == id and now.rect.x == position.x })
+        and (change.is_guess or is_new_column(before, id, position.x))))
+    and (change.extent is not some(extent)
+      or ((any now in after { now.id == id and has_size(now, extent) })
+        and any was in before { was.id == id and not has_size(was, extent) }))
+}
+
+spec fn is_new_column(before: [Seen], id: Str, x: Int) -> Bool {
+  not has_id(before, id) or any was in before { was.id == id and was.rect.x != x }
+}
+
+spec fn has_size(tile: Seen, extent: Extent) -> Bool {
+  tile.rect.w == extent.w and tile.rect.h == extent.h
+}
+
 // Returns where each tile is once the gaps have closed.
 fn settled(tiles: [Seen]) -> List<Rect> {
+  claim result.size == tiles.size and every i, tile in tiles { same_but_row(result[i], tile.rect) }
+
   var rects = tiles.map(tile => tile.rect)
   grid.settle(edit rects, tiles.map(tile => tile.is_pinned))
   rects
@@ -94,12 +174,17 @@ fn piece_to_move(resized: Piece, start: Rect, now: Rect) -> Piece {
 // Adds guessed moves until arranging the pieces gives `goals`, and then drops any that isn't
 // needed.
 fn explain(starts: [Piece], goals: [Rect]) -> List<Piece> {
+  claim adds_only_guesses(starts, goals, result)
+
   var pieces = List.filled_by(starts.size, i => {
     if starts[i].stance is :moved { Piece { rect: goals[i], stance: :moved } } else { starts[i] }
   })
 
   var guesses = List<Size>()
   loop {
+    invariant adds_only_guesses(starts, goals, pieces)
+    invariant every i in guesses { i < starts.size and starts[i].stance is :loose }
+
     replayed = arrange.arrange(pieces)
     if replayed == goals { break }
     i = likeliest_move(pieces, replayed, goals)
@@ -108,6 +193,8 @@ fn explain(starts: [Piece], goals: [Rect]) -> List<Piece> {
   }
 
   for i in guesses {
+    invariant adds_only_guesses(starts, goals, pieces)
+
     guess = replace(edit pieces[i], starts[i])
     if arrange.arrange(pieces) != goals { pieces[i] = guess }
   }
@@ -115,9 +202,22 @@ fn explain(starts: [Piece], goals: [Rect]) -> List<Piece> {
   pieces
 }
 
+// No move becomes sure or stops being so, and each one is to its tile's goal.
+spec fn adds_only_guesses(starts: [Piece], goals: [Rect], pieces: [Piece]) -> Bool {
+  pieces.size == starts.size and every i, piece in pieces {
+    if starts[i].stance is :moved {
+      piece.stance is :moved and piece.rect == goals.get(i)
+    } else {
+      piece == starts[i] or (piece.stance is :guessed and piece.rect == goals.get(i))
+    }
+  }
+}
+
 // Displacement keeps stacked tiles in order, so this picks the tile that's out of order with the
 // most others. Of equals it prefers one that went up, since no push does that.
 fn likeliest_move(pieces: [Piece], replayed: [Rect], goals: [Rect]) -> Size {
+  claim result < pieces.size and pieces[result].stance is :loose
+
   candidates = List.filled_by(pieces.size, i => Size(i)).filter(i => pieces[i].stance is :loose)
   best = candidates.max_by(i => {
     (
