@@ -4,10 +4,10 @@ part merge_terms
 import json { Json }
 import ./board {
   Board, Change, Extent, Position, Screen, Slot, Tile, TileId, Title, has_only_risen_on,
-  is_hand_moved, is_same_tile, is_still_as_adjusted, max_tiles, only_row_differs,
+  keeps_all_order, is_hand_moved, is_same_tile, is_still_as_adjusted, max_tiles, only_row_differs,
   only_screen_differs,
 }
-import ./grid { apart }
+import ./grid { apart, is_above, same_but_row }
 
 // Without a position, a new tile goes at the bottom.
 pub data NewTile { id: TileId, title: Title, extent: Extent, position: Position? = none }
@@ -54,7 +54,7 @@ pub fn merge(edit board: Board, given: Edit) -> List<Skipped> {
     invariant pushes_no_unseen_move(old board, board, given, given.steps[..done])
     invariant reset.is_empty() or given.steps.any(each => each is :reset(_))
     invariant every screen: Screen {
-      keeps_all_order(old board, board, given, given.steps[..done], screen)
+      passes_no_tile(old board, board, given, given.steps[..done], screen)
     }
 
     invariant every id in newcomers {
@@ -94,7 +94,7 @@ pub fn merge(edit board: Board, given: Edit) -> List<Skipped> {
       if other != given.screen and narrower_screens[..done].has(other) {
         keeps_order_set_by_hand(old board, board, given, other)
       } else {
-        keeps_all_order(old board, board, given, given.steps, other)
+        passes_no_tile(old board, board, given, given.steps, other)
       }
     }
 
@@ -324,9 +324,33 @@ fn changes_for(
 
 // Makes a new revision, unless the tile is already as asked.
 pub fn set_pinned(edit board: Board, index: Size, is_pinned: Bool) {
+  require index < board.tiles.size
+  claim if (old board).tiles[index].is_pinned == is_pinned {
+    board == old board
+  } else {
+    board.revision == (old board).revision + 1
+  }
+
+  claim changes_only_pin((old board).tiles, board.tiles, index, is_pinned)
+  claim every screen: Screen {
+    keeps_sides_of_unpinned((old board).tiles, board.tiles, screen)
+  }
+
   if board.tiles[index].is_pinned == is_pinned { return }
   board.start_revision()
   if is_pinned { return board.pin(index) }
   board.unpin(index)
-  for screen in narrower_screens { board.follow_wide(screen, Set()) }
+  for done, screen in narrower_screens {
+    invariant board.revision == (old board).revision + 1
+    invariant changes_only_pin((old board).tiles, board.tiles, index, is_pinned)
+    invariant every other: Screen {
+      if narrower_screens[..done].has(other) {
+        keeps_sides_of_unpinned((old board).tiles, board.tiles, other)
+      } else {
+        keeps_all_order((old board).tiles, board.tiles, other)
+      }
+    }
+
+    board.follow_wide(screen, Set())
+  }
 }

@@ -107,7 +107,7 @@ spec fn keeps_order_set_by_hand(before: Board, after: Board, given: Edit, screen
 }
 
 // Until such a screen is wrapped again, no tile on it passes another.
-spec fn keeps_all_order(
+spec fn passes_no_tile(
   before: Board,
   after: Board,
   given: Edit,
@@ -272,6 +272,43 @@ spec fn applies(before: Board, after: Board, given: Edit, change: Change?, id: S
       some(asked) => asked.is_guess
         or not is_changeable(before, given.base, id)
         or is_as_asked(now.on(given.screen), asked, given.screen, after.revision)
+    }
+  }
+}
+
+// Only tile `index` is pinned or unpinned. A pin moves nothing, an unpin moves no pinned tile, and
+// both keep what was done by hand.
+spec fn changes_only_pin(before: [Tile], after: [Tile], index: Int, is_pinned: Bool) -> Bool {
+  after.size == before.size and every i, was in before {
+    now = after[i]
+    now.id == was.id
+      and now.title == was.title
+      and now.added_in == was.added_in
+      and now.is_pinned == (if i == index { is_pinned } else { was.is_pinned })
+      and every screen: Screen {
+        keeps_mark(was.on(screen), now.on(screen), screen)
+          and (not (is_pinned or now.is_pinned) or now.on(screen).rect == was.on(screen).rect)
+      }
+  }
+}
+
+// Like `is_still_as_adjusted`, but an anchor may have been set to where its tile was.
+spec fn keeps_mark(was: Slot, now: Slot, screen: Screen) -> Bool {
+  is_still_as_adjusted(was, now, screen)
+    or (was.adjustment is :anchored(_)
+      and is_still_as_adjusted(Slot { ..was, adjustment: :anchored(was.rect) }, now, screen))
+}
+
+// Of the tiles that aren't left pinned, none changes sides of a hand-moved one, or on wide of any.
+spec fn keeps_sides_of_unpinned(before: [Tile], after: [Tile], screen: Screen) -> Bool {
+  after.size == before.size and every i, upper in before {
+    every j, lower in before {
+      if (screen is :wide or is_hand_moved(upper, screen) or is_hand_moved(lower, screen))
+          and not after[i].is_pinned
+          and not after[j].is_pinned
+          and is_above(upper.on(screen).rect, lower.on(screen).rect) {
+        not is_above(after[j].on(screen).rect, after[i].on(screen).rect)
+      }
     }
   }
 }
