@@ -78,8 +78,12 @@ pub type Board { pub readonly revision: Size = 0, pub readonly tiles: List<Tile>
       if tile.is_pinned { @tiles.has(tile) }
     }
   }
+  // And nothing else pins one.
+  claim every method except [pin, unpin] { pinned(@tiles) == pinned((old self).tiles) }
 
 pub Board is store.Row
+
+pub spec fn pinned(tiles: [Tile]) -> [Tile] { tiles.filter(tile => tile.is_pinned) }
 
 pub spec fn ids_differ(tiles: [Tile]) -> Bool {
   every i in 0..tiles.size {
@@ -260,6 +264,16 @@ pub fn Board.unpin(edit self, index: Size) {
   }
 
   claim every screen: Screen { keeps_all_order(old @tiles, @tiles, screen) }
+  claim every i, was in old @tiles {
+    released = Tile {
+      ..was,
+      is_pinned: false,
+      medium: was.medium.reanchored(),
+      narrow: was.narrow.reanchored(),
+    }
+
+    has_only_risen(if i == index { released } else { was }, @tiles[i])
+  }
 
   tile = @tiles[index]
   @tiles[index] = Tile {

@@ -5,7 +5,7 @@ import json { Json }
 import ./board {
   Board, Change, Extent, Position, Screen, Slot, Tile, TileId, Title, has_only_risen_on,
   keeps_all_order, is_hand_moved, is_same_tile, is_still_as_adjusted, max_tiles, only_row_differs,
-  only_screen_differs,
+  only_screen_differs, pinned,
 }
 import ./grid { apart, is_above, same_but_row }
 
@@ -27,6 +27,7 @@ const narrower_screens: List<Screen> = [:medium, :narrow]
 pub fn merge(edit board: Board, given: Edit) -> List<Skipped> {
   require given.base <= board.revision
   claim board.revision == (old board).revision + 1
+  claim pinned(board.tiles) == pinned((old board).tiles)
   claim has_the_right_tiles(old board, board, given.base, given.steps)
   claim has_each_new_tile(board, given.steps, result)
   claim does_as_asked(old board, board, given, given.steps)
@@ -46,6 +47,7 @@ pub fn merge(edit board: Board, given: Edit) -> List<Skipped> {
   board.start_revision()
   for done, step in given.steps {
     invariant board.revision == (old board).revision + 1
+    invariant pinned(board.tiles) == pinned((old board).tiles)
     invariant has_the_right_tiles(old board, board, given.base, given.steps[..done])
     invariant has_each_new_tile(board, given.steps[..done], skipped)
     invariant does_as_asked(old board, board, given, given.steps[..done])
@@ -84,6 +86,7 @@ pub fn merge(edit board: Board, given: Edit) -> List<Skipped> {
     board.layout(:wide) != wide_before or board.tiles.any(tile => tile.added_in == board.revision)
   for done, screen in narrower_screens {
     invariant board.revision == (old board).revision + 1
+    invariant pinned(board.tiles) == pinned((old board).tiles)
     invariant has_the_right_tiles(old board, board, given.base, given.steps)
     invariant has_each_new_tile(board, given.steps, skipped)
     invariant does_as_asked(old board, board, given, given.steps)
@@ -118,6 +121,7 @@ fn replay(
   edit reset: Set<TileId>,
 ) -> List<Skipped> {
   claim board.revision == (old board).revision
+  claim pinned(board.tiles) == pinned((old board).tiles)
   claim every id: Str {
     if step.removes(id) and is_changeable(old board, given.base, id) {
       board.tile(id) is none
@@ -262,6 +266,7 @@ fn place(
   edit newcomers: Set<TileId>,
 ) -> List<Skipped> {
   claim board.revision == (old board).revision
+  claim pinned(board.tiles) == pinned((old board).tiles)
   claim only_screen_differs((old board).tiles, board.tiles, given.screen)
   claim if wanted.is_empty() { board == old board }
   claim every id: Str {

@@ -285,6 +285,7 @@ spec fn changes_only_pin(before: [Tile], after: [Tile], index: Int, is_pinned: B
       and now.title == was.title
       and now.added_in == was.added_in
       and now.is_pinned == (if i == index { is_pinned } else { was.is_pinned })
+      and (not (was.is_pinned and now.is_pinned) or now == was)
       and every screen: Screen {
         keeps_mark(was.on(screen), now.on(screen), screen)
           and (not (is_pinned or now.is_pinned) or now.on(screen).rect == was.on(screen).rect)

@@ -54,10 +54,20 @@ const max_members = 1_000
 
 fn State.count_created_by(self, user: Str) -> Int { @dashboards.count_by(it => it.creator, user) }
 
+fn board_in(row: Private<Board>?, reader: Reader) -> read Board? {
+  (try row).read(reader) else panic("a board is stored under another's id")
+}
+
 fn pinned_tiles(row: Private<Board>?, reader: Reader) -> List<Tile> {
-  stored = row else return []
-  board = stored.read(reader) else panic("a board is stored under another's id")
+  board = board_in(row, reader) else return []
   board.tiles.filter(tile => tile.is_pinned)
+}
+
+fn keeps_pinned_tiles(earlier: Board, later: Board) -> Bool {
+  earlier.tiles.all(was => {
+    not was.is_pinned
+      or later.tiles.any(now => now.id == was.id and (now == was or not now.is_pinned))
+  })
 }
 
 pub State is saved_state.Stored {
@@ -71,13 +81,15 @@ pub State is saved_state.Stored {
       was is none or before.role(id, tx.user_id) == :owner
     })
 
-    tx.guard_rule("only an owner changes or deletes a dashboard", by_owner)
+    kept_by_owner = tx.keeps_rule("only an owner changes or deletes a dashboard", by_owner)
+    proved require kept_by_owner
 
     by_editor = boards.all_changes(before.boards, (id, was, _) => {
       was is none or before.role(id, tx.user_id) is some(:owner | :editor)
     })
 
-    tx.guard_rule("only an editor or an owner changes a layout", by_editor)
+    kept_by_editor = tx.keeps_rule("only an editor or an owner changes a layout", by_editor)
+    proved require kept_by_editor
 
     pins_by_owner = boards.all_changes(before.boards, (id, was, now) => {
       reader = private_rows.read_as(id)
@@ -85,14 +97,38 @@ pub State is saved_state.Stored {
         or pinned_tiles(was, reader) == pinned_tiles(now, reader)
     })
 
-    tx.guard_rule("only an owner changes what's pinned", pins_by_owner)
+    kept_pins_by_owner = tx.keeps_rule("only an owner changes what's pinned", pins_by_owner)
+    proved require kept_pins_by_owner
+
+    pins_stay = boards.all_changes(before.boards, (id, was, now) => {
+      reader = private_rows.read_as(id)
+      earlier = board_in(was, reader) else return true
+      later = board_in(now, reader) else return true
+      keeps_pinned_tiles(earlier, later)
+    })
+
+    kept_pins_stay = tx.keeps_rule("a pinned tile stays as it is, until it's unpinned", pins_stay)
+    proved require kept_pins_stay
+
+    // So no edit is lost to a board that was read before it, or that starts again from nothing.
+    in_sequence = boards.all_changes(before.boards, (id, was, now) => {
+      reader = private_rows.read_as(id)
+      earlier = board_in(was, reader) else return true
+      later = board_in(now, reader) else return not dashboards.has(id)
+      later.revision - 1 == earlier.revision or later == earlier
+    })
+
+    kept_in_sequence = tx.keeps_rule("a board only changes to its next revision", in_sequence)
+    proved require kept_in_sequence
 
     seated_by_owner = seats.all_changes(before.seats, ((id, user), _, role) => {
       is_leaving = user == tx.user_id and role is none
       is_leaving or not before.dashboards.has(id) or before.role(id, tx.user_id) == :owner
     })
 
-    tx.guard_rule("only an owner changes who is a member, but anyone may leave", seated_by_owner)
+    kept_seated_by_owner =
+      tx.keeps_rule("only an owner changes who is a member, but anyone may leave", seated_by_owner)
+    proved require kept_seated_by_owner
 
     keeps_owner = seats.all_changes(before.seats, ((id, _), _, _) => {
       not dashboards.has(id) or seats.all().under(id).values().has(:owner)

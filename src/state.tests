@@ -66,10 +66,11 @@ test "a dashboard has at most 1,000 members" {
   expect not is_allowed(team(), "ann", state => add_viewers(edit state, 998))
 }
 
-// Has the rules judge an edit of "ops", which starts as `board`.
+// Has the rules judge the next revision of "ops", which starts as `board`.
 fn may_edit(user: Str, board: Board, change: fn(edit Board)) -> Bool {
   var before = team(), edited = copy board
   before.boards.put("ops", Private("ops", board))
+  edited.start_revision()
   change(edit edited)
   is_allowed(before, user, state => state.boards.put("ops", Private("ops", edited)))
 }
@@ -89,4 +90,39 @@ test "only an owner changes what's pinned" {
   expect not may_edit("bo", free, board => board.pin(0))
   expect not may_edit("bo", pinned, board => board.unpin(0))
   expect may_edit("bo", pinned, board => board.add("b", "", 1, 1))
+}
+
+// Returns a board at revision 0 with one pinned tile.
+fn with_pinned(id: Str, w: Int) -> Board {
+  var board = Board()
+  board.add(id, "", w, 1)
+  board.pin(0)
+  board
+}
+
+fn may_replace(was: Board, take now: Board) -> Bool {
+  now.start_revision()
+  may_edit("ann", was, board => board = copy now)
+}
+
+test "not even an owner changes or removes a pinned tile without unpinning it" {
+  expect may_replace(with_pinned("a", 1), with_pinned("a", 1))
+  expect not may_replace(
+    with_pinned("a", 1),
+    each(with_pinned("a", 2), with_pinned("b", 1), Board()),
+  )
+}
+
+test "a board isn't replaced by an older one, or removed without its dashboard" {
+  var first = Board()
+  first.start_revision()
+  expect not may_edit("ann", first, board => board = Board())
+  expect not may_edit("ann", first, board => board.start_revision())
+  expect not may_edit("ann", first, board => {
+    board = copy first
+    board.add("a", "", 1, 1)
+  })
+
+  expect may_edit("ann", first, board => board = copy first)
+  expect not is_allowed(team(), "ann", state => state.boards.remove("ops"))
 }
