@@ -40,11 +40,37 @@ type Actions = List<Action> where 1 <= it.size <= 200
 data ActionsBody is Json { base: Size, screen: Screen = :wide, actions: Actions }
 
 fn post_actions(caller: SignedIn<Text>, request: Request, id: Str, body: ActionsBody) -> Response {
+  claim before save(_, _, _, given) {
+    given.base == body.base
+      and given.screen == body.screen
+      and given.steps.size == body.actions.size
+      and every i, action in body.actions { action.means(given.steps[i]) }
+  }
+
   steps = body.actions.map(action => action.to_step(body.screen))
   save(caller, request, id, Edit { base: body.base, screen: body.screen, steps })
 }
 
+// An action is never a guess, and asks for nothing but what it names.
+spec fn Action.means(self, step: Step) -> Bool {
+  match (self, step) {
+    (:add(sent), :add(new)) => new.id == sent.id
+      and new.title == sent.title
+      and new.extent == Extent { w: sent.w, h: sent.h }
+      and new.position?.x == sent.x
+      and new.position?.y == sent.y
+    (:move(Move { id, x, y }), :place(wanted)) =>
+      wanted == [(id, Change { position: Position { x, y } })]
+    (:resize(Resize { id, w, h }), :place(wanted)) =>
+      wanted == [(id, Change { extent: Extent { w, h } })]
+    (:remove(sent), :remove(id)) | (:reset(sent), :reset(id)) => id == sent.id
+    else => false
+  }
+}
+
 fn Action.to_step(self, screen: Screen) -> Step {
+  claim if succeeds { @means(result) }
+
   match self {
     :add(Add { id, title, w, h, x, y }) => {
       position = if x is some(column) and y is some(row) {
@@ -103,13 +129,32 @@ data LayoutBody is Json {
 }
 
 fn post_layout(caller: SignedIn<Text>, request: Request, id: Str, body: LayoutBody) -> Response {
+  claim before intent.steps_between(from, to) {
+    is_read_from(from, body.before) and is_read_from(to, body.after)
+  }
+
+  claim before save(_, _, _, given) {
+    given.base == body.base
+      and given.screen == body.screen
+      and any intent.steps_between(_, _) returned steps { given.steps == steps }
+  }
+
   (before, after) =
     (checked_layout(body.before, body.screen), checked_layout(body.after, body.screen))
   steps = request.compute(() => intent.steps_between(before, after))
   save(caller, request, id, Edit { base: body.base, screen: body.screen, steps })
 }
 
+spec fn is_read_from(tiles: [Seen], sent: [SentTile]) -> Bool {
+  tiles.size == sent.size and every i, tile in sent {
+    SentTile { id, title, x, y, w, h, pinned, .. } = tile
+    tiles[i] == Seen { id, title, rect: Rect { x, y, w, h }, is_pinned: pinned }
+  }
+}
+
 fn checked_layout(sent: [SentTile], screen: Screen) -> List<Seen> {
+  claim if succeeds { is_read_from(result, sent) }
+
   var tiles = List<Seen>()
   for tile in sent {
     rect = Rect { x: tile.x, y: tile.y, w: tile.w, h: tile.h }
@@ -131,6 +176,8 @@ fn checked_layout(sent: [SentTile], screen: Screen) -> List<Seen> {
 data Merged is Json { dashboard: format.Flat<View>, skipped: List<Skipped> }
 
 fn save(caller: SignedIn<Text>, request: Request, id: Str, given: Edit) -> Response {
+  claim before merge.merge(_, merged) { merged == given }
+
   database.write(request, caller, (state, tx) => {
     member = access.writer_of(state, tx, id)
     member.permit(:rearrange)
