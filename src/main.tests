@@ -344,6 +344,19 @@ test "a stale layout brings its own move, and not the displacement that it shows
   })
 }
 
+test "a stale wide layout keeps the order that was set by hand since, but for the tile it moves" {
+  with_server(() => {
+    ann = sign_up("ann")
+    path = create_with_move(ann, ["a", "b", "c", "d"], "narrow", "a", 4)
+    expect stack(ann.get(path), "narrow") == "b0 c2 a4* d6"
+
+    // In the editor's copy, d goes to the top left, and pushes a and c down.
+    before = layout([("a", 0, 0), ("b", 6, 0), ("c", 0, 2), ("d", 6, 2)])
+    after = layout([("d", 0, 0), ("b", 6, 0), ("a", 0, 2), ("c", 0, 4)])
+    expect stack(send_layout(ann, path, 1, before, after), "narrow") == "d0 b2 c4 a6*"
+  })
+}
+
 test "a layout that no grid could show is refused" {
   with_server(() => {
     ann = sign_up("ann")
@@ -376,6 +389,52 @@ test "whatever fails, an acknowledged edit is kept and a retry doesn't replay it
     retries = tasks.map_index(3, i => add_once(ann, path, i))
     expect retries.all(reply => reply.int_at("skipped.size") == 0)
     expect ann.get(path).int_at("revision") == 3
+  })
+}
+
+test "whatever fails, an acknowledged layout, pin and narrow move are all kept" {
+  with_server(() => {
+    ann = sign_up("ann")
+    path = create_three_tiles(ann)
+    before = ann.get(path).json_at("layouts.wide.tiles")
+    replies = simulate(() => tasks.map_index(3, i => match i {
+      0 => send_layout(ann, path, 1, before, layout([("a", 0, 0), ("b", 6, 0), ("c", 6, 2)]))
+      1 => ann.put("{path}/pins/a", "")
+      else => send(ann, path, 1, move_action("b", 0, 4), "narrow")
+    }))
+
+    // A request with no reply may have been saved too, but each that was is one revision.
+    saved = ann.get(path)
+    is_saved = [
+      saved.int_at("layouts.wide.tiles.2.x") == 6,
+      saved.json_at("layouts.wide.tiles.0.pinned") == "true",
+      saved.json_at("layouts.narrow.tiles.1.manual") == "true",
+    ]
+
+    expect saved.int_at("revision") == 1 + is_saved.count(is_there => is_there)
+    for i, reply in replies {
+      if reply.end is :status(200) { expect is_saved[i] }
+    }
+  })
+}
+
+test "when a tile is pinned and moved at once, it stays where the pin's reply showed it" {
+  with_server(() => {
+    ann = sign_up("ann")
+    path = create_three_tiles(ann)
+    bo = invite(ann, path, "bo", "editor")
+    replies = simulate(only: [], () => tasks.map_index(2, i => {
+      if i == 0 { ann.put("{path}/pins/c", "") } else { send(bo, path, 1, move_action("c", 6, 2)) }
+    }))
+
+    (pinned, moved) = (replies[0], replies[1])
+    expect corners(ann.get(path)) == corners(pinned)
+    if pinned.int_at("revision") == 2 {
+      expect corners(pinned) == "a:0,0 b:6,0 c:0,2"
+        and moved.text_at("skipped.0.reason") == "pinned"
+    } else {
+      expect corners(pinned) == "a:0,0 b:6,0 c:6,2" and moved.json_at("skipped") == "[]"
+    }
   })
 }
 
