@@ -494,6 +494,16 @@ pub fn Board.place(edit self, screen: Screen, base: Size, changes: [Change]) {
   if accepted.all(change => change == Change {}) { return }
 
   pieces = List.filled_by(changes.size, i => @piece_for(@tiles[i], screen, base, accepted[i]))
+
+  // An unseen move that nothing was aimed at has no rival for its cells.
+  prove every i, tile in @tiles {
+    if base < tile.on(screen).moved_in < @revision and is_not_aimed_at(@tiles, screen, changes, i) {
+      pieces[i].rect == tile.on(screen).rect
+        and arrange.is_deliberate(pieces[i])
+        and arrange.is_uncontested(pieces, i)
+    }
+  }
+
   @set_rects(screen, arrange.arrange(pieces))
   @tiles = List.filled_by(changes.size, i => @tiles[i].noting(screen, accepted[i], @revision))
 }

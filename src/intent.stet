@@ -193,8 +193,6 @@ fn explain(starts: [Piece], goals: [Rect]) -> List<Piece> {
   }
 
   for i in guesses {
-    invariant adds_only_guesses(starts, goals, pieces)
-
     guess = replace(edit pieces[i], starts[i])
     if arrange.arrange(pieces) != goals { pieces[i] = guess }
   }

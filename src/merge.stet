@@ -28,16 +28,19 @@ pub fn merge(edit board: Board, given: Edit) -> List<Skipped> {
   require given.base <= board.revision
   claim board.revision == (old board).revision + 1
   claim pinned(board.tiles) == pinned((old board).tiles)
+
+  // The edit does what it says, and no tile comes or goes otherwise.
   claim has_the_right_tiles(old board, board, given.base, given.steps)
   claim has_each_new_tile(board, given.steps, result)
   claim does_as_asked(old board, board, given, given.steps)
+
+  // It doesn't undo what was done by hand at another width.
   claim keeps_adjustments(old board, board, given, given.steps)
   claim every screen: Screen { keeps_order_set_by_hand(old board, board, given, screen) }
+
+  // It overrides a move that its editor hadn't seen only where one of its own steps aims at it.
   claim keeps_unseen_moves(old board, board, given, given.steps)
   claim pushes_no_unseen_move(old board, board, given, given.steps)
-
-  // That last claim lets off what `changes_for` was asked to aim at, which is only the edit's
-  // steps.
   claim before changes_for(_, _, wanted, _) { given.steps.any(step => step.asks_for(wanted)) }
 
   // The newcomers are the tiles that this edit adds, or surely moves on wide.
@@ -46,14 +49,7 @@ pub fn merge(edit board: Board, given: Edit) -> List<Skipped> {
   is_rearranged = given.steps.any(step => step.is_placement())
   board.start_revision()
   for done, step in given.steps {
-    invariant board.revision == (old board).revision + 1
-    invariant pinned(board.tiles) == pinned((old board).tiles)
-    invariant has_the_right_tiles(old board, board, given.base, given.steps[..done])
-    invariant has_each_new_tile(board, given.steps[..done], skipped)
-    invariant does_as_asked(old board, board, given, given.steps[..done])
-    invariant keeps_adjustments(old board, board, given, given.steps[..done])
-    invariant keeps_unseen_moves(old board, board, given, given.steps[..done])
-    invariant pushes_no_unseen_move(old board, board, given, given.steps[..done])
+    invariant is_merged_so_far(old board, board, given, given.steps[..done], skipped)
     invariant reset.is_empty() or given.steps.any(each => each is :reset(_))
     invariant every screen: Screen {
       passes_no_tile(old board, board, given, given.steps[..done], screen)
@@ -85,14 +81,7 @@ pub fn merge(edit board: Board, given: Edit) -> List<Skipped> {
   is_wide_changed =
     board.layout(:wide) != wide_before or board.tiles.any(tile => tile.added_in == board.revision)
   for done, screen in narrower_screens {
-    invariant board.revision == (old board).revision + 1
-    invariant pinned(board.tiles) == pinned((old board).tiles)
-    invariant has_the_right_tiles(old board, board, given.base, given.steps)
-    invariant has_each_new_tile(board, given.steps, skipped)
-    invariant does_as_asked(old board, board, given, given.steps)
-    invariant keeps_adjustments(old board, board, given, given.steps)
-    invariant keeps_unseen_moves(old board, board, given, given.steps)
-    invariant pushes_no_unseen_move(old board, board, given, given.steps)
+    invariant is_merged_so_far(old board, board, given, given.steps, skipped)
     invariant every other: Screen {
       if other != given.screen and narrower_screens[..done].has(other) {
         keeps_order_set_by_hand(old board, board, given, other)
@@ -285,6 +274,13 @@ fn place(
 
   claim every id: Str { applies(old board, board, given, change_in(wanted, id), id) }
 
+  claim every id in newcomers {
+    (old newcomers).has(id)
+      or (given.screen is :wide
+        and surely_moves(wanted, id)
+        and is_changeable(old board, given.base, id))
+  }
+
   (changes, skipped) = changes_for(board, given, wanted, edit newcomers)
   board.place(given.screen, given.base, changes)
   skipped
@@ -305,6 +301,13 @@ fn changes_for(
   }
 
   claim every i, tile in board.tiles { result.0[i] == change_to(board, given, wanted, tile.id) }
+
+  claim every id in newcomers {
+    (old newcomers).has(id)
+      or (given.screen is :wide
+        and surely_moves(wanted, id)
+        and is_changeable(board, given.base, id))
+  }
 
   var changes = List.filled(board.tiles.size, Change {}), skipped = List<Skipped>()
   for done, (id, change) in wanted {

@@ -44,10 +44,14 @@ spec fn has_each_new_tile(after: Board, steps: [Step], skipped: [Skipped]) -> Bo
 
 spec fn Step.resets(self, id: Str) -> Bool { self is :reset(named) and named == id }
 
-spec fn Step.surely_moves(self, id: Str) -> Bool {
-  self is :place(wanted) and any (named, change) in wanted {
+spec fn surely_moves(wanted: [(TileId, Change)], id: Str) -> Bool {
+  any (named, change) in wanted {
     named == id and change.position is not none and not change.is_guess
   }
+}
+
+spec fn Step.surely_moves(self, id: Str) -> Bool {
+  self is :place(wanted) and surely_moves(wanted, id)
 }
 
 spec fn Step.places_a_tile(self) -> Bool {
@@ -160,8 +164,8 @@ spec fn unseen_move(before: Board, given: Edit, steps: [Step], id: Str) -> Slot?
   if is_left_alone and given.base < slot.moved_in <= before.revision { slot } else { none }
 }
 
-// Such a tile keeps its column and size, and still counts as moved. On a narrower screen, a move
-// is one that anchors its tile.
+// Such a tile keeps its column and size, and still counts as moved. On a narrower screen, every
+// move has anchored its tile.
 spec fn keeps_unseen_moves(before: Board, after: Board, given: Edit, steps: [Step]) -> Bool {
   every id: Str {
     if unseen_move(before, given, steps, id) is some(was)
@@ -262,6 +266,24 @@ spec fn does_as_asked(before: Board, after: Board, given: Edit, steps: [Step]) -
       is_as_asked(now.on(given.screen), change, given.screen, after.revision)
     }
   }
+}
+
+// What `merge` claims, apart from the order, once these steps have been replayed.
+spec fn is_merged_so_far(
+  before: Board,
+  after: Board,
+  given: Edit,
+  steps: [Step],
+  skipped: [Skipped],
+) -> Bool {
+  after.revision == before.revision + 1
+    and pinned(after.tiles) == pinned(before.tiles)
+    and has_the_right_tiles(before, after, given.base, steps)
+    and has_each_new_tile(after, steps, skipped)
+    and does_as_asked(before, after, given, steps)
+    and keeps_adjustments(before, after, given, steps)
+    and keeps_unseen_moves(before, after, given, steps)
+    and pushes_no_unseen_move(before, after, given, steps)
 }
 
 // One step does as it was asked with a tile, and at most pushes one that it doesn't name.
