@@ -43,7 +43,7 @@ None. The owner has settled these:
 - Resizing a tile on a narrower screen keeps only its size. Moving it there anchors it. If it rises
   from its anchor, short of the top row, it returns when the gap fills, which a tile from other
   columns may do. A move or a resize on that screen, or any new pin, sets each anchor to where its
-  tile then is.
+  tile then is. One that's skipped doesn't, and nor does a whole layout that moves nothing.
 - A hand-moved tile that has gone under a pinned one to find room stays under it, even after an unpin.
 - A tile that's added on a narrower screen gets that size on the others, and goes at the wide one's
   bottom.

@@ -100,33 +100,67 @@ go lower to stay so, and gaps still close. There are two exceptions:
 
 ## What's proved, and what's only tested
 
-Proved, of every board that the code can make (src/board.stet):
-- No tiles overlap or extend past the grid, and each screen's layout has each tile exactly once.
-- No operation on a board changes a pinned tile, on any screen, but for unpinning that tile.
-- A step that deliberately moves or resizes unpinned tiles gives them the column and size that were
-  asked for, if those fit. It leaves the other screens alone, and other tiles in their columns.
-- That step never pushes down a tile whose move the editor hadn't seen, or changes its column or
-  size, unless it deliberately changes that tile or puts another on its cells. A guessed move
-  doesn't count as deliberate here.
-- On a narrower screen, that step marks a tile that it resizes, and anchors one that it moves. When
-  the screen follows the wide one, a marked tile keeps its size. An anchored one also keeps its
-  column, and stays in the top row if it's there.
-- When a screen follows the wide one, no tile changes sides of an anchored one, unless one of the two
-  is pinned, or the other isn't anchored and was named as taking a new place. The gaps that close
-  after a removal or an unpin take no tile past another.
+Below, a *sure* move is an action, or in a whole layout a tile that's new or changed columns. Any
+other is a guess. The proofs are about calls that return, and trust Stet's store and its JSON.
 
-It's also proved that a dashboard's name and tiles are only read for its members, and by the checks
-below.
+Proved of every board (src/board.stet, src/view.stet):
+- No tiles overlap or extend past the grid.
+- A dashboard's view has each tile exactly once on each screen, with that tile's own place, `title`,
+  `pinned` and `manual`. The view that's made for an edit or a pin is of the board that's stored.
 
-Checked on every change, before it's saved: only editors and owners change a layout, only owners
-change pins and members (though anyone may leave), and each dashboard keeps an owner.
+Proved of every edit, however long and however stale (src/merge.stet):
+- It makes one revision, pins and unpins nothing, and changes no pinned tile on any screen.
+- A tile goes just if the edit removes it, and it was unpinned and in the editor's copy. Any new tile
+  is one that the edit adds, with that title. An id that it adds is there afterward, unless the edit
+  removes it too, or reports the dashboard as full.
+- A tile that the editor may change ends with the column or size of their last move or resize of it,
+  as far as that fits, unless it was a guess, or they then reset that id or add it. On a narrower
+  screen it's marked as `manual`.
+- A tile whose move the editor hadn't seen keeps its column and size, unless the edit surely moves,
+  resizes, resets or removes that very tile. Nor does it end up lower, unless one of the edit's sure
+  moves or resizes puts a tile on the cells that it has at that point. On a narrower screen, the
+  proof about its row stops at edits that reset a tile or place none, since those may wrap the screen
+  again.
+- On every other screen, and on its own if it places no tile there, it keeps what was done by hand,
+  but for the tiles that it resets or removes. A resized tile keeps its size. A hand-moved one also
+  keeps its column, and the top row if it's there. No tile changes sides of a hand-moved one, outside
+  the two exceptions above. An edit of a narrower screen changes no column or size on wide, and
+  takes no tile lower there.
+
+Pinning and unpinning are proved to change just that one pin, to move no tile that's left pinned, and
+to keep what was done by hand in the same way. A pin moves nothing.
+
+Proved of every request (src/edits.stet, src/intent.stet):
+- The edit that's merged has the `base` and `screen` that were sent, and a step for each action.
+- A whole layout adds and removes just the tiles that are in one of `before` and `after`. It never
+  resets a tile, resizes one whose size is the same in both, or surely moves one that only changed
+  rows.
+
+Proved of every route, and also checked on every change before it's saved (src/state.stet):
+- Only editors and owners change a layout. Only owners change pins, change members (though anyone
+  may leave) or delete a dashboard.
+- A pinned tile stays as it is until it's unpinned.
+- A stored board is only ever changed to one with the next revision number, or deleted with its
+  dashboard.
+
+It's also proved that a dashboard's name and tiles are only read for its members, and by those checks.
+
+Checked on every change, but not proved: each dashboard keeps an owner, and the limits on members and
+dashboards.
 
 Only tested:
-- Turning requests into steps, numbering revisions, deciding what's skipped, and writing replies.
-- That marks and anchors outlast pinning and unpinning.
-- Telling moves from displacement in a whole layout, and that replaying them gives that layout.
-- Which tiles an edit names as taking a new place, and so that a whole edit keeps the hand order.
-- Which rows moved and pushed tiles end up in, that automatic tiles follow the wide order, and that no
-  gap is left.
-- That an acknowledged edit outlasts crashes and disk faults, and that edits at the same time merge.
+- Which rows moved and pushed tiles end up in, where a tile that takes a new place goes, that
+  automatic tiles follow the wide order, and that no gap is left.
+- That a whole layout's moves and resizes are all found, which ones are guessed, and that replaying
+  them gives that layout.
+- That valid requests are accepted and malformed ones refused, what `skipped` lists, and that the
+  routes store the merged board and send its view.
+- That the replies to an outsider or a former member don't depend on the dashboard.
+- That an acknowledged edit or pin outlasts crashes and disk faults, and that edits at the same time
+  merge.
 - The largest requests, which take up to about 0.2 s each (test/largest.stet).
+
+src/sessions.tests also checks whole edits against a plain model, in random sessions of stale editors
+who send several actions or a whole layout. `stet test` notes that the access test made no edit with
+`x`, `y` or one kind of action. Its own tries at those are ones that the API refuses, so a scene in
+src/main.tests sends every kind of action as every kind of caller.
