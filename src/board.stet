@@ -85,6 +85,15 @@ pub Board is store.Row
 
 pub spec fn pinned(tiles: [Tile]) -> [Tile] { tiles.filter(tile => tile.is_pinned) }
 
+proof fn same_are_pinned(before: [Tile], after: [Tile]) {
+  require after.size == before.size and every i, was in before { is_same_tile(was, after[i]) }
+  claim pinned(after) == pinned(before)
+
+  if before.size > 0 {
+    same_are_pinned(before[..before.size - 1], after[..after.size - 1])
+  }
+}
+
 pub spec fn ids_differ(tiles: [Tile]) -> Bool {
   every i in 0..tiles.size {
     every j in 0..tiles.size { i == j or tiles[i].id != tiles[j].id }
@@ -398,6 +407,7 @@ fn Tile.item_to_flow(self, screen: Screen, is_newcomer: Bool) -> Item {
 pub fn Board.reset(edit self, screen: Screen, index: Size) {
   require screen is not :wide and index < @tiles.size and not @tiles[index].is_pinned
   claim only_screen_differs(old @tiles, @tiles, screen)
+  claim @tiles[index].on(screen).adjustment is :automatic and @tiles[index].on(screen).moved_in == 0
 
   @tiles[index] = @tiles[index].with_slot(screen, Slot { rect: @tiles[index].on(screen).rect })
 }
@@ -506,6 +516,18 @@ pub fn Board.place(edit self, screen: Screen, base: Size, changes: [Change]) {
 
   @set_rects(screen, arrange.arrange(pieces))
   @tiles = List.filled_by(changes.size, i => @tiles[i].noting(screen, accepted[i], @revision))
+  proof same_are_pinned(old @tiles, @tiles)  // Without this, the search takes far longer.
+
+  // This screen's anchors are now where their tiles are, and the other screens' haven't changed.
+  prove every i, tile in @tiles {
+    every other: Screen {
+      if other != screen {
+        reserved(tile, other) == reserved((old @tiles)[i], other)
+      } else if reserved(tile, screen) is some(place) {
+        place == tile.on(screen).rect
+      }
+    }
+  }
 }
 
 pub spec fn only_screen_differs(before: [Tile], after: [Tile], screen: Screen) -> Bool {
