@@ -1,5 +1,5 @@
 import ./board { Board, Screen }
-import ./helpers { rect, seen_on }
+import ./helpers { moved, rect, seen_on }
 import ./merge { Edit }
 
 // Reads a picture such as "aab/cc.", where each letter is a tile, and a capital is a pinned one.
@@ -65,6 +65,33 @@ test "of two tiles that traded places, the one that went up is taken to have mov
 
 test "a pushed tile that was also resized has only its size taken" {
   expect found("a.n/b../c..", "n../a../bb./c..") == "resize b, move n"
+}
+
+// Returns the wide layout once someone has made `unseen`, and a stale copy's `after` is merged.
+fn merged_with(unseen: Step, before: Str, after: Str) -> Set<Seen> {
+  var board = Board()
+  _ = merge.merge(edit board, Edit {
+    base: 0,
+    screen: :wide,
+    steps: steps_between([], copy_of(before)),
+  })
+
+  for i, tile in copy_of(before) { merge.set_pinned(edit board, i, tile.is_pinned) }
+
+  base = board.revision
+  for steps in [[unseen], steps_between(copy_of(before), copy_of(after))] {
+    _ = merge.merge(edit board, Edit { base, screen: :wide, steps })
+  }
+
+  Set.of(seen_on(board, :wide))
+}
+
+test "a resized tile doesn't displace an unseen move from a row that it was dragged out of" {
+  expect merged_with(moved("a", 0, 2), "a/a/b/c", "c/c/a/a/b") == Set.of(copy_of("c/c/a/a/b"))
+}
+
+test "a resized tile doesn't displace an unseen move from a row that it was pushed out of" {
+  expect merged_with(moved("h", 1, 0), "a.nh/PP", "n..h/PP/aa") == Set.of(copy_of("nh/PP/aa"))
 }
 
 type Small = Int where 0 <= it <= 5
