@@ -487,7 +487,7 @@ pub fn Board.place(edit self, screen: Screen, base: Size, changes: [Change]) {
   // A move that the editor hadn't seen isn't pushed down, unless they aimed a tile right at it.
   claim every i, was in old @tiles {
     if base < was.on(screen).moved_in < @revision
-        and is_not_aimed_at(old @tiles, screen, changes, i) {
+        and is_not_aimed_at(old @tiles, screen, base, changes, i) {
       @tiles[i].on(screen).rect.y <= was.on(screen).rect.y
     }
   }
@@ -507,7 +507,8 @@ pub fn Board.place(edit self, screen: Screen, base: Size, changes: [Change]) {
 
   // An unseen move that nothing was aimed at has no rival for its cells.
   prove every i, tile in @tiles {
-    if base < tile.on(screen).moved_in < @revision and is_not_aimed_at(@tiles, screen, changes, i) {
+    if base < tile.on(screen).moved_in < @revision
+        and is_not_aimed_at(@tiles, screen, base, changes, i) {
       pieces[i].rect == tile.on(screen).rect
         and arrange.is_deliberate(pieces[i])
         and arrange.is_uncontested(pieces, i)
@@ -546,13 +547,21 @@ pub spec fn only_row_differs(before: Slot, after: Slot) -> Bool {
     }
 }
 
-// Guesses aside, tile `i` isn't changed, and no other is moved or resized onto its cells.
-pub spec fn is_not_aimed_at(tiles: [Tile], screen: Screen, changes: [Change], i: Int) -> Bool {
+// Guesses aside, tile `i` isn't changed, and no other is moved or resized onto its cells. A guess
+// at a tile that was moved after `base` still resizes it, where it is.
+pub spec fn is_not_aimed_at(
+  tiles: [Tile],
+  screen: Screen,
+  base: Int,
+  changes: [Change],
+  i: Int,
+) -> Bool {
   0 <= i < tiles.size
     and changes.size == tiles.size
     and changes[i].certain_part() == Change {}
     and every j, change in changes {
       change.certain_part() == Change {}
+        or (change.is_guess and tiles[j].on(screen).moved_in <= base)
         or apart(
           change.certain_part().applied_to(tiles[j].on(screen).rect, screen),
           tiles[i].on(screen).rect,

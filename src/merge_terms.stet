@@ -186,6 +186,7 @@ spec fn aims_at(board: Board, given: Edit, wanted: [(TileId, Change)], id: Str) 
     is_sure(change)
       and is_changeable(board, given.base, other)
       and board.tile(other) is some(tile)
+      and (not change.is_guess or tile.on(screen).moved_in > given.base)
       and not apart(
         change.certain_part().applied_to(tile.on(screen).rect, screen),
         target.on(screen).rect,

@@ -31,9 +31,12 @@ fn Turn.step(self, screen: Screen) -> Step {
 }
 
 // What's surely deliberate in a whole layout: a tile that came or went, a new size, a new column.
+// A tile that was resized and left its row wasn't surely put anywhere. After a removal, though, it
+// may have risen before it was resized.
 fn sure_steps(before: [Seen], after: [Seen]) -> List<Step> {
   var steps: List<Step> =
     before.filter(was => not after.any(now => now.id == was.id)).map(was => Step.remove(was.id))
+  has_removal = not steps.is_empty()
   for Seen { id, title, rect, .. } in after {
     (position, extent) = (Position { x: rect.x, y: rect.y }, Extent { w: rect.w, h: rect.h })
     was = before.first_where(tile => tile.id == id) else {
@@ -44,7 +47,9 @@ fn sure_steps(before: [Seen], after: [Seen]) -> List<Step> {
     var change = Change {}
     if was.rect.x != rect.x { change.position = position }
     if was.rect.w != rect.w or was.rect.h != rect.h { change.extent = extent }
-    if change != Change {} { steps.push(:place([(id, change)])) }
+    if change == Change {} { continue }
+    change.is_guess = change.position is none and was.rect.y != rect.y and not has_removal
+    steps.push(:place([(id, change)]))
   }
 
   steps
@@ -87,7 +92,7 @@ fn Model.change(edit self, id: TileId, change: Change, columns: Int) {
   tile.x = tile.x.map(x => min(x, columns - tile.w))
   (left, width) = if tile.x is some(x) { (x, tile.w) } else { (0, columns) }
   @aims.push(Aim {
-    columns: Set.of(List.filled_by(width, i => left + i)),
+    columns: if change.is_guess { Set() } else { Set.of(List.filled_by(width, i => left + i)) },
     y: change.position?.y else 0,
   })
 }
@@ -113,7 +118,12 @@ fn model_of(before: Board, given: Edit) -> Model {
       :remove(id) => if model.admits(before, given.base, id) { _ = model.tiles.swap_remove(id) }
       :reset(id) => if model.admits(before, given.base, id) { model.reset.add(id) }
       :place(wanted) => for (id, change) in wanted {
-        if model.admits(before, given.base, id) { model.change(id, change, columns) }
+        if not model.admits(before, given.base, id) { continue }
+
+        // A tile that someone else has moved is resized where they put it.
+        is_held =
+          before.tiles.any(tile => tile.id == id and tile.on(given.screen).moved_in > given.base)
+        model.change(id, Change { ..change, is_guess: change.is_guess and not is_held }, columns)
       }
     }
   }
