@@ -30,6 +30,8 @@ None. The owner has settled these:
 ## Other rules
 - Moves and resizes of one tile merge. If together they'd pass the right edge, the tile shifts left.
 - A move is replayed at the column and row that it named, whatever has changed around it since.
+- In a whole layout, a tile that was resized and also changed rows always gets its size. But it may
+  have been pushed, so it goes around any move that its editor hadn't seen.
 - A tile that's dropped onto a pinned one, or grows into one, goes to the first free place below.
 - A tile that another is dropped onto goes up, if the move has left room there, and otherwise down.
 - Tiles rise straight up and never through another, so a gap above a pin may stay open.

@@ -114,8 +114,8 @@ Proved of every edit, however long and however stale (src/merge.stet):
   is one that the edit adds, with that title. An id that it adds is there afterward, unless the edit
   removes it too, or reports the dashboard as full.
 - A tile that the editor may change ends with the column or size of their last move or resize of it,
-  as far as that fits, unless it was a guess, or they then reset that id or add it. On a narrower
-  screen it's marked as `manual`.
+  as far as that fits, unless they then reset that id or add it. On a narrower screen it's marked as
+  `manual`. Of a guess, this covers only a new size.
 - A tile whose move the editor hadn't seen keeps its column and size, unless the edit surely moves,
   resizes, resets or removes that very tile. Nor does it end up lower, unless one of the edit's sure
   moves or resizes puts a tile on the cells that it has at that point. On a narrower screen, the

@@ -419,7 +419,7 @@ pub data Extent { w: Width, h: Height }
 pub data Change {
   position: Position? = none,
   extent: Extent? = none,
-  // The position was inferred, and the tile may only have been pushed there.
+  // The tile changed rows, and may only have been pushed. So its size is sure, but not its place.
   is_guess: Bool = false,
 }
 
@@ -449,6 +449,13 @@ pub fn Board.place(edit self, screen: Screen, base: Size, changes: [Change]) {
     if not was.is_pinned and not changes[i].is_guess {
       same_but_row(@tiles[i].on(screen).rect, changes[i].applied_to(was.on(screen).rect, screen))
         and (changes[i].position is none or @tiles[i].on(screen).moved_in == @revision)
+    }
+  }
+
+  // A size is never in doubt.
+  claim every i, tile in @tiles {
+    if not tile.is_pinned and changes[i].extent is some(extent) {
+      tile.on(screen).rect.w == min(extent.w, screen.columns) and tile.on(screen).rect.h == extent.h
     }
   }
 
@@ -575,7 +582,7 @@ fn Board.piece_for(self, tile: Tile, screen: Screen, base: Size, change: Change)
 
   stance: Stance = if change.position is not none {
     if change.is_guess { :guessed } else { :moved }
-  } else if change.extent is not none {
+  } else if change.extent is not none and not change.is_guess {
     :resized
   } else if @has_unseen_move(slot, base) {
     :held

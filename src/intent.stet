@@ -29,77 +29,49 @@ pub fn steps_between(before: [Seen], after: [Seen]) -> List<Step> {
   prove every was in before { has_id(after, was.id) or steps.has(:remove(was.id)) }
   prove every step in steps { is_shown(before, after, step) }
 
-  // Resizing goes before moving, so that a tile can be both resized and pushed.
   kept = before.filter(tile => now.has(tile.id))
-  var pieces = List<Piece>(), resizes = List<(TileId, Change)>()
-  for i, rect in settled(kept) {
-    invariant pieces.size == i and every j, piece in pieces {
-      piece.rect.x == kept[j].rect.x and piece.stance is not :moved | :guessed
-    }
-
-    invariant every (id, change) in resizes { is_change_shown(before, after, id, change) }
-
-    piece = piece_to_resize(kept[i], rect, now[kept[i].id])
-    if piece.stance is :resized {
-      resizes.push((kept[i].id, Change { extent: extent_of(piece.rect) }))
-    }
-
-    pieces.push(piece)
-  }
-
-  steps.push(:place(resizes))
   var ids = kept.map(tile => copy tile.id)
-  for i, rect in arrange.arrange(pieces) {
-    invariant pieces.size == kept.size and every j, piece in pieces {
-      piece.stance is not :guessed
-        and (piece.stance is not :moved
-          or now.get(ids[j]) is some(goal) and goal.x != kept[j].rect.x)
-    }
-
-    pieces[i] = piece_to_move(pieces[i], rect, now[ids[i]])
-  }
-
   for done, tile in after {
     invariant every step in steps { is_shown(before, after, step) }
     invariant every was in before { has_id(after, was.id) or steps.has(:remove(was.id)) }
     invariant every earlier in after[..done] { ids.has(earlier.id) }
     invariant every id in ids { has_id(before, id) or adds(steps, id) }
-    invariant kept.size <= ids.size == pieces.size and every j, was in kept { ids[j] == was.id }
-    invariant every j, piece in pieces {
-      piece.stance is not :guessed
-        and (piece.stance is not :moved
-          or now.get(ids[j]) is some(goal) and is_new_column(before, ids[j], goal.x))
+    invariant kept.size <= ids.size and every j, id in ids {
+      if j < kept.size { id == kept[j].id } else { not has_id(before, id) }
     }
 
     if ids.has(tile.id) { continue }
     steps.push(:add(NewTile { id: tile.id, title: tile.title, extent: extent_of(tile.rect) }))
     ids.push(tile.id)
-    pieces.push(Piece { rect: tile.rect, stance: :moved })
   }
 
   // The editor's copy may have gaps, which no replay would leave.
-  var goals = ids.map(id => now[id]), moves = List<(TileId, Change)>()
-  grid.settle(edit goals, pieces.map(piece => piece.stance is :pinned))
+  var goals = ids.map(id => now[id])
+  stays =
+    List.filled_by(ids.size, i => i < kept.size and kept[i].is_pinned and kept[i].rect == goals[i])
+  grid.settle(edit goals, stays)
   prove every j, id in ids { now.get(id) is some(goal) and same_but_row(goals[j], goal) }
-  for i, piece in explain(pieces, goals) {
-    invariant every (id, change) in moves { is_change_shown(before, after, id, change) }
 
-    if piece.stance is not :moved | :guessed { continue }
-    is_new_size =
-      piece.stance is :moved and i < kept.size and extent_of(kept[i].rect) != extent_of(piece.rect)
-    moves.push(
-      (
-        ids[i],
-        Change {
-          position: Position { x: piece.rect.x, y: piece.rect.y },
-          extent: if is_new_size { extent_of(piece.rect) } else { none },
-          is_guess: piece.stance is :guessed,
-        },
-      )
-    )
+  starts = settled(kept)
+  pieces = List.filled_by(ids.size, i => first_piece(starts.get(i), goals[i], stays[i]))
+  var changes = List<(TileId, Change)>()
+  for i, piece in explain(pieces, goals) {
+    invariant every (id, change) in changes { is_change_shown(before, after, id, change) }
+
+    var change = Change { is_guess: piece.stance is :guessed | :loose }
+    if piece.stance is :moved | :guessed {
+      change.position = Position { x: piece.rect.x, y: piece.rect.y }
+    }
+
+    if i < kept.size and extent_of(kept[i].rect) != extent_of(piece.rect) {
+      change.extent = extent_of(piece.rect)
+    }
+
+    if change.position is not none or change.extent is not none { changes.push((ids[i], change)) }
   }
 
-  steps.push(:place(moves))
+  // They're made together, since a layout doesn't show where a tile was along the way.
+  steps.push(:place(changes))
   steps
 }
 
@@ -152,23 +124,13 @@ fn settled(tiles: [Seen]) -> List<Rect> {
 
 fn extent_of(rect: Rect) -> Extent { Extent { w: rect.w, h: rect.h } }
 
-// A tile that changed columns gets its new size as it's moved, and not here.
-fn piece_to_resize(was: Seen, start: Rect, now: Rect) -> Piece {
-  if was.is_pinned and now == was.rect { return Piece { rect: now, stance: :pinned } }
-  if now.x != start.x or extent_of(now) == extent_of(start) {
-    return Piece { rect: start, stance: :loose }
-  }
-
-  Piece { rect: now.at_row(start.y), stance: :resized }
-}
-
-fn piece_to_move(resized: Piece, start: Rect, now: Rect) -> Piece {
-  if resized.stance is :pinned { return resized }
-  if now.x != start.x {
-    Piece { rect: now, stance: :moved }
-  } else {
-    Piece { rect: start, stance: :loose }
-  }
+// What's sure of a tile, before any guess. One that was resized and also left its row may have been
+// pushed, so it has its new size, but no claim to a place.
+fn first_piece(start: Rect?, goal: Rect, is_pinned: Bool) -> Piece {
+  if is_pinned { return Piece { rect: goal, stance: :pinned } }
+  if start is not some(was) or was.x != goal.x { return Piece { rect: goal, stance: :moved } }
+  is_resized_in_place = was.y == goal.y and extent_of(was) != extent_of(goal)
+  Piece { rect: goal.at_row(was.y), stance: if is_resized_in_place { :resized } else { :loose } }
 }
 
 // Adds guessed moves until arranging the pieces gives `goals`, and then drops any that isn't
@@ -176,11 +138,7 @@ fn piece_to_move(resized: Piece, start: Rect, now: Rect) -> Piece {
 fn explain(starts: [Piece], goals: [Rect]) -> List<Piece> {
   claim adds_only_guesses(starts, goals, result)
 
-  var pieces = List.filled_by(starts.size, i => {
-    if starts[i].stance is :moved { Piece { rect: goals[i], stance: :moved } } else { starts[i] }
-  })
-
-  var guesses = List<Size>()
+  var pieces = copy starts, guesses = List<Size>()
   loop {
     invariant adds_only_guesses(starts, goals, pieces)
     invariant every i in guesses { i < starts.size and starts[i].stance is :loose }
@@ -200,14 +158,11 @@ fn explain(starts: [Piece], goals: [Rect]) -> List<Piece> {
   pieces
 }
 
-// No move becomes sure or stops being so, and each one is to its tile's goal.
+// No move becomes sure or stops being so, and each guess is to its tile's goal.
 spec fn adds_only_guesses(starts: [Piece], goals: [Rect], pieces: [Piece]) -> Bool {
   pieces.size == starts.size and every i, piece in pieces {
-    if starts[i].stance is :moved {
-      piece.stance is :moved and piece.rect == goals.get(i)
-    } else {
-      piece == starts[i] or (piece.stance is :guessed and piece.rect == goals.get(i))
-    }
+    piece == starts[i]
+      or (starts[i].stance is :loose and piece.stance is :guessed and piece.rect == goals.get(i))
   }
 }
 

@@ -64,7 +64,7 @@ test "of two tiles that traded places, the one that went up is taken to have mov
 }
 
 test "a pushed tile that was also resized has only its size taken" {
-  expect found("a.n/b../c..", "n../a../bb./c..") == "resize b, move n"
+  expect found("a.n/b../c..", "n../a../bb./c..") == "move n, resize b"
 }
 
 // Returns the wide layout once someone has made `unseen`, and a stale copy's `after` is merged.

@@ -257,14 +257,13 @@ spec fn is_as_asked(slot: Slot, change: Change, screen: Screen, revision: Int) -
         and (screen is :wide or slot.adjustment is :anchored(_))))
 }
 
-// Each tile that the editor may change ends up as they last asked, unless that was a guess.
+// Each tile that the editor may change ends up as they last asked. Of a guess, that is its size.
 spec fn does_as_asked(before: Board, after: Board, given: Edit, steps: [Step]) -> Bool {
   every id: Str {
     if last_change(steps, id) is some(change)
-        and not change.is_guess
         and (before.tile(id) is not some(was) or may_change(before, given.base, was))
         and after.tile(id) is some(now) {
-      is_as_asked(now.on(given.screen), change, given.screen, after.revision)
+      is_as_asked(now.on(given.screen), change.certain_part(), given.screen, after.revision)
     }
   }
 }
@@ -292,9 +291,8 @@ spec fn applies(before: Board, after: Board, given: Edit, change: Change?, id: S
   if before.tile(id) is some(was) and after.tile(id) is some(now) {
     match change {
       none => only_row_differs(was.on(given.screen), now.on(given.screen))
-      some(asked) => asked.is_guess
-        or not is_changeable(before, given.base, id)
-        or is_as_asked(now.on(given.screen), asked, given.screen, after.revision)
+      some(asked) => not is_changeable(before, given.base, id)
+        or is_as_asked(now.on(given.screen), asked.certain_part(), given.screen, after.revision)
     }
   }
 }
