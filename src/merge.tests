@@ -158,6 +158,13 @@ test "an edit that moves nothing doesn't stop an anchored tile from returning" {
   expect picture(board, :medium) == "aaabbb/aaaccc/...fff"
 }
 
+test "a move that's skipped doesn't stop its screen from following the wide one" {
+  var board = four_tiles()
+  set_pinned(edit board, 3, true)
+  _ = send(edit board, 1, [:remove("a"), each(moved("gone", 0, 0), resized("d", 1, 1))], :narrow)
+  expect picture(board) == "ccccccbbbbbb/......dddddd" and picture(board, :narrow) == "cc/bb/../dd"
+}
+
 test "a tile that's removed and added again as it was follows the wide order" {
   var board = four_tiles()
   _ = send(edit board, 1, [moved("d", 0, 0)])
