@@ -350,14 +350,18 @@ test "the rules hold through any session" (turns: List<Turn>) {
 type Few = List<Turn> where it.size <= 3
 data Round { first: Turn, more: Few }
 
-test "only a move or a resize on a screen changes the order that was set by hand there" (
-  rounds: List<Round>,
-) {
+fn rearranged_by_hand() -> Board {
   var board = Board()
   _ = send(edit board, 0, List.filled_by(5, key => added("t{key}", [6, 3, 1, 3, 6][key], 2)))
   _ = send(edit board, 1, [moved("t1", 3, 4)], :medium)
   _ = send(edit board, 2, [moved("t0", 0, 4)], :narrow)
+  board
+}
 
+test "only a move or a resize on a screen changes the order that was set by hand there" (
+  rounds: List<Round>,
+) {
+  var board = rearranged_by_hand()
   for Round { first, more } in rounds {
     before = copy board
     var turns = List<Turn>()
@@ -383,6 +387,31 @@ test "only a move or a resize on a screen changes the order that was set by hand
 
       expect_order_kept(before, board, screen, Set.of(exempting.map(turn => "t{turn.key}")))
     }
+  }
+}
+
+test "a step that's skipped leaves no trace" (rounds: List<Round>) {
+  var board = rearranged_by_hand()
+  for Round { first, more } in rounds {
+    if first.deed is :pin | :unpin {
+      set_pinned(edit board, board.find("t{first.key}") else continue, first.deed is :pin)
+      continue
+    }
+
+    // It sends ever more of the edit to the same board, to see which steps are skipped.
+    (before, base) = (copy board, max(board.revision - first.age, 0))
+    var sent = List<Step>(), replayed = List<Step>()
+    for turn in [first] + more {
+      step = Turn { ..turn, screen: first.screen }.step("t{turn.key}")
+      sent.push(step)
+      board = copy before
+      skipped = send(edit board, base, sent, first.screen)
+      if replayed.size + skipped.size < sent.size { replayed.push(step) }
+    }
+
+    var expected = copy before
+    expect send(edit expected, base, replayed, first.screen) == []
+    expect board == expected
   }
 }
 
