@@ -41,7 +41,9 @@ None. The owner has settled these:
 - Every accepted edit makes a revision, even if all of it was skipped. One from a revision that
   doesn't exist yet gets 409, and one with any malformed part is refused whole.
 - When the wide layout changes, the narrower ones wrap their tiles in its reading order, at its sizes
-  or the screen's width. A screen on which that same edit moved or resized a tile isn't wrapped again.
+  or the screen's width. A screen on which that same edit moved or resized a tile isn't wrapped again,
+  except for a reset. That wraps it just before the edit's next move or resize, or else at its end.
+- A step that's skipped leaves no trace: the rest of its edit goes as it would without it.
 - Resizing a tile on a narrower screen keeps only its size. Moving it there anchors it. If it rises
   from its anchor, short of the top row, it returns when the gap fills, which a tile from other
   columns may do. A move or a resize on that screen, or any new pin, sets each anchor to where its

@@ -119,8 +119,8 @@ Proved of every edit, however long and however stale (src/merge.stet):
 - A tile whose move the editor hadn't seen keeps its column and size, unless the edit surely moves,
   resizes, resets or removes that very tile. Nor does it end up lower, unless one of the edit's sure
   moves or resizes puts a tile on the cells that it has at that point. On a narrower screen, the
-  proof about its row stops at edits that reset a tile or place none, since those may wrap the screen
-  again.
+  proof about its row stops at edits that may wrap the screen again: those that reset a tile, or that
+  add or remove one with no move or resize that takes effect.
 - On every other screen, and on its own if it places no tile there, it keeps what was done by hand,
   but for the tiles that it resets or removes. A resized tile keeps its size. A hand-moved one also
   keeps its column, and the top row if it's there. No tile changes sides of a hand-moved one, outside

@@ -435,13 +435,20 @@ pub fn Board.has_unseen_move(self, slot: Slot, base: Size) -> Bool {
   base < slot.moved_in < @revision
 }
 
+// A guess gives way to a move of the same tile that the editor hadn't seen.
+pub fn Board.accepted_part(self, slot: Slot, base: Size, change: Change) -> Change {
+  if @has_unseen_move(slot, base) { change.certain_part() } else { change }
+}
+
 // Makes the changes together, on one screen. There's one for each tile, and most are empty.
 pub fn Board.place(edit self, screen: Screen, base: Size, changes: [Change]) {
   require changes.size == @tiles.size
   claim only_screen_differs(old @tiles, @tiles, screen)
 
   // A step that changes no tile leaves even the anchors alone.
-  claim if every change in changes { change == Change {} } { @tiles == old @tiles }
+  claim @tiles == old @tiles or any i, was in old @tiles {
+    (old self).accepted_part(was.on(screen), base, changes[i]) != Change {}
+  }
 
   // A deliberate change gives its tile the column and size that were asked for, and a move is
   // recorded.
@@ -499,15 +506,8 @@ pub fn Board.place(edit self, screen: Screen, base: Size, changes: [Change]) {
     }
   }
 
-  // A guess gives way to a move of the same tile that the editor hadn't seen.
-  accepted = List.filled_by(changes.size, i => {
-    if @has_unseen_move(@tiles[i].on(screen), base) {
-      changes[i].certain_part()
-    } else {
-      changes[i]
-    }
-  })
-
+  accepted =
+    List.filled_by(changes.size, i => @accepted_part(@tiles[i].on(screen), base, changes[i]))
   if accepted.all(change => change == Change {}) { return }
 
   pieces = List.filled_by(changes.size, i => @piece_for(@tiles[i], screen, base, accepted[i]))

@@ -40,16 +40,24 @@ pub fn merge(edit board: Board, given: Edit) -> List<Skipped> {
 
   // It overrides a move that its editor hadn't seen only where one of its own steps aims at it.
   claim keeps_unseen_moves(old board, board, given, given.steps)
-  claim pushes_no_unseen_move(old board, board, given, given.steps)
+  claim if given.screen is :wide or has_placed_a_tile(given) or only_places(old board, given) {
+    pushes_no_unseen_move(old board, board, given, given.steps)
+  }
+
   claim before changes_for(_, _, wanted, _) { given.steps.any(step => step.asks_for(wanted)) }
 
   // The newcomers are the tiles that this edit adds, or surely moves on wide.
   var skipped = List<Skipped>(), newcomers = Set<TileId>(), reset = Set<TileId>()
   wide_before = board.layout(:wide)
-  is_rearranged = given.steps.any(step => step.is_placement())
+  var is_rearranged = false
   board.start_revision()
   for done, step in given.steps {
     invariant is_merged_so_far(old board, board, given, given.steps[..done], skipped)
+    invariant is_rearranged or not has_placed_a_tile(given)
+    invariant if only_places(old board, given) and not is_rearranged {
+      board.tiles == (old board).tiles
+    }
+
     invariant reset.is_empty() or given.steps.any(each => each is :reset(_))
     invariant every screen: Screen {
       passes_no_tile(old board, board, given, given.steps[..done], screen)
@@ -67,11 +75,12 @@ pub fn merge(edit board: Board, given: Edit) -> List<Skipped> {
       }
     }
 
-    // The editor placed tiles on a screen that showed their resets. Otherwise those wait for the
-    // end, since in two layouts a tile could get past a hand-moved one by way of another column.
-    if is_rearranged and step is not :reset(_) and not reset.is_empty() {
-      board.follow_wide(given.screen, reset)
+    // The editor placed a tile on a screen that showed their resets. Otherwise those wait, since in
+    // two layouts a tile could get past a hand-moved one by way of another column.
+    if step.rearranges(board, given) {
+      if not reset.is_empty() { board.follow_wide(given.screen, reset) }
       reset.clear()
+      is_rearranged = true
     }
 
     skipped.append(replay(edit board, given, step, edit newcomers, edit reset))
@@ -174,6 +183,8 @@ fn replay(
 
   claim step is :reset(_) or reset == old reset
   claim before changes_for(_, _, wanted, _) { step.asks_for(wanted) }
+  claim has_placed_a_tile(given) == step.rearranges(old board, given)
+  claim if step is :place(_) and not has_placed_a_tile(given) { board.tiles == (old board).tiles }
 
   claim every id in newcomers {
     (old newcomers).has(id)
@@ -213,11 +224,15 @@ fn replay(
   []
 }
 
-fn Step.is_placement(self) -> Bool {
+// Whether the step would move or resize a tile, and not be skipped.
+fn Step.rearranges(self, board: Board, given: Edit) -> Bool {
   match self {
-    :add(tile) => tile.position is not none
+    :add(tile) => tile.position is not none and why_not_added(board, tile.id) is none
     :remove(_) | :reset(_) => false
-    :place(wanted) => not wanted.is_empty()
+    :place(wanted) => wanted.any(((id, change)) => {
+      index = find(board, given.base, id) catch Skipped(_) { return false }
+      board.accepted_part(board.tiles[index].on(given.screen), given.base, change) != Change {}
+    })
   }
 }
 
@@ -243,9 +258,13 @@ fn add(edit board: Board, tile: NewTile) {
     }
   }
 
-  if board.find(tile.id) is not none { fail Skipped { tile: tile.id, reason: :id_taken } }
-  if board.tiles.size >= max_tiles { fail Skipped { tile: tile.id, reason: :full } }
+  if why_not_added(board, tile.id) is some(reason) { fail Skipped { tile: tile.id, reason } }
   board.add(tile.id, tile.title, tile.extent.w, tile.extent.h)
+}
+
+fn why_not_added(board: Board, id: TileId) -> Reason? {
+  if board.find(id) is not none { return :id_taken }
+  if board.tiles.size >= max_tiles { :full } else { none }
 }
 
 fn place(
@@ -257,7 +276,7 @@ fn place(
   claim board.revision == (old board).revision
   claim pinned(board.tiles) == pinned((old board).tiles)
   claim only_screen_differs((old board).tiles, board.tiles, given.screen)
-  claim if wanted.is_empty() { board == old board }
+  claim if not places_a_tile_on(old board, given, wanted) { board == old board }
   claim every id: Str {
     if (old board).tile(id) is some(was) {
       board.tile(id) is some(now)

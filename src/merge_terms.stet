@@ -194,16 +194,36 @@ spec fn aims_at(board: Board, given: Edit, wanted: [(TileId, Change)], id: Str) 
   }
 }
 
-// The edit's own screen isn't wrapped again, which could take a hand-moved tile lower.
-spec fn Edit.is_only_pushing(self) -> Bool {
-  @screen is :wide
-    or (not @places_nothing_on(@screen) and not @steps.any(step => step is :reset(_)))
+// Some move or resize wasn't skipped, so only a reset can have the edit's own screen wrapped again.
+spec fn has_placed_a_tile(given: Edit) -> Bool {
+  any changes_for(then, _, wanted, _) returned _ { places_a_tile_on(then, given, wanted) }
+}
+
+spec fn places_a_tile_on(board: Board, given: Edit, wanted: [(TileId, Change)]) -> Bool {
+  any (id, change) in wanted {
+    is_changeable(board, given.base, id)
+      and board.tile(id) is some(tile)
+      and (is_sure(change)
+        or (change != Change {}
+          and not given.base < tile.on(given.screen).moved_in < board.revision))
+  }
+}
+
+// The edit has nothing but moves and resizes, so no tile is new in its revision.
+spec fn only_places(before: Board, given: Edit) -> Bool {
+  given.steps.all(step => step is :place(_))
+    and before.tiles.all(tile => tile.added_in <= before.revision)
+}
+
+// A reset has its screen wrapped again, which could take a hand-moved tile lower.
+spec fn Edit.resets_nothing(self) -> Bool {
+  @screen is :wide or not @steps.any(step => step is :reset(_))
 }
 
 // Nor does such a tile end up lower, unless it was aimed at. So no push or guess displaces it.
 spec fn pushes_no_unseen_move(before: Board, after: Board, given: Edit, steps: [Step]) -> Bool {
   every id: Str {
-    if given.is_only_pushing() and unseen_move(before, given, steps, id) is some(was) {
+    if given.resets_nothing() and unseen_move(before, given, steps, id) is some(was) {
       after.tile(id) is some(now)
         and now.on(given.screen).moved_in == was.moved_in
         and (now.on(given.screen).rect.y <= was.rect.y or has_been_aimed_at(given, id))
