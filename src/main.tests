@@ -357,6 +357,17 @@ test "a stale wide layout keeps the order that was set by hand since, but for th
   })
 }
 
+test "a tile that's dropped under a pinned one lands there, though the layout leaves `pinned` out" {
+  with_server(() => {
+    ann = sign_up("ann")
+    path = create_three_tiles(ann)
+    expect ann.put("{path}/pins/c", "").status() == 200
+    before = layout([("a", 0, 0), ("b", 6, 0), ("c", 0, 2)])
+    merged = send_layout(ann, path, 2, before, layout([("a", 0, 4), ("b", 6, 0), ("c", 0, 2)]))
+    expect corners(merged) == "a:0,4 b:6,0 c:0,2" and merged.json_at("skipped") == "[]"
+  })
+}
+
 test "a layout that no grid could show is refused" {
   with_server(() => {
     ann = sign_up("ann")
