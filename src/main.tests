@@ -1,5 +1,6 @@
 // These tests run the real server on a simulated network, disk and clock.
 import json
+import random
 import tasks
 import server/access_test { Customer }
 import server/request_search
@@ -365,6 +366,37 @@ test "a tile that's dropped under a pinned one lands there, though the layout le
     before = layout([("a", 0, 0), ("b", 6, 0), ("c", 0, 2)])
     merged = send_layout(ann, path, 2, before, layout([("a", 0, 4), ("b", 6, 0), ("c", 0, 2)]))
     expect corners(merged) == "a:0,4 b:6,0 c:0,2" and merged.json_at("skipped") == "[]"
+  })
+}
+
+// Writes a reply's wide layout with only the fields that are required.
+fn bare_layout(reply: Reply) -> Text {
+  layout(List.filled_by(3, i => {
+    tile = "layouts.wide.tiles.{i}"
+    (["a", "b", "c"][i], reply.int_at("{tile}.x"), reply.int_at("{tile}.y"))
+  }))
+}
+
+test "a fresh layout is saved as it was sent, with or without its optional fields" {
+  (pinned, is_bare) = (each("a", "b", "c"), each(false, true))
+  with_server(() => {
+    ann = sign_up("ann")
+
+    // The twin stands in for the editor's own grid.
+    (path, twin) = (create_three_tiles(ann), create_three_tiles(ann))
+    for either in [path, twin] { expect ann.put("{either}/pins/{pinned}", "").status() == 200 }
+
+    var rng = random.new(1)
+    for base in 2..42 {
+      drag = move_action(["a", "b", "c"][rng.below(3)], 3 * rng.below(3), rng.below(10))
+      (was, edited) = (ann.get(path), send(ann, twin, base, drag))
+      sent = [was, edited].map(reply => {
+        if is_bare { bare_layout(reply) } else { reply.json_at("layouts.wide.tiles") }
+      })
+
+      merged = send_layout(ann, path, base, sent[0], sent[1])
+      expect corners(merged) == corners(edited) and merged.json_at("skipped") == "[]"
+    }
   })
 }
 
