@@ -78,6 +78,8 @@ A client that doesn't track actions can send the layout that it was given as `be
 that it ended with as `after`. Tiles that are in only one of them are added or removed. A new column
 or size is deliberate. For a tile that only changed rows, the service looks for a few moves that
 explain the layout. Those are *guesses*, and give way to moves that the editor hadn't seen.
+A tile needs only `id`, `x`, `y`, `w` and `h`. Without `pinned`, it counts as pinned if the dashboard now
+has it pinned at that place. A layout can't change a tile's pin or its title.
 
 Either way, the reply is the merged dashboard, and `skipped`, a list of `{tile, reason}` for what
 couldn't be replayed. The reason is `missing`, `pinned`, `moved_by_other` (for a guess), `id_taken` or

@@ -6,7 +6,7 @@ import server/http { Request, Response, SignedIn }
 import server/private_rows { Private }
 import server/verbs { Verbs }
 import ./access { Member }
-import ./board { Board, Change, Extent, Position, Screen, TileId, Title, max_tiles }
+import ./board { Board, Change, Extent, Placement, Position, Screen, TileId, Title, max_tiles }
 import ./grid { Column, Height, Rect, Width }
 import ./intent { Seen }
 import ./merge { Edit, NewTile, Skipped, Step }
@@ -114,7 +114,7 @@ data SentTile {
   y: Row,
   w: Width,
   h: Height,
-  pinned: Bool = false,
+  pinned: Bool? = none,
   manual: Bool = false,
 }
 
@@ -139,8 +139,12 @@ fn post_layout(caller: SignedIn<Text>, request: Request, id: Str, body: LayoutBo
       and any intent.steps_between(_, _) returned steps { given.steps == steps }
   }
 
-  (before, after) =
-    (checked_layout(body.before, body.screen), checked_layout(body.after, body.screen))
+  current = database.read(request, state => {
+    access.reader_of(state, caller, id).board(state).layout(body.screen)
+  })
+
+  before = checked_layout(body.before, body.screen, current)
+  after = checked_layout(body.after, body.screen, current)
   steps = request.compute(() => intent.steps_between(before, after))
   save(caller, request, id, Edit { base: body.base, screen: body.screen, steps })
 }
@@ -148,11 +152,13 @@ fn post_layout(caller: SignedIn<Text>, request: Request, id: Str, body: LayoutBo
 spec fn is_read_from(tiles: [Seen], sent: [SentTile]) -> Bool {
   tiles.size == sent.size and every i, tile in sent {
     SentTile { id, title, x, y, w, h, pinned, .. } = tile
-    tiles[i] == Seen { id, title, rect: Rect { x, y, w, h }, is_pinned: pinned }
+    tiles[i]
+      == Seen { id, title, rect: Rect { x, y, w, h }, is_pinned: pinned else tiles[i].is_pinned }
   }
 }
 
-fn checked_layout(sent: [SentTile], screen: Screen) -> List<Seen> {
+// A tile that's sent without `pinned` counts as pinned if the `current` layout has it pinned there.
+fn checked_layout(sent: [SentTile], screen: Screen, current: [Placement]) -> List<Seen> {
   claim if succeeds { is_read_from(result, sent) }
 
   var tiles = List<Seen>()
@@ -167,7 +173,9 @@ fn checked_layout(sent: [SentTile], screen: Screen) -> List<Seen> {
       fail error.new(422, "Two tiles of a layout overlap.", code: "overlap")
     }
 
-    tiles.push(Seen { id: tile.id, title: tile.title, rect, is_pinned: tile.pinned })
+    is_pinned =
+      tile.pinned else current.any(now => now.pinned and now.rect() == rect and now.id == tile.id)
+    tiles.push(Seen { id: tile.id, title: tile.title, rect, is_pinned })
   }
 
   tiles
