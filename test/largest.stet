@@ -71,6 +71,40 @@ fn for_all(screen: Str, action: Action) -> Edit {
   }
 }
 
+// Returns the best time of an edit that wraps small tiles again and again, beside a tall stack of
+// pinned ones. Each of those was added at `row`, so the stack is stored bottom first if that's 0.
+fn time_beside_pins(api: web.Client, row: Int) -> Duration {
+  id = api.post_json<Created>("/dashboards", `{"name":"Pins"}`).id
+  edits: Url = "/dashboards/{id}/edits"
+  pins = max_tiles / 2
+
+  var adds = for_all("medium", Action { kind: "add", w: 1, h: 1 })
+  adds.base = 0
+  for i in 0..pins {
+    adds.actions[i] = Action { kind: "add", id: tile_id(i), x: 0, y: row, w: 5, h: 100 }
+  }
+
+  _ = api.post_json<Dashboard>(edits, json.encode(adds))
+  for i in 0..pins {
+    _ = api.request("/dashboards/{id}/pins/{tile_id(i)}", web.Request { method: "PUT" })
+  }
+
+  actions = List.filled_by(max_tiles, i => if i % 2 == 0 {
+    Action { kind: "reset", id: tile_id(pins) }
+  } else {
+    Action { kind: "move", id: tile_id(pins), x: 5, y: 0 }
+  })
+
+  var times = List<Duration>()
+  for _ in 0..3 {
+    started = Clock.monotonic()
+    _ = timed(api, "reset beside pins", edits, Edit { base: 1, screen: "medium", actions })
+    times.push(Clock.monotonic() - started)
+  }
+
+  times.min() else panic("it was timed")
+}
+
 fn main() {
   url = settings.url("URL") else panic("URL isn't set")
   var api = web.Client { site: web.site(url) }, server = start()
@@ -115,6 +149,11 @@ fn main() {
 
   emptied = timed(api, "remove", edits, for_all("wide", Action { kind: "remove" }))
   if not emptied.layouts.narrow.tiles.is_empty() { panic("a removed tile is still there") }
+
+  // Every other team's writes wait for an edit, so no order of the tiles may make it much slower.
+  if time_beside_pins(api, 0) > time_beside_pins(api, 1_000_000) * 4 + 200ms {
+    panic("an edit's time depends on the order in which the tiles were added")
+  }
 
   // On Windows, :term is a kill.
   if exec.stop(server, :term, 10s) is not :exited(0) and Process.system() is not :windows {
