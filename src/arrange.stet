@@ -1,4 +1,5 @@
 // Makes room on a grid for the tiles that an edit put somewhere, by pushing others down.
+import cost
 import ./grid { Rect, all_apart, apart, is_at_top_of_gap, same_but_row }
 
 // Why a tile wants its place. When two want the same cell, the one that's listed first gets it.
@@ -146,6 +147,9 @@ pub fn first_free_row(rects: [Rect], is_placed: [Bool], rect: Rect) -> Size {
   claim every j, other in rects {
     if is_placed[j] { apart(Rect { ..rect, y: result }, other) }
   }
+
+  // Its work is in proportion to the number of rectangles, in whatever order they are.
+  claim cost.steps() <= 1_000 * (rects.size + 1)
 
   var row = rect.y
   loop {
