@@ -151,15 +151,27 @@ pub fn first_free_row(rects: [Rect], is_placed: [Bool], rect: Rect) -> Size {
   // Its work is in proportion to the number of rectangles, in whatever order they are.
   claim cost.steps() <= 1_000 * (rects.size + 1)
 
-  var row = rect.y
-  loop {
-    start = row
-    for j, other in rects {
-      invariant row >= start  // So a pass that ends where it began has met nothing.
-
-      if is_placed[j] and other.overlaps(rect.at_row(row)) { row = other.bottom() }
+  var in_way = List<Rect>()
+  for j, other in rects {
+    invariant in_way.size <= j and every k in 0..j {
+      if is_placed[k] and rects[k].shares_columns(rect) and rects[k].bottom() > rect.y {
+        in_way.has(rects[k])
+      }
     }
 
-    if row == start { return row }
+    if is_placed[j] and other.shares_columns(rect) and other.bottom() > rect.y {
+      in_way.push(other)
+    }
   }
+
+  in_way.sort_by(other => other.y)
+  var row = rect.y
+  for at, other in in_way {
+    invariant row >= rect.y and every k in 0..at { in_way[k].bottom() <= row }
+
+    if other.y >= row + rect.h { break }
+    row = max(row, other.bottom())
+  }
+
+  row
 }

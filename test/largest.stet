@@ -95,10 +95,11 @@ fn time_beside_pins(api: web.Client, row: Int) -> Duration {
     Action { kind: "move", id: tile_id(pins), x: 5, y: 0 }
   })
 
+  resets = Edit { base: 1, screen: "medium", actions }
   var times = List<Duration>()
   for _ in 0..3 {
     started = Clock.monotonic()
-    _ = timed(api, "reset beside pins", edits, Edit { base: 1, screen: "medium", actions })
+    _ = timed(api, "reset beside pins", edits, resets)
     times.push(Clock.monotonic() - started)
   }
 
