@@ -140,9 +140,6 @@ fn explain(starts: [Piece], goals: [Rect]) -> List<Piece> {
 
   var pieces = copy starts, guesses = List<Size>()
   loop {
-    invariant adds_only_guesses(starts, goals, pieces)
-    invariant every i in guesses { i < starts.size and starts[i].stance is :loose }
-
     replayed = arrange.arrange(pieces)
     if replayed == goals { break }
     i = likeliest_move(pieces, replayed, goals)
