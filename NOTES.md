@@ -1,7 +1,26 @@
 # Notes
 
 ## Open questions about the spec
-None. The owner has settled these:
+- **Should the order that was set by hand last across several edits?** Today it's kept edit by edit,
+  so a tile can get past a hand-moved one by way of another column. Add a and c (3 by 1) and b and d
+  (3 by 2) in the order a, b, c, d. On medium, move c to column 0, row 1, above d. On wide, make a 3
+  high, and then 1 again. Wide is as it was, but on medium c is at row 3, under d. The alternative is
+  to store which tiles were on each side at the time of the move.
+- **Should an edit of a narrower screen wrap it again, if that lowers a move that its editor hadn't
+  seen?** Today a reset does, and so does adding or removing a tile with no move or resize, as on
+  wide. The moved tile keeps its column and order, but not its row. Add a (6 by 1), b and c (3 by 1),
+  d (6 by 1) and e (3 by 2). On medium, one editor moves c to column 3, row 3, and a stale one removes
+  b. Then d is at row 3, and c at row 4. The alternative is to only close the gaps, which leaves that
+  screen out of the wide order.
+- **How much may one account store?** Anyone may sign up, and the limits below allow each some 200 MB
+  of tiles, in memory. A reply to a request with an `idempotency-key`, which may be 0.8 MB, is also
+  kept for a day. Once half of memory is used, anyone's repeat of an edit may get 409 in place of its
+  reply. The alternative is a quota in bytes, or sign-up by invitation.
+- **Should deleting a dashboard also withhold its stored replies?** Today someone who repeats their
+  own actions within a day still gets the first reply. The alternative is the 409 that a removed member
+  gets, but that would cover all of the members' other dashboards too.
+
+The owner has settled these:
 - **Does an editor send actions, or the layout that they ended with?** The service takes both. A
   layout can't always show who moved what: a swap of two stacked tiles looks the same whichever was
   dragged. So there, a move that changes only a tile's row is a guess, and gives way to any move that
@@ -53,6 +72,8 @@ None. The owner has settled these:
   bottom.
 - An owner can add any user by name, without their consent. Accounts can't be deleted.
 - Someone who isn't a member gets 404, and a member without the right gets 403.
+- Once someone is removed from any dashboard, a repeat of an earlier write of theirs isn't done again,
+  but gets 409 in place of its reply. A whole layout for a dashboard that they can't see gets 404.
 - Limits: 200 tiles, 200 actions in an edit, a height of 100 rows, a row number of 1,000,000,000 in a
   request, 200 characters in a title or a dashboard's name, 1,000 members, and 1,000 dashboards that
   one user created. A tile's id is 1 to 64 letters, digits, `-` or `_`.

@@ -103,7 +103,8 @@ go lower to stay so, and gaps still close. There are two exceptions:
 ## What's proved, and what's only tested
 
 Below, a *sure* move is an action, or in a whole layout a tile that's new or changed columns. Any
-other is a guess. The proofs are about calls that return, and trust Stet's store and its JSON.
+other is a guess, and so is the place of a resized tile that left its row. The proofs are about calls
+that return, and trust Stet's store and its JSON.
 
 Proved of every board (src/board.stet, src/view.stet):
 - No tiles overlap or extend past the grid.
@@ -120,14 +121,15 @@ Proved of every edit, however long and however stale (src/merge.stet):
   `manual`. Of a guess, this covers only a new size.
 - A tile whose move the editor hadn't seen keeps its column and size, unless the edit surely moves,
   resizes, resets or removes that very tile. Nor does it end up lower, unless one of the edit's sure
-  moves or resizes puts a tile on the cells that it has at that point. On a narrower screen, the
-  proof about its row stops at edits that may wrap the screen again: those that reset a tile, or that
-  add or remove one with no move or resize that takes effect.
-- On every other screen, and on its own if it places no tile there, it keeps what was done by hand,
-  but for the tiles that it resets or removes. A resized tile keeps its size. A hand-moved one also
-  keeps its column, and the top row if it's there. No tile changes sides of a hand-moved one, outside
-  the two exceptions above. An edit of a narrower screen changes no column or size on wide, and
-  takes no tile lower there.
+  moves or resizes puts a tile on the cells that it has at that point. A guess's size counts there
+  only for a tile that someone else has moved since. On a narrower screen, the proof about its row
+  stops at edits that may wrap the screen again: those that reset a tile, or that add or remove one
+  with no move or resize that takes effect.
+- On every other screen, and on its own if it asks to place no tile there, it keeps what was done by
+  hand, but for the tiles that it resets or removes. A resized tile keeps its size. A hand-moved one
+  also keeps its column, and the top row if it's there. No tile changes sides of a hand-moved one in
+  one edit, outside the two exceptions above. It can in two, by way of another column (NOTES.md). An
+  edit of a narrower screen changes no column or size on wide, and takes no tile lower there.
 
 Pinning and unpinning are proved to change just that one pin, to move no tile that's left pinned, and
 to keep what was done by hand in the same way. A pin moves nothing.
@@ -154,9 +156,10 @@ Only tested:
 - Which rows moved and pushed tiles end up in, where a tile that takes a new place goes, that
   automatic tiles follow the wide order, and that no gap is left.
 - That a whole layout's moves and resizes are all found, which ones are guessed, and that replaying
-  them gives that layout.
-- That valid requests are accepted and malformed ones refused, what `skipped` lists, and that the
-  routes store the merged board and send its view.
+  them gives that layout, with or without `pinned`. A narrower one that only removes tiles is wrapped
+  again instead.
+- That valid requests are accepted and malformed ones refused, what `skipped` lists, that a skipped
+  step leaves no trace, and that the routes store the merged board and send its view.
 - That the replies to an outsider or a former member don't depend on the dashboard.
 - That an acknowledged edit or pin outlasts crashes and disk faults, and that edits at the same time
   merge.
