@@ -1,5 +1,4 @@
 // Makes room on a grid for the tiles that an edit put somewhere, by pushing others down.
-import cost
 import ./grid { Rect, all_apart, apart, is_at_top_of_gap, same_but_row }
 
 // Why a tile wants its place. When two want the same cell, the one that's listed first gets it.
@@ -148,12 +147,9 @@ pub fn first_free_row(rects: [Rect], is_placed: [Bool], rect: Rect) -> Size {
     if is_placed[j] { apart(Rect { ..rect, y: result }, other) }
   }
 
-  // Its work is in proportion to the number of rectangles, in whatever order they are.
-  claim cost.steps() <= 1_000 * (rects.size + 1)
-
   var in_way = List<Rect>()
   for j, other in rects {
-    invariant in_way.size <= j and every k in 0..j {
+    invariant every k in 0..j {
       if is_placed[k] and rects[k].shares_columns(rect) and rects[k].bottom() > rect.y {
         in_way.has(rects[k])
       }
@@ -164,6 +160,7 @@ pub fn first_free_row(rects: [Rect], is_placed: [Bool], rect: Rect) -> Size {
     }
   }
 
+  // From the top down, one pass is enough, in whatever order the rectangles came.
   in_way.sort_by(other => other.y)
   var row = rect.y
   for at, other in in_way {

@@ -72,8 +72,8 @@ fn for_all(screen: Str, action: Action) -> Edit {
 }
 
 // Returns the best time of an edit that wraps small tiles again and again, beside a tall stack of
-// pinned ones. Each of those was added at `row`, so the stack is stored bottom first if that's 0.
-fn time_beside_pins(api: web.Client, row: Int) -> Duration {
+// pinned ones. Pin `i` is added under `depth(i)` of the earlier ones.
+fn time_beside_pins(api: web.Client, depth: fn(Int) -> Int) -> Duration {
   id = api.post_json<Created>("/dashboards", `{"name":"Pins"}`).id
   edits: Url = "/dashboards/{id}/edits"
   pins = max_tiles / 2
@@ -81,7 +81,7 @@ fn time_beside_pins(api: web.Client, row: Int) -> Duration {
   var adds = for_all("medium", Action { kind: "add", w: 1, h: 1 })
   adds.base = 0
   for i in 0..pins {
-    adds.actions[i] = Action { kind: "add", id: tile_id(i), x: 0, y: row, w: 5, h: 100 }
+    adds.actions[i] = Action { kind: "add", id: tile_id(i), x: 0, y: 100 * depth(i), w: 5, h: 100 }
   }
 
   _ = api.post_json<Dashboard>(edits, json.encode(adds))
@@ -152,7 +152,10 @@ fn main() {
   if not emptied.layouts.narrow.tiles.is_empty() { panic("a removed tile is still there") }
 
   // Every other team's writes wait for an edit, so no order of the tiles may make it much slower.
-  if time_beside_pins(api, 0) > time_beside_pins(api, 1_000_000) * 4 + 200ms {
+  in_order = time_beside_pins(api, i => i)
+  reversed = time_beside_pins(api, _ => 0)
+  shuffled = time_beside_pins(api, i => rng.below(i + 1))
+  if max(reversed, shuffled) > in_order * 4 + 200ms {
     panic("an edit's time depends on the order in which the tiles were added")
   }
 
