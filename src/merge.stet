@@ -104,10 +104,6 @@ pub fn merge(edit board: Board, given: Edit) -> List<Skipped> {
 
   // A screen that the editor has just rearranged stays as they saw it.
   is_behind = not reset.is_empty() or (is_wide_changed and not is_rearranged)
-
-  // Without these two steps, the search takes far longer.
-  prove every screen: Screen { keeps_order_set_by_hand(old board, board, given, screen) }
-  prove passes_no_tile(old board, board, given, given.steps, given.screen)
   if given.screen is not :wide and is_behind {
     board.follow_wide(given.screen, newcomers.union(reset))
   }
