@@ -305,6 +305,90 @@ test "a hand-moved tile passes a pinned one to find room" {
   })
 }
 
+// Returns the path of a dashboard with a, b, c and d in a row on wide, each 3 columns wide.
+fn create_row(owner: TestClient, heights: [Int; 4] = [1, 1, 1, 1]) -> Text {
+  path = create_dashboard(owner)
+  for i, id in ["a", "b", "c", "d"] {
+    add = json.object().put("type", "add").put("id", id).put("w", 3).put("h", heights[i]).finish()
+    expect send(owner, path, i, add).status() == 200
+  }
+
+  path
+}
+
+// Sends each action on its screen, from the latest revision. Returns the corners on medium.
+fn medium_after(editor: TestClient, path: Str, actions: [(Str, Str)]) -> Text {
+  for (screen, action) in actions {
+    base = editor.get(path).int_at("revision")
+    expect send(editor, path, base, action, screen).json_at("skipped") == "[]"
+  }
+
+  corners(editor.get(path), "medium")
+}
+
+const drag_d: (Str, Str) = ("medium", `{"type":"move","id":"d","x":0,"y":1}`)
+const grow: (Str, Str) = ("wide", `{"type":"resize","id":"a","w":3,"h":2}`)
+const shrink: (Str, Str) = ("wide", `{"type":"resize","id":"a","w":3,"h":1}`)
+
+test "a tile doesn't get above a hand-moved one by way of another column" {
+  with_server(() => {
+    ann = sign_up("ann")
+    expect medium_after(ann, create_row(ann), [drag_d, grow, shrink]) == "a:0,0 b:3,0 c:3,1 d:0,1"
+  })
+}
+
+test "the order of two tiles that are side by side outlasts a pin, an unpin and a restart" {
+  with_server(() => {
+    ann = sign_up("ann")
+    path = create_row(ann)
+    expect medium_after(ann, path, [drag_d, grow]) == "a:0,0 b:3,0 c:3,1 d:0,2"
+    expect ann.put("{path}/pins/b", "").status() == 200
+    expect ann.delete("{path}/pins/b").status() == 200
+    kill()
+    start([])
+    expect medium_after(ann, path, [shrink]) == "a:0,0 b:3,0 c:3,1 d:0,1"
+  })
+}
+
+test "a tile doesn't end up under a hand-moved one that has risen to the top row" {
+  with_server(() => {
+    ann = sign_up("ann")
+    path = create_row(ann)
+    expect medium_after(ann, path, [("medium", move_action("a", 0, 1))])
+      == "a:0,1 b:3,0 c:0,0 d:3,1"
+    expect medium_after(ann, path, [
+      ("wide", `{"type":"add","id":"z","w":3,"h":2,"x":0,"y":0}`),
+      ("wide", `{"type":"remove","id":"z"}`),
+    ]) == "a:0,0 b:3,0 c:3,1 d:0,1"
+  })
+}
+
+test "a hand-moved tile that was pushed down returns, with the tile that was under it" {
+  with_server(() => {
+    ann = sign_up("ann")
+    expect medium_after(ann, create_row(ann, [1, 2, 1, 2]), [
+      ("medium", move_action("c", 0, 1)),
+      ("wide", resize_action("a", 3, 3)),
+      shrink,
+    ]) == "a:0,0 b:3,0 c:0,1 d:0,2"
+  })
+}
+
+test "a move on that screen, a move on wide or a reset ends an order that was set by hand" {
+  with_server(() => {
+    ann = sign_up("ann")
+    (on_medium, on_wide) = (move_action("c", 0, 1), move_action("c", 0, 0))
+    expect medium_after(ann, create_row(ann), [drag_d, ("medium", on_medium), grow, shrink])
+      == "a:0,0 b:3,0 c:0,1 d:0,2"
+    expect medium_after(ann, create_row(ann), [drag_d, grow, ("wide", on_wide), shrink])
+      == "a:0,1 b:3,0 c:0,0 d:0,2"
+
+    reset = `{"type":"reset","id":"d"}`
+    expect medium_after(ann, create_row(ann), [drag_d, grow, ("medium", reset), shrink])
+      == "a:0,0 b:3,0 c:0,1 d:3,1"
+  })
+}
+
 // `before` and `after` are JSON lists of tiles.
 fn send_layout(editor: TestClient, path: Str, base: Int, before: Str, after: Str) -> Reply {
   editor.post("{path}/layouts", "\{\"base\":{base},\"before\":{before},\"after\":{after}}")
