@@ -66,7 +66,9 @@ pub fn expect_tidy(board: Board, screen: Screen, live: Set<Text>) {
   }
 }
 
-fn is_anchored(tile: Tile, screen: Screen) -> Bool { tile.on(screen).adjustment is :anchored(_) }
+pub fn is_anchored(tile: Tile, screen: Screen) -> Bool {
+  tile.on(screen).adjustment is :anchored(_)
+}
 
 pub fn columns_of(rect: Rect) -> Set<Int> { Set.of(cells(rect).map(((x, _)) => x)) }
 
@@ -74,6 +76,20 @@ pub fn columns_of(rect: Rect) -> Set<Int> { Set.of(cells(rect).map(((x, _)) => x
 fn is_above(a: Tile, b: Tile, screen: Screen) -> Bool? {
   (first, second) = (a.on(screen).rect, b.on(screen).rect)
   if columns_of(first).has_any(columns_of(second)) { first.y < second.y } else { none }
+}
+
+// Each hand-moved tile with each other that shares a column with it, the upper one first.
+pub fn stacked(board: Board, screen: Screen) -> Set<(Text, Text)> {
+  var pairs = Set<(Text, Text)>()
+  for a in board.tiles {
+    for b in board.tiles {
+      if (is_anchored(a, screen) or is_anchored(b, screen)) and is_above(a, b, screen) == true {
+        pairs.add((Text(a.id), Text(b.id)))
+      }
+    }
+  }
+
+  pairs
 }
 
 // `exempt` has the tiles that the edit reset on this screen, or deliberately moved on wide.

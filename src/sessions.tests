@@ -5,6 +5,7 @@ import ./board { Board, Change, Extent, Position, Screen, TileId }
 import ./helpers { added, columns_of, expect_order_kept, expect_tidy, moved, resized, seen_on }
 import ./intent { Seen }
 import ./merge { Edit, NewTile, Skipped, Step }
+import ./order_model { OrderModel }
 
 type Key = Int where 0 <= it <= 6
 type Small = Int where 0 <= it <= 7
@@ -208,7 +209,7 @@ fn first_revisions() -> List<Board> {
   revisions + [board]
 }
 
-fn play(edit board: Board, stale: Board, visit: Visit) {
+fn play(edit board: Board, edit order: OrderModel, stale: Board, visit: Visit) {
   (before, screen) = (copy board, visit.screen)
   var sent = Edit {
     base: stale.revision,
@@ -224,7 +225,7 @@ fn play(edit board: Board, stale: Board, visit: Visit) {
     meant.steps = sure_steps(seen_on(stale, screen), seen_on(edited, screen))
   }
 
-  (skipped, model) = (merge.merge(edit board, sent), model_of(before, meant))
+  (skipped, model) = (order.merge(edit board, sent), model_of(before, meant))
   if visit.way is :actions { expect skipped == model.skipped }
   expect model.skipped.all(skip => skipped.has(skip))
   expect_same_tiles(before, board, model)
@@ -239,13 +240,14 @@ test "the rules hold through longer edits and whole layouts, from stale copies" 
   visits: List<Visit>,
 ) {
   var revisions = first_revisions()
+  var order = OrderModel(revisions[revisions.size - 1])
   for visit in visits {
     var board = copy revisions[revisions.size - 1]
     if visit.way is :pin {
       index = board.find("t{visit.turns[0].key % 2}") else continue
-      merge.set_pinned(edit board, index, not board.tiles[index].is_pinned)
+      order.set_pinned(edit board, index, not board.tiles[index].is_pinned)
     } else {
-      play(edit board, revisions[max(board.revision - visit.age, 1)], visit)
+      play(edit board, edit order, revisions[max(board.revision - visit.age, 1)], visit)
     }
 
     expect board.revision == revisions.size
