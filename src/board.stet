@@ -4,6 +4,7 @@ import server/store
 import ./arrange { Piece, Stance }
 import ./flow { Item }
 import ./grid { Column, Height, Rect, Width, all_apart, apart, is_above, same_but_row }
+import ./hand_order { HandOrder, Pair }
 
 pub table Screen | columns: Width {
   wide           | 12
@@ -64,7 +65,12 @@ fn Tile.with_slot(self, screen: Screen, slot: Slot) -> Tile {
 
 pub const max_tiles = 200
 
-pub type Board { pub readonly revision: Size = 0, pub readonly tiles: List<Tile> = [] }
+pub type Board {
+  pub readonly revision: Size = 0,
+  pub readonly tiles: List<Tile> = [],
+  medium_order: HandOrder = :as_it_stands,
+  narrow_order: HandOrder = :as_it_stands,
+}
   claim @tiles.size <= max_tiles
   // allow(slow-guard): there are at most `max_tiles`
   claim ids_differ(@tiles)
@@ -165,8 +171,35 @@ pub spec fn Board.has_above(self, upper: Str, lower: Str, screen: Screen) -> Boo
 
 pub fn Board.rects(self, screen: Screen) -> List<Rect> { @tiles.map(tile => tile.on(screen).rect) }
 
+fn Board.order(self, screen: Screen) -> read HandOrder {
+  require screen is not :wide
+
+  if screen is :medium { @medium_order } else { @narrow_order }
+}
+
+fn Board.set_order(edit self, screen: Screen, take order: HandOrder) {
+  match screen {
+    :wide => {}
+    :medium => @medium_order = order
+    :narrow => @narrow_order = order
+  }
+}
+
+// Returns the pairs whose order is set on a narrower screen.
+pub fn Board.ordered_pairs(self, screen: Screen) -> List<Pair> {
+  require screen is not :wide
+
+  if @order(screen) is :recorded(pairs) { return pairs }
+  is_anchored = @tiles.map(tile => tile.on(screen).adjustment is :anchored(_))
+  hand_order.stacked_pairs(@rects(screen), is_anchored)
+}
+
 // What follows, up to the next call, belongs to a new revision.
-pub fn Board.start_revision(edit self) { @revision += 1 }
+pub fn Board.start_revision(edit self) {
+  @medium_order = :recorded(@ordered_pairs(:medium))
+  @narrow_order = :recorded(@ordered_pairs(:narrow))
+  @revision += 1
+}
 
 // Adds a tile at the bottom of each screen, where nothing has to move for it.
 pub fn Board.add(edit self, id: TileId, title: Title, w: Width, h: Height) {
@@ -216,6 +249,8 @@ pub fn Board.remove(edit self, index: Size) {
   }
 
   _ = @tiles.remove(index)
+  @medium_order.remove_tile(index)
+  @narrow_order.remove_tile(index)
   @close_gaps(:wide)
   @close_gaps(:medium)
   @close_gaps(:narrow)
@@ -338,7 +373,14 @@ pub fn Board.follow_wide(edit self, screen: Screen, newcomers: Set<TileId>) {
   }
 
   items = @tiles.map(tile => tile.item_to_flow(screen, newcomers.has(tile.id)))
-  @set_rects(screen, flow.flow(items, grid.reading_order(@rects(:wide)), screen.columns))
+  takes_new_place =
+    @tiles.map(tile => newcomers.has(tile.id) and tile.on(screen).adjustment is not :anchored(_))
+  var order = copy @order(screen)
+  order.retain(pair => not takes_new_place[pair.upper] and not takes_new_place[pair.lower])
+  rects = flow.flow(items, grid.reading_order(@rects(:wide)), screen.columns)
+  order.retain(pair => not pair.is_reversed(rects))  // One has passed the other, which is pinned.
+  @set_order(screen, order)
+  @set_rects(screen, rects)
 }
 
 // Everything on wide counts as having been put there by hand.
@@ -510,6 +552,7 @@ pub fn Board.place(edit self, screen: Screen, base: Size, changes: [Change]) {
     List.filled_by(changes.size, i => @accepted_part(@tiles[i].on(screen), base, changes[i]))
   if accepted.all(change => change == Change {}) { return }
 
+  @set_order(screen, :as_it_stands)
   pieces = List.filled_by(changes.size, i => @piece_for(@tiles[i], screen, base, accepted[i]))
 
   // An unseen move that nothing was aimed at has no rival for its cells.

@@ -20,6 +20,8 @@ pub fn Rect.overlaps(self, other: Rect) -> Bool {
   @shares_columns(other) and @y < other.bottom() and other.y < @bottom()
 }
 
+pub fn Rect.is_over(self, other: Rect) -> Bool { @shares_columns(other) and @bottom() <= other.y }
+
 // The claims use these words, and not the methods above, so that a slip can't be in both.
 
 // One of the two is wholly left of the other, or wholly above it.

@@ -26,6 +26,12 @@ pub fn seen_on(board: Board, screen: Screen) -> List<Seen> {
   })
 }
 
+// The pairs whose order the board has as set, each with its upper tile first.
+pub fn order_on(board: Board, screen: Screen) -> List<(Text, Text)> {
+  board.ordered_pairs(screen)
+    .map(pair => (Text(board.tiles[pair.upper].id), Text(board.tiles[pair.lower].id)))
+}
+
 pub fn added(id: TileId, w: Width, h: Height = 1) -> Step {
   :add(NewTile { id, title: "", extent: Extent { w, h } })
 }
