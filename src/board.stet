@@ -372,15 +372,40 @@ pub fn Board.follow_wide(edit self, screen: Screen, newcomers: Set<TileId>) {
     }
   }
 
-  items = @tiles.map(tile => tile.item_to_flow(screen, newcomers.has(tile.id)))
+  var order = copy @order(screen)
   takes_new_place =
     @tiles.map(tile => newcomers.has(tile.id) and tile.on(screen).adjustment is not :anchored(_))
-  var order = copy @order(screen)
   order.retain(pair => not takes_new_place[pair.upper] and not takes_new_place[pair.lower])
-  rects = flow.flow(items, grid.reading_order(@rects(:wide)), screen.columns)
+  held = order.pairs()
+    .filter(pair => not @tiles[pair.upper].is_pinned and not @tiles[pair.lower].is_pinned)
+  rects = @wrapped(screen, newcomers, held)
   order.retain(pair => not pair.is_reversed(rects))  // One has passed the other, which is pinned.
   @set_order(screen, order)
   @set_rects(screen, rects)
+}
+
+// Returns a narrower screen's new layout, in which none of these pairs is reversed.
+fn Board.wrapped(self, screen: Screen, newcomers: Set<TileId>, pairs: [Pair]) -> List<Rect> {
+  var items = @tiles.map(tile => tile.item_to_flow(screen, newcomers.has(tile.id)))
+  wide_order = grid.reading_order(@rects(:wide))
+  rects = flow.flow(items, wide_order, screen.columns)
+  if not pairs.any(pair => pair.is_reversed(rects)) { return rects }
+
+  // This time, a hand-moved tile that was pushed down doesn't leave the rows above it to others.
+  items = hand_order.imposed_on(items, pairs, screen.columns)
+  for i, tile in @tiles {
+    if not items[i].is_fixed and tile.on(screen).adjustment is :anchored(anchor) {
+      items[i].rect.y = max(anchor.y, @row_under_pins(screen, tile.on(screen).rect))
+    }
+  }
+
+  flow.flow(items, wide_order, screen.columns)
+}
+
+// Returns the highest row that `rect` can rise to without passing a pinned tile.
+fn Board.row_under_pins(self, screen: Screen, rect: Rect) -> Size {
+  pins = @tiles.filter_map(tile => if tile.is_pinned { some(tile.on(screen).rect) } else { none })
+  grid.ceiling(pins, rect)
 }
 
 // Everything on wide counts as having been put there by hand.

@@ -4,10 +4,21 @@ import ./arrange { placed_are_apart }
 import ./grid { Rect, Width, all_apart, apart, is_above, same_but_row }
 
 pub data Item {
-  rect: Rect,  // Its size. A fixed or hand-moved tile also asks for this place.
+  // Its size. A fixed or hand-moved tile asks for this place, and any other can fall back on its
+  // column.
+  rect: Rect,
   was: Rect?,  // Where it has been, or none if it may go on either side of a hand-moved tile.
   is_hand_moved: Bool,
-  is_fixed: Bool,  // It stays where it is, and the others may pass it to find room.
+  is_fixed: Bool,                // It stays where it is, and the others may pass it to find room.
+  set_under: Set<Size> = Set(),  // The items that it mustn't end up above, wherever it has been.
+}
+
+// The row that it has been in. One that may go on either side of others counts as above them all.
+pub fn Item.row(self) -> Int { @was?.y else -1 }
+
+// Testing for an empty set first saves hashing, in the usual wrap that has no pairs to keep.
+pub fn Item.is_set_under(self, upper: Size) -> Bool {
+  not @set_under.is_empty() and @set_under.has(upper)
 }
 
 // Whether, if the two share a column, the one whose turn comes later has to go under the other.
@@ -21,6 +32,19 @@ fn Item.goes_before(self, other: Item) -> Bool {
     and @was is some(mine)
     and other.was is some(theirs)
     and mine.bottom() <= theirs.y
+}
+
+// The order of the two is set, and the columns that they fall back on don't keep them apart.
+fn is_bound(items: [Item], upper: Size, lower: Size) -> Bool {
+  require upper < items.size and lower < items.size
+
+  items[lower].is_set_under(upper) and items[upper].rect.shares_columns(items[lower].rect)
+}
+
+fn holds_up(items: [Item], upper: Size, lower: Size) -> Bool {
+  require upper < items.size and lower < items.size
+
+  items[upper].goes_before(items[lower]) or is_bound(items, upper, lower)
 }
 
 // The two shared a column, `upper` was higher in it, and one of them was moved by hand.
@@ -110,25 +134,25 @@ fn turns(items: [Item], order: [Size]) -> List<Size> {
   }
 
   var taken = List<Size>(), left = copy order
-  var waits = items.map(item => left.count(j => items[j].goes_before(item)))
+  var waits = List.filled_by(items.size, i => left.count(j => holds_up(items, j, i)))
   while not left.is_empty() {
     invariant waits.size == items.size
     invariant every i in left { i < items.size }
     invariant every i in taken { i < items.size }
     invariant every i in 0..items.size { taken.has(i) or left.has(i) }
-    invariant every i, item in items { waits[i] == left.count(j => items[j].goes_before(item)) }
+    invariant every i in 0..items.size { waits[i] == left.count(j => holds_up(items, j, i)) }
     invariant every turn, i in taken {
       every j, item in items {
         if was_set_above(item, items[i]) { taken[..turn].has(j) }
       }
     }
 
-    at = if items[left[0]].was is none {
+    at = if items[left[0]].was is none and waits[left[0]] == 0 {
       0
     } else {
       left.find_where(i => waits[i] == 0 and items[i].is_hand_moved)
         else left.find_where(i => waits[i] == 0)
-        else panic("the highest item waits for no other")
+        else out_of_turn(items, left)
     }
 
     prove every j in left { not was_set_above(items[j], items[left[at]]) }
@@ -138,12 +162,49 @@ fn turns(items: [Item], order: [Size]) -> List<Size> {
 
     next = left.remove(at)
     taken.push(next)
-    for i, item in items {
-      if items[next].goes_before(item) { waits[i] -= 1 }
+    for i in 0..items.size {
+      if holds_up(items, next, i) { waits[i] -= 1 }
     }
   }
 
   taken
+}
+
+// Every item that's left waits for another, so the order that's set conflicts with where they have
+// been. Returns the position of one that can go first without breaking that order.
+fn out_of_turn(items: [Item], left: [Size]) -> Size {
+  // It's best if that one is pinned, or can stand beside all that it waits for.
+  harmless =
+    left.find_where(i => not left.any(j => is_bound(items, j, i) or items[i].would_pass(items[j])))
+  var at = harmless else highest_in_circle(items, left)
+  while left.find_where(j => is_bound(items, j, left[at])) is some(upper) { at = upper }
+  at
+}
+
+fn Item.would_pass(self, upper: Item) -> Bool {
+  not @is_fixed and upper.goes_before(self) and upper.rect.shares_columns(@rect)
+}
+
+// Finds items that all wait for each other and for no others, and returns the highest one's
+// position. Going from the top, that's the last item that no earlier one holds up, however
+// indirectly.
+fn highest_in_circle(items: [Item], left: [Size]) -> Size {
+  var is_held_up = List.filled(left.size, false), highest: Size = 0
+  for start in List.filled_by(left.size, at => Size(at)).sorted_by(at => items[left[at]].row()) {
+    if is_held_up[start] { continue }
+    highest = start
+    var pending: List<Size> = [left[start]]
+    while pending.pop() is some(upper) {
+      for at, i in left {
+        if not is_held_up[at] and holds_up(items, upper, i) {
+          is_held_up[at] = true
+          pending.push(i)
+        }
+      }
+    }
+  }
+
+  highest
 }
 
 // A hand-moved item leaves the rows above it open while there's an item that could fill them.
@@ -153,7 +214,8 @@ fn first_row_to_try(items: [Item], rects: [Rect], is_placed: [Bool], i: Size) ->
   var row: Size = 0
   for j, other in items {
     if not is_placed[j] {
-      if not other.is_hand_moved and not other.is_tied_to(item) { return item.rect.y }
+      could_fill = not (other.is_hand_moved or other.is_tied_to(item) or other.is_set_under(i))
+      if could_fill { return item.rect.y }
     } else if rects[j].shares_columns(item.rect) and rects[j].bottom() <= item.rect.y {
       row = max(row, rects[j].bottom())
     }
@@ -162,8 +224,13 @@ fn first_row_to_try(items: [Item], rects: [Rect], is_placed: [Bool], i: Size) ->
   row
 }
 
-// What one item has to go around, and what it has to go under.
-data Room { is_in_way: List<Bool>, uppers: List<Rect> }
+// Where one item may go.
+data Room {
+  is_in_way: List<Bool>,     // It goes around these,
+  uppers: List<Rect> = [],   // and under these if it shares a column with them,
+  lowers: List<Rect> = [],   // but never under these,
+  avoided: List<Rect> = [],  // and out of these ones' columns if it can.
+}
 
 // The place that a hand-moved item asks for is kept free of all but those that are tied to it.
 fn room_for(items: [Item], rects: [Rect], is_placed: [Bool], i: Size) -> Room {
@@ -179,16 +246,24 @@ fn room_for(items: [Item], rects: [Rect], is_placed: [Bool], i: Size) -> Room {
     }
   }
 
-  var is_in_way = copy is_placed, uppers = List<Rect>()
+  item = items[i]
+  var room = Room { is_in_way: copy is_placed }
   for j, other in items {
-    if not other.is_tied_to(items[i]) {
-      if other.is_hand_moved { is_in_way[j] = true }
-    } else if is_placed[j] and not other.is_fixed {
-      uppers.push(rects[j])
+    if item.is_set_under(j) {
+      // One with no place yet may end up in any row, so all of its columns are out of bounds.
+      if is_placed[j] { room.uppers.push(rects[j]) } else { room.lowers.push(rects[j].at_row(0)) }
+    } else if other.is_set_under(i) {
+      if is_placed[j] { room.lowers.push(rects[j]) }
+    } else if not other.is_tied_to(item) {
+      if other.is_hand_moved { room.is_in_way[j] = true }
+    } else if not other.is_fixed {
+      if is_placed[j] { room.uppers.push(rects[j]) }
+      is_out_of_turn = if is_placed[j] { item.goes_before(other) } else { other.goes_before(item) }
+      if is_out_of_turn { room.avoided.push(rects[j]) }
     }
   }
 
-  Room { is_in_way, uppers }
+  room
 }
 
 spec fn Room.allows(self, rects: [Rect], place: Rect) -> Bool {
@@ -221,8 +296,11 @@ fn Room.next_place(self, rects: [Rect], previous: Rect?, rect: Rect, columns: Wi
     }
 
     place = @first_place(rects, Rect { ..rect, x, y: start })
-    if best is not some(found) or place.y < found.y { best = place }
+    if @lowers.any(lower => place.shares_columns(lower) and not place.is_over(lower)) { continue }
+    if best is not some(found) or @cost(place) < @cost(found) { best = place }
   }
 
-  best else panic("a tile fits in at least one column")
+  best else panic("a tile can always take the column that it falls back on")
 }
+
+fn Room.cost(self, place: Rect) -> (Int, Int) { (place.count_in_columns(@avoided), place.y) }

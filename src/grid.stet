@@ -22,6 +22,10 @@ pub fn Rect.overlaps(self, other: Rect) -> Bool {
 
 pub fn Rect.is_over(self, other: Rect) -> Bool { @shares_columns(other) and @bottom() <= other.y }
 
+pub fn Rect.count_in_columns(self, others: [Rect]) -> Int {
+  others.count(other => @shares_columns(other))
+}
+
 // The claims use these words, and not the methods above, so that a slip can't be in both.
 
 // One of the two is wholly left of the other, or wholly above it.
@@ -62,7 +66,7 @@ pub fn reading_order(rects: [Rect]) -> List<Size> {
 }
 
 // Returns the highest row that `rect` can slide up to.
-fn ceiling(rects: [Rect], rect: Rect) -> Size {
+pub fn ceiling(rects: [Rect], rect: Rect) -> Size {
   claim result <= rect.y
   claim every other in rects {
     if apart(rect, other) { apart(Rect { ..rect, y: result }, other) }

@@ -1,5 +1,6 @@
-import ./board { Board, Screen }
-import ./helpers { added, moved, order_on, picture, resized }
+import bytes
+import ./board { Board, Screen, Tile }
+import ./helpers { added, moved, order_on, picture, rect, resized }
 import ./merge { Edit, Step }
 
 fn send(edit board: Board, steps: List<Step>, screen: Screen = :wide) {
@@ -54,4 +55,83 @@ test "a pin releases a pair only once the other tile has passed it" {
   send(edit board, [resized("a", 3, 1)])
   merge.set_pinned(edit board, 3, false)
   expect picture(board, :medium) == "aaabbb/ccceee/ddd..." and pairs_of(board) == "ad"
+}
+
+test "an order outlasts a pin of either tile, if neither passes the other" {
+  var board = side_by_side()
+  index = each(2, 3)
+  for is_pinned in [true, false] { merge.set_pinned(edit board, index, is_pinned) }
+  send(edit board, [resized("a", 3, 1)])
+  expect picture(board, :medium) == "aaabbb/dddccc"
+}
+
+test "a tile that's too wide to stand beside a hand-moved one returns to its side of it" {
+  var board = side_by_side()
+  send(edit board, [resized("c", 4, 1)])
+  expect picture(board, :medium) == "aaabbb/aaa.../ddd.../cccc.."
+}
+
+test "a tile that has risen to the top row leaves it only when the order needs it to" {
+  var board = Board()
+  send(edit board, ["a", "b", "c", "d"].map(id => added(id, 3)))
+  send(edit board, [moved("a", 0, 1)], :medium)
+  send(edit board, [resized("d", 3, 2)])
+  send(edit board, [:remove("b")])
+  send(edit board, [resized("c", 2, 1)])
+  send(edit board, [resized("c", 3, 1)])
+  expect picture(board, :medium) == "aaaccc/ddd.../ddd..."
+  send(edit board, [resized("c", 4, 1)])
+  expect picture(board, :medium) == "cccc../aaaddd/...ddd"
+}
+
+test "a wider tile goes under the top-row tile that it's set under, and lets the other stay" {
+  (left, right) = (rect(2, 0, 1, 2), rect(4, 0, 1, 2))
+  items: List<Item> = [
+    Item { rect: rect(0, 0, 3, 2), was: rect(0, 0, 2, 3), is_hand_moved: false, is_fixed: false },
+    Item { rect: left, was: left, is_hand_moved: true, is_fixed: true },
+    Item { rect: right, was: right, is_hand_moved: true, is_fixed: true },
+  ]
+
+  imposed = imposed_on(items, [Pair { upper: 0, lower: 1 }, Pair { upper: 2, lower: 0 }], 6)
+  expect imposed[0].rect.x == 3 and imposed[1].is_fixed and imposed[2].is_fixed
+}
+
+test "the order that's set outranks the rule for a single edit, if no column suits both" {
+  var board = Board()
+  send(edit board, [added("a", 6, 2), added("b", 4), added("d", 2), added("c", 5)])
+  send(edit board, [moved("c", 1, 2), moved("b", 0, 2)], :medium)
+  expect picture(board, :medium) == "aaaaaa/aaaaaa/bbbb../.ccccc/....dd"
+
+  // Now d is above b, though it's set under c, which is set under b.
+  send(edit board, [resized("a", 6, 1), resized("d", 1, 1)])
+  expect picture(board, :medium) == "aaaaaa/d...../bbbb../.ccccc"
+
+  (w, last_row) = each((2, "....dd"), (3, "ddd..."))
+  send(edit board, [resized("d", w, 1)])
+  expect picture(board, :medium) == "aaaaaa/bbbb../.ccccc/{last_row}"
+}
+
+test "a tile that has gone under a pin doesn't go back over it for the sake of an order" {
+  var board = Board()
+  send(edit board, ["a", "b", "c", "d"].map(id => added(id, 3)) + [added("e", 6), moved("e", 6, 1)])
+  send(edit board, [moved("d", 0, 1)], :medium)
+  merge.set_pinned(edit board, 4, true)
+  send(edit board, [resized("a", 3, 3)])
+  expect picture(board, :medium) == "aaabbb/aaaccc/aaa.../eeeeee/ddd..."
+  send(edit board, [resized("a", 3, 1)])
+  expect picture(board, :medium) == "aaabbb/...ccc/....../eeeeee/ddd..."
+}
+
+// A board as it was saved before orders were.
+data EarlierBoard { revision: Size, tiles: List<Tile> }
+
+test "a board that was saved without an order has the one that it stands in" {
+  var board = side_by_side(), row = List<u8>()
+  send(edit board, [resized("c", 4, 1)])
+  bytes.write_row(EarlierBoard { revision: board.revision, tiles: board.tiles }, edit row)
+  var opened = bytes.read_row<Board>(row) else panic("it can't be read")
+  expect opened.tiles == board.tiles and pairs_of(opened) == "ad dc"
+  send(edit opened, [resized("c", 3, 1)])
+  send(edit opened, [resized("a", 3, 1)])
+  expect picture(opened, :medium) == "aaabbb/dddccc"
 }

@@ -98,13 +98,40 @@ pub fn stacked(board: Board, screen: Screen) -> Set<(Text, Text)> {
   pairs
 }
 
-// `exempt` has the tiles that the edit reset on this screen, or deliberately moved on wide.
-pub fn expect_order_kept(before: Board, after: Board, screen: Screen, exempt: Set<Text>) {
+// Whether a chain of these pairs leads down from one tile to the other.
+fn leads_down(pairs: Set<(Text, Text)>, from: Str, to: Str) -> Bool {
+  var reached = Set.of([Text(from)])
+  for _ in pairs {
+    for (upper, lower) in pairs {
+      if reached.has(upper) { reached.add(lower) }
+    }
+  }
+
+  reached.has(to)
+}
+
+// The rule for a single edit. `exempt` has the tiles that the edit reset on this screen, or
+// deliberately moved on wide, and `set` has the pairs whose order is set, which outranks this rule.
+pub fn expect_order_kept(
+  before: Board,
+  after: Board,
+  screen: Screen,
+  exempt: Set<Text>,
+  set: Set<(Text, Text)>,
+) {
   survivors = before.tiles.filter_map(was => {
     now = after.tiles[try after.find(was.id)]
     if now.added_in == was.added_in { some((copy was, copy now)) } else { none }
   })
 
+  // The two can only conflict once a tile gets wider, and may reach one that stood beside it.
+  widened = Set.of(survivors.filter_map(((was, now)) => {
+    if now.on(screen).rect.w > was.on(screen).rect.w { some(Text(was.id)) } else { none }
+  }))
+
+  crowded = set.difference(stacked(before, screen))
+    .keys()
+    .filter(((upper, lower)) => widened.has(upper) or widened.has(lower))
   for (was, now) in survivors {
     if not is_anchored(was, screen) or (exempt.has(was.id) and not is_anchored(now, screen)) {
       continue
@@ -112,12 +139,21 @@ pub fn expect_order_kept(before: Board, after: Board, screen: Screen, exempt: Se
 
     (from, to) = (was.on(screen).rect, now.on(screen).rect)
     expect is_anchored(now, screen) and to.at_row(0) == from.at_row(0)
-    if from.y == 0 { expect to.y == 0 }
+    if from.y == 0 {
+      expect to.y == 0 or crowded.any(pair => pair.1 == was.id and stacked(after, screen).has(pair))
+    }
+
     for (other_was, other_now) in survivors {
+      if other_now.is_pinned and is_above(other_was, was, screen) == true {
+        expect is_above(other_now, now, screen) == true
+      }
+
       if now.is_pinned or other_now.is_pinned { continue }
       if exempt.has(other_was.id) and not is_anchored(other_now, screen) { continue }
       was_above = is_above(other_was, was, screen) else continue
-      expect (is_above(other_now, now, screen) else continue) == was_above
+      if (is_above(other_now, now, screen) else continue) == was_above { continue }
+      (upper, lower) = if was_above { (now.id, other_now.id) } else { (other_now.id, now.id) }
+      expect not crowded.is_empty() and leads_down(set.union(stacked(before, screen)), upper, lower)
     }
   }
 }

@@ -1,6 +1,7 @@
 import ./board { Tile }
 import ./grid { Column, Height, Rect, Width }
 import ./helpers { added, cells, expect_order_kept, expect_tidy, moved, picture, resized }
+import ./order_model { OrderModel }
 
 // Merges steps from a copy of revision `base`, and returns why any were skipped.
 fn send(edit board: Board, base: Size, steps: List<Step>, screen: Screen = :wide) -> List<Reason> {
@@ -362,15 +363,17 @@ test "only a move or a resize on a screen changes the order that was set by hand
   rounds: List<Round>,
 ) {
   var board = rearranged_by_hand()
+  var model = OrderModel(board)
   for Round { first, more } in rounds {
     before = copy board
     var turns = List<Turn>()
     if first.deed is :pin | :unpin {
-      set_pinned(edit board, board.find("t{first.key}") else continue, first.deed is :pin)
+      model.set_pinned(edit board, board.find("t{first.key}") else continue, first.deed is :pin)
     } else {
       turns = ([first] + more).map(turn => Turn { ..turn, screen: first.screen })
       steps = turns.map(turn => turn.step("t{turn.key}"))
-      _ = send(edit board, max(board.revision - first.age, 0), steps, first.screen)
+      base = max(board.revision - first.age, 0)
+      _ = model.merge(edit board, Edit { base, screen: first.screen, steps })
     }
 
     for screen in [Screen.medium, :narrow] {
@@ -385,7 +388,8 @@ test "only a move or a resize on a screen changes the order that was set by hand
         else => false
       })
 
-      expect_order_kept(before, board, screen, Set.of(exempting.map(turn => "t{turn.key}")))
+      exempt = Set.of(exempting.map(turn => "t{turn.key}"))
+      expect_order_kept(before, board, screen, exempt, model.pairs[screen])
     }
   }
 }

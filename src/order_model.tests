@@ -2,7 +2,9 @@
 // session, and knows tiles only by their ids and cells.
 import random
 import ./board { Board, Screen, TileId }
-import ./helpers { added, expect_order_kept, expect_tidy, is_anchored, moved, resized, stacked }
+import ./helpers {
+  added, expect_order_kept, expect_tidy, is_anchored, moved, order_on, resized, stacked,
+}
 import ./merge { Edit, Skipped, Step }
 
 // Each narrower screen's pairs of tiles whose order is set, with the upper one first.
@@ -91,7 +93,8 @@ fn follow(
     expect not pairs.has((lower, upper))
   }
 
-  expect_order_kept(before, after, screen, newcomers)
+  expect Set.of(order_on(after, screen)) == pairs
+  expect_order_kept(before, after, screen, newcomers, pairs)
 }
 
 fn drawn_step(edit rng: random.Rng, screen: Screen, tile_count: Int) -> Step {

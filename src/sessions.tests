@@ -170,14 +170,20 @@ fn expect_moves_kept(before: Board, after: Board, given: Edit, model: Model) {
 }
 
 // What was done by hand on the other screens lasts, and on wide that's everything.
-fn expect_other_screens_kept(before: Board, after: Board, given: Edit, model: Model) {
+fn expect_other_screens_kept(
+  before: Board,
+  after: Board,
+  given: Edit,
+  model: Model,
+  order: OrderModel,
+) {
   var moved_on_wide = Set<Text>()
   for id, tile in model.tiles {
     if given.screen is :wide and tile.is_moved { moved_on_wide.add(id) }
   }
 
   for screen in Screen.all.filter(other => other != given.screen) {
-    expect_order_kept(before, after, screen, moved_on_wide)
+    expect_order_kept(before, after, screen, moved_on_wide, order.pairs.get(screen) else Set())
     for tile in after.tiles {
       if tile.added_in == after.revision { continue }
       was = before.tiles[before.find(tile.id) else panic("it wasn't added")].on(screen)
@@ -192,7 +198,7 @@ fn expect_other_screens_kept(before: Board, after: Board, given: Edit, model: Mo
 }
 
 // Each screen has tiles that were moved by hand, and every copy but the last has missed some.
-fn first_revisions() -> List<Board> {
+fn first_revisions(edit order: OrderModel) -> List<Board> {
   edits: List<(Screen, List<Step>)> = [
     (:wide, List.filled_by(6, key => added("t{key}", [6, 3, 1, 3, 6, 2][key], key % 2 + 1))),
     (:medium, [moved("t1", 3, 4), resized("t5", 1, 1)]),
@@ -203,7 +209,7 @@ fn first_revisions() -> List<Board> {
   var board = Board(), revisions = List<Board>()
   for (screen, steps) in edits {
     revisions.push(board)
-    _ = merge.merge(edit board, Edit { base: board.revision, screen, steps })
+    _ = order.merge(edit board, Edit { base: board.revision, screen, steps })
   }
 
   revisions + [board]
@@ -229,7 +235,7 @@ fn play(edit board: Board, edit order: OrderModel, stale: Board, visit: Visit) {
   if visit.way is :actions { expect skipped == model.skipped }
   expect model.skipped.all(skip => skipped.has(skip))
   expect_same_tiles(before, board, model)
-  expect_other_screens_kept(before, board, meant, model)
+  expect_other_screens_kept(before, board, meant, model, order)
 
   // Otherwise the screen is wrapped again, which the sessions in merge.tests check.
   is_rearranged = not model.aims.is_empty() and model.reset.is_empty()
@@ -239,8 +245,8 @@ fn play(edit board: Board, edit order: OrderModel, stale: Board, visit: Visit) {
 test "the rules hold through longer edits and whole layouts, from stale copies" (
   visits: List<Visit>,
 ) {
-  var revisions = first_revisions()
-  var order = OrderModel(revisions[revisions.size - 1])
+  var order = OrderModel(Board())
+  var revisions = first_revisions(edit order)
   for visit in visits {
     var board = copy revisions[revisions.size - 1]
     if visit.way is :pin {
