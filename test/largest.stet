@@ -106,6 +106,38 @@ fn time_beside_pins(api: web.Client, depth: fn(Int) -> Int) -> Duration {
   times.min() else panic("it was timed")
 }
 
+// Every other tile of a stack is moved by hand. The rest shrink, so that they stand beside those,
+// and then grow back, so that each has to return to its own place among them.
+fn widen_beside_hand_moved(api: web.Client) {
+  id = api.post_json<Created>("/dashboards", `{"name":"Order"}`).id
+  edits: Url = "/dashboards/{id}/edits"
+  adds = List.filled_by(max_tiles, i => Action {
+    kind: "add",
+    id: tile_id(i),
+    x: 0,
+    y: i,
+    w: [6, 1][i % 2],
+    h: 1,
+  })
+
+  moves = List.filled_by(max_tiles / 2, i => Action {
+    kind: "move",
+    id: tile_id(2 * i + 1),
+    x: 0,
+    y: 2 * i + 1,
+  })
+
+  _ = timed(api, "add", edits, Edit { base: 0, screen: "wide", actions: adds })
+  _ = timed(api, "order medium", edits, Edit { base: 1, screen: "medium", actions: moves })
+  set = timed(api, "order narrow", edits, Edit { base: 2, screen: "narrow", actions: moves })
+
+  _ = timed(api, "shrink", edits, for_all("wide", Action { kind: "resize", w: 1, h: 100 }))
+  grown = timed(api, "widen", edits, for_all("wide", Action { kind: "resize", w: 6, h: 1 }))
+  if grown.layouts.medium != set.layouts.medium or grown.layouts.narrow != set.layouts.narrow {
+    panic("the order that was set by hand is lost")
+  }
+}
+
 fn main() {
   url = settings.url("URL") else panic("URL isn't set")
   var api = web.Client { site: web.site(url) }, server = start()
@@ -158,6 +190,8 @@ fn main() {
   if max(reversed, shuffled) > in_order * 4 + 200ms {
     panic("an edit's time depends on the order in which the tiles were added")
   }
+
+  widen_beside_hand_moved(api)
 
   // On Windows, :term is a kill.
   if exec.stop(server, :term, 10s) is not :exited(0) and Process.system() is not :windows {
