@@ -78,6 +78,9 @@ pub type Board {
   claim is_sound(@tiles, :wide) and is_sound(@tiles, :medium) and is_sound(@tiles, :narrow)
   // allow(slow-guard): there are at most `max_tiles`
   claim anchors_are_sound(@tiles, :medium) and anchors_are_sound(@tiles, :narrow)
+  // allow(slow-guard): there's at most a pair for each two tiles
+  claim is_in_order(@tiles, :medium, @medium_order.pairs())
+    and is_in_order(@tiles, :narrow, @narrow_order.pairs())
   // Nothing about a pinned tile changes, on any screen, until it's unpinned.
   claim every method except [unpin] {
     every tile in (old self).tiles {
@@ -137,6 +140,16 @@ spec fn reserved(tile: Tile, screen: Screen) -> Rect? {
   }
 }
 
+// None of the pairs is reversed.
+pub spec fn is_in_order(tiles: [Tile], screen: Screen, pairs: [Pair]) -> Bool {
+  every pair in pairs {
+    pair.upper < tiles.size
+      and pair.lower < tiles.size
+      and pair.upper != pair.lower
+      and not is_above(tiles[pair.lower].on(screen).rect, tiles[pair.upper].on(screen).rect)
+  }
+}
+
 pub spec fn fits(rect: Rect, screen: Screen) -> Bool { rect.x + rect.w <= screen.columns }
 
 pub fn Board.new() -> Board { Board {} }
@@ -169,6 +182,81 @@ pub spec fn Board.has_above(self, upper: Str, lower: Str, screen: Screen) -> Boo
     and is_above(a.on(screen).rect, b.on(screen).rect)
 }
 
+// The order that's set by hand on that screen has `upper` above `lower`. So whenever the two share
+// a column, it is.
+pub spec fn Board.has_set_above(self, upper: Str, lower: Str, screen: Screen) -> Bool {
+  opaque
+
+  claim if result {
+    @tile(upper) is not none and @tile(lower) is not none and not @has_above(lower, upper, screen)
+  }
+
+  if screen is :wide { return false }
+  match @order(screen) {
+    :as_it_stands => @has_above(upper, lower, screen)
+      and @tile(upper) is some(a)
+      and @tile(lower) is some(b)
+      and (is_hand_moved(a, screen) or is_hand_moved(b, screen))
+    :recorded(pairs) => any pair in pairs {
+      @tiles[pair.upper].id == upper and @tiles[pair.lower].id == lower
+    }
+  }
+}
+
+// The order that's set on that screen is just the one that it's in now.
+pub spec fn Board.is_set_as_it_stands(self, screen: Screen) -> Bool {
+  screen is not :wide and @order(screen) is :as_it_stands
+}
+
+// A recorded order is the same as before, for the tiles that are still there.
+pub spec fn keeps_set_order(before: Board, after: Board, screen: Screen) -> Bool {
+  after.is_set_as_it_stands(screen) == before.is_set_as_it_stands(screen) and every a: Str {
+    every b: Str {
+      before.is_set_as_it_stands(screen)
+        or after.has_set_above(a, b, screen)
+          == (before.has_set_above(a, b, screen)
+            and after.tile(a) is not none
+            and after.tile(b) is not none)
+    }
+  }
+}
+
+// The two have a set order and stood side by side, and one has got wider. Only then can that order
+// conflict with where the tiles were.
+pub spec fn is_crowded(
+  before: Board,
+  after: Board,
+  screen: Screen,
+  upper: Str,
+  lower: Str,
+) -> Bool {
+  after.has_set_above(upper, lower, screen)
+    and not before.has_above(upper, lower, screen)
+    and (is_wider(before, after, screen, upper) or is_wider(before, after, screen, lower))
+}
+
+pub spec fn is_wider(before: Board, after: Board, screen: Screen, id: Str) -> Bool {
+  before.tile(id) is some(was)
+    and after.tile(id) is some(now)
+    and now.on(screen).rect.w > was.on(screen).rect.w
+}
+
+pub spec fn has_crowded_pair(before: Board, after: Board, screen: Screen) -> Bool {
+  any a: Str {
+    any b: Str { is_crowded(before, after, screen, a, b) }
+  }
+}
+
+// If the tile was hand-moved and in the top row, it leaves only for one that's set above it.
+pub spec fn keeps_top_row(before: Board, after: Board, screen: Screen, id: Str) -> Bool {
+  if before.tile(id) is some(was)
+      and after.tile(id) is some(now)
+      and is_hand_moved(was, screen)
+      and was.on(screen).rect.y == 0 {
+    now.on(screen).rect.y == 0 or any upper: Str { is_crowded(before, after, screen, upper, id) }
+  }
+}
+
 pub fn Board.rects(self, screen: Screen) -> List<Rect> { @tiles.map(tile => tile.on(screen).rect) }
 
 fn Board.order(self, screen: Screen) -> read HandOrder {
@@ -178,6 +266,8 @@ fn Board.order(self, screen: Screen) -> read HandOrder {
 }
 
 fn Board.set_order(edit self, screen: Screen, take order: HandOrder) {
+  proved require is_in_order(@tiles, screen, order.pairs())
+
   match screen {
     :wide => {}
     :medium => @medium_order = order
@@ -188,6 +278,12 @@ fn Board.set_order(edit self, screen: Screen, take order: HandOrder) {
 // Returns the pairs whose order is set on a narrower screen.
 pub fn Board.ordered_pairs(self, screen: Screen) -> List<Pair> {
   require screen is not :wide
+  claim is_in_order(@tiles, screen, result)
+  claim every i, upper in @tiles {
+    every j, lower in @tiles {
+      result.has(Pair { upper: u8(i), lower: u8(j) }) == @has_set_above(upper.id, lower.id, screen)
+    }
+  }
 
   if @order(screen) is :recorded(pairs) { return pairs }
   is_anchored = @tiles.map(tile => tile.on(screen).adjustment is :anchored(_))
@@ -196,9 +292,22 @@ pub fn Board.ordered_pairs(self, screen: Screen) -> List<Pair> {
 
 // What follows, up to the next call, belongs to a new revision.
 pub fn Board.start_revision(edit self) {
-  @medium_order = :recorded(@ordered_pairs(:medium))
-  @narrow_order = :recorded(@ordered_pairs(:narrow))
+  claim @revision == old @revision + 1 and @tiles == old @tiles
+  claim every id: Str { @tile(id) == (old self).tile(id) }
+  claim every screen: Screen {
+    not @is_set_as_it_stands(screen) and every a: Str {
+      every b: Str {
+        @has_set_above(a, b, screen) == (old self).has_set_above(a, b, screen)
+      }
+    }
+  }
+
+  (medium, narrow) = (@ordered_pairs(:medium), @ordered_pairs(:narrow))
+  @medium_order = :recorded(medium)
+  @narrow_order = :recorded(narrow)
   @revision += 1
+  proof pairs_by_id(self, :medium)
+  proof pairs_by_id(self, :narrow)
 }
 
 // Adds a tile at the bottom of each screen, where nothing has to move for it.
@@ -211,6 +320,7 @@ pub fn Board.add(edit self, id: TileId, title: Title, w: Width, h: Height) {
     and tile.added_in == @revision
     and not tile.is_pinned
   claim every other: Str { other == id or @tile(other) == (old self).tile(other) }
+  claim every screen: Screen { keeps_set_order(old self, self, screen) }
 
   @tiles.push(Tile {
     id,
@@ -248,12 +358,49 @@ pub fn Board.remove(edit self, index: Size) {
     }
   }
 
+  claim every screen: Screen { keeps_set_order(old self, self, screen) }
+
+  @take_out(index)
+  @close_all_gaps()
+}
+
+// Removes a tile and its pairs, and leaves its gap open.
+fn Board.take_out(edit self, index: Size) {
+  require index < @tiles.size and not @tiles[index].is_pinned
+  claim @tiles == (old @tiles)[..index] + (old @tiles)[index + 1..]
+  claim every id: Str {
+    @tile(id) == if id == (old @tiles)[index].id { none } else { (old self).tile(id) }
+  }
+
+  claim every screen: Screen { keeps_set_order(old self, self, screen) } by {
+    renumbered(old self, self, screen, index)
+  }
+
   _ = @tiles.remove(index)
   @medium_order.remove_tile(index)
   @narrow_order.remove_tile(index)
-  @close_gaps(:wide)
-  @close_gaps(:medium)
-  @close_gaps(:narrow)
+}
+
+proof fn renumbered(before: Board, after: Board, screen: Screen, index: Size) {
+  require index < before.tiles.size and after.tiles.size == before.tiles.size - 1
+  require every i, tile in after.tiles {
+    tile.id == before.tiles[if i < index { i } else { i + 1 }].id
+  }
+
+  require screen is :wide or after.order(screen).is_without(before.order(screen), index)
+  claim keeps_set_order(before, after, screen)
+
+  if screen is :wide { return }
+  prove every pair in after.order(screen).pairs() {
+    before.has_set_above(after.tiles[pair.upper].id, after.tiles[pair.lower].id, screen)
+  }
+
+  prove every pair in before.order(screen).pairs() {
+    pair.without(index) is none
+      or after.has_set_above(before.tiles[pair.upper].id, before.tiles[pair.lower].id, screen)
+  }
+
+  prove after.tile(before.tiles[index].id) is none
 }
 
 // Nothing about the tile differs, but that it may be higher if it isn't pinned.
@@ -284,6 +431,8 @@ pub fn Board.pin(edit self, index: Size) {
       and @tiles[i].is_pinned == (was.is_pinned or i == index)
       and every screen: Screen { @tiles[i].on(screen).rect == was.on(screen).rect }
   }
+
+  claim every screen: Screen { keeps_set_order(old self, self, screen) }
 
   // The new pin may be on a place that an anchored tile has risen from.
   @tiles = @tiles.map(tile => if tile.is_pinned {
@@ -319,6 +468,8 @@ pub fn Board.unpin(edit self, index: Size) {
     has_only_risen(if i == index { released } else { was }, @tiles[i])
   }
 
+  claim every screen: Screen { keeps_set_order(old self, self, screen) }
+
   tile = @tiles[index]
   @tiles[index] = Tile {
     ..tile,
@@ -327,9 +478,7 @@ pub fn Board.unpin(edit self, index: Size) {
     narrow: tile.narrow.reanchored(),
   }
 
-  @close_gaps(:wide)
-  @close_gaps(:medium)
-  @close_gaps(:narrow)
+  @close_all_gaps()
 }
 
 // Lays a narrower screen out again, with the tiles in the wide layout's order and at its sizes,
@@ -341,7 +490,8 @@ pub fn Board.follow_wide(edit self, screen: Screen, newcomers: Set<TileId>) {
     tile.is_pinned or is_in_step((old @tiles)[i], screen, tile.on(screen).rect)
   }
 
-  claim keeps_hand_order(old @tiles, @tiles, screen, newcomers)
+  claim has_crowded_pair(old self, self, screen)
+    or keeps_hand_order(old @tiles, @tiles, screen, newcomers)
   claim every id: Str {
     if (old self).tile(id) is some(was) {
       @tile(id) is some(now)
@@ -361,51 +511,165 @@ pub fn Board.follow_wide(edit self, screen: Screen, newcomers: Set<TileId>) {
           and not may_change_sides(upper, screen, newcomers)
           and not may_change_sides(lower, screen, newcomers)
           and (old self).has_above(a, b, screen) {
-        not @has_above(b, a, screen)
+        not @has_above(b, a, screen) or has_crowded_pair(old self, self, screen)
       }
     }
   }
 
-  claim every i, was in old @tiles {
-    if is_hand_moved(was, screen) and was.on(screen).rect.y == 0 {
-      @tiles[i].on(screen).rect.y == 0
-    }
+  claim every id: Str { keeps_top_row(old self, self, screen, id) }
+
+  claim releases_only_exceptions(old self, self, screen, newcomers)
+
+  is_free = @tiles.map(tile => tile.is_pinned or tile.takes_new_place(screen, newcomers))
+  held = @order(screen).pairs().filter(pair => not is_free[pair.upper] and not is_free[pair.lower])
+  rects = @wrapped(screen, newcomers, held)
+  @set_wrapped(screen, newcomers, rects)
+  prove every pair in held {
+    (a, b) = ((old @tiles)[pair.upper].id, (old @tiles)[pair.lower].id)
+    (old self).has_set_above(a, b, screen)
+      and if crowds(old @tiles, rects, screen, pair) { is_crowded(old self, self, screen, a, b) }
+  }
+}
+
+// Moves the tiles, and releases the pairs that the two exceptions cover.
+fn Board.set_wrapped(edit self, screen: Screen, newcomers: Set<TileId>, rects: [Rect]) {
+  proved require screen is not :wide and rects.size == @tiles.size and all_apart(rects)
+  proved require every i, tile in @tiles {
+    fits(rects[i], screen) and if tile.is_pinned { rects[i] == tile.on(screen).rect }
   }
 
+  proved require every pair in @order(screen).pairs() {
+    may_change_sides(@tiles[pair.upper], screen, newcomers)
+      or may_change_sides(@tiles[pair.lower], screen, newcomers)
+      or not is_above(rects[pair.lower], rects[pair.upper])
+  }
+
+  claim only_rects_differ(old @tiles, @tiles, screen)
+  claim every i, tile in @tiles { tile.on(screen).rect == rects[i] }
+  claim releases_only_exceptions(old self, self, screen, newcomers)
+
+  is_new = @tiles.map(tile => tile.takes_new_place(screen, newcomers))
   var order = copy @order(screen)
-  takes_new_place =
-    @tiles.map(tile => newcomers.has(tile.id) and tile.on(screen).adjustment is not :anchored(_))
-  order.retain(pair => not takes_new_place[pair.upper] and not takes_new_place[pair.lower])
-  held = order.pairs()
-    .filter(pair => not @tiles[pair.upper].is_pinned and not @tiles[pair.lower].is_pinned)
-  rects = @wrapped(screen, newcomers, held)
-  order.retain(pair => not pair.is_reversed(rects))  // One has passed the other, which is pinned.
+  order.retain(pair => not (is_new[pair.upper] or is_new[pair.lower] or pair.is_reversed(rects)))
   @set_order(screen, order)
   @set_rects(screen, rects)
+  proof pairs_by_id(old self, screen)
+  proof pairs_by_id(self, screen)
+  prove every other: Screen {
+    if other != screen { keeps_set_order(old self, self, other) }
+  } by {
+    same_pairs(old self, self, other)
+  }
+}
+
+// A recorded pair is released just if one of the two takes a new place, or passes the other's pin.
+pub spec fn releases_only_exceptions(
+  before: Board,
+  after: Board,
+  screen: Screen,
+  newcomers: Set<TileId>,
+) -> Bool {
+  after.is_set_as_it_stands(screen) == before.is_set_as_it_stands(screen)
+    and (every other: Screen { other == screen or keeps_set_order(before, after, other) })
+    and every a: Str {
+      every b: Str {
+        lasts = before.has_set_above(a, b, screen)
+          and before.tile(a) is some(upper)
+          and before.tile(b) is some(lower)
+          and not takes_new_place(upper, screen, newcomers)
+          and not takes_new_place(lower, screen, newcomers)
+          and not ((upper.is_pinned or lower.is_pinned) and after.has_above(b, a, screen))
+        after.is_set_as_it_stands(screen) or after.has_set_above(a, b, screen) == lasts
+      }
+    }
+}
+
+fn Tile.takes_new_place(self, screen: Screen, newcomers: Set<TileId>) -> Bool {
+  newcomers.has(@id) and @on(screen).adjustment is not :anchored(_)
+}
+
+proof fn same_pairs(before: Board, after: Board, screen: Screen) {
+  require after.tiles.size == before.tiles.size
+    and every i, was in before.tiles { after.tiles[i].id == was.id }
+  require screen is :wide or after.order(screen) == before.order(screen)
+  claim keeps_set_order(before, after, screen)
+}
+
+proof fn pairs_by_id(board: Board, screen: Screen) {
+  require screen is not :wide
+  claim every i, upper in board.tiles {
+    every j, lower in board.tiles {
+      board.is_set_as_it_stands(screen)
+        or board.has_set_above(upper.id, lower.id, screen)
+          == board.order(screen).pairs().has(Pair { upper: u8(i), lower: u8(j) })
+    }
+  }
 }
 
 // Returns a narrower screen's new layout, in which none of these pairs is reversed.
 fn Board.wrapped(self, screen: Screen, newcomers: Set<TileId>, pairs: [Pair]) -> List<Rect> {
-  var items = @tiles.map(tile => tile.item_to_flow(screen, newcomers.has(tile.id)))
-  wide_order = grid.reading_order(@rects(:wide))
-  rects = flow.flow(items, wide_order, screen.columns)
-  if not pairs.any(pair => pair.is_reversed(rects)) { return rects }
+  proved require screen is not :wide and is_in_order(@tiles, screen, pairs)
+  proved require every pair in pairs {
+    not may_change_sides(@tiles[pair.upper], screen, newcomers)
+      and not may_change_sides(@tiles[pair.lower], screen, newcomers)
+  }
 
-  // This time, a hand-moved tile that was pushed down doesn't leave the rows above it to others.
-  items = hand_order.imposed_on(items, pairs, screen.columns)
-  for i, tile in @tiles {
-    if not items[i].is_fixed and tile.on(screen).adjustment is :anchored(anchor) {
-      items[i].rect.y = max(anchor.y, @row_under_pins(screen, tile.on(screen).rect))
+  claim result.size == @tiles.size and all_apart(result)
+  claim every i, tile in @tiles {
+    fits(result[i], screen)
+      and if tile.is_pinned {
+        result[i] == tile.on(screen).rect
+      } else {
+        is_in_step(tile, screen, result[i])
+      }
+  }
+
+  claim every pair in pairs { not is_above(result[pair.lower], result[pair.upper]) }
+  claim every i, tile in @tiles {
+    if is_hand_moved(tile, screen) and tile.on(screen).rect.y == 0 {
+      result[i].y == 0
+        or any pair in pairs { pair.lower == i and crowds(@tiles, result, screen, pair) }
     }
   }
 
-  flow.flow(items, wide_order, screen.columns)
+  claim (any pair in pairs { crowds(@tiles, result, screen, pair) }) or every i, upper in @tiles {
+    every j, lower in @tiles {
+      if (is_hand_moved(upper, screen) or is_hand_moved(lower, screen))
+          and not may_change_sides(upper, screen, newcomers)
+          and not may_change_sides(lower, screen, newcomers)
+          and is_above(upper.on(screen).rect, lower.on(screen).rect) {
+        not is_above(result[j], result[i])
+      }
+    }
+  }
+
+  items = @tiles.map(tile => tile.item_to_flow(screen, newcomers.has(tile.id)))
+  wide_order = grid.reading_order(@rects(:wide))
+  hand_order.wrap(
+    items,
+    wide_order,
+    screen.columns,
+    pairs,
+    i => @anchor_row(@tiles[i].on(screen), screen),
+  )
 }
 
-// Returns the highest row that `rect` can rise to without passing a pinned tile.
-fn Board.row_under_pins(self, screen: Screen, rect: Rect) -> Size {
+// `is_crowded`, for a layout that isn't on the board yet.
+spec fn crowds(tiles: [Tile], rects: [Rect], screen: Screen, pair: Pair) -> Bool {
+  if pair.upper >= tiles.size or pair.lower >= tiles.size or rects.size != tiles.size {
+    return false
+  }
+
+  (upper, lower) = (tiles[pair.upper].on(screen).rect, tiles[pair.lower].on(screen).rect)
+  not is_above(upper, lower) and (rects[pair.upper].w > upper.w or rects[pair.lower].w > lower.w)
+}
+
+// Returns the row that a hand-moved tile returns to. It stays under any pinned tile that it's
+// under.
+fn Board.anchor_row(self, slot: Slot, screen: Screen) -> Size {
+  :anchored(anchor) = slot.adjustment else return slot.rect.y
   pins = @tiles.filter_map(tile => if tile.is_pinned { some(tile.on(screen).rect) } else { none })
-  grid.ceiling(pins, rect)
+  max(anchor.y, grid.ceiling(pins, slot.rect))
 }
 
 // Everything on wide counts as having been put there by hand.
@@ -415,7 +679,7 @@ pub spec fn is_still_as_adjusted(was: Slot, now: Slot, screen: Screen) -> Bool {
     _ if screen is :wide => same_but_row(from, to) and to.y <= from.y
     :automatic => true
     :sized => to.w == from.w and to.h == from.h
-    :anchored(_) => same_but_row(from, to) and (from.y > 0 or to.y == 0)
+    :anchored(_) => same_but_row(from, to)
   }
 }
 
@@ -452,7 +716,11 @@ pub spec fn is_hand_moved(tile: Tile, screen: Screen) -> Bool {
 }
 
 pub spec fn may_change_sides(tile: Tile, screen: Screen, newcomers: Set<TileId>) -> Bool {
-  tile.is_pinned or (newcomers.has(tile.id) and not is_hand_moved(tile, screen))
+  tile.is_pinned or takes_new_place(tile, screen, newcomers)
+}
+
+pub spec fn takes_new_place(tile: Tile, screen: Screen, newcomers: Set<TileId>) -> Bool {
+  newcomers.has(tile.id) and not is_hand_moved(tile, screen)
 }
 
 fn Tile.item_to_flow(self, screen: Screen, is_newcomer: Bool) -> Item {
@@ -475,6 +743,7 @@ pub fn Board.reset(edit self, screen: Screen, index: Size) {
   require screen is not :wide and index < @tiles.size and not @tiles[index].is_pinned
   claim only_screen_differs(old @tiles, @tiles, screen)
   claim @tiles[index].on(screen).adjustment is :automatic and @tiles[index].on(screen).moved_in == 0
+  claim every other: Screen { keeps_set_order(old self, self, other) }
 
   @tiles[index] = @tiles[index].with_slot(screen, Slot { rect: @tiles[index].on(screen).rect })
 }
@@ -513,8 +782,20 @@ pub fn Board.place(edit self, screen: Screen, base: Size, changes: [Change]) {
   claim only_screen_differs(old @tiles, @tiles, screen)
 
   // A step that changes no tile leaves even the anchors alone.
-  claim @tiles == old @tiles or any i, was in old @tiles {
+  claim self == old self or any i, was in old @tiles {
     (old self).accepted_part(was.on(screen), base, changes[i]) != Change {}
+  }
+
+  // Any other sets the order on its own screen, and on that alone.
+  claim every other: Screen {
+    (other == screen and screen is not :wide) or keeps_set_order(old self, self, other)
+  }
+
+  claim every i, was in old @tiles {
+    if screen is not :wide
+        and (old self).accepted_part(was.on(screen), base, changes[i]) != Change {} {
+      @is_set_as_it_stands(screen)
+    }
   }
 
   // A deliberate change gives its tile the column and size that were asked for, and a move is
@@ -699,6 +980,19 @@ fn Tile.noting(self, screen: Screen, change: Change, revision: Size) -> Tile {
   @with_slot(screen, slot)
 }
 
+fn Board.close_all_gaps(edit self) {
+  claim @medium_order == old @medium_order and @narrow_order == old @narrow_order
+  claim every screen: Screen { keeps_all_order(old @tiles, @tiles, screen) }
+  claim every i, was in old @tiles { has_only_risen(was, @tiles[i]) }
+  claim every screen: Screen { keeps_set_order(old self, self, screen) } by {
+    same_pairs(old self, self, screen)
+  }
+
+  @close_gaps(:wide)
+  @close_gaps(:medium)
+  @close_gaps(:narrow)
+}
+
 fn Board.close_gaps(edit self, screen: Screen) {
   claim only_rects_differ(old @tiles, @tiles, screen)
   claim keeps_all_order(old @tiles, @tiles, screen)
@@ -726,6 +1020,9 @@ fn Board.set_rects(edit self, screen: Screen, rects: [Rect]) {
   proved require every i, tile in @tiles {
     if tile.is_pinned { rects[i] == tile.on(screen).rect }
   }
+
+  proved require screen is :wide
+    or every pair in @order(screen).pairs() { not is_above(rects[pair.lower], rects[pair.upper]) }
 
   claim only_rects_differ(old @tiles, @tiles, screen)
   claim every i, tile in @tiles { tile.on(screen).rect == rects[i] }

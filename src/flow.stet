@@ -1,7 +1,7 @@
 // Wraps tiles onto a narrower screen, as words are wrapped onto lines, while each hand-moved tile
 // keeps its column and its place among the others.
 import ./arrange { placed_are_apart }
-import ./grid { Rect, Width, all_apart, apart, is_above, same_but_row }
+import ./grid { Rect, Width, all_apart, apart, are_beside, is_above, same_but_row }
 
 pub data Item {
   // Its size. A fixed or hand-moved tile asks for this place, and any other can fall back on its
@@ -48,11 +48,31 @@ fn holds_up(items: [Item], upper: Size, lower: Size) -> Bool {
 }
 
 // The two shared a column, `upper` was higher in it, and one of them was moved by hand.
-pub spec fn was_set_above(upper: Item, lower: Item) -> Bool {
+pub spec fn was_above(upper: Item, lower: Item) -> Bool {
   (upper.is_hand_moved or lower.is_hand_moved)
     and upper.was is some(a)
     and lower.was is some(b)
     and is_above(a, b)
+}
+
+// The order that's set agrees with where the items have been, wherever they can't keep apart.
+pub spec fn has_no_conflict(items: [Item]) -> Bool {
+  every i, upper in items {
+    every lower in items {
+      if lower.set_under.has(i) {
+        not was_above(lower, upper)
+          and (are_beside(upper.rect, lower.rect) or upper.row() < lower.row())
+      }
+    }
+  }
+}
+
+// Item `i` is set above item `j`, which either isn't fixed or leaves it a column.
+pub spec fn can_stay_above(items: [Item], i: Size, j: Size) -> Bool {
+  i < items.size
+    and j < items.size
+    and items[j].set_under.has(i)
+    and (not items[j].is_fixed or are_beside(items[i].rect, items[j].rect))
 }
 
 // Returns where each item ends up, once the gaps have closed. `order` is the wide layout's.
@@ -62,9 +82,18 @@ pub fn flow(items: [Item], order: [Size], columns: Width) -> List<Rect> {
   proved require placed_are_apart(items.map(item => item.rect), items.map(item => item.is_fixed))
   claim result.size == items.size and all_apart(result)
   claim every i, item in items { is_placed_as_asked(item, result[i], columns) }
+  claim every i in 0..items.size {
+    every j in 0..items.size {
+      if can_stay_above(items, i, j) { not is_above(result[j], result[i]) }
+    }
+  }
+
   claim every i, upper in items {
     every j, lower in items {
-      if was_set_above(upper, lower) and not upper.is_fixed and not lower.is_fixed {
+      if has_no_conflict(items)
+          and was_above(upper, lower)
+          and not upper.is_fixed
+          and not lower.is_fixed {
         not is_above(result[j], result[i])
       }
     }
@@ -77,13 +106,27 @@ pub fn flow(items: [Item], order: [Size], columns: Width) -> List<Rect> {
     invariant every j, item in items {
       is_placed[j] == (item.is_fixed or sequence[..at].has(j))
         and is_placed_as_asked(item, rects[j], columns)
+        and (is_placed[j] or rects[j] == item.rect)
     }
 
     invariant placed_are_apart(rects, is_placed)
 
+    invariant every j in 0..items.size {
+      every k in 0..items.size {
+        if can_stay_above(items, j, k) and is_placed[k] {
+          if is_placed[j] {
+            not is_above(rects[k], rects[j])
+          } else {
+            are_beside(rects[j], rects[k])
+          }
+        }
+      }
+    }
+
     invariant every j, upper in items {
       every k, lower in items {
-        if was_set_above(upper, lower)
+        if has_no_conflict(items)
+            and was_above(upper, lower)
             and not upper.is_fixed
             and not lower.is_fixed
             and is_placed[k] {
@@ -121,6 +164,13 @@ pub spec fn lists_all(order: [Size], size: Int) -> Bool {
   (every i in order { i < size }) and every i in 0..size { order.has(i) }
 }
 
+spec fn must_go_first(items: [Item], upper: Size, lower: Size) -> Bool {
+  upper < items.size
+    and lower < items.size
+    and (is_bound(items, upper, lower)
+      or (has_no_conflict(items) and was_above(items[upper], items[lower])))
+}
+
 // Returns the order in which to place the items. It's the wide order, except that an item waits for
 // those that have to stay above it, and a hand-moved one goes as soon as it can. Only a newcomer
 // that's next in the wide order gets ahead of it.
@@ -128,8 +178,8 @@ fn turns(items: [Item], order: [Size]) -> List<Size> {
   proved require lists_all(order, items.size)
   claim lists_all(result, items.size)
   claim every at, i in result {
-    every j, item in items {
-      if was_set_above(item, items[i]) { result[..at].has(j) }
+    every j in 0..items.size {
+      if must_go_first(items, j, i) { result[..at].has(j) }
     }
   }
 
@@ -142,8 +192,8 @@ fn turns(items: [Item], order: [Size]) -> List<Size> {
     invariant every i in 0..items.size { taken.has(i) or left.has(i) }
     invariant every i in 0..items.size { waits[i] == left.count(j => holds_up(items, j, i)) }
     invariant every turn, i in taken {
-      every j, item in items {
-        if was_set_above(item, items[i]) { taken[..turn].has(j) }
+      every j in 0..items.size {
+        if must_go_first(items, j, i) { taken[..turn].has(j) }
       }
     }
 
@@ -155,9 +205,14 @@ fn turns(items: [Item], order: [Size]) -> List<Size> {
         else out_of_turn(items, left)
     }
 
-    prove every j in left { not was_set_above(items[j], items[left[at]]) }
-    prove every j, item in items {
-      if was_set_above(item, items[left[at]]) { taken.has(j) }
+    // With no conflict, the highest item waits for no other, so none goes out of turn.
+    spec highest = left[left.find_min_by(i => items[i].row()) else 0]
+    prove if has_no_conflict(items) { waits[highest] == 0 }
+    prove if has_no_conflict(items) { waits[left[at]] == 0 }
+
+    prove every j in left { not must_go_first(items, j, left[at]) }
+    prove every j in 0..items.size {
+      if must_go_first(items, j, left[at]) { taken.has(j) }
     }
 
     next = left.remove(at)
@@ -173,6 +228,9 @@ fn turns(items: [Item], order: [Size]) -> List<Size> {
 // Every item that's left waits for another, so the order that's set conflicts with where they have
 // been. Returns the position of one that can go first without breaking that order.
 fn out_of_turn(items: [Item], left: [Size]) -> Size {
+  proved require left.size > 0 and every i in left { i < items.size }
+  claim result < left.size and every j in left { not is_bound(items, j, left[result]) }
+
   // It's best if that one is pinned, or can stand beside all that it waits for.
   harmless =
     left.find_where(i => not left.any(j => is_bound(items, j, i) or items[i].would_pass(items[j])))
@@ -241,19 +299,31 @@ fn room_for(items: [Item], rects: [Rect], is_placed: [Bool], i: Size) -> Room {
   }
 
   claim every j, other in items {
-    if is_placed[j] and not other.is_fixed and was_set_above(other, items[i]) {
-      result.uppers.has(rects[j])
+    is_upper = items[i].set_under.has(j)
+      or (was_above(other, items[i]) and not other.is_fixed and not other.set_under.has(i))
+    if is_placed[j] and is_upper { result.uppers.has(rects[j]) }
+  }
+
+  claim every j, other in items {
+    if is_placed[j] and other.set_under.has(i) { result.lowers.has(rects[j]) }
+  }
+
+  claim every j in 0..items.size {
+    if not is_placed[j] and items[i].set_under.has(j) {
+      result.lowers.has(Rect { ..rects[j], y: 0 })
     }
   }
 
   item = items[i]
   var room = Room { is_in_way: copy is_placed }
   for j, other in items {
+    is_set_above = other.is_set_under(i)
+    if is_set_above and is_placed[j] { room.lowers.push(rects[j]) }
     if item.is_set_under(j) {
       // One with no place yet may end up in any row, so all of its columns are out of bounds.
       if is_placed[j] { room.uppers.push(rects[j]) } else { room.lowers.push(rects[j].at_row(0)) }
-    } else if other.is_set_under(i) {
-      if is_placed[j] { room.lowers.push(rects[j]) }
+    } else if is_set_above {
+      continue
     } else if not other.is_tied_to(item) {
       if other.is_hand_moved { room.is_in_way[j] = true }
     } else if not other.is_fixed {
@@ -287,6 +357,7 @@ fn Room.next_place(self, rects: [Rect], previous: Rect?, rect: Rect, columns: Wi
   require rect.w <= columns
   claim result.w == rect.w and result.h == rect.h and result.x + result.w <= columns
   claim @allows(rects, result)
+  claim every lower in @lowers { are_beside(result, lower) or is_above(result, lower) }
 
   var best: Rect? = none
   for x in 0..columns - rect.w + 1 {

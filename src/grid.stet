@@ -47,6 +47,9 @@ pub spec fn is_above(a: Rect, b: Rect) -> Bool {
   a.x < b.x + b.w and b.x < a.x + a.w and a.y + a.h <= b.y
 }
 
+// The two share no column.
+pub spec fn are_beside(a: Rect, b: Rect) -> Bool { a.x + a.w <= b.x or b.x + b.w <= a.x }
+
 // It's in the top row, or directly under another rectangle, so it has no gap to rise into.
 pub spec fn is_at_top_of_gap(rects: [Rect], rect: Rect) -> Bool {
   rect.y == 0 or any above in rects {

@@ -92,7 +92,8 @@ test "a wider tile goes under the top-row tile that it's set under, and lets the
     Item { rect: right, was: right, is_hand_moved: true, is_fixed: true },
   ]
 
-  imposed = imposed_on(items, [Pair { upper: 0, lower: 1 }, Pair { upper: 2, lower: 0 }], 6)
+  imposed =
+    imposed_on(items, [Pair { upper: 0, lower: 1 }, Pair { upper: 2, lower: 0 }], 6, [0, 3, 0])
   expect imposed[0].rect.x == 3 and imposed[1].is_fixed and imposed[2].is_fixed
 }
 
