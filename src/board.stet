@@ -142,6 +142,8 @@ spec fn reserved(tile: Tile, screen: Screen) -> Rect? {
 
 // None of the pairs is reversed.
 pub spec fn is_in_order(tiles: [Tile], screen: Screen, pairs: [Pair]) -> Bool {
+  opaque
+
   every pair in pairs {
     pair.upper < tiles.size
       and pair.lower < tiles.size
@@ -319,6 +321,10 @@ pub fn Board.add(edit self, id: TileId, title: Title, w: Width, h: Height) {
     and tile.title == title
     and tile.added_in == @revision
     and not tile.is_pinned
+    and every screen: Screen {
+      tile.on(screen).rect.w == min(w, screen.columns) and tile.on(screen).rect.h == h
+    }
+
   claim every other: Str { other == id or @tile(other) == (old self).tile(other) }
   claim every screen: Screen { keeps_set_order(old self, self, screen) }
 
@@ -347,7 +353,13 @@ pub fn Board.remove(edit self, index: Size) {
   }
 
   claim every screen: Screen {
-    keeps_all_order((old @tiles)[..index] + (old @tiles)[index + 1..], @tiles, screen)
+    every a: Str {
+      every b: Str {
+        if (old self).has_above(a, b, screen) and @tile(a) is not none and @tile(b) is not none {
+          @has_above(a, b, screen)
+        }
+      }
+    }
   }
 
   claim @tile((old @tiles)[index].id) is none
@@ -490,34 +502,9 @@ pub fn Board.follow_wide(edit self, screen: Screen, newcomers: Set<TileId>) {
     tile.is_pinned or is_in_step((old @tiles)[i], screen, tile.on(screen).rect)
   }
 
-  claim has_crowded_pair(old self, self, screen)
-    or keeps_hand_order(old @tiles, @tiles, screen, newcomers)
-  claim every id: Str {
-    if (old self).tile(id) is some(was) {
-      @tile(id) is some(now)
-        and is_same_tile(was, now)
-        and is_still_as_adjusted(was.on(screen), now.on(screen), screen)
-        and every other: Screen { other == screen or now.on(other) == was.on(other) }
-    } else {
-      @tile(id) is none
-    }
-  }
-
-  claim every a: Str {
-    every b: Str {
-      if (old self).tile(a) is some(upper)
-          and (old self).tile(b) is some(lower)
-          and (is_hand_moved(upper, screen) or is_hand_moved(lower, screen))
-          and not may_change_sides(upper, screen, newcomers)
-          and not may_change_sides(lower, screen, newcomers)
-          and (old self).has_above(a, b, screen) {
-        not @has_above(b, a, screen) or has_crowded_pair(old self, self, screen)
-      }
-    }
-  }
-
+  claim keeps_each_tile(old self, self, screen)
+  claim keeps_sides(old self, self, screen, newcomers)
   claim every id: Str { keeps_top_row(old self, self, screen, id) }
-
   claim releases_only_exceptions(old self, self, screen, newcomers)
 
   is_free = @tiles.map(tile => tile.is_pinned or tile.takes_new_place(screen, newcomers))
@@ -692,20 +679,37 @@ pub spec fn is_in_step(tile: Tile, screen: Screen, rect: Rect) -> Bool {
   }
 }
 
-// No tile that was above a hand-moved one is now below it, nor the other way round.
-pub spec fn keeps_hand_order(
-  before: [Tile],
-  after: [Tile],
+// The same tiles are there, with what was done to them by hand, and only that screen differs.
+pub spec fn keeps_each_tile(before: Board, after: Board, screen: Screen) -> Bool {
+  every id: Str {
+    if before.tile(id) is some(was) {
+      after.tile(id) is some(now)
+        and is_same_tile(was, now)
+        and is_still_as_adjusted(was.on(screen), now.on(screen), screen)
+        and every other: Screen { other == screen or now.on(other) == was.on(other) }
+    } else {
+      after.tile(id) is none
+    }
+  }
+}
+
+// No tile that was above a hand-moved one is now below it, nor the other way round, unless that
+// could conflict with the order that's set.
+pub spec fn keeps_sides(
+  before: Board,
+  after: Board,
   screen: Screen,
   newcomers: Set<TileId>,
 ) -> Bool {
-  after.size == before.size and every i, upper in before {
-    every j, lower in before {
-      if (is_hand_moved(upper, screen) or is_hand_moved(lower, screen))
+  every a: Str {
+    every b: Str {
+      if before.tile(a) is some(upper)
+          and before.tile(b) is some(lower)
+          and (is_hand_moved(upper, screen) or is_hand_moved(lower, screen))
           and not may_change_sides(upper, screen, newcomers)
           and not may_change_sides(lower, screen, newcomers)
-          and is_above(upper.on(screen).rect, lower.on(screen).rect) {
-        not is_above(after[j].on(screen).rect, after[i].on(screen).rect)
+          and before.has_above(a, b, screen) {
+        not after.has_above(b, a, screen) or has_crowded_pair(before, after, screen)
       }
     }
   }
@@ -744,6 +748,15 @@ pub fn Board.reset(edit self, screen: Screen, index: Size) {
   claim only_screen_differs(old @tiles, @tiles, screen)
   claim @tiles[index].on(screen).adjustment is :automatic and @tiles[index].on(screen).moved_in == 0
   claim every other: Screen { keeps_set_order(old self, self, other) }
+  claim every id: Str {
+    was = (old @tiles)[index]
+    @tile(id)
+      == if id == was.id {
+        some(was.with_slot(screen, Slot { rect: was.on(screen).rect }))
+      } else {
+        (old self).tile(id)
+      }
+  }
 
   @tiles[index] = @tiles[index].with_slot(screen, Slot { rect: @tiles[index].on(screen).rect })
 }

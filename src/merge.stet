@@ -1,11 +1,12 @@
 // Replays what an editor did to a stale copy on the board as it is now.
-part merge_terms
+part merge_terms, merge_lemmas
 
 import json { Json }
 import ./board {
   Board, Change, Extent, Position, Screen, Slot, Tile, TileId, Title, has_only_risen_on,
-  keeps_all_order, is_hand_moved, is_same_tile, is_still_as_adjusted, max_tiles, only_row_differs,
-  only_screen_differs, pinned,
+  keeps_all_order, is_not_aimed_at, is_crowded, keeps_each_tile, keeps_sides,
+  releases_only_exceptions, is_hand_moved, is_same_tile, is_still_as_adjusted, max_tiles,
+  only_row_differs, only_screen_differs, pinned, has_crowded_pair, keeps_set_order, keeps_top_row,
 }
 import ./grid { apart, is_above, same_but_row }
 
@@ -38,6 +39,13 @@ pub fn merge(edit board: Board, given: Edit) -> List<Skipped> {
   claim keeps_adjustments(old board, board, given, given.steps)
   claim every screen: Screen { keeps_order_set_by_hand(old board, board, given, screen) }
 
+  // A move or a resize sets its own screen's order. Any other order lasts, but for the exceptions.
+  claim if sets_order(given) { board.is_set_as_it_stands(given.screen) }
+  claim every screen: Screen {
+    (screen == given.screen and has_placed_a_tile(given))
+      or order_lasts(old board, board, given, screen)
+  }
+
   // It overrides a move that its editor hadn't seen only where one of its own steps aims at it.
   claim keeps_unseen_moves(old board, board, given, given.steps)
   claim if given.screen is :wide or has_placed_a_tile(given) or only_places(old board, given) {
@@ -53,7 +61,9 @@ pub fn merge(edit board: Board, given: Edit) -> List<Skipped> {
   board.start_revision()
   for done, step in given.steps {
     invariant is_merged_so_far(old board, board, given, given.steps[..done], skipped)
-    invariant is_rearranged or not has_placed_a_tile(given)
+    invariant pushes_no_unseen_move(old board, board, given, given.steps[..done])
+    invariant is_rearranged == has_placed_a_tile(given)
+    invariant if is_rearranged { not given.places_nothing_on(given.screen) }
     invariant if only_places(old board, given) and not is_rearranged {
       board.tiles == (old board).tiles
     }
@@ -61,6 +71,12 @@ pub fn merge(edit board: Board, given: Edit) -> List<Skipped> {
     invariant reset.is_empty() or given.steps.any(each => each is :reset(_))
     invariant every screen: Screen {
       passes_no_tile(old board, board, given, given.steps[..done], screen)
+    }
+
+    invariant if sets_order(given) { board.is_set_as_it_stands(given.screen) }
+    invariant every screen: Screen {
+      (screen == given.screen and is_rearranged)
+        or keeps_survivors_order(old board, board, given, given.steps[..done], screen)
     }
 
     invariant every id in newcomers {
@@ -86,26 +102,39 @@ pub fn merge(edit board: Board, given: Edit) -> List<Skipped> {
     skipped.append(replay(edit board, given, step, edit newcomers, edit reset))
   }
 
+  proof replayed(old board, board, given)
+
   // A tile may have been removed, and then added just as it was.
   is_wide_changed =
     board.layout(:wide) != wide_before or board.tiles.any(tile => tile.added_in == board.revision)
   for done, screen in narrower_screens {
     invariant is_merged_so_far(old board, board, given, given.steps, skipped)
+    invariant pushes_no_unseen_move(old board, board, given, given.steps)
+    invariant if sets_order(given) { board.is_set_as_it_stands(given.screen) }
     invariant every other: Screen {
-      if other != given.screen and narrower_screens[..done].has(other) {
-        keeps_order_set_by_hand(old board, board, given, other)
-      } else {
-        passes_no_tile(old board, board, given, given.steps, other)
-      }
+      is_done = other != given.screen and narrower_screens[..done].has(other)
+      (other == given.screen and is_rearranged)
+        or (has_kept_order(old board, board, given, other)
+          and (is_done or awaits_wrap(old board, board, given, other)))
     }
 
-    if is_wide_changed and screen != given.screen { board.follow_wide(screen, newcomers) }
+    if is_wide_changed and screen != given.screen {
+      prove not narrower_screens[..done].has(screen)
+      spec unwrapped = board
+      board.follow_wide(screen, newcomers)
+      proof wrap_after_edit(old board, unwrapped, board, given, screen, newcomers)
+    }
   }
 
   // A screen that the editor has just rearranged stays as they saw it.
   is_behind = not reset.is_empty() or (is_wide_changed and not is_rearranged)
   if given.screen is not :wide and is_behind {
-    board.follow_wide(given.screen, newcomers.union(reset))
+    prove if reset.is_empty() { not is_rearranged and not only_places(old board, given) }
+
+    newcomers.add_all(reset)
+    spec unwrapped = board
+    board.follow_wide(given.screen, newcomers)
+    proof wrap_after_edit(old board, unwrapped, board, given, given.screen, newcomers)
   }
 
   skipped
@@ -138,10 +167,11 @@ fn replay(
   claim every screen: Screen {
     every id: Str {
       is_undone = step.resets(id) and is_changeable(old board, given.base, id)
-      if (screen != given.screen or not (step.places_a_tile() or is_undone))
+      if (screen != given.screen or not step.places_a_tile())
           and (old board).tile(id) is some(was)
           and board.tile(id) is some(now) {
         has_only_risen_on(was.on(screen), now.on(screen))
+          or (screen == given.screen and is_undone and now.on(screen).rect == was.on(screen).rect)
       }
     }
   }
@@ -181,6 +211,8 @@ fn replay(
       and is_as_asked(slot, Change { position: new.position }, given.screen, board.revision)
   }
 
+  claim sets_or_keeps_order(old board, board, given, step.rearranges(old board, given))
+  claim if sets_order(given) { board.is_set_as_it_stands(given.screen) }
   claim step is :reset(_) or reset == old reset
   claim before changes_for(_, _, wanted, _) { step.asks_for(wanted) }
   claim has_placed_a_tile(given) == step.rearranges(old board, given)
@@ -203,12 +235,10 @@ fn replay(
       add(edit board, tile)
       newcomers.add(tile.id)
       if tile.position is not none {
-        return place(
-          edit board,
-          given,
-          [(tile.id, Change { position: tile.position })],
-          edit newcomers,
-        )
+        wanted: List<(TileId, Change)> = [(tile.id, Change { position: tile.position })]
+        prove change_in(wanted, tile.id) == Change { position: tile.position }
+        prove step.rearranges(old board, given)
+        return place(edit board, given, wanted, edit newcomers)
       }
     }
     :remove(id) => board.remove(find(board, given.base, id))
@@ -250,6 +280,14 @@ fn find(board: Board, base: Size, id: TileId) -> Size {
 
 fn add(edit board: Board, tile: NewTile) {
   claim fails == ((old board).tile(tile.id) is not none or (old board).tiles.size == max_tiles)
+  claim if succeeds {
+    board.tile(tile.id) is some(new) and every screen: Screen {
+      new.on(screen).rect.w == min(tile.extent.w, screen.columns)
+        and new.on(screen).rect.h == tile.extent.h
+    }
+  }
+
+  claim every screen: Screen { keeps_set_order(old board, board, screen) }
   claim every screen: Screen {
     every a: Str {
       every b: Str {
@@ -277,6 +315,9 @@ fn place(
   claim pinned(board.tiles) == pinned((old board).tiles)
   claim only_screen_differs((old board).tiles, board.tiles, given.screen)
   claim if not places_a_tile_on(old board, given, wanted) { board == old board }
+  claim has_placed_a_tile(given) == places_a_tile_on(old board, given, wanted)
+  claim sets_or_keeps_order(old board, board, given, places_a_tile_on(old board, given, wanted))
+  claim if sets_order(given) { board.is_set_as_it_stands(given.screen) }
   claim every id: Str {
     if (old board).tile(id) is some(was) {
       board.tile(id) is some(now)
@@ -292,6 +333,14 @@ fn place(
   }
 
   claim every id: Str { applies(old board, board, given, change_in(wanted, id), id) }
+  claim every id: Str {
+    if change_to(old board, given, wanted, id) is Change { extent: none, is_guess: false, .. }
+        and (old board).tile(id) is some(was)
+        and board.tile(id) is some(now) {
+      (from, to) = (was.on(given.screen).rect, now.on(given.screen).rect)
+      to.w == from.w and to.h == from.h
+    }
+  }
 
   claim every id in newcomers {
     (old newcomers).has(id)
@@ -301,6 +350,12 @@ fn place(
   }
 
   (changes, skipped) = changes_for(board, given, wanted, edit newcomers)
+  prove every i, tile in board.tiles {
+    surely_changes(wanted, tile.id)
+      or aims_at(board, given, wanted, tile.id)
+      or is_not_aimed_at(board.tiles, given.screen, given.base, changes, i)
+  }
+
   board.place(given.screen, given.base, changes)
   skipped
 }
@@ -359,25 +414,24 @@ pub fn set_pinned(edit board: Board, index: Size, is_pinned: Bool) {
   }
 
   claim changes_only_pin((old board).tiles, board.tiles, index, is_pinned)
-  claim every screen: Screen {
-    keeps_sides_of_unpinned((old board).tiles, board.tiles, screen)
-  }
+  claim every screen: Screen { keeps_order_through_pin(old board, board, screen) }
 
+  proof pin_changed(board, board)
   if board.tiles[index].is_pinned == is_pinned { return }
   board.start_revision()
-  if is_pinned { return board.pin(index) }
-  board.unpin(index)
+  if is_pinned { board.pin(index) } else { board.unpin(index) }
+  proof pin_changed(old board, board)
+  if is_pinned { return }
   for done, screen in narrower_screens {
     invariant board.revision == (old board).revision + 1
     invariant changes_only_pin((old board).tiles, board.tiles, index, is_pinned)
     invariant every other: Screen {
-      if narrower_screens[..done].has(other) {
-        keeps_sides_of_unpinned((old board).tiles, board.tiles, other)
-      } else {
-        keeps_all_order((old board).tiles, board.tiles, other)
-      }
+      keeps_order_through_pin(old board, board, other)
+        and (narrower_screens[..done].has(other) or has_only_closed_gaps(old board, board, other))
     }
 
+    spec unwrapped = board
     board.follow_wide(screen, Set())
+    proof wrap_after_unpin(old board, unwrapped, board, screen, Set())
   }
 }

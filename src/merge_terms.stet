@@ -88,15 +88,22 @@ spec fn keeps_adjustments(before: Board, after: Board, given: Edit, steps: [Step
 
 // README.md's two exceptions to the order that was set by hand. A new tile has no order to keep.
 spec fn may_change_sides(before: Board, given: Edit, was: Tile, screen: Screen) -> Bool {
-  was.is_pinned
-    or (screen == given.screen and is_reset(before, given, given.steps, was))
+  was.is_pinned or takes_new_place(before, given, was, screen)
+}
+
+spec fn takes_new_place(before: Board, given: Edit, was: Tile, screen: Screen) -> Bool {
+  (screen == given.screen and is_reset(before, given, given.steps, was))
     or (is_moved_on_wide(before, given, given.steps, was) and not is_hand_moved(was, screen))
 }
 
-// On such a screen, no other tile changes sides of a hand-moved one, or on wide of any.
+// On such a screen, no other tile changes sides of a hand-moved one, or on wide of any, and a
+// hand-moved one keeps the top row. Both give way to the order that's set.
 spec fn keeps_order_set_by_hand(before: Board, after: Board, given: Edit, screen: Screen) -> Bool {
   every a: Str {
-    every b: Str {
+    is_left_alone = given.places_nothing_on(screen)
+      and survivor(before, given.base, given.steps, a) is some(was)
+      and not (screen == given.screen and is_reset(before, given, given.steps, was))
+    (not is_left_alone or keeps_top_row(before, after, screen, a)) and every b: Str {
       if given.places_nothing_on(screen)
           and survivor(before, given.base, given.steps, a) is some(upper)
           and survivor(before, given.base, given.steps, b) is some(lower)
@@ -104,13 +111,74 @@ spec fn keeps_order_set_by_hand(before: Board, after: Board, given: Edit, screen
           and not may_change_sides(before, given, upper, screen)
           and not may_change_sides(before, given, lower, screen)
           and before.has_above(a, b, screen) {
-        not after.has_above(b, a, screen)
+        not after.has_above(b, a, screen) or has_crowded_pair(before, after, screen)
       }
     }
   }
 }
 
-// Until such a screen is wrapped again, no tile on it passes another.
+// The edit is of a narrower screen, and one of its moves or resizes has taken effect.
+spec fn sets_order(given: Edit) -> Bool {
+  given.screen is not :wide
+    and any changes_for(then, _, wanted, _) returned _ { changes_a_tile(then, given, wanted) }
+}
+
+spec fn changes_a_tile(board: Board, given: Edit, wanted: [(TileId, Change)]) -> Bool {
+  opaque
+
+  any tile in board.tiles {
+    takes_effect(board, given, tile, change_to(board, given, wanted, tile.id))
+  }
+}
+
+// One step keeps each screen's order, but may set it anew on its own if it rearranges that.
+spec fn sets_or_keeps_order(before: Board, after: Board, given: Edit, rearranges: Bool) -> Bool {
+  every screen: Screen {
+    keeps_set_order(before, after, screen)
+      or (rearranges and screen == given.screen and after.is_set_as_it_stands(screen))
+  }
+}
+
+// No pair is new, and one is released only if a tile of it goes, takes a new place, or passes the
+// other's pin.
+spec fn order_lasts(before: Board, after: Board, given: Edit, screen: Screen) -> Bool {
+  every a: Str {
+    every b: Str {
+      if not before.has_set_above(a, b, screen) {
+        not after.has_set_above(a, b, screen)
+      } else if survivor(before, given.base, given.steps, a) is some(upper)
+          and survivor(before, given.base, given.steps, b) is some(lower) {
+        after.has_set_above(a, b, screen)
+          or takes_new_place(before, given, upper, screen)
+          or takes_new_place(before, given, lower, screen)
+          or ((upper.is_pinned or lower.is_pinned) and after.has_above(b, a, screen))
+      } else {
+        not after.has_set_above(a, b, screen)
+      }
+    }
+  }
+}
+
+// Until a screen is rearranged or wrapped again, only a removal releases a pair.
+spec fn keeps_survivors_order(
+  before: Board,
+  after: Board,
+  given: Edit,
+  steps: [Step],
+  screen: Screen,
+) -> Bool {
+  not after.is_set_as_it_stands(screen) and every a: Str {
+    every b: Str {
+      after.has_set_above(a, b, screen)
+        == (before.has_set_above(a, b, screen)
+          and survivor(before, given.base, steps, a) is not none
+          and survivor(before, given.base, steps, b) is not none)
+    }
+  }
+}
+
+// Until a screen where the edit places nothing is wrapped again, its tiles only rise, and none
+// passes another.
 spec fn passes_no_tile(
   before: Board,
   after: Board,
@@ -118,15 +186,29 @@ spec fn passes_no_tile(
   steps: [Step],
   screen: Screen,
 ) -> Bool {
+  opaque
+
   every a: Str {
-    every b: Str {
-      if given.places_nothing_on(screen)
-          and survivor(before, given.base, steps, a) is not none
-          and survivor(before, given.base, steps, b) is not none
-          and before.has_above(a, b, screen) {
-        after.has_above(a, b, screen)
+    (not given.places_nothing_on(screen)
+        or survivor(before, given.base, steps, a) is none
+        or is_no_lower(before, after, screen, a))
+      and every b: Str {
+        if given.places_nothing_on(screen)
+            and survivor(before, given.base, steps, a) is not none
+            and survivor(before, given.base, steps, b) is not none
+            and before.has_above(a, b, screen) {
+          after.has_above(a, b, screen)
+        }
       }
-    }
+  }
+}
+
+// The tile has its column and size, and has stayed or risen.
+spec fn is_no_lower(before: Board, after: Board, screen: Screen, id: Str) -> Bool {
+  if before.tile(id) is some(was) {
+    after.tile(id) is some(now)
+      and same_but_row(was.on(screen).rect, now.on(screen).rect)
+      and now.on(screen).rect.y <= was.on(screen).rect.y
   }
 }
 
@@ -168,9 +250,11 @@ spec fn unseen_move(before: Board, given: Edit, steps: [Step], id: Str) -> Slot?
 // move has anchored its tile.
 spec fn keeps_unseen_moves(before: Board, after: Board, given: Edit, steps: [Step]) -> Bool {
   every id: Str {
-    if unseen_move(before, given, steps, id) is some(was)
-        and (given.screen is :wide or was.adjustment is :anchored(_)) {
-      after.tile(id) is some(now) and only_row_differs(was, now.on(given.screen))
+    if unseen_move(before, given, steps, id) is some(was) {
+      is_anchored = given.screen is :wide or was.adjustment is :anchored(_)
+      after.tile(id) is some(now)
+        and now.on(given.screen).moved_in == was.moved_in
+        and (not is_anchored or only_row_differs(was, now.on(given.screen)))
     }
   }
 }
@@ -203,10 +287,14 @@ spec fn places_a_tile_on(board: Board, given: Edit, wanted: [(TileId, Change)]) 
   any (id, change) in wanted {
     is_changeable(board, given.base, id)
       and board.tile(id) is some(tile)
-      and (is_sure(change)
-        or (change != Change {}
-          and not given.base < tile.on(given.screen).moved_in < board.revision))
+      and takes_effect(board, given, tile, change)
   }
+}
+
+// The change asks for something, and isn't just a guess that gives way to an unseen move.
+spec fn takes_effect(board: Board, given: Edit, tile: Tile, change: Change) -> Bool {
+  is_sure(change)
+    or (change != Change {} and not given.base < tile.on(given.screen).moved_in < board.revision)
 }
 
 // The edit has nothing but moves and resizes, so no tile is new in its revision.
@@ -225,7 +313,6 @@ spec fn pushes_no_unseen_move(before: Board, after: Board, given: Edit, steps: [
   every id: Str {
     if given.resets_nothing() and unseen_move(before, given, steps, id) is some(was) {
       after.tile(id) is some(now)
-        and now.on(given.screen).moved_in == was.moved_in
         and (now.on(given.screen).rect.y <= was.rect.y or has_been_aimed_at(given, id))
     }
   }
@@ -288,7 +375,7 @@ spec fn does_as_asked(before: Board, after: Board, given: Edit, steps: [Step]) -
   }
 }
 
-// What `merge` claims, apart from the order, once these steps have been replayed.
+// What `merge` claims, apart from the order and from pushing, once these steps have been replayed.
 spec fn is_merged_so_far(
   before: Board,
   after: Board,
@@ -303,7 +390,6 @@ spec fn is_merged_so_far(
     and does_as_asked(before, after, given, steps)
     and keeps_adjustments(before, after, given, steps)
     and keeps_unseen_moves(before, after, given, steps)
-    and pushes_no_unseen_move(before, after, given, steps)
 }
 
 // One step does as it was asked with a tile, and at most pushes one that it doesn't name.
@@ -341,15 +427,20 @@ spec fn keeps_mark(was: Slot, now: Slot, screen: Screen) -> Bool {
       and is_still_as_adjusted(Slot { ..was, adjustment: :anchored(was.rect) }, now, screen))
 }
 
-// Of the tiles that aren't left pinned, none changes sides of a hand-moved one, or on wide of any.
-spec fn keeps_sides_of_unpinned(before: [Tile], after: [Tile], screen: Screen) -> Bool {
-  after.size == before.size and every i, upper in before {
-    every j, lower in before {
-      if (screen is :wide or is_hand_moved(upper, screen) or is_hand_moved(lower, screen))
-          and not after[i].is_pinned
-          and not after[j].is_pinned
-          and is_above(upper.on(screen).rect, lower.on(screen).rect) {
-        not is_above(after[j].on(screen).rect, after[i].on(screen).rect)
+// A pin or an unpin keeps the order as an edit of another screen does, for the tiles that aren't
+// left pinned.
+spec fn keeps_order_through_pin(before: Board, after: Board, screen: Screen) -> Bool {
+  opaque
+
+  every a: Str {
+    keeps_top_row(before, after, screen, a) and every b: Str {
+      if after.tile(a) is some(upper) and after.tile(b) is some(lower) {
+        (has_pin, is_reversed) = (upper.is_pinned or lower.is_pinned, after.has_above(b, a, screen))
+        keeps_sides = before.has_above(a, b, screen)
+          and (screen is :wide or is_hand_moved(upper, screen) or is_hand_moved(lower, screen))
+        after.has_set_above(a, b, screen)
+            == (before.has_set_above(a, b, screen) and not (has_pin and is_reversed))
+          and if keeps_sides and is_reversed { has_pin or has_crowded_pair(before, after, screen) }
       }
     }
   }
