@@ -1,24 +1,11 @@
 # Notes
 
 ## Open questions about the spec
-- **Should the order that was set by hand last across several edits?** Today it's kept edit by edit,
-  so a tile can get past a hand-moved one by way of another column. Add a and c (3 by 1) and b and d
-  (3 by 2) in the order a, b, c, d. On medium, move c to column 0, row 1, above d. On wide, make a 3
-  high, and then 1 again. Wide is as it was, but on medium c is at row 3, under d. The alternative is
-  to store which tiles were on each side at the time of the move.
-- **Should an edit of a narrower screen wrap it again, if that lowers a move that its editor hadn't
-  seen?** Today a reset does, and so does adding or removing a tile with no move or resize, as on
-  wide. The moved tile keeps its column and order, but not its row. Add a (6 by 1), b and c (3 by 1),
-  d (6 by 1) and e (3 by 2). On medium, one editor moves c to column 3, row 3, and a stale one removes
-  b. Then d is at row 3, and c at row 4. The alternative is to only close the gaps, which leaves that
-  screen out of the wide order.
-- **How much may one account store?** Anyone may sign up, and the limits below allow each some 200 MB
-  of tiles, in memory. A reply to a request with an `idempotency-key`, which may be 0.8 MB, is also
-  kept for a day. Once half of memory is used, anyone's repeat of an edit may get 409 in place of its
-  reply. The alternative is a quota in bytes, or sign-up by invitation.
-- **Should deleting a dashboard also withhold its stored replies?** Today someone who repeats their
-  own actions within a day still gets the first reply. The alternative is the 409 that a removed member
-  gets, but that would cover all of the members' other dashboards too.
+- **How hard should a wrap look for columns that keep both rules about order?** They conflict when
+  they lead in a circle: a is set above b and b above c, but c has since got above a, and then gets too
+  wide to stand beside b. Today each tile in turn takes a column that suits both, if there is one. So
+  the rule for a single edit can give way, though moving several tiles aside at once would have kept
+  it. The alternative is a search, which every other team's writes would wait for.
 
 The owner has settled these:
 - **Does an editor send actions, or the layout that they ended with?** The service takes both. A
@@ -35,14 +22,23 @@ The owner has settled these:
   leads, and the others follow it.
 - **Is a pin for one width?** No. It holds the tile at every width.
 - **What is a team?** The members of one dashboard, each an owner, an editor or a viewer.
+- **Does the order that was set by hand last across several edits?** Yes, until the next move or
+  resize on that screen. README.md has the rule and its exceptions.
+- **May an edit of a narrower screen wrap it again, if that lowers a move that its editor hadn't
+  seen?** Yes. A reset does, and so does adding or removing a tile with no move or resize. The moved
+  tile keeps its column and its order.
+- **How much may one account store?** Sign-up is open, and there's no quota in bytes. The service is
+  for a network whose users are trusted.
+- **Does deleting a dashboard also withhold its stored replies?** No. Someone who repeats their own
+  edit within a day may still get its first reply.
 
 ## Rules that must always hold
 1. Tiles never overlap or extend past the grid.
 2. A pinned tile never moves, and only an owner can pin or unpin it.
 3. A tile that was merely pushed aside never overrides someone's deliberate move.
 4. Every live tile appears exactly once at every screen width.
-5. What I adjusted by hand at one width isn't undone by an edit at another, and nor is the order
-   that I set there. README.md has the exceptions.
+5. What I adjusted by hand at one width isn't undone by an edit at another. An order that I set
+   there isn't reversed by any number of edits at other widths. README.md has the exceptions.
 6. Only a dashboard's members see it, and only its editors and owners change it.
 7. An edit that was acknowledged is never lost.
 
@@ -67,6 +63,11 @@ The owner has settled these:
   from its anchor, short of the top row, it returns when the gap fills, which a tile from other
   columns may do. A move or a resize on that screen, or any new pin, sets each anchor to where its
   tile then is. One that's skipped doesn't, and nor does a whole layout that moves nothing.
+- Adding a tile at a position counts as a move, so on a narrower screen it sets the order.
+- A move on wide that leaves wide as it was gives its tile no new place, and releases no pair.
+- If wrapping a screen would reverse an order that's set, it's wrapped with each hand-moved tile going
+  back toward its anchor. A tile whose turn comes on the wrong side of a hand-moved one then stands
+  beside it. Only if it's too wide for that does it leave the wide order, or take the top row from it.
 - A hand-moved tile that has gone under a pinned one to find room stays under it, even after an unpin.
 - A tile that's added on a narrower screen gets that size on the others, and goes at the wide one's
   bottom.

@@ -11,6 +11,12 @@ keeps three layouts in step: `wide` (12 columns), `medium` (6) and `narrow` (2).
 
 It listens on 127.0.0.1:8080 and saves to data/. `HOST`, `PORT` and `DATA` change those.
 
+**Only set `HOST` to a network whose users you trust.** Anyone who can reach the service may sign up,
+and there's no quota in bytes. One account can fill some 300 MB of memory and disk, with 1,000
+dashboards of 200 tiles. Each reply to a request with an `idempotency-key`, which may be 0.8 MB, is
+also kept for a day, however many there are. Once half of memory is used, anyone's repeat of an edit
+may get 409 in place of its reply.
+
 ```sh
 url=127.0.0.1:8080
 token=$(curl -s $url/join --json '{"name": "ann", "password": "a long password"}' | sed 's/.*"token":"\([^"]*\)".*/\1/')
@@ -89,9 +95,19 @@ couldn't be replayed. The reason is `missing`, `pinned`, `moved_by_other` (for a
 
 Medium and narrow follow the wide order, which is top to bottom and then left to right. But a tile
 that was moved by hand on one of them keeps its column, its size and its place among the others
-there, through edits at other widths, unpins, and resets of other tiles. What was above it stays
-above and what was below stays below, wherever the two share a column both before and after. It may
-go lower to stay so, and gaps still close. There are two exceptions:
+there, through edits at other widths, restarts, pins, unpins, and resets of other tiles. It may go
+lower to do so, and gaps still close.
+
+- **The order that's set lasts.** An edit sets the order on a narrower screen when one of its moves
+  or resizes there takes effect. That's the order that the edit leaves, and it lasts until the next
+  such edit of that screen. Take a hand-moved tile, and any other that shared a column with it then.
+  Whenever the two share a column again, the one that was above is above. They may stand side by side.
+  In data from before orders were saved, each screen's order counts as set as it stands.
+- **Nor does a single edit swap any other tile with a hand-moved one,** if the two share a column both
+  before and after it. If that conflicts with the order that's set, that order wins. Likewise, a
+  hand-moved tile that has only risen to the top row leaves it if that order needs it to.
+
+There are two exceptions:
 
 - Any tile may pass a pinned one to find room.
 - A tile that an edit adds, resets on that screen, or deliberately moves on wide takes a new place,
@@ -99,6 +115,9 @@ go lower to stay so, and gaps still close. There are two exceptions:
   just before the first automatic tile that's behind it on wide, whichever comes first.** A hand-moved
   tile in the top row stays there. A guess doesn't give a tile a new place, since the tile may only
   have been pushed.
+
+A pair is released for good once either tile is removed or takes a new place, or once one has passed
+the other while that was pinned.
 
 ## What's proved, and what's only tested
 
@@ -108,6 +127,7 @@ that return, and trust Stet's store and its JSON.
 
 Proved of every board (src/board.stet, src/view.stet):
 - No tiles overlap or extend past the grid.
+- No two tiles whose order is set are the wrong way round.
 - A dashboard's view has each tile exactly once on each screen, with that tile's own place, `title`,
   `pinned` and `manual`. The view that's made for an edit or a pin is of the board that's stored.
 
@@ -127,12 +147,18 @@ Proved of every edit, however long and however stale (src/merge.stet):
   with no move or resize that takes effect.
 - On every other screen, and on its own if it asks to place no tile there, it keeps what was done by
   hand, but for the tiles that it resets or removes. A resized tile keeps its size. A hand-moved one
-  also keeps its column, and the top row if it's there. No tile changes sides of a hand-moved one in
-  one edit, outside the two exceptions above. It can in two, by way of another column (NOTES.md). An
-  edit of a narrower screen changes no column or size on wide, and takes no tile lower there.
+  also keeps its column. An edit of a narrower screen changes no column or size on wide, and takes no
+  tile lower there.
+- If one of its moves or resizes takes effect on a narrower screen, that screen's order is set as the
+  edit leaves it. On any other, no pair is added, and each stays set unless a tile of it is removed, is
+  reset there, is surely moved on wide while not hand-moved there, or ends up past the other while one
+  is pinned. So an order lasts through any number of edits.
+- On a screen where it asks to place no tile, no tile changes sides of a hand-moved one, outside the
+  two exceptions. That proof stops at an edit that widens either of two tiles which have a set order
+  and stood side by side. A hand-moved tile keeps the top row, unless it's the lower of two such tiles.
 
 Pinning and unpinning are proved to change just that one pin, to move no tile that's left pinned, and
-to keep what was done by hand in the same way. A pin moves nothing.
+to keep what was done by hand, and its order, in the same way. A pin moves nothing.
 
 Proved of every request (src/edits.stet, src/intent.stet):
 - The edit that's merged has the `base` and `screen` that were sent, and a step for each action.
@@ -155,6 +181,10 @@ dashboards.
 Only tested:
 - Which rows moved and pushed tiles end up in, where a tile that takes a new place goes, that
   automatic tiles follow the wide order, and that no gap is left.
+- That a wrap always finds a layout which keeps the set order. That after a tile is widened, the rule
+  for a single edit gives way only in a conflict, and the top row only to a tile that's set above.
+- That a whole edit does release the pairs of a tile that takes a new place.
+- That the set order outlasts a restart, and that data from before orders were saved still opens.
 - That a whole layout's moves and resizes are all found, which ones are guessed, and that replaying
   them gives that layout, with or without `pinned`. A narrower one that only removes tiles is wrapped
   again instead.
@@ -166,6 +196,9 @@ Only tested:
 - The largest requests, which take up to about 0.2 s each (test/largest.stet).
 
 src/sessions.tests also checks whole edits against a plain model, in random sessions of stale editors
-who send several actions or a whole layout. `stet test` notes that the access test made no edit with
-`x`, `y` or one kind of action. Its own tries at those are ones that the API refuses, so a scene in
-src/main.tests sends every kind of action as every kind of caller.
+who send several actions or a whole layout. src/order_model.tests follows the set order through such
+sessions.
+
+`stet test` notes that the access test made no edit with `x`, `y` or one kind of action. Its own tries
+at those are ones that the API refuses, so a scene in src/main.tests sends every kind of action as
+every kind of caller.

@@ -2,7 +2,8 @@
 //
 // An edit comes in by edits.stet, as actions or as a whole layout whose moves intent.stet works
 // out. merge.stet replays it on the Board of board.stet, whose claims hold the rules about tiles.
-// The geometry is in grid.stet (rising), arrange.stet (pushing) and flow.stet (wrapping).
+// The geometry is in grid.stet (rising), arrange.stet (pushing) and flow.stet (wrapping), and
+// hand_order.stet keeps the order that was set by hand.
 
 import cores
 import settings
