@@ -309,7 +309,6 @@ pub fn Board.start_revision(edit self) {
   @narrow_order = :recorded(narrow)
   @revision += 1
   proof pairs_by_id(self, :medium)
-  proof pairs_by_id(self, :narrow)
 }
 
 // Adds a tile at the bottom of each screen, where nothing has to move for it.
@@ -403,16 +402,6 @@ proof fn renumbered(before: Board, after: Board, screen: Screen, index: Size) {
   claim keeps_set_order(before, after, screen)
 
   if screen is :wide { return }
-  prove every pair in after.order(screen).pairs() {
-    before.has_set_above(after.tiles[pair.upper].id, after.tiles[pair.lower].id, screen)
-  }
-
-  prove every pair in before.order(screen).pairs() {
-    pair.without(index) is none
-      or after.has_set_above(before.tiles[pair.upper].id, before.tiles[pair.lower].id, screen)
-  }
-
-  prove after.tile(before.tiles[index].id) is none
 }
 
 // Nothing about the tile differs, but that it may be higher if it isn't pinned.

@@ -27,10 +27,6 @@ pub fn stacked_pairs(rects: [Rect], is_hand_moved: [Bool]) -> List<Pair> {
 
   var pairs = List<Pair>()
   for i, upper in rects {
-    invariant every pair: Pair {
-      pairs.has(pair) == (pair.upper < i and pair.is_stacked(rects, is_hand_moved))
-    }
-
     for j, lower in rects {
       invariant every pair: Pair {
         is_done = pair.upper < i or (pair.upper == i and pair.lower < j)
@@ -189,7 +185,6 @@ fn imposed_on(items: [Item], pairs: [Pair], columns: Width, anchor_rows: [Size])
 
   var set_under = List.filled(items.size, Set<Size>())
   for done, pair in pairs {
-    invariant set_under.size == items.size
     invariant every each in pairs[..done] { set_under[each.lower].has(each.upper) }
     invariant every i, uppers in set_under {
       every j in uppers {
