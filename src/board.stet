@@ -877,6 +877,14 @@ pub fn Board.place(edit self, screen: Screen, base: Size, changes: [Change]) {
   @tiles = List.filled_by(changes.size, i => @tiles[i].noting(screen, accepted[i], @revision))
   proof same_are_pinned(old @tiles, @tiles)  // Without this, the search takes far longer.
 
+  // Without these, the order needs the prover's longer search.
+  proof same_pairs(old self, self, :wide)
+  prove every other: Screen {
+    if other != screen { keeps_set_order(old self, self, other) }
+  } by {
+    same_pairs(old self, self, other)
+  }
+
   // This screen's anchors are now where their tiles are, and the other screens' haven't changed.
   prove every i, tile in @tiles {
     every other: Screen {

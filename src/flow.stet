@@ -17,7 +17,7 @@ pub data Item {
 pub fn Item.row(self) -> Int { @was?.y else -1 }
 
 // Testing for an empty set first saves hashing, in the usual wrap that has no pairs to keep.
-pub fn Item.is_set_under(self, upper: Size) -> Bool {
+fn Item.is_set_under(self, upper: Size) -> Bool {
   not @set_under.is_empty() and @set_under.has(upper)
 }
 

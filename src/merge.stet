@@ -3,10 +3,10 @@ part merge_terms, merge_lemmas
 
 import json { Json }
 import ./board {
-  Board, Change, Extent, Position, Screen, Slot, Tile, TileId, Title, has_only_risen_on,
-  keeps_all_order, is_not_aimed_at, is_crowded, keeps_each_tile, keeps_sides,
-  releases_only_exceptions, is_hand_moved, is_same_tile, is_still_as_adjusted, max_tiles,
-  only_row_differs, only_screen_differs, pinned, has_crowded_pair, keeps_set_order, keeps_top_row,
+  Board, Change, Extent, Position, Screen, Slot, Tile, TileId, Title, has_crowded_pair,
+  has_only_risen_on, is_crowded, is_hand_moved, is_not_aimed_at, is_same_tile, is_still_as_adjusted,
+  keeps_all_order, keeps_each_tile, keeps_set_order, keeps_sides, keeps_top_row, max_tiles,
+  only_row_differs, only_screen_differs, pinned, releases_only_exceptions,
 }
 import ./grid { apart, is_above, same_but_row }
 
@@ -135,6 +135,11 @@ pub fn merge(edit board: Board, given: Edit) -> List<Skipped> {
     spec unwrapped = board
     board.follow_wide(given.screen, newcomers)
     proof wrap_after_edit(old board, unwrapped, board, given, given.screen, newcomers)
+  }
+
+  // Both claims about the order follow from this.
+  prove every screen: Screen {
+    (screen == given.screen and is_rearranged) or has_kept_order(old board, board, given, screen)
   }
 
   skipped
