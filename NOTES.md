@@ -1,11 +1,11 @@
 # Notes
 
 ## Open questions about the spec
-- **How hard should a wrap look for columns that keep both rules about order?** They conflict when
-  they lead in a circle: a is set above b and b above c, but c has since got above a, and then gets too
-  wide to stand beside b. Today each tile in turn takes a column that suits both, if there is one. So
-  the rule for a single edit can give way, though moving several tiles aside at once would have kept
-  it. The alternative is a search, which every other team's writes would wait for.
+- **Does a later add at a position hold its row against an undo?** Today it doesn't, since the history
+  has it as just `added`. So a tile that's put back on wide pushes it down like any other.
+- **If one edit removed a tile and added another with its id, are they undone as one?** Today they're
+  two tiles. So if the new one has been removed since, the id is skipped as `missing` and the old one
+  still returns. If both are skipped, the id is listed once, with the first reason that applies to either.
 
 The owner has settled these:
 - **Does an editor send actions, or the layout that they ended with?** The service takes both. A
@@ -31,6 +31,9 @@ The owner has settled these:
   for a network whose users are trusted.
 - **Does deleting a dashboard also withhold its stored replies?** No. Someone who repeats their own
   edit within a day may still get its first reply.
+- **How hard should a wrap look for columns that keep both rules about order?** There's no search.
+  Each tile in turn takes a column that suits both, if there is one. So the rule for a single edit can
+  give way, though moving several tiles aside at once would have kept it.
 
 ## Rules that must always hold
 1. Tiles never overlap or extend past the grid.
@@ -41,6 +44,10 @@ The owner has settled these:
    there isn't reversed by any number of edits at other widths. README.md has the exceptions.
 6. Only a dashboard's members see it, and only its editors and owners change it.
 7. An edit that was acknowledged is never lost.
+8. An undo never overrides a later change that stands. That tile stays added or removed, keeps the
+   column or size that it was given, and, if it was moved on wide, goes no lower there.
+
+Rules 1 to 7 hold through an undo, except for the changes that it takes back.
 
 ## Other rules
 - Moves and resizes of one tile merge. If together they'd pass the right edge, the tile shifts left.
@@ -71,6 +78,20 @@ The owner has settled these:
 - A hand-moved tile that has gone under a pinned one to find room stays under it, even after an unpin.
 - A tile that's added on a narrower screen gets that size on the others, and goes at the wide one's
   bottom.
+- The history lists every step that wasn't skipped, even a move to where the tile already was. A new
+  tile in a whole layout is just `added`. Tiles and changes are both sorted as text.
+- Undos cancel from the newest back, so a change stands again once its undoing is undone.
+- To an undo, a tile that has returned is still the same tile, and one that was added under its id isn't.
+- An undo removes tiles before it brings any back, and those return in the order of their ids until
+  the dashboard is full. It makes a revision even if all of it was skipped.
+- A tile whose resize is taken back doesn't return to its old row. It does get its old column, if the
+  resize had shifted it, unless it follows wide.
+- A hand-moved tile that's put back on a narrower screen gets back its order among the tiles that
+  haven't been given another place since, as far as their own order allows. Among the rest it goes by
+  its old row, under any hand-moved tile in that row. A tile that stops being hand-moved takes a new
+  place, as after a reset. Putting back a hand adjustment sets that screen's anchors, as a move does.
+- To a stale edit, a tile that returns or whose reset is taken back counts as moved, on each screen
+  where it doesn't follow wide.
 - An owner can add any user by name, without their consent. Accounts can't be deleted.
 - Someone who isn't a member gets 404, and a member without the right gets 403.
 - Once someone is removed from any dashboard, a repeat of an earlier write of theirs isn't done again,
