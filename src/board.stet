@@ -47,6 +47,11 @@ pub data Tile {
   narrow: Slot,
 }
 
+// Tells a tile from any other that has had its id.
+pub data Identity { id: TileId, first_added_in: Size }
+
+pub fn Tile.identity(self) -> Identity { Identity { id: @id, first_added_in: @added_in } }
+
 pub fn Tile.on(self, screen: Screen) -> Slot {
   match screen {
     :wide => @wide

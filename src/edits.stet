@@ -146,7 +146,12 @@ fn post_layout(caller: SignedIn<Text>, request: Request, id: Str, body: LayoutBo
   before = checked_layout(body.before, body.screen, current)
   after = checked_layout(body.after, body.screen, current)
   steps = request.compute(() => intent.steps_between(before, after))
-  save(caller, request, id, Edit { base: body.base, screen: body.screen, steps })
+  save(caller, request, id, Edit {
+    base: body.base,
+    screen: body.screen,
+    steps,
+    is_whole_layout: true,
+  })
 }
 
 spec fn is_read_from(tiles: [Seen], sent: [SentTile]) -> Bool {
@@ -194,7 +199,7 @@ fn save(caller: SignedIn<Text>, request: Request, id: Str, given: Edit) -> Respo
       fail error.conflict("The dashboard has no such revision.", code: "unknown_base")
     }
 
-    skipped = merge.merge(edit board, given)
+    skipped = merge.merge(edit board, given).skipped
     dashboard = format.Flat(store_board(edit state, member, id, board))
     http.json_of(200, Merged { dashboard, skipped })
   })

@@ -129,6 +129,7 @@ test "with nobody else editing, the replay gives just the editor's layout" (
   drop(edit edited, screen, drops)
 
   inferred = steps_between(seen_on(board, screen), seen_on(edited, screen))
-  expect merge.merge(edit board, Edit { base: board.revision, screen, steps: inferred }) == []
+  expect merge.merge(edit board, Edit { base: board.revision, screen, steps: inferred }).skipped
+    == []
   expect Set.of(seen_on(board, screen)) == Set.of(seen_on(edited, screen))
 }

@@ -3,12 +3,13 @@ part merge_terms, merge_lemmas
 
 import json { Json }
 import ./board {
-  Board, Change, Extent, Position, Screen, Slot, Tile, TileId, Title, has_crowded_pair,
+  Board, Change, Extent, Identity, Position, Screen, Slot, Tile, TileId, Title, has_crowded_pair,
   has_only_risen_on, is_crowded, is_hand_moved, is_not_aimed_at, is_same_tile, is_still_as_adjusted,
   keeps_all_order, keeps_each_tile, keeps_set_order, keeps_sides, keeps_top_row, max_tiles,
   only_row_differs, only_screen_differs, pinned, releases_only_exceptions,
 }
 import ./grid { apart, is_above, same_but_row }
+import ./history { Effect }
 
 // Without a position, a new tile goes at the bottom.
 pub data NewTile { id: TileId, title: Title, extent: Extent, position: Position? = none }
@@ -17,22 +18,25 @@ pub data NewTile { id: TileId, title: Title, extent: Extent, position: Position?
 pub type Step = add(NewTile) | remove(TileId) | reset(TileId) | place(List<(TileId, Change)>)
 
 // `base` is the revision that the editor's copy was of.
-pub data Edit { base: Size, screen: Screen, steps: List<Step> }
+pub data Edit { base: Size, screen: Screen, steps: List<Step>, is_whole_layout: Bool = false }
 
 pub type Reason = missing | pinned | moved_by_other | id_taken | full
 pub data Skipped is Json { tile: TileId, reason: Reason }
 
+// What a new revision did, and what it couldn't do.
+pub data Outcome { effects: List<Effect>, skipped: List<Skipped> }
+
 const narrower_screens: List<Screen> = [:medium, :narrow]
 
-// Makes a new revision. Returns the parts of the edit that couldn't be replayed.
-pub fn merge(edit board: Board, given: Edit) -> List<Skipped> {
+// Makes a new revision.
+pub fn merge(edit board: Board, given: Edit) -> Outcome {
   require given.base <= board.revision
   claim board.revision == (old board).revision + 1
   claim pinned(board.tiles) == pinned((old board).tiles)
 
   // The edit does what it says, and no tile comes or goes otherwise.
   claim has_the_right_tiles(old board, board, given.base, given.steps)
-  claim has_each_new_tile(board, given.steps, result)
+  claim has_each_new_tile(board, given.steps, result.skipped)
   claim does_as_asked(old board, board, given, given.steps)
 
   // It doesn't undo what was done by hand at another width.
@@ -57,7 +61,7 @@ pub fn merge(edit board: Board, given: Edit) -> List<Skipped> {
   // The newcomers are the tiles that this edit adds, or surely moves on wide.
   var skipped = List<Skipped>(), newcomers = Set<TileId>(), reset = Set<TileId>()
   wide_before = board.layout(:wide)
-  var is_rearranged = false
+  var effects = List<Effect>(), is_rearranged = false
   board.start_revision()
   for done, step in given.steps {
     invariant is_merged_so_far(old board, board, given, given.steps[..done], skipped)
@@ -99,6 +103,7 @@ pub fn merge(edit board: Board, given: Edit) -> List<Skipped> {
       is_rearranged = true
     }
 
+    effects.append(step.effects(board, given))
     skipped.append(replay(edit board, given, step, edit newcomers, edit reset))
   }
 
@@ -142,7 +147,7 @@ pub fn merge(edit board: Board, given: Edit) -> List<Skipped> {
     (screen == given.screen and is_rearranged) or has_kept_order(old board, board, given, screen)
   }
 
-  skipped
+  Outcome { effects, skipped }
 }
 
 fn replay(
@@ -269,6 +274,44 @@ fn Step.rearranges(self, board: Board, given: Edit) -> Bool {
       board.accepted_part(board.tiles[index].on(given.screen), given.base, change) != Change {}
     })
   }
+}
+
+// Returns what the step would do, apart from what would be skipped.
+fn Step.effects(self, board: Board, given: Edit) -> List<Effect> {
+  match self {
+    :add(new) if why_not_added(board, new.id) is not none => []
+    :add(new) => [
+      Effect { tile: Identity { id: new.id, first_added_in: board.revision }, kind: :added },
+    ]
+    :remove(id) => [
+      Effect { tile: board.tiles[find(board, given.base, id)].identity(), kind: :removed },
+    ]
+    :reset(id) => [
+      Effect { tile: board.tiles[find(board, given.base, id)].identity(), kind: :reset },
+    ]
+    :place(wanted) => wanted.flat_map(((id, change)) => effects_of(board, given, id, change))
+  } catch Skipped(_) {
+    []
+  }
+}
+
+fn effects_of(board: Board, given: Edit, id: TileId, change: Change) -> List<Effect> {
+  index = find(board, given.base, id) catch Skipped(_) { return [] }
+  tile = board.tiles[index]
+  accepted = board.accepted_part(tile.on(given.screen), given.base, change)
+
+  // A whole layout gives its new tiles their positions together with its moves.
+  is_part_of_add = given.is_whole_layout and tile.added_in == board.revision
+  var effects = List<Effect>()
+  if accepted.position is not none and not is_part_of_add {
+    effects.push(Effect { tile: tile.identity(), kind: :moved })
+  }
+
+  if accepted.extent is not none {
+    effects.push(Effect { tile: tile.identity(), kind: :resized })
+  }
+
+  effects
 }
 
 // Finds the tile that the editor meant, if it may be changed. One that someone else has added since

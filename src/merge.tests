@@ -5,7 +5,7 @@ import ./order_model { OrderModel }
 
 // Merges steps from a copy of revision `base`, and returns why any were skipped.
 fn send(edit board: Board, base: Size, steps: List<Step>, screen: Screen = :wide) -> List<Reason> {
-  merge(edit board, Edit { base, screen, steps }).map(skip => skip.reason)
+  merge(edit board, Edit { base, screen, steps }).skipped.map(skip => skip.reason)
 }
 
 // At revision 1: aaaaaabbbbbb/ccccccdddddd

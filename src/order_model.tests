@@ -23,7 +23,7 @@ fn effect_of(before: Board, given: Edit) -> Effect {
   var effect = Effect {}, skips: Size = 0
   for i, step in given.steps {
     var board = copy before
-    skipped = merge.merge(edit board, Edit { ..given, steps: copy given.steps[..i + 1] })
+    skipped = merge.merge(edit board, Edit { ..given, steps: copy given.steps[..i + 1] }).skipped
     reasons = Map.of(skipped[skips..], skip => (Text(skip.tile), skip.reason))
     skips = skipped.size
     match step {
@@ -48,7 +48,7 @@ fn effect_of(before: Board, given: Edit) -> Effect {
 // Merges an edit, and checks what it does to the order.
 pub fn OrderModel.merge(edit self, edit board: Board, given: Edit) -> List<Skipped> {
   (before, effect) = (copy board, effect_of(board, given))
-  skipped = merge.merge(edit board, given)
+  skipped = merge.merge(edit board, given).skipped
   for screen, edit pairs in @pairs {
     if screen == given.screen and effect.is_rearranged {
       pairs = stacked(board, screen)
