@@ -5,6 +5,7 @@ import server/http
 import server/private_rows { Reader }
 import server/saved_state { Tx }
 import ./board { Board }
+import ./history { Entry }
 import ./state { Dashboard, Role, State }
 
 // A member of one dashboard. The fields are private, so that only this module can make one.
@@ -57,4 +58,10 @@ pub fn Member.dashboard(self, state: State) -> Dashboard {
 pub fn Member.board(self, state: State) -> Board {
   stored = state.boards.get(@reader.owner) else panic("a seat has no board")
   stored.read(@reader) else panic("a board is stored under another's id")
+}
+
+// Returns the history from that revision on, oldest first.
+pub fn Member.history(self, state: State, from: Size = 0) -> List<Entry> {
+  rows = state.entries.all().under(@reader.owner).from((@reader.owner, from)).values()
+  rows.map(row => copy (row.read(@reader) else panic("an entry is stored under another's id")))
 }

@@ -4,7 +4,8 @@ import server/http { Created, Reply, Request, Response, SignedIn }
 import server/private_rows { Private }
 import server/verbs { Verbs }
 import ./access
-import ./board { Board }
+import ./board { Board, Screen }
+import ./history { Listed }
 import ./state { Dashboard, Name, Role, database }
 import ./view { View }
 
@@ -12,6 +13,7 @@ pub fn add_routes(edit router: http.Router<Text>) {
   router.write("POST /dashboards", create)
   router.read("GET /dashboards", list)
   router.read("GET /dashboards/:id", show)
+  router.read("GET /dashboards/:id/history", show_history)
   router.write("DELETE /dashboards/:id", delete)
 }
 
@@ -50,6 +52,37 @@ fn show(caller: SignedIn<Text>, request: Request, id: Str) -> View {
     member = access.reader_of(state, caller, id)
     View(id, member.dashboard(state), member.board(state))
   })
+}
+
+data EntryView {
+  revision: Int,
+  by: Text,
+  at: Int,
+  screen: Screen?,
+  undoes: Size?,
+  changes: List<Listed>,
+}
+
+EntryView is Json { writes_null = true }
+data HistoryView is Json { history: List<EntryView> }
+
+fn show_history(caller: SignedIn<Text>, request: Request, id: Str) -> HistoryView {
+  entries = database.read(request, state => access.reader_of(state, caller, id).history(state))
+  accounts = database.members()
+  var views = entries.map(entry => {
+    account = accounts.get(entry.by) else panic("accounts are never removed")
+    EntryView {
+      revision: entry.revision,
+      by: account.name,
+      at: entry.at.seconds(),
+      screen: entry.screen,
+      undoes: entry.undoes,
+      changes: history.listed(entry.effects),
+    }
+  })
+
+  views.reverse()
+  HistoryView { history: views }
 }
 
 fn delete(caller: SignedIn<Text>, request: Request, id: Str) -> Response {

@@ -8,8 +8,9 @@ import server/verbs { Verbs }
 import ./access { Member }
 import ./board { Board, Change, Extent, Placement, Position, Screen, TileId, Title, max_tiles }
 import ./grid { Column, Height, Rect, Width }
+import ./history { Effect, Entry }
 import ./intent { Seen }
-import ./merge { Edit, NewTile, Skipped, Step }
+import ./merge { Edit, NewTile, Outcome, Skipped, Step }
 import ./state { State, database }
 import ./view { View }
 
@@ -199,7 +200,16 @@ fn save(caller: SignedIn<Text>, request: Request, id: Str, given: Edit) -> Respo
       fail error.conflict("The dashboard has no such revision.", code: "unknown_base")
     }
 
-    skipped = merge.merge(edit board, given).skipped
+    Outcome { effects, skipped } = merge.merge(edit board, given)
+    entry = Entry {
+      revision: board.revision,
+      by: tx.user_id,
+      at: tx.now,
+      screen: given.screen,
+      effects,
+    }
+
+    state.record(id, entry)
     dashboard = format.Flat(store_board(edit state, member, id, board))
     http.json_of(200, Merged { dashboard, skipped })
   })
@@ -232,9 +242,27 @@ fn set_pinned(
   database.write(request, caller, (state, tx) => {
     member = access.writer_of(state, tx, id)
     member.permit(:pin)
-    var board = member.board(state)
-    index = error.found(board.find(tile))
+    earlier = member.board(state)
+    index = error.found(earlier.find(tile))
+    var board = copy earlier
     merge.set_pinned(edit board, index, is_pinned)
+    if board.revision != earlier.revision {
+      effect = Effect {
+        tile: board.tiles[index].identity(),
+        kind: if is_pinned { :pinned } else { :unpinned },
+      }
+
+      entry = Entry {
+        revision: board.revision,
+        by: tx.user_id,
+        at: tx.now,
+        screen: none,
+        effects: [effect],
+      }
+
+      state.record(id, entry)
+    }
+
     http.json_of(200, store_board(edit state, member, id, board))
   })
 }

@@ -539,6 +539,7 @@ test "whatever fails, an acknowledged layout, pin and narrow move are all kept" 
     ]
 
     expect saved.int_at("revision") == 1 + is_saved.count(is_there => is_there)
+    expect history_of(ann, path).size == saved.int_at("revision")
     for i, reply in replies {
       if reply.end is :status(200) { expect is_saved[i] }
     }
@@ -562,6 +563,91 @@ test "when a tile is pinned and moved at once, it stays where the pin's reply sh
     } else {
       expect corners(pinned) == "a:0,0 b:6,0 c:6,2" and moved.json_at("skipped") == "[]"
     }
+  })
+}
+
+data Team { ann: TestClient, bob: TestClient, vic: TestClient, path: Text }
+
+// Ann owns a dashboard that Bob edits and Vic views. In revision 1, a and b are over c and d.
+fn create_team() -> Team {
+  ann = sign_up("ann")
+  path = create_dashboard(ann)
+  adds = ["a", "b", "c", "d"].map(id => {
+    json.object()
+      .put("type", "add")
+      .put("id", id)
+      .put("title", id.upper_ascii())
+      .put("w", 6)
+      .put("h", 2)
+      .finish()
+  })
+
+  expect send(ann, path, 0, adds.join(",")).status() == 200
+  Team {
+    ann,
+    bob: invite(ann, path, "bob", "editor"),
+    vic: invite(ann, path, "vic", "viewer"),
+    path,
+  }
+}
+
+fn remove_action(id: Str) -> Text { json.object().put("type", "remove").put("id", id).finish() }
+
+// Lists each entry's revision, author, screen, `undoes` and changes.
+fn history_of(member: TestClient, path: Str) -> List<Text> {
+  reply = member.get("{path}/history")
+  List.filled_by(reply.int_at("history.size"), i => {
+    fields = ["revision", "by", "screen", "undoes"].map(name => reply.json_at("history.{i}.{name}"))
+    changes = List.filled_by(reply.int_at("history.{i}.changes.size"), j => {
+      ["tile", "change"].map(name => reply.text_at("history.{i}.changes.{j}.{name}")).join(" ")
+    })
+
+    "{fields.join(" ").replace(`"`, "")}: {changes.join(", ")}"
+  })
+}
+
+test "the history says who changed what and when, and outlasts a restart" {
+  with_server(() => {
+    Team { ann, bob, vic, path } = create_team()
+    expect ann.get("{create_dashboard(ann)}/history").json_at("history") == "[]"
+    scenarios.wait(1h)
+    sent_at = Clock.now().seconds()
+    _ = send(bob, path, 1, "{move_action("d", 0, 0)},{move_action("z", 0, 0)}", "narrow")
+    expect sent_at <= vic.get("{path}/history").int_at("history.0.at") <= Clock.now().seconds()
+
+    for _ in 0..2 { _ = ann.put("{path}/pins/a", "") }
+    _ = send(bob, path, 3, remove_action("a"))
+    before = ann.delete("{path}/pins/a").json_at("layouts.wide.tiles")
+    _ = send_layout(bob, path, 5, before, layout([
+      ("c", 0, 0),
+      ("a", 0, 2),
+      ("e", 6, 0),
+      ("d", 6, 2),
+    ]))
+    kill()
+    start([])
+    expect history_of(vic, path) == [
+      "6 bob wide null: b removed, c moved, e added",
+      "5 ann null null: a unpinned",
+      "4 bob wide null: ",
+      "3 ann null null: a pinned",
+      "2 bob narrow null: d moved",
+      "1 ann wide null: a added, b added, c added, d added",
+    ]
+  })
+}
+
+test "the history has the latest 50 revisions, for members only" {
+  with_server(() => {
+    Team { ann, vic, path, .. } = create_team()
+    for base in 1..51 { _ = send(ann, path, base, move_action("a", base % 7, 0)) }
+    entries = history_of(vic, path)
+    expect entries == List.filled_by(50, i => "{51 - i} ann wide null: a moved")
+    eve = sign_up("eve")
+    expect eve.get("{path}/history").status() == 404
+
+    expect ann.delete(path).status() == 204
+    expect ann.get("{path}/history").status() == 404
   })
 }
 

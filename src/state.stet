@@ -4,6 +4,7 @@ import server/private_rows { Private, Reader }
 import server/saved_state { Tx }
 import server/store
 import ./board { Board, Tile }
+import ./history { Entry, max_entries }
 
 pub type Name = Text where 1 <= it.char_count() <= 200
 
@@ -33,6 +34,8 @@ pub type State {
   pub boards: store.Table<Text, Private<Board>> = store.Table(),
   // Each member's role, by dashboard and user.
   pub seats: store.Table<(Text, Text), Role, store.InMemory, SeatIndexes> = store.Table(),
+  // The latest revisions, by dashboard and number.
+  pub entries: store.Table<(Text, Int), Private<Entry>> = store.Table(),
 }
 
 pub State is store.Tables
@@ -43,10 +46,18 @@ pub fn State.role(self, dashboard_id: Str, user: Str) -> Role? { @seats.get((das
 
 pub fn State.remove_dashboard(edit self, id: Str) {
   // A new table won't compile until it's listed here.
-  State { dashboards: _, boards: _, seats: _ } = self
+  State { dashboards: _, boards: _, seats: _, entries: _ } = self
   @dashboards.remove(id)
   @boards.remove(id)
   _ = @seats.remove_range(:under(id))
+  _ = @entries.remove_range(:under(id))
+}
+
+// Adds a revision to a dashboard's history, in place of the oldest if that's full.
+pub fn State.record(edit self, id: Str, take entry: Entry) {
+  revision = entry.revision
+  @entries.insert((id, revision), Private(id, entry))
+  @entries.remove((id, revision - max_entries))
 }
 
 const max_dashboards = 1_000
@@ -75,7 +86,7 @@ pub State is saved_state.Stored {
 
   fn rules(before: State, after: State, edit tx: Tx) {
     // A new table won't compile until it's listed here.
-    State { dashboards, boards, seats } = after
+    State { dashboards, boards, seats, entries } = after
 
     by_owner = dashboards.all_changes(before.dashboards, (id, was, _) => {
       was is none or before.role(id, tx.user_id) == :owner
@@ -120,6 +131,17 @@ pub State is saved_state.Stored {
 
     kept_in_sequence = tx.keeps_rule("a board only changes to its next revision", in_sequence)
     proved require kept_in_sequence
+
+    is_recorded = boards.all_changes(before.boards, (id, was, now) => {
+      reader = private_rows.read_as(id)
+      earlier = board_in(was, reader) else return true
+      later = board_in(now, reader) else return entries.count_under(id) == 0
+      if later.revision == earlier.revision { return true }
+      row = entries.get((id, later.revision)) else return false
+      row.read(reader)?.by == tx.user_id
+    })
+
+    tx.guard_rule("the history says who made each revision, and goes with its board", is_recorded)
 
     seated_by_owner = seats.all_changes(before.seats, ((id, user), _, role) => {
       is_leaving = user == tx.user_id and role is none

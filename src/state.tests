@@ -72,7 +72,18 @@ fn may_edit(user: Str, board: Board, change: fn(edit Board)) -> Bool {
   before.boards.put("ops", Private("ops", board))
   edited.start_revision()
   change(edit edited)
-  is_allowed(before, user, state => state.boards.put("ops", Private("ops", edited)))
+  is_allowed(before, user, state => save(edit state, edited, user))
+}
+
+fn save(edit state: State, board: Board, by: Str) {
+  state.boards.put("ops", Private("ops", board))
+  state.record("ops", Entry {
+    revision: board.revision,
+    by,
+    at: Moment.epoch(),
+    screen: :wide,
+    effects: [],
+  })
 }
 
 test "only an editor or an owner changes a layout" {
@@ -125,4 +136,18 @@ test "a board isn't replaced by an older one, or removed without its dashboard" 
 
   expect may_edit("ann", first, board => board = copy first)
   expect not is_allowed(team(), "ann", state => state.boards.remove("ops"))
+}
+
+test "a revision is recorded under its author's name, until its dashboard is deleted" {
+  var board = Board(), edited = team()
+  board.start_revision()
+  expect not is_allowed(team(), "bo", state => state.boards.put("ops", Private("ops", board)))
+  expect not is_allowed(team(), "bo", state => save(edit state, board, "ann"))
+
+  save(edit edited, board, "bo")
+  expect is_allowed(edited, "ann", state => state.remove_dashboard("ops"))
+  expect not is_allowed(edited, "ann", state => {
+    state.remove_dashboard("ops")
+    state.entries = copy edited.entries
+  })
 }
