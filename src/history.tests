@@ -44,3 +44,32 @@ test "an add at a position is just an add" {
   expect changes_of([:add(new)]) == "n added"
   expect changes_of([added("n", 1), moved("n", 0, 0)], is_whole_layout: true) == "n added"
 }
+
+// Lists what stands after revision 1. Each later one, from 2 on, has what it undoes and a change.
+fn standing_after(later: [(Size?, Kind)]) -> Text {
+  entries = List.filled_by(later.size, i => {
+    effect = Effect { tile: Identity { id: "a", first_added_in: 1 }, kind: later[i].1 }
+    Entry {
+      revision: i + 2,
+      by: "",
+      at: Moment.epoch(),
+      screen: :wide,
+      undoes: later[i].0,
+      effects: [effect],
+    }
+  })
+
+  Standing(1, entries).changes.map(((effect, _)) => Text(effect.kind.name)).sorted().join(" ")
+}
+
+test "a later change and its undoing cancel out, and all else stands" {
+  expect standing_after([(none, :moved), (none, :removed), (3, :added)]) == "moved"
+  expect standing_after([(1, :moved)]) == "moved"
+  expect standing_after([(1, :moved), (2, :moved)]) == ""
+  expect standing_after([(none, :pinned), (none, :unpinned)]) == "pinned unpinned"
+}
+
+test "a change stands again once its undoing is undone, until it's undone a second time" {
+  expect standing_after([(none, :removed), (2, :added), (3, :removed)]) == "removed"
+  expect standing_after([(none, :removed), (2, :added), (3, :removed), (2, :added)]) == ""
+}
