@@ -1,4 +1,6 @@
 // A dashboard's tiles, and where each one is on every screen. Only this module can move one.
+part restore
+
 import json { Json }
 import server/store
 import ./arrange { Piece, Stance }
@@ -40,7 +42,8 @@ pub data Slot {
 pub data Tile {
   id: TileId,
   title: Title,
-  added_in: Size,
+  added_in: Size,                // A tile that an undo brings back is newly added,
+  first_added_in: Size? = none,  // so an undo keeps its first revision here.
   is_pinned: Bool = false,
   wide: Slot,
   medium: Slot,
@@ -50,7 +53,9 @@ pub data Tile {
 // Tells a tile from any other that has had its id.
 pub data Identity { id: TileId, first_added_in: Size }
 
-pub fn Tile.identity(self) -> Identity { Identity { id: @id, first_added_in: @added_in } }
+pub fn Tile.identity(self) -> Identity {
+  Identity { id: @id, first_added_in: @first_added_in else @added_in }
+}
 
 pub fn Tile.on(self, screen: Screen) -> Slot {
   match screen {

@@ -20,6 +20,12 @@ pub fn picture(board: Board, screen: Screen = :wide) -> Text {
   rows.map(row => row.utf8_lossy()).join("/")
 }
 
+// Lists a screen's tiles in reading order, each with its row, and a star if it's manual.
+pub fn rows(board: Board, screen: Screen = :wide) -> Text {
+  tiles = board.layout(screen).sorted_by(tile => (tile.y, tile.x))
+  tiles.map(tile => "{tile.id}{tile.y}{if tile.manual { "*" } else { "" }}").join(" ")
+}
+
 pub fn seen_on(board: Board, screen: Screen) -> List<Seen> {
   board.layout(screen).map(tile => {
     Seen { id: tile.id, title: tile.title, rect: tile.rect(), is_pinned: tile.pinned }
@@ -30,6 +36,14 @@ pub fn seen_on(board: Board, screen: Screen) -> List<Seen> {
 pub fn order_on(board: Board, screen: Screen) -> List<(Text, Text)> {
   board.ordered_pairs(screen)
     .map(pair => (Text(board.tiles[pair.upper].id), Text(board.tiles[pair.lower].id)))
+}
+
+// The two have the same layouts, and the same order set by hand.
+pub fn looks_the_same(a: Board, b: Board) -> Bool {
+  Screen.all.all(screen => {
+    a.layout(screen) == b.layout(screen)
+      and (screen is :wide or order_on(a, screen) == order_on(b, screen))
+  })
 }
 
 pub fn added(id: TileId, w: Width, h: Height = 1) -> Step {
