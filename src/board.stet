@@ -386,7 +386,7 @@ pub fn Board.remove(edit self, index: Size) {
 }
 
 // Removes a tile and its pairs, and leaves its gap open.
-fn Board.take_out(edit self, index: Size) {
+pub fn Board.take_out(edit self, index: Size) {
   require index < @tiles.size and not @tiles[index].is_pinned
   claim @tiles == (old @tiles)[..index] + (old @tiles)[index + 1..]
   claim every id: Str {
@@ -1000,7 +1000,7 @@ fn Tile.noting(self, screen: Screen, change: Change, revision: Size) -> Tile {
   @with_slot(screen, slot)
 }
 
-fn Board.close_all_gaps(edit self) {
+pub fn Board.close_all_gaps(edit self) {
   claim @medium_order == old @medium_order and @narrow_order == old @narrow_order
   claim every screen: Screen { keeps_all_order(old @tiles, @tiles, screen) }
   claim every i, was in old @tiles { has_only_risen(was, @tiles[i]) }

@@ -20,13 +20,14 @@ pub type Step = add(NewTile) | remove(TileId) | reset(TileId) | place(List<(Tile
 // `base` is the revision that the editor's copy was of.
 pub data Edit { base: Size, screen: Screen, steps: List<Step>, is_whole_layout: Bool = false }
 
-pub type Reason = missing | pinned | moved_by_other | id_taken | full
+// An undo gives the first of these that applies.
+pub type Reason = missing | pinned | moved_by_other | id_taken | full | changed_since
 pub data Skipped is Json { tile: TileId, reason: Reason }
 
 // What a new revision did, and what it couldn't do.
 pub data Outcome { effects: List<Effect>, skipped: List<Skipped> }
 
-const narrower_screens: List<Screen> = [:medium, :narrow]
+pub const narrower_screens: List<Screen> = [:medium, :narrow]
 
 // Makes a new revision.
 pub fn merge(edit board: Board, given: Edit) -> Outcome {
@@ -348,7 +349,7 @@ fn add(edit board: Board, tile: NewTile) {
   board.add(tile.id, tile.title, tile.extent.w, tile.extent.h)
 }
 
-fn why_not_added(board: Board, id: TileId) -> Reason? {
+pub fn why_not_added(board: Board, id: TileId) -> Reason? {
   if board.find(id) is not none { return :id_taken }
   if board.tiles.size >= max_tiles { :full } else { none }
 }

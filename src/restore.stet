@@ -49,3 +49,68 @@ fn Slot.dated(self, screen: Screen, moved_in: Size) -> Slot {
     moved_in: if screen is :wide or @adjustment is :anchored(_) { moved_in } else { 0 },
   }
 }
+
+// Adds a removed tile again, at the bottom of each screen.
+pub fn Board.bring_back(edit self, was: Tile) {
+  require @find(was.id) is none and @tiles.size < max_tiles
+
+  @add(was.id, was.title, was.wide.rect.w, was.wide.rect.h)
+  @tiles[@tiles.size - 1].first_added_in = was.identity().first_added_in
+}
+
+// What an undo gives back to a tile on one screen, from the slot that it had. A place includes the
+// size.
+pub type Wish = stay | size(Slot) | place(Slot)
+
+// A size comes with its column, since a resize may have shifted the tile.
+fn Wish.applied_to(self, rect: Rect, screen: Screen) -> Rect {
+  asked = match self {
+    :stay => rect
+    :size(was) => was.rect.at_row(rect.y)
+    :place(was) => was.rect
+  }
+
+  if asked.x + asked.w > screen.columns { panic("a slot is from another screen") }
+  asked
+}
+
+// Whether the tile is to get a size that reaches other columns.
+pub fn Wish.widens(self, rect: Rect) -> Bool {
+  self is :size(was) and (was.rect.x < rect.x or was.rect.x + was.rect.w > rect.x + rect.w)
+}
+
+// Records what was given back, once the tile is in its new place.
+fn Tile.granted(self, screen: Screen, wish: Wish, revision: Size) -> Tile {
+  if @is_pinned { return self }
+  now = @on(screen)
+  slot = match wish {
+    :stay => now
+    :size(was) => Slot { ..was, rect: now.rect }.dated(screen, now.moved_in)
+    :place(was) => Slot { ..was, rect: now.rect }.dated(screen, revision)
+  }
+
+  @with_slot(screen, slot.reanchored())
+}
+
+// Grants a wish for each tile. They push others as usual, but go around the firm ones as around
+// pins.
+pub fn Board.put_back_on_wide(edit self, wishes: [Wish], is_firm: [Bool]) {
+  require wishes.size == @tiles.size, is_firm.size == @tiles.size
+
+  pieces = List.filled_by(wishes.size, i => {
+    (now, wish) = (@tiles[i].wide.rect, wishes[i])
+    if @tiles[i].is_pinned or is_firm[i] { return Piece { rect: now, stance: :pinned } }
+    stance: Stance = if wish is :place(_) {
+      :moved
+    } else if wish.widens(now) {
+      :resized
+    } else {
+      :loose
+    }
+
+    Piece { rect: wish.applied_to(now, :wide), stance }
+  })
+
+  @set_rects(:wide, arrange.arrange(pieces))
+  @tiles = List.filled_by(wishes.size, i => @tiles[i].granted(:wide, wishes[i], @revision))
+}

@@ -53,11 +53,11 @@ pub fn Timeline.undo(edit self, revision: Size) -> Text {
   entry = @entries[revision - 1]
   given = Undo {
     screen: entry.screen else panic("a pin can't be undone"),
-    effects: entry.effects,
+    effects: Set.of(entry.effects),
     earlier: @earlier[revision - 1],
     later: Standing(revision, @entries[revision..]),
   }
 
-  outcome = @record(given.screen, revision, board => undo.go_back(edit board, given))
+  outcome = @record(given.screen, revision, board => undo.undo(edit board, given))
   outcome.skipped.map(skip => "{skip.tile} {skip.reason.name}").join(", ")
 }

@@ -1,19 +1,130 @@
 // Takes back one revision, and keeps what has been done since.
-import ./board { Board, Screen }
-import ./history { Effect, Standing }
-import ./merge { Outcome }
+import ./board { Board, Identity, Screen, Tile, TileId, Wish }
+import ./history { Effect, Kind, Standing }
+import ./merge { Outcome, Reason, Skipped, narrower_screens }
 
 // A revision to take back.
 pub data Undo {
   screen: Screen,
-  effects: List<Effect>,
+  effects: Set<Effect>,
   earlier: Board,  // The board that it was made from.
   later: Standing,
 }
 
-// With no later change standing, every screen goes back exactly as it was.
-pub fn go_back(edit board: Board, given: Undo) -> Outcome {
-  moves = given.effects.filter(effect => effect.kind is :moved | :reset)
-  board.go_back_to(given.earlier, given.screen, Set.of(moves.map(effect => copy effect.tile)))
-  Outcome { effects: given.effects.map(effect => effect.undone()), skipped: [] }
+// Makes a new revision.
+pub fn undo(edit board: Board, given: Undo) -> Outcome {
+  refused = if given.later.changes.is_empty() {
+    moves = given.effects.keys().filter(effect => effect.kind is :moved | :reset)
+    board.go_back_to(given.earlier, given.screen, Set.of(moves.map(effect => copy effect.tile)))
+    Map<Identity, Reason>()
+  } else {
+    take_back(edit board, given)
+  }
+
+  taken = given.effects.keys().filter(effect => not refused.has(effect.tile))
+  Outcome { effects: taken.map(effect => effect.undone()), skipped: once_by_id(refused) }
+}
+
+// An edit may have removed one tile and added another with its id.
+fn once_by_id(refused: Map<Identity, Reason>) -> List<Skipped> {
+  var skipped = refused.map((tile, reason) => Skipped { tile: tile.id, reason })
+  skipped.sort_by(skip => (skip.tile[..], Int(skip.reason)))
+  skipped.dedup_by(skip => copy skip.tile)
+  skipped
+}
+
+// Takes back only the revision's own changes. Returns the tiles that it had to leave alone.
+fn take_back(edit board: Board, given: Undo) -> Map<Identity, Reason> {
+  wide_before = board.layout(:wide)
+  board.start_revision()
+  refused = remove_and_return(edit board, given)
+  newcomers = put_back_on_wide(edit board, given, refused)
+  is_wide_changed =
+    board.layout(:wide) != wide_before or board.tiles.any(tile => tile.added_in == board.revision)
+  for screen in narrower_screens {
+    if is_wide_changed { board.follow_wide(screen, newcomers) }
+  }
+
+  refused
+}
+
+// The removals go first, since they free ids and room. Their gaps stay open for now, so that no
+// later move rises into the way of a tile that's put back.
+fn remove_and_return(edit board: Board, given: Undo) -> Map<Identity, Reason> {
+  var refused = Map<Identity, Reason>()
+  tiles = Set.of(given.effects.map(effect => copy effect.tile)).keys()
+  for tile in tiles.sorted_by(each => (given.has_removed(each), each.id[..])) {
+    if given.obstacle(board, tile) is some(reason) {
+      refused[tile] = reason
+    } else if given.has_removed(tile) and given.earlier.find_same(tile) is some(index) {
+      board.bring_back(given.earlier.tiles[index])
+    } else if given.has_added(tile) and board.find_same(tile) is some(index) {
+      board.take_out(index)
+    }
+  }
+
+  refused
+}
+
+fn Undo.has(self, tile: Identity, kind: Kind) -> Bool { @effects.has(Effect { tile, kind }) }
+
+// A revision can both add and remove one tile, so these also ask whether it was there before.
+fn Undo.has_added(self, tile: Identity) -> Bool {
+  @has(tile, :added) and @earlier.find_same(tile) is none
+}
+
+fn Undo.has_removed(self, tile: Identity) -> Bool {
+  @has(tile, :removed) and @earlier.find_same(tile) is not none
+}
+
+fn Undo.obstacle(self, board: Board, tile: Identity) -> Reason? {
+  if Screen.all.any(screen => @later.has(tile, :removed, screen)) { return :missing }
+  if board.find_same(tile) is some(index) and board.tiles[index].is_pinned { return :pinned }
+  if @has_removed(tile) and merge.why_not_added(board, tile.id) is some(reason) { return reason }
+
+  is_changed = Screen.all.any(screen => {
+    (screen == @screen or @has_added(tile))
+      and [Kind.moved, :resized, :reset].any(kind => @later.has(tile, kind, screen))
+  })
+
+  if is_changed { :changed_since } else { none }
+}
+
+// Returns what to do with each of the board's tiles on one screen.
+fn Undo.wishes(self, board: Board, screen: Screen, refused: Map<Identity, Reason>) -> List<Wish> {
+  board.tiles.map(tile => if refused.has(tile.identity()) {
+    Wish.stay
+  } else {
+    @wish(tile.identity(), screen)
+  })
+}
+
+fn Undo.wish(self, tile: Identity, screen: Screen) -> Wish {
+  was = @earlier.tiles[@earlier.find_same(tile) else return :stay].on(screen)
+  if @has(tile, :removed) { return :place(was) }
+  if screen != @screen { return :stay }
+  if @has(tile, :moved) or @has(tile, :reset) { return :place(was) }
+  if @has(tile, :resized) { :size(was) } else { :stay }
+}
+
+// Returns the tiles that have asked for their old places.
+fn put_back_on_wide(edit board: Board, given: Undo, refused: Map<Identity, Reason>) -> Set<TileId> {
+  wishes = given.wishes(board, :wide, refused)
+  is_firm = board.tiles.map(tile => given.later.has(tile.identity(), :moved, :wide))
+  var newcomers = Set<TileId>()
+  for i, wish in wishes {
+    if wish is :place(_) { newcomers.add(board.tiles[i].id) }
+
+    // Such a tile holds its row. So it goes alone, or what the others push would jump past it.
+    if wish.widens(board.tiles[i].wide.rect) {
+      board.put_back_on_wide(
+        List.filled_by(wishes.size, j => if j == i { wish } else { Wish.stay }),
+        is_firm,
+      )
+    }
+  }
+
+  board.put_back_on_wide(wishes, is_firm)
+  board.close_all_gaps()
+  newcomers
 }

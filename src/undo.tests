@@ -1,3 +1,4 @@
+import ./board { max_tiles }
 import ./helpers { added, looks_the_same, moved, picture, resized, rows }
 import ./merge { Step }
 import ./timeline { Timeline }
@@ -37,4 +38,89 @@ test "to a stale edit, a move that's taken back is a move, unless the tile now f
   expect line.undo(2) == ""
   line.send([moved("d", 0, 0)], screen, base: 2)
   expect rows(line.board, screen) == expected
+}
+
+test "with a later change standing, only the revision's own changes are taken back" {
+  var line = four_tiles()
+  line.send([added("e", 6), :remove("a"), moved("d", 0, 0), resized("b", 12, 1)])
+  line.send([resized("c", 3, 1)])
+  expect line.undo(2) == "" and picture(line.board) == "aaaaaabbbbbb/ccc...dddddd"
+  expect rows(line.board, :narrow) == "a0 b1 c2 d3"
+}
+
+test "a tile that can't be taken back is skipped once, with the first reason" {
+  var line = four_tiles()
+  line.send(
+    [added("e", 6), :remove("a"), resized("b", 5, 1)] + ["d", "c", "b"].map(id => moved(id, 0, 0))
+  )
+  line.send([:remove("b"), added("b", 1), added("a", 1), moved("c", 6, 0), resized("d", 1, 1)])
+  line.send([:reset("e")], :narrow)
+  for id in ["a", "b", "c"] { line.toggle_pin(id) }
+  expect line.undo(2) == "a id_taken, b missing, c pinned, d changed_since, e changed_since"
+  expect looks_the_same(line.board, line.earlier[7]) and line.entries[7].effects == []
+}
+
+test "a tile that has returned is the same tile, and one that only had its id isn't" {
+  var line = four_tiles()
+  for step in [resized("a", 3, 1), :remove("a"), added("a", 1), :remove("a")] { line.send([step]) }
+  expect line.undo(3) == "" and line.undo(3) == "a id_taken" and line.undo(4) == "a missing"
+
+  // Its removal and its return cancel out.
+  expect line.undo(2) == "" and picture(line.board) == "aaaaaabbbbbb/ccccccdddddd"
+  line.send([:remove("a")])
+  expect line.undo(3) == "a missing"
+}
+
+test "a tile that was replaced returns once the one with its id has gone" {
+  var line = four_tiles()
+  line.send([:remove("a"), added("a", 1), added("x", 1), :remove("x")])
+  line.send([resized("d", 3, 1)])
+  var changed = copy line
+  expect line.undo(2) == "" and picture(line.board) == "aaaaaabbbbbb/ccccccddd..."
+  changed.send([resized("a", 2, 1)])
+  expect changed.undo(2) == "a id_taken"
+}
+
+test "tiles return until the dashboard is full, into the room that the undo has made" {
+  var line = four_tiles()
+  line.send([:remove("b"), :remove("a"), added("e", 1)])
+  line.send(List.filled_by(max_tiles - 3, i => added("t{i}", 1)))
+  expect line.undo(2) == "b full" and line.board.find("a") is not none
+}
+
+test "a later move doesn't rise into the place of a tile that's about to return" {
+  var line = four_tiles()
+  line.send([:remove("a"), added("e", 6), moved("e", 0, 0)])
+  line.send([moved("d", 0, 1)])
+  expect line.undo(2) == "" and picture(line.board) == "aaaaaabbbbbb/dddddd....../cccccc......"
+}
+
+test "a stack stays in order when several of its tiles get their sizes back" {
+  var line = Timeline {}
+  line.send(["a", "b", "c", "d"].map(id => added(id, 12, 2)))
+  w = each(6, 12)
+  line.send([resized("a", w, 1), resized("c", w, 1)])
+  line.send([resized("d", 12, 1)])
+  expect line.undo(2) == "" and rows(line.board) == "a0 b2 c4 d6"
+}
+
+test "tiles that trade heights again stay above a pin" {
+  var line = Timeline {}
+  line.send(["a", "b", "c"].map(id => added(id, 12, 2)))
+  line.send([resized("a", 12, 1), resized("b", 12, 3)])
+  line.toggle_pin("c")
+  expect line.undo(2) == "" and rows(line.board) == "a0 b2 c4"
+}
+
+test "a later move isn't pushed down by a tile that grows back, unless it was undone" {
+  var line = four_tiles()
+  for step in [resized("a", 6, 2), resized("a", 6, 1), moved("d", 0, 1), resized("b", 3, 1)] {
+    line.send([step])
+  }
+
+  var canceled = copy line
+  expect line.undo(3) == "" and rows(line.board) == "d0 b0 a1 c3"
+  canceled.send([moved("c", 0, 1)])
+  expect canceled.undo(6) == "" and canceled.undo(4) == "" and canceled.undo(3) == ""
+  expect rows(canceled.board) == "a0 b0 d1 c2"
 }
