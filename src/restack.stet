@@ -1,0 +1,48 @@
+// Puts tiles back among the others on a narrower screen, without changing those others' order.
+import ./arrange { placed_are_apart }
+import ./grid { Rect, all_apart, is_above, same_but_row }
+import ./hand_order { Pair }
+
+// Of two tiles that ask for the same row, the one that's listed first goes above the other.
+pub type Rank = pinned | hand_moved | put_back | other
+
+pub data Layer {
+  rect: Rect,  // It gets these columns and this size, and asks for this row.
+  was: Rect?,  // Where it has been, or none if it takes another place.
+  rank: Rank,
+}
+
+fn Layer.row(self) -> Size { @was?.y else @rect.y }
+
+fn Layer.stays_over(self, other: Layer) -> Bool {
+  @was is some(mine) and other.was is some(theirs) and mine.is_over(theirs)
+}
+
+// Returns where each layer ends up, with no gaps. It keeps the `wanted` pairs in order too, unless
+// they conflict with where the layers have been.
+pub fn restack(layers: [Layer], wanted: [Pair]) -> List<Rect> {
+  var is_wanted_over = List.filled(layers.size, List.filled(layers.size, false))
+  for Pair { upper, lower } in wanted {
+    is_wanted_over[upper][lower] = layers[upper].rect.shares_columns(layers[lower].rect)
+  }
+
+  var rects = layers.map(layer => layer.rect)
+  var is_placed = layers.map(layer => layer.rank is :pinned)
+  var left = List.filled_by(layers.size, i => Size(i)), uppers = List<Rect>()
+  left.sort_by(i => (layers[i].row(), Int(layers[i].rank)))
+  while left.find_min_by(i => layers[i].row()) is some(highest) {
+    ready = left.find_where(i => {
+      not left.any(j => layers[j].stays_over(layers[i]) or is_wanted_over[j][i])
+    })
+
+    next = left.remove(ready else highest)
+    if not is_placed[next] {
+      rects[next].y = arrange.first_free_row(rects, is_placed, grid.under_all(uppers, rects[next]))
+      is_placed[next] = true
+    }
+
+    uppers.push(rects[next])
+  }
+
+  rects
+}
