@@ -7,6 +7,7 @@ import ./arrange { Piece, Stance }
 import ./flow { Item }
 import ./grid { Column, Height, Rect, Width, all_apart, apart, is_above, same_but_row }
 import ./hand_order { HandOrder, Pair }
+import ./restack { Layer, Rank }
 
 pub table Screen | columns: Width {
   wide           | 12

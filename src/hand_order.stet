@@ -82,6 +82,22 @@ pub fn Pair.without(self, index: Size) -> Pair? {
   }
 }
 
+// Adds the `earlier` pairs to those that are `kept`, but for any that would lead in a circle, which
+// no wrap could lay out.
+pub fn joined(kept: [Pair], earlier: [Pair], size: Size) -> List<Pair> {
+  var leads_to = List.filled(size, List.filled(size, false))
+  for pair in kept + earlier { leads_to[pair.upper][pair.lower] = true }
+  for via in 0..size {
+    onward = copy leads_to[via]
+    for edit reached in leads_to {
+      if not reached[via] { continue }
+      for i, is_reached in onward { reached[i] = reached[i] or is_reached }
+    }
+  }
+
+  kept + earlier.filter(pair => not leads_to[pair.lower][pair.upper])
+}
+
 // Wraps the items as `flow` does, but so that none of these pairs is reversed. `anchor_row` gives
 // the row that a hand-moved item would return to.
 pub fn wrap(

@@ -136,3 +136,12 @@ test "a board that was saved without an order has the one that it stands in" {
   send(edit opened, [resized("a", 3, 1)])
   expect picture(opened, :medium) == "aaabbb/dddccc"
 }
+
+test "an earlier pair isn't set again if it would lead in a circle" {
+  pairs = [(0, 1), (1, 2), (2, 0), (2, 3)].map(((upper, lower)) => Pair {
+    upper: u8(upper),
+    lower: u8(lower),
+  })
+
+  expect joined(pairs[..1], pairs[1..], 4) == [pairs[0], pairs[3]]
+}

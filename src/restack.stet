@@ -29,8 +29,9 @@ pub fn restack(layers: [Layer], wanted: [Pair]) -> List<Rect> {
   var rects = layers.map(layer => layer.rect)
   var is_placed = layers.map(layer => layer.rank is :pinned)
   var left = List.filled_by(layers.size, i => Size(i)), uppers = List<Rect>()
-  left.sort_by(i => (layers[i].row(), Int(layers[i].rank)))
-  while left.find_min_by(i => layers[i].row()) is some(highest) {
+  loop {
+    left.sort_by(i => (rects[i].y, Int(layers[i].rank)))
+    highest = left.find_min_by(i => layers[i].row()) else return rects
     ready = left.find_where(i => {
       not left.any(j => layers[j].stays_over(layers[i]) or is_wanted_over[j][i])
     })
@@ -41,8 +42,13 @@ pub fn restack(layers: [Layer], wanted: [Pair]) -> List<Rect> {
       is_placed[next] = true
     }
 
-    uppers.push(rects[next])
+    // Those that it pushes down ask for their new rows.
+    upper = rects[next]
+    uppers.push(upper)
+    for i in left {
+      if not is_placed[i] and upper.shares_columns(rects[i]) {
+        rects[i].y = max(rects[i].y, upper.bottom())
+      }
+    }
   }
-
-  rects
 }

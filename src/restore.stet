@@ -62,6 +62,17 @@ pub fn Board.bring_back(edit self, was: Tile) {
 // size.
 pub type Wish = stay | size(Slot) | place(Slot)
 
+pub fn Wish.slot(self) -> Slot? {
+  match self {
+    :stay => none
+    :size(was) | :place(was) => was
+  }
+}
+
+pub fn Wish.follows_wide(self) -> Bool {
+  @slot() is some(was) and was.adjustment is not :anchored(_)
+}
+
 // A size comes with its column, since a resize may have shifted the tile.
 fn Wish.applied_to(self, rect: Rect, screen: Screen) -> Rect {
   asked = match self {
@@ -113,4 +124,47 @@ pub fn Board.put_back_on_wide(edit self, wishes: [Wish], is_firm: [Bool]) {
 
   @set_rects(:wide, arrange.arrange(pieces))
   @tiles = List.filled_by(wishes.size, i => @tiles[i].granted(:wide, wishes[i], @revision))
+}
+
+// Grants a wish for each tile, on a narrower screen. Those that get a place back swap their pairs
+// for the `earlier` ones, as far as the other tiles' order allows.
+pub fn Board.put_back(edit self, screen: Screen, wishes: [Wish], earlier: [Pair]) {
+  require screen is not :wide and wishes.size == @tiles.size
+
+  kept = @ordered_pairs(screen).filter(pair => not places_either(wishes, pair))
+  returning = earlier.filter(pair => places_either(wishes, pair))
+  layers = List.filled_by(wishes.size, i => @tiles[i].layer(screen, wishes[i]))
+  rects = restack.restack(layers, kept + returning)
+  pairs = hand_order.joined(
+    kept.filter(pair => not pair.is_reversed(rects)),
+    returning.filter(pair => not pair.is_reversed(rects)),
+    @tiles.size,
+  )
+
+  @set_order(screen, :as_it_stands)
+  @set_rects(screen, rects)
+  @tiles = List.filled_by(wishes.size, i => @tiles[i].granted(screen, wishes[i], @revision))
+  @set_order(screen, :recorded(pairs))
+}
+
+fn places_either(wishes: [Wish], pair: Pair) -> Bool {
+  wishes[pair.upper] is :place(_) or wishes[pair.lower] is :place(_)
+}
+
+fn Tile.layer(self, screen: Screen, wish: Wish) -> Layer {
+  Slot { rect: now, adjustment, .. } = @on(screen)
+  if @is_pinned { return Layer { rect: now, was: now, rank: :pinned } }
+  rank: Rank = if wish is not :stay {
+    :put_back
+  } else if adjustment is :anchored(_) {
+    :hand_moved
+  } else {
+    :other
+  }
+
+  Layer {
+    rect: wish.applied_to(now, screen),
+    was: if wish is :place(_) { none } else { now },
+    rank,
+  }
 }

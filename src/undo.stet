@@ -1,7 +1,9 @@
 // Takes back one revision, and keeps what has been done since.
-import ./board { Board, Identity, Screen, Tile, TileId, Wish }
+import ./board { Board, Change, Extent, Identity, Position, Screen, Slot, Tile, TileId, Wish }
+import ./hand_order { Pair }
 import ./history { Effect, Kind, Standing }
 import ./merge { Outcome, Reason, Skipped, narrower_screens }
+import ./grid { Rect }
 
 // A revision to take back.
 pub data Undo {
@@ -38,11 +40,13 @@ fn take_back(edit board: Board, given: Undo) -> Map<Identity, Reason> {
   wide_before = board.layout(:wide)
   board.start_revision()
   refused = remove_and_return(edit board, given)
-  newcomers = put_back_on_wide(edit board, given, refused)
+  placed = put_back_on_wide(edit board, given, refused)
   is_wide_changed =
     board.layout(:wide) != wide_before or board.tiles.any(tile => tile.added_in == board.revision)
   for screen in narrower_screens {
-    if is_wide_changed { board.follow_wide(screen, newcomers) }
+    var newcomers = if is_wide_changed { copy placed } else { Set<TileId>() }
+    is_behind = put_back_by_hand(edit board, given, refused, screen, edit newcomers)
+    if is_wide_changed or is_behind { board.follow_wide(screen, newcomers) }
   }
 
   refused
@@ -111,9 +115,9 @@ fn Undo.wish(self, tile: Identity, screen: Screen) -> Wish {
 fn put_back_on_wide(edit board: Board, given: Undo, refused: Map<Identity, Reason>) -> Set<TileId> {
   wishes = given.wishes(board, :wide, refused)
   is_firm = board.tiles.map(tile => given.later.has(tile.identity(), :moved, :wide))
-  var newcomers = Set<TileId>()
+  var placed = Set<TileId>()
   for i, wish in wishes {
-    if wish is :place(_) { newcomers.add(board.tiles[i].id) }
+    if wish is :place(_) { placed.add(board.tiles[i].id) }
 
     // Such a tile holds its row. So it goes alone, or what the others push would jump past it.
     if wish.widens(board.tiles[i].wide.rect) {
@@ -126,5 +130,81 @@ fn put_back_on_wide(edit board: Board, given: Undo, refused: Map<Identity, Reaso
 
   board.put_back_on_wide(wishes, is_firm)
   board.close_all_gaps()
-  newcomers
+  placed
+}
+
+// Gives tiles back their adjustments on a narrower screen. Returns whether any is to follow wide,
+// and so needs the screen to be wrapped.
+fn put_back_by_hand(
+  edit board: Board,
+  given: Undo,
+  refused: Map<Identity, Reason>,
+  screen: Screen,
+  edit newcomers: Set<TileId>,
+) -> Bool {
+  asked = given.wishes(board, screen, refused)
+  pairs = given.earlier_pairs(board, screen, refused)
+  for i, wish in asked {
+    if not wish.follows_wide() { continue }
+    if board.tiles[i].on(screen).adjustment is :anchored(_) { newcomers.add(board.tiles[i].id) }
+    board.reset(screen, i)
+  }
+
+  // A hand-moved tile can only get its order back if the newcomers in it go back too.
+  var partners = Set<TileId>()
+  for Pair { upper, lower } in pairs {
+    for (i, j) in [(upper, lower), (lower, upper)] {
+      if asked[i] is :place(_)
+          and not asked[i].follows_wide()
+          and newcomers.swap_remove(board.tiles[j].id) {
+        partners.add(board.tiles[j].id)
+      }
+    }
+  }
+
+  wishes = List.filled_by(asked.size, i => {
+    given.before_wrap(board.tiles[i], screen, asked[i], partners.has(board.tiles[i].id))
+  })
+
+  if wishes.any(wish => wish is not :stay) { board.put_back(screen, wishes, pairs) }
+  asked.any(wish => wish.follows_wide())
+}
+
+// The wrap finds the place of a tile that follows wide. Until then it only needs any size that it
+// had by hand, and if it's a partner, its old position.
+fn Undo.before_wrap(self, tile: Tile, screen: Screen, asked: Wish, is_partner: Bool) -> Wish {
+  slot = asked.slot() else tile.on(screen)
+  if slot.adjustment is :anchored(_) { return asked }
+
+  var change = Change { extent: Extent { w: slot.rect.w, h: slot.rect.h } }
+  if is_partner and @earlier.find_same(tile.identity()) is some(index) {
+    Rect { x, y, .. } = @earlier.tiles[index].on(screen).rect
+    change.position = Position { x, y }
+  }
+
+  changed = Slot { ..slot, rect: change.applied_to(tile.on(screen).rect, screen) }
+  if is_partner { return :place(changed) }
+  if asked is not :stay and slot.adjustment is :sized { :size(changed) } else { :stay }
+}
+
+// Returns the pairs that were set before the revision, numbered for this board. It leaves out the
+// tiles that have been given another place since.
+fn Undo.earlier_pairs(
+  self,
+  board: Board,
+  screen: Screen,
+  refused: Map<Identity, Reason>,
+) -> List<Pair> {
+  indexes = @earlier.tiles.map(was => {
+    tile = was.identity()
+    has_new_place = refused.has(tile)
+      or @later.has(tile, :moved, screen)
+      or @later.has(tile, :reset, screen)
+      or (@later.has(tile, :moved, :wide) and was.on(screen).adjustment is not :anchored(_))
+    if has_new_place { none } else { board.find_same(tile) }
+  })
+
+  @earlier.ordered_pairs(screen).filter_map(pair => {
+    some(Pair { upper: u8(try indexes[pair.upper]), lower: u8(try indexes[pair.lower]) })
+  })
 }

@@ -124,3 +124,60 @@ test "a later move isn't pushed down by a tile that grows back, unless it was un
   expect canceled.undo(6) == "" and canceled.undo(4) == "" and canceled.undo(3) == ""
   expect rows(canceled.board) == "a0 b0 d1 c2"
 }
+
+// At revision 2, narrow is a0 b1 d2* c3.
+fn with_hand_move() -> Timeline {
+  var line = four_tiles()
+  line.send([moved("d", 0, 2)], :narrow)
+  line
+}
+
+test "a hand-moved tile gets back its place among the others, though their rows have changed" {
+  var line = with_hand_move()
+  line.send([each(Step.remove("d"), Step.reset("d"), moved("d", 0, 0))], :narrow)
+  line.send([resized("a", 6, 5)])
+  expect line.undo(3) == "" and rows(line.board, :narrow) == "a0 b5 d6* c7"
+}
+
+test "it goes back between tiles that return with it" {
+  var line = with_hand_move()
+  line.send(["a", "b", "c", "d"].map(id => Step.remove(id)))
+  line.send([added("e", 6)])
+  expect line.undo(3) == "" and rows(line.board, :narrow) == "a0 b1 d2* c3 e4"
+}
+
+test "the other tiles keep an order that was set since" {
+  var line = with_hand_move()
+  line.send([:remove("d")])
+  line.send([moved("c", 0, 0)], :narrow)
+  expect line.undo(3) == "" and rows(line.board, :narrow) == "c0* a1 b2 d3*"
+}
+
+test "the top row stays with a later move, but not with a tile that only rose into it" {
+  var line = with_hand_move()
+  line.send([moved("c", 0, 0), moved("d", 0, 0)], :narrow)
+  line.send([:remove("d")])
+  (step, expected) = each((moved("c", 0, 0), "c0* d1* a2 b3"), (Step.reset("b"), "d0* c1* a2 b3"))
+  line.send([step], :narrow)
+  expect line.undo(4) == "" and rows(line.board, :narrow) == expected
+}
+
+test "a size that was set by hand goes or comes back, and the tile keeps its order" {
+  var line = with_hand_move()
+  for h in [2, 3] { line.send([resized("c", 2, h)], :narrow) }
+  line.send([added("e", 6)])
+  expect line.undo(4) == "" and rows(line.board, :narrow) == "a0 b1 d2* c3* e5"
+  expect line.undo(3) == "" and rows(line.board, :narrow) == "a0 b1 d2* c3 e4"
+}
+
+test "a pair that stands side by side outlasts an undo, and returns with its tile" {
+  var line = four_tiles(3)
+  line.send([moved("d", 0, 1)], :medium)
+  line.send([resized("b", 3, 1)], :medium)
+  line.send([resized("a", 3, 2)])
+  line.send([:remove(each("b", "d"))])
+  line.send([moved("a", 0, 0)], :narrow)
+  expect line.undo(5) == ""
+  line.send([resized("a", 3, 1)])
+  expect picture(line.board, :medium) == "aaabbb/dddccc"
+}
