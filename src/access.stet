@@ -65,3 +65,10 @@ pub fn Member.history(self, state: State, from: Size = 0) -> List<Entry> {
   rows = state.entries.all().under(@reader.owner).from((@reader.owner, from)).values()
   rows.map(row => copy (row.read(@reader) else panic("an entry is stored under another's id")))
 }
+
+// Returns the board that an edit or an undo in the history was made from.
+pub fn Member.board_before(self, state: State, revision: Size) -> Board {
+  stored =
+    state.earlier_boards.get((@reader.owner, revision)) else panic("an edit has no earlier board")
+  stored.read(@reader) else panic("a board is stored under another's id")
+}

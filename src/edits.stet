@@ -8,16 +8,18 @@ import server/verbs { Verbs }
 import ./access { Member }
 import ./board { Board, Change, Extent, Placement, Position, Screen, TileId, Title, max_tiles }
 import ./grid { Column, Height, Rect, Width }
-import ./history { Effect, Entry }
+import ./history { Effect, Entry, Standing }
 import ./intent { Seen }
 import ./merge { Edit, NewTile, Outcome, Skipped, Step }
 import ./state { State, database }
+import ./undo { Undo }
 import ./view { View }
 
 pub fn add_routes(edit router: http.Router<Text>) {
   router.with(http.Options { max_body: 2 << 20, cpu: 1s }, group => {
     group.write("POST /dashboards/:id/edits", post_actions)
     group.write("POST /dashboards/:id/layouts", post_layout)
+    group.write("POST /dashboards/:id/undo", post_undo)
   })
 
   router.write("PUT /dashboards/:id/pins/:tile", pin)
@@ -195,11 +197,12 @@ fn save(caller: SignedIn<Text>, request: Request, id: Str, given: Edit) -> Respo
   database.write(request, caller, (state, tx) => {
     member = access.writer_of(state, tx, id)
     member.permit(:rearrange)
-    var board = member.board(state)
-    if given.base > board.revision {
+    earlier = member.board(state)
+    if given.base > earlier.revision {
       fail error.conflict("The dashboard has no such revision.", code: "unknown_base")
     }
 
+    var board = copy earlier
     Outcome { effects, skipped } = merge.merge(edit board, given)
     entry = Entry {
       revision: board.revision,
@@ -209,10 +212,55 @@ fn save(caller: SignedIn<Text>, request: Request, id: Str, given: Edit) -> Respo
       effects,
     }
 
-    state.record(id, entry)
+    state.record(id, entry, earlier)
     dashboard = format.Flat(store_board(edit state, member, id, board))
     http.json_of(200, Merged { dashboard, skipped })
   })
+}
+
+data UndoBody is Json { revision: Size }
+
+fn post_undo(caller: SignedIn<Text>, request: Request, id: Str, body: UndoBody) -> Response {
+  database.write(request, caller, (state, tx) => {
+    member = access.writer_of(state, tx, id)
+    member.permit(:rearrange)
+    earlier = member.board(state)
+    if body.revision > earlier.revision {
+      fail error.conflict("The dashboard has no such revision.", code: "unknown_revision")
+    }
+
+    given = undo_of(state, member, body.revision)
+    var board = copy earlier
+    Outcome { effects, skipped } = undo.undo(edit board, given)
+    entry = Entry {
+      revision: board.revision,
+      by: tx.user_id,
+      at: tx.now,
+      screen: given.screen,
+      undoes: body.revision,
+      effects,
+    }
+
+    state.record(id, entry, earlier)
+    dashboard = format.Flat(store_board(edit state, member, id, board))
+    http.json_of(200, Merged { dashboard, skipped })
+  })
+}
+
+fn undo_of(state: State, member: Member, revision: Size) -> Undo {
+  entries = member.history(state, from: revision)
+  if entries.first() is not some(undone) or undone.revision != revision {
+    fail error.new(410, "That revision isn't in the history.", code: "not_in_history")
+  }
+
+  screen = undone.screen
+    else fail error.new(422, "A pin or an unpin can't be undone.", code: "not_an_edit")
+  Undo {
+    screen,
+    effects: Set.of(undone.effects),
+    earlier: member.board_before(state, revision),
+    later: Standing(revision, entries[1..]),
+  }
 }
 
 // Returns the dashboard to reply with, which is the one that was stored.

@@ -36,6 +36,8 @@ pub type State {
   pub seats: store.Table<(Text, Text), Role, store.InMemory, SeatIndexes> = store.Table(),
   // The latest revisions, by dashboard and number.
   pub entries: store.Table<(Text, Int), Private<Entry>> = store.Table(),
+  // The board that each of those was made from, if it can be undone.
+  pub earlier_boards: store.Table<(Text, Int), Private<Board>> = store.Table(),
 }
 
 pub State is store.Tables
@@ -46,18 +48,21 @@ pub fn State.role(self, dashboard_id: Str, user: Str) -> Role? { @seats.get((das
 
 pub fn State.remove_dashboard(edit self, id: Str) {
   // A new table won't compile until it's listed here.
-  State { dashboards: _, boards: _, seats: _, entries: _ } = self
+  State { dashboards: _, boards: _, seats: _, entries: _, earlier_boards: _ } = self
   @dashboards.remove(id)
   @boards.remove(id)
   _ = @seats.remove_range(:under(id))
   _ = @entries.remove_range(:under(id))
+  _ = @earlier_boards.remove_range(:under(id))
 }
 
 // Adds a revision to a dashboard's history, in place of the oldest if that's full.
-pub fn State.record(edit self, id: Str, take entry: Entry) {
+pub fn State.record(edit self, id: Str, take entry: Entry, take earlier: Board? = none) {
   revision = entry.revision
   @entries.insert((id, revision), Private(id, entry))
   @entries.remove((id, revision - max_entries))
+  if take earlier is some(board) { @earlier_boards.insert((id, revision), Private(id, board)) }
+  @earlier_boards.remove((id, revision - max_entries))
 }
 
 const max_dashboards = 1_000
@@ -86,7 +91,7 @@ pub State is saved_state.Stored {
 
   fn rules(before: State, after: State, edit tx: Tx) {
     // A new table won't compile until it's listed here.
-    State { dashboards, boards, seats, entries } = after
+    State { dashboards, boards, seats, entries, earlier_boards } = after
 
     by_owner = dashboards.all_changes(before.dashboards, (id, was, _) => {
       was is none or before.role(id, tx.user_id) == :owner
@@ -135,7 +140,8 @@ pub State is saved_state.Stored {
     is_recorded = boards.all_changes(before.boards, (id, was, now) => {
       reader = private_rows.read_as(id)
       earlier = board_in(was, reader) else return true
-      later = board_in(now, reader) else return entries.count_under(id) == 0
+      later = board_in(now, reader)
+        else return entries.count_under(id) == 0 and earlier_boards.count_under(id) == 0
       if later.revision == earlier.revision { return true }
       row = entries.get((id, later.revision)) else return false
       row.read(reader)?.by == tx.user_id

@@ -77,13 +77,11 @@ fn may_edit(user: Str, board: Board, change: fn(edit Board)) -> Bool {
 
 fn save(edit state: State, board: Board, by: Str) {
   state.boards.put("ops", Private("ops", board))
-  state.record("ops", Entry {
-    revision: board.revision,
-    by,
-    at: Moment.epoch(),
-    screen: :wide,
-    effects: [],
-  })
+  state.record(
+    "ops",
+    Entry { revision: board.revision, by, at: Moment.epoch(), screen: :wide, effects: [] },
+    Board(),
+  )
 }
 
 test "only an editor or an owner changes a layout" {
@@ -148,6 +146,10 @@ test "a revision is recorded under its author's name, until its dashboard is del
   expect is_allowed(edited, "ann", state => state.remove_dashboard("ops"))
   expect not is_allowed(edited, "ann", state => {
     state.remove_dashboard("ops")
-    state.entries = copy edited.entries
+    if each(false, true) {
+      state.entries = copy edited.entries
+    } else {
+      state.earlier_boards = copy edited.earlier_boards
+    }
   })
 }
