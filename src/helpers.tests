@@ -1,4 +1,5 @@
 // What the tests of layouts share.
+import random
 import ./board { Board, Change, Extent, Position, Screen, Tile, TileId }
 import ./grid { Column, Height, Rect, Width }
 import ./intent { Seen }
@@ -56,6 +57,19 @@ pub fn moved(id: TileId, x: Column, y: Size) -> Step {
 
 pub fn resized(id: TileId, w: Width, h: Height) -> Step {
   :place([(id, Change { extent: Extent { w, h } })])
+}
+
+pub fn drawn_step(edit rng: random.Rng, screen: Screen, tile_count: Int) -> Step {
+  id: TileId = "t{rng.below(tile_count)}"
+  (w, h) = ([1, 1, 2, 3, 3, 4, 5, 6][rng.below(8)], rng.below(3) + 1)
+  match rng.below(12) {
+    0 => :remove(id)
+    1..=2 => added(id, w, h)
+    3..=4 if screen is not :wide => :reset(id)
+    3..=9 if screen is :wide => resized(id, w, h)
+    10 => resized(id, min(w, screen.columns), h)
+    else => moved(id, rng.below(screen.columns), rng.below(tile_count))
+  }
 }
 
 // What follows checks the rules cell by cell, with none of the code's geometry.

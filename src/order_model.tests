@@ -3,7 +3,7 @@
 import random
 import ./board { Board, Screen, TileId }
 import ./helpers {
-  added, expect_order_kept, expect_tidy, is_anchored, moved, order_on, resized, stacked,
+  added, drawn_step, expect_order_kept, expect_tidy, is_anchored, moved, order_on, resized, stacked,
 }
 import ./merge { Edit, Skipped, Step }
 
@@ -95,19 +95,6 @@ fn follow(
 
   expect Set.of(order_on(after, screen)) == pairs
   expect_order_kept(before, after, screen, newcomers, pairs)
-}
-
-fn drawn_step(edit rng: random.Rng, screen: Screen, tile_count: Int) -> Step {
-  id: TileId = "t{rng.below(tile_count)}"
-  (w, h) = ([1, 1, 2, 3, 3, 4, 5, 6][rng.below(8)], rng.below(3) + 1)
-  match rng.below(12) {
-    0 => :remove(id)
-    1..=2 => added(id, w, h)
-    3..=4 if screen is not :wide => :reset(id)
-    3..=9 if screen is :wide => resized(id, w, h)
-    10 => resized(id, min(w, screen.columns), h)
-    else => moved(id, rng.below(screen.columns), rng.below(tile_count))
-  }
 }
 
 // A session begins with a few edits of the narrower screens, and then mostly leaves them alone, so

@@ -1,0 +1,241 @@
+// Plays drawn sessions of edits, pins and undos, beside a plain model from README.md's words. The
+// model keeps its own history, and works out for itself which changes stand.
+import random
+import ./board { Board, Screen, Slot, Tile }
+import ./helpers {
+  added, drawn_step, expect_order_kept, expect_tidy, is_anchored, looks_the_same, order_on, stacked,
+}
+import ./history { Kind }
+import ./merge { Step }
+import ./timeline { Timeline }
+
+// A tile's id, and the revision that first added it.
+data Key { id: Text, first: Int }
+
+// A revision, and the tiles that there were before it.
+data Past { screen: Screen?, undoes: Int = 0, deeds: Set<(Key, Kind)>, live: Set<Key> }
+
+data Model {
+  line: Timeline = Timeline {},
+  past: Map<Int, Past> = Map(),
+  added_in: Map<Key, Int> = Map(),  // When each live tile was added or brought back.
+}
+
+fn Model.live(self) -> Set<Key> { Set.of(@added_in.keys()) }
+
+fn Model.key(self, id: Str) -> Key? {
+  @added_in.keys().first_where(key => key.id == id).map(key => copy key)
+}
+
+fn tile_in(board: Board, id: Str) -> Tile { board.tiles[board.find(id) else panic("it's gone")] }
+
+fn Model.record(edit self, take past: Past) {
+  revision = @line.board.revision
+  listed = history.listed(@line.entries[revision - 1].effects)
+  expect Set.of(listed.map(one => (Text(one.tile), one.change)))
+    == Set.of(past.deeds.map(((key, kind)) => (copy key.id, kind)))
+  for screen in Screen.all {
+    expect_tidy(@line.board, screen, Set.of(@live().map(key => copy key.id)))
+  }
+
+  @past[revision] = past
+}
+
+fn Model.send(edit self, steps: List<Step>, screen: Screen, base: Size) {
+  revision = @line.board.revision + 1
+  var past = Past { screen, deeds: Set(), live: @live() }
+  for step in steps {
+    (id, kind) = match step {
+      :add(new) => (Text(new.id), Kind.added)
+      :remove(id) => (Text(id), Kind.removed)
+      :reset(id) => (Text(id), Kind.reset)
+      :place(wanted) =>
+        (Text(wanted[0].0), if wanted[0].1.extent is none { Kind.moved } else { Kind.resized })
+    }
+
+    if (@key(id) is none) != (kind is :added) { continue }
+    key = @key(id) else Key { id, first: revision }
+    if kind is :added { @added_in[key] = revision }
+    if base < @added_in[key] < revision or @is_pinned(key) { continue }
+    if kind is :removed { _ = @added_in.swap_remove(key) }
+    past.deeds.add((key, kind))
+  }
+
+  @line.send(steps, screen, base)
+  @record(past)
+}
+
+fn Model.is_pinned(self, key: Key) -> Bool {
+  @added_in.has(key) and @line.board.tiles.any(tile => tile.id == key.id and tile.is_pinned)
+}
+
+fn Model.toggle_pin(edit self, key: Key) {
+  @line.toggle_pin(key.id)
+  kind: Kind = if @is_pinned(key) { :pinned } else { :unpinned }
+  @record(Past { screen: none, deeds: Set.of([(key, kind)]), live: @live() })
+}
+
+fn swapped(kind: Kind) -> Kind {
+  if kind is :added { :removed } else if kind is :removed { :added } else { kind }
+}
+
+fn Model.is_undone(self, revision: Int, key: Key, kind: Kind) -> Bool {
+  @past.any((number, past) => {
+    past.undoes == revision
+      and past.deeds.has((key, swapped(kind)))
+      and not @is_undone(number, key, swapped(kind))
+  })
+}
+
+data Later { key: Key, kind: Kind, screen: Screen? }
+
+fn Model.standing(self, revision: Int) -> List<Later> {
+  var standing = List<Later>()
+  for number, past in @past {
+    for (key, kind) in past.deeds {
+      if past.undoes <= revision < number and not @is_undone(number, key, kind) {
+        standing.push(Later { key, kind, screen: past.screen })
+      }
+    }
+  }
+
+  standing
+}
+
+fn Model.undo(edit self, revision: Size) {
+  (undone, later, before) = (copy @past[revision], @standing(revision), copy @line.board)
+  left = copy (@past.get(revision + 1)?.live else @live())
+  (came, went) = (left.difference(undone.live), undone.live.difference(left))
+  var past = Past { screen: undone.screen, undoes: revision, deeds: Set(), live: @live() }
+  var reasons = Map<Text, Int>()
+  keys = Set.of(undone.deeds.map(((key, _)) => copy key)).keys()
+  for key in keys.sorted_by(one => went.has(one)) {
+    applies = [
+      later.any(one => one.key == key and one.kind is :removed),
+      @is_pinned(key),
+      went.has(key) and @key(key.id) is not none,
+      later.any(one => {
+        one.key == key
+          and one.kind is :moved | :resized | :reset
+          and (one.screen == undone.screen or came.has(key))
+      }),
+    ]
+
+    if applies.find(true) is some(first) {
+      reasons[key.id] = min(first, reasons.get(key.id) else first)
+      continue
+    }
+
+    if came.has(key) { _ = @added_in.swap_remove(key) }
+    if went.has(key) { @added_in[key] = before.revision + 1 }
+    for kind in Kind.all {
+      if undone.deeds.has((key, kind)) { past.deeds.add((key, swapped(kind))) }
+    }
+  }
+
+  names = ["missing", "pinned", "id_taken", "changed_since"]
+  expect @line.undo(revision)
+    == reasons.map((id, first) => "{id} {names[first]}").sorted().join(", ")
+  (earlier, after) = (@line.earlier[revision - 1], @line.board)
+  if later.is_empty() { expect looks_the_same(after, earlier) }
+  for screen in Screen.all {
+    put_back = Set.of(past.deeds.filter_map(((key, _)) => {
+      if screen == undone.screen or went.has(key) { some(copy key.id) } else { none }
+    }))
+
+    for key in @live() {
+      now = tile_in(after, key.id)
+      was = tile_in(if put_back.has(key.id) { earlier } else { before }, key.id)
+      expect_as_adjusted(was, now, screen)
+      if later.has(Later { key, kind: :moved, screen: :wide }) {
+        expect now.wide.rect.y <= tile_in(before, key.id).wide.rect.y
+      }
+
+      is_moved = put_back.has(key.id)
+        and [Kind.added, :moved, :reset].any(kind => past.deeds.has((key, kind)))
+      expect now.on(screen).moved_in
+        == if screen is not :wide and not is_anchored(now, screen) {
+          0
+        } else if is_moved {
+          after.revision
+        } else {
+          tile_in(before, key.id).on(screen).moved_in
+        }
+    }
+
+    if screen is not :wide and not later.is_empty() {
+      expect_others_in_order(before, after, screen, past, put_back)
+    }
+  }
+
+  @record(past)
+}
+
+fn expect_as_adjusted(was: Tile, now: Tile, screen: Screen) {
+  (from, to) = (was.on(screen), now.on(screen))
+  expect now.title == was.title and is_anchored(now, screen) == is_anchored(was, screen)
+  if was.is_pinned or now.is_pinned {
+    expect now == was
+  } else if screen is :wide or is_anchored(was, screen) {
+    expect to.rect.at_row(0) == from.rect.at_row(0)
+  } else {
+    size = if from.adjustment is :sized { from.rect } else { now.wide.rect }
+    expect to.adjustment == from.adjustment
+    expect to.rect.w == min(size.w, screen.columns) and to.rect.h == size.h
+  }
+}
+
+fn expect_others_in_order(
+  before: Board,
+  after: Board,
+  screen: Screen,
+  past: Past,
+  put_back: Set<Text>,
+) {
+  var free = copy put_back
+  for (key, kind) in past.deeds {
+    is_newcomer = after.find(key.id) is some(i) and not is_anchored(after.tiles[i], screen)
+    if kind is :removed or (past.screen == :wide and kind is :moved and is_newcomer) {
+      free.add(key.id)
+    }
+  }
+
+  (was_set, is_set) = (Set.of(order_on(before, screen)), Set.of(order_on(after, screen)))
+  for (upper, lower) in was_set.union(is_set) {
+    if free.has(upper) or free.has(lower) { continue }
+    has_passed_pin = (tile_in(after, upper).is_pinned or tile_in(after, lower).is_pinned)
+      and stacked(after, screen).has((lower, upper))
+    expect was_set.has((upper, lower)) and is_set.has((upper, lower)) != has_passed_pin
+  }
+
+  if put_back.is_empty() { expect_order_kept(before, after, screen, free, is_set) }
+}
+
+fn play(seed: Int) {
+  var rng = random.new(seed), model = Model {}
+  tile_count = rng.below(7) + 3
+  model.send(
+    List.filled_by(tile_count, i => added("t{i}", rng.below(6) + 1, rng.below(2) + 1)),
+    :wide,
+    0,
+  )
+  for _ in 0..40 {
+    latest = model.line.board.revision
+    match rng.below(16) {
+      0 => model.toggle_pin(model.key("t{rng.below(2)}") else continue)
+      1..=7 => {
+        revision = max(latest - rng.below([2, 4, 12][rng.below(3)]), 1)
+        if model.past[revision].screen is not none and (revision > 1 or latest > 5) {
+          model.undo(revision)
+        }
+      }
+      else => {
+        screen = Screen.all[rng.below(3)]
+        steps = List.filled_by(rng.below(4) + 1, _ => drawn_step(edit rng, screen, tile_count))
+        model.send(steps, screen, max(latest - rng.below(3), 1))
+      }
+    }
+  }
+}
+
+test "an undo takes back its own changes, and overrides none that stands" (seed: u32) { play(seed) }
