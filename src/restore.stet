@@ -135,19 +135,23 @@ pub fn Board.put_back(edit self, screen: Screen, wishes: [Wish], earlier: [Pair]
   returning = earlier.filter(pair => places_either(wishes, pair))
   layers = List.filled_by(wishes.size, i => @tiles[i].layer(screen, wishes[i]))
   rects = restack.restack(layers, kept + returning)
-  pairs = hand_order.joined(
-    kept.filter(pair => not pair.is_reversed(rects)),
-    returning.filter(pair => not pair.is_reversed(rects)),
-    @tiles.size,
-  )
-
-  @set_order(screen, :as_it_stands)
+  @set_order(screen, :recorded(kept.filter(pair => not pair.is_reversed(rects))))
   @set_rects(screen, rects)
   @tiles = List.filled_by(wishes.size, i => @tiles[i].granted(screen, wishes[i], @revision))
-  @set_order(screen, :recorded(pairs))
+  @set_again(screen, returning)
 }
 
-fn places_either(wishes: [Wish], pair: Pair) -> Bool {
+// Sets the order of these pairs too, but for any that's reversed or would lead in a circle.
+pub fn Board.set_again(edit self, screen: Screen, earlier: [Pair]) {
+  require screen is not :wide
+
+  (kept, rects) = (@ordered_pairs(screen), @rects(screen))
+  known = Set.of(kept)
+  missing = earlier.filter(pair => not known.has(pair) and not pair.is_reversed(rects))
+  @set_order(screen, :recorded(hand_order.joined(kept, missing, @tiles.size)))
+}
+
+pub fn places_either(wishes: [Wish], pair: Pair) -> Bool {
   wishes[pair.upper] is :place(_) or wishes[pair.lower] is :place(_)
 }
 

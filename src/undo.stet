@@ -1,5 +1,7 @@
 // Takes back one revision, and keeps what has been done since.
-import ./board { Board, Change, Extent, Identity, Position, Screen, Slot, Tile, TileId, Wish }
+import ./board {
+  Board, Change, Extent, Identity, Position, Screen, Slot, Tile, TileId, Wish, places_either,
+}
 import ./hand_order { Pair }
 import ./history { Effect, Kind, Standing }
 import ./merge { Outcome, Reason, Skipped, narrower_screens }
@@ -44,9 +46,13 @@ fn take_back(edit board: Board, given: Undo) -> Map<Identity, Reason> {
   is_wide_changed =
     board.layout(:wide) != wide_before or board.tiles.any(tile => tile.added_in == board.revision)
   for screen in narrower_screens {
-    var newcomers = if is_wide_changed { copy placed } else { Set<TileId>() }
-    is_behind = put_back_by_hand(edit board, given, refused, screen, edit newcomers)
-    if is_wide_changed or is_behind { board.follow_wide(screen, newcomers) }
+    put_back_on_narrower(
+      edit board,
+      given,
+      refused,
+      screen,
+      if is_wide_changed { placed } else { none },
+    )
   }
 
   refused
@@ -133,15 +139,16 @@ fn put_back_on_wide(edit board: Board, given: Undo, refused: Map<Identity, Reaso
   placed
 }
 
-// Gives tiles back their adjustments on a narrower screen. Returns whether any is to follow wide,
-// and so needs the screen to be wrapped.
-fn put_back_by_hand(
+// Gives tiles back what was adjusted by hand, and has the rest follow wide. `placed_on_wide` is
+// none if that layout hasn't changed.
+fn put_back_on_narrower(
   edit board: Board,
   given: Undo,
   refused: Map<Identity, Reason>,
   screen: Screen,
-  edit newcomers: Set<TileId>,
-) -> Bool {
+  placed_on_wide: Set<TileId>?,
+) {
+  var newcomers = copy (placed_on_wide else Set<TileId>())
   asked = given.wishes(board, screen, refused)
   pairs = given.earlier_pairs(board, screen, refused)
   for i, wish in asked {
@@ -166,8 +173,20 @@ fn put_back_by_hand(
     given.before_wrap(board.tiles[i], screen, asked[i], partners.has(board.tiles[i].id))
   })
 
+  is_new = board.tiles.map(
+    tile => newcomers.has(tile.id) and tile.on(screen).adjustment is not :anchored(_)
+  )
+  others = board.ordered_pairs(screen).filter(pair => {
+    not (places_either(wishes, pair) or is_new[pair.upper] or is_new[pair.lower])
+  })
+
   if wishes.any(wish => wish is not :stay) { board.put_back(screen, wishes, pairs) }
-  asked.any(wish => wish.follows_wide())
+  if placed_on_wide is not none or asked.any(wish => wish.follows_wide()) {
+    board.follow_wide(screen, newcomers)
+
+    // A tile may have been pushed past a pin only until the wrap.
+    board.set_again(screen, others)
+  }
 }
 
 // The wrap finds the place of a tile that follows wide. Until then it only needs any size that it

@@ -1,5 +1,5 @@
 import ./board { max_tiles }
-import ./helpers { added, looks_the_same, moved, picture, resized, rows }
+import ./helpers { added, looks_the_same, moved, order_on, picture, resized, rows }
 import ./merge { Step }
 import ./timeline { Timeline }
 
@@ -180,4 +180,15 @@ test "a pair that stands side by side outlasts an undo, and returns with its til
   expect line.undo(5) == ""
   line.send([resized("a", 3, 1)])
   expect picture(line.board, :medium) == "aaabbb/dddccc"
+}
+
+test "a tile that ends up on its own side of a pin keeps that order" {
+  var line = Timeline {}
+  line.send([added("a", 3), added("b", 3), added("p", 12)])
+  line.send([moved("a", 0, 0), moved("p", 0, 1)], :medium)
+  line.toggle_pin("p")
+  line.send([:remove("a")])
+  line.send([resized("b", 2, 1)])
+  expect line.undo(4) == "" and picture(line.board, :medium) == "aaabb./pppppp"
+  expect order_on(line.board, :medium).sorted() == [("a", "p"), ("b", "p")]
 }

@@ -140,7 +140,11 @@ fn Model.undo(edit self, revision: Size) {
   if later.is_empty() { expect looks_the_same(after, earlier) }
   for screen in Screen.all {
     put_back = Set.of(past.deeds.filter_map(((key, _)) => {
-      if screen == undone.screen or went.has(key) { some(copy key.id) } else { none }
+      if @added_in.has(key) and (screen == undone.screen or went.has(key)) {
+        some(copy key.id)
+      } else {
+        none
+      }
     }))
 
     for key in @live() {
