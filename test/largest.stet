@@ -28,6 +28,10 @@ data Action {
 
 Action is Json { kind as "type" }
 data Edit is Json { base: Int, screen: Text, actions: List<Action> }
+data Undo is Json { revision: Int }
+data Change { tile: Text }
+data Entry { changes: List<Change> }
+data History is Json { history: List<Entry> }
 
 // Starts the server, and waits until it says that it's ready.
 fn start() -> exec.Child {
@@ -138,6 +142,58 @@ fn widen_beside_hand_moved(api: web.Client) {
   }
 }
 
+// Takes back a change to every tile of a stack that was all moved by hand, with a later change
+// standing. Then it fills the history with revisions that replace every tile.
+fn undo_all(api: web.Client) {
+  id = api.post_json<Created>("/dashboards", `{"name":"Undo"}`).id
+  (edits, layouts, undos): (Url, Url, Url) =
+    ("/dashboards/{id}/edits", "/dashboards/{id}/layouts", "/dashboards/{id}/undo")
+  var before = stack(List.filled_by(max_tiles, i => Int(i)))
+  var set = timed(api, "add all", layouts, Rearranged { base: 0, before: [], after: before })
+  to_top = Action { kind: "move", x: 0, y: 0 }
+  for screen in ["medium", "narrow"] {
+    set = timed(api, "order {screen}", edits, for_all(screen, to_top))
+  }
+
+  for (screen, action) in [
+    ("wide", Action { kind: "resize", w: 1, h: 1 }),
+    ("wide", to_top),
+    ("medium", Action { kind: "reset" }),
+    ("wide", Action { kind: "remove" }),
+  ] {
+    revision = timed(api, action.kind, edits, for_all(screen, action)).revision
+    if action.kind == "remove" {
+      actions: List<Action> = [
+        Action { kind: "add", id: "x", w: 1, h: 1 },
+        Action { kind: "remove", id: "x" },
+      ]
+      _ = timed(api, "add and remove", edits, Edit { base: revision, screen, actions })
+    } else {
+      for method in ["PUT", "DELETE"] {
+        _ = api.request("/dashboards/{id}/pins/{tile_id(0)}", web.Request { method })
+      }
+    }
+
+    if timed(api, "undo {action.kind}", undos, Undo { revision }).layouts != set.layouts {
+      panic("an undo didn't put the tiles back")
+    }
+  }
+
+  for round in 1..=50 {
+    after = stack(List.filled_by(max_tiles, i => round * max_tiles + i))
+    base = api.get_json<Dashboard>("/dashboards/{id}").revision
+    _ = api.post_json<Dashboard>(layouts, json.encode(Rearranged { base, before, after }))
+    before = after
+  }
+
+  history = api.get_json<History>("/dashboards/{id}/history").history
+  if history.sum(entry => entry.changes.size) != 50 * 2 * max_tiles {
+    panic("the history isn't whole")
+  }
+
+  _ = api.request("/dashboards/{id}", web.Request { method: "DELETE" })
+}
+
 fn main() {
   url = settings.url("URL") else panic("URL isn't set")
   var api = web.Client { site: web.site(url) }, server = start()
@@ -182,6 +238,8 @@ fn main() {
 
   emptied = timed(api, "remove", edits, for_all("wide", Action { kind: "remove" }))
   if not emptied.layouts.narrow.tiles.is_empty() { panic("a removed tile is still there") }
+  undone = timed(api, "undo", "/dashboards/{id}/undo", Undo { revision: emptied.revision })
+  if undone.layouts != saved.layouts { panic("an undo didn't bring the tiles back") }
 
   // Every other team's writes wait for an edit, so no order of the tiles may make it much slower.
   in_order = time_beside_pins(api, i => i)
@@ -192,6 +250,7 @@ fn main() {
   }
 
   widen_beside_hand_moved(api)
+  undo_all(api)
 
   // On Windows, :term is a kill.
   if exec.stop(server, :term, 10s) is not :exited(0) and Process.system() is not :windows {
