@@ -106,12 +106,18 @@ pub Board is store.Row
 pub spec fn pinned(tiles: [Tile]) -> [Tile] { tiles.filter(tile => tile.is_pinned) }
 
 proof fn same_are_pinned(before: [Tile], after: [Tile]) {
-  require after.size == before.size and every i, was in before { is_same_tile(was, after[i]) }
+  require after.size == before.size
+    and every i, was in before { after[i] == was or not (was.is_pinned or after[i].is_pinned) }
   claim pinned(after) == pinned(before)
 
   if before.size > 0 {
     same_are_pinned(before[..before.size - 1], after[..after.size - 1])
   }
+}
+
+pub proof fn pinned_are_kept(before: [Tile], after: [Tile]) {
+  require pinned(after) == pinned(before)
+  claim every was in before { not was.is_pinned or after.has(was) }
 }
 
 pub spec fn ids_differ(tiles: [Tile]) -> Bool {
@@ -430,6 +436,7 @@ pub spec fn is_same_tile(was: Tile, now: Tile) -> Bool {
   now.id == was.id
     and now.title == was.title
     and now.added_in == was.added_in
+    and now.first_added_in == was.first_added_in
     and now.is_pinned == was.is_pinned
     and (not was.is_pinned or now == was)
 }

@@ -6,7 +6,9 @@ import server/http { Request, Response, SignedIn }
 import server/private_rows { Private }
 import server/verbs { Verbs }
 import ./access { Member }
-import ./board { Board, Change, Extent, Placement, Position, Screen, TileId, Title, max_tiles }
+import ./board {
+  Board, Change, Extent, Placement, Position, Screen, TileId, Title, max_tiles, pinned_are_kept,
+}
 import ./grid { Column, Height, Rect, Width }
 import ./history { Effect, Entry, Standing }
 import ./intent { Seen }
@@ -204,6 +206,7 @@ fn save(caller: SignedIn<Text>, request: Request, id: Str, given: Edit) -> Respo
 
     var board = copy earlier
     Outcome { effects, skipped } = merge.merge(edit board, given)
+    proof pinned_are_kept(earlier.tiles, board.tiles)
     entry = Entry {
       revision: board.revision,
       by: tx.user_id,
@@ -225,13 +228,10 @@ fn post_undo(caller: SignedIn<Text>, request: Request, id: Str, body: UndoBody) 
     member = access.writer_of(state, tx, id)
     member.permit(:rearrange)
     earlier = member.board(state)
-    if body.revision > earlier.revision {
-      fail error.conflict("The dashboard has no such revision.", code: "unknown_revision")
-    }
-
-    given = undo_of(state, member, body.revision)
+    given = undo_of(state, member, body.revision, earlier.revision)
     var board = copy earlier
     Outcome { effects, skipped } = undo.undo(edit board, given)
+    proof pinned_are_kept(earlier.tiles, board.tiles)
     entry = Entry {
       revision: board.revision,
       by: tx.user_id,
@@ -247,7 +247,13 @@ fn post_undo(caller: SignedIn<Text>, request: Request, id: Str, body: UndoBody) 
   })
 }
 
-fn undo_of(state: State, member: Member, revision: Size) -> Undo {
+fn undo_of(state: State, member: Member, revision: Size, latest: Size) -> Undo {
+  claim if revision > latest { fails }
+
+  if revision > latest {
+    fail error.conflict("The dashboard has no such revision.", code: "unknown_revision")
+  }
+
   entries = member.history(state, from: revision)
   if entries.first() is not some(undone) or undone.revision != revision {
     fail error.new(410, "That revision isn't in the history.", code: "not_in_history")

@@ -85,6 +85,8 @@ pub fn Pair.without(self, index: Size) -> Pair? {
 // Adds the `earlier` pairs to those that are `kept`, but for any that would lead in a circle, which
 // no wrap could lay out.
 pub fn joined(kept: [Pair], earlier: [Pair], size: Size) -> List<Pair> {
+  claim every pair in result { kept.has(pair) or earlier.has(pair) }
+
   var leads_to = List.filled(size, List.filled(size, false))
   for pair in kept + earlier { leads_to[pair.upper][pair.lower] = true }
   for via in 0..size {

@@ -18,9 +18,29 @@ fn Layer.stays_over(self, other: Layer) -> Bool {
   @was is some(mine) and other.was is some(theirs) and mine.is_over(theirs)
 }
 
+spec fn must_stay_above(upper: Layer, lower: Layer) -> Bool {
+  lower.rank is not :pinned and upper.was is some(a) and lower.was is some(b) and is_above(a, b)
+}
+
 // Returns where each layer ends up, with no gaps. It keeps the `wanted` pairs in order too, unless
 // they conflict with where the layers have been.
 pub fn restack(layers: [Layer], wanted: [Pair]) -> List<Rect> {
+  proved require placed_are_apart(
+    layers.map(layer => layer.rect),
+    layers.map(layer => layer.rank is :pinned),
+  )
+  claim result.size == layers.size and all_apart(result)
+  claim every i, layer in layers {
+    same_but_row(result[i], layer.rect) and (layer.rank is not :pinned or result[i] == layer.rect)
+  }
+
+  // Only a pinned layer is ever passed.
+  claim every i, upper in layers {
+    every j, lower in layers {
+      if must_stay_above(upper, lower) { not is_above(result[j], result[i]) }
+    }
+  }
+
   var is_wanted_over = List.filled(layers.size, List.filled(layers.size, false))
   for Pair { upper, lower } in wanted {
     is_wanted_over[upper][lower] = layers[upper].rect.shares_columns(layers[lower].rect)
@@ -30,6 +50,21 @@ pub fn restack(layers: [Layer], wanted: [Pair]) -> List<Rect> {
   var is_placed = layers.map(layer => layer.rank is :pinned)
   var left = List.filled_by(layers.size, i => Size(i)), uppers = List<Rect>()
   loop {
+    invariant rects.size == layers.size and placed_are_apart(rects, is_placed)
+    invariant every i, layer in layers {
+      same_but_row(rects[i], layer.rect)
+        and (layer.rank is not :pinned or (is_placed[i] and rects[i] == layer.rect))
+        and (left.has(i) or (is_placed[i] and uppers.has(rects[i])))
+    }
+
+    invariant every i, upper in layers {
+      every j, lower in layers {
+        if must_stay_above(upper, lower) and is_placed[j] {
+          is_placed[i] and not is_above(rects[j], rects[i])
+        }
+      }
+    }
+
     left.sort_by(i => (rects[i].y, Int(layers[i].rank)))
     highest = left.find_min_by(i => layers[i].row()) else return rects
     ready = left.find_where(i => {

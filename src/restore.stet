@@ -10,12 +10,29 @@ pub fn Board.find_same(self, tile: Identity) -> Size? {
 // count as deliberately moved on that screen.
 pub fn Board.go_back_to(edit self, earlier: Board, screen: Screen, moved: Set<Identity>) {
   require earlier.tiles.filter(tile => tile.is_pinned) == @tiles.filter(tile => tile.is_pinned)
+  claim @revision == old @revision + 1 and looks_like(self, earlier)
 
   revision = @revision + 1
   tiles = earlier.tiles.map(
     was => @restored(was, revision, if moved.has(was.identity()) { screen } else { none })
   )
+  proof same_are_pinned(earlier.tiles, tiles)
   self = Board { ..earlier, revision, tiles }
+}
+
+// The two have the same layouts, with the same adjustments and the same order set by hand.
+pub spec fn looks_like(board: Board, earlier: Board) -> Bool {
+  board.tiles.size == earlier.tiles.size and every screen: Screen {
+    (screen is :wide or board.order(screen) == earlier.order(screen))
+      and every i, was in earlier.tiles {
+        now = board.tiles[i]
+        now.identity() == was.identity()
+          and now.title == was.title
+          and now.is_pinned == was.is_pinned
+          and now.on(screen).rect == was.on(screen).rect
+          and now.on(screen).adjustment == was.on(screen).adjustment
+      }
+  }
 }
 
 // Returns a tile as it was, but with the revisions that a stale edit has to be compared with.
@@ -53,6 +70,11 @@ fn Slot.dated(self, screen: Screen, moved_in: Size) -> Slot {
 // Adds a removed tile again, at the bottom of each screen.
 pub fn Board.bring_back(edit self, was: Tile) {
   require @find(was.id) is none and @tiles.size < max_tiles
+  claim @tile(was.id) is some(new)
+    and new.identity() == was.identity()
+    and new.title == was.title
+    and new.added_in == @revision
+  claim every other: Str { other == was.id or @tile(other) == (old self).tile(other) }
 
   @add(was.id, was.title, was.wide.rect.w, was.wide.rect.h)
   @tiles[@tiles.size - 1].first_added_in = was.identity().first_added_in
@@ -90,6 +112,16 @@ pub fn Wish.widens(self, rect: Rect) -> Bool {
   self is :size(was) and (was.rect.x < rect.x or was.rect.x + was.rect.w > rect.x + rect.w)
 }
 
+// The tile has the column and size that were chosen for it, as far as any were on this screen.
+pub spec fn keeps_choices(was: Slot, now: Slot, screen: Screen) -> Bool {
+  match was.adjustment {
+    _ if screen is :wide => same_but_row(was.rect, now.rect)
+    :automatic => now.adjustment is :automatic
+    :sized => now.adjustment is :sized and now.rect.w == was.rect.w and now.rect.h == was.rect.h
+    :anchored(_) => now.adjustment is :anchored(_) and same_but_row(was.rect, now.rect)
+  }
+}
+
 // Records what was given back, once the tile is in its new place.
 fn Tile.granted(self, screen: Screen, wish: Wish, revision: Size) -> Tile {
   if @is_pinned { return self }
@@ -107,6 +139,14 @@ fn Tile.granted(self, screen: Screen, wish: Wish, revision: Size) -> Tile {
 // pins.
 pub fn Board.put_back_on_wide(edit self, wishes: [Wish], is_firm: [Bool]) {
   require wishes.size == @tiles.size, is_firm.size == @tiles.size
+  claim only_screen_differs(old @tiles, @tiles, :wide)
+  claim every i, was in old @tiles {
+    if was.is_pinned or is_firm[i] {
+      @tiles[i].wide.rect == was.wide.rect
+    } else {
+      keeps_choices(wishes[i].slot() else was.wide, @tiles[i].wide, :wide)
+    }
+  }
 
   pieces = List.filled_by(wishes.size, i => {
     (now, wish) = (@tiles[i].wide.rect, wishes[i])
@@ -130,6 +170,11 @@ pub fn Board.put_back_on_wide(edit self, wishes: [Wish], is_firm: [Bool]) {
 // for the `earlier` ones, as far as the other tiles' order allows.
 pub fn Board.put_back(edit self, screen: Screen, wishes: [Wish], earlier: [Pair]) {
   require screen is not :wide and wishes.size == @tiles.size
+  claim only_screen_differs(old @tiles, @tiles, screen)
+  claim every i, was in old @tiles {
+    was.is_pinned
+      or keeps_choices(wishes[i].slot() else was.on(screen), @tiles[i].on(screen), screen)
+  }
 
   kept = @ordered_pairs(screen).filter(pair => not places_either(wishes, pair))
   returning = earlier.filter(pair => places_either(wishes, pair))
@@ -138,12 +183,17 @@ pub fn Board.put_back(edit self, screen: Screen, wishes: [Wish], earlier: [Pair]
   @set_order(screen, :recorded(kept.filter(pair => not pair.is_reversed(rects))))
   @set_rects(screen, rects)
   @tiles = List.filled_by(wishes.size, i => @tiles[i].granted(screen, wishes[i], @revision))
+  proof same_are_pinned(old @tiles, @tiles)
   @set_again(screen, returning)
 }
 
 // Sets the order of these pairs too, but for any that's reversed or would lead in a circle.
 pub fn Board.set_again(edit self, screen: Screen, earlier: [Pair]) {
   require screen is not :wide
+  require earlier.all(
+    pair => pair.upper < @tiles.size and pair.lower < @tiles.size and pair.upper != pair.lower
+  )
+  claim @tiles == old @tiles
 
   (kept, rects) = (@ordered_pairs(screen), @rects(screen))
   known = Set.of(kept)

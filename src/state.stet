@@ -58,6 +58,8 @@ pub fn State.remove_dashboard(edit self, id: Str) {
 
 // Adds a revision to a dashboard's history, in place of the oldest if that's full.
 pub fn State.record(edit self, id: Str, take entry: Entry, take earlier: Board? = none) {
+  claim identical(self, State { ..old self, entries: @entries, earlier_boards: @earlier_boards })
+
   revision = entry.revision
   @entries.insert((id, revision), Private(id, entry))
   @entries.remove((id, revision - max_entries))

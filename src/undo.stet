@@ -1,6 +1,9 @@
 // Takes back one revision, and keeps what has been done since.
+part undo_terms
+
 import ./board {
-  Board, Change, Extent, Identity, Position, Screen, Slot, Tile, TileId, Wish, places_either,
+  Board, Change, Extent, Identity, Position, Screen, Slot, Tile, TileId, Wish, is_same_tile,
+  keeps_choices, looks_like, only_screen_differs, pinned, places_either,
 }
 import ./hand_order { Pair }
 import ./history { Effect, Kind, Standing }
@@ -17,6 +20,14 @@ pub data Undo {
 
 // Makes a new revision.
 pub fn undo(edit board: Board, given: Undo) -> Outcome {
+  claim board.revision == (old board).revision + 1
+  claim pinned(board.tiles) == pinned((old board).tiles)
+  claim if given.later.changes.is_empty() {
+    looks_like(board, given.earlier)
+  } else {
+    has_the_right_tiles(old board, board, given) and overrides_nothing(old board, board, given)
+  }
+
   refused = if given.later.changes.is_empty() {
     moves = given.effects.keys().filter(effect => effect.kind is :moved | :reset)
     board.go_back_to(given.earlier, given.screen, Set.of(moves.map(effect => copy effect.tile)))
@@ -39,6 +50,11 @@ fn once_by_id(refused: Map<Identity, Reason>) -> List<Skipped> {
 
 // Takes back only the revision's own changes. Returns the tiles that it had to leave alone.
 fn take_back(edit board: Board, given: Undo) -> Map<Identity, Reason> {
+  claim board.revision == (old board).revision + 1
+  claim pinned(board.tiles) == pinned((old board).tiles)
+  claim has_the_right_tiles(old board, board, given)
+  claim overrides_nothing(old board, board, given)
+
   wide_before = board.layout(:wide)
   board.start_revision()
   refused = remove_and_return(edit board, given)
@@ -61,9 +77,28 @@ fn take_back(edit board: Board, given: Undo) -> Map<Identity, Reason> {
 // The removals go first, since they free ids and room. Their gaps stay open for now, so that no
 // later move rises into the way of a tile that's put back.
 fn remove_and_return(edit board: Board, given: Undo) -> Map<Identity, Reason> {
+  claim board.revision == (old board).revision and pinned(board.tiles) == pinned((old board).tiles)
+  claim has_the_right_tiles(old board, board, given)
+  claim every was in (old board).tiles {
+    may_go(given, was.identity())
+      or (board.tile(was.id) == was and every screen: Screen {
+        may_put_back(given, was.identity(), screen) or stays(given, result, was.identity(), screen)
+      })
+  }
+
   var refused = Map<Identity, Reason>()
-  tiles = Set.of(given.effects.map(effect => copy effect.tile)).keys()
-  for tile in tiles.sorted_by(each => (given.has_removed(each), each.id[..])) {
+  var tiles = Set.of(given.effects.map(effect => copy effect.tile)).keys()
+  tiles.sort_by(tile => (given.has_removed(tile), tile.id[..]))
+  for done, tile in tiles {
+    invariant has_the_right_tiles(old board, board, given)
+    invariant every was in (old board).tiles {
+      key = was.identity()
+      is_blocked = given.has_removed(key) or is_changed_since(given, key, given.screen)
+      may_go(given, key)
+        or (board.tile(was.id) == was
+          and (refused.has(key) or not (is_blocked and tiles[..done].has(key))))
+    }
+
     if given.obstacle(board, tile) is some(reason) {
       refused[tile] = reason
     } else if given.has_removed(tile) and given.earlier.find_same(tile) is some(index) {
@@ -119,10 +154,21 @@ fn Undo.wish(self, tile: Identity, screen: Screen) -> Wish {
 
 // Returns the tiles that have asked for their old places.
 fn put_back_on_wide(edit board: Board, given: Undo, refused: Map<Identity, Reason>) -> Set<TileId> {
+  claim board.revision == (old board).revision and pinned(board.tiles) == pinned((old board).tiles)
+  claim every screen: Screen {
+    keeps_the_rest((old board).tiles, board.tiles, given, refused, screen)
+  }
+
+  claim lowers_no_move((old board).tiles, board.tiles, given)
+
   wishes = given.wishes(board, :wide, refused)
   is_firm = board.tiles.map(tile => given.later.has(tile.identity(), :moved, :wide))
   var placed = Set<TileId>()
   for i, wish in wishes {
+    invariant only_screen_differs((old board).tiles, board.tiles, :wide)
+    invariant keeps_the_rest((old board).tiles, board.tiles, given, refused, :wide)
+    invariant lowers_no_move((old board).tiles, board.tiles, given)
+
     if wish is :place(_) { placed.add(board.tiles[i].id) }
 
     // Such a tile holds its row. So it goes alone, or what the others push would jump past it.
@@ -148,10 +194,17 @@ fn put_back_on_narrower(
   screen: Screen,
   placed_on_wide: Set<TileId>?,
 ) {
+  claim board.revision == (old board).revision and pinned(board.tiles) == pinned((old board).tiles)
+  claim only_screen_differs((old board).tiles, board.tiles, screen)
+  claim keeps_the_rest((old board).tiles, board.tiles, given, refused, screen)
+
   var newcomers = copy (placed_on_wide else Set<TileId>())
   asked = given.wishes(board, screen, refused)
   pairs = given.earlier_pairs(board, screen, refused)
   for i, wish in asked {
+    invariant only_screen_differs((old board).tiles, board.tiles, screen)
+    invariant every j, was in (old board).tiles { asked[j] is not :stay or board.tiles[j] == was }
+
     if not wish.follows_wide() { continue }
     if board.tiles[i].on(screen).adjustment is :anchored(_) { newcomers.add(board.tiles[i].id) }
     board.reset(screen, i)

@@ -1,0 +1,91 @@
+// The terms that the claims in undo.stet are written in. None of this runs.
+//
+// `before` is the board that the undo arrived at.
+part of undo
+
+spec fn did(given: Undo, tile: Identity, kind: Kind) -> Bool {
+  given.effects.has(Effect { tile, kind })
+}
+
+spec fn stands(given: Undo, tile: Identity, kind: Kind, screen: Screen) -> Bool {
+  given.later.changes.has((Effect { tile, kind }, screen))
+}
+
+spec fn is_changed_since(given: Undo, tile: Identity, screen: Screen) -> Bool {
+  stands(given, tile, :moved, screen)
+    or stands(given, tile, :resized, screen)
+    or stands(given, tile, :reset, screen)
+}
+
+// The revision added the tile, and no later change to it stands.
+spec fn may_go(given: Undo, tile: Identity) -> Bool {
+  did(given, tile, :added) and every screen: Screen { not is_changed_since(given, tile, screen) }
+}
+
+// The revision removed a tile with this title, and no later removal of it stands.
+spec fn may_return(given: Undo, tile: Tile) -> Bool {
+  did(given, tile.identity(), :removed)
+    and (every screen: Screen { not stands(given, tile.identity(), :removed, screen) })
+    and given.earlier.tile(tile.id) is some(was)
+    and was.title == tile.title
+}
+
+// No other tile comes or goes, and one that returns is newly added.
+spec fn has_the_right_tiles(before: Board, after: Board, given: Undo) -> Bool {
+  every id: Str {
+    (was, now) = (before.tile(id), after.tile(id))
+    (was is some(first) and now is some(last) and is_same_tile(first, last))
+      or ((was is not some(gone) or may_go(given, gone.identity()))
+        and (now is not some(new) or (may_return(given, new) and new.added_in == after.revision)))
+  }
+}
+
+// The revision moved, resized or reset the tile on this screen, and no later change to it stands
+// there.
+spec fn may_put_back(given: Undo, tile: Identity, screen: Screen) -> Bool {
+  screen == given.screen
+    and (did(given, tile, :moved) or did(given, tile, :resized) or did(given, tile, :reset))
+    and not is_changed_since(given, tile, screen)
+}
+
+// Otherwise it keeps the column and size that it was given. And if its move on wide stands, it goes
+// no lower there.
+spec fn overrides_nothing(before: Board, after: Board, given: Undo) -> Bool {
+  every id: Str {
+    if before.tile(id) is some(was) and not may_go(given, was.identity()) {
+      after.tile(id) is some(now)
+        and (not stands(given, was.identity(), :moved, :wide) or now.wide.rect.y <= was.wide.rect.y)
+        and every screen: Screen {
+          may_put_back(given, was.identity(), screen)
+            or keeps_choices(was.on(screen), now.on(screen), screen)
+        }
+    }
+  }
+}
+
+// The undo has no wish for the tile on this screen.
+spec fn stays(given: Undo, refused: Map<Identity, Reason>, tile: Identity, screen: Screen) -> Bool {
+  refused.has(tile) or given.wish(tile, screen) is :stay
+}
+
+// The same tiles are there, and on this screen those that stay keep what was chosen for them.
+spec fn keeps_the_rest(
+  before: [Tile],
+  after: [Tile],
+  given: Undo,
+  refused: Map<Identity, Reason>,
+  screen: Screen,
+) -> Bool {
+  after.size == before.size and every i, was in before {
+    is_same_tile(was, after[i])
+      and if stays(given, refused, was.identity(), screen) {
+        keeps_choices(was.on(screen), after[i].on(screen), screen)
+      }
+  }
+}
+
+spec fn lowers_no_move(before: [Tile], after: [Tile], given: Undo) -> Bool {
+  after.size == before.size and every i, was in before {
+    if stands(given, was.identity(), :moved, :wide) { after[i].wide.rect.y <= was.wide.rect.y }
+  }
+}
