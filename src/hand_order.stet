@@ -86,6 +86,7 @@ pub fn Pair.without(self, index: Size) -> Pair? {
 // no wrap could lay out.
 pub fn joined(kept: [Pair], earlier: [Pair], size: Size) -> List<Pair> {
   claim every pair in result { kept.has(pair) or earlier.has(pair) }
+  claim every pair in kept { result.has(pair) }
 
   var leads_to = List.filled(size, List.filled(size, false))
   for pair in kept + earlier { leads_to[pair.upper][pair.lower] = true }

@@ -70,14 +70,31 @@ fn Slot.dated(self, screen: Screen, moved_in: Size) -> Slot {
 // Adds a removed tile again, at the bottom of each screen.
 pub fn Board.bring_back(edit self, was: Tile) {
   require @find(was.id) is none and @tiles.size < max_tiles
+  proved require has_recorded_order(self)
   claim @tile(was.id) is some(new)
     and new.identity() == was.identity()
     and new.title == was.title
     and new.added_in == @revision
   claim every other: Str { other == was.id or @tile(other) == (old self).tile(other) }
+  claim releases_no_pair(old self, self)
 
   @add(was.id, was.title, was.wide.rect.w, was.wide.rect.h)
   @tiles[@tiles.size - 1].first_added_in = was.identity().first_added_in
+}
+
+// That's so from the start of a revision, until a move or a resize sets an order anew.
+pub spec fn has_recorded_order(board: Board) -> Bool {
+  every screen: Screen { not board.is_set_as_it_stands(screen) }
+}
+
+pub spec fn releases_no_pair(before: Board, after: Board) -> Bool {
+  has_recorded_order(after) and every screen: Screen {
+    every a: Str {
+      every b: Str {
+        if before.has_set_above(a, b, screen) { after.has_set_above(a, b, screen) }
+      }
+    }
+  }
 }
 
 // What an undo gives back to a tile on one screen, from the slot that it had. A place includes the
@@ -139,7 +156,9 @@ fn Tile.granted(self, screen: Screen, wish: Wish, revision: Size) -> Tile {
 // pins.
 pub fn Board.put_back_on_wide(edit self, wishes: [Wish], is_firm: [Bool]) {
   require wishes.size == @tiles.size, is_firm.size == @tiles.size
+  proved require has_recorded_order(self)
   claim only_screen_differs(old @tiles, @tiles, :wide)
+  claim releases_no_pair(old self, self)
   claim every i, was in old @tiles {
     if was.is_pinned or is_firm[i] {
       @tiles[i].wide.rect == was.wide.rect
@@ -164,16 +183,34 @@ pub fn Board.put_back_on_wide(edit self, wishes: [Wish], is_firm: [Bool]) {
 
   @set_rects(:wide, arrange.arrange(pieces))
   @tiles = List.filled_by(wishes.size, i => @tiles[i].granted(:wide, wishes[i], @revision))
+  proof same_are_pinned(old @tiles, @tiles)
+  prove every screen: Screen { keeps_set_order(old self, self, screen) } by {
+    same_pairs(old self, self, screen)
+  }
 }
 
 // Grants a wish for each tile, on a narrower screen. Those that get a place back swap their pairs
 // for the `earlier` ones, as far as the other tiles' order allows.
 pub fn Board.put_back(edit self, screen: Screen, wishes: [Wish], earlier: [Pair]) {
   require screen is not :wide and wishes.size == @tiles.size
+  proved require has_recorded_order(self)
+  claim has_recorded_order(self)
   claim only_screen_differs(old @tiles, @tiles, screen)
   claim every i, was in old @tiles {
     was.is_pinned
       or keeps_choices(wishes[i].slot() else was.on(screen), @tiles[i].on(screen), screen)
+  }
+
+  claim every other: Screen {
+    every i, upper in old @tiles {
+      every j, lower in old @tiles {
+        is_kept =
+          other != screen or (wishes[i] is :stay and wishes[j] is :stay and not lower.is_pinned)
+        if is_kept and (old self).has_set_above(upper.id, lower.id, other) {
+          @has_set_above(upper.id, lower.id, other)
+        }
+      }
+    }
   }
 
   kept = @ordered_pairs(screen).filter(pair => not places_either(wishes, pair))
@@ -181,9 +218,30 @@ pub fn Board.put_back(edit self, screen: Screen, wishes: [Wish], earlier: [Pair]
   layers = List.filled_by(wishes.size, i => @tiles[i].layer(screen, wishes[i]))
   rects = restack.restack(layers, kept + returning)
   @set_order(screen, :recorded(kept.filter(pair => not pair.is_reversed(rects))))
+  prove every pair in kept {
+    must_stay_above(layers[pair.upper], layers[pair.lower])
+      or are_beside(@tiles[pair.upper].on(screen).rect, @tiles[pair.lower].on(screen).rect)
+      or @tiles[pair.lower].is_pinned
+  }
+
+  prove every pair in kept {
+    if wishes[pair.upper] is :stay
+        and wishes[pair.lower] is :stay
+        and not @tiles[pair.lower].is_pinned {
+      @order(screen).pairs().has(pair)
+    }
+  }
+
   @set_rects(screen, rects)
   @tiles = List.filled_by(wishes.size, i => @tiles[i].granted(screen, wishes[i], @revision))
   proof same_are_pinned(old @tiles, @tiles)
+  proof pairs_by_id(self, screen)
+  prove every other: Screen {
+    if other != screen { keeps_set_order(old self, self, other) }
+  } by {
+    same_pairs(old self, self, other)
+  }
+
   @set_again(screen, returning)
 }
 
@@ -193,12 +251,19 @@ pub fn Board.set_again(edit self, screen: Screen, earlier: [Pair]) {
   require earlier.all(
     pair => pair.upper < @tiles.size and pair.lower < @tiles.size and pair.upper != pair.lower
   )
-  claim @tiles == old @tiles
+  proved require has_recorded_order(self)
+  claim @tiles == old @tiles and releases_no_pair(old self, self)
 
   (kept, rects) = (@ordered_pairs(screen), @rects(screen))
   known = Set.of(kept)
   missing = earlier.filter(pair => not known.has(pair) and not pair.is_reversed(rects))
   @set_order(screen, :recorded(hand_order.joined(kept, missing, @tiles.size)))
+  proof pairs_by_id(self, screen)
+  prove every other: Screen {
+    if other != screen { keeps_set_order(old self, self, other) }
+  } by {
+    same_pairs(old self, self, other)
+  }
 }
 
 pub fn places_either(wishes: [Wish], pair: Pair) -> Bool {

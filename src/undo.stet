@@ -2,8 +2,9 @@
 part undo_terms
 
 import ./board {
-  Board, Change, Extent, Identity, Position, Screen, Slot, Tile, TileId, Wish, is_same_tile,
-  keeps_choices, looks_like, only_screen_differs, pinned, places_either,
+  Board, Change, Extent, Identity, Position, Screen, Slot, Tile, TileId, Wish, has_recorded_order,
+  is_same_tile, keeps_choices, keeps_each_tile, looks_like, only_screen_differs, pinned,
+  places_either, releases_only_exceptions,
 }
 import ./hand_order { Pair }
 import ./history { Effect, Kind, Standing }
@@ -25,7 +26,9 @@ pub fn undo(edit board: Board, given: Undo) -> Outcome {
   claim if given.later.changes.is_empty() {
     looks_like(board, given.earlier)
   } else {
-    has_the_right_tiles(old board, board, given) and overrides_nothing(old board, board, given)
+    has_the_right_tiles(old board, board, given)
+      and overrides_nothing(old board, board, given)
+      and keeps_others_order(old board, board, given)
   }
 
   refused = if given.later.changes.is_empty() {
@@ -54,6 +57,7 @@ fn take_back(edit board: Board, given: Undo) -> Map<Identity, Reason> {
   claim pinned(board.tiles) == pinned((old board).tiles)
   claim has_the_right_tiles(old board, board, given)
   claim overrides_nothing(old board, board, given)
+  claim keeps_others_order(old board, board, given)
 
   wide_before = board.layout(:wide)
   board.start_revision()
@@ -77,8 +81,10 @@ fn take_back(edit board: Board, given: Undo) -> Map<Identity, Reason> {
 // The removals go first, since they free ids and room. Their gaps stay open for now, so that no
 // later move rises into the way of a tile that's put back.
 fn remove_and_return(edit board: Board, given: Undo) -> Map<Identity, Reason> {
+  proved require has_recorded_order(board)
   claim board.revision == (old board).revision and pinned(board.tiles) == pinned((old board).tiles)
   claim has_the_right_tiles(old board, board, given)
+  claim keeps_others_order(old board, board, given)
   claim every was in (old board).tiles {
     may_go(given, was.identity())
       or (board.tile(was.id) == was and every screen: Screen {
@@ -91,6 +97,7 @@ fn remove_and_return(edit board: Board, given: Undo) -> Map<Identity, Reason> {
   tiles.sort_by(tile => (given.has_removed(tile), tile.id[..]))
   for done, tile in tiles {
     invariant has_the_right_tiles(old board, board, given)
+    invariant keeps_others_order(old board, board, given)
     invariant every was in (old board).tiles {
       key = was.identity()
       is_blocked = given.has_removed(key) or is_changed_since(given, key, given.screen)
@@ -154,11 +161,14 @@ fn Undo.wish(self, tile: Identity, screen: Screen) -> Wish {
 
 // Returns the tiles that have asked for their old places.
 fn put_back_on_wide(edit board: Board, given: Undo, refused: Map<Identity, Reason>) -> Set<TileId> {
+  proved require has_recorded_order(board)
   claim board.revision == (old board).revision and pinned(board.tiles) == pinned((old board).tiles)
   claim every screen: Screen {
     keeps_the_rest((old board).tiles, board.tiles, given, refused, screen)
   }
 
+  claim keeps_others_order(old board, board, given)
+  claim every id in result { names(given, id) }
   claim lowers_no_move((old board).tiles, board.tiles, given)
 
   wishes = given.wishes(board, :wide, refused)
@@ -167,6 +177,8 @@ fn put_back_on_wide(edit board: Board, given: Undo, refused: Map<Identity, Reaso
   for i, wish in wishes {
     invariant only_screen_differs((old board).tiles, board.tiles, :wide)
     invariant keeps_the_rest((old board).tiles, board.tiles, given, refused, :wide)
+    invariant keeps_others_order(old board, board, given)
+    invariant every id in placed { names(given, id) }
     invariant lowers_no_move((old board).tiles, board.tiles, given)
 
     if wish is :place(_) { placed.add(board.tiles[i].id) }
@@ -194,6 +206,12 @@ fn put_back_on_narrower(
   screen: Screen,
   placed_on_wide: Set<TileId>?,
 ) {
+  proved require has_recorded_order(board)
+  proved require if placed_on_wide is some(placed) {
+    every id in placed { names(given, id) }
+  }
+
+  claim keeps_others_order(old board, board, given)
   claim board.revision == (old board).revision and pinned(board.tiles) == pinned((old board).tiles)
   claim only_screen_differs((old board).tiles, board.tiles, screen)
   claim keeps_the_rest((old board).tiles, board.tiles, given, refused, screen)
@@ -203,6 +221,7 @@ fn put_back_on_narrower(
   pairs = given.earlier_pairs(board, screen, refused)
   for i, wish in asked {
     invariant only_screen_differs((old board).tiles, board.tiles, screen)
+    invariant keeps_others_order(old board, board, given)
     invariant every j, was in (old board).tiles { asked[j] is not :stay or board.tiles[j] == was }
 
     if not wish.follows_wide() { continue }
@@ -233,9 +252,15 @@ fn put_back_on_narrower(
     not (places_either(wishes, pair) or is_new[pair.upper] or is_new[pair.lower])
   })
 
+  prove every id in newcomers { names(given, id) }
+  prove every i, tile in board.tiles { wishes[i] is :stay or names(given, tile.id) }
   if wishes.any(wish => wish is not :stay) { board.put_back(screen, wishes, pairs) }
+  prove keeps_others_order(old board, board, given)
+  prove keeps_the_rest((old board).tiles, board.tiles, given, refused, screen)
   if placed_on_wide is not none or asked.any(wish => wish.follows_wide()) {
+    spec unwrapped = board
     board.follow_wide(screen, newcomers)
+    proof wrap_keeps_others_order(old board, unwrapped, board, given, screen, newcomers)
 
     // A tile may have been pushed past a pin only until the wrap.
     board.set_again(screen, others)

@@ -63,6 +63,29 @@ spec fn overrides_nothing(before: Board, after: Board, given: Undo) -> Bool {
   }
 }
 
+spec fn names(given: Undo, id: Str) -> Bool {
+  any effect in given.effects { effect.tile.id == id }
+}
+
+spec fn is_bystander(before: Board, given: Undo, id: Str) -> Bool {
+  not names(given, id) and before.tile(id) is some(tile) and not tile.is_pinned
+}
+
+// Two tiles keep their set order, if the revision changed neither and neither is pinned.
+spec fn keeps_others_order(before: Board, after: Board, given: Undo) -> Bool {
+  has_recorded_order(after) and every screen: Screen {
+    every a: Str {
+      every b: Str {
+        if before.has_set_above(a, b, screen)
+            and is_bystander(before, given, a)
+            and is_bystander(before, given, b) {
+          after.has_set_above(a, b, screen)
+        }
+      }
+    }
+  }
+}
+
 // The undo has no wish for the tile on this screen.
 spec fn stays(given: Undo, refused: Map<Identity, Reason>, tile: Identity, screen: Screen) -> Bool {
   refused.has(tile) or given.wish(tile, screen) is :stay
@@ -88,4 +111,20 @@ spec fn lowers_no_move(before: [Tile], after: [Tile], given: Undo) -> Bool {
   after.size == before.size and every i, was in before {
     if stands(given, was.identity(), :moved, :wide) { after[i].wide.rect.y <= was.wide.rect.y }
   }
+}
+
+proof fn wrap_keeps_others_order(
+  before: Board,
+  unwrapped: Board,
+  after: Board,
+  given: Undo,
+  screen: Screen,
+  newcomers: Set<TileId>,
+) {
+  require keeps_others_order(before, unwrapped, given)
+  require only_screen_differs(before.tiles, unwrapped.tiles, screen)
+  require keeps_each_tile(unwrapped, after, screen)
+  require releases_only_exceptions(unwrapped, after, screen, newcomers)
+  require every id in newcomers { names(given, id) }
+  claim keeps_others_order(before, after, given)
 }
