@@ -12,10 +12,11 @@ keeps three layouts in step: `wide` (12 columns), `medium` (6) and `narrow` (2).
 It listens on 127.0.0.1:8080 and saves to data/. `HOST`, `PORT` and `DATA` change those.
 
 **Only set `HOST` to a network whose users you trust.** Anyone who can reach the service may sign up,
-and there's no quota in bytes. One account can fill some 300 MB of memory and disk, with 1,000
-dashboards of 200 tiles. Each reply to a request with an `idempotency-key`, which may be 0.8 MB, is
-also kept for a day, however many there are. Once half of memory is used, anyone's repeat of an edit
-may get 409 in place of its reply.
+and there's no quota in bytes. One account can fill some 20 GB of memory, and several times that of
+disk, with 1,000 dashboards of 200 tiles. Each takes up to about 20 MB, since its history keeps 50
+earlier boards. Each reply to a request with an `idempotency-key`, which may be 0.8 MB, is also kept for
+a day, however many there are. Once half of memory is used, anyone's repeat of an edit may get 409 in
+place of its reply, and at three quarters, writes get 507.
 
 ```sh
 url=127.0.0.1:8080
@@ -57,6 +58,8 @@ api /dashboards/$id/pins/errors -X PUT
 | `DELETE /dashboards/:id` | an owner | Deletes it |
 | `POST /dashboards/:id/edits` | an editor or owner | `{base, screen, actions}` |
 | `POST /dashboards/:id/layouts` | an editor or owner | `{base, screen, before, after}` |
+| `GET /dashboards/:id/history` | a member | Who changed what, in the latest 50 revisions |
+| `POST /dashboards/:id/undo` | an editor or owner | `{revision}`. Takes back anyone's edit or undo |
 | `PUT`, `DELETE /dashboards/:id/pins/:tile` | an owner | Pins or unpins a tile, and returns the dashboard |
 | `GET /dashboards/:id/members` | a member | Each member's `id`, `name` and `role` |
 | `POST /dashboards/:id/members` | an owner | `{name, role}`, as `owner`, `editor` or `viewer` |
@@ -66,7 +69,7 @@ api /dashboards/$id/pins/errors -X PUT
 A dashboard is `{id, name, revision, layouts: {wide, medium, narrow}}`. Each layout is
 `{columns, tiles}`, and each tile is `{id, title, x, y, w, h, pinned, manual}`. `manual` marks one that
 was adjusted by hand on that narrower screen. An error is `{error, message}`. Send an
-`idempotency-key` header to make an edit safe to retry.
+`idempotency-key` header to make an edit or an undo safe to retry.
 
 ### Edits
 
@@ -117,7 +120,46 @@ There are two exceptions:
   have been pushed.
 
 A pair is released for good once either tile is removed or takes a new place, or once one has passed
-the other while that was pinned.
+the other while that was pinned. Only an undo can give it back.
+
+### History
+
+The reply is `{history}`, newest first, and each entry is `{revision, by, at, screen, undoes, changes}`.
+`by` is a user's name, and `at` is in Unix seconds. `screen` is null for a pin or an unpin, and `undoes`
+is null except in an undo. Data from before there was a history starts with an empty one.
+
+`changes` is a sorted list of `{tile, change}` for what took effect: `added`, `removed`, `moved`,
+`resized`, `reset`, `pinned` or `unpinned`. Pushed tiles and skipped steps aren't listed. A merged guess
+is `moved`, and an add at a position is just `added`.
+
+### Undo
+
+An undo makes a revision, and has an edit's reply. Its entry has the undone revision's number and
+screen, and the changes that it took back, with `added` and `removed` swapped. A revision that doesn't
+exist yet gets 409, any other that's not in the history 410, and a pin or an unpin 422.
+
+A later change and its undoing cancel out, if both came after that revision. Every other later change
+*stands*, including an undo's, a pin and an unpin. **If none stands, every screen goes back exactly as
+it was,** including `manual` and the order that was set. Otherwise only that revision's own changes are
+taken back:
+
+- A tile that it added is removed. One that it removed returns with its title, on every screen. One
+  that it moved, resized or reset is put back on that screen.
+- On wide, the tile asks for its old place or size, and pushes others as usual. But it goes below any
+  pinned tile in its way, and any whose later move stands.
+- On a narrower screen, it gets back what was adjusted by hand there, or else follows wide. The other
+  tiles keep their set order.
+
+A tile that can't be taken back is left alone. It's in `skipped` once, sorted by tile, with the first
+reason that applies:
+
+1. `missing`: a later removal of it stands, even if another tile has its id.
+2. `pinned`.
+3. `id_taken`, then `full`, for one that would return.
+4. `changed_since`: a later move, resize or reset of it stands on that screen, or for an added tile on any.
+
+To a stale edit, an undo is like any edit. A tile that returns is newly added, and a move that's taken
+back is a deliberate move, unless the tile now follows wide.
 
 ## What's proved, and what's only tested
 
@@ -129,7 +171,7 @@ Proved of every board (src/board.stet, src/view.stet):
 - No tiles overlap or extend past the grid.
 - No two tiles whose order is set are the wrong way round.
 - A dashboard's view has each tile exactly once on each screen, with that tile's own place, `title`,
-  `pinned` and `manual`. The view that's made for an edit or a pin is of the board that's stored.
+  `pinned` and `manual`. The view that's made for an edit, an undo or a pin is of the stored board.
 
 Proved of every edit, however long and however stale (src/merge.stet):
 - It makes one revision, pins and unpins nothing, and changes no pinned tile on any screen.
@@ -160,6 +202,20 @@ Proved of every edit, however long and however stale (src/merge.stet):
 Pinning and unpinning are proved to change just that one pin, to move no tile that's left pinned, and
 to keep what was done by hand, and its order, in the same way. A pin moves nothing.
 
+Proved of every undo (src/undo.stet), given the revision's changes, the board before it, and the later
+changes that stand. Recording and finding those is only tested.
+- It makes one revision, and pins, unpins and changes no pinned tile. If no change stands, that rests
+  on a check, on every call, that the earlier board has the same pinned tiles.
+- If no change stands, each screen has the earlier board's tiles, titles, places, adjustments by hand
+  and set order.
+- Otherwise a tile goes only if that revision added it, and no move, resize or reset of it stands. One
+  comes only if that revision removed it and no removal of it stands, and then it has its old title and
+  is newly added.
+- Any other tile keeps its column and size on wide, and what was adjusted by hand on a narrower screen,
+  unless that revision changed it there and no later change to it stands there. If its move on wide
+  stands, it goes no lower there.
+- Two tiles keep their set order, if that revision changed neither and neither is pinned.
+
 Proved of every request (src/edits.stet, src/intent.stet):
 - The edit that's merged has the `base` and `screen` that were sent, and a step for each action.
 - A whole layout adds and removes just the tiles that are in one of `before` and `after`. It never
@@ -173,10 +229,11 @@ Proved of every route, and also checked on every change before it's saved (src/s
 - A stored board is only ever changed to one with the next revision number, or deleted with its
   dashboard.
 
-It's also proved that a dashboard's name and tiles are only read for its members, and by those checks.
+It's also proved that a dashboard's name, tiles and history are only read for its members, and by those
+checks.
 
-Checked on every change, but not proved: each dashboard keeps an owner, and the limits on members and
-dashboards.
+Checked on every change, but not proved: each dashboard keeps an owner, each revision is recorded under
+its author's name, a history goes with its dashboard, and the limits on members and dashboards.
 
 Only tested:
 - Which rows moved and pushed tiles end up in, where a tile that takes a new place goes, that
@@ -190,14 +247,17 @@ Only tested:
   again instead.
 - That valid requests are accepted and malformed ones refused, what `skipped` lists, that a skipped
   step leaves no trace, and that the routes store the merged board and send its view.
+- What the history lists, and which changes stand. That while one stands, an undo does take back all
+  that it can, where those tiles end up, and that the set order of any other pair is kept. What an
+  undo's `skipped` lists, and which of its tiles a stale edit sees as moved.
 - That the replies to an outsider or a former member don't depend on the dashboard.
-- That an acknowledged edit or pin outlasts crashes and disk faults, and that edits at the same time
-  merge.
+- That an acknowledged edit, undo or pin outlasts crashes and disk faults, and that edits or undos at
+  the same time merge.
 - The largest requests, which take up to about 0.2 s each (test/largest.stet).
 
 src/sessions.tests also checks whole edits against a plain model, in random sessions of stale editors
 who send several actions or a whole layout. src/order_model.tests follows the set order through such
-sessions.
+sessions, and src/undo_model.tests has its own history, to check undos against.
 
 `stet test` notes that the access test made no edit with `x`, `y` or one kind of action. Its own tries
 at those are ones that the API refuses, so a scene in src/main.tests sends every kind of action as

@@ -4,6 +4,9 @@
 // out. merge.stet replays it on the Board of board.stet, whose claims hold the rules about tiles.
 // The geometry is in grid.stet (rising), arrange.stet (pushing) and flow.stet (wrapping), and
 // hand_order.stet keeps the order that was set by hand.
+//
+// history.stet says what each revision did. undo.stet takes one back, through the Board's methods in
+// restore.stet, and restack.stet finds a tile's old place on a narrower screen.
 
 import cores
 import settings
