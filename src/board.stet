@@ -5,9 +5,9 @@ import json { Json }
 import server/store
 import ./arrange { Piece, Stance }
 import ./flow { Item }
-import ./grid { Column, Height, Rect, Width, all_apart, apart, are_beside, is_above, same_but_row }
+import ./grid { Column, Height, Rect, Width, all_apart, apart, is_above, same_but_row }
 import ./hand_order { HandOrder, Pair }
-import ./restack { Layer, Rank, must_stay_above }
+import ./restack { Layer, Rank }
 
 pub table Screen | columns: Width {
   wide           | 12

@@ -5,8 +5,8 @@
 // The geometry is in grid.stet (rising), arrange.stet (pushing) and flow.stet (wrapping), and
 // hand_order.stet keeps the order that was set by hand.
 //
-// history.stet says what each revision did. undo.stet takes one back, through the Board's methods in
-// restore.stet, and restack.stet finds a tile's old place on a narrower screen.
+// history.stet says what each revision did. undo.stet takes one back, through the Board's methods
+// in restore.stet, and restack.stet finds a tile's old place on a narrower screen.
 
 import cores
 import settings

@@ -18,7 +18,7 @@ fn Layer.stays_over(self, other: Layer) -> Bool {
   @was is some(mine) and other.was is some(theirs) and mine.is_over(theirs)
 }
 
-pub spec fn must_stay_above(upper: Layer, lower: Layer) -> Bool {
+spec fn must_stay_above(upper: Layer, lower: Layer) -> Bool {
   lower.rank is not :pinned and upper.was is some(a) and lower.was is some(b) and is_above(a, b)
 }
 

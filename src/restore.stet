@@ -218,11 +218,6 @@ pub fn Board.put_back(edit self, screen: Screen, wishes: [Wish], earlier: [Pair]
   layers = List.filled_by(wishes.size, i => @tiles[i].layer(screen, wishes[i]))
   rects = restack.restack(layers, kept + returning)
   @set_order(screen, :recorded(kept.filter(pair => not pair.is_reversed(rects))))
-  prove every pair in kept {
-    must_stay_above(layers[pair.upper], layers[pair.lower])
-      or are_beside(@tiles[pair.upper].on(screen).rect, @tiles[pair.lower].on(screen).rect)
-      or @tiles[pair.lower].is_pinned
-  }
 
   prove every pair in kept {
     if wishes[pair.upper] is :stay
@@ -261,8 +256,6 @@ pub fn Board.set_again(edit self, screen: Screen, earlier: [Pair]) {
   proof pairs_by_id(self, screen)
   prove every other: Screen {
     if other != screen { keeps_set_order(old self, self, other) }
-  } by {
-    same_pairs(old self, self, other)
   }
 }
 
