@@ -1,11 +1,11 @@
 # Notes
 
 ## Open questions about the spec
-- **Does a later add at a position hold its row against an undo?** Today it doesn't, since the history
-  has it as just `added`. So a tile that's put back on wide pushes it down like any other.
-- **If one edit removed a tile and added another with its id, are they undone as one?** Today they're
-  two tiles. So if the new one has been removed since, the id is skipped as `missing` and the old one
-  still returns. If both are skipped, the id is listed once, with the first reason that applies to either.
+- **Does a later retitle hold against an undo?** Today it does, by rule 8, whichever screen it named.
+  An undo of the tile's add, or of an earlier retitle, skips the tile as `changed_since`.
+- **If one revision both retitled a tile and moved, resized or reset it, may an undo take back just
+  one of those?** Today it takes back all or none. So a later retitle, or a later move on that screen,
+  has the whole tile skipped.
 
 The owner has settled these:
 - **Does an editor send actions, or the layout that they ended with?** The service takes both. A
@@ -34,6 +34,11 @@ The owner has settled these:
 - **How hard should a wrap look for columns that keep both rules about order?** There's no search.
   Each tile in turn takes a column that suits both, if there is one. So the rule for a single edit can
   give way, though moving several tiles aside at once would have kept it.
+- **Does a later add at a position hold its row against an undo?** No. The history has it as just
+  `added`, so a tile that's put back on wide pushes it down like any other.
+- **If one edit removed a tile and added another with its id, are they undone as one?** No, they're
+  two tiles. So if the new one has been removed since, the id is skipped as `missing` and the old one
+  still returns. If both are skipped, the id is listed once, with the first reason that applies to either.
 
 ## Rules that must always hold
 1. Tiles never overlap or extend past the grid.
@@ -45,19 +50,24 @@ The owner has settled these:
 6. Only a dashboard's members see it, and only its editors and owners change it.
 7. An edit that was acknowledged is never lost.
 8. An undo never overrides a later change that stands. That tile stays added or removed, keeps the
-   column or size that it was given, and, if it was moved on wide, goes no lower there.
+   title, column or size that it was given, and, if it was moved on wide, goes no lower there.
+9. Changing a title never changes any tile's place, size or `manual`, or an order that was set, on any
+   screen.
+10. However stale an edit or a whole layout is, it changes only the titles that its editor changed.
 
-Rules 1 to 7 hold through an undo, except for the changes that it takes back.
+Rules 1 to 7 and 9 hold through an undo, except for the changes that it takes back.
 
 ## Other rules
 - Moves and resizes of one tile merge. If together they'd pass the right edge, the tile shifts left.
 - A move is replayed at the column and row that it named, whatever has changed around it since.
 - In a whole layout, a tile that was resized and also changed rows always gets its size. But it may
   have been pushed, so it goes around any move that its editor hadn't seen.
+- If a whole layout both retitles and moves a tile that's missing or pinned, `skipped` lists it once.
+- A tile's `title` may be left out of a whole layout, but a null one gets 400.
 - A tile that's dropped onto a pinned one, or grows into one, goes to the first free place below.
 - A tile that another is dropped onto goes up, if the move has left room there, and otherwise down.
 - Tiles rise straight up and never through another, so a gap above a pin may stay open.
-- A removal beats a move or a resize, in either order. A pinned tile has to be unpinned first.
+- A removal beats a move, a resize or a retitle, in either order. A pinned tile has to be unpinned first.
 - A pin fixes a tile where it is when the request arrives.
 - A stale edit never touches a tile that someone else added since, even under an id that it knows.
 - Every accepted edit makes a revision, even if all of it was skipped. One from a revision that
@@ -78,8 +88,9 @@ Rules 1 to 7 hold through an undo, except for the changes that it takes back.
 - A hand-moved tile that has gone under a pinned one to find room stays under it, even after an unpin.
 - A tile that's added on a narrower screen gets that size on the others, and goes at the wide one's
   bottom.
-- The history lists every step that wasn't skipped, even a move to where the tile already was. A new
-  tile in a whole layout is just `added`. Tiles and changes are both sorted as text.
+- The history lists every step that wasn't skipped, even a move to where the tile already was, or a
+  retitle to the title that it had. A new tile in a whole layout is just `added`. Tiles and changes are
+  both sorted as text.
 - Undos cancel from the newest back, so a change stands again once its undoing is undone.
 - To an undo, a tile that has returned is still the same tile, and one that was added under its id isn't.
 - An undo removes tiles before it brings any back, and those return in the order of their ids until
