@@ -441,6 +441,12 @@ pub spec fn is_same_tile(was: Tile, now: Tile) -> Bool {
     and (not was.is_pinned or now == was)
 }
 
+pub fn Board.retitle(edit self, index: Size, title: Title) {
+  require index < @tiles.size and not @tiles[index].is_pinned
+
+  @tiles[index].title = title
+}
+
 // Fixes a tile where it is now, on every screen.
 pub fn Board.pin(edit self, index: Size) {
   require index < @tiles.size

@@ -36,9 +36,17 @@ data Add { id: TileId, title: Title = "", w: Width, h: Height, x: Column? = none
 
 data Move { id: TileId, x: Column, y: Row }
 data Resize { id: TileId, w: Width, h: Height }
+data Retitle { id: TileId, title: Title }
 data Target { id: TileId }
 
-type Action = add(Add) | move(Move) | resize(Resize) | remove(Target) | reset(Target)
+type Action =
+  | add(Add)
+  | move(Move)
+  | resize(Resize)
+  | retitle(Retitle)
+  | remove(Target)
+  | reset(Target)
+
 Action is Json { tag = :member("type") }
 
 type Actions = List<Action> where 1 <= it.size <= 200
@@ -68,6 +76,7 @@ spec fn Action.means(self, step: Step) -> Bool {
       wanted == [(id, Change { position: Position { x, y } })]
     (:resize(Resize { id, w, h }), :place(wanted)) =>
       wanted == [(id, Change { extent: Extent { w, h } })]
+    (:retitle(sent), :retitle(id, title)) => id == sent.id and title == sent.title
     (:remove(sent), :remove(id)) | (:reset(sent), :reset(id)) => id == sent.id
     else => false
   }
@@ -91,6 +100,7 @@ fn Action.to_step(self, screen: Screen) -> Step {
       if w > screen.columns { fail outside_grid() }
       :place([(id, Change { extent: Extent { w, h } })])
     }
+    :retitle(Retitle { id, title }) => :retitle(id, title)
     :remove(Target { id }) => :remove(id)
     :reset(Target { id }) => {
       if screen is :wide {

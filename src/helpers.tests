@@ -47,6 +47,12 @@ pub fn looks_the_same(a: Board, b: Board) -> Bool {
   })
 }
 
+// Not even an anchor differs, nor which tiles a stale edit would see as moved.
+pub fn is_same_but_titles(a: Board, b: Board) -> Bool {
+  a.tiles.map(tile => Tile { ..tile, title: "" }) == b.tiles.map(tile => Tile { ..tile, title: "" })
+    and [Screen.medium, :narrow].all(screen => order_on(a, screen) == order_on(b, screen))
+}
+
 pub fn added(id: TileId, w: Width, h: Height = 1) -> Step {
   :add(NewTile { id, title: "", extent: Extent { w, h } })
 }

@@ -2,7 +2,7 @@
 import json { Json }
 import ./board { Identity, Screen, TileId }
 
-pub type Kind = added | removed | moved | resized | reset | pinned | unpinned
+pub type Kind = added | removed | moved | resized | reset | pinned | unpinned | retitled
 
 // A deliberate change that took effect.
 pub data Effect { tile: Identity, kind: Kind }

@@ -90,7 +90,7 @@ spec fn is_shown(before: [Seen], after: [Seen], step: Step) -> Bool {
       tile.id == new.id and tile.title == new.title and has_size(tile, new.extent)
     }
     :remove(id) => has_id(before, id) and not has_id(after, id)
-    :reset(_) => false
+    :reset(_) | :retitle(_, _) => false
     :place(wanted) => every (id, change) in wanted { is_change_shown(before, after, id, change) }
   }
 }

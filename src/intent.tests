@@ -29,6 +29,7 @@ fn found(before: Str, after: Str) -> Text {
       :add(tile) => words.push("add {tile.id}")
       :remove(id) => words.push("remove {id}")
       :reset(id) => words.push("reset {id}")
+      :retitle(id, _) => words.push("retitle {id}")
       :place(changes) => for (id, change) in changes {
         if change.position is not none {
           words.push(if change.is_guess { "guess {id}" } else { "move {id}" })

@@ -800,6 +800,97 @@ test "whatever fails, an acknowledged undo is kept and a retry doesn't repeat it
   })
 }
 
+fn retitle_action(id: Str, title: Str) -> Text {
+  json.object().put("type", "retitle").put("id", id).put("title", title).finish()
+}
+
+// Lists the tiles' titles, which have to be the same on every screen.
+fn titles(reply: Reply) -> List<Text> {
+  lists = ["wide", "medium", "narrow"].map(screen => {
+    tiles = "layouts.{screen}.tiles"
+    List.filled_by(reply.int_at("{tiles}.size"), i => reply.text_at("{tiles}.{i}.title"))
+  })
+
+  expect lists[1] == lists[0] and lists[2] == lists[0]
+  lists[0]
+}
+
+test "a new title is on every screen after a restart, and nothing else has changed" {
+  with_server(() => {
+    Team { ann, path, .. } = create_team()
+    first = ann.get(path)
+    _ = send(ann, path, 1, retitle_action("a", "CPU"))
+    kill()
+    start([])
+    expect titles(ann.get(path)) == ["CPU", "B", "C", "D"]
+    expect ann.get(path).json_at("layouts") == first.json_at("layouts").replace(`"A"`, `"CPU"`)
+    expect history_of(ann, path)[0] == "2 ann wide null: a retitled"
+  })
+}
+
+test "a retitle on a narrower screen applies to them all, and keeps what was done by hand" {
+  with_server(() => {
+    Team { ann, path, .. } = create_team()
+    _ = send(ann, path, 1, move_action("d", 0, 0), "narrow")
+    edited = send(ann, path, 2, "{retitle_action("d", "Disk")},{retitle_action("b", "")}", "narrow")
+    expect titles(edited) == ["A", "", "C", "Disk"] and stack(edited, "narrow") == "d0* a2 b4 c6"
+  })
+}
+
+test "a retitle merges with a move in either order, and the later of two retitles wins" {
+  var actions = [move_action("d", 0, 0), retitle_action("d", "Disk")]
+  if each(false, true) { actions.reverse() }
+  with_server(() => {
+    Team { ann, bob, path, .. } = create_team()
+    _ = send(ann, path, 1, actions[0])
+    merged = send(bob, path, 1, actions[1])
+    expect corners(merged) == "a:0,2 b:6,0 c:0,4 d:0,0" and titles(merged)[3] == "Disk"
+    later = send(ann, path, 2, retitle_action("d", "IO"))
+    expect titles(later)[3] == "IO" and later.json_at("skipped") == "[]"
+  })
+}
+
+test "of two retitles at once, the one with the later revision wins" {
+  with_server(() => {
+    Team { ann, bob, path, .. } = create_team()
+    replies = simulate(only: [], () => tasks.map_index(2, i => {
+      send(
+        [ann, bob][i],
+        path,
+        1,
+        ["a", ["b", "c"][i]].map(id => retitle_action(id, "{i}")).join(","),
+      )
+    }))
+
+    last = replies.find_where(reply => reply.int_at("revision") == 3) else panic("one was lost")
+    expect titles(ann.get(path)) == ["{last}", "0", "1", "D"]
+  })
+}
+
+test "a retitle of a pinned or missing tile is skipped" {
+  with_server(() => {
+    Team { ann, bob, path, .. } = create_team()
+    _ = send(ann, path, 1, remove_action("c"))
+    _ = ann.put("{path}/pins/a", "")
+    edited = send(bob, path, 1, ["a", "b", "c"].map(id => retitle_action(id, "X")).join(","))
+    expect edited.json_at("skipped")
+      == `[{"tile":"a","reason":"pinned"},{"tile":"c","reason":"missing"}]`
+    expect titles(edited) == ["A", "X", "D"]
+    expect history_of(ann, path)[0] == "4 bob wide null: b retitled"
+  })
+}
+
+test "a retitle needs an editor, and a title of at most 200 characters" {
+  with_server(() => {
+    Team { ann, vic, path, .. } = create_team()
+    expect send(ann, path, 1, `{"type":"retitle","id":"a"}`).status() == 400
+    expect send(ann, path, 1, retitle_action("a", "x".repeat(201))).status() == 400
+    expect send(vic, path, 1, retitle_action("a", "CPU")).status() == 403
+    expect ann.get(path).int_at("revision") == 1
+    expect titles(send(ann, path, 1, retitle_action("a", "é".repeat(200))))[0] == "é".repeat(200)
+  })
+}
+
 // A customer is one dashboard's team. The access test and the search of requests find each route
 // by themselves.
 fn set_up_customer(name: Str) -> Customer {
@@ -810,6 +901,7 @@ fn set_up_customer(name: Str) -> Customer {
     add_action("b"),
     move_action("b", 0, 0),
     `{"type":"resize","id":"a","w":2,"h":2}`,
+    retitle_action("b", name),
     `{"type":"reset","id":"a"}`,
     `{"type":"remove","id":"b"}`,
   ]
@@ -873,6 +965,7 @@ test "every kind of action works for an editor, and for nobody with less right" 
       `{"type":"add","id":"e","w":2,"h":1,"x":0,"y":0}`,
       move_action("c", 0, 0),
       resize_action("a", 1, 1),
+      retitle_action("a", "CPU"),
       `{"type":"reset","id":"c"}`,
       `{"type":"remove","id":"b"}`,
     ] {

@@ -15,7 +15,12 @@ import ./history { Effect }
 pub data NewTile { id: TileId, title: Title, extent: Extent, position: Position? = none }
 
 // One deliberate step. What it pushed aside in the editor's copy is no part of it.
-pub type Step = add(NewTile) | remove(TileId) | reset(TileId) | place(List<(TileId, Change)>)
+pub type Step =
+  | add(NewTile)
+  | remove(TileId)
+  | reset(TileId)
+  | retitle(TileId, Title)
+  | place(List<(TileId, Change)>)
 
 // `base` is the revision that the editor's copy was of.
 pub data Edit { base: Size, screen: Screen, steps: List<Step>, is_whole_layout: Bool = false }
@@ -61,7 +66,7 @@ pub fn merge(edit board: Board, given: Edit) -> Outcome {
 
   // The newcomers are the tiles that this edit adds, or surely moves on wide.
   var skipped = List<Skipped>(), newcomers = Set<TileId>(), reset = Set<TileId>()
-  wide_before = board.layout(:wide)
+  wide_before = board.rects(:wide)
   var effects = List<Effect>(), is_rearranged = false
   board.start_revision()
   for done, step in given.steps {
@@ -110,9 +115,9 @@ pub fn merge(edit board: Board, given: Edit) -> Outcome {
 
   proof replayed(old board, board, given)
 
-  // A tile may have been removed, and then added just as it was.
+  // A tile may have been removed, and another added just where it was.
   is_wide_changed =
-    board.layout(:wide) != wide_before or board.tiles.any(tile => tile.added_in == board.revision)
+    board.rects(:wide) != wide_before or board.tiles.any(tile => tile.added_in == board.revision)
   for done, screen in narrower_screens {
     invariant is_merged_so_far(old board, board, given, given.steps, skipped)
     invariant pushes_no_unseen_move(old board, board, given, given.steps)
@@ -257,6 +262,7 @@ fn replay(
       board.reset(given.screen, find(board, given.base, id))
       reset.add(id)
     }
+    :retitle(id, title) => board.retitle(find(board, given.base, id), title)
     :place(wanted) => return place(edit board, given, wanted, edit newcomers)
   } catch Skipped(skip) {
     return [skip]
@@ -269,7 +275,7 @@ fn replay(
 fn Step.rearranges(self, board: Board, given: Edit) -> Bool {
   match self {
     :add(tile) => tile.position is not none and why_not_added(board, tile.id) is none
-    :remove(_) | :reset(_) => false
+    :remove(_) | :reset(_) | :retitle(_, _) => false
     :place(wanted) => wanted.any(((id, change)) => {
       index = find(board, given.base, id) catch Skipped(_) { return false }
       board.accepted_part(board.tiles[index].on(given.screen), given.base, change) != Change {}
@@ -289,6 +295,9 @@ fn Step.effects(self, board: Board, given: Edit) -> List<Effect> {
     ]
     :reset(id) => [
       Effect { tile: board.tiles[find(board, given.base, id)].identity(), kind: :reset },
+    ]
+    :retitle(id, _) => [
+      Effect { tile: board.tiles[find(board, given.base, id)].identity(), kind: :retitled },
     ]
     :place(wanted) => wanted.flat_map(((id, change)) => effects_of(board, given, id, change))
   } catch Skipped(_) {

@@ -1,6 +1,8 @@
 import ./board { Tile }
 import ./grid { Column, Height, Rect, Width }
-import ./helpers { added, cells, expect_order_kept, expect_tidy, moved, picture, resized }
+import ./helpers {
+  added, cells, expect_order_kept, expect_tidy, is_same_but_titles, moved, picture, resized,
+}
 import ./order_model { OrderModel }
 
 // Merges steps from a copy of revision `base`, and returns why any were skipped.
@@ -257,6 +259,21 @@ test "a move on wide takes a tile past an anchored one, but a guess or a skipped
   }
 }
 
+test "a retitle doesn't wrap a screen again" {
+  var board = Board()
+  _ = send(edit board, 0, ["a", "b", "c"].map(id => added(id, 3)))
+  _ = send(edit board, 1, [moved("b", 0, 0)], :medium)  // A wrap would fill the right half.
+  expect send(edit board, 2, [:retitle("a", "CPU")], each(Screen.all)) == []
+  expect picture(board, :medium) == "bbb.../aaa.../ccc..."
+}
+
+test "a stale retitle misses a tile that was added under its id, but not the edit's own" {
+  var board = four_tiles()
+  _ = send(edit board, 1, [:remove("a"), added("a", 6)])
+  expect send(edit board, 1, [:retitle("a", "X"), added("e", 6), :retitle("e", "E")]) == [:missing]
+  expect board.tiles.map(tile => "{tile.id}{tile.title}") == ["b", "c", "d", "a", "eE"]
+}
+
 // What follows plays random sessions of stale editors, and checks the rules cell by cell, with none
 // of the code's geometry.
 
@@ -416,6 +433,23 @@ test "a step that's skipped leaves no trace" (rounds: List<Round>) {
     var expected = copy before
     expect send(edit expected, base, replayed, first.screen) == []
     expect board == expected
+  }
+}
+
+test "an edit does the same to every screen with or without its retitles" (rounds: List<Round>) {
+  var board = rearranged_by_hand(), twin = rearranged_by_hand()
+  for Round { first, more } in rounds {
+    if first.deed is :pin | :unpin and board.find("t{first.key}") is some(index) {
+      set_pinned(edit board, index, first.deed is :pin)
+      set_pinned(edit twin, index, first.deed is :pin)
+    }
+
+    base = max(board.revision - first.age, 0)
+    var steps = more.map(turn => Turn { ..turn, screen: first.screen }.step("t{turn.key}"))
+    _ = send(edit twin, base, steps, first.screen)
+    steps.insert(first.x % (steps.size + 1), :retitle("t{first.key}", "{board.revision}"))
+    _ = send(edit board, base, steps, first.screen)
+    expect is_same_but_titles(board, twin)
   }
 }
 

@@ -233,7 +233,7 @@ spec fn Step.surely_changes(self, id: Str) -> Bool {
 spec fn Step.asks_for(self, wanted: [(TileId, Change)]) -> Bool {
   match self {
     :add(new) => wanted == [(new.id, Change { position: new.position })]
-    :remove(_) | :reset(_) => false
+    :remove(_) | :reset(_) | :retitle(_, _) => false
     :place(asked) => wanted == asked
   }
 }

@@ -30,7 +30,7 @@ fn effect_of(before: Board, given: Edit) -> Effect {
       :add(new) => if reasons.is_empty() and new.position is not none {
         effect.is_rearranged = true
       }
-      :remove(_) => {}
+      :remove(_) | :retitle(_, _) => {}
       :reset(id) => if reasons.is_empty() { effect.reset.add(id) }
       :place(wanted) => for (id, change) in wanted {
         reason = reasons.get(id)

@@ -118,6 +118,9 @@ fn model_of(before: Board, given: Edit) -> Model {
       }
       :remove(id) => if model.admits(before, given.base, id) { _ = model.tiles.swap_remove(id) }
       :reset(id) => if model.admits(before, given.base, id) { model.reset.add(id) }
+      :retitle(id, title) => if model.admits(before, given.base, id) {
+        model.tiles[id].title = title
+      }
       :place(wanted) => for (id, change) in wanted {
         if not model.admits(before, given.base, id) { continue }
 

@@ -49,6 +49,7 @@ fn Model.send(edit self, steps: List<Step>, screen: Screen, base: Size) {
       :add(new) => (Text(new.id), Kind.added)
       :remove(id) => (Text(id), Kind.removed)
       :reset(id) => (Text(id), Kind.reset)
+      :retitle(id, _) => (Text(id), Kind.retitled)
       :place(wanted) =>
         (Text(wanted[0].0), if wanted[0].1.extent is none { Kind.moved } else { Kind.resized })
     }
