@@ -124,14 +124,16 @@ fn outside_grid() -> error.Error {
 // A tile as `board.Placement` shows it, so that a client can send back what it was given.
 data SentTile {
   id: TileId,
-  title: Title = "",
+  title: Title? = none,
   x: Column,
   y: Row,
   w: Width,
   h: Height,
-  pinned: Bool? = none,
+  pinned: Bool?? = none,  // Only this may be null, which is the same as leaving it out.
   manual: Bool = false,
 }
+
+SentTile is Json { null_is_none = false }
 
 type SentLayout = List<SentTile> where it.size <= max_tiles
 
@@ -172,8 +174,12 @@ fn post_layout(caller: SignedIn<Text>, request: Request, id: Str, body: LayoutBo
 spec fn is_read_from(tiles: [Seen], sent: [SentTile]) -> Bool {
   tiles.size == sent.size and every i, tile in sent {
     SentTile { id, title, x, y, w, h, pinned, .. } = tile
-    tiles[i]
-      == Seen { id, title, rect: Rect { x, y, w, h }, is_pinned: pinned else tiles[i].is_pinned }
+    tiles[i] == Seen {
+      id,
+      title,
+      rect: Rect { x, y, w, h },
+      is_pinned: (pinned else none) else tiles[i].is_pinned,
+    }
   }
 }
 
@@ -193,8 +199,8 @@ fn checked_layout(sent: [SentTile], screen: Screen, current: [Placement]) -> Lis
       fail error.new(422, "Two tiles of a layout overlap.", code: "overlap")
     }
 
-    is_pinned =
-      tile.pinned else current.any(now => now.pinned and now.rect() == rect and now.id == tile.id)
+    is_pinned = (tile.pinned else none)
+      else current.any(now => now.pinned and now.rect() == rect and now.id == tile.id)
     tiles.push(Seen { id: tile.id, title: tile.title, rect, is_pinned })
   }
 

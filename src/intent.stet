@@ -7,8 +7,8 @@ import ./board { Change, Extent, Position, TileId, Title }
 import ./grid { Rect, same_but_row }
 import ./merge { NewTile, Step }
 
-// A tile in the editor's copy.
-pub data Seen { id: TileId, title: Title = "", rect: Rect, is_pinned: Bool = false }
+// A tile in the editor's copy. It has no title if they left that out.
+pub data Seen { id: TileId, title: Title? = none, rect: Rect, is_pinned: Bool = false }
 
 // Returns steps that turn `before` into `after`. In each, ids must differ and tiles mustn't
 // overlap.
@@ -41,7 +41,12 @@ pub fn steps_between(before: [Seen], after: [Seen]) -> List<Step> {
     }
 
     if ids.has(tile.id) { continue }
-    steps.push(:add(NewTile { id: tile.id, title: tile.title, extent: extent_of(tile.rect) }))
+    steps.push(:add(NewTile {
+      id: tile.id,
+      title: tile.title else "",
+      extent: extent_of(tile.rect),
+    }))
+
     ids.push(tile.id)
   }
 
@@ -72,7 +77,15 @@ pub fn steps_between(before: [Seen], after: [Seen]) -> List<Step> {
 
   // They're made together, since a layout doesn't show where a tile was along the way.
   steps.push(:place(changes))
-  steps
+  steps + retitles_between(before, after)
+}
+
+fn retitles_between(before: [Seen], after: [Seen]) -> List<Step> {
+  after.filter_map(now => {
+    was = try before.first_where(tile => tile.id == now.id)
+    (from, to) = (try was.title, try now.title)
+    if from != to { some(Step.retitle(now.id, to)) } else { none }
+  })
 }
 
 spec fn has_id(tiles: [Seen], id: Str) -> Bool {
@@ -87,10 +100,12 @@ spec fn adds(steps: [Step], id: Str) -> Bool {
 spec fn is_shown(before: [Seen], after: [Seen], step: Step) -> Bool {
   match step {
     :add(new) => new.position is none and not has_id(before, new.id) and any tile in after {
-      tile.id == new.id and tile.title == new.title and has_size(tile, new.extent)
+      tile.id == new.id and (tile.title else "") == new.title and has_size(tile, new.extent)
     }
     :remove(id) => has_id(before, id) and not has_id(after, id)
-    :reset(_) | :retitle(_, _) => false
+    :reset(_) => false
+    :retitle(id, title) => (any now in after { now.id == id and now.title == title })
+      and any was in before { was.id == id and was.title is some(other) and other != title }
     :place(wanted) => every (id, change) in wanted { is_change_shown(before, after, id, change) }
   }
 }

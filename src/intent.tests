@@ -13,7 +13,7 @@ fn copy_of(picture: Str) -> List<Seen> {
         corner = tiles[i].rect
         tiles[i].rect = rect(corner.x, corner.y, x - corner.x + 1, y - corner.y + 1)
       } else {
-        tiles.push(Seen { id, rect: rect(x, y, 1, 1), is_pinned: letter is 'A'..='Z' })
+        tiles.push(Seen { id, title: "", rect: rect(x, y, 1, 1), is_pinned: letter is 'A'..='Z' })
       }
     }
   }
@@ -66,6 +66,20 @@ test "of two tiles that traded places, the one that went up is taken to have mov
 
 test "a pushed tile that was also resized has only its size taken" {
   expect found("a.n/b../c..", "n../a../bb./c..") == "move n, resize b"
+}
+
+test "a tile is retitled just if both layouts give its title, and the two differ" {
+  titles: List<Title?> = [none, "", "A"]
+  (from, to) = (each(0..3), each(0..3))
+  tile = Seen { id: "a", rect: rect(0, 0, 1, 1) }
+  expected: List<Step> = match (from, to) {
+    (1, 2) => [:place([]), :retitle("a", "A")]
+    (2, 1) => [:place([]), :retitle("a", "")]
+    else => [:place([])]
+  }
+
+  expect steps_between([Seen { ..tile, title: titles[from] }], [Seen { ..tile, title: titles[to] }])
+    == expected
 }
 
 // Returns the wide layout once someone has made `unseen`, and a stale copy's `after` is merged.

@@ -891,6 +891,40 @@ test "a retitle needs an editor, and a title of at most 200 characters" {
   })
 }
 
+test "a stale layout changes only the titles that its editor changed" {
+  with_server(() => {
+    Team { ann, bob, path, .. } = create_team()
+    before = ann.get(path).json_at("layouts.wide.tiles")
+    _ = send(bob, path, 1, retitle_action("b", "Errors"))
+    after = before.replace(`"A"`, `"CPU"`).replace(`"title":"C",`, "")
+    expect after.count("title") == 3
+    expect titles(send_layout(ann, path, 1, before, after)) == ["CPU", "Errors", "C", "D"]
+    expect history_of(ann, path)[0] == "3 ann wide null: a retitled"
+  })
+}
+
+test "a layout's tile that was both retitled and moved is skipped once" {
+  with_server(() => {
+    Team { ann, bob, path, .. } = create_team()
+    before = ann.get(path).json_at("layouts.wide.tiles")
+    _ = send(bob, path, 1, remove_action("a"))
+    after = before.replace(`"A","x":0`, `"X","x":6`).replace(`"B","x":6`, `"Y","x":0`)
+    merged = send_layout(ann, path, 1, before, after)
+    expect merged.json_at("skipped") == `[{"tile":"a","reason":"missing"}]`
+    expect history_of(ann, path)[0] == "3 ann wide null: b moved, b retitled"
+  })
+}
+
+test "a layout's `pinned` may be null, but not its `title`" {
+  with_server(() => {
+    Team { ann, path, .. } = create_team()
+    before = ann.get(path).json_at("layouts.wide.tiles")
+    expect send_layout(ann, path, 1, before, before.replace(`"A"`, "null")).status() == 400
+    after = before.replace(`"pinned":false`, `"pinned":null`)
+    expect after != before and send_layout(ann, path, 1, before, after).status() == 200
+  })
+}
+
 // A customer is one dashboard's team. The access test and the search of requests find each route
 // by themselves.
 fn set_up_customer(name: Str) -> Customer {

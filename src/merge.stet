@@ -153,7 +153,8 @@ pub fn merge(edit board: Board, given: Edit) -> Outcome {
     (screen == given.screen and is_rearranged) or has_kept_order(old board, board, given, screen)
   }
 
-  Outcome { effects, skipped }
+  // A whole layout's retitle and move of one tile are two steps, but its editor sent just the tile.
+  Outcome { effects, skipped: if given.is_whole_layout { Set.of(skipped).keys() } else { skipped } }
 }
 
 fn replay(

@@ -9,7 +9,7 @@ import ./order_model { OrderModel }
 
 type Key = Int where 0 <= it <= 6
 type Small = Int where 0 <= it <= 7
-type Deed = move | resize | add | add_at | remove | reset
+type Deed = move | resize | add | add_at | remove | reset | retitle
 data Turn { deed: Deed, key: Key, x: Small, y: Small }
 type Turns = List<Turn> where 1 <= it.size <= 4
 
@@ -25,15 +25,16 @@ fn Turn.step(self, screen: Screen) -> Step {
     :add => :add(new)
     :add_at => :add(NewTile { ..new, position })
     :remove => :remove(id)
+    :retitle => :retitle(id, "x".repeat(@x))
     :reset if screen is not :wide => :reset(id)
     :move | :reset => moved(id, position.x, position.y)
     :resize => resized(id, @x % screen.columns + 1, @y % 3 + 1)
   }
 }
 
-// What's surely deliberate in a whole layout: a tile that came or went, a new size, a new column.
-// A tile that was resized and left its row wasn't surely put anywhere. After a removal, though, it
-// may have risen before it was resized.
+// What's surely deliberate in a whole layout: a tile that came or went, a new title, size or
+// column. A tile that was resized and left its row wasn't surely put anywhere. After a removal,
+// though, it may have risen before it was resized.
 fn sure_steps(before: [Seen], after: [Seen]) -> List<Step> {
   var steps: List<Step> =
     before.filter(was => not after.any(now => now.id == was.id)).map(was => Step.remove(was.id))
@@ -41,9 +42,11 @@ fn sure_steps(before: [Seen], after: [Seen]) -> List<Step> {
   for Seen { id, title, rect, .. } in after {
     (position, extent) = (Position { x: rect.x, y: rect.y }, Extent { w: rect.w, h: rect.h })
     was = before.first_where(tile => tile.id == id) else {
-      steps.push(:add(NewTile { id, title, extent, position }))
+      steps.push(:add(NewTile { id, title: title else "", extent, position }))
       continue
     }
+
+    if title is some(new) and was.title != title { steps.push(:retitle(id, new)) }
 
     var change = Change {}
     if was.rect.x != rect.x { change.position = position }
