@@ -6,6 +6,9 @@
 - **If one revision both retitled a tile and moved, resized or reset it, may an undo take back just
   one of those?** Today it takes back all or none. So a later retitle, or a later move on that screen,
   has the whole tile skipped.
+- **If no later change stands, does undoing a revision that only retitled put every screen back
+  exactly?** Today it changes only titles, by rule 9. The two differ when later moves were undone out of
+  order, which can leave tiles elsewhere.
 
 The owner has settled these:
 - **Does an editor send actions, or the layout that they ended with?** The service takes both. A

@@ -925,6 +925,20 @@ test "a layout's `pinned` may be null, but not its `title`" {
   })
 }
 
+test "a retitle is undone after its tile has moved, and so is that undo" {
+  with_server(() => {
+    Team { ann, bob, path, .. } = create_team()
+    _ = send(ann, path, 1, retitle_action("d", "Disk"))
+    third = send(bob, path, 2, move_action("d", 0, 0)).json_at("layouts")
+    undone = undo(ann, path, 2)
+    expect titles(undone)[3] == "D" and undone.json_at("layouts") == third.replace("Disk", "D")
+    expect undone.json_at("skipped") == "[]"
+    expect history_of(ann, path)[0] == "4 ann wide 2: d retitled"
+    redone = undo(ann, path, 4)
+    expect titles(redone)[3] == "Disk" and redone.json_at("layouts") == third
+  })
+}
+
 // A customer is one dashboard's team. The access test and the search of requests find each route
 // by themselves.
 fn set_up_customer(name: Str) -> Customer {

@@ -23,7 +23,7 @@ pub data Undo {
 pub fn undo(edit board: Board, given: Undo) -> Outcome {
   claim board.revision == (old board).revision + 1
   claim pinned(board.tiles) == pinned((old board).tiles)
-  claim if given.later.changes.is_empty() {
+  claim if given.later.changes.is_empty() and not given.is_only_titles() {
     looks_like(board, given.earlier)
   } else {
     has_the_right_tiles(old board, board, given)
@@ -31,7 +31,9 @@ pub fn undo(edit board: Board, given: Undo) -> Outcome {
       and keeps_others_order(old board, board, given)
   }
 
-  refused = if given.later.changes.is_empty() {
+  // Changes that cancel out may still have left tiles elsewhere, and a title mustn't move them
+  // back.
+  refused = if given.later.changes.is_empty() and not given.is_only_titles() {
     moves = given.effects.keys().filter(effect => effect.kind is :moved | :reset)
     board.go_back_to(given.earlier, given.screen, Set.of(moves.map(effect => copy effect.tile)))
     Map<Identity, Reason>()
@@ -59,12 +61,15 @@ fn take_back(edit board: Board, given: Undo) -> Map<Identity, Reason> {
   claim overrides_nothing(old board, board, given)
   claim keeps_others_order(old board, board, given)
 
-  wide_before = board.layout(:wide)
+  wide_before = board.rects(:wide)
   board.start_revision()
   refused = remove_and_return(edit board, given)
+  restore_titles(edit board, given, refused)
+  if given.is_only_titles() { return refused }
+
   placed = put_back_on_wide(edit board, given, refused)
   is_wide_changed =
-    board.layout(:wide) != wide_before or board.tiles.any(tile => tile.added_in == board.revision)
+    board.rects(:wide) != wide_before or board.tiles.any(tile => tile.added_in == board.revision)
   for screen in narrower_screens {
     put_back_on_narrower(
       edit board,
@@ -118,6 +123,17 @@ fn remove_and_return(edit board: Board, given: Undo) -> Map<Identity, Reason> {
   refused
 }
 
+fn restore_titles(edit board: Board, given: Undo, refused: Map<Identity, Reason>) {
+  for i in 0..board.tiles.size {
+    tile = board.tiles[i].identity()
+    if given.has(tile, :retitled)
+        and not refused.has(tile)
+        and given.earlier.find_same(tile) is some(index) {
+      board.retitle(i, given.earlier.tiles[index].title)
+    }
+  }
+}
+
 fn Undo.has(self, tile: Identity, kind: Kind) -> Bool { @effects.has(Effect { tile, kind }) }
 
 // A revision can both add and remove one tile, so these also ask whether it was there before.
@@ -129,17 +145,28 @@ fn Undo.has_removed(self, tile: Identity) -> Bool {
   @has(tile, :removed) and @earlier.find_same(tile) is not none
 }
 
+fn Undo.is_only_titles(self) -> Bool {
+  not @effects.is_empty() and @effects.all(effect => effect.kind is :retitled)
+}
+
+// Such a tile's place is no part of the revision.
+fn Undo.has_only_retitled(self, tile: Identity) -> Bool {
+  Kind.all.all(kind => @has(tile, kind) == (kind is :retitled))
+}
+
 fn Undo.obstacle(self, board: Board, tile: Identity) -> Reason? {
   if Screen.all.any(screen => @later.has(tile, :removed, screen)) { return :missing }
   if board.find_same(tile) is some(index) and board.tiles[index].is_pinned { return :pinned }
   if @has_removed(tile) and merge.why_not_added(board, tile.id) is some(reason) { return reason }
 
-  is_changed = Screen.all.any(screen => {
+  is_retitled = (@has(tile, :retitled) or @has_added(tile))
+    and Screen.all.any(screen => @later.has(tile, :retitled, screen))
+  is_rearranged = not @has_only_retitled(tile) and Screen.all.any(screen => {
     (screen == @screen or @has_added(tile))
       and [Kind.moved, :resized, :reset].any(kind => @later.has(tile, kind, screen))
   })
 
-  if is_changed { :changed_since } else { none }
+  if is_retitled or is_rearranged { :changed_since } else { none }
 }
 
 // Returns what to do with each of the board's tiles on one screen.
@@ -294,7 +321,7 @@ fn Undo.earlier_pairs(
 ) -> List<Pair> {
   indexes = @earlier.tiles.map(was => {
     tile = was.identity()
-    has_new_place = refused.has(tile)
+    has_new_place = (refused.has(tile) and not @has_only_retitled(tile))
       or @later.has(tile, :moved, screen)
       or @later.has(tile, :reset, screen)
       or (@later.has(tile, :moved, :wide) and was.on(screen).adjustment is not :anchored(_))

@@ -1,5 +1,7 @@
 import ./board { max_tiles }
-import ./helpers { added, looks_the_same, moved, order_on, picture, resized, rows }
+import ./helpers {
+  added, is_same_but_titles, looks_the_same, moved, order_on, picture, resized, rows,
+}
 import ./merge { Step }
 import ./timeline { Timeline }
 
@@ -191,4 +193,59 @@ test "a tile that ends up on its own side of a pin keeps that order" {
   line.send([resized("b", 2, 1)])
   expect line.undo(4) == "" and picture(line.board, :medium) == "aaabb./pppppp"
   expect order_on(line.board, :medium).sorted() == [("a", "p"), ("b", "p")]
+}
+
+fn titles(line: Timeline) -> Text {
+  line.board.tiles.map(tile => "{tile.id}{tile.title}").join(" ")
+}
+
+test "a retitle is taken back after a move, a resize or a reset, and nothing else changes" {
+  var line = four_tiles(3)
+  line.send([:retitle("d", "X")], :medium)
+  line.send([each(moved("d", 0, 0), resized("d", 1, 2), Step.reset("d"))], :medium)
+  expect line.undo(2) == "" and titles(line) == "a b c d"
+  expect is_same_but_titles(line.board, line.earlier[3])
+}
+
+test "a later retitle on any screen holds against an undo, until it's undone" {
+  var line = four_tiles()
+  line.send([:retitle("a", "X"), added("e", 6), moved("d", 0, 0)])
+  line.send(["a", "d", "e"].map(id => Step.retitle(id, "Y")), each(Screen.all))
+  var canceled = copy line
+  expect line.undo(2) == "a changed_since, e changed_since" and titles(line) == "aY b c dY eY"
+  expect picture(line.board) == "aaaaaabbbbbb/ccccccdddddd/eeeeee......"
+  expect canceled.undo(3) == "" and canceled.undo(2) == "" and titles(canceled) == "a b c d"
+}
+
+test "a tile that one revision moved and retitled is taken back whole, or not at all" {
+  var line = four_tiles()
+  line.send(["a", "b", "c"].flat_map(id => [resized(id, 3, 1), Step.retitle(id, "X")]))
+  line.send([resized("a", 2, 1), :retitle("b", "Y")])
+  expect line.undo(2) == "a changed_since, b changed_since" and titles(line) == "aX bY c d"
+  expect picture(line.board) == "aa....bbb.../ccccccdddddd"
+}
+
+test "a removed tile returns with the title that it had before that revision" {
+  var line = four_tiles()
+  line.send(["a", "b"].map(id => Step.retitle(id, "X")))
+  line.send([:retitle("a", "Y"), :remove("a"), added("a", 1), :retitle("a", "Z")])
+  line.toggle_pin("b")
+  expect line.undo(2) == "a missing, b pinned" and titles(line) == "bX c d aZ"
+  expect line.undo(3) == "" and titles(line) == "bX c d aX"
+}
+
+test "a title that can't be taken back doesn't cost a hand-moved tile its order" {
+  var line = with_hand_move()
+  line.send([:remove("d"), :retitle("b", "X")])
+  line.send([resized("a", 6, 5), :retitle("b", "Y")])
+  expect line.undo(3) == "b changed_since" and rows(line.board, :narrow) == "a0 b5 d6* c7"
+  expect order_on(line.board, :narrow).has(("b", "d"))
+}
+
+test "undoing a retitle moves no tile, though later moves canceled out and left them elsewhere" {
+  var line = Timeline {}
+  line.send(["a", "b", "c"].map(id => added(id, 12)))
+  for step in [Step.retitle("a", "X"), moved("a", 0, 3), moved("b", 0, 0)] { line.send([step]) }
+  expect line.undo(3) == "" and line.undo(4) == "" and rows(line.board) == "b0 a1 c2"
+  expect line.undo(2) == "" and titles(line) == "a b c" and rows(line.board) == "b0 a1 c2"
 }

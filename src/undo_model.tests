@@ -3,7 +3,8 @@
 import random
 import ./board { Board, Screen, Slot, Tile }
 import ./helpers {
-  added, drawn_step, expect_order_kept, expect_tidy, is_anchored, looks_the_same, order_on, stacked,
+  added, drawn_step, expect_order_kept, expect_tidy, is_anchored, is_same_but_titles,
+  looks_the_same, order_on, stacked,
 }
 import ./history { Kind }
 import ./merge { Step }
@@ -111,14 +112,19 @@ fn Model.undo(edit self, revision: Size) {
   var reasons = Map<Text, Int>()
   keys = Set.of(undone.deeds.map(((key, _)) => copy key)).keys()
   for key in keys.sorted_by(one => went.has(one)) {
+    has_more_than_title =
+      undone.deeds.any(((other, kind)) => other == key and kind is not :retitled)
     applies = [
       later.any(one => one.key == key and one.kind is :removed),
       @is_pinned(key),
       went.has(key) and @key(key.id) is not none,
       later.any(one => {
-        one.key == key
-          and one.kind is :moved | :resized | :reset
-          and (one.screen == undone.screen or came.has(key))
+        one.key == key and match one.kind {
+          :moved | :resized | :reset =>
+            came.has(key) or (one.screen == undone.screen and has_more_than_title)
+          :retitled => came.has(key) or undone.deeds.has((key, :retitled))
+          else => false
+        }
       }),
     ]
 
@@ -138,10 +144,26 @@ fn Model.undo(edit self, revision: Size) {
   expect @line.undo(revision)
     == reasons.map((id, first) => "{id} {names[first]}").sorted().join(", ")
   (earlier, after) = (@line.earlier[revision - 1], @line.board)
-  if later.is_empty() { expect looks_the_same(after, earlier) }
+  if Set.of(undone.deeds.map(((_, kind)) => kind)) == Set.of([Kind.retitled]) {
+    expect is_same_but_titles(after, before)
+  } else if later.is_empty() {
+    expect looks_the_same(after, earlier)
+  }
+
+  for key in @live() {
+    is_restored = [Kind.added, :retitled].any(kind => past.deeds.has((key, kind)))
+    expect tile_in(after, key.id).title
+      == tile_in(if is_restored { earlier } else { before }, key.id).title
+    if is_restored {
+      expect not later.any(one => one.key == key and one.kind is :retitled)
+    }
+  }
+
   for screen in Screen.all {
-    put_back = Set.of(past.deeds.filter_map(((key, _)) => {
-      if @added_in.has(key) and (screen == undone.screen or went.has(key)) {
+    put_back = Set.of(past.deeds.filter_map(((key, kind)) => {
+      if kind is not :retitled
+          and @added_in.has(key)
+          and (screen == undone.screen or went.has(key)) {
         some(copy key.id)
       } else {
         none
@@ -178,7 +200,7 @@ fn Model.undo(edit self, revision: Size) {
 
 fn expect_as_adjusted(was: Tile, now: Tile, screen: Screen) {
   (from, to) = (was.on(screen), now.on(screen))
-  expect now.title == was.title and is_anchored(now, screen) == is_anchored(was, screen)
+  expect is_anchored(now, screen) == is_anchored(was, screen)
   if was.is_pinned or now.is_pinned {
     expect now == was
   } else if screen is :wide or is_anchored(was, screen) {
@@ -216,7 +238,7 @@ fn expect_others_in_order(
   if put_back.is_empty() { expect_order_kept(before, after, screen, free, is_set) }
 }
 
-fn play(seed: Int) {
+fn play(seed: Int, retitles: Bool = false) {
   var rng = random.new(seed), model = Model {}
   tile_count = rng.below(7) + 3
   model.send(
@@ -236,7 +258,12 @@ fn play(seed: Int) {
       }
       else => {
         screen = Screen.all[rng.below(3)]
-        steps = List.filled_by(rng.below(4) + 1, _ => drawn_step(edit rng, screen, tile_count))
+        steps = List.filled_by(rng.below(4) + 1, i => if retitles and rng.below(3) == 0 {
+          Step.retitle("t{rng.below(tile_count)}", "{latest}.{i}")
+        } else {
+          drawn_step(edit rng, screen, tile_count)
+        })
+
         model.send(steps, screen, max(latest - rng.below(3), 1))
       }
     }
@@ -244,3 +271,5 @@ fn play(seed: Int) {
 }
 
 test "an undo takes back its own changes, and overrides none that stands" (seed: u32) { play(seed) }
+
+test "it does so among retitles too" (seed: u32) { play(seed, retitles: true) }
