@@ -20,6 +20,7 @@ data Rearranged is Json { base: Int, before: List<Tile>, after: List<Tile> }
 data Action {
   kind: Text,
   id: Text = "",
+  title: Text? = none,
   x: Int? = none,
   y: Int? = none,
   w: Int? = none,
@@ -159,6 +160,7 @@ fn undo_all(api: web.Client) {
     ("wide", Action { kind: "resize", w: 1, h: 1 }),
     ("wide", to_top),
     ("medium", Action { kind: "reset" }),
+    ("narrow", Action { kind: "retitle", title: "📉".repeat(200) }),
     ("wide", Action { kind: "remove" }),
   ] {
     revision = timed(api, action.kind, edits, for_all(screen, action)).revision
@@ -202,10 +204,14 @@ fn main() {
   id = api.post_json<Created>("/dashboards", `{"name":"Ops"}`).id
 
   var order = List.filled_by(max_tiles, i => Int(i)), before = List<Tile>(), rng = random.new(1)
-  for base, label in ["add all", "reverse", "shuffle"] {
+  for base, label in ["add all", "reverse", "shuffle", "shuffle and retitle"] {
     if label == "reverse" { order.reverse() }
-    if label == "shuffle" { rng.shuffle(edit order) }
-    after = stack(order)
+    if label.starts_with("shuffle") { rng.shuffle(edit order) }
+    var after = stack(order)
+    if label == "shuffle and retitle" {
+      for edit tile in after { tile.title = "📉".repeat(200) }
+    }
+
     merged = timed(api, label, "/dashboards/{id}/layouts", Rearranged { base, before, after })
     if merged.layouts.wide.tiles.sorted_by(tile => tile.y) != after {
       panic("the layout isn't the editor's")
