@@ -433,8 +433,11 @@ pub spec fn has_only_risen_on(was: Slot, now: Slot) -> Bool {
 
 // The two differ at most in their slots, and not at all if they're pinned.
 pub spec fn is_same_tile(was: Tile, now: Tile) -> Bool {
+  now.title == was.title and is_same_but_title(was, now)
+}
+
+pub spec fn is_same_but_title(was: Tile, now: Tile) -> Bool {
   now.id == was.id
-    and now.title == was.title
     and now.added_in == was.added_in
     and now.first_added_in == was.first_added_in
     and now.is_pinned == was.is_pinned
@@ -443,8 +446,35 @@ pub spec fn is_same_tile(was: Tile, now: Tile) -> Bool {
 
 pub fn Board.retitle(edit self, index: Size, title: Title) {
   require index < @tiles.size and not @tiles[index].is_pinned
+  claim only_titles_differ(old @tiles, @tiles)
+  claim every i, was in old @tiles {
+    @tiles[i].title == if i == index { title } else { was.title }
+  }
+
+  claim every id: Str {
+    was = (old @tiles)[index]
+    @tile(id) == if id == was.id { some(Tile { ..was, title }) } else { (old self).tile(id) }
+  }
+
+  claim every screen: Screen { keeps_set_order(old self, self, screen) }
 
   @tiles[index].title = title
+}
+
+pub spec fn only_titles_differ(before: [Tile], after: [Tile]) -> Bool {
+  after.size == before.size
+    and every i, was in before { after[i] == Tile { ..was, title: after[i].title } }
+}
+
+// Every tile has the same place, size and adjustments, and every screen the same set order.
+pub spec fn changes_only_titles(before: Board, after: Board) -> Bool {
+  only_titles_differ(before.tiles, after.tiles) and every screen: Screen {
+    every a: Str {
+      every b: Str {
+        after.has_set_above(a, b, screen) == before.has_set_above(a, b, screen)
+      }
+    }
+  }
 }
 
 // Fixes a tile where it is now, on every screen.

@@ -81,6 +81,8 @@ pub fn steps_between(before: [Seen], after: [Seen]) -> List<Step> {
 }
 
 fn retitles_between(before: [Seen], after: [Seen]) -> List<Step> {
+  claim every step in result { is_shown(before, after, step) }
+
   after.filter_map(now => {
     was = try before.first_where(tile => tile.id == now.id)
     (from, to) = (try was.title, try now.title)

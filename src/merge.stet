@@ -3,10 +3,11 @@ part merge_terms, merge_lemmas
 
 import json { Json }
 import ./board {
-  Board, Change, Extent, Identity, Position, Screen, Slot, Tile, TileId, Title, has_crowded_pair,
-  has_only_risen_on, is_crowded, is_hand_moved, is_not_aimed_at, is_same_tile, is_still_as_adjusted,
-  keeps_all_order, keeps_each_tile, keeps_set_order, keeps_sides, keeps_top_row, max_tiles,
-  only_row_differs, only_screen_differs, pinned, releases_only_exceptions,
+  Board, Change, Extent, Identity, Position, Screen, Slot, Tile, TileId, Title, changes_only_titles,
+  has_crowded_pair, has_only_risen_on, is_crowded, is_hand_moved, is_not_aimed_at,
+  is_same_but_title, is_same_tile, is_still_as_adjusted, keeps_all_order, keeps_each_tile,
+  keeps_set_order, keeps_sides, keeps_top_row, max_tiles, only_row_differs, only_screen_differs,
+  only_titles_differ, pinned, releases_only_exceptions,
 }
 import ./grid { apart, is_above, same_but_row }
 import ./history { Effect }
@@ -45,6 +46,12 @@ pub fn merge(edit board: Board, given: Edit) -> Outcome {
   claim has_each_new_tile(board, given.steps, result.skipped)
   claim does_as_asked(old board, board, given, given.steps)
 
+  // It changes just the titles that it names, and if that's all it asks for, nothing else.
+  claim has_the_right_titles(old board, board, given.base, given.steps)
+  claim if only_places_or_retitles(old board, given) and given.places_nothing_on(given.screen) {
+    changes_only_titles(old board, board)
+  }
+
   // It doesn't undo what was done by hand at another width.
   claim keeps_adjustments(old board, board, given, given.steps)
   claim every screen: Screen { keeps_order_set_by_hand(old board, board, given, screen) }
@@ -58,7 +65,9 @@ pub fn merge(edit board: Board, given: Edit) -> Outcome {
 
   // It overrides a move that its editor hadn't seen only where one of its own steps aims at it.
   claim keeps_unseen_moves(old board, board, given, given.steps)
-  claim if given.screen is :wide or has_placed_a_tile(given) or only_places(old board, given) {
+  claim if given.screen is :wide
+      or has_placed_a_tile(given)
+      or only_places_or_retitles(old board, given) {
     pushes_no_unseen_move(old board, board, given, given.steps)
   }
 
@@ -74,8 +83,8 @@ pub fn merge(edit board: Board, given: Edit) -> Outcome {
     invariant pushes_no_unseen_move(old board, board, given, given.steps[..done])
     invariant is_rearranged == has_placed_a_tile(given)
     invariant if is_rearranged { not given.places_nothing_on(given.screen) }
-    invariant if only_places(old board, given) and not is_rearranged {
-      board.tiles == (old board).tiles
+    invariant if only_places_or_retitles(old board, given) and not is_rearranged {
+      only_titles_differ((old board).tiles, board.tiles)
     }
 
     invariant reset.is_empty() or given.steps.any(each => each is :reset(_))
@@ -122,6 +131,10 @@ pub fn merge(edit board: Board, given: Edit) -> Outcome {
     invariant is_merged_so_far(old board, board, given, given.steps, skipped)
     invariant pushes_no_unseen_move(old board, board, given, given.steps)
     invariant if sets_order(given) { board.is_set_as_it_stands(given.screen) }
+    invariant if only_places_or_retitles(old board, given) and not is_rearranged {
+      not is_wide_changed and changes_only_titles(old board, board)
+    }
+
     invariant every other: Screen {
       is_done = other != given.screen and narrower_screens[..done].has(other)
       (other == given.screen and is_rearranged)
@@ -140,7 +153,9 @@ pub fn merge(edit board: Board, given: Edit) -> Outcome {
   // A screen that the editor has just rearranged stays as they saw it.
   is_behind = not reset.is_empty() or (is_wide_changed and not is_rearranged)
   if given.screen is not :wide and is_behind {
-    prove if reset.is_empty() { not is_rearranged and not only_places(old board, given) }
+    prove if reset.is_empty() {
+      not is_rearranged and not only_places_or_retitles(old board, given)
+    }
 
     newcomers.add_all(reset)
     spec unwrapped = board
@@ -170,9 +185,12 @@ fn replay(
     if step.removes(id) and is_changeable(old board, given.base, id) {
       board.tile(id) is none
     } else if (old board).tile(id) is some(was) {
-      board.tile(id) is some(now) and is_same_tile(was, now)
+      asked = if is_changeable(old board, given.base, id) { step.new_title(id) } else { none }
+      board.tile(id) is some(now)
+        and is_same_but_title(was, now)
+        and now.title == (asked else was.title)
     } else if board.tile(id) is some(new) {
-      new.added_in == board.revision and step.adds(new)
+      new.added_in == board.revision and step.adds(new) and step.adds_with(id, new.title)
     }
   }
 

@@ -11,7 +11,11 @@ spec fn may_change(before: Board, base: Int, tile: Tile) -> Bool {
 spec fn Step.removes(self, id: Str) -> Bool { self is :remove(named) and named == id }
 
 spec fn Step.adds(self, tile: Tile) -> Bool {
-  self is :add(new) and new.id == tile.id and new.title == tile.title and not tile.is_pinned
+  self is :add(new) and new.id == tile.id and not tile.is_pinned
+}
+
+spec fn Step.adds_with(self, id: Str, title: Str) -> Bool {
+  self is :add(new) and new.id == id and new.title == title
 }
 
 // The tile that had this id before the edit, unless the edit removes it.
@@ -24,9 +28,32 @@ spec fn survivor(before: Board, base: Int, steps: [Step], id: Str) -> Tile? {
 spec fn has_the_right_tiles(before: Board, after: Board, base: Int, steps: [Step]) -> Bool {
   every id: Str {
     if survivor(before, base, steps, id) is some(was) {
-      after.tile(id) is some(now) and is_same_tile(was, now)
+      after.tile(id) is some(now) and is_same_but_title(was, now)
     } else if after.tile(id) is some(new) {
       new.added_in == after.revision and steps.any(step => step.adds(new))
+    }
+  }
+}
+
+spec fn Step.new_title(self, id: Str) -> Title? {
+  if self is :retitle(named, title) and named == id { title } else { none }
+}
+
+spec fn last_title(steps: [Step], id: Str) -> Title? {
+  (try steps.last()).new_title(id) else last_title(steps[..steps.size - 1], id)
+}
+
+// A tile has the title of the edit's last retitle, if the editor may change it, and otherwise its
+// own. A new one has that, or the one that it was added with.
+spec fn has_the_right_titles(before: Board, after: Board, base: Int, steps: [Step]) -> Bool {
+  every id: Str {
+    if after.tile(id) is some(now) {
+      if survivor(before, base, steps, id) is some(was) {
+        asked = if may_change(before, base, was) { last_title(steps, id) } else { none }
+        now.title == (asked else was.title)
+      } else {
+        last_title(steps, id) == now.title or steps.any(step => step.adds_with(id, now.title))
+      }
     }
   }
 }
@@ -297,9 +324,9 @@ spec fn takes_effect(board: Board, given: Edit, tile: Tile, change: Change) -> B
     or (change != Change {} and not given.base < tile.on(given.screen).moved_in < board.revision)
 }
 
-// The edit has nothing but moves and resizes, so no tile is new in its revision.
-spec fn only_places(before: Board, given: Edit) -> Bool {
-  given.steps.all(step => step is :place(_))
+// The edit has nothing but moves, resizes and retitles, so no tile is new in its revision.
+spec fn only_places_or_retitles(before: Board, given: Edit) -> Bool {
+  given.steps.all(step => step is :place(_) | :retitle(_, _))
     and before.tiles.all(tile => tile.added_in <= before.revision)
 }
 
@@ -386,6 +413,7 @@ spec fn is_merged_so_far(
   after.revision == before.revision + 1
     and pinned(after.tiles) == pinned(before.tiles)
     and has_the_right_tiles(before, after, given.base, steps)
+    and has_the_right_titles(before, after, given.base, steps)
     and has_each_new_tile(after, steps, skipped)
     and does_as_asked(before, after, given, steps)
     and keeps_adjustments(before, after, given, steps)

@@ -2,9 +2,9 @@
 part undo_terms
 
 import ./board {
-  Board, Change, Extent, Identity, Position, Screen, Slot, Tile, TileId, Wish, has_recorded_order,
-  is_same_tile, keeps_choices, keeps_each_tile, looks_like, only_screen_differs, pinned,
-  places_either, releases_only_exceptions,
+  Board, Change, Extent, Identity, Position, Screen, Slot, Tile, TileId, Wish, changes_only_titles,
+  has_recorded_order, is_same_but_title, is_same_tile, keeps_choices, keeps_each_tile, looks_like,
+  only_screen_differs, pinned, places_either, releases_only_exceptions,
 }
 import ./hand_order { Pair }
 import ./history { Effect, Kind, Standing }
@@ -30,6 +30,8 @@ pub fn undo(edit board: Board, given: Undo) -> Outcome {
       and overrides_nothing(old board, board, given)
       and keeps_others_order(old board, board, given)
   }
+
+  claim if given.is_only_titles() { changes_only_titles(old board, board) }
 
   // Changes that cancel out may still have left tiles elsewhere, and a title mustn't move them
   // back.
@@ -60,17 +62,29 @@ fn take_back(edit board: Board, given: Undo) -> Map<Identity, Reason> {
   claim has_the_right_tiles(old board, board, given)
   claim overrides_nothing(old board, board, given)
   claim keeps_others_order(old board, board, given)
+  claim if given.is_only_titles() { changes_only_titles(old board, board) }
 
   wide_before = board.rects(:wide)
   board.start_revision()
   refused = remove_and_return(edit board, given)
   restore_titles(edit board, given, refused)
+  prove has_the_right_tiles(old board, board, given)
+  prove keeps_others_order(old board, board, given)
+  prove every was in (old board).tiles {
+    may_go(given, was.identity())
+      or (board.tile(was.id) is some(now) and now == Tile { ..was, title: now.title })
+  }
+
   if given.is_only_titles() { return refused }
 
   placed = put_back_on_wide(edit board, given, refused)
   is_wide_changed =
     board.rects(:wide) != wide_before or board.tiles.any(tile => tile.added_in == board.revision)
   for screen in narrower_screens {
+    invariant has_the_right_tiles(old board, board, given)
+    invariant overrides_nothing(old board, board, given)
+    invariant keeps_others_order(old board, board, given)
+
     put_back_on_narrower(
       edit board,
       given,
@@ -90,6 +104,8 @@ fn remove_and_return(edit board: Board, given: Undo) -> Map<Identity, Reason> {
   claim board.revision == (old board).revision and pinned(board.tiles) == pinned((old board).tiles)
   claim has_the_right_tiles(old board, board, given)
   claim keeps_others_order(old board, board, given)
+  claim if given.is_only_titles() { board == old board }
+  claim refuses_retitled_since(given, result)
   claim every was in (old board).tiles {
     may_go(given, was.identity())
       or (board.tile(was.id) == was and every screen: Screen {
@@ -103,9 +119,15 @@ fn remove_and_return(edit board: Board, given: Undo) -> Map<Identity, Reason> {
   for done, tile in tiles {
     invariant has_the_right_tiles(old board, board, given)
     invariant keeps_others_order(old board, board, given)
+    invariant if given.is_only_titles() { board == old board }
+    invariant every key in tiles[..done] {
+      if did(given, key, :retitled) { may_get_title_back(given, key) or refused.has(key) }
+    }
+
     invariant every was in (old board).tiles {
       key = was.identity()
-      is_blocked = given.has_removed(key) or is_changed_since(given, key, given.screen)
+      is_blocked = given.has_removed(key)
+        or (is_changed_since(given, key, given.screen) and not given.has_only_retitled(key))
       may_go(given, key)
         or (board.tile(was.id) == was
           and (refused.has(key) or not (is_blocked and tiles[..done].has(key))))
@@ -124,7 +146,20 @@ fn remove_and_return(edit board: Board, given: Undo) -> Map<Identity, Reason> {
 }
 
 fn restore_titles(edit board: Board, given: Undo, refused: Map<Identity, Reason>) {
+  proved require has_recorded_order(board) and refuses_retitled_since(given, refused)
+  claim board.revision == (old board).revision and pinned(board.tiles) == pinned((old board).tiles)
+  claim has_recorded_order(board) and changes_only_titles(old board, board)
+  claim every id: Str {
+    match ((old board).tile(id), board.tile(id)) {
+      (some(was), some(now)) => now == Tile { ..was, title: now.title } and remains(given, was, now)
+      (was, now) => was is none and now is none
+    }
+  }
+
   for i in 0..board.tiles.size {
+    invariant has_recorded_order(board) and changes_only_titles(old board, board)
+    invariant every j, was in (old board).tiles { remains(given, was, board.tiles[j]) }
+
     tile = board.tiles[i].identity()
     if given.has(tile, :retitled)
         and not refused.has(tile)

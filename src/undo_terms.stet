@@ -26,15 +26,31 @@ spec fn may_go(given: Undo, tile: Identity) -> Bool {
 spec fn may_return(given: Undo, tile: Tile) -> Bool {
   did(given, tile.identity(), :removed)
     and (every screen: Screen { not stands(given, tile.identity(), :removed, screen) })
-    and given.earlier.tile(tile.id) is some(was)
-    and was.title == tile.title
+    and has_earlier_title(given, tile)
+}
+
+// The revision retitled the tile, and no later retitle of it stands.
+spec fn may_get_title_back(given: Undo, tile: Identity) -> Bool {
+  did(given, tile, :retitled)
+    and every screen: Screen { not stands(given, tile, :retitled, screen) }
+}
+
+spec fn has_earlier_title(given: Undo, tile: Tile) -> Bool {
+  given.earlier.tile(tile.id) is some(was) and was.title == tile.title
+}
+
+// Only such a tile's title changes, and then to the one that it had before the revision.
+spec fn remains(given: Undo, was: Tile, now: Tile) -> Bool {
+  is_same_but_title(was, now)
+    and (now.title == was.title
+      or (may_get_title_back(given, was.identity()) and has_earlier_title(given, now)))
 }
 
 // No other tile comes or goes, and one that returns is newly added.
 spec fn has_the_right_tiles(before: Board, after: Board, given: Undo) -> Bool {
   every id: Str {
     (was, now) = (before.tile(id), after.tile(id))
-    (was is some(first) and now is some(last) and is_same_tile(first, last))
+    (was is some(first) and now is some(last) and remains(given, first, last))
       or ((was is not some(gone) or may_go(given, gone.identity()))
         and (now is not some(new) or (may_return(given, new) and new.added_in == after.revision)))
   }
@@ -63,15 +79,16 @@ spec fn overrides_nothing(before: Board, after: Board, given: Undo) -> Bool {
   }
 }
 
+// The revision changed more than the tile's title.
 spec fn names(given: Undo, id: Str) -> Bool {
-  any effect in given.effects { effect.tile.id == id }
+  any effect in given.effects { effect.tile.id == id and effect.kind is not :retitled }
 }
 
 spec fn is_bystander(before: Board, given: Undo, id: Str) -> Bool {
   not names(given, id) and before.tile(id) is some(tile) and not tile.is_pinned
 }
 
-// Two tiles keep their set order, if the revision changed neither and neither is pinned.
+// Two tiles keep their set order, if the revision at most retitled them and neither is pinned.
 spec fn keeps_others_order(before: Board, after: Board, given: Undo) -> Bool {
   has_recorded_order(after) and every screen: Screen {
     every a: Str {
@@ -83,6 +100,14 @@ spec fn keeps_others_order(before: Board, after: Board, given: Undo) -> Bool {
         }
       }
     }
+  }
+}
+
+spec fn refuses_retitled_since(given: Undo, refused: Map<Identity, Reason>) -> Bool {
+  every effect in given.effects {
+    effect.kind is not :retitled
+      or may_get_title_back(given, effect.tile)
+      or refused.has(effect.tile)
   }
 }
 
