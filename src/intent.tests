@@ -148,3 +148,18 @@ test "with nobody else editing, the replay gives just the editor's layout" (
     == []
   expect Set.of(seen_on(board, screen)) == Set.of(seen_on(edited, screen))
 }
+
+test "a layout that only changes titles moves nothing, even if it has gaps and pins" (
+  screen: Screen,
+  history: List<Drop>,
+  pin: Key,
+  gap: Key,
+) {
+  var board = Board()
+  drop(edit board, screen, history)
+  before = seen_on(board, screen)
+    .filter(tile => tile.id != "t{gap}")
+    .map(tile => Seen { ..tile, is_pinned: tile.id == "t{pin}" })
+  steps = steps_between(before, before.map(tile => Seen { ..tile, title: "X" }))
+  expect steps == [Step.place([])] + before.map(tile => Step.retitle(tile.id, "X"))
+}
