@@ -19,7 +19,9 @@ spec fn is_changed_since(given: Undo, tile: Identity, screen: Screen) -> Bool {
 
 // The revision added the tile, and no later change to it stands.
 spec fn may_go(given: Undo, tile: Identity) -> Bool {
-  did(given, tile, :added) and every screen: Screen { not is_changed_since(given, tile, screen) }
+  did(given, tile, :added) and every screen: Screen {
+    not is_changed_since(given, tile, screen) and not stands(given, tile, :retitled, screen)
+  }
 }
 
 // The revision removed a tile with this title, and no later removal of it stands.
