@@ -80,15 +80,20 @@ was adjusted by hand on that narrower screen. An error is `{error, message}`. Se
 | `add` | `id`, `w`, `h`, and optionally `title`, `x` and `y` | With no position, it goes at the bottom |
 | `move` | `id`, `x`, `y` | |
 | `resize` | `id`, `w`, `h` | |
+| `retitle` | `id`, `title` | Applies to every screen. The title may be empty |
 | `remove` | `id` | Removes it from every screen |
 | `reset` | `id` | Has it follow the wide layout again, on this narrower screen |
+
+A retitle moves nothing, and merges with anyone's move or resize of that tile. Of two, the later to
+arrive wins.
 
 A client that doesn't track actions can send the layout that it was given as `before`, and the one
 that it ended with as `after`. Tiles that are in only one of them are added or removed. A new column
 or size is deliberate. For a tile that only changed rows, the service looks for a few moves that
 explain the layout. Those are *guesses*, and give way to moves that the editor hadn't seen.
 A tile needs only `id`, `x`, `y`, `w` and `h`. Without `pinned`, it counts as pinned if the dashboard now
-has it pinned at that place. A layout can't change a tile's pin or its title.
+has it pinned at that place. A layout can't change a tile's pin. It retitles a tile if `before` and
+`after` both give its `title`, and the two differ.
 
 Either way, the reply is the merged dashboard, and `skipped`, a list of `{tile, reason}` for what
 couldn't be replayed. The reason is `missing`, `pinned`, `moved_by_other` (for a guess), `id_taken` or
@@ -129,8 +134,8 @@ The reply is `{history}`, newest first, and each entry is `{revision, by, at, sc
 is null except in an undo. Data from before there was a history starts with an empty one.
 
 `changes` is a sorted list of `{tile, change}` for what took effect: `added`, `removed`, `moved`,
-`resized`, `reset`, `pinned` or `unpinned`. Pushed tiles and skipped steps aren't listed. A merged guess
-is `moved`, and an add at a position is just `added`.
+`resized`, `reset`, `retitled`, `pinned` or `unpinned`. Pushed tiles and skipped steps aren't listed. A
+merged guess is `moved`, and an add at a position is just `added`.
 
 ### Undo
 
@@ -140,11 +145,12 @@ exist yet gets 409, any other that's not in the history 410, and a pin or an unp
 
 A later change and its undoing cancel out, if both came after that revision. Every other later change
 *stands*, including an undo's, a pin and an unpin. **If none stands, every screen goes back exactly as
-it was,** including `manual` and the order that was set. Otherwise only that revision's own changes are
-taken back:
+it was,** including `manual` and the order that was set. Otherwise, or if that revision did nothing but
+retitle, only its own changes are taken back:
 
 - A tile that it added is removed. One that it removed returns with its title, on every screen. One
-  that it moved, resized or reset is put back on that screen.
+  that it moved, resized or reset is put back on that screen. One that it retitled gets the title that
+  it had before that revision.
 - On wide, the tile asks for its old place or size, and pushes others as usual. But it goes below any
   pinned tile in its way, and any whose later move stands.
 - On a narrower screen, it gets back what was adjusted by hand there, or else follows wide. The other
@@ -157,6 +163,8 @@ reason that applies:
 2. `pinned`.
 3. `id_taken`, then `full`, for one that would return.
 4. `changed_since`: a later move, resize or reset of it stands on that screen, or for an added tile on any.
+   Those don't count if the revision only retitled it. For a tile that the revision added or retitled,
+   a later retitle that stands counts too, on any screen.
 
 To a stale edit, an undo is like any edit. A tile that returns is newly added, and a move that's taken
 back is a deliberate move, unless the tile now follows wide.
@@ -176,8 +184,12 @@ Proved of every board (src/board.stet, src/view.stet):
 Proved of every edit, however long and however stale (src/merge.stet):
 - It makes one revision, pins and unpins nothing, and changes no pinned tile on any screen.
 - A tile goes just if the edit removes it, and it was unpinned and in the editor's copy. Any new tile
-  is one that the edit adds, with that title. An id that it adds is there afterward, unless the edit
-  removes it too, or reports the dashboard as full.
+  is one that the edit adds. An id that it adds is there afterward, unless the edit removes it too, or
+  reports the dashboard as full.
+- A tile that the editor may change ends with the title of their last retitle of it, if there is one.
+  Every other keeps its title. A new tile has the title of an add of its id, or of the last retitle.
+- If it only retitles, it changes no place, size, `manual` or set order on any screen. That takes as
+  given that no tile is marked as added in a revision that's still to come.
 - A tile that the editor may change ends with the column or size of their last move or resize of it,
   as far as that fits, unless they then reset that id or add it. On a narrower screen it's marked as
   `manual`. Of a guess, this covers only a new size.
@@ -204,23 +216,26 @@ to keep what was done by hand, and its order, in the same way. A pin moves nothi
 
 Proved of every undo (src/undo.stet), given the revision's changes, the board before it, and the later
 changes that stand. Recording and finding those is only tested.
-- It makes one revision, and pins, unpins and changes no pinned tile. If no change stands, that rests
+- It makes one revision, and pins, unpins and changes no pinned tile. If it goes back exactly, that rests
   on a check, on every call, that the earlier board has the same pinned tiles.
-- If no change stands, each screen has the earlier board's tiles, titles, places, adjustments by hand
-  and set order.
-- Otherwise a tile goes only if that revision added it, and no move, resize or reset of it stands. One
-  comes only if that revision removed it and no removal of it stands, and then it has its old title and
-  is newly added.
+- If the revision only retitled, the undo changes no place, size, `manual` or set order on any screen.
+- For any other, if no change stands, it goes back exactly: each screen has the earlier board's tiles,
+  titles, places, adjustments by hand and set order.
+- Otherwise a tile goes only if that revision added it, and no move, resize, reset or retitle of it
+  stands. One comes only if that revision removed it and no removal of it stands, and then it has its
+  old title and is newly added.
 - Any other tile keeps its column and size on wide, and what was adjusted by hand on a narrower screen,
   unless that revision changed it there and no later change to it stands there. If its move on wide
   stands, it goes no lower there.
-- Two tiles keep their set order, if that revision changed neither and neither is pinned.
+- A tile that stays keeps its title, unless that revision retitled it and no later retitle of it stands.
+  If its title changes, it's to the one that it had before that revision.
+- Two tiles keep their set order, if that revision at most retitled them and neither is pinned.
 
 Proved of every request (src/edits.stet, src/intent.stet):
 - The edit that's merged has the `base` and `screen` that were sent, and a step for each action.
 - A whole layout adds and removes just the tiles that are in one of `before` and `after`. It never
   resets a tile, resizes one whose size is the same in both, or surely moves one that only changed
-  rows.
+  rows. It retitles a tile only to its title in `after`, and only if `before` gives it another.
 
 Proved of every route, and also checked on every change before it's saved (src/state.stet):
 - Only editors and owners change a layout. Only owners change pins, change members (though anyone
@@ -242,9 +257,11 @@ Only tested:
   for a single edit gives way only in a conflict, and the top row only to a tile that's set above.
 - That a whole edit does release the pairs of a tile that takes a new place.
 - That the set order outlasts a restart, and that data from before orders were saved still opens.
-- That a whole layout's moves and resizes are all found, which ones are guessed, and that replaying
-  them gives that layout, with or without `pinned`. A narrower one that only removes tiles is wrapped
-  again instead.
+- That a whole layout's moves, resizes and retitles are all found, which moves are guessed, and that
+  replaying them gives that layout, with or without `pinned`. A narrower one that only removes tiles is
+  wrapped again instead.
+- That the rest of an edit goes as it would without its retitles, and that a whole layout which only
+  changes titles moves nothing.
 - That valid requests are accepted and malformed ones refused, what `skipped` lists, that a skipped
   step leaves no trace, and that the routes store the merged board and send its view.
 - What the history lists, and which changes stand. That while one stands, an undo does take back all
