@@ -267,6 +267,15 @@ test "a retitle doesn't wrap a screen again" {
   expect picture(board, :medium) == "bbb.../aaa.../ccc..."
 }
 
+test "a move that leaves wide as it was releases no pair, though its edit also retitles" {
+  var board = four_tiles()
+  _ = send(edit board, 1, [moved("d", 0, 0)], :narrow)
+  var model = OrderModel(board)
+  steps: List<Step> = [moved("a", 0, 0), :retitle("b", "X")]
+  _ = model.merge(edit board, Edit { base: 2, screen: :wide, steps })
+  expect helpers.order_on(board, :narrow).has(("d", "a"))
+}
+
 test "a stale retitle misses a tile that was added under its id, but not the edit's own" {
   var board = four_tiles()
   _ = send(edit board, 1, [:remove("a"), added("a", 6)])

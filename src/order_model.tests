@@ -2,6 +2,7 @@
 // session, and knows tiles only by their ids and cells.
 import random
 import ./board { Board, Screen, TileId }
+import ./grid { Rect }
 import ./helpers {
   added, drawn_step, expect_order_kept, expect_tidy, is_anchored, moved, order_on, resized, stacked,
 }
@@ -45,6 +46,10 @@ fn effect_of(before: Board, given: Edit) -> Effect {
   effect
 }
 
+fn places_on_wide(board: Board) -> Map<Text, Rect> {
+  Map.of(board.layout(:wide), tile => (Text(tile.id), tile.rect()))
+}
+
 // Merges an edit, and checks what it does to the order.
 pub fn OrderModel.merge(edit self, edit board: Board, given: Edit) -> List<Skipped> {
   (before, effect) = (copy board, effect_of(board, given))
@@ -55,7 +60,7 @@ pub fn OrderModel.merge(edit self, edit board: Board, given: Edit) -> List<Skipp
       continue
     }
 
-    is_wide_changed = board.layout(:wide) != before.layout(:wide)
+    is_wide_changed = places_on_wide(board) != places_on_wide(before)
       or board.tiles.any(tile => tile.added_in == board.revision)
     var newcomers = Set<Text>()
     if screen == given.screen { newcomers = effect.reset }
