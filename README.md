@@ -172,8 +172,12 @@ back is a deliberate move, unless the tile now follows wide.
 ## What's proved, and what's only tested
 
 Below, a *sure* move is an action, or in a whole layout a tile that's new or changed columns. Any
-other is a guess, and so is the place of a resized tile that left its row. The proofs are about calls
-that return, and trust Stet's store and its JSON.
+other is a guess, and so is the place of a resized tile that left its row. An editor *may change* a tile
+unless it's pinned, or was added or brought back since their copy.
+
+The proofs are about calls that return, and trust Stet's store and its JSON. They tell what an editor
+had seen from each tile's record of when it was added and last moved. An add and a sure move are proved
+to set that record. That a merged guess sets it, and that it stays right afterward, is only tested.
 
 Proved of every board (src/board.stet, src/view.stet):
 - No tiles overlap or extend past the grid.
@@ -187,9 +191,9 @@ Proved of every edit, however long and however stale (src/merge.stet):
   is one that the edit adds. An id that it adds is there afterward, unless the edit removes it too, or
   reports the dashboard as full.
 - A tile that the editor may change ends with the title of their last retitle of it, if there is one.
-  Every other keeps its title. A new tile has the title of an add of its id, or of the last retitle.
-- If it only retitles, it changes no place, size, `manual` or set order on any screen. That takes as
-  given that no tile is marked as added in a revision that's still to come.
+  Every other keeps its title. A new tile has the title that it was added with, or that of its last
+  retitle. That the retitle wins there is only tested.
+- If it only retitles, it changes no place, size, `manual` or set order on any screen.
 - A tile that the editor may change ends with the column or size of their last move or resize of it,
   as far as that fits, unless they then reset that id or add it. On a narrower screen it's marked as
   `manual`. Of a guess, this covers only a new size.
@@ -215,27 +219,32 @@ Pinning and unpinning are proved to change just that one pin, to move no tile th
 to keep what was done by hand, and its order, in the same way. A pin moves nothing.
 
 Proved of every undo (src/undo.stet), given the revision's changes, the board before it, and the later
-changes that stand. Recording and finding those is only tested.
+changes that stand. Recording and finding those is only tested, and so is telling whether a revision
+only retitled.
 - It makes one revision, and pins, unpins and changes no pinned tile. If it goes back exactly, that rests
   on a check, on every call, that the earlier board has the same pinned tiles.
 - If the revision only retitled, the undo changes no place, size, `manual` or set order on any screen.
-- For any other, if no change stands, it goes back exactly: each screen has the earlier board's tiles,
-  titles, places, adjustments by hand and set order.
-- Otherwise a tile goes only if that revision added it, and no move, resize, reset or retitle of it
-  stands. One comes only if that revision removed it and no removal of it stands, and then it has its
-  old title and is newly added.
+- For any other revision, if no later change stands, it goes back exactly: each screen has the earlier
+  board's tiles, titles, places, adjustments by hand and set order.
+
+If a later change stands, even a retitle, or if the revision only retitled, the proofs limit what an undo
+may change. They don't say that it takes anything back.
+- A tile goes only if that revision added it, and no move, resize, reset or retitle of it stands. One
+  comes only if that revision removed it and no removal of it stands, and then it has its old title and
+  is newly added.
 - Any other tile keeps its column and size on wide, and what was adjusted by hand on a narrower screen,
-  unless that revision changed it there and no later change to it stands there. If its move on wide
-  stands, it goes no lower there.
+  unless that revision changed it there and no later move, resize or reset of it stands there. If its
+  move on wide stands, it goes no lower there.
 - A tile that stays keeps its title, unless that revision retitled it and no later retitle of it stands.
   If its title changes, it's to the one that it had before that revision.
 - Two tiles keep their set order, if that revision at most retitled them and neither is pinned.
 
 Proved of every request (src/edits.stet, src/intent.stet):
 - The edit that's merged has the `base` and `screen` that were sent, and a step for each action.
-- A whole layout adds and removes just the tiles that are in one of `before` and `after`. It never
-  resets a tile, resizes one whose size is the same in both, or surely moves one that only changed
-  rows. It retitles a tile only to its title in `after`, and only if `before` gives it another.
+- A whole layout asks to add just the tiles that are only in `after`, and to remove just those that are
+  only in `before`. It never resets a tile, resizes one whose size is the same in both, or surely moves
+  one that only changed rows. It retitles a tile only to its title in `after`, and only if `before` gives
+  it another.
 
 Proved of every route, and also checked on every change before it's saved (src/state.stet):
 - Only editors and owners change a layout. Only owners change pins, change members (though anyone
