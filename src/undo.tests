@@ -1,4 +1,5 @@
-import ./board { max_tiles }
+import ./board { TileId, max_tiles }
+import ./grid { Height }
 import ./helpers {
   added, is_same_but_titles, looks_the_same, moved, order_on, picture, resized, rows,
 }
@@ -248,4 +249,27 @@ test "undoing a retitle moves no tile, though later moves canceled out and left 
   for step in [Step.retitle("a", "X"), moved("a", 0, 3), moved("b", 0, 0)] { line.send([step]) }
   expect line.undo(3) == "" and line.undo(4) == "" and rows(line.board) == "b0 a1 c2"
   expect line.undo(2) == "" and titles(line) == "a b c" and rows(line.board) == "b0 a1 c2"
+}
+
+// At revision 1, with a tile on top of the next on every screen.
+fn stack_of(ids: [TileId], h: Height = 2) -> Timeline {
+  var line = Timeline {}
+  line.send(ids.map(id => added(id, 12, h)))
+  line
+}
+
+test "a tile goes back under its neighbor, though that has grown" {
+  var line = stack_of(["a", "b"])
+  for step in [moved("b", 0, 0), resized("a", 12, 3)] { line.send([step]) }
+  expect line.undo(2) == "" and rows(line.board, each(Screen.all)) == "a0 b3"
+}
+
+test "a tile goes back between its neighbors, though their rows have changed" {
+  (slip, later, expected) = each(
+    (Step.remove("b"), resized("a", 12, 3), "a0 b3 c5"),
+    (moved("b", 0, 6), Step.remove("a"), "b0 c2"),
+  )
+  var line = stack_of(["a", "b", "c"])
+  for step in [slip, later] { line.send([step]) }
+  expect line.undo(2) == "" and rows(line.board) == expected
 }
