@@ -113,7 +113,7 @@ pub fn is_anchored(tile: Tile, screen: Screen) -> Bool {
 pub fn columns_of(rect: Rect) -> Set<Int> { Set.of(cells(rect).map(((x, _)) => x)) }
 
 // Says whether `a` is above `b`, or none if they share no column.
-fn is_above(a: Tile, b: Tile, screen: Screen) -> Bool? {
+pub fn is_above(a: Tile, b: Tile, screen: Screen) -> Bool? {
   (first, second) = (a.on(screen).rect, b.on(screen).rect)
   if columns_of(first).has_any(columns_of(second)) { first.y < second.y } else { none }
 }
@@ -133,7 +133,7 @@ pub fn stacked(board: Board, screen: Screen) -> Set<(Text, Text)> {
 }
 
 // Whether a chain of these pairs leads down from one tile to the other.
-fn leads_down(pairs: Set<(Text, Text)>, from: Str, to: Str) -> Bool {
+pub fn leads_down(pairs: Set<(Text, Text)>, from: Str, to: Str) -> Bool {
   var reached = Set.of([Text(from)])
   for _ in pairs {
     for (upper, lower) in pairs {

@@ -3,8 +3,8 @@
 import random
 import ./board { Board, Screen, Slot, Tile }
 import ./helpers {
-  added, drawn_step, expect_order_kept, expect_tidy, is_anchored, is_same_but_titles,
-  looks_the_same, order_on, stacked,
+  added, drawn_step, expect_order_kept, expect_tidy, is_above, is_anchored, is_same_but_titles,
+  leads_down, looks_the_same, order_on, stacked,
 }
 import ./history { Kind }
 import ./merge { Step }
@@ -148,6 +148,8 @@ fn Model.undo(edit self, revision: Size) {
     expect is_same_but_titles(after, before)
   } else if later.is_empty() {
     expect looks_the_same(after, earlier)
+  } else {
+    @expect_order_on_wide(revision, past, later)
   }
 
   for key in @live() {
@@ -196,6 +198,39 @@ fn Model.undo(edit self, revision: Size) {
   }
 
   @record(past)
+}
+
+// Whether an undo gave the tile its place on wide back.
+fn Past.has_placed(self, key: Key) -> Bool {
+  @deeds.has((key, :added)) or (@screen == :wide and @deeds.has((key, :moved)))
+}
+
+// The other tiles keep their order. One that gets its place back has its old order too, except
+// where a chain of tiles that are in order leads the other way.
+fn Model.expect_order_on_wide(self, revision: Size, past: Past, later: [Later]) {
+  after = @line.board
+  (earlier, before) = (@line.earlier[revision - 1], @line.earlier[after.revision - 1])
+  keys = @live().keys().filter(key => {
+    not @is_pinned(key) and not later.has(Later { key, kind: :moved, screen: :wide })
+  })
+
+  var in_order = Set<(Text, Text)>(), reversed = List<(Text, Text)>()
+  for a in keys {
+    for b in keys.filter(key => key != a) {
+      is_placed = past.has_placed(a) or past.has_placed(b)
+      if is_placed and not @past[revision].live.has_all(Set.of([a, b])) { continue }
+      then = if is_placed { earlier } else { before }
+      if is_above(tile_in(then, a.id), tile_in(then, b.id), :wide) != true { continue }
+      if is_above(tile_in(after, a.id), tile_in(after, b.id), :wide) else continue {
+        in_order.add((a.id, b.id))
+      } else {
+        expect is_placed
+        reversed.push((a.id, b.id))
+      }
+    }
+  }
+
+  for (upper, lower) in reversed { expect leads_down(in_order, lower, upper) }
 }
 
 fn expect_as_adjusted(was: Tile, now: Tile, screen: Screen) {
