@@ -88,18 +88,43 @@ pub fn joined(kept: [Pair], earlier: [Pair], size: Size) -> List<Pair> {
   claim every pair in result { kept.has(pair) or earlier.has(pair) }
   claim every pair in kept { result.has(pair) }
 
-  var leads_to = List.filled(size, List.filled(size, false))
-  for pair in kept + earlier { leads_to[pair.upper][pair.lower] = true }
-  for via in 0..size {
-    onward = copy leads_to[via]
-    for edit reached in leads_to {
-      if not reached[via] { continue }
-      for i, is_reached in onward { reached[i] = reached[i] or is_reached }
-    }
+  chains = Chains(kept + earlier, size)
+  kept + earlier.filter(pair => not chains.oppose(pair))
+}
+
+// Returns the `wanted` pairs that can be added to those that are `kept`. Of several that would lead
+// in a circle together, only the last is left out.
+pub fn fitting(kept: [Pair], wanted: [Pair], size: Size) -> List<Pair> {
+  claim every pair in result { wanted.has(pair) }
+
+  var chains = Chains(kept, size), added = List<Pair>()
+  for pair in wanted {
+    if chains.oppose(pair) { continue }
+    chains.add(pair)
+    added.push(pair)
   }
 
-  kept + earlier.filter(pair => not leads_to[pair.lower][pair.upper])
+  added
 }
+
+// For each tile, which tiles a chain of pairs leads down to, counting itself.
+data Chains { leads_to: List<List<Bool>> }
+
+fn Chains.new(pairs: [Pair], size: Size) -> Chains {
+  var chains = Chains { leads_to: List.filled_by(size, i => List.filled_by(size, j => i == j)) }
+  for pair in pairs { chains.add(pair) }
+  chains
+}
+
+fn Chains.add(edit self, pair: Pair) {
+  onward = copy @leads_to[pair.lower]
+  for edit reached in @leads_to {
+    if not reached[pair.upper] or reached[pair.lower] { continue }
+    for i, is_reached in onward { reached[i] = reached[i] or is_reached }
+  }
+}
+
+fn Chains.oppose(self, pair: Pair) -> Bool { @leads_to[pair.lower][pair.upper] }
 
 // Wraps the items as `flow` does, but so that none of these pairs is reversed. `anchor_row` gives
 // the row that a hand-moved item would return to.

@@ -144,4 +144,5 @@ test "an earlier pair isn't set again if it would lead in a circle" {
   })
 
   expect joined(pairs[..1], pairs[1..], 4) == [pairs[0], pairs[3]]
+  expect fitting(pairs[..1], pairs[1..], 4) == [pairs[1], pairs[3]]
 }

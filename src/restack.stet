@@ -1,10 +1,15 @@
-// Puts tiles back among the others on a narrower screen, without changing those others' order.
-import ./arrange { placed_are_apart }
+// Puts tiles back among the others, without changing those others' order.
+import ./arrange { Piece, pins_are_apart, placed_are_apart }
 import ./grid { Rect, all_apart, is_above, same_but_row }
 import ./hand_order { Pair }
 
 // Of two tiles that ask for the same row, the one that's listed first goes above the other.
-pub type Rank = pinned | hand_moved | put_back | other
+pub type Rank =
+  | pinned
+  | hand_moved
+  | put_back
+  | other
+  | loose  // As on wide, it only goes above one that's put back if all of it fits there.
 
 pub data Layer {
   rect: Rect,  // It gets these columns and this size, and asks for this row.
@@ -65,7 +70,13 @@ pub fn restack(layers: [Layer], wanted: [Pair]) -> List<Rect> {
       }
     }
 
-    left.sort_by(i => (rects[i].y, Int(layers[i].rank)))
+    left.sort_by(i => {
+      (
+        if layers[i].rank is :loose { rects[i].bottom() - 1 } else { rects[i].y },
+        Int(layers[i].rank),
+      )
+    })
+
     highest = left.find_min_by(i => layers[i].row()) else return rects
     ready = left.find_where(i => {
       not left.any(j => layers[j].stays_over(layers[i]) or is_wanted_over[j][i])
@@ -86,4 +97,49 @@ pub fn restack(layers: [Layer], wanted: [Pair]) -> List<Rect> {
       }
     }
   }
+}
+
+// Arranges the pieces as usual, unless that would reverse a `wanted` pair. Then they're stacked so
+// that a pair is only reversed if the others rule it out.
+pub fn arrange_in_order(pieces: [Piece], wanted: [Pair]) -> List<Rect> {
+  proved require pins_are_apart(pieces) and pieces.size <= 256
+  claim result.size == pieces.size and all_apart(result)
+  claim every i, piece in pieces {
+    same_but_row(result[i], piece.rect) and (piece.stance is not :pinned or result[i] == piece.rect)
+  }
+
+  rects = arrange.arrange(pieces)
+  held = wanted.filter(pair => rects[pair.upper].is_over(rects[pair.lower]))
+  mended = hand_order.fitting(held, wanted.filter(pair => pair.is_reversed(rects)), pieces.size)
+  if mended.is_empty() { return rects }
+
+  layers = pieces.map(piece => match piece.stance {
+    :pinned => Layer { rect: piece.rect, was: none, rank: :pinned }
+    :moved => Layer { rect: piece.rect, was: none, rank: :put_back }
+    else => Layer { rect: piece.rect.at_row(0), was: none, rank: :loose }
+  })
+
+  order = held + mended
+  restack(layers, order + hand_order.fitting(order, usual_order(pieces), pieces.size))
+}
+
+// The pieces that aren't moved stay on their sides of each other, and then one that's moved goes
+// under any pinned one that's above it or in its way.
+fn usual_order(pieces: [Piece]) -> List<Pair> {
+  require pieces.size <= 256
+
+  var staying = List<Pair>(), moved = List<Pair>()
+  for i, upper in pieces {
+    for j, lower in pieces {
+      if upper.stance is :moved or not upper.rect.shares_columns(lower.rect) { continue }
+      pair = Pair { upper: u8(i), lower: u8(j) }
+      if lower.stance is not :moved {
+        if upper.rect.y < lower.rect.y { staying.push(pair) }
+      } else if upper.stance is :pinned and upper.rect.y < lower.rect.bottom() {
+        moved.push(pair)
+      }
+    }
+  }
+
+  staying + moved
 }

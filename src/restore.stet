@@ -153,8 +153,8 @@ fn Tile.granted(self, screen: Screen, wish: Wish, revision: Size) -> Tile {
 }
 
 // Grants a wish for each tile. They push others as usual, but go around the firm ones as around
-// pins.
-pub fn Board.put_back_on_wide(edit self, wishes: [Wish], is_firm: [Bool]) {
+// pins. The `wanted` pairs end up in order, as far as they agree with each other.
+pub fn Board.put_back_on_wide(edit self, wishes: [Wish], is_firm: [Bool], wanted: [Pair]) {
   require wishes.size == @tiles.size, is_firm.size == @tiles.size
   proved require has_recorded_order(self)
   claim only_screen_differs(old @tiles, @tiles, :wide)
@@ -181,7 +181,7 @@ pub fn Board.put_back_on_wide(edit self, wishes: [Wish], is_firm: [Bool]) {
     Piece { rect: wish.applied_to(now, :wide), stance }
   })
 
-  @set_rects(:wide, arrange.arrange(pieces))
+  @set_rects(:wide, restack.arrange_in_order(pieces, wanted))
   @tiles = List.filled_by(wishes.size, i => @tiles[i].granted(:wide, wishes[i], @revision))
   proof same_are_pinned(old @tiles, @tiles)
   prove every screen: Screen { keeps_set_order(old self, self, screen) } by {

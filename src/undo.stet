@@ -235,6 +235,7 @@ fn put_back_on_wide(edit board: Board, given: Undo, refused: Map<Identity, Reaso
 
   wishes = given.wishes(board, :wide, refused)
   is_firm = board.tiles.map(tile => given.later.has(tile.identity(), :moved, :wide))
+  wanted = given.order_on_wide(board, wishes, is_firm)
   var placed = Set<TileId>()
   for i, wish in wishes {
     invariant only_screen_differs((old board).tiles, board.tiles, :wide)
@@ -250,13 +251,31 @@ fn put_back_on_wide(edit board: Board, given: Undo, refused: Map<Identity, Reaso
       board.put_back_on_wide(
         List.filled_by(wishes.size, j => if j == i { wish } else { Wish.stay }),
         is_firm,
+        [],
       )
     }
   }
 
-  board.put_back_on_wide(wishes, is_firm)
+  board.put_back_on_wide(wishes, is_firm, wanted)
   board.close_all_gaps()
   placed
+}
+
+// Returns the order that wide should have, but for the pinned and the firm tiles. One that gets its
+// place back has the order that it had before the revision, and the others keep their own.
+fn Undo.order_on_wide(self, board: Board, wishes: [Wish], is_firm: [Bool]) -> List<Pair> {
+  now = board.rects(:wide)
+  earlier = board.tiles.map(
+    tile => @earlier.find_same(tile.identity()).map(i => @earlier.tiles[i].wide.rect)
+  )
+  free =
+    List.filled_by(now.size, i => u8(i)).filter(i => not (board.tiles[i].is_pinned or is_firm[i]))
+  free.flat_map(upper => free.map(lower => Pair { upper, lower })).filter(pair => {
+    if not places_either(wishes, pair) { return now[pair.upper].is_over(now[pair.lower]) }
+    earlier[pair.upper] is some(upper)
+      and earlier[pair.lower] is some(lower)
+      and upper.is_over(lower)
+  })
 }
 
 // Gives tiles back what was adjusted by hand, and has the rest follow wide. `placed_on_wide` is

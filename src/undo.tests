@@ -273,3 +273,49 @@ test "a tile goes back between its neighbors, though their rows have changed" {
   for step in [slip, later] { line.send([step]) }
   expect line.undo(2) == "" and rows(line.board) == expected
 }
+
+test "among the tiles that weren't its neighbors, it goes by its old row" {
+  (h, expected) = each((3, "a0 e0 b3"), (4, "a0 b3 e5"))
+  var line = Timeline {}
+  line.send([added("a", 6, 2), added("b", 12, 2)])
+  line.send([:remove("b")])
+  line.send([added("e", 6, h), resized("a", 6, 3)])
+  expect line.undo(2) == "" and rows(line.board) == expected
+}
+
+test "it goes back above a tile that the same undo widens" {
+  var line = Timeline {}
+  line.send([added("z", 6), added("a", 6), added("b", 12), added("c", 12)])
+  line.send([:remove("z"), :remove("b"), resized("c", 6, 1)])
+  line.send([resized("a", 6, 2)])
+  expect line.undo(2) == "" and rows(line.board) == "z0 a0 b2 c3"
+}
+
+test "its neighbor only passes a pin if there's no room for both above that" {
+  (h, expected) = each((2, "b0 c2 p6"), (5, "b0 p6 c8"))
+  var line = stack_of(["a", "b", "c", "p"])
+  line.toggle_pin("p")
+  line.send([:remove("b")])
+  line.send([:remove("a"), resized("c", 12, h)])
+  expect line.undo(3) == "" and rows(line.board) == expected
+}
+
+test "its neighbor follows it under a pin that's in its way" {
+  var line = Timeline {}
+  line.send([added("a", 12, 2), added("b", 12), added("p", 12)])
+  line.send([:remove("a")])
+  line.toggle_pin("p")
+  expect line.undo(2) == "" and rows(line.board) == "p1 a2 b4"
+}
+
+test "if two neighbors have traded places, it gives way to just one of them" {
+  var line = Timeline {}
+  line.send([added("a", 6), added("c", 6), added("d", 12)])
+  line.send([added("b", 12), moved("b", 0, 1), moved("c", 6, 2)])
+  line.send([:remove("b")])
+
+  // Now a and c stand side by side, so c pushes a down as it widens.
+  line.send([resized("c", 12, 1), resized("a", 6, 3)])
+  expect rows(line.board) == "c0 a1 d4"
+  expect line.undo(3) == "" and rows(line.board) == "c0 a1 b4 d5"
+}
