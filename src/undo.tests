@@ -319,3 +319,18 @@ test "if two neighbors have traded places, it gives way to just one of them" {
   expect rows(line.board) == "c0 a1 d4"
   expect line.undo(3) == "" and rows(line.board) == "c0 a1 b4 d5"
 }
+
+test "tiles go back above a pin, though one of them has been retitled" {
+  var line = stack_of(["a", "b", "c"], 1)
+  line.toggle_pin("c")
+  for step in [resized("a", 12, 3), :retitle("b", "X")] { line.send([step]) }
+  expect line.undo(3) == "" and rows(line.board) == "a0 b1 c2" and titles(line) == "a bX c"
+}
+
+test "the order that was set comes back, though a tile has been retitled" {
+  var line = Timeline {}
+  line.send([added("a", 6, 2), added("b", 6, 2)])
+  line.send([moved("a", 0, 2)], :narrow)
+  for step in [Step.remove("b"), :retitle("a", "X")] { line.send([step]) }
+  expect line.undo(3) == "" and rows(line.board, :narrow) == "b0 a2*" and titles(line) == "aX b"
+}
