@@ -1,6 +1,6 @@
 // What the tests of layouts share.
 import random
-import ./board { Board, Change, Extent, Position, Screen, Tile, TileId }
+import ./board { Board, Change, Extent, Placement, Position, Screen, Tile, TileId }
 import ./grid { Column, Height, Rect, Width }
 import ./intent { Seen }
 import ./merge { NewTile, Step }
@@ -41,8 +41,14 @@ pub fn order_on(board: Board, screen: Screen) -> List<(Text, Text)> {
 
 // The two have the same layouts, and the same order set by hand.
 pub fn looks_the_same(a: Board, b: Board) -> Bool {
+  looks_alike(a, b) and a.layout(:wide) == b.layout(:wide)
+}
+
+// They would look the same if they had the same titles.
+pub fn looks_alike(a: Board, b: Board) -> Bool {
   Screen.all.all(screen => {
-    a.layout(screen) == b.layout(screen)
+    a.layout(screen).map(tile => Placement { ..tile, title: "" })
+        == b.layout(screen).map(tile => Placement { ..tile, title: "" })
       and (screen is :wide or order_on(a, screen) == order_on(b, screen))
   })
 }

@@ -11,6 +11,7 @@ pub fn Board.find_same(self, tile: Identity) -> Size? {
 pub fn Board.go_back_to(edit self, earlier: Board, screen: Screen, moved: Set<Identity>) {
   require earlier.tiles.filter(tile => tile.is_pinned) == @tiles.filter(tile => tile.is_pinned)
   claim @revision == old @revision + 1 and looks_like(self, earlier)
+  claim every i, was in earlier.tiles { @tiles[i].title == was.title }
 
   revision = @revision + 1
   tiles = earlier.tiles.map(
@@ -20,14 +21,14 @@ pub fn Board.go_back_to(edit self, earlier: Board, screen: Screen, moved: Set<Id
   self = Board { ..earlier, revision, tiles }
 }
 
-// The two have the same layouts, with the same adjustments and the same order set by hand.
+// Titles aside, the two have the same layouts, with the same adjustments and the same order set by
+// hand.
 pub spec fn looks_like(board: Board, earlier: Board) -> Bool {
   board.tiles.size == earlier.tiles.size and every screen: Screen {
     (screen is :wide or board.order(screen) == earlier.order(screen))
       and every i, was in earlier.tiles {
         now = board.tiles[i]
         now.identity() == was.identity()
-          and now.title == was.title
           and now.is_pinned == was.is_pinned
           and now.on(screen).rect == was.on(screen).rect
           and now.on(screen).adjustment == was.on(screen).adjustment

@@ -23,8 +23,8 @@ pub data Undo {
 pub fn undo(edit board: Board, given: Undo) -> Outcome {
   claim board.revision == (old board).revision + 1
   claim pinned(board.tiles) == pinned((old board).tiles)
-  claim if given.later.changes.is_empty() and not given.is_only_titles() {
-    looks_like(board, given.earlier)
+  claim if only_harmless_retitles_stand(given) and not given.is_only_titles() {
+    looks_like(board, given.earlier) and has_the_right_titles(old board, board, given)
   } else {
     has_the_right_tiles(old board, board, given)
       and overrides_nothing(old board, board, given)

@@ -1,10 +1,10 @@
 // Plays drawn sessions of edits, pins and undos, beside a plain model from README.md's words. The
 // model keeps its own history, and works out for itself which changes stand.
 import random
-import ./board { Board, Screen, Slot, Tile }
+import ./board { Board, Screen, Slot, Tile, TileId }
 import ./helpers {
   added, drawn_step, expect_order_kept, expect_tidy, is_above, is_anchored, is_same_but_titles,
-  leads_down, looks_the_same, order_on, stacked,
+  leads_down, looks_alike, looks_the_same, order_on, stacked,
 }
 import ./history { Kind }
 import ./merge { Step }
@@ -144,10 +144,15 @@ fn Model.undo(edit self, revision: Size) {
   expect @line.undo(revision)
     == reasons.map((id, first) => "{id} {names[first]}").sorted().join(", ")
   (earlier, after) = (@line.earlier[revision - 1], @line.board)
+  is_exact = later.all(one => one.kind is :retitled) and reasons.is_empty()
   if Set.of(undone.deeds.map(((_, kind)) => kind)) == Set.of([Kind.retitled]) {
     expect is_same_but_titles(after, before)
-  } else if later.is_empty() {
-    expect looks_the_same(after, earlier)
+  } else if is_exact {
+    expect if later.is_empty() {
+      looks_the_same(after, earlier)
+    } else {
+      looks_alike(after, earlier)
+    }
   } else {
     @expect_order_on_wide(revision, past, later)
   }
@@ -192,7 +197,7 @@ fn Model.undo(edit self, revision: Size) {
         }
     }
 
-    if screen is not :wide and not later.is_empty() {
+    if screen is not :wide and not is_exact {
       expect_others_in_order(before, after, screen, past, put_back)
     }
   }
@@ -273,6 +278,16 @@ fn expect_others_in_order(
   if put_back.is_empty() { expect_order_kept(before, after, screen, free, is_set) }
 }
 
+// One more retitle doesn't change where an undo puts tiles, unless it has a tile skipped.
+fn expect_no_part_for_title(line: Timeline, revision: Size, id: TileId) {
+  var plain = copy line, retitled = copy line
+  retitled.send([:retitle(id, "mended")])
+  _ = (plain.undo(revision), retitled.undo(revision))
+  if plain.entries.last()?.effects == retitled.entries.last()?.effects {
+    expect looks_alike(plain.board, retitled.board)
+  }
+}
+
 fn play(seed: Int, retitles: Bool = false) {
   var rng = random.new(seed), model = Model {}
   tile_count = rng.below(7) + 3
@@ -288,6 +303,10 @@ fn play(seed: Int, retitles: Bool = false) {
       1..=7 => {
         revision = max(latest - rng.below([2, 4, 12][rng.below(3)]), 1)
         if model.past[revision].screen is not none and (revision > 1 or latest > 5) {
+          if retitles {
+            expect_no_part_for_title(model.line, revision, "t{rng.below(tile_count)}")
+          }
+
           model.undo(revision)
         }
       }

@@ -17,6 +17,26 @@ spec fn is_changed_since(given: Undo, tile: Identity, screen: Screen) -> Bool {
     or stands(given, tile, :reset, screen)
 }
 
+// No later change stands but retitles, and none of those has a tile skipped.
+spec fn only_harmless_retitles_stand(given: Undo) -> Bool {
+  every (effect, _) in given.later.changes {
+    is_new = did(given, effect.tile, :added) and given.earlier.find_same(effect.tile) is none
+    effect.kind is :retitled and not is_new and not did(given, effect.tile, :retitled)
+  }
+}
+
+// Each tile has the title that it had before the revision, unless a later retitle of it stands.
+spec fn has_the_right_titles(before: Board, after: Board, given: Undo) -> Bool {
+  after.tiles.size == given.earlier.tiles.size and every i, was in given.earlier.tiles {
+    is_retitled = any (effect, _) in given.later.changes { effect.tile == was.identity() }
+    if is_retitled and not was.is_pinned and before.find_same(was.identity()) is some(index) {
+      after.tiles[i].title == before.tiles[index].title
+    } else {
+      after.tiles[i].title == was.title
+    }
+  }
+}
+
 // The revision added the tile, and no later change to it stands.
 spec fn may_go(given: Undo, tile: Identity) -> Bool {
   did(given, tile, :added) and every screen: Screen {
