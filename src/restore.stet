@@ -7,16 +7,33 @@ pub fn Board.find_same(self, tile: Identity) -> Size? {
 }
 
 // Makes a new revision in which every screen is as it was on the `earlier` board. The `moved` tiles
-// count as deliberately moved on that screen.
-pub fn Board.go_back_to(edit self, earlier: Board, screen: Screen, moved: Set<Identity>) {
+// count as deliberately moved on that screen, and the `retitled` ones keep the titles that they
+// have.
+pub fn Board.go_back_to(
+  edit self,
+  earlier: Board,
+  screen: Screen,
+  moved: Set<Identity>,
+  retitled: Set<Identity>,
+) {
   require earlier.tiles.filter(tile => tile.is_pinned) == @tiles.filter(tile => tile.is_pinned)
   claim @revision == old @revision + 1 and looks_like(self, earlier)
-  claim every i, was in earlier.tiles { @tiles[i].title == was.title }
+  claim every i, was in earlier.tiles {
+    if retitled.has(was.identity())
+        and not was.is_pinned
+        and (old self).find_same(was.identity()) is some(index) {
+      @tiles[i].title == (old @tiles)[index].title
+    } else {
+      @tiles[i].title == was.title
+    }
+  }
 
   revision = @revision + 1
-  tiles = earlier.tiles.map(
-    was => @restored(was, revision, if moved.has(was.identity()) { screen } else { none })
-  )
+  tiles = earlier.tiles.map(was => {
+    tile = was.identity()
+    @restored(was, revision, if moved.has(tile) { screen } else { none }, retitled.has(tile))
+  })
+
   proof same_are_pinned(earlier.tiles, tiles)
   self = Board { ..earlier, revision, tiles }
 }
@@ -37,12 +54,13 @@ pub spec fn looks_like(board: Board, earlier: Board) -> Bool {
 }
 
 // Returns a tile as it was, but with the revisions that a stale edit has to be compared with.
-fn Board.restored(self, was: Tile, revision: Size, moved_on: Screen?) -> Tile {
+fn Board.restored(self, was: Tile, revision: Size, moved_on: Screen?, keeps_title: Bool) -> Tile {
   if was.is_pinned { return was }
   index = @find_same(was.identity()) else return was.dated(revision, _ => revision)
 
   now = @tiles[index]
-  was.dated(now.added_in, screen => if screen == moved_on {
+  titled = Tile { ..was, title: if keeps_title { now.title } else { was.title } }
+  titled.dated(now.added_in, screen => if screen == moved_on {
     revision
   } else {
     now.on(screen).moved_in

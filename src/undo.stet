@@ -35,9 +35,11 @@ pub fn undo(edit board: Board, given: Undo) -> Outcome {
 
   // Changes that cancel out may still have left tiles elsewhere, and a title mustn't move them
   // back.
-  refused = if given.later.changes.is_empty() and not given.is_only_titles() {
+  refused = if given.can_go_back() and not given.is_only_titles() {
     moves = given.effects.keys().filter(effect => effect.kind is :moved | :reset)
-    board.go_back_to(given.earlier, given.screen, Set.of(moves.map(effect => copy effect.tile)))
+    moved = Set.of(moves.map(effect => copy effect.tile))
+    retitled = Set.of(given.later.changes.map(((effect, _)) => copy effect.tile))
+    board.go_back_to(given.earlier, given.screen, moved, retitled)
     Map<Identity, Reason>()
   } else {
     take_back(edit board, given)
@@ -189,13 +191,20 @@ fn Undo.has_only_retitled(self, tile: Identity) -> Bool {
   Kind.all.all(kind => @has(tile, kind) == (kind is :retitled))
 }
 
+// Taking the tile back would lose any title that it has been given since.
+fn Undo.gave_title(self, tile: Identity) -> Bool { @has(tile, :retitled) or @has_added(tile) }
+
+// Nothing stands but retitles, and none of those has a tile skipped.
+fn Undo.can_go_back(self) -> Bool {
+  @later.changes.all(((effect, _)) => effect.kind is :retitled and not @gave_title(effect.tile))
+}
+
 fn Undo.obstacle(self, board: Board, tile: Identity) -> Reason? {
   if Screen.all.any(screen => @later.has(tile, :removed, screen)) { return :missing }
   if board.find_same(tile) is some(index) and board.tiles[index].is_pinned { return :pinned }
   if @has_removed(tile) and merge.why_not_added(board, tile.id) is some(reason) { return reason }
 
-  is_retitled = (@has(tile, :retitled) or @has_added(tile))
-    and Screen.all.any(screen => @later.has(tile, :retitled, screen))
+  is_retitled = @gave_title(tile) and Screen.all.any(screen => @later.has(tile, :retitled, screen))
   is_rearranged = not @has_only_retitled(tile) and Screen.all.any(screen => {
     (screen == @screen or @has_added(tile))
       and [Kind.moved, :resized, :reset].any(kind => @later.has(tile, kind, screen))
