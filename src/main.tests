@@ -95,8 +95,8 @@ fn send(editor: TestClient, path: Str, base: Int, actions: Str, screen: Str = "w
   editor.post("{path}/edits", "\{\"base\":{base},\"screen\":\"{screen}\",\"actions\":[{actions}]}")
 }
 
-fn add_action(id: Str) -> Text {
-  json.object().put("type", "add").put("id", id).put("w", 6).put("h", 2).finish()
+fn add_action(id: Str, w: Int = 6, h: Int = 2) -> Text {
+  json.object().put("type", "add").put("id", id).put("w", w).put("h", h).finish()
 }
 
 fn move_action(id: Str, x: Int, y: Int) -> Text {
@@ -695,6 +695,21 @@ test "a removed tile returns after a restart, with its title and what was done t
       and stack(undone, "narrow") == "d0* a2 b5 c7"
     expect heights(undone) == [3, 2, 2, 2] and undone.text_at("layouts.wide.tiles.3.title") == "D"
     expect history_of(ann, path)[0] == "5 ann wide 3: d added"
+  })
+}
+
+test "undoing a removal after a restart gives back the order that it released, which then lasts" {
+  with_server(() => {
+    ann = sign_up("ann")
+    path = create_dashboard(ann)
+    _ = send(ann, path, 0, ["a", "b", "c"].map(id => add_action(id, 12)).join(","))
+    _ = send(ann, path, 1, move_action("a", 0, 4), "narrow")
+    _ = send(ann, path, 2, remove_action("c"))
+    _ = send(ann, path, 3, add_action("e", 12, 1))
+    kill()
+    start([])
+    expect stack(undo(ann, path, 3), "narrow") == "b0 c2 a4* e6"
+    expect stack(send(ann, path, 5, resize_action("b", 12, 5)), "narrow") == "b0 c5 a7* e9"
   })
 }
 

@@ -334,3 +334,12 @@ test "the order that was set comes back, though a tile has been retitled" {
   for step in [Step.remove("b"), :retitle("a", "X")] { line.send([step]) }
   expect line.undo(3) == "" and rows(line.board, :narrow) == "b0 a2*" and titles(line) == "aX b"
 }
+
+test "undoing a move on wide gives back the order that it released" {
+  var line = Timeline {}
+  line.send([added("a", 6, 2), added("b", 6, 2)])
+  line.send([moved("b", 0, 2)], :narrow)
+  for step in [moved("a", 6, 2), resized("b", 6, 3)] { line.send([step]) }
+  expect line.undo(3) == "" and picture(line.board) == "aaaaaabbbbbb/aaaaaabbbbbb/......bbbbbb"
+  expect rows(line.board, :narrow) == "a0 b2*"
+}
