@@ -152,26 +152,30 @@ pub fn leads_down(pairs: Set<(Text, Text)>, from: Str, to: Str) -> Bool {
 
 // The rule for a single edit. `exempt` has the tiles that the edit reset on this screen, or
 // deliberately moved on wide, and `set` has the pairs whose order is set, which outranks this rule.
+// Of those, an undo has just `given_back` some.
 pub fn expect_order_kept(
   before: Board,
   after: Board,
   screen: Screen,
   exempt: Set<Text>,
   set: Set<(Text, Text)>,
+  given_back: Set<(Text, Text)> = Set(),
 ) {
   survivors = before.tiles.filter_map(was => {
     now = after.tiles[try after.find(was.id)]
     if now.added_in == was.added_in { some((copy was, copy now)) } else { none }
   })
 
-  // The two can only conflict once a tile gets wider, and may reach one that stood beside it.
+  // Other pairs can only conflict once a tile gets wider, and may reach one that stood beside it.
   widened = Set.of(survivors.filter_map(((was, now)) => {
     if now.on(screen).rect.w > was.on(screen).rect.w { some(Text(was.id)) } else { none }
   }))
 
   crowded = set.difference(stacked(before, screen))
     .keys()
-    .filter(((upper, lower)) => widened.has(upper) or widened.has(lower))
+    .filter(
+      ((upper, lower)) => widened.has(upper) or widened.has(lower) or given_back.has((upper, lower))
+    )
   for (was, now) in survivors {
     if not is_anchored(was, screen) or (exempt.has(was.id) and not is_anchored(now, screen)) {
       continue

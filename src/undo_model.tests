@@ -198,7 +198,9 @@ fn Model.undo(edit self, revision: Size) {
     }
 
     if screen is not :wide and not is_exact {
-      expect_others_in_order(before, after, screen, past, put_back)
+      given_back = @released(revision, past, later, screen)
+      expect_given_back(before, after, screen, put_back, given_back)
+      expect_others_in_order(before, after, screen, past, put_back, given_back)
     }
   }
 
@@ -238,6 +240,54 @@ fn Model.expect_order_on_wide(self, revision: Size, past: Past, later: [Later]) 
   for (upper, lower) in reversed { expect leads_down(in_order, lower, upper) }
 }
 
+// The pairs that an undo has to give back on a narrower screen.
+fn Model.released(
+  self,
+  revision: Size,
+  past: Past,
+  later: [Later],
+  screen: Screen,
+) -> Set<(Text, Text)> {
+  if later.any(one => one.screen == screen and one.kind is :moved | :resized) { return Set() }
+
+  (undone, earlier) = (@past[revision], @line.earlier[revision - 1])
+  lasting = later + undone.deeds.difference(past.deeds)
+    .map(((key, kind)) => Later { key, kind, screen: undone.screen })
+  var in_place = Set<Text>(), taken_back = Set<Text>()
+  for key in @live().intersection(undone.live) {
+    follows_wide = not is_anchored(tile_in(earlier, key.id), screen)
+    has_other_place = lasting.any(one => {
+      one.key == key
+        and one.kind is :moved | :reset
+        and (one.screen == screen or (one.screen == :wide and follows_wide))
+    })
+
+    if not (has_other_place or @is_pinned(key)) { in_place.add(key.id) }
+    if past.deeds.has((key, :added)) or (past.has_placed(key) and follows_wide) {
+      taken_back.add(key.id)
+    }
+  }
+
+  Set.of(order_on(earlier, screen).filter(((upper, lower)) => {
+    in_place.has(upper) and in_place.has(lower) and (taken_back.has(upper) or taken_back.has(lower))
+  }))
+}
+
+// Each of those is set again, unless a chain of set pairs leads the other way. Other pairs only
+// come back along with a hand-moved tile.
+fn expect_given_back(
+  before: Board,
+  after: Board,
+  screen: Screen,
+  put_back: Set<Text>,
+  released: Set<(Text, Text)>,
+) {
+  (was_set, is_set) = (Set.of(order_on(before, screen)), Set.of(order_on(after, screen)))
+  for (upper, lower) in released.difference(is_set) { expect leads_down(is_set, lower, upper) }
+  expect was_set.union(released).has_all(is_set)
+    or put_back.any(id => is_anchored(tile_in(after, id), screen))
+}
+
 fn expect_as_adjusted(was: Tile, now: Tile, screen: Screen) {
   (from, to) = (was.on(screen), now.on(screen))
   expect is_anchored(now, screen) == is_anchored(was, screen)
@@ -258,6 +308,7 @@ fn expect_others_in_order(
   screen: Screen,
   past: Past,
   put_back: Set<Text>,
+  given_back: Set<(Text, Text)>,
 ) {
   var free = copy put_back
   for (key, kind) in past.deeds {
@@ -275,7 +326,9 @@ fn expect_others_in_order(
     expect was_set.has((upper, lower)) and is_set.has((upper, lower)) != has_passed_pin
   }
 
-  if put_back.is_empty() { expect_order_kept(before, after, screen, free, is_set) }
+  if put_back.is_empty() {
+    expect_order_kept(before, after, screen, free, is_set, given_back)
+  }
 }
 
 // One more retitle doesn't change where an undo puts tiles, unless it has a tile skipped.
