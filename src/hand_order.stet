@@ -92,14 +92,15 @@ pub fn joined(kept: [Pair], earlier: [Pair], size: Size) -> List<Pair> {
   kept + earlier.filter(pair => not chains.oppose(pair))
 }
 
-// Returns the `wanted` pairs that can be added to those that are `kept`. Of several that would lead
-// in a circle together, only the last is left out.
+// Returns the `wanted` pairs that aren't among those that are `kept`, and can be added to them. Of
+// several that would lead in a circle together, only the last is left out.
 pub fn fitting(kept: [Pair], wanted: [Pair], size: Size) -> List<Pair> {
   claim every pair in result { wanted.has(pair) }
 
+  known = Set.of(kept)
   var chains = Chains(kept, size), added = List<Pair>()
   for pair in wanted {
-    if chains.oppose(pair) { continue }
+    if known.has(pair) or chains.oppose(pair) { continue }
     chains.add(pair)
     added.push(pair)
   }
@@ -201,9 +202,9 @@ pub spec fn Pair.is_crowded(self, items: [Item]) -> Bool {
 // Returns the items, changed so that `flow` reverses none of the pairs. A hand-moved one asks for
 // its anchor's row, so that the rows it was pushed down from don't go to a tile that's set under
 // it.
-fn imposed_on(items: [Item], pairs: [Pair], columns: Width, anchor_rows: [Size]) -> List<Item> {
+pub fn imposed_on(items: [Item], pairs: [Pair], columns: Width, anchor_rows: [Size]) -> List<Item> {
   proved require every item in items { is_plain(item, columns) }
-  proved require every pair in pairs { pair.has_held(items) }
+  proved require every pair in pairs { pair.upper < items.size and pair.lower < items.size }
   claim result.size == items.size and every i, item in items {
     Item { rect, was, is_hand_moved, is_fixed, .. } = result[i]
     was == item.was

@@ -184,7 +184,9 @@ pub fn expect_order_kept(
     (from, to) = (was.on(screen).rect, now.on(screen).rect)
     expect is_anchored(now, screen) and to.at_row(0) == from.at_row(0)
     if from.y == 0 {
-      expect to.y == 0 or crowded.any(pair => pair.1 == was.id and stacked(after, screen).has(pair))
+      expect to.y == 0 or crowded.any(pair => {
+        pair.1 == was.id and (given_back.has(pair) or stacked(after, screen).has(pair))
+      })
     }
 
     for (other_was, other_now) in survivors {

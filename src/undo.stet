@@ -87,13 +87,7 @@ fn take_back(edit board: Board, given: Undo) -> Map<Identity, Reason> {
     invariant overrides_nothing(old board, board, given)
     invariant keeps_others_order(old board, board, given)
 
-    put_back_on_narrower(
-      edit board,
-      given,
-      refused,
-      screen,
-      if is_wide_changed { placed } else { none },
-    )
+    put_back_on_narrower(edit board, given, refused, screen, placed, is_wide_changed)
   }
 
   refused
@@ -287,28 +281,30 @@ fn Undo.order_on_wide(self, board: Board, wishes: [Wish], is_firm: [Bool]) -> Li
   })
 }
 
-// Gives tiles back what was adjusted by hand, and has the rest follow wide. `placed_on_wide` is
-// none if that layout hasn't changed.
+// Gives tiles back what was adjusted by hand, and their order, and has the rest follow wide.
 fn put_back_on_narrower(
   edit board: Board,
   given: Undo,
   refused: Map<Identity, Reason>,
   screen: Screen,
-  placed_on_wide: Set<TileId>?,
+  placed_on_wide: Set<TileId>,
+  is_wide_changed: Bool,
 ) {
   proved require has_recorded_order(board)
-  proved require if placed_on_wide is some(placed) {
-    every id in placed { names(given, id) }
-  }
-
+  proved require every id in placed_on_wide { names(given, id) }
   claim keeps_others_order(old board, board, given)
   claim board.revision == (old board).revision and pinned(board.tiles) == pinned((old board).tiles)
   claim only_screen_differs((old board).tiles, board.tiles, screen)
   claim keeps_the_rest((old board).tiles, board.tiles, given, refused, screen)
 
-  var newcomers = copy (placed_on_wide else Set<TileId>())
+  released = given.released_pairs(board, screen, refused)
+  is_behind = is_wide_changed or not Set.of(board.ordered_pairs(screen)).has_all(Set.of(released))
+  var newcomers = if is_behind { copy placed_on_wide } else { Set<TileId>() }
   asked = given.wishes(board, screen, refused)
-  pairs = given.earlier_pairs(board, screen, refused)
+  pairs = given.earlier_pairs(board, screen, was => {
+    refused.has(was.identity()) and not given.has_only_retitled(was.identity())
+  })
+
   for i, wish in asked {
     invariant only_screen_differs((old board).tiles, board.tiles, screen)
     invariant keeps_others_order(old board, board, given)
@@ -347,13 +343,14 @@ fn put_back_on_narrower(
   if wishes.any(wish => wish is not :stay) { board.put_back(screen, wishes, pairs) }
   prove keeps_others_order(old board, board, given)
   prove keeps_the_rest((old board).tiles, board.tiles, given, refused, screen)
-  if placed_on_wide is not none or asked.any(wish => wish.follows_wide()) {
+  if is_behind or asked.any(wish => wish.follows_wide()) {
     spec unwrapped = board
-    board.follow_wide(screen, newcomers)
+    lost = board.follow_wide_in_order(screen, newcomers, released, given.earlier)
     proof wrap_keeps_others_order(old board, unwrapped, board, given, screen, newcomers)
 
     // A tile may have been pushed past a pin only until the wrap.
     board.set_again(screen, others)
+    board.set_again(screen, hand_order.fitting(board.ordered_pairs(screen), lost, board.tiles.size))
   }
 }
 
@@ -375,23 +372,57 @@ fn Undo.before_wrap(self, tile: Tile, screen: Screen, asked: Wish, is_partner: B
 }
 
 // Returns the pairs that were set before the revision, numbered for this board. It leaves out the
-// tiles that have been given another place since.
+// tiles that have been given another place since, and any others that `is_left_out` picks.
 fn Undo.earlier_pairs(
   self,
   board: Board,
   screen: Screen,
-  refused: Map<Identity, Reason>,
+  is_left_out: fn(Tile) -> Bool,
 ) -> List<Pair> {
   indexes = @earlier.tiles.map(was => {
     tile = was.identity()
-    has_new_place = (refused.has(tile) and not @has_only_retitled(tile))
-      or @later.has(tile, :moved, screen)
+    has_new_place = @later.has(tile, :moved, screen)
       or @later.has(tile, :reset, screen)
       or (@later.has(tile, :moved, :wide) and was.on(screen).adjustment is not :anchored(_))
-    if has_new_place { none } else { board.find_same(tile) }
+    if has_new_place or is_left_out(was) { none } else { board.find_same(tile) }
   })
 
   @earlier.ordered_pairs(screen).filter_map(pair => {
     some(Pair { upper: u8(try indexes[pair.upper]), lower: u8(try indexes[pair.lower]) })
   })
+}
+
+// Returns the pairs to give back, which a removal or a move on wide has released.
+fn Undo.released_pairs(
+  self,
+  board: Board,
+  screen: Screen,
+  refused: Map<Identity, Reason>,
+) -> List<Pair> {
+  if @later.changes.any(((effect, on)) => on == screen and effect.kind is :moved | :resized) {
+    return []
+  }
+
+  is_taken_back = board.tiles.map(tile => {
+    not refused.has(tile.identity())
+      and (@has_removed(tile.identity()) or @has_moved_on_wide(tile, screen))
+  })
+
+  pairs = @earlier_pairs(board, screen, was => {
+    tile = was.identity()
+    is_placed_by_hand = screen == @screen and (@has(tile, :moved) or @has(tile, :reset))
+    refused.has(tile) and (is_placed_by_hand or @has_moved_on_wide(was, screen))
+  })
+
+  pairs.filter(pair => {
+    (is_taken_back[pair.upper] or is_taken_back[pair.lower])
+      and not (board.tiles[pair.upper].is_pinned or board.tiles[pair.lower].is_pinned)
+  })
+}
+
+// The revision moved the tile on wide, and so gave it a new place on this narrower screen.
+fn Undo.has_moved_on_wide(self, tile: Tile, screen: Screen) -> Bool {
+  @screen is :wide
+    and @has(tile.identity(), :moved)
+    and tile.on(screen).adjustment is not :anchored(_)
 }

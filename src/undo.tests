@@ -343,3 +343,45 @@ test "undoing a move on wide gives back the order that it released" {
   expect line.undo(3) == "" and picture(line.board) == "aaaaaabbbbbb/aaaaaabbbbbb/......bbbbbb"
   expect rows(line.board, :narrow) == "a0 b2*"
 }
+
+test "a hand-moved tile that rose to the top row goes back under the tile that returns" {
+  var line = four_tiles(3)
+  line.send([moved("d", 3, 1)], :medium)
+  line.send([:remove("b"), :remove("c")])
+  line.send([added("e", 12)])
+  expect picture(line.board, :medium) == "aaaddd/eeeeee"
+  expect line.undo(3) == "" and picture(line.board, :medium) == "aaabbb/cccddd/eeeeee"
+}
+
+test "the order comes back even if wide stays as it is" {
+  var line = stack_of(["a", "b", "c"], 1)
+  line.send([moved("c", 0, 1)], :narrow)
+  for step in [moved("a", 0, 3), :remove("b"), moved("c", 0, 1)] { line.send([step]) }
+  expect rows(line.board) == "a0 c1" and rows(line.board, :narrow) == "c0* a1"
+  expect line.undo(3) == ""
+    and rows(line.board) == "a0 c1"
+    and rows(line.board, :narrow) == "a0 c1*"
+}
+
+test "a pair isn't given back after a later move or resize there, a reset or a pin" {
+  var line = stack_of(["a", "b", "c"], 1)
+  line.send([moved("a", 0, 2)], :narrow)
+  line.send([:remove("c")])
+  match each(0..4) {
+    0 => line.send([moved("b", 0, 0)], :narrow)
+    1 => line.send([resized("b", 2, 1)], :narrow)
+    2 => line.send([:reset("a")], :narrow)
+    else => line.toggle_pin("a")
+  }
+
+  expect line.undo(3) == "" and not order_on(line.board, :narrow).has(("c", "a"))
+  expect rows(line.board, :narrow).ends_with("c2")
+}
+
+test "a pair comes back though its other tile was skipped, if that hasn't changed places" {
+  var line = stack_of(["a", "b", "c"], 1)
+  line.send([moved("a", 0, 2)], :narrow)
+  line.send([:remove("c"), resized("a", 12, 2)])
+  line.send([resized("a", 12, 3)])
+  expect line.undo(3) == "a changed_since" and rows(line.board, :narrow) == "b0 c1 a2*"
+}

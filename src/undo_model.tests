@@ -380,3 +380,11 @@ fn play(seed: Int, retitles: Bool = false) {
 test "an undo takes back its own changes, and overrides none that stands" (seed: u32) { play(seed) }
 
 test "it does so among retitles too" (seed: u32) { play(seed, retitles: true) }
+
+test "a set pair with a pin doesn't hold up one that's given back, if the wrap releases it" {
+  play(42763)
+}
+
+test "a tile goes back toward its anchor from the top row, and ends up beside the one that returns" {
+  play(27930, retitles: true)
+}
