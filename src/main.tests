@@ -930,6 +930,25 @@ test "a layout's tile that was both retitled and moved is skipped once" {
   })
 }
 
+test "a stale layout that widens a tile at the right edge keeps a move that its editor hadn't seen" {
+  (unseen, expected) = each(
+    (move_action("c", 6, 0), "a:0,0 b:4,2 c:6,0"),
+    (move_action("b", 0, 4), "a:0,0 b:0,4 c:0,2"),
+  )
+  with_server(() => {
+    ann = sign_up("ann")
+    path = create_three_tiles(ann)
+    before = ann.get(path).json_at("layouts.wide.tiles")
+    _ = send(ann, path, 1, unseen)
+    after = layout([("a", 0, 2), ("b", 4, 0), ("c", 0, 4)])
+      .replace(`"x":4,"y":0,"w":6`, `"x":4,"y":0,"w":8`)
+    merged = send_layout(ann, path, 1, before, after)
+    expect corners(merged) == expected and merged.int_at("layouts.wide.tiles.1.w") == 8
+    expect history_of(ann, path)[0] == "3 ann wide null: b resized"
+    expect merged.json_at("skipped") == "[]"
+  })
+}
+
 test "a layout's `pinned` may be null, but not its `title`" {
   with_server(() => {
     Team { ann, path, .. } = create_team()
