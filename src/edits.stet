@@ -146,14 +146,14 @@ data LayoutBody is Json {
 }
 
 fn post_layout(caller: SignedIn<Text>, request: Request, id: Str, body: LayoutBody) -> Response {
-  claim before intent.steps_between(from, to) {
-    is_read_from(from, body.before) and is_read_from(to, body.after)
+  claim before intent.steps_between(from, to, screen) {
+    is_read_from(from, body.before) and is_read_from(to, body.after) and screen == body.screen
   }
 
   claim before save(_, _, _, given) {
     given.base == body.base
       and given.screen == body.screen
-      and any intent.steps_between(_, _) returned steps { given.steps == steps }
+      and any intent.steps_between(_, _, _) returned steps { given.steps == steps }
   }
 
   current = database.read(request, state => {
@@ -162,7 +162,7 @@ fn post_layout(caller: SignedIn<Text>, request: Request, id: Str, body: LayoutBo
 
   before = checked_layout(body.before, body.screen, current)
   after = checked_layout(body.after, body.screen, current)
-  steps = request.compute(() => intent.steps_between(before, after))
+  steps = request.compute(() => intent.steps_between(before, after, body.screen))
   save(caller, request, id, Edit {
     base: body.base,
     screen: body.screen,

@@ -3,7 +3,7 @@
 // Pushing and rising change nothing but a tile's row, so a new column or size is surely deliberate.
 // For the rest, it looks for a few moves that give the editor's layout when they're replayed.
 import ./arrange { Piece }
-import ./board { Change, Extent, Position, TileId, Title }
+import ./board { Change, Extent, Position, Screen, TileId, Title }
 import ./grid { Rect, same_but_row }
 import ./merge { NewTile, Step }
 
@@ -12,8 +12,8 @@ pub data Seen { id: TileId, title: Title? = none, rect: Rect, is_pinned: Bool = 
 
 // Returns steps that turn `before` into `after`. In each, ids must differ and tiles mustn't
 // overlap.
-pub fn steps_between(before: [Seen], after: [Seen]) -> List<Step> {
-  claim every step in result { is_shown(before, after, step) }
+pub fn steps_between(before: [Seen], after: [Seen], screen: Screen) -> List<Step> {
+  claim every step in result { is_shown(before, after, screen, step) }
   claim every was in before { has_id(after, was.id) or result.has(:remove(was.id)) }
   claim every tile in after { has_id(before, tile.id) or adds(result, tile.id) }
 
@@ -27,12 +27,12 @@ pub fn steps_between(before: [Seen], after: [Seen]) -> List<Step> {
     before.filter(tile => not now.has(tile.id)).map(tile => Step.remove(tile.id))
 
   prove every was in before { has_id(after, was.id) or steps.has(:remove(was.id)) }
-  prove every step in steps { is_shown(before, after, step) }
+  prove every step in steps { is_shown(before, after, screen, step) }
 
   kept = before.filter(tile => now.has(tile.id))
   var ids = kept.map(tile => copy tile.id)
   for done, tile in after {
-    invariant every step in steps { is_shown(before, after, step) }
+    invariant every step in steps { is_shown(before, after, screen, step) }
     invariant every was in before { has_id(after, was.id) or steps.has(:remove(was.id)) }
     invariant every earlier in after[..done] { ids.has(earlier.id) }
     invariant every id in ids { has_id(before, id) or adds(steps, id) }
@@ -61,7 +61,7 @@ pub fn steps_between(before: [Seen], after: [Seen]) -> List<Step> {
   pieces = List.filled_by(ids.size, i => first_piece(starts.get(i), goals[i], stays[i]))
   var changes = List<(TileId, Change)>()
   for i, piece in explain(pieces, goals) {
-    invariant every (id, change) in changes { is_change_shown(before, after, id, change) }
+    invariant every (id, change) in changes { is_change_shown(before, after, screen, id, change) }
 
     var change = Change { is_guess: piece.stance is :guessed | :loose }
     if piece.stance is :moved | :guessed {
@@ -81,7 +81,9 @@ pub fn steps_between(before: [Seen], after: [Seen]) -> List<Step> {
 }
 
 fn retitles_between(before: [Seen], after: [Seen]) -> List<Step> {
-  claim every step in result { is_shown(before, after, step) }
+  claim every screen: Screen {
+    every step in result { is_shown(before, after, screen, step) }
+  }
 
   after.filter_map(now => {
     was = try before.first_where(tile => tile.id == now.id)
@@ -99,7 +101,7 @@ spec fn adds(steps: [Step], id: Str) -> Bool {
 }
 
 // The two layouts show that the step was deliberate, or else it's marked as a guess.
-spec fn is_shown(before: [Seen], after: [Seen], step: Step) -> Bool {
+spec fn is_shown(before: [Seen], after: [Seen], screen: Screen, step: Step) -> Bool {
   match step {
     :add(new) => new.position is none and not has_id(before, new.id) and any tile in after {
       tile.id == new.id and (tile.title else "") == new.title and has_size(tile, new.extent)
@@ -108,22 +110,38 @@ spec fn is_shown(before: [Seen], after: [Seen], step: Step) -> Bool {
     :reset(_) => false
     :retitle(id, title) => (any now in after { now.id == id and now.title == title })
       and any was in before { was.id == id and was.title is some(other) and other != title }
-    :place(wanted) => every (id, change) in wanted { is_change_shown(before, after, id, change) }
+    :place(wanted) => every (id, change) in wanted {
+      is_change_shown(before, after, screen, id, change)
+    }
   }
 }
 
 // Pushing changes only rows, so nothing is sure of a tile that kept its column and size.
-spec fn is_change_shown(before: [Seen], after: [Seen], id: Str, change: Change) -> Bool {
-  (change.position is not some(position)
-      or ((any now in after { now.id == id and now.rect.x == position.x })
-        and (change.is_guess or is_new_column(before, id, position.x))))
+spec fn is_change_shown(
+  before: [Seen],
+  after: [Seen],
+  screen: Screen,
+  id: Str,
+  change: Change,
+) -> Bool {
+  (change.position is not some(position) or any now in after {
+    now.id == id
+      and now.rect.x == position.x
+      and (change.is_guess or has_left_its_column(before, now, screen))
+  })
     and (change.extent is not some(extent)
       or ((any now in after { now.id == id and has_size(now, extent) })
         and any was in before { was.id == id and not has_size(was, extent) }))
 }
 
-spec fn is_new_column(before: [Seen], id: Str, x: Int) -> Bool {
-  not has_id(before, id) or any was in before { was.id == id and was.rect.x != x }
+// The tile is new, or in a column that neither staying nor a resize action would have left it in.
+spec fn has_left_its_column(before: [Seen], now: Seen, screen: Screen) -> Bool {
+  not has_id(before, now.id) or any was in before {
+    resize = Change { extent: Extent { w: now.rect.w, h: now.rect.h } }
+    was.id == now.id
+      and was.rect.x != now.rect.x
+      and resize.applied_to(was.rect, screen).x != now.rect.x
+  }
 }
 
 spec fn has_size(tile: Seen, extent: Extent) -> Bool {

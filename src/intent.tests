@@ -1,5 +1,5 @@
 import ./board { Board, Screen }
-import ./helpers { moved, rect, seen_on }
+import ./helpers { moved, rect, resized, seen_on }
 import ./merge { Edit }
 
 // Reads a picture such as "aab/cc.", where each letter is a tile, and a capital is a pinned one.
@@ -22,9 +22,9 @@ fn copy_of(picture: Str) -> List<Seen> {
 }
 
 // Says in words what was found to be deliberate.
-fn found(before: Str, after: Str) -> Text {
+fn found(before: Str, after: Str, screen: Screen = :wide) -> Text {
   var words = List<Text>()
-  for step in steps_between(copy_of(before), copy_of(after)) {
+  for step in steps_between(copy_of(before), copy_of(after), screen) {
     match step {
       :add(tile) => words.push("add {tile.id}")
       :remove(id) => words.push("remove {id}")
@@ -78,8 +78,11 @@ test "a tile is retitled just if both layouts give its title, and the two differ
     else => [:place([])]
   }
 
-  expect steps_between([Seen { ..tile, title: titles[from] }], [Seen { ..tile, title: titles[to] }])
-    == expected
+  expect steps_between(
+    [Seen { ..tile, title: titles[from] }],
+    [Seen { ..tile, title: titles[to] }],
+    :wide,
+  ) == expected
 }
 
 // Returns the wide layout once someone has made `unseen`, and a stale copy's `after` is merged.
@@ -88,13 +91,13 @@ fn merged_with(unseen: Step, before: Str, after: Str) -> Set<Seen> {
   _ = merge.merge(edit board, Edit {
     base: 0,
     screen: :wide,
-    steps: steps_between([], copy_of(before)),
+    steps: steps_between([], copy_of(before), :wide),
   })
 
   for i, tile in copy_of(before) { merge.set_pinned(edit board, i, tile.is_pinned) }
 
   base = board.revision
-  for steps in [[unseen], steps_between(copy_of(before), copy_of(after))] {
+  for steps in [[unseen], steps_between(copy_of(before), copy_of(after), :wide)] {
     _ = merge.merge(edit board, Edit { base, screen: :wide, steps })
   }
 
@@ -143,10 +146,35 @@ test "with nobody else editing, the replay gives just the editor's layout" (
   _ = merge.merge(edit edited, Edit { base: edited.revision, screen, steps })
   drop(edit edited, screen, drops)
 
-  inferred = steps_between(seen_on(board, screen), seen_on(edited, screen))
+  inferred = steps_between(seen_on(board, screen), seen_on(edited, screen), screen)
   expect merge.merge(edit board, Edit { base: board.revision, screen, steps: inferred }).skipped
     == []
   expect Set.of(seen_on(board, screen)) == Set.of(seen_on(edited, screen))
+}
+
+test "a layout that only resizes a tile, as the action would, surely moves nothing" (
+  screen: Screen,
+  history: List<Drop>,
+  pin: Key,
+  h: Small,
+) {
+  var board = Board()
+  drop(edit board, screen, history)
+  if board.find("t{pin}") is some(index) { merge.set_pinned(edit board, index, true) }
+  for tile in board.tiles {
+    for w in 1..=screen.columns {
+      var edited = copy board
+      _ = merge.merge(edit edited, Edit {
+        base: board.revision,
+        screen,
+        steps: [resized(tile.id, w, h + 1)],
+      })
+
+      [:place(changes)] = steps_between(seen_on(board, screen), seen_on(edited, screen), screen)
+        else panic("no tile came or went")
+      expect changes.all(((_, change)) => change.certain_part().position is none)
+    }
+  }
 }
 
 test "a layout that only changes titles moves nothing, even if it has gaps and pins" (
@@ -160,6 +188,6 @@ test "a layout that only changes titles moves nothing, even if it has gaps and p
   before = seen_on(board, screen)
     .filter(tile => tile.id != "t{gap}")
     .map(tile => Seen { ..tile, is_pinned: tile.id == "t{pin}" })
-  steps = steps_between(before, before.map(tile => Seen { ..tile, title: "X" }))
+  steps = steps_between(before, before.map(tile => Seen { ..tile, title: "X" }), screen)
   expect steps == [Step.place([])] + before.map(tile => Step.retitle(tile.id, "X"))
 }

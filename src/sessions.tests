@@ -33,9 +33,9 @@ fn Turn.step(self, screen: Screen) -> Step {
 }
 
 // What's surely deliberate in a whole layout: a tile that came or went, a new title, size or
-// column. A tile that was resized and left its row wasn't surely put anywhere. After a removal,
-// though, it may have risen before it was resized.
-fn sure_steps(before: [Seen], after: [Seen]) -> List<Step> {
+// column, unless it was widened and the right edge shifted it. A tile that was resized and left its
+// row wasn't surely put anywhere. After a removal, though, it may have risen before it was resized.
+fn sure_steps(before: [Seen], after: [Seen], screen: Screen) -> List<Step> {
   var steps: List<Step> =
     before.filter(was => not after.any(now => now.id == was.id)).map(was => Step.remove(was.id))
   has_removal = not steps.is_empty()
@@ -49,7 +49,8 @@ fn sure_steps(before: [Seen], after: [Seen]) -> List<Step> {
     if title is some(new) and was.title != title { steps.push(:retitle(id, new)) }
 
     var change = Change {}
-    if was.rect.x != rect.x { change.position = position }
+    is_shifted = rect.w > was.rect.w and rect.x < was.rect.x and rect.x + rect.w == screen.columns
+    if was.rect.x != rect.x and not is_shifted { change.position = position }
     if was.rect.w != rect.w or was.rect.h != rect.h { change.extent = extent }
     if change == Change {} { continue }
     change.is_guess = change.position is none and was.rect.y != rect.y and not has_removal
@@ -233,8 +234,8 @@ fn play(edit board: Board, edit order: OrderModel, stale: Board, visit: Visit) {
   if visit.way is :layout {
     var edited = copy stale
     _ = merge.merge(edit edited, sent)
-    sent.steps = intent.steps_between(seen_on(stale, screen), seen_on(edited, screen))
-    meant.steps = sure_steps(seen_on(stale, screen), seen_on(edited, screen))
+    sent.steps = intent.steps_between(seen_on(stale, screen), seen_on(edited, screen), screen)
+    meant.steps = sure_steps(seen_on(stale, screen), seen_on(edited, screen), screen)
   }
 
   (skipped, model) = (order.merge(edit board, sent), model_of(before, meant))
