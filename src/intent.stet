@@ -1,6 +1,7 @@
 // Tells an editor's deliberate moves from displacement, given only the layouts before and after.
 //
 // Pushing and rising change nothing but a tile's row, so a new column or size is surely deliberate.
+// But a tile that's widened at the right edge shifts left, and that's part of the resize.
 // For the rest, it looks for a few moves that give the editor's layout when they're replayed.
 import ./arrange { Piece }
 import ./board { Change, Extent, Position, Screen, TileId, Title }
@@ -58,7 +59,15 @@ pub fn steps_between(before: [Seen], after: [Seen], screen: Screen) -> List<Step
   prove every j, id in ids { now.get(id) is some(goal) and same_but_row(goals[j], goal) }
 
   starts = settled(kept)
-  pieces = List.filled_by(ids.size, i => first_piece(starts.get(i), goals[i], stays[i]))
+  pieces = List.filled_by(ids.size, i => first_piece(starts.get(i), goals[i], stays[i], screen))
+  prove every j, piece in pieces {
+    every tile in after {
+      if piece.stance is :moved and tile.id == ids[j] and same_but_row(goals[j], tile.rect) {
+        has_left_its_column(before, tile, screen)
+      }
+    }
+  }
+
   var changes = List<(TileId, Change)>()
   for i, piece in explain(pieces, goals) {
     invariant every (id, change) in changes { is_change_shown(before, after, screen, id, change) }
@@ -161,9 +170,11 @@ fn extent_of(rect: Rect) -> Extent { Extent { w: rect.w, h: rect.h } }
 
 // What's sure of a tile, before any guess. One that was resized and also left its row may have been
 // pushed, so it has its new size, but no claim to a place.
-fn first_piece(start: Rect?, goal: Rect, is_pinned: Bool) -> Piece {
+fn first_piece(start: Rect?, goal: Rect, is_pinned: Bool, screen: Screen) -> Piece {
   if is_pinned { return Piece { rect: goal, stance: :pinned } }
-  if start is not some(was) or was.x != goal.x { return Piece { rect: goal, stance: :moved } }
+  was = start else return Piece { rect: goal, stance: :moved }
+  is_shifted = Change { extent: extent_of(goal) }.applied_to(was, screen).x == goal.x
+  if was.x != goal.x and not is_shifted { return Piece { rect: goal, stance: :moved } }
   is_resized_in_place = was.y == goal.y and extent_of(was) != extent_of(goal)
   Piece { rect: goal.at_row(was.y), stance: if is_resized_in_place { :resized } else { :loose } }
 }

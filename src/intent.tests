@@ -68,6 +68,15 @@ test "a pushed tile that was also resized has only its size taken" {
   expect found("a.n/b../c..", "n../a../bb./c..") == "move n, resize b"
 }
 
+test "only the shift that the right edge requires is part of a resize" {
+  expect found("ab", "bb/a.", :narrow) == "resize b"
+  expect found("....aa", "...aaa", :medium) == "resize a"
+  expect found("....aa", "..aaa.", :medium) == "move a, resize a"
+  expect found("aa....", "...aaa", :medium) == "move a, resize a"
+  expect found("....aa", "...aaa", :wide) == "move a, resize a"
+  expect found(".a/.b/.c", ".b/.c/aa", :narrow) == "guess a, resize a"
+}
+
 test "a tile is retitled just if both layouts give its title, and the two differ" {
   titles: List<Title?> = [none, "", "A"]
   (from, to) = (each(0..3), each(0..3))
