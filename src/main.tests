@@ -949,6 +949,20 @@ test "a stale layout that widens a tile at the right edge keeps a move that its 
   })
 }
 
+test "a layout's new tile that's refused is skipped once" {
+  (others, reason) =
+    each((List.filled(1, Text("z")), "id_taken"), (List.filled_by(199, i => "t{i}"), "full"))
+  with_server(() => {
+    ann = sign_up("ann")
+    path = create_dashboard(ann)
+    _ = send(ann, path, 0, add_action("a"))
+    _ = send(ann, path, 1, others.map(id => add_action(id)).join(","))
+    merged = send_layout(ann, path, 1, layout([("a", 0, 0)]), layout([("a", 0, 0), ("z", 6, 0)]))
+    expect merged.json_at("skipped")
+      == "[{json.object().put("tile", "z").put("reason", reason).finish()}]"
+  })
+}
+
 test "a layout's `pinned` may be null, but not its `title`" {
   with_server(() => {
     Team { ann, path, .. } = create_team()
