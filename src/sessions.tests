@@ -222,6 +222,14 @@ fn first_revisions(edit order: OrderModel) -> List<Board> {
   revisions + [board]
 }
 
+// The editor of a whole layout sent each tile once, so they're told of it once.
+fn expect_listed_once(before: Board, sent: Edit, model: Model) {
+  var board = copy before
+  skipped = merge.merge(edit board, Edit { ..sent, is_whole_layout: true }).skipped
+  expect Set.of(skipped.map(skip => copy skip.tile)).size == skipped.size
+  expect model.skipped.all(skip => skipped.has(skip))
+}
+
 fn play(edit board: Board, edit order: OrderModel, stale: Board, visit: Visit) {
   (before, screen) = (copy board, visit.screen)
   var sent = Edit {
@@ -239,7 +247,12 @@ fn play(edit board: Board, edit order: OrderModel, stale: Board, visit: Visit) {
   }
 
   (skipped, model) = (order.merge(edit board, sent), model_of(before, meant))
-  if visit.way is :actions { expect skipped == model.skipped }
+  if visit.way is :actions {
+    expect skipped == model.skipped
+  } else {
+    expect_listed_once(before, sent, model)
+  }
+
   expect model.skipped.all(skip => skipped.has(skip))
   expect_same_tiles(before, board, model)
   expect_other_screens_kept(before, board, meant, model, order)
