@@ -168,8 +168,18 @@ pub fn merge(edit board: Board, given: Edit) -> Outcome {
     (screen == given.screen and is_rearranged) or has_kept_order(old board, board, given, screen)
   }
 
-  // A whole layout's retitle and move of one tile are two steps, but its editor sent just the tile.
-  Outcome { effects, skipped: if given.is_whole_layout { Set.of(skipped).keys() } else { skipped } }
+  Outcome { effects, skipped: if given.is_whole_layout { once_each(skipped) } else { skipped } }
+}
+
+// A whole layout may add, place and retitle a tile in separate steps, but its editor sent just the
+// tile. If it wasn't added, that's why the rest was skipped.
+fn once_each(skipped: [Skipped]) -> List<Skipped> {
+  claim every skip in skipped { skip.reason is not :full or result.has(skip) }
+
+  not_added =
+    Set.of(skipped.filter(skip => skip.reason is :id_taken | :full).map(skip => copy skip.tile))
+  Set.of(skipped.filter(skip => skip.reason is :id_taken | :full or not not_added.has(skip.tile)))
+    .keys()
 }
 
 fn replay(
