@@ -196,6 +196,31 @@ fn undo_all(api: web.Client) {
   _ = api.request("/dashboards/{id}", web.Request { method: "DELETE" })
 }
 
+// Every other tile of a stack is moved by hand. The rest are moved or removed by mistake, and the
+// first tile grows, so that an undo can't put any of them back by its old row.
+fn undo_out_of_order(api: web.Client, slip: Action) {
+  id = api.post_json<Created>("/dashboards", `{"name":"Slip"}`).id
+  (edits, undos): (Url, Url) = ("/dashboards/{id}/edits", "/dashboards/{id}/undo")
+  adds = Edit { ..for_all("wide", Action { kind: "add", w: 12, h: 1 }), base: 0 }
+  moves =
+    List.filled_by(max_tiles / 2, i => Action { kind: "move", id: tile_id(2 * i), x: 0, y: 2 * i })
+  slips = List.filled_by(max_tiles / 2, i => Action { ..slip, id: tile_id(2 * i + 1) })
+  grow: List<Action> = [Action { kind: "resize", id: tile_id(0), w: 12, h: 100 }]
+
+  _ = timed(api, "add", edits, adds)
+  _ = timed(api, "order medium", edits, Edit { base: 1, screen: "medium", actions: moves })
+  _ = timed(api, "order narrow", edits, Edit { base: 2, screen: "narrow", actions: moves })
+  _ = timed(api, slip.kind, edits, Edit { base: 3, screen: "wide", actions: slips })
+  _ = timed(api, "grow", edits, Edit { base: 4, screen: "wide", actions: grow })
+  Layouts { wide, medium, narrow } =
+    timed(api, "undo {slip.kind} out of order", undos, Undo { revision: 4 }).layouts
+  for layout in [wide, medium, narrow] {
+    if layout.tiles.sorted_by(tile => tile.y) != layout.tiles.sorted_by(tile => tile.id[..]) {
+      panic("an undo didn't give the order back")
+    }
+  }
+}
+
 fn main() {
   url = settings.url("URL") else panic("URL isn't set")
   var api = web.Client { site: web.site(url) }, server = start()
@@ -257,6 +282,8 @@ fn main() {
 
   widen_beside_hand_moved(api)
   undo_all(api)
+  undo_out_of_order(api, Action { kind: "remove" })
+  undo_out_of_order(api, Action { kind: "move", x: 0, y: 0 })
 
   // On Windows, :term is a kill.
   if exec.stop(server, :term, 10s) is not :exited(0) and Process.system() is not :windows {
