@@ -88,6 +88,7 @@ pub fn joined(kept: [Pair], earlier: [Pair], size: Size) -> List<Pair> {
   claim every pair in result { kept.has(pair) or earlier.has(pair) }
   claim every pair in kept { result.has(pair) }
 
+  if earlier.is_empty() { return kept }
   chains = Chains(kept + earlier, size)
   kept + earlier.filter(pair => not chains.oppose(pair))
 }
@@ -97,6 +98,7 @@ pub fn joined(kept: [Pair], earlier: [Pair], size: Size) -> List<Pair> {
 pub fn fitting(kept: [Pair], wanted: [Pair], size: Size) -> List<Pair> {
   claim every pair in result { wanted.has(pair) }
 
+  if wanted.is_empty() { return [] }
   known = Set.of(kept)
   var chains = Chains(kept, size), added = List<Pair>()
   for pair in wanted {
@@ -118,6 +120,7 @@ fn Chains.new(pairs: [Pair], size: Size) -> Chains {
 }
 
 fn Chains.add(edit self, pair: Pair) {
+  if @leads_to[pair.upper][pair.lower] { return }
   onward = copy @leads_to[pair.lower]
   for edit reached in @leads_to {
     if not reached[pair.upper] or reached[pair.lower] { continue }
