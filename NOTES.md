@@ -1,14 +1,12 @@
 # Notes
 
 ## Open questions about the spec
-- **Does a later retitle hold against an undo?** Today it does, by rule 8, whichever screen it named.
-  An undo of the tile's add, or of an earlier retitle, skips the tile as `changed_since`.
-- **If one revision both retitled a tile and moved, resized or reset it, may an undo take back just
-  one of those?** Today it takes back all or none. So a later retitle, or a later move on that screen,
-  has the whole tile skipped.
-- **If no later change stands, does undoing a revision that only retitled put every screen back
-  exactly?** Today it changes only titles, by rule 9. The two differ when later moves were undone out of
-  order, which can leave tiles elsewhere.
+- **Does a pin prevent a tile's old order on wide, if there's no room for the tile above it?** Today it
+  doesn't. The tile goes under the pin, and takes along the neighbors that belong under it, which can
+  leave the rows above the pin empty. The same goes for a tile whose later move stands.
+- **Has a later guess on wide given its tile "another place", to an undo?** Today it has, and so has a
+  move that left wide as it was, since the history lists both as `moved`. So that tile's pair with a
+  hand-moved one that returns isn't given back.
 
 The owner has settled these:
 - **Does an editor send actions, or the layout that they ended with?** The service takes both. A
@@ -42,6 +40,12 @@ The owner has settled these:
 - **If one edit removed a tile and added another with its id, are they undone as one?** No, they're
   two tiles. So if the new one has been removed since, the id is skipped as `missing` and the old one
   still returns. If both are skipped, the id is listed once, with the first reason that applies to either.
+- **Does a later retitle hold against an undo?** Yes, whichever screen it named. An undo of the tile's
+  add, or of an earlier retitle, skips the tile as `changed_since`.
+- **If one revision both retitled a tile and moved, resized or reset it, may an undo take back just
+  one of those?** No, a tile is taken back whole or not at all.
+- **Does undoing a revision that only retitled put every screen back exactly?** No, it changes only
+  titles, even if no later change stands.
 
 ## Rules that must always hold
 1. Tiles never overlap or extend past the grid.
@@ -57,6 +61,10 @@ The owner has settled these:
 9. Changing a title never changes any tile's place, size or `manual`, or an order that was set, on any
    screen.
 10. However stale an edit or a whole layout is, it changes only the titles that its editor changed.
+11. An undo that puts a tile back also gives back its order, on wide and as it was set by hand, within
+    README.md's limits and rule 8.
+12. A later retitle never changes where an undo puts tiles, unless it has a tile skipped.
+13. A whole layout that only resizes a tile, as the action would, never counts as a sure move of it.
 
 Rules 1 to 7 and 9 hold through an undo, except for the changes that it takes back.
 
@@ -65,7 +73,6 @@ Rules 1 to 7 and 9 hold through an undo, except for the changes that it takes ba
 - A move is replayed at the column and row that it named, whatever has changed around it since.
 - In a whole layout, a tile that was resized and also changed rows always gets its size. But it may
   have been pushed, so it goes around any move that its editor hadn't seen.
-- If a whole layout both retitles and moves a tile that's missing or pinned, `skipped` lists it once.
 - A tile's `title` may be left out of a whole layout, but a null one gets 400.
 - A tile that's dropped onto a pinned one, or grows into one, goes to the first free place below.
 - A tile that another is dropped onto goes up, if the move has left room there, and otherwise down.
@@ -101,9 +108,14 @@ Rules 1 to 7 and 9 hold through an undo, except for the changes that it takes ba
 - A tile whose resize is taken back doesn't return to its old row. It does get its old column, if the
   resize had shifted it, unless it follows wide.
 - A hand-moved tile that's put back on a narrower screen gets back its order among the tiles that
-  haven't been given another place since, as far as their own order allows. Among the rest it goes by
-  its old row, under any hand-moved tile in that row. A tile that stops being hand-moved takes a new
-  place, as after a reset. Putting back a hand adjustment sets that screen's anchors, as a move does.
+  haven't been given another place since, even pinned ones, as far as their own order allows. Its
+  released pairs may then override that order, as README.md says. Among the rest it goes by its old row,
+  under any hand-moved tile in that row. A tile that stops being hand-moved takes a new place, as after
+  a reset. Putting back a hand adjustment sets that screen's anchors, as a move does.
+- The pairs that an undo gives back are those of the tile that was removed or moved, and not any that
+  the slip released by pushing another tile past a pin. A hand-moved tile that's set under it, and has
+  risen to the top row of its old columns, goes back toward its anchor.
+- A later add at a position isn't a move that stands, so it doesn't stop pairs from being given back.
 - To a stale edit, a tile that returns or whose reset is taken back counts as moved, on each screen
   where it doesn't follow wide.
 - An owner can add any user by name, without their consent. Accounts can't be deleted.

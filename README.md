@@ -89,15 +89,22 @@ arrive wins.
 
 A client that doesn't track actions can send the layout that it was given as `before`, and the one
 that it ended with as `after`. Tiles that are in only one of them are added or removed. A new column
-or size is deliberate. For a tile that only changed rows, the service looks for a few moves that
-explain the layout. Those are *guesses*, and give way to moves that the editor hadn't seen.
+or size is deliberate. But if a tile was widened, and shifted left just as far as the right edge
+requires, its new column is part of the resize and isn't a move.
+
+For a tile that kept its column or was only shifted, the service looks for a few moves that explain the
+layout. Those are *guesses*, and give way to moves that the editor hadn't seen. **A guess can be wrong,
+and on a narrower screen it then marks the wrong tile as hand-moved:** the one that was pushed, and not
+the one that was dragged. Actions have no such doubt.
+
 A tile needs only `id`, `x`, `y`, `w` and `h`. Without `pinned`, it counts as pinned if the dashboard now
 has it pinned at that place. A layout can't change a tile's pin. It retitles a tile if `before` and
 `after` both give its `title`, and the two differ.
 
 Either way, the reply is the merged dashboard, and `skipped`, a list of `{tile, reason}` for what
 couldn't be replayed. The reason is `missing`, `pinned`, `moved_by_other` (for a guess), `id_taken` or
-`full`. NOTES.md has the finer rules and the limits.
+`full`. A whole layout lists each tile once, and a new one that's refused as `id_taken` or `full`.
+NOTES.md has the finer rules and the limits.
 
 ### Order on the narrower screens
 
@@ -144,17 +151,34 @@ screen, and the changes that it took back, with `added` and `removed` swapped. A
 exist yet gets 409, any other that's not in the history 410, and a pin or an unpin 422.
 
 A later change and its undoing cancel out, if both came after that revision. Every other later change
-*stands*, including an undo's, a pin and an unpin. **If none stands, every screen goes back exactly as
-it was,** including `manual` and the order that was set. Otherwise, or if that revision did nothing but
-retitle, only its own changes are taken back:
+*stands*, including an undo's, a pin and an unpin. **If nothing but retitles stands, and no tile is
+skipped, every screen goes back exactly as it was,** including `manual` and the order that was set. The
+later titles stay. Otherwise, or if that revision did nothing but retitle, only its own changes are
+taken back:
 
 - A tile that it added is removed. One that it removed returns with its title, on every screen. One
   that it moved, resized or reset is put back on that screen. One that it retitled gets the title that
   it had before that revision.
 - On wide, the tile asks for its old place or size, and pushes others as usual. But it goes below any
   pinned tile in its way, and any whose later move stands.
+- **A tile that gets its place on wide back gets its order there too.** Take each tile that shared a
+  column with it before that revision, and shares one now. The one that was above is above again. Among
+  the other tiles, it goes by its old row.
+  - That leaves out tiles that are pinned, or whose later move on wide stands. If there's no room above
+    one of those, the tile goes below it, and so do the tiles that belong under it.
+  - It gives way where the other tiles' own order prevents it. If a tile was between two that have
+    since traded places, it gets back its side of just one.
 - On a narrower screen, it gets back what was adjusted by hand there, or else follows wide. The other
   tiles keep their set order.
+- **Taking back a removal, or a move on wide, gives back the set pairs that it released** on each
+  narrower screen. They then last like any others.
+  - That leaves out a pair if either tile is pinned, or has been given another place since.
+  - It gives way where the other tiles' set order prevents it, which includes their order with a pin.
+  - It doesn't apply to a screen on which a later move or resize stands. There, only a hand-moved tile
+    that's put back brings its order with it, as far as the other tiles' own order allows.
+
+**Edits that are undone oldest first may not give the first layout back,** since each undo has to work
+around the later edits that still stand. To get it back, undo the newest first.
 
 A tile that can't be taken back is left alone. It's in `skipped` once, sorted by tile, with the first
 reason that applies:
@@ -171,9 +195,9 @@ back is a deliberate move, unless the tile now follows wide.
 
 ## What's proved, and what's only tested
 
-Below, a *sure* move is an action, or in a whole layout a tile that's new or changed columns. Any
-other is a guess, and so is the place of a resized tile that left its row. An editor *may change* a tile
-unless it's pinned, or was added or brought back since their copy.
+Below, a *sure* move is an action, or in a whole layout a tile that's new or changed columns, other
+than by a resize's shift. Any other is a guess, and so is the place of a resized tile that left its row.
+An editor *may change* a tile unless it's pinned, or was added or brought back since their copy.
 
 The proofs are about calls that return, and trust Stet's store and its JSON. They tell what an editor
 had seen from each tile's record of when it was added and last moved. An add and a sure move are proved
@@ -224,11 +248,12 @@ only retitled.
 - It makes one revision, and pins, unpins and changes no pinned tile. If it goes back exactly, that rests
   on a check, on every call, that the earlier board has the same pinned tiles.
 - If the revision only retitled, the undo changes no place, size, `manual` or set order on any screen.
-- For any other revision, if no later change stands, it goes back exactly: each screen has the earlier
-  board's tiles, titles, places, adjustments by hand and set order.
+- Any other revision goes back exactly, if nothing stands but retitles of tiles that it neither added nor
+  retitled. Each screen then has the earlier board's tiles, places, adjustments by hand and set order.
+  A tile whose retitle stands keeps its title, and any other gets its earlier one.
 
-If a later change stands, even a retitle, or if the revision only retitled, the proofs limit what an undo
-may change. They don't say that it takes anything back.
+If any other change stands, or if the revision only retitled, the proofs limit what an undo may change.
+They don't say that it takes anything back.
 - A tile goes only if that revision added it, and no move, resize, reset or retitle of it stands. One
   comes only if that revision removed it and no removal of it stands, and then it has its old title and
   is newly added.
@@ -243,8 +268,8 @@ Proved of every request (src/edits.stet, src/intent.stet):
 - The edit that's merged has the `base` and `screen` that were sent, and a step for each action.
 - A whole layout asks to add just the tiles that are only in `after`, and to remove just those that are
   only in `before`. It never resets a tile, resizes one whose size is the same in both, or surely moves
-  one that only changed rows. It retitles a tile only to its title in `after`, and only if `before` gives
-  it another.
+  one that's in its old column, or the one that a resize action would shift it to. It retitles a tile
+  only to its title in `after`, and only if `before` gives it another.
 
 Proved of every route, and also checked on every change before it's saved (src/state.stet):
 - Only editors and owners change a layout. Only owners change pins, change members (though anyone
@@ -276,6 +301,9 @@ Only tested:
 - What the history lists, and which changes stand. That while one stands, an undo does take back all
   that it can, where those tiles end up, and that the set order of any other pair is kept. What an
   undo's `skipped` lists, and which of its tiles a stale edit sees as moved.
+- That a tile which is put back gets its order on wide and its released pairs, and that those give way
+  only as described. That a later retitle doesn't change where an undo puts tiles, when other changes
+  stand too.
 - That the replies to an outsider or a former member don't depend on the dashboard.
 - That an acknowledged edit, undo or pin outlasts crashes and disk faults, and that edits or undos at
   the same time merge.
