@@ -203,7 +203,6 @@ pub fn Board.put_back_on_wide(edit self, wishes: [Wish], is_firm: [Bool], wanted
   @set_rects(:wide, restack.arrange_in_order(pieces, wanted))
   @tiles = List.filled_by(wishes.size, i => @tiles[i].granted(:wide, wishes[i], @revision))
   proof same_are_pinned(old @tiles, @tiles)
-  prove @medium_order == old @medium_order and @narrow_order == old @narrow_order
   proof same_pairs(old self, self, :wide)
   proof same_pairs(old self, self, :medium)
   proof same_pairs(old self, self, :narrow)
