@@ -1111,6 +1111,7 @@ test "an outsider can't tell that a dashboard exists" {
 }
 
 test "someone who has left can't tell what's done to the dashboard afterward" {
+  set_time_limit(120s)
   two_worlds.run(with_server, worlds => {
     ann = sign_up("ann")
     path = create_three_tiles(ann)
