@@ -4,16 +4,17 @@ import random
 import tasks
 import server/access_test { Customer }
 import server/request_search
-import server/scenarios { Reply, TestClient, anonymous, as_user, kill, start }
+import server/scenarios { Reply, TestClient, anonymous, kill, start }
 import server/two_worlds
+import ./scenes/client {
+  Team, add_action, add_once, corners, create_dashboard, create_team, heights, history_of, invite,
+  layout, move_action, remove_action, reset_action, resize_action, retitle_action, send,
+  send_layout, set_role, sign_up, stack, tiles, titles, undo,
+}
 
 with scenarios
 
 fn with_server(scene: fn()) { scenarios.run(main, scene) }
-
-fn sign_up(name: Str) -> TestClient {
-  as_user(name).with_login(anonymous().post("/join", "name={name}&password={name}+password", :form))
-}
 
 test "a signed-in user creates a named dashboard" {
   with_server(() => {
@@ -23,12 +24,6 @@ test "a signed-in user creates a named dashboard" {
     expect ann.post("/dashboards", `{"name":""}`).status() == 400
     expect anonymous().post("/dashboards", `{"name":"Ops"}`).status() == 401
   })
-}
-
-// Returns the new dashboard's path.
-fn create_dashboard(owner: TestClient, name: Str = "Ops") -> Text {
-  id = owner.post("/dashboards", json.object().put("name", name).finish()).text_at("id")
-  "/dashboards/{id}"
 }
 
 test "users list their own dashboards in pages, and delete them" {
@@ -45,17 +40,6 @@ test "users list their own dashboards in pages, and delete them" {
     expect ann.delete(paths[0]).status() == 404
     expect ann.get("/dashboards").int_at("dashboards.size") == 2
   })
-}
-
-fn set_role(owner: TestClient, path: Str, name: Str, role: Str) -> Reply {
-  owner.post("{path}/members", json.object().put("name", name).put("role", role).finish())
-}
-
-// Signs someone up, and makes them a member.
-fn invite(owner: TestClient, path: Str, name: Str, role: Str) -> TestClient {
-  client = sign_up(name)
-  expect set_role(owner, path, name, role).status() == 200
-  client
 }
 
 test "owners add and remove members, and members leave" {
@@ -90,49 +74,19 @@ test "when two owners step down at once, one of them stays" {
   })
 }
 
-// `actions` is JSON objects, with commas between them.
-fn send(editor: TestClient, path: Str, base: Int, actions: Str, screen: Str = "wide") -> Reply {
-  editor.post("{path}/edits", "\{\"base\":{base},\"screen\":\"{screen}\",\"actions\":[{actions}]}")
-}
-
-fn add_action(id: Str, w: Int = 6, h: Int = 2) -> Text {
-  json.object().put("type", "add").put("id", id).put("w", w).put("h", h).finish()
-}
-
-fn move_action(id: Str, x: Int, y: Int) -> Text {
-  json.object().put("type", "move").put("id", id).put("x", x).put("y", y).finish()
-}
-
-// Returns the path of a dashboard at revision 1, where a and b are side by side, and c is under a.
-fn create_three_tiles(owner: TestClient) -> Text {
-  path = create_dashboard(owner)
-  expect send(owner, path, 0, ["a", "b", "c"].map(id => add_action(id)).join(",")).status() == 200
-  path
-}
-
-// Lists each tile's column and row on one screen.
-fn corners(reply: Reply, screen: Str = "wide") -> Text {
-  List
-    .filled_by(reply.int_at("layouts.{screen}.tiles.size"), i => {
-      tile = "layouts.{screen}.tiles.{i}"
-      "{reply.text_at("{tile}.id")}:{reply.int_at("{tile}.x")},{reply.int_at("{tile}.y")}"
-    })
-    .join(" ")
-}
-
 test "tiles are added, moved, resized and removed, and outlast a crash" {
   with_server(() => {
     ann = sign_up("ann")
-    path = create_three_tiles(ann)
+    path = create_dashboard(ann, tiles("abc"))
     edited = send(
       ann,
       path,
       1,
       [
-        `{"type":"add","id":"d","title":"Errors","w":3,"h":1,"x":0,"y":0}`,
-        `{"type":"remove","id":"b"}`,
+        add_action("d", 3, 1, at: (0, 0), title: "Errors"),
+        remove_action("b"),
         move_action("c", 6, 9),
-        `{"type":"resize","id":"d","w":12,"h":3}`,
+        resize_action("d", 12, 3),
         move_action("b", 0, 0),
       ].join(","),
     )
@@ -151,13 +105,13 @@ test "tiles are added, moved, resized and removed, and outlast a crash" {
 test "a bad edit is refused whole" {
   with_server(() => {
     ann = sign_up("ann")
-    path = create_three_tiles(ann)
+    path = create_dashboard(ann, tiles("abc"))
     good = move_action("c", 0, 0)
     for (bad, status) in [
       (move_action("a", 2, 0), 422),
-      (`{"type":"resize","id":"a","w":3,"h":1}`, 422),
+      (resize_action("a", 3, 1), 422),
       (move_action("a", 0, -1), 400),
-      (`{"type":"resize","id":"a","w":1,"h":0}`, 400),
+      (resize_action("a", 1, 0), 400),
       (`{"type":"add","id":"d","w":1,"h":1,"x":0}`, 400),
       (add_action("not an id"), 400),
     ] {
@@ -173,7 +127,7 @@ test "a bad edit is refused whole" {
 test "two editors at once both get their move, though each pushes the other's tile" {
   with_server(() => {
     ann = sign_up("ann")
-    path = create_three_tiles(ann)
+    path = create_dashboard(ann, tiles("abc"))
     moves = [
       (ann, move_action("a", 6, 0)),
       (invite(ann, path, "bo", "editor"), move_action("b", 0, 0)),
@@ -188,7 +142,7 @@ test "two editors at once both get their move, though each pushes the other's ti
 test "an owner pins a tile, and it stays until an owner unpins it" {
   with_server(() => {
     ann = sign_up("ann")
-    path = create_three_tiles(ann)
+    path = create_dashboard(ann, tiles("abc"))
     bo = invite(ann, path, "bo", "editor")
     expect bo.put("{path}/pins/c", "").status() == 403
     expect ann.put("{path}/pins/nothing", "").status() == 404
@@ -208,7 +162,7 @@ test "an owner pins a tile, and it stays until an owner unpins it" {
 test "a move on a narrower screen is kept through a restart and a wide edit, until it's reset" {
   with_server(() => {
     ann = sign_up("ann")
-    path = create_three_tiles(ann)
+    path = create_dashboard(ann, tiles("abc"))
     moved = send(ann, path, 1, move_action("c", 0, 0), "narrow")
     expect moved.json_at("layouts.narrow.tiles.2.manual") == "true"
     expect corners(moved) == "a:0,0 b:6,0 c:0,2"
@@ -217,52 +171,29 @@ test "a move on a narrower screen is kept through a restart and a wide edit, unt
     start([])
     expect corners(send(ann, path, 1, move_action("b", 0, 0)), "narrow") == "a:0,4 b:0,2 c:0,0"
 
-    reset = `{"type":"reset","id":"c"}`
+    reset = reset_action("c")
     expect send(ann, path, 3, reset).text_at("error") == "nothing_to_reset"
     expect corners(send(ann, path, 3, reset, "narrow"), "narrow") == "a:0,2 b:0,0 c:0,4"
   })
 }
 
-fn resize_action(id: Str, w: Int, h: Int) -> Text {
-  json.object().put("type", "resize").put("id", id).put("w", w).put("h", h).finish()
-}
-
-// Returns the path of a dashboard at revision 2, on which a tile was moved to `row` on `screen`.
-fn create_with_move(owner: TestClient, ids: [Str], screen: Str, moved: Str, row: Int) -> Text {
-  path = create_dashboard(owner)
-  expect send(owner, path, 0, ids.map(id => add_action(id)).join(",")).status() == 200
-  expect send(owner, path, 1, move_action(moved, 0, row), screen).status() == 200
-  path
-}
-
-// Lists a screen's one column of tiles from the top, each with its row, and a star if it's manual.
-fn stack(reply: Reply, screen: Str) -> Text {
-  tiles = List.filled_by(reply.int_at("layouts.{screen}.tiles.size"), i => {
-    tile = "layouts.{screen}.tiles.{i}"
-    expect reply.int_at("{tile}.x") == 0
-    row = reply.int_at("{tile}.y")
-    star = if reply.json_at("{tile}.manual") == "true" { "*" } else { "" }
-    (row, "{reply.text_at("{tile}.id")}{row}{star}")
-  })
-
-  tiles.sorted().map(((_, text)) => copy text).join(" ")
-}
-
 test "a hand-moved tile stays under one that grows on wide, until it's reset" {
   with_server(() => {
     ann = sign_up("ann")
-    path = create_with_move(ann, ["a", "b"], "narrow", "a", 2)
+    path = create_dashboard(ann, tiles("ab"))
+    expect send(ann, path, 1, move_action("a", 0, 2), "narrow").status() == 200
     grown = send(ann, path, 2, resize_action("b", 6, 3))
     expect stack(grown, "narrow") == "b0 a3*" and stack(grown, "medium") == "a0 b2"
-    expect stack(send(ann, path, 3, `{"type":"reset","id":"a"}`, "narrow"), "narrow") == "a0 b2"
+    expect stack(send(ann, path, 3, reset_action("a"), "narrow"), "narrow") == "a0 b2"
   })
 }
 
 test "a hand-moved tile keeps its place when a tile is added at the top on wide" {
   with_server(() => {
     ann = sign_up("ann")
-    path = create_with_move(ann, ["a", "b"], "narrow", "a", 2)
-    added = send(ann, path, 2, `{"type":"add","id":"z","w":12,"h":2,"x":0,"y":0}`)
+    path = create_dashboard(ann, tiles("ab"))
+    expect send(ann, path, 1, move_action("a", 0, 2), "narrow").status() == 200
+    added = send(ann, path, 2, add_action("z", 12, 2, at: (0, 0)))
     expect stack(added, "narrow") == "z0 b2 a4*"
   })
 }
@@ -270,7 +201,8 @@ test "a hand-moved tile keeps its place when a tile is added at the top on wide"
 test "a hand-moved tile keeps its place on medium, after a restart" {
   with_server(() => {
     ann = sign_up("ann")
-    path = create_with_move(ann, ["a", "b", "c", "d"], "medium", "a", 6)
+    path = create_dashboard(ann, tiles("abcd"))
+    expect send(ann, path, 1, move_action("a", 0, 6), "medium").status() == 200
     expect stack(ann.get(path), "medium") == "b0 c2 d4 a6*"
     kill()
     start([])
@@ -281,17 +213,19 @@ test "a hand-moved tile keeps its place on medium, after a restart" {
 test "a tile that rises on wide doesn't pass a hand-moved one" {
   with_server(() => {
     ann = sign_up("ann")
-    path = create_with_move(ann, ["a", "b", "c", "d"], "narrow", "d", 4)
+    path = create_dashboard(ann, tiles("abcd"))
+    expect send(ann, path, 1, move_action("d", 0, 4), "narrow").status() == 200
     expect stack(ann.get(path), "narrow") == "a0 b2 d4* c6"
-    expect stack(send(ann, path, 2, `{"type":"remove","id":"a"}`), "narrow") == "b0 d2* c4"
+    expect stack(send(ann, path, 2, remove_action("a")), "narrow") == "b0 d2* c4"
   })
 }
 
 test "a tile that was moved by hand to the top row stays there" {
   with_server(() => {
     ann = sign_up("ann")
-    path = create_with_move(ann, ["a", "b", "c", "d"], "narrow", "d", 0)
-    actions = [move_action("c", 0, 0), `{"type":"add","id":"e","w":12,"h":2}`]
+    path = create_dashboard(ann, tiles("abcd"))
+    expect send(ann, path, 1, move_action("d", 0, 0), "narrow").status() == 200
+    actions = [move_action("c", 0, 0), add_action("e", 12, 2)]
     expect stack(send(ann, path, 2, actions.join(",")), "narrow") == "d0* c2 b4 a6 e8"
   })
 }
@@ -299,25 +233,15 @@ test "a tile that was moved by hand to the top row stays there" {
 test "a hand-moved tile passes a pinned one to find room" {
   with_server(() => {
     ann = sign_up("ann")
-    path = create_with_move(ann, ["a", "b", "c"], "narrow", "a", 2)
+    path = create_dashboard(ann, tiles("abc"))
+    expect send(ann, path, 1, move_action("a", 0, 2), "narrow").status() == 200
     expect stack(ann.put("{path}/pins/c", ""), "narrow") == "b0 a2* c4"
     expect stack(send(ann, path, 3, resize_action("b", 6, 3)), "narrow") == "b0 c4 a6*"
   })
 }
 
-// Returns the path of a dashboard with a, b, c and d in a row on wide, each 3 columns wide.
-fn create_row(owner: TestClient, heights: [Int; 4] = [1, 1, 1, 1]) -> Text {
-  path = create_dashboard(owner)
-  for i, id in ["a", "b", "c", "d"] {
-    add = json.object().put("type", "add").put("id", id).put("w", 3).put("h", heights[i]).finish()
-    expect send(owner, path, i, add).status() == 200
-  }
-
-  path
-}
-
 // Sends each action on its screen, from the latest revision. Returns the corners on medium.
-fn medium_after(editor: TestClient, path: Str, actions: [(Str, Str)]) -> Text {
+fn medium_after(editor: TestClient, path: Str, actions: [(Text, Text)]) -> Text {
   for (screen, action) in actions {
     base = editor.get(path).int_at("revision")
     expect send(editor, path, base, action, screen).json_at("skipped") == "[]"
@@ -326,21 +250,22 @@ fn medium_after(editor: TestClient, path: Str, actions: [(Str, Str)]) -> Text {
   corners(editor.get(path), "medium")
 }
 
-const drag_d: (Str, Str) = ("medium", `{"type":"move","id":"d","x":0,"y":1}`)
-const grow: (Str, Str) = ("wide", `{"type":"resize","id":"a","w":3,"h":2}`)
-const shrink: (Str, Str) = ("wide", `{"type":"resize","id":"a","w":3,"h":1}`)
+const drag_d: (Text, Text) = ("medium", move_action("d", 0, 1))
+const grow: (Text, Text) = ("wide", resize_action("a", 3, 2))
+const shrink: (Text, Text) = ("wide", resize_action("a", 3, 1))
 
 test "a tile doesn't get above a hand-moved one by way of another column" {
   with_server(() => {
     ann = sign_up("ann")
-    expect medium_after(ann, create_row(ann), [drag_d, grow, shrink]) == "a:0,0 b:3,0 c:3,1 d:0,1"
+    path = create_dashboard(ann, tiles("abcd", 3, 1))
+    expect medium_after(ann, path, [drag_d, grow, shrink]) == "a:0,0 b:3,0 c:3,1 d:0,1"
   })
 }
 
 test "the order of two tiles that are side by side outlasts a pin, an unpin and a restart" {
   with_server(() => {
     ann = sign_up("ann")
-    path = create_row(ann)
+    path = create_dashboard(ann, tiles("abcd", 3, 1))
     expect medium_after(ann, path, [drag_d, grow]) == "a:0,0 b:3,0 c:3,1 d:0,2"
     expect ann.put("{path}/pins/b", "").status() == 200
     expect ann.delete("{path}/pins/b").status() == 200
@@ -353,12 +278,12 @@ test "the order of two tiles that are side by side outlasts a pin, an unpin and 
 test "a tile doesn't end up under a hand-moved one that has risen to the top row" {
   with_server(() => {
     ann = sign_up("ann")
-    path = create_row(ann)
+    path = create_dashboard(ann, tiles("abcd", 3, 1))
     expect medium_after(ann, path, [("medium", move_action("a", 0, 1))])
       == "a:0,1 b:3,0 c:0,0 d:3,1"
     expect medium_after(ann, path, [
-      ("wide", `{"type":"add","id":"z","w":3,"h":2,"x":0,"y":0}`),
-      ("wide", `{"type":"remove","id":"z"}`),
+      ("wide", add_action("z", 3, 2, at: (0, 0))),
+      ("wide", remove_action("z")),
     ]) == "a:0,0 b:3,0 c:3,1 d:0,1"
   })
 }
@@ -366,7 +291,8 @@ test "a tile doesn't end up under a hand-moved one that has risen to the top row
 test "a hand-moved tile that was pushed down returns, with the tile that was under it" {
   with_server(() => {
     ann = sign_up("ann")
-    expect medium_after(ann, create_row(ann, [1, 2, 1, 2]), [
+    adds = [("a", 1), ("b", 2), ("c", 1), ("d", 2)].map(((id, h)) => add_action(id, 3, h))
+    expect medium_after(ann, create_dashboard(ann, adds), [
       ("medium", move_action("c", 0, 1)),
       ("wide", resize_action("a", 3, 3)),
       shrink,
@@ -377,41 +303,20 @@ test "a hand-moved tile that was pushed down returns, with the tile that was und
 test "a move on that screen, a move on wide or a reset ends an order that was set by hand" {
   with_server(() => {
     ann = sign_up("ann")
-    (on_medium, on_wide) = (move_action("c", 0, 1), move_action("c", 0, 0))
-    expect medium_after(ann, create_row(ann), [drag_d, ("medium", on_medium), grow, shrink])
-      == "a:0,0 b:3,0 c:0,1 d:0,2"
-    expect medium_after(ann, create_row(ann), [drag_d, grow, ("wide", on_wide), shrink])
-      == "a:0,1 b:3,0 c:0,0 d:0,2"
-
-    reset = `{"type":"reset","id":"d"}`
-    expect medium_after(ann, create_row(ann), [drag_d, grow, ("medium", reset), shrink])
-      == "a:0,0 b:3,0 c:0,1 d:3,1"
+    for (actions, expected) in [
+      ([drag_d, ("medium", move_action("c", 0, 1)), grow, shrink], "a:0,0 b:3,0 c:0,1 d:0,2"),
+      ([drag_d, grow, ("wide", move_action("c", 0, 0)), shrink], "a:0,1 b:3,0 c:0,0 d:0,2"),
+      ([drag_d, grow, ("medium", reset_action("d")), shrink], "a:0,0 b:3,0 c:0,1 d:3,1"),
+    ] {
+      expect medium_after(ann, create_dashboard(ann, tiles("abcd", 3, 1)), actions) == expected
+    }
   })
-}
-
-// `before` and `after` are JSON lists of tiles.
-fn send_layout(editor: TestClient, path: Str, base: Int, before: Str, after: Str) -> Reply {
-  editor.post("{path}/layouts", "\{\"base\":{base},\"before\":{before},\"after\":{after}}")
-}
-
-// Writes tiles of the usual size, given each one's id, column and row.
-fn layout(tiles: [(Str, Int, Int)]) -> Text {
-  objects = tiles.map(
-    ((id, x, y)) => json.object()
-      .put("id", id)
-      .put("x", x)
-      .put("y", y)
-      .put("w", 6)
-      .put("h", 2)
-      .finish()
-  )
-  "[{objects.join(",")}]"
 }
 
 test "a stale layout brings its own move, and not the displacement that it shows" {
   with_server(() => {
     ann = sign_up("ann")
-    path = create_three_tiles(ann)
+    path = create_dashboard(ann, tiles("abc"))
     before = ann.get(path).json_at("layouts.wide.tiles")
     expect send(ann, path, 1, "{move_action("c", 6, 0)},{add_action("d")}").status() == 200
 
@@ -432,7 +337,8 @@ test "a stale layout brings its own move, and not the displacement that it shows
 test "a stale wide layout keeps the order that was set by hand since, but for the tile it moves" {
   with_server(() => {
     ann = sign_up("ann")
-    path = create_with_move(ann, ["a", "b", "c", "d"], "narrow", "a", 4)
+    path = create_dashboard(ann, tiles("abcd"))
+    expect send(ann, path, 1, move_action("a", 0, 4), "narrow").status() == 200
     expect stack(ann.get(path), "narrow") == "b0 c2 a4* d6"
 
     // In the editor's copy, d goes to the top left, and pushes a and c down.
@@ -445,7 +351,7 @@ test "a stale wide layout keeps the order that was set by hand since, but for th
 test "a tile that's dropped under a pinned one lands there, though the layout leaves `pinned` out" {
   with_server(() => {
     ann = sign_up("ann")
-    path = create_three_tiles(ann)
+    path = create_dashboard(ann, tiles("abc"))
     expect ann.put("{path}/pins/c", "").status() == 200
     before = layout([("a", 0, 0), ("b", 6, 0), ("c", 0, 2)])
     merged = send_layout(ann, path, 2, before, layout([("a", 0, 4), ("b", 6, 0), ("c", 0, 2)]))
@@ -467,7 +373,7 @@ test "a fresh layout is saved as it was sent, with or without its optional field
     ann = sign_up("ann")
 
     // The twin stands in for the editor's own grid.
-    (path, twin) = (create_three_tiles(ann), create_three_tiles(ann))
+    (path, twin) = (create_dashboard(ann, tiles("abc")), create_dashboard(ann, tiles("abc")))
     for either in [path, twin] { expect ann.put("{either}/pins/{pinned}", "").status() == 200 }
 
     var rng = random.new(1)
@@ -499,10 +405,6 @@ test "a layout that no grid could show is refused" {
   })
 }
 
-fn add_once(editor: TestClient, path: Str, i: Int) -> Reply {
-  send(editor.with_header("idempotency-key", "key-{i}"), path, 0, add_action("tile-{i}"))
-}
-
 test "whatever fails, an acknowledged edit is kept and a retry doesn't replay it" {
   with_server(() => {
     ann = sign_up("ann")
@@ -522,7 +424,7 @@ test "whatever fails, an acknowledged edit is kept and a retry doesn't replay it
 test "whatever fails, an acknowledged layout, pin and narrow move are all kept" {
   with_server(() => {
     ann = sign_up("ann")
-    path = create_three_tiles(ann)
+    path = create_dashboard(ann, tiles("abc"))
     before = ann.get(path).json_at("layouts.wide.tiles")
     replies = simulate(() => tasks.map_index(3, i => match i {
       0 => send_layout(ann, path, 1, before, layout([("a", 0, 0), ("b", 6, 0), ("c", 6, 2)]))
@@ -549,7 +451,7 @@ test "whatever fails, an acknowledged layout, pin and narrow move are all kept" 
 test "when a tile is pinned and moved at once, it stays where the pin's reply showed it" {
   with_server(() => {
     ann = sign_up("ann")
-    path = create_three_tiles(ann)
+    path = create_dashboard(ann, tiles("abc"))
     bo = invite(ann, path, "bo", "editor")
     replies = simulate(only: [], () => tasks.map_index(2, i => {
       if i == 0 { ann.put("{path}/pins/c", "") } else { send(bo, path, 1, move_action("c", 6, 2)) }
@@ -563,46 +465,6 @@ test "when a tile is pinned and moved at once, it stays where the pin's reply sh
     } else {
       expect corners(pinned) == "a:0,0 b:6,0 c:6,2" and moved.json_at("skipped") == "[]"
     }
-  })
-}
-
-data Team { ann: TestClient, bob: TestClient, vic: TestClient, path: Text }
-
-// Ann owns a dashboard that Bob edits and Vic views. In revision 1, a and b are over c and d.
-fn create_team() -> Team {
-  ann = sign_up("ann")
-  path = create_dashboard(ann)
-  adds = ["a", "b", "c", "d"].map(id => {
-    json.object()
-      .put("type", "add")
-      .put("id", id)
-      .put("title", id.upper_ascii())
-      .put("w", 6)
-      .put("h", 2)
-      .finish()
-  })
-
-  expect send(ann, path, 0, adds.join(",")).status() == 200
-  Team {
-    ann,
-    bob: invite(ann, path, "bob", "editor"),
-    vic: invite(ann, path, "vic", "viewer"),
-    path,
-  }
-}
-
-fn remove_action(id: Str) -> Text { json.object().put("type", "remove").put("id", id).finish() }
-
-// Lists each entry's revision, author, screen, `undoes` and changes.
-fn history_of(member: TestClient, path: Str) -> List<Text> {
-  reply = member.get("{path}/history")
-  List.filled_by(reply.int_at("history.size"), i => {
-    fields = ["revision", "by", "screen", "undoes"].map(name => reply.json_at("history.{i}.{name}"))
-    changes = List.filled_by(reply.int_at("history.{i}.changes.size"), j => {
-      ["tile", "change"].map(name => reply.text_at("history.{i}.changes.{j}.{name}")).join(" ")
-    })
-
-    "{fields.join(" ").replace(`"`, "")}: {changes.join(", ")}"
   })
 }
 
@@ -635,10 +497,6 @@ test "the history says who changed what and when, and outlasts a restart" {
       "1 ann wide null: a added, b added, c added, d added",
     ]
   })
-}
-
-fn undo(editor: TestClient, path: Str, revision: Int) -> Reply {
-  editor.post("{path}/undo", json.object().put("revision", revision).finish())
 }
 
 test "the history has the latest 50 revisions, for members to read and editors to undo" {
@@ -701,8 +559,7 @@ test "a removed tile returns after a restart, with its title and what was done t
 test "undoing a removal after a restart gives back the order that it released, which then lasts" {
   with_server(() => {
     ann = sign_up("ann")
-    path = create_dashboard(ann)
-    _ = send(ann, path, 0, ["a", "b", "c"].map(id => add_action(id, 12)).join(","))
+    path = create_dashboard(ann, tiles("abc", 12))
     _ = send(ann, path, 1, move_action("a", 0, 4), "narrow")
     _ = send(ann, path, 2, remove_action("c"))
     _ = send(ann, path, 3, add_action("e", 12, 1))
@@ -711,10 +568,6 @@ test "undoing a removal after a restart gives back the order that it released, w
     expect stack(undo(ann, path, 3), "narrow") == "b0 c2 a4* e6"
     expect stack(send(ann, path, 5, resize_action("b", 12, 5)), "narrow") == "b0 c5 a7* e9"
   })
-}
-
-fn heights(reply: Reply) -> List<Int> {
-  List.filled_by(4, i => reply.int_at("layouts.wide.tiles.{i}.h"))
 }
 
 test "a tile follows wide again when its move on a narrower screen is undone" {
@@ -813,21 +666,6 @@ test "whatever fails, an acknowledged undo is kept and a retry doesn't repeat it
 
     expect history_of(ann, path).size == 4 and corners(ann.get(path)) == ""
   })
-}
-
-fn retitle_action(id: Str, title: Str) -> Text {
-  json.object().put("type", "retitle").put("id", id).put("title", title).finish()
-}
-
-// Lists the tiles' titles, which have to be the same on every screen.
-fn titles(reply: Reply) -> List<Text> {
-  lists = ["wide", "medium", "narrow"].map(screen => {
-    tiles = "layouts.{screen}.tiles"
-    List.filled_by(reply.int_at("{tiles}.size"), i => reply.text_at("{tiles}.{i}.title"))
-  })
-
-  expect lists[1] == lists[0] and lists[2] == lists[0]
-  lists[0]
 }
 
 test "a new title is on every screen after a restart, and nothing else has changed" {
@@ -937,7 +775,7 @@ test "a stale layout that widens a tile at the right edge keeps a move that its 
   )
   with_server(() => {
     ann = sign_up("ann")
-    path = create_three_tiles(ann)
+    path = create_dashboard(ann, tiles("abc"))
     before = ann.get(path).json_at("layouts.wide.tiles")
     _ = send(ann, path, 1, unseen)
     after = layout([("a", 0, 2), ("b", 4, 0), ("c", 0, 4)])
@@ -954,8 +792,7 @@ test "a layout's new tile that's refused is skipped once" {
     each((List.filled(1, Text("z")), "id_taken"), (List.filled_by(199, i => "t{i}"), "full"))
   with_server(() => {
     ann = sign_up("ann")
-    path = create_dashboard(ann)
-    _ = send(ann, path, 0, add_action("a"))
+    path = create_dashboard(ann, tiles("a"))
     _ = send(ann, path, 1, others.map(id => add_action(id)).join(","))
     merged = send_layout(ann, path, 1, layout([("a", 0, 0)]), layout([("a", 0, 0), ("z", 6, 0)]))
     expect merged.json_at("skipped")
@@ -991,22 +828,21 @@ test "a retitle is undone after its tile has moved, and so is that undo" {
 // by themselves.
 fn set_up_customer(name: Str) -> Customer {
   owner = sign_up(name)
-  path = create_dashboard(owner, "{name}'s dashboard")
+  path = create_dashboard(owner, name: "{name}'s dashboard")
   actions = [
-    `{"type":"add","id":"a","x":0,"y":0,"w":6,"h":1,"title":"` + name + `"}`,
+    add_action("a", 6, 1, at: (0, 0), title: name),
     add_action("b"),
     move_action("b", 0, 0),
-    `{"type":"resize","id":"a","w":2,"h":2}`,
+    resize_action("a", 2, 2),
     retitle_action("b", name),
-    `{"type":"reset","id":"a"}`,
-    `{"type":"remove","id":"b"}`,
+    reset_action("a"),
+    remove_action("b"),
   ]
 
   expect send(owner, path, 0, actions.join(","), "narrow").status() == 200
   for screen in ["wide", "medium", "narrow"] {
-    tiles = `[{"id":"a","x":0,"y":0,"w":1,"h":1},{"id":"b","x":1,"y":0,"w":1,"h":1}]`
-    body = `{"base":1,"screen":"` + screen + `","before":` + tiles + `,"after":` + tiles + "}"
-    expect owner.post("{path}/layouts", body).status() == 200
+    shown = layout([("a", 0, 0), ("b", 1, 0)], 1, 1)
+    expect send_layout(owner, path, 1, shown, shown, screen).status() == 200
   }
 
   expect undo(owner, path, 4).status() == 200
@@ -1042,9 +878,9 @@ test "each route keeps teams apart" {
 test "every kind of action works for an editor, and for nobody with less right" {
   with_server(() => {
     ann = sign_up("ann")
-    path = create_three_tiles(ann)
+    path = create_dashboard(ann, tiles("abc"))
     (bo, eve) = (invite(ann, path, "bo", "editor"), sign_up("eve"))
-    other_path = create_three_tiles(eve)  // She owns tiles with the same ids.
+    other_path = create_dashboard(eve, tiles("abc"))  // She owns tiles with the same ids.
     others = eve.get(other_path).body
     leaver = invite(ann, path, "di", "owner")
     seat = set_role(ann, path, "di", "owner").text_at("id")
@@ -1058,12 +894,12 @@ test "every kind of action works for an editor, and for nobody with less right" 
 
     for action in [
       add_action("d"),
-      `{"type":"add","id":"e","w":2,"h":1,"x":0,"y":0}`,
+      add_action("e", 2, 1, at: (0, 0)),
       move_action("c", 0, 0),
       resize_action("a", 1, 1),
       retitle_action("a", "CPU"),
-      `{"type":"reset","id":"c"}`,
-      `{"type":"remove","id":"b"}`,
+      reset_action("c"),
+      remove_action("b"),
     ] {
       shown = ann.get(path)
       for (client, status) in refusals {
@@ -1101,7 +937,7 @@ test "an outsider can't tell that a dashboard exists" {
     shown = worlds.secretly(
       owner: ann,
       outsiders: [eve, anonymous()],
-      () => ann.get(create_three_tiles(ann)),
+      () => ann.get(create_dashboard(ann, tiles("abc"))),
     )
 
     path = "/dashboards/{shown.text_at("id")}"
@@ -1114,7 +950,7 @@ test "someone who has left can't tell what's done to the dashboard afterward" {
   set_time_limit(120s)
   two_worlds.run(with_server, worlds => {
     ann = sign_up("ann")
-    path = create_three_tiles(ann)
+    path = create_dashboard(ann, tiles("abc"))
     (bo, _) = (invite(ann, path, "bo", "owner"), sign_up("cy"))
     seat = set_role(ann, path, "bo", "owner").text_at("id")
     expect bo.delete("{path}/members/{seat}").status() == 204
