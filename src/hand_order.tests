@@ -1,11 +1,8 @@
 import bytes
 import ./board { Board, Screen, Tile }
 import ./helpers { added, moved, order_on, picture, rect, resized }
-import ./merge { Edit, Step }
-
-fn send(edit board: Board, steps: List<Step>, screen: Screen = :wide) {
-  _ = merge.merge(edit board, Edit { base: board.revision, screen, steps })
-}
+import ./merge { Step }
+import ./timeline { Timeline, four_tiles }
 
 // "ad" says that a is set above d on medium.
 fn pairs_of(board: Board) -> Text {
@@ -13,12 +10,11 @@ fn pairs_of(board: Board) -> Text {
 }
 
 // Medium is aaabbb/aaaccc/ddd..., and d was moved between a and c before a grew.
-fn side_by_side() -> Board {
-  var board = Board()
-  send(edit board, ["a", "b", "c", "d"].map(id => added(id, 3)))
-  send(edit board, [moved("d", 0, 1)], :medium)
-  send(edit board, [resized("a", 3, 2)])
-  board
+fn side_by_side() -> Timeline {
+  var line = four_tiles(3)
+  line.send([moved("d", 0, 1)], :medium)
+  line.send([resized("a", 3, 2)])
+  line
 }
 
 test "a pair is kept until its screen is rearranged, or a tile of it goes or takes a new place" {
@@ -35,53 +31,52 @@ test "a pair is kept until its screen is rearranged, or a tile of it goes or tak
     (Screen.medium, resized("b", 2, 1), "ad"),
     (Screen.medium, moved("c", 3, 0), "ad cb"),
   ] {
-    var board = side_by_side()
-    send(edit board, [step], screen)
-    expect pairs_of(board) == pairs
+    var line = side_by_side()
+    line.send([step], screen)
+    expect pairs_of(line.board) == pairs
   }
 }
 
 test "an edit sets the order that it leaves, after its last reset" {
-  var board = side_by_side()
-  send(edit board, [moved("c", 3, 0), :reset("d")], :medium)
-  expect picture(board, :medium) == "aaaccc/aaabbb/ddd..." and pairs_of(board) == "cb"
+  var line = side_by_side()
+  line.send([moved("c", 3, 0), :reset("d")], :medium)
+  expect picture(line.board, :medium) == "aaaccc/aaabbb/ddd..." and pairs_of(line.board) == "cb"
 }
 
 test "a pin releases a pair only once the other tile has passed it" {
-  var board = side_by_side()
-  merge.set_pinned(edit board, 3, true)
-  send(edit board, [added("e", 3)])
-  expect pairs_of(board) == "ad dc"
-  send(edit board, [resized("a", 3, 1)])
-  merge.set_pinned(edit board, 3, false)
-  expect picture(board, :medium) == "aaabbb/ccceee/ddd..." and pairs_of(board) == "ad"
+  var line = side_by_side()
+  line.toggle_pin("d")
+  line.send([added("e", 3)])
+  expect pairs_of(line.board) == "ad dc"
+  line.send([resized("a", 3, 1)])
+  line.toggle_pin("d")
+  expect picture(line.board, :medium) == "aaabbb/ccceee/ddd..." and pairs_of(line.board) == "ad"
 }
 
 test "an order outlasts a pin of either tile, if neither passes the other" {
-  var board = side_by_side()
-  index = each(2, 3)
-  for is_pinned in [true, false] { merge.set_pinned(edit board, index, is_pinned) }
-  send(edit board, [resized("a", 3, 1)])
-  expect picture(board, :medium) == "aaabbb/dddccc"
+  var line = side_by_side()
+  id = each("c", "d")
+  for _ in 0..2 { line.toggle_pin(id) }
+  line.send([resized("a", 3, 1)])
+  expect picture(line.board, :medium) == "aaabbb/dddccc"
 }
 
 test "a tile that's too wide to stand beside a hand-moved one returns to its side of it" {
-  var board = side_by_side()
-  send(edit board, [resized("c", 4, 1)])
-  expect picture(board, :medium) == "aaabbb/aaa.../ddd.../cccc.."
+  var line = side_by_side()
+  line.send([resized("c", 4, 1)])
+  expect picture(line.board, :medium) == "aaabbb/aaa.../ddd.../cccc.."
 }
 
 test "a tile that has risen to the top row leaves it only when the order needs it to" {
-  var board = Board()
-  send(edit board, ["a", "b", "c", "d"].map(id => added(id, 3)))
-  send(edit board, [moved("a", 0, 1)], :medium)
-  send(edit board, [resized("d", 3, 2)])
-  send(edit board, [:remove("b")])
-  send(edit board, [resized("c", 2, 1)])
-  send(edit board, [resized("c", 3, 1)])
-  expect picture(board, :medium) == "aaaccc/ddd.../ddd..."
-  send(edit board, [resized("c", 4, 1)])
-  expect picture(board, :medium) == "cccc../aaaddd/...ddd"
+  var line = four_tiles(3)
+  line.send([moved("a", 0, 1)], :medium)
+  line.send([resized("d", 3, 2)])
+  line.send([:remove("b")])
+  line.send([resized("c", 2, 1)])
+  line.send([resized("c", 3, 1)])
+  expect picture(line.board, :medium) == "aaaccc/ddd.../ddd..."
+  line.send([resized("c", 4, 1)])
+  expect picture(line.board, :medium) == "cccc../aaaddd/...ddd"
 }
 
 test "a wider tile goes under the top-row tile that it's set under, and lets the other stay" {
@@ -98,43 +93,44 @@ test "a wider tile goes under the top-row tile that it's set under, and lets the
 }
 
 test "the order that's set outranks the rule for a single edit, if no column suits both" {
-  var board = Board()
-  send(edit board, [added("a", 6, 2), added("b", 4), added("d", 2), added("c", 5)])
-  send(edit board, [moved("c", 1, 2), moved("b", 0, 2)], :medium)
-  expect picture(board, :medium) == "aaaaaa/aaaaaa/bbbb../.ccccc/....dd"
+  var line = Timeline {}
+  line.send([added("a", 6, 2), added("b", 4), added("d", 2), added("c", 5)])
+  line.send([moved("c", 1, 2), moved("b", 0, 2)], :medium)
+  expect picture(line.board, :medium) == "aaaaaa/aaaaaa/bbbb../.ccccc/....dd"
 
   // Now d is above b, though it's set under c, which is set under b.
-  send(edit board, [resized("a", 6, 1), resized("d", 1, 1)])
-  expect picture(board, :medium) == "aaaaaa/d...../bbbb../.ccccc"
+  line.send([resized("a", 6, 1), resized("d", 1, 1)])
+  expect picture(line.board, :medium) == "aaaaaa/d...../bbbb../.ccccc"
 
   (w, last_row) = each((2, "....dd"), (3, "ddd..."))
-  send(edit board, [resized("d", w, 1)])
-  expect picture(board, :medium) == "aaaaaa/bbbb../.ccccc/{last_row}"
+  line.send([resized("d", w, 1)])
+  expect picture(line.board, :medium) == "aaaaaa/bbbb../.ccccc/{last_row}"
 }
 
 test "a tile that has gone under a pin doesn't go back over it for the sake of an order" {
-  var board = Board()
-  send(edit board, ["a", "b", "c", "d"].map(id => added(id, 3)) + [added("e", 6), moved("e", 6, 1)])
-  send(edit board, [moved("d", 0, 1)], :medium)
-  merge.set_pinned(edit board, 4, true)
-  send(edit board, [resized("a", 3, 3)])
-  expect picture(board, :medium) == "aaabbb/aaaccc/aaa.../eeeeee/ddd..."
-  send(edit board, [resized("a", 3, 1)])
-  expect picture(board, :medium) == "aaabbb/...ccc/....../eeeeee/ddd..."
+  var line = Timeline {}
+  line.send(["a", "b", "c", "d"].map(id => added(id, 3)) + [added("e", 6), moved("e", 6, 1)])
+  line.send([moved("d", 0, 1)], :medium)
+  line.toggle_pin("e")
+  line.send([resized("a", 3, 3)])
+  expect picture(line.board, :medium) == "aaabbb/aaaccc/aaa.../eeeeee/ddd..."
+  line.send([resized("a", 3, 1)])
+  expect picture(line.board, :medium) == "aaabbb/...ccc/....../eeeeee/ddd..."
 }
 
 // A board as it was saved before orders were.
 data EarlierBoard { revision: Size, tiles: List<Tile> }
 
 test "a board that was saved without an order has the one that it stands in" {
-  var board = side_by_side(), row = List<u8>()
-  send(edit board, [resized("c", 4, 1)])
-  bytes.write_row(EarlierBoard { revision: board.revision, tiles: board.tiles }, edit row)
-  var opened = bytes.read_row<Board>(row) else panic("it can't be read")
-  expect opened.tiles == board.tiles and pairs_of(opened) == "ad dc"
-  send(edit opened, [resized("c", 3, 1)])
-  send(edit opened, [resized("a", 3, 1)])
-  expect picture(opened, :medium) == "aaabbb/dddccc"
+  var line = side_by_side(), row = List<u8>()
+  line.send([resized("c", 4, 1)])
+  saved = EarlierBoard { revision: line.board.revision, tiles: line.board.tiles }
+  bytes.write_row(saved, edit row)
+  line.board = bytes.read_row<Board>(row) else panic("it can't be read")
+  expect line.board.tiles == saved.tiles and pairs_of(line.board) == "ad dc"
+  line.send([resized("c", 3, 1)])
+  line.send([resized("a", 3, 1)])
+  expect picture(line.board, :medium) == "aaabbb/dddccc"
 }
 
 test "an earlier pair isn't set again if it would lead in a circle" {

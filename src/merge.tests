@@ -4,173 +4,174 @@ import ./helpers {
   added, cells, expect_order_kept, expect_tidy, is_same_but_titles, moved, picture, resized,
 }
 import ./order_model { OrderModel }
-
-// Merges steps from a copy of revision `base`, and returns why any were skipped.
-fn send(edit board: Board, base: Size, steps: List<Step>, screen: Screen = :wide) -> List<Reason> {
-  merge(edit board, Edit { base, screen, steps }).skipped.map(skip => skip.reason)
-}
-
-// At revision 1: aaaaaabbbbbb/ccccccdddddd
-fn four_tiles() -> Board {
-  var board = Board()
-  _ = send(edit board, 0, [added("a", 6), added("b", 6), added("c", 6), added("d", 6)])
-  board
-}
+import ./timeline { Timeline, four_tiles }
 
 test "a move pushes tiles down, and others rise into its gap" {
-  var board = four_tiles()
-  expect send(edit board, 1, [moved("b", 0, 0)]) == []
-  expect picture(board) == "bbbbbbdddddd/aaaaaa....../cccccc......" and board.revision == 2
+  var line = four_tiles()
+  line.send([moved("b", 0, 0)])
+  expect line.skipped() == ""
+  expect picture(line.board) == "bbbbbbdddddd/aaaaaa....../cccccc......"
+    and line.board.revision == 2
 }
 
 test "a tile that was pushed in a stale copy stays where someone else moved it" {
-  var board = four_tiles()
-  _ = send(edit board, 1, [moved("a", 6, 0)])
-  _ = send(edit board, 1, [moved("d", 0, 0)])  // In this copy, that pushed a down.
-  expect picture(board) == "ddddddaaaaaa/ccccccbbbbbb"
+  var line = four_tiles()
+  line.send([moved("a", 6, 0)])
+  line.send([moved("d", 0, 0)], base: 1)  // In this copy, that pushed a down.
+  expect picture(line.board) == "ddddddaaaaaa/ccccccbbbbbb"
 }
 
 test "a pushed tile goes around a move that the editor hadn't seen, but pushes one that they had" {
   var stale = four_tiles()
-  _ = send(edit stale, 1, [moved("b", 0, 1)])
+  stale.send([moved("b", 0, 1)])
   var fresh = copy stale
-  _ = send(edit stale, 1, [moved("d", 0, 0)])
-  _ = send(edit fresh, 2, [moved("d", 0, 0)])
-  expect picture(stale) == "dddddd....../bbbbbb....../aaaaaa....../cccccc......"
-  expect picture(fresh) == "dddddd....../aaaaaa....../bbbbbb....../cccccc......"
+  stale.send([moved("d", 0, 0)], base: 1)
+  fresh.send([moved("d", 0, 0)])
+  expect picture(stale.board) == "dddddd....../bbbbbb....../aaaaaa....../cccccc......"
+  expect picture(fresh.board) == "dddddd....../aaaaaa....../bbbbbb....../cccccc......"
 }
 
 test "an editor's later step pushes their own earlier move" {
-  var board = four_tiles()
-  _ = send(edit board, 1, [moved("b", 0, 1), moved("d", 0, 0)])
-  expect picture(board) == "dddddd....../aaaaaa....../bbbbbb....../cccccc......"
+  var line = four_tiles()
+  line.send([moved("b", 0, 1), moved("d", 0, 0)])
+  expect picture(line.board) == "dddddd....../aaaaaa....../bbbbbb....../cccccc......"
 }
 
 test "of two moves of a tile, or to a place, the later wins" {
-  var board = four_tiles()
-  _ = send(edit board, 1, [moved("a", 6, 0)])
-  _ = send(edit board, 1, [moved("a", 0, 1)])
-  expect picture(board) == "ccccccbbbbbb/aaaaaadddddd"
-  _ = send(edit board, 1, [moved("d", 0, 1)])
-  expect picture(board) == "ccccccbbbbbb/dddddd....../aaaaaa......"
+  var line = four_tiles()
+  line.send([moved("a", 6, 0)])
+  line.send([moved("a", 0, 1)], base: 1)
+  expect picture(line.board) == "ccccccbbbbbb/aaaaaadddddd"
+  line.send([moved("d", 0, 1)], base: 1)
+  expect picture(line.board) == "ccccccbbbbbb/dddddd....../aaaaaa......"
 }
 
 test "a move and a resize of one tile both count, in either order" {
-  var board = four_tiles(), steps = [moved("a", 6, 0), resized("a", 8, 1)]
+  var line = four_tiles(), steps = [moved("a", 6, 0), resized("a", 8, 1)]
   if each(false, true) { steps.reverse() }
-  for step in steps { expect send(edit board, 1, [step]) == [] }
-  expect board.tiles[0].wide.rect.x == 4 and board.tiles[0].wide.rect.w == 8
+  for step in steps {
+    line.send([step], base: 1)
+    expect line.skipped() == ""
+  }
+
+  expect line.board.tiles[0].wide.rect.x == 4 and line.board.tiles[0].wide.rect.w == 8
 }
 
 test "a stale step doesn't bring back a removed tile, or touch a new one with its id" {
-  var board = four_tiles()
-  _ = send(edit board, 1, [:remove("a")])
-  expect send(edit board, 1, [moved("a", 6, 0), :remove("a"), :remove("b")]) == [:missing, :missing]
-  _ = send(edit board, 3, [added("a", 6)])
-  expect send(edit board, 1, [moved("a", 0, 0), :remove("a")]) == [:missing, :missing]
-  expect picture(board) == "ccccccdddddd/aaaaaa......"
+  var line = four_tiles()
+  line.send([:remove("a")])
+  line.send([moved("a", 6, 0), :remove("a"), :remove("b")], base: 1)
+  expect line.skipped() == "a missing, a missing"
+  line.send([added("a", 6)])
+  line.send([moved("a", 0, 0), :remove("a")], base: 1)
+  expect line.skipped() == "a missing, a missing"
+  expect picture(line.board) == "ccccccdddddd/aaaaaa......"
 }
 
 test "when two editors add the same id, the second one's steps leave the first's tile alone" {
-  var board = four_tiles()
-  _ = send(edit board, 1, [added("e", 6)])
-  expect send(edit board, 1, [added("e", 2), moved("e", 0, 0)]) == [:id_taken, :missing]
+  var line = four_tiles()
+  line.send([added("e", 6)])
+  line.send([added("e", 2), moved("e", 0, 0)], base: 1)
+  expect line.skipped() == "e id_taken, e missing"
 }
 
 test "a dashboard has at most 200 tiles" {
-  var board = Board()
-  expect send(edit board, 0, List.filled_by(201, i => added("t{i}", 1))) == [:full]
+  var line = Timeline {}
+  line.send(List.filled_by(201, i => added("t{i}", 1)))
+  expect line.skipped() == "t200 full"
 }
 
 test "a pinned tile can't be moved, resized, removed or pushed, even from before it was pinned" {
-  var board = four_tiles()
-  set_pinned(edit board, 2, true)
+  var line = four_tiles()
+  line.toggle_pin("c")
   steps = [moved("c", 6, 0), resized("c", 1, 1), :remove("c"), moved("b", 0, 0), :remove("b")]
-  expect send(edit board, 1, steps) == [:pinned, :pinned, :pinned]
-  expect picture(board) == "......dddddd/cccccc....../aaaaaa......"
-  set_pinned(edit board, 1, false)
-  expect picture(board) == "ccccccdddddd/aaaaaa......"
+  line.send(steps, base: 1)
+  expect line.skipped() == "c pinned, c pinned, c pinned"
+  expect picture(line.board) == "......dddddd/cccccc....../aaaaaa......"
+  line.toggle_pin("c")
+  expect picture(line.board) == "ccccccdddddd/aaaaaa......"
 }
 
 test "narrower screens follow the wide layout's order and sizes" {
-  var board = four_tiles()
-  _ = send(edit board, 1, [resized("a", 3, 2), resized("b", 1, 1), moved("d", 0, 0)])
-  expect picture(board) == "ddddddb...../aaa........./aaa........./cccccc......"
-  expect picture(board, :medium) == "dddddd/baaa../.aaa../cccccc"
-  expect picture(board, :narrow) == "dd/b./aa/aa/cc"
+  var line = four_tiles()
+  line.send([resized("a", 3, 2), resized("b", 1, 1), moved("d", 0, 0)])
+  expect picture(line.board) == "ddddddb...../aaa........./aaa........./cccccc......"
+  expect picture(line.board, :medium) == "dddddd/baaa../.aaa../cccccc"
+  expect picture(line.board, :narrow) == "dd/b./aa/aa/cc"
 }
 
 test "on a narrower screen, tiles flow around a pinned one, which follows again once it's unpinned" {
-  var board = four_tiles()
-  set_pinned(edit board, 1, true)
-  _ = send(edit board, 2, [moved("d", 0, 0), resized("d", 6, 2)])
-  expect picture(board, :narrow) == "../bb/dd/dd/aa/cc"
-  set_pinned(edit board, 1, false)
-  expect picture(board, :narrow) == "dd/dd/bb/aa/cc"
+  var line = four_tiles()
+  line.toggle_pin("b")
+  line.send([moved("d", 0, 0), resized("d", 6, 2)])
+  expect picture(line.board, :narrow) == "../bb/dd/dd/aa/cc"
+  line.toggle_pin("b")
+  expect picture(line.board, :narrow) == "dd/dd/bb/aa/cc"
 }
 
 test "a tile that's resized on a narrower screen keeps that size, and follows the wide order" {
-  var board = four_tiles()
-  _ = send(edit board, 1, [resized("d", 1, 2)], :narrow)
-  _ = send(edit board, 1, [moved("d", 0, 0), resized("d", 12, 1)])
-  expect picture(board, :narrow) == "d./d./aa/bb/cc"
-  expect picture(board, :medium) == "dddddd/aaaaaa/bbbbbb/cccccc"
+  var line = four_tiles()
+  line.send([resized("d", 1, 2)], :narrow)
+  line.send([moved("d", 0, 0), resized("d", 12, 1)], base: 1)
+  expect picture(line.board, :narrow) == "d./d./aa/bb/cc"
+  expect picture(line.board, :medium) == "dddddd/aaaaaa/bbbbbb/cccccc"
 }
 
 test "a tile that was only pushed on a narrower screen still follows the wide one" {
-  var board = four_tiles()
-  _ = send(edit board, 1, [moved("d", 0, 0)], :narrow)
-  expect board.layout(:narrow).map(tile => tile.manual) == [false, false, false, true]
-  _ = send(edit board, 2, [moved("c", 0, 0), added("e", 12)])
-  expect picture(board, :narrow) == "dd/cc/bb/aa/ee"
+  var line = four_tiles()
+  line.send([moved("d", 0, 0)], :narrow)
+  expect line.board.layout(:narrow).map(tile => tile.manual) == [false, false, false, true]
+  line.send([moved("c", 0, 0), added("e", 12)])
+  expect picture(line.board, :narrow) == "dd/cc/bb/aa/ee"
 }
 
 // At revision 2, medium is aaabbb/cccfff/eeeddd, and f was moved there by hand.
-fn six_tiles() -> Board {
-  var board = Board()
-  _ = send(edit board, 0, ["a", "b", "c", "d", "e", "f"].map(id => added(id, 3)))
-  _ = send(edit board, 1, [moved("f", 3, 1)], :medium)
-  board
+fn six_tiles() -> Timeline {
+  var line = Timeline {}
+  line.send(["a", "b", "c", "d", "e", "f"].map(id => added(id, 3)))
+  line.send([moved("f", 3, 1)], :medium)
+  line
 }
 
 test "an anchored tile rises into a gap, and returns when the gap fills" {
-  var board = four_tiles()
-  _ = send(edit board, 1, [moved("a", 0, 2)], :narrow)
-  _ = send(edit board, 2, [:remove("b")])
-  expect picture(board, :narrow) == "cc/aa/dd"
-  _ = send(edit board, 3, [resized("c", 6, 2)])
-  expect picture(board, :narrow) == "cc/cc/aa/dd"
+  var line = four_tiles()
+  line.send([moved("a", 0, 2)], :narrow)
+  line.send([:remove("b")])
+  expect picture(line.board, :narrow) == "cc/aa/dd"
+  line.send([resized("c", 6, 2)])
+  expect picture(line.board, :narrow) == "cc/cc/aa/dd"
 
   // The gap may also be filled by a tile that was in other columns.
-  board = six_tiles()
-  _ = send(edit board, 2, [moved("f", 3, 2)], :medium)
-  expect picture(board, :medium) == "aaabbb/cccddd/eeefff"
-  _ = send(edit board, 3, [:remove("d")])
-  expect picture(board, :medium) == "aaabbb/ccceee/...fff"
+  line = six_tiles()
+  line.send([moved("f", 3, 2)], :medium)
+  expect picture(line.board, :medium) == "aaabbb/cccddd/eeefff"
+  line.send([:remove("d")])
+  expect picture(line.board, :medium) == "aaabbb/ccceee/...fff"
 }
 
 // An unchanged layout is sent as `:place([])`.
 test "an edit that moves nothing doesn't stop an anchored tile from returning" {
-  var board = six_tiles()
-  _ = send(edit board, 2, [moved("f", 3, 2)], :medium)
-  _ = send(edit board, 3, [:remove("d"), :remove("e")])
-  expect picture(board, :medium) == "aaabbb/cccfff"
+  var line = six_tiles()
+  line.send([moved("f", 3, 2)], :medium)
+  line.send([:remove("d"), :remove("e")])
+  expect picture(line.board, :medium) == "aaabbb/cccfff"
   idle: List<Step> = each([], [:place([])], [moved("d", 0, 0)], [guessed("f", 3, 0)])
-  _ = send(edit board, 2, idle, :medium)
-  _ = send(edit board, 5, [resized("a", 3, 2)])
-  expect picture(board, :medium) == "aaabbb/aaaccc/...fff"
+  line.send(idle, :medium, base: 2)
+  line.send([resized("a", 3, 2)])
+  expect picture(line.board, :medium) == "aaabbb/aaaccc/...fff"
 }
 
 test "a move that's skipped doesn't stop its screen from following the wide one" {
-  var board = four_tiles()
-  set_pinned(edit board, 3, true)
-  _ = send(edit board, 1, [:remove("a"), each(moved("gone", 0, 0), resized("d", 1, 1))], :narrow)
-  expect picture(board) == "ccccccbbbbbb/......dddddd" and picture(board, :narrow) == "cc/bb/../dd"
+  var line = four_tiles()
+  line.toggle_pin("d")
+  line.send([:remove("a"), each(moved("gone", 0, 0), resized("d", 1, 1))], :narrow, base: 1)
+  expect picture(line.board) == "ccccccbbbbbb/......dddddd"
+    and picture(line.board, :narrow) == "cc/bb/../dd"
 }
 
 test "a tile that's removed and added again as it was follows the wide order" {
-  var board = four_tiles()
-  _ = send(edit board, 1, [moved("d", 0, 0)])
+  var line = four_tiles()
+  line.send([moved("d", 0, 0)])
   again = NewTile {
     id: "d",
     title: "",
@@ -178,53 +179,54 @@ test "a tile that's removed and added again as it was follows the wide order" {
     position: Position { x: 0, y: 0 },
   }
 
-  expect send(edit board, 2, [:remove("d"), :add(again)]) == []
-  expect picture(board) == "ddddddbbbbbb/aaaaaa....../cccccc......"
-  expect picture(board, :narrow) == "dd/bb/aa/cc"
+  line.send([:remove("d"), :add(again)])
+  expect line.skipped() == ""
+  expect picture(line.board) == "ddddddbbbbbb/aaaaaa....../cccccc......"
+  expect picture(line.board, :narrow) == "dd/bb/aa/cc"
 }
 
 test "a pin on the place that an anchored tile rose from doesn't send that tile under it" {
-  var board = four_tiles()
-  _ = send(edit board, 1, [moved("a", 0, 2)], :narrow)
-  _ = send(edit board, 2, [:remove("b")])
-  set_pinned(edit board, 2, true)
-  _ = send(edit board, 4, [added("e", 12)])
-  expect picture(board, :narrow) == "cc/aa/dd/ee"
+  var line = four_tiles()
+  line.send([moved("a", 0, 2)], :narrow)
+  line.send([:remove("b")])
+  line.toggle_pin("d")
+  line.send([added("e", 12)])
+  expect picture(line.board, :narrow) == "cc/aa/dd/ee"
 }
 
 test "tiles that were beside an anchored one go around it, and don't push it down" {
-  var board = six_tiles()
-  _ = send(edit board, 2, [:remove("d"), guessed("e", 3, 0), resized("a", 3, 3)])
-  expect picture(board) == "aaaeeeccc.../aaabbb....../aaafff......"
-  expect picture(board, :medium) == "aaaeee/aaafff/aaaccc/bbb..."
+  var line = six_tiles()
+  line.send([:remove("d"), guessed("e", 3, 0), resized("a", 3, 3)])
+  expect picture(line.board) == "aaaeeeccc.../aaabbb....../aaafff......"
+  expect picture(line.board, :medium) == "aaaeee/aaafff/aaaccc/bbb..."
 }
 
 test "a move that follows a reset in one edit is made on the screen as it was reset" {
-  var board = four_tiles()
-  _ = send(edit board, 1, [moved("d", 0, 0)], :narrow)
-  _ = send(edit board, 2, [:reset("d"), moved("c", 0, 1)], :narrow)
-  expect picture(board, :narrow) == "aa/cc/bb/dd"
+  var line = four_tiles()
+  line.send([moved("d", 0, 0)], :narrow)
+  line.send([:reset("d"), moved("c", 0, 1)], :narrow)
+  expect picture(line.board, :narrow) == "aa/cc/bb/dd"
 }
 
 test "an unpinned tile stays on its side of an anchored one" {
-  var board = four_tiles()
-  _ = send(edit board, 1, [moved("a", 0, 1)], :narrow)
-  set_pinned(edit board, 2, true)
-  _ = send(edit board, 3, [resized("b", 6, 2)])
-  expect picture(board, :narrow) == "bb/bb/cc/aa/dd"
-  set_pinned(edit board, 2, false)
-  expect picture(board, :narrow) == "bb/bb/cc/aa/dd"
+  var line = four_tiles()
+  line.send([moved("a", 0, 1)], :narrow)
+  line.toggle_pin("c")
+  line.send([resized("b", 6, 2)])
+  expect picture(line.board, :narrow) == "bb/bb/cc/aa/dd"
+  line.toggle_pin("c")
+  expect picture(line.board, :narrow) == "bb/bb/cc/aa/dd"
 }
 
 test "no tile passes a pin for want of the room that an anchored tile has risen from" {
-  var board = four_tiles()
-  _ = send(edit board, 1, [resized("b", 6, 3)])
-  _ = send(edit board, 2, [moved("a", 0, 3)], :narrow)
-  set_pinned(edit board, 3, true)
-  _ = send(edit board, 4, [resized("b", 6, 1)])
-  expect picture(board, :narrow) == "bb/aa/cc/../../dd"
-  _ = send(edit board, 5, [resized("c", 6, 3)])
-  expect picture(board, :narrow) == "bb/aa/cc/cc/cc/dd"
+  var line = four_tiles()
+  line.send([resized("b", 6, 3)])
+  line.send([moved("a", 0, 3)], :narrow)
+  line.toggle_pin("d")
+  line.send([resized("b", 6, 1)])
+  expect picture(line.board, :narrow) == "bb/aa/cc/../../dd"
+  line.send([resized("c", 6, 3)])
+  expect picture(line.board, :narrow) == "bb/aa/cc/cc/cc/dd"
 }
 
 fn guessed(id: TileId, x: Column, y: Size) -> Step {
@@ -232,18 +234,21 @@ fn guessed(id: TileId, x: Column, y: Size) -> Step {
 }
 
 test "a guessed move counts, unless the tile has a move that the editor hadn't seen" {
-  var board = four_tiles()
-  expect send(edit board, 1, [guessed("d", 6, 0)]) == []
-  _ = send(edit board, 1, [moved("a", 6, 2)])
-  expect send(edit board, 1, [guessed("a", 0, 1)]) == [:moved_by_other]
-  expect picture(board) == "ccccccdddddd/......bbbbbb/......aaaaaa"
+  var line = four_tiles()
+  line.send([guessed("d", 6, 0)])
+  expect line.skipped() == ""
+  line.send([moved("a", 6, 2)], base: 1)
+  line.send([guessed("a", 0, 1)], base: 1)
+  expect line.skipped() == "a moved_by_other"
+  expect picture(line.board) == "ccccccdddddd/......bbbbbb/......aaaaaa"
 }
 
 test "a guessed move goes under a tile that someone else has put there" {
-  var board = four_tiles()
-  _ = send(edit board, 1, [moved("b", 0, 0)])
-  expect send(edit board, 1, [guessed("c", 0, 0)]) == []
-  expect picture(board) == "bbbbbbdddddd/cccccc....../aaaaaa......"
+  var line = four_tiles()
+  line.send([moved("b", 0, 0)])
+  line.send([guessed("c", 0, 0)], base: 1)
+  expect line.skipped() == ""
+  expect picture(line.board) == "bbbbbbdddddd/cccccc....../aaaaaa......"
 }
 
 test "a move on wide takes a tile past an anchored one, but a guess or a skipped step doesn't" {
@@ -252,35 +257,38 @@ test "a move on wide takes a tile past an anchored one, but a guess or a skipped
     (guessed("c", 0, 0), "bb/aa/cc/dd"),
     (added("c", 6), "bb/aa/cc/dd"),
   ] {
-    var board = four_tiles()
-    _ = send(edit board, 1, [moved("a", 0, 1)], :narrow)
-    _ = send(edit board, 2, [step, moved("a", 0, 1)])
-    expect picture(board) == "ccccccbbbbbb/aaaaaadddddd" and picture(board, :narrow) == narrow
+    var line = four_tiles()
+    line.send([moved("a", 0, 1)], :narrow)
+    line.send([step, moved("a", 0, 1)])
+    expect picture(line.board) == "ccccccbbbbbb/aaaaaadddddd"
+      and picture(line.board, :narrow) == narrow
   }
 }
 
 test "a retitle doesn't wrap a screen again" {
-  var board = Board()
-  _ = send(edit board, 0, ["a", "b", "c"].map(id => added(id, 3)))
-  _ = send(edit board, 1, [moved("b", 0, 0)], :medium)  // A wrap would fill the right half.
-  expect send(edit board, 2, [:retitle("a", "CPU")], each(Screen.all)) == []
-  expect picture(board, :medium) == "bbb.../aaa.../ccc..."
+  var line = Timeline {}
+  line.send(["a", "b", "c"].map(id => added(id, 3)))
+  line.send([moved("b", 0, 0)], :medium)  // A wrap would fill the right half.
+  line.send([:retitle("a", "CPU")], each(Screen.all))
+  expect line.skipped() == ""
+  expect picture(line.board, :medium) == "bbb.../aaa.../ccc..."
 }
 
 test "a move that leaves wide as it was releases no pair, though its edit also retitles" {
-  var board = four_tiles()
-  _ = send(edit board, 1, [moved("d", 0, 0)], :narrow)
-  var model = OrderModel(board)
+  var line = four_tiles()
+  line.send([moved("d", 0, 0)], :narrow)
+  var model = OrderModel(line.board)
   steps: List<Step> = [moved("a", 0, 0), :retitle("b", "X")]
-  _ = model.merge(edit board, Edit { base: 2, screen: :wide, steps })
-  expect helpers.order_on(board, :narrow).has(("d", "a"))
+  _ = model.merge(edit line.board, Edit { base: 2, screen: :wide, steps })
+  expect helpers.order_on(line.board, :narrow).has(("d", "a"))
 }
 
 test "a stale retitle misses a tile that was added under its id, but not the edit's own" {
-  var board = four_tiles()
-  _ = send(edit board, 1, [:remove("a"), added("a", 6)])
-  expect send(edit board, 1, [:retitle("a", "X"), added("e", 6), :retitle("e", "E")]) == [:missing]
-  expect board.tiles.map(tile => "{tile.id}{tile.title}") == ["b", "c", "d", "a", "eE"]
+  var line = four_tiles()
+  line.send([:remove("a"), added("a", 6)])
+  line.send([:retitle("a", "X"), added("e", 6), :retitle("e", "E")], base: 1)
+  expect line.skipped() == "a missing"
+  expect line.board.tiles.map(tile => "{tile.id}{tile.title}") == ["b", "c", "d", "a", "eE"]
 }
 
 // What follows plays random sessions of stale editors, and checks the rules cell by cell, with none
@@ -314,25 +322,26 @@ fn Turn.aim(self, was: Rect) -> Set<(Int, Int)> {
 }
 
 test "the rules hold through any session" (turns: List<Turn>) {
-  var board = Board(), live = Set<Text>()
+  var line = Timeline {}, live = Set<Text>()
   var last_move = Map<(Text, Screen), Int>()
   for key in 0..4 {
-    _ = send(edit board, 0, [added("t{key}", 3 * key + 2, key % 2 + 1)])
+    line.send([added("t{key}", 3 * key + 2, key % 2 + 1)], base: 0)
     live.add("t{key}")
   }
 
   for turn in turns {
-    (before, id, base) = (copy board, "t{turn.key}", max(board.revision - turn.age, 0))
+    (before, id, base) = (copy line.board, "t{turn.key}", max(line.board.revision - turn.age, 0))
     var is_applied = false
     if turn.deed is :pin | :unpin {
-      if board.find(id) is some(index) { set_pinned(edit board, index, turn.deed is :pin) }
+      if line.board.find(id) is some(index) { line.set_pinned(index, turn.deed is :pin) }
     } else {
-      is_applied = send(edit board, base, [turn.step(id)], turn.screen) == []
+      line.send([turn.step(id)], turn.screen, base)
+      is_applied = line.skips.is_empty()
     }
 
     if is_applied and turn.deed is :add { live.add(id) }
     if is_applied and turn.deed is :remove { _ = live.swap_remove(id) }
-    for screen in Screen.all { expect_tidy(board, screen, live) }
+    for screen in Screen.all { expect_tidy(line.board, screen, live) }
 
     aim = if before.find(id) is some(i) {
       turn.aim(before.tiles[i].on(turn.screen).rect)
@@ -341,7 +350,7 @@ test "the rules hold through any session" (turns: List<Turn>) {
     }
 
     for was in before.tiles {
-      now = board.tiles[board.find(was.id) else continue]
+      now = line.board.tiles[line.board.find(was.id) else continue]
       for screen in Screen.all {
         (from, to) = (was.on(screen).rect, now.on(screen).rect)
         if was.is_pinned and now.is_pinned { expect to == from }
@@ -362,7 +371,7 @@ test "the rules hold through any session" (turns: List<Turn>) {
     }
 
     if not is_applied { continue }
-    if turn.deed is :move | :guess { last_move[(id, turn.screen)] = board.revision }
+    if turn.deed is :move | :guess { last_move[(id, turn.screen)] = line.board.revision }
     if turn.deed is :reset and turn.screen is not :wide {
       _ = last_move.swap_remove((id, turn.screen))
     }
@@ -377,18 +386,18 @@ test "the rules hold through any session" (turns: List<Turn>) {
 type Few = List<Turn> where it.size <= 3
 data Round { first: Turn, more: Few }
 
-fn rearranged_by_hand() -> Board {
-  var board = Board()
-  _ = send(edit board, 0, List.filled_by(5, key => added("t{key}", [6, 3, 1, 3, 6][key], 2)))
-  _ = send(edit board, 1, [moved("t1", 3, 4)], :medium)
-  _ = send(edit board, 2, [moved("t0", 0, 4)], :narrow)
-  board
+fn rearranged_by_hand() -> Timeline {
+  var line = Timeline {}
+  line.send(List.filled_by(5, key => added("t{key}", [6, 3, 1, 3, 6][key], 2)), base: 0)
+  line.send([moved("t1", 3, 4)], :medium)
+  line.send([moved("t0", 0, 4)], :narrow)
+  line
 }
 
 test "only a move or a resize on a screen changes the order that was set by hand there" (
   rounds: List<Round>,
 ) {
-  var board = rearranged_by_hand()
+  var board = rearranged_by_hand().board
   var model = OrderModel(board)
   for Round { first, more } in rounds {
     before = copy board
@@ -421,44 +430,45 @@ test "only a move or a resize on a screen changes the order that was set by hand
 }
 
 test "a step that's skipped leaves no trace" (rounds: List<Round>) {
-  var board = rearranged_by_hand()
+  var line = rearranged_by_hand()
   for Round { first, more } in rounds {
     if first.deed is :pin | :unpin {
-      set_pinned(edit board, board.find("t{first.key}") else continue, first.deed is :pin)
+      line.set_pinned(line.board.find("t{first.key}") else continue, first.deed is :pin)
       continue
     }
 
     // It sends ever more of the edit to the same board, to see which steps are skipped.
-    (before, base) = (copy board, max(board.revision - first.age, 0))
+    (before, base) = (copy line, max(line.board.revision - first.age, 0))
     var sent = List<Step>(), replayed = List<Step>()
     for turn in [first] + more {
       step = Turn { ..turn, screen: first.screen }.step("t{turn.key}")
       sent.push(step)
-      board = copy before
-      skipped = send(edit board, base, sent, first.screen)
-      if replayed.size + skipped.size < sent.size { replayed.push(step) }
+      line = copy before
+      line.send(sent, first.screen, base)
+      if replayed.size + line.skips.size < sent.size { replayed.push(step) }
     }
 
     var expected = copy before
-    expect send(edit expected, base, replayed, first.screen) == []
-    expect board == expected
+    expected.send(replayed, first.screen, base)
+    expect expected.skipped() == ""
+    expect line.board == expected.board
   }
 }
 
 test "an edit does the same to every screen with or without its retitles" (rounds: List<Round>) {
-  var board = rearranged_by_hand(), twin = rearranged_by_hand()
+  var line = rearranged_by_hand(), twin = rearranged_by_hand()
   for Round { first, more } in rounds {
-    if first.deed is :pin | :unpin and board.find("t{first.key}") is some(index) {
-      set_pinned(edit board, index, first.deed is :pin)
-      set_pinned(edit twin, index, first.deed is :pin)
+    if first.deed is :pin | :unpin and line.board.find("t{first.key}") is some(index) {
+      line.set_pinned(index, first.deed is :pin)
+      twin.set_pinned(index, first.deed is :pin)
     }
 
-    base = max(board.revision - first.age, 0)
+    base = max(line.board.revision - first.age, 0)
     var steps = more.map(turn => Turn { ..turn, screen: first.screen }.step("t{turn.key}"))
-    _ = send(edit twin, base, steps, first.screen)
-    steps.insert(first.x % (steps.size + 1), :retitle("t{first.key}", "{board.revision}"))
-    _ = send(edit board, base, steps, first.screen)
-    expect is_same_but_titles(board, twin)
+    twin.send(steps, first.screen, base)
+    steps.insert(first.x % (steps.size + 1), :retitle("t{first.key}", "{line.board.revision}"))
+    line.send(steps, first.screen, base)
+    expect is_same_but_titles(line.board, twin.board)
   }
 }
 
@@ -489,7 +499,7 @@ fn restacked(
 }
 
 test "a stack follows the wide order wherever the hand order lets it" (turns: List<Turn>) {
-  var board = four_tiles(), by_hand = Set<Text>()
+  var line = four_tiles(), by_hand = Set<Text>()
   for turn in turns {
     id: TileId = ["a", "b", "c", "d", "e", "f"][turn.key]
     (step, screen) = match turn.deed {
@@ -501,18 +511,19 @@ test "a stack follows the wide order wherever the hand order lets it" (turns: Li
       :guess | :pin | :unpin => (moved(id, 0, turn.y), Screen.narrow)
     }
 
-    before = copy board
-    if send(edit board, board.revision, [step], screen) != [] { continue }
+    before = copy line.board
+    line.send([step], screen)
+    if not line.skips.is_empty() { continue }
     if turn.deed is :remove | :reset { _ = by_hand.swap_remove(id) }
     if screen is :narrow and turn.deed is not :reset {
       by_hand.add(id)
-    } else if screen is :narrow or board.layout(:wide) != before.layout(:wide) {
-      wide = ids_on(board, :wide)
+    } else if screen is :narrow or line.board.layout(:wide) != before.layout(:wide) {
+      wide = ids_on(line.board, :wide)
       stack = ids_on(before, :narrow).filter(each => wide.has(each))
       is_newcomer = turn.deed is :add | :move | :reset and not by_hand.has(id)
       rank = Map.of_pairs(List.filled_by(wide.size, i => (copy wide[i], Int(i))))
       newcomer: Text? = if is_newcomer { id } else { none }
-      expect ids_on(board, :narrow) == restacked(stack, by_hand, newcomer, rank)
+      expect ids_on(line.board, :narrow) == restacked(stack, by_hand, newcomer, rank)
     }
   }
 }

@@ -4,14 +4,7 @@ import ./helpers {
   added, is_same_but_titles, looks_the_same, moved, order_on, picture, resized, rows,
 }
 import ./merge { Step }
-import ./timeline { Timeline }
-
-// At revision 1, with the usual width: aaaaaabbbbbb/ccccccdddddd
-fn four_tiles(w: Int = 6) -> Timeline {
-  var line = Timeline {}
-  line.send(["a", "b", "c", "d"].map(id => added(id, w)))
-  line
-}
+import ./timeline { Timeline, four_tiles }
 
 test "with nothing standing, every screen goes back, with the order that was set" {
   var line = four_tiles(3)
