@@ -4,7 +4,7 @@ import random
 import ./board { Board, Screen, Slot, Tile, TileId }
 import ./helpers {
   added, drawn_step, expect_order_kept, expect_tidy, is_above, is_anchored, is_same_but_titles,
-  leads_down, looks_alike, looks_the_same, order_on, stacked,
+  leads_down, looks_alike, looks_the_same, moved, order_on, picture, resized, stacked,
 }
 import ./history { Kind }
 import ./merge { Step }
@@ -42,7 +42,8 @@ fn Model.record(edit self, take past: Past) {
   @past[revision] = past
 }
 
-fn Model.send(edit self, steps: List<Step>, screen: Screen, base: Size) {
+// Without a `base`, the edit is from the latest revision.
+fn Model.send(edit self, steps: List<Step>, screen: Screen = :wide, base: Size? = none) {
   revision = @line.board.revision + 1
   var past = Past { screen, deeds: Set(), live: @live() }
   for step in steps {
@@ -58,7 +59,7 @@ fn Model.send(edit self, steps: List<Step>, screen: Screen, base: Size) {
     if (@key(id) is none) != (kind is :added) { continue }
     key = @key(id) else Key { id, first: revision }
     if kind is :added { @added_in[key] = revision }
-    if base < @added_in[key] < revision or @is_pinned(key) { continue }
+    if (base else revision) < @added_in[key] < revision or @is_pinned(key) { continue }
     if kind is :removed { _ = @added_in.swap_remove(key) }
     past.deeds.add((key, kind))
   }
@@ -344,11 +345,7 @@ fn expect_no_part_for_title(line: Timeline, revision: Size, id: TileId) {
 fn play(seed: Int, retitles: Bool = false) {
   var rng = random.new(seed), model = Model {}
   tile_count = rng.below(7) + 3
-  model.send(
-    List.filled_by(tile_count, i => added("t{i}", rng.below(6) + 1, rng.below(2) + 1)),
-    :wide,
-    0,
-  )
+  model.send(List.filled_by(tile_count, i => added("t{i}", rng.below(6) + 1, rng.below(2) + 1)))
   for _ in 0..40 {
     latest = model.line.board.revision
     match rng.below(16) {
@@ -381,10 +378,51 @@ test "an undo takes back its own changes, and overrides none that stands" (seed:
 
 test "it does so among retitles too" (seed: u32) { play(seed, retitles: true) }
 
+// Drawn sessions seldom reach the two cases that follow.
+
 test "a set pair with a pin doesn't hold up one that's given back, if the wrap releases it" {
-  play(42763)
+  var model = Model {}
+  model.send([added("a", 6, 2), added("b", 1, 2), added("c", 3, 2), added("d", 5)])
+  model.send([moved("a", 0, 6)], :narrow)
+  model.send([moved("d", 1, 5), added("e", 4, 2)], :narrow)
+  model.toggle_pin(Key { id: "a", first: 1 })
+  expect picture(model.line.board, :narrow) == "b./b./cc/cc/dd/aa/aa/ee/ee"
+
+  // This pushes c past the pin and sets it there, so c over d over a would be a circle.
+  model.send([moved("e", 1, 2), :remove("d")], :narrow)
+  model.send([resized("e", 2, 2)], :medium)
+  expect order_on(model.line.board, :narrow).has(("a", "c"))
+
+  model.undo(5)
+  expect picture(model.line.board, :narrow) == "b./b./cc/cc/dd/aa/aa/ee/ee"
+  expect order_on(model.line.board, :narrow).has(("c", "d"))
 }
 
 test "a tile goes back toward its anchor from the top row, and ends up beside the one that returns" {
-  play(27930, retitles: true)
+  var model = Model {}
+  model.send([
+    added("a", 3, 2),
+    added("b", 1, 2),
+    added("c", 3),
+    added("d", 6, 2),
+    added("e", 1),
+    added("f", 1, 2),
+    added("g", 6, 2),
+  ])
+  model.send([moved("c", 1, 8)], :narrow)
+  model.send([moved("a", 1, 2)], :narrow)
+  model.toggle_pin(Key { id: "b", first: 1 })
+  model.send([resized("a", 6, 3)])
+  model.toggle_pin(Key { id: "b", first: 1 })
+  model.send([moved("e", 1, 2)], :narrow)
+  expect picture(model.line.board, :narrow) == "bf/bf/.e/aa/aa/dd/dd/cc/gg/gg"
+
+  // Once f has a new place, e rises to the top row.
+  model.send([resized("a", 2, 2), moved("f", 0, 5)])
+  model.send([moved("g", 6, 8)])
+  expect picture(model.line.board, :narrow) == "be/b./aa/aa/dd/dd/cc/f./f./gg/gg"
+
+  model.undo(8)
+  expect picture(model.line.board, :narrow) == "fb/fb/.e/aa/aa/dd/dd/cc/gg/gg"
+  expect order_on(model.line.board, :narrow).has(("f", "e"))
 }
