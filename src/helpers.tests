@@ -39,13 +39,8 @@ pub fn order_on(board: Board, screen: Screen) -> List<(Text, Text)> {
     .map(pair => (Text(board.tiles[pair.upper].id), Text(board.tiles[pair.lower].id)))
 }
 
-// The two have the same layouts, and the same order set by hand.
-pub fn looks_the_same(a: Board, b: Board) -> Bool {
-  looks_alike(a, b) and a.layout(:wide) == b.layout(:wide)
-}
-
-// They would look the same if they had the same titles.
-pub fn looks_alike(a: Board, b: Board) -> Bool {
+// Every screen shows the same tiles, titles aside, and has the same set order.
+pub fn has_same_places(a: Board, b: Board) -> Bool {
   Screen.all.all(screen => {
     a.layout(screen).map(tile => Placement { ..tile, title: "" })
         == b.layout(screen).map(tile => Placement { ..tile, title: "" })
@@ -53,8 +48,13 @@ pub fn looks_alike(a: Board, b: Board) -> Bool {
   })
 }
 
-// Not even an anchor differs, nor which tiles a stale edit would see as moved.
-pub fn is_same_but_titles(a: Board, b: Board) -> Bool {
+pub fn has_same_places_and_titles(a: Board, b: Board) -> Bool {
+  has_same_places(a, b) and a.layout(:wide) == b.layout(:wide)
+}
+
+// Nor do the records that no layout shows differ: the anchors, and when each tile was added and
+// moved. The titles may.
+pub fn has_same_places_and_records(a: Board, b: Board) -> Bool {
   a.tiles.map(tile => Tile { ..tile, title: "" }) == b.tiles.map(tile => Tile { ..tile, title: "" })
     and [Screen.medium, :narrow].all(screen => order_on(a, screen) == order_on(b, screen))
 }

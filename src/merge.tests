@@ -1,7 +1,8 @@
 import ./board { Tile }
 import ./grid { Column, Height, Rect, Width }
 import ./helpers {
-  added, cells, expect_order_kept, expect_tidy, is_same_but_titles, moved, picture, resized,
+  added, cells, expect_order_kept, expect_tidy, has_same_places_and_records, moved, picture,
+  resized,
 }
 import ./order_model { OrderModel }
 import ./timeline { Timeline, four_tiles }
@@ -468,7 +469,7 @@ test "an edit does the same to every screen with or without its retitles" (round
     twin.send(steps, first.screen, base)
     steps.insert(first.x % (steps.size + 1), :retitle("t{first.key}", "{line.board.revision}"))
     line.send(steps, first.screen, base)
-    expect is_same_but_titles(line.board, twin.board)
+    expect has_same_places_and_records(line.board, twin.board)
   }
 }
 

@@ -1,7 +1,8 @@
 import ./board { TileId, max_tiles }
 import ./grid { Height }
 import ./helpers {
-  added, is_same_but_titles, looks_the_same, moved, order_on, picture, resized, rows,
+  added, has_same_places_and_records, has_same_places_and_titles, moved, order_on, picture, resized,
+  rows,
 }
 import ./merge { Step }
 import ./timeline { Timeline, four_tiles }
@@ -12,9 +13,11 @@ test "with nothing standing, every screen goes back, with the order that was set
   line.send([resized("a", 3, 2)])  // Now c is set under d, and stands beside it.
   steps: List<Step> = [moved("b", 0, 0), :reset("d"), :remove("c"), added("c", 1)]
   line.send(copy steps[..each(1..5)], :medium)
-  expect line.undo(4) == "" and looks_the_same(line.board, line.earlier[3])
-  expect line.undo(5) == "" and looks_the_same(line.board, line.earlier[4])
-  expect line.undo(4) == "" and line.undo(3) == "" and looks_the_same(line.board, line.earlier[2])
+  expect line.undo(4) == "" and has_same_places_and_titles(line.board, line.earlier[3])
+  expect line.undo(5) == "" and has_same_places_and_titles(line.board, line.earlier[4])
+  expect line.undo(4) == ""
+    and line.undo(3) == ""
+    and has_same_places_and_titles(line.board, line.earlier[2])
 }
 
 test "to a stale edit, a tile that has returned is new, even once an earlier edit is undone" {
@@ -53,7 +56,7 @@ test "a tile that can't be taken back is skipped once, with the first reason" {
   line.send([:reset("e")], :narrow)
   for id in ["a", "b", "c"] { line.toggle_pin(id) }
   expect line.undo(2) == "a id_taken, b missing, c pinned, d changed_since, e changed_since"
-  expect looks_the_same(line.board, line.earlier[7]) and line.entries[7].effects == []
+  expect has_same_places_and_titles(line.board, line.earlier[7]) and line.entries[7].effects == []
 }
 
 test "a tile that has returned is the same tile, and one that only had its id isn't" {
@@ -198,7 +201,7 @@ test "a retitle is taken back after a move, a resize or a reset, and nothing els
   line.send([:retitle("d", "X")], :medium)
   line.send([each(moved("d", 0, 0), resized("d", 1, 2), Step.reset("d"))], :medium)
   expect line.undo(2) == "" and titles(line) == "a b c d"
-  expect is_same_but_titles(line.board, line.earlier[3])
+  expect has_same_places_and_records(line.board, line.earlier[3])
 }
 
 test "a later retitle on any screen holds against an undo, until it's undone" {

@@ -3,8 +3,9 @@
 import random
 import ./board { Board, Screen, Slot, Tile, TileId }
 import ./helpers {
-  added, drawn_step, expect_order_kept, expect_tidy, is_above, is_anchored, is_same_but_titles,
-  leads_down, looks_alike, looks_the_same, moved, order_on, picture, resized, stacked,
+  added, drawn_step, expect_order_kept, expect_tidy, is_above, is_anchored,
+  has_same_places_and_records, leads_down, has_same_places, has_same_places_and_titles, moved,
+  order_on, picture, resized, stacked,
 }
 import ./history { Kind }
 import ./merge { Step }
@@ -147,12 +148,12 @@ fn Model.undo(edit self, revision: Size) {
   (earlier, after) = (@line.earlier[revision - 1], @line.board)
   is_exact = later.all(one => one.kind is :retitled) and reasons.is_empty()
   if Set.of(undone.deeds.map(((_, kind)) => kind)) == Set.of([Kind.retitled]) {
-    expect is_same_but_titles(after, before)
+    expect has_same_places_and_records(after, before)
   } else if is_exact {
     expect if later.is_empty() {
-      looks_the_same(after, earlier)
+      has_same_places_and_titles(after, earlier)
     } else {
-      looks_alike(after, earlier)
+      has_same_places(after, earlier)
     }
   } else {
     @expect_order_on_wide(revision, past, later)
@@ -338,7 +339,7 @@ fn expect_no_part_for_title(line: Timeline, revision: Size, id: TileId) {
   retitled.send([:retitle(id, "mended")])
   _ = (plain.undo(revision), retitled.undo(revision))
   if plain.entries.last()?.effects == retitled.entries.last()?.effects {
-    expect looks_alike(plain.board, retitled.board)
+    expect has_same_places(plain.board, retitled.board)
   }
 }
 
