@@ -1,11 +1,24 @@
-import ./board { Tile }
-import ./grid { Column, Height, Rect, Width }
+import ./grid { Column, Rect }
 import ./helpers {
   added, cells, expect_order_kept, expect_tidy, has_same_places_and_records, moved, picture,
   resized,
 }
 import ./order_model { OrderModel }
 import ./timeline { Timeline, four_tiles }
+
+fn guessed(id: TileId, x: Column, y: Size) -> Step {
+  :place([(id, Change { position: Position { x, y }, is_guess: true })])
+}
+
+// At revision 2, medium is aaabbb/cccfff/eeeddd, and f was moved there by hand.
+fn six_tiles() -> Timeline {
+  var line = Timeline {}
+  line.send(["a", "b", "c", "d", "e", "f"].map(id => added(id, 3)))
+  line.send([moved("f", 3, 1)], :medium)
+  line
+}
+
+// Moves and resizes.
 
 test "a move pushes tiles down, and others rise into its gap" {
   var line = four_tiles()
@@ -58,6 +71,26 @@ test "a move and a resize of one tile both count, in either order" {
   expect line.board.tiles[0].wide.rect.x == 4 and line.board.tiles[0].wide.rect.w == 8
 }
 
+test "a guessed move counts, unless the tile has a move that the editor hadn't seen" {
+  var line = four_tiles()
+  line.send([guessed("d", 6, 0)])
+  expect line.skipped() == ""
+  line.send([moved("a", 6, 2)], base: 1)
+  line.send([guessed("a", 0, 1)], base: 1)
+  expect line.skipped() == "a moved_by_other"
+  expect picture(line.board) == "ccccccdddddd/......bbbbbb/......aaaaaa"
+}
+
+test "a guessed move goes under a tile that someone else has put there" {
+  var line = four_tiles()
+  line.send([moved("b", 0, 0)])
+  line.send([guessed("c", 0, 0)], base: 1)
+  expect line.skipped() == ""
+  expect picture(line.board) == "bbbbbbdddddd/cccccc....../aaaaaa......"
+}
+
+// Steps that are skipped.
+
 test "a stale step doesn't bring back a removed tile, or touch a new one with its id" {
   var line = four_tiles()
   line.send([:remove("a")])
@@ -67,6 +100,14 @@ test "a stale step doesn't bring back a removed tile, or touch a new one with it
   line.send([moved("a", 0, 0), :remove("a")], base: 1)
   expect line.skipped() == "a missing, a missing"
   expect picture(line.board) == "ccccccdddddd/aaaaaa......"
+}
+
+test "a stale retitle misses a tile that was added under its id, but not the edit's own" {
+  var line = four_tiles()
+  line.send([:remove("a"), added("a", 6)])
+  line.send([:retitle("a", "X"), added("e", 6), :retitle("e", "E")], base: 1)
+  expect line.skipped() == "a missing"
+  expect line.board.tiles.map(tile => "{tile.id}{tile.title}") == ["b", "c", "d", "a", "eE"]
 }
 
 test "when two editors add the same id, the second one's steps leave the first's tile alone" {
@@ -92,6 +133,8 @@ test "a pinned tile can't be moved, resized, removed or pushed, even from before
   line.toggle_pin("c")
   expect picture(line.board) == "ccccccdddddd/aaaaaa......"
 }
+
+// Following the wide layout.
 
 test "narrower screens follow the wide layout's order and sizes" {
   var line = four_tiles()
@@ -126,13 +169,47 @@ test "a tile that was only pushed on a narrower screen still follows the wide on
   expect picture(line.board, :narrow) == "dd/cc/bb/aa/ee"
 }
 
-// At revision 2, medium is aaabbb/cccfff/eeeddd, and f was moved there by hand.
-fn six_tiles() -> Timeline {
-  var line = Timeline {}
-  line.send(["a", "b", "c", "d", "e", "f"].map(id => added(id, 3)))
-  line.send([moved("f", 3, 1)], :medium)
-  line
+test "a move that's skipped doesn't stop its screen from following the wide one" {
+  var line = four_tiles()
+  line.toggle_pin("d")
+  line.send([:remove("a"), each(moved("gone", 0, 0), resized("d", 1, 1))], :narrow, base: 1)
+  expect picture(line.board) == "ccccccbbbbbb/......dddddd"
+    and picture(line.board, :narrow) == "cc/bb/../dd"
 }
+
+test "a tile that's removed and added again as it was follows the wide order" {
+  var line = four_tiles()
+  line.send([moved("d", 0, 0)])
+  again = NewTile {
+    id: "d",
+    title: "",
+    extent: Extent { w: 6, h: 1 },
+    position: Position { x: 0, y: 0 },
+  }
+
+  line.send([:remove("d"), :add(again)])
+  expect line.skipped() == ""
+  expect picture(line.board) == "ddddddbbbbbb/aaaaaa....../cccccc......"
+  expect picture(line.board, :narrow) == "dd/bb/aa/cc"
+}
+
+test "a move that follows a reset in one edit is made on the screen as it was reset" {
+  var line = four_tiles()
+  line.send([moved("d", 0, 0)], :narrow)
+  line.send([:reset("d"), moved("c", 0, 1)], :narrow)
+  expect picture(line.board, :narrow) == "aa/cc/bb/dd"
+}
+
+test "a retitle doesn't wrap a screen again" {
+  var line = Timeline {}
+  line.send(["a", "b", "c"].map(id => added(id, 3)))
+  line.send([moved("b", 0, 0)], :medium)  // A wrap would fill the right half.
+  line.send([:retitle("a", "CPU")], each(Screen.all))
+  expect line.skipped() == ""
+  expect picture(line.board, :medium) == "bbb.../aaa.../ccc..."
+}
+
+// Hand-moved tiles.
 
 test "an anchored tile rises into a gap, and returns when the gap fills" {
   var line = four_tiles()
@@ -162,28 +239,34 @@ test "an edit that moves nothing doesn't stop an anchored tile from returning" {
   expect picture(line.board, :medium) == "aaabbb/aaaccc/...fff"
 }
 
-test "a move that's skipped doesn't stop its screen from following the wide one" {
-  var line = four_tiles()
-  line.toggle_pin("d")
-  line.send([:remove("a"), each(moved("gone", 0, 0), resized("d", 1, 1))], :narrow, base: 1)
-  expect picture(line.board) == "ccccccbbbbbb/......dddddd"
-    and picture(line.board, :narrow) == "cc/bb/../dd"
+test "tiles that were beside an anchored one go around it, and don't push it down" {
+  var line = six_tiles()
+  line.send([:remove("d"), guessed("e", 3, 0), resized("a", 3, 3)])
+  expect picture(line.board) == "aaaeeeccc.../aaabbb....../aaafff......"
+  expect picture(line.board, :medium) == "aaaeee/aaafff/aaaccc/bbb..."
 }
 
-test "a tile that's removed and added again as it was follows the wide order" {
-  var line = four_tiles()
-  line.send([moved("d", 0, 0)])
-  again = NewTile {
-    id: "d",
-    title: "",
-    extent: Extent { w: 6, h: 1 },
-    position: Position { x: 0, y: 0 },
+test "a move on wide takes a tile past an anchored one, but a guess or a skipped step doesn't" {
+  for (step, narrow) in [
+    (moved("c", 0, 0), "cc/bb/aa/dd"),
+    (guessed("c", 0, 0), "bb/aa/cc/dd"),
+    (added("c", 6), "bb/aa/cc/dd"),
+  ] {
+    var line = four_tiles()
+    line.send([moved("a", 0, 1)], :narrow)
+    line.send([step, moved("a", 0, 1)])
+    expect picture(line.board) == "ccccccbbbbbb/aaaaaadddddd"
+      and picture(line.board, :narrow) == narrow
   }
+}
 
-  line.send([:remove("d"), :add(again)])
-  expect line.skipped() == ""
-  expect picture(line.board) == "ddddddbbbbbb/aaaaaa....../cccccc......"
-  expect picture(line.board, :narrow) == "dd/bb/aa/cc"
+test "a move that leaves wide as it was releases no pair, though its edit also retitles" {
+  var line = four_tiles()
+  line.send([moved("d", 0, 0)], :narrow)
+  var model = OrderModel(line.board)
+  steps: List<Step> = [moved("a", 0, 0), :retitle("b", "X")]
+  _ = model.merge(edit line.board, Edit { base: 2, screen: :wide, steps })
+  expect helpers.order_on(line.board, :narrow).has(("d", "a"))
 }
 
 test "a pin on the place that an anchored tile rose from doesn't send that tile under it" {
@@ -193,20 +276,6 @@ test "a pin on the place that an anchored tile rose from doesn't send that tile 
   line.toggle_pin("d")
   line.send([added("e", 12)])
   expect picture(line.board, :narrow) == "cc/aa/dd/ee"
-}
-
-test "tiles that were beside an anchored one go around it, and don't push it down" {
-  var line = six_tiles()
-  line.send([:remove("d"), guessed("e", 3, 0), resized("a", 3, 3)])
-  expect picture(line.board) == "aaaeeeccc.../aaabbb....../aaafff......"
-  expect picture(line.board, :medium) == "aaaeee/aaafff/aaaccc/bbb..."
-}
-
-test "a move that follows a reset in one edit is made on the screen as it was reset" {
-  var line = four_tiles()
-  line.send([moved("d", 0, 0)], :narrow)
-  line.send([:reset("d"), moved("c", 0, 1)], :narrow)
-  expect picture(line.board, :narrow) == "aa/cc/bb/dd"
 }
 
 test "an unpinned tile stays on its side of an anchored one" {
@@ -228,68 +297,6 @@ test "no tile passes a pin for want of the room that an anchored tile has risen 
   expect picture(line.board, :narrow) == "bb/aa/cc/../../dd"
   line.send([resized("c", 6, 3)])
   expect picture(line.board, :narrow) == "bb/aa/cc/cc/cc/dd"
-}
-
-fn guessed(id: TileId, x: Column, y: Size) -> Step {
-  :place([(id, Change { position: Position { x, y }, is_guess: true })])
-}
-
-test "a guessed move counts, unless the tile has a move that the editor hadn't seen" {
-  var line = four_tiles()
-  line.send([guessed("d", 6, 0)])
-  expect line.skipped() == ""
-  line.send([moved("a", 6, 2)], base: 1)
-  line.send([guessed("a", 0, 1)], base: 1)
-  expect line.skipped() == "a moved_by_other"
-  expect picture(line.board) == "ccccccdddddd/......bbbbbb/......aaaaaa"
-}
-
-test "a guessed move goes under a tile that someone else has put there" {
-  var line = four_tiles()
-  line.send([moved("b", 0, 0)])
-  line.send([guessed("c", 0, 0)], base: 1)
-  expect line.skipped() == ""
-  expect picture(line.board) == "bbbbbbdddddd/cccccc....../aaaaaa......"
-}
-
-test "a move on wide takes a tile past an anchored one, but a guess or a skipped step doesn't" {
-  for (step, narrow) in [
-    (moved("c", 0, 0), "cc/bb/aa/dd"),
-    (guessed("c", 0, 0), "bb/aa/cc/dd"),
-    (added("c", 6), "bb/aa/cc/dd"),
-  ] {
-    var line = four_tiles()
-    line.send([moved("a", 0, 1)], :narrow)
-    line.send([step, moved("a", 0, 1)])
-    expect picture(line.board) == "ccccccbbbbbb/aaaaaadddddd"
-      and picture(line.board, :narrow) == narrow
-  }
-}
-
-test "a retitle doesn't wrap a screen again" {
-  var line = Timeline {}
-  line.send(["a", "b", "c"].map(id => added(id, 3)))
-  line.send([moved("b", 0, 0)], :medium)  // A wrap would fill the right half.
-  line.send([:retitle("a", "CPU")], each(Screen.all))
-  expect line.skipped() == ""
-  expect picture(line.board, :medium) == "bbb.../aaa.../ccc..."
-}
-
-test "a move that leaves wide as it was releases no pair, though its edit also retitles" {
-  var line = four_tiles()
-  line.send([moved("d", 0, 0)], :narrow)
-  var model = OrderModel(line.board)
-  steps: List<Step> = [moved("a", 0, 0), :retitle("b", "X")]
-  _ = model.merge(edit line.board, Edit { base: 2, screen: :wide, steps })
-  expect helpers.order_on(line.board, :narrow).has(("d", "a"))
-}
-
-test "a stale retitle misses a tile that was added under its id, but not the edit's own" {
-  var line = four_tiles()
-  line.send([:remove("a"), added("a", 6)])
-  line.send([:retitle("a", "X"), added("e", 6), :retitle("e", "E")], base: 1)
-  expect line.skipped() == "a missing"
-  expect line.board.tiles.map(tile => "{tile.id}{tile.title}") == ["b", "c", "d", "a", "eE"]
 }
 
 // What follows plays random sessions of stale editors, and checks the rules cell by cell, with none

@@ -7,6 +7,26 @@ import ./helpers {
 import ./merge { Step }
 import ./timeline { Timeline, four_tiles }
 
+// At revision 1, with a tile on top of the next on every screen.
+fn stack_of(ids: [TileId], h: Height = 2) -> Timeline {
+  var line = Timeline {}
+  line.send(ids.map(id => added(id, 12, h)))
+  line
+}
+
+// At revision 2, narrow is a0 b1 d2* c3.
+fn with_hand_move() -> Timeline {
+  var line = four_tiles()
+  line.send([moved("d", 0, 2)], :narrow)
+  line
+}
+
+fn titles(line: Timeline) -> Text {
+  line.board.tiles.map(tile => "{tile.id}{tile.title}").join(" ")
+}
+
+// Going back exactly.
+
 test "with nothing standing, every screen goes back, with the order that was set" {
   var line = four_tiles(3)
   line.send([moved("d", 0, 1)], :medium)
@@ -20,24 +40,22 @@ test "with nothing standing, every screen goes back, with the order that was set
     and has_same_places_and_titles(line.board, line.earlier[2])
 }
 
-test "to a stale edit, a tile that has returned is new, even once an earlier edit is undone" {
-  var line = four_tiles()
-  line.send([moved("d", 0, 0)])
-  line.send([:remove("d")])
-  expect line.undo(3) == "" and line.undo(2) == ""
-  line.send([:remove("d")], base: each(1, 2, 3))
-  expect picture(line.board) == "aaaaaabbbbbb/ccccccdddddd"
+test "tiles go back above a pin, though one of them has been retitled" {
+  var line = stack_of(["a", "b", "c"], 1)
+  line.toggle_pin("c")
+  for step in [resized("a", 12, 3), :retitle("b", "X")] { line.send([step]) }
+  expect line.undo(3) == "" and rows(line.board) == "a0 b1 c2" and titles(line) == "a bX c"
 }
 
-test "to a stale edit, a move that's taken back is a move, unless the tile now follows wide" {
-  (screen, expected) = each((Screen.wide, "d0 c1 a2"), (Screen.medium, "d0* a1 c2"))
+test "the order that was set comes back, though a tile has been retitled" {
   var line = Timeline {}
-  line.send(["a", "c", "d"].map(id => added(id, 12)))
-  line.send([moved("c", 0, 0)], screen)
-  expect line.undo(2) == ""
-  line.send([moved("d", 0, 0)], screen, base: 2)
-  expect rows(line.board, screen) == expected
+  line.send([added("a", 6, 2), added("b", 6, 2)])
+  line.send([moved("a", 0, 2)], :narrow)
+  for step in [Step.remove("b"), :retitle("a", "X")] { line.send([step]) }
+  expect line.undo(3) == "" and rows(line.board, :narrow) == "b0 a2*" and titles(line) == "aX b"
 }
+
+// What's taken back while later changes stand, and what's skipped.
 
 test "with a later change standing, only the revision's own changes are taken back" {
   var line = four_tiles()
@@ -87,114 +105,7 @@ test "tiles return until the dashboard is full, into the room that the undo has 
   expect line.undo(2) == "b full" and line.board.find("a") is not none
 }
 
-test "a later move doesn't rise into the place of a tile that's about to return" {
-  var line = four_tiles()
-  line.send([:remove("a"), added("e", 6), moved("e", 0, 0)])
-  line.send([moved("d", 0, 1)])
-  expect line.undo(2) == "" and picture(line.board) == "aaaaaabbbbbb/dddddd....../cccccc......"
-}
-
-test "a stack stays in order when several of its tiles get their sizes back" {
-  var line = Timeline {}
-  line.send(["a", "b", "c", "d"].map(id => added(id, 12, 2)))
-  w = each(6, 12)
-  line.send([resized("a", w, 1), resized("c", w, 1)])
-  line.send([resized("d", 12, 1)])
-  expect line.undo(2) == "" and rows(line.board) == "a0 b2 c4 d6"
-}
-
-test "tiles that trade heights again stay above a pin" {
-  var line = Timeline {}
-  line.send(["a", "b", "c"].map(id => added(id, 12, 2)))
-  line.send([resized("a", 12, 1), resized("b", 12, 3)])
-  line.toggle_pin("c")
-  expect line.undo(2) == "" and rows(line.board) == "a0 b2 c4"
-}
-
-test "a later move isn't pushed down by a tile that grows back, unless it was undone" {
-  var line = four_tiles()
-  for step in [resized("a", 6, 2), resized("a", 6, 1), moved("d", 0, 1), resized("b", 3, 1)] {
-    line.send([step])
-  }
-
-  var canceled = copy line
-  expect line.undo(3) == "" and rows(line.board) == "d0 b0 a1 c3"
-  canceled.send([moved("c", 0, 1)])
-  expect canceled.undo(6) == "" and canceled.undo(4) == "" and canceled.undo(3) == ""
-  expect rows(canceled.board) == "a0 b0 d1 c2"
-}
-
-// At revision 2, narrow is a0 b1 d2* c3.
-fn with_hand_move() -> Timeline {
-  var line = four_tiles()
-  line.send([moved("d", 0, 2)], :narrow)
-  line
-}
-
-test "a hand-moved tile gets back its place among the others, though their rows have changed" {
-  var line = with_hand_move()
-  line.send([each(Step.remove("d"), Step.reset("d"), moved("d", 0, 0))], :narrow)
-  line.send([resized("a", 6, 5)])
-  expect line.undo(3) == "" and rows(line.board, :narrow) == "a0 b5 d6* c7"
-}
-
-test "it goes back between tiles that return with it" {
-  var line = with_hand_move()
-  line.send(["a", "b", "c", "d"].map(id => Step.remove(id)))
-  line.send([added("e", 6)])
-  expect line.undo(3) == "" and rows(line.board, :narrow) == "a0 b1 d2* c3 e4"
-}
-
-test "the other tiles keep an order that was set since" {
-  var line = with_hand_move()
-  line.send([:remove("d")])
-  line.send([moved("c", 0, 0)], :narrow)
-  expect line.undo(3) == "" and rows(line.board, :narrow) == "c0* a1 b2 d3*"
-}
-
-test "the top row stays with a later move, but not with a tile that only rose into it" {
-  var line = with_hand_move()
-  line.send([moved("c", 0, 0), moved("d", 0, 0)], :narrow)
-  line.send([:remove("d")])
-  (step, expected) = each((moved("c", 0, 0), "c0* d1* a2 b3"), (Step.reset("b"), "d0* c1* a2 b3"))
-  line.send([step], :narrow)
-  expect line.undo(4) == "" and rows(line.board, :narrow) == expected
-}
-
-test "a size that was set by hand goes or comes back, and the tile keeps its order" {
-  var line = with_hand_move()
-  for h in [2, 3] { line.send([resized("c", 2, h)], :narrow) }
-  line.send([added("e", 6)])
-  expect line.undo(4) == "" and rows(line.board, :narrow) == "a0 b1 d2* c3* e5"
-  expect line.undo(3) == "" and rows(line.board, :narrow) == "a0 b1 d2* c3 e4"
-}
-
-test "a pair that stands side by side outlasts an undo, and returns with its tile" {
-  var line = four_tiles(3)
-  line.send([moved("d", 0, 1)], :medium)
-  line.send([resized("b", 3, 1)], :medium)
-  line.send([resized("a", 3, 2)])
-  line.send([:remove(each("b", "d"))])
-  line.send([moved("a", 0, 0)], :narrow)
-  expect line.undo(5) == ""
-  line.send([resized("a", 3, 1)])
-  expect picture(line.board, :medium) == "aaabbb/dddccc"
-}
-
-test "a tile that ends up on its own side of a pin keeps that order" {
-  var line = Timeline {}
-  line.send([added("a", 3), added("b", 3), added("p", 12)])
-  line.send([moved("a", 0, 0), moved("p", 0, 1)], :medium)
-  line.toggle_pin("p")
-  line.send([:remove("a")])
-  line.send([resized("b", 2, 1)])
-  expect line.undo(4) == "" and picture(line.board, :medium) == "aaabb./pppppp"
-  expect order_on(line.board, :medium).sorted() == [("a", "p"), ("b", "p")]
-}
-
-fn titles(line: Timeline) -> Text {
-  line.board.tiles.map(tile => "{tile.id}{tile.title}").join(" ")
-}
+// Titles.
 
 test "a retitle is taken back after a move, a resize or a reset, and nothing else changes" {
   var line = four_tiles(3)
@@ -231,14 +142,6 @@ test "a removed tile returns with the title that it had before that revision" {
   expect line.undo(3) == "" and titles(line) == "bX c d aX"
 }
 
-test "a title that can't be taken back doesn't cost a hand-moved tile its order" {
-  var line = with_hand_move()
-  line.send([:remove("d"), :retitle("b", "X")])
-  line.send([resized("a", 6, 5), :retitle("b", "Y")])
-  expect line.undo(3) == "b changed_since" and rows(line.board, :narrow) == "a0 b5 d6* c7"
-  expect order_on(line.board, :narrow).has(("b", "d"))
-}
-
 test "undoing a retitle moves no tile, though later moves canceled out and left them elsewhere" {
   var line = Timeline {}
   line.send(["a", "b", "c"].map(id => added(id, 12)))
@@ -247,11 +150,43 @@ test "undoing a retitle moves no tile, though later moves canceled out and left 
   expect line.undo(2) == "" and titles(line) == "a b c" and rows(line.board) == "b0 a1 c2"
 }
 
-// At revision 1, with a tile on top of the next on every screen.
-fn stack_of(ids: [TileId], h: Height = 2) -> Timeline {
+// Where tiles go on wide.
+
+test "a later move doesn't rise into the place of a tile that's about to return" {
+  var line = four_tiles()
+  line.send([:remove("a"), added("e", 6), moved("e", 0, 0)])
+  line.send([moved("d", 0, 1)])
+  expect line.undo(2) == "" and picture(line.board) == "aaaaaabbbbbb/dddddd....../cccccc......"
+}
+
+test "a later move isn't pushed down by a tile that grows back, unless it was undone" {
+  var line = four_tiles()
+  for step in [resized("a", 6, 2), resized("a", 6, 1), moved("d", 0, 1), resized("b", 3, 1)] {
+    line.send([step])
+  }
+
+  var canceled = copy line
+  expect line.undo(3) == "" and rows(line.board) == "d0 b0 a1 c3"
+  canceled.send([moved("c", 0, 1)])
+  expect canceled.undo(6) == "" and canceled.undo(4) == "" and canceled.undo(3) == ""
+  expect rows(canceled.board) == "a0 b0 d1 c2"
+}
+
+test "a stack stays in order when several of its tiles get their sizes back" {
   var line = Timeline {}
-  line.send(ids.map(id => added(id, 12, h)))
-  line
+  line.send(["a", "b", "c", "d"].map(id => added(id, 12, 2)))
+  w = each(6, 12)
+  line.send([resized("a", w, 1), resized("c", w, 1)])
+  line.send([resized("d", 12, 1)])
+  expect line.undo(2) == "" and rows(line.board) == "a0 b2 c4 d6"
+}
+
+test "tiles that trade heights again stay above a pin" {
+  var line = Timeline {}
+  line.send(["a", "b", "c"].map(id => added(id, 12, 2)))
+  line.send([resized("a", 12, 1), resized("b", 12, 3)])
+  line.toggle_pin("c")
+  expect line.undo(2) == "" and rows(line.board) == "a0 b2 c4"
 }
 
 test "a tile goes back under its neighbor, though that has grown" {
@@ -316,20 +251,78 @@ test "if two neighbors have traded places, it gives way to just one of them" {
   expect line.undo(3) == "" and rows(line.board) == "c0 a1 b4 d5"
 }
 
-test "tiles go back above a pin, though one of them has been retitled" {
-  var line = stack_of(["a", "b", "c"], 1)
-  line.toggle_pin("c")
-  for step in [resized("a", 12, 3), :retitle("b", "X")] { line.send([step]) }
-  expect line.undo(3) == "" and rows(line.board) == "a0 b1 c2" and titles(line) == "a bX c"
+// What was adjusted by hand on a narrower screen.
+
+test "a hand-moved tile gets back its place among the others, though their rows have changed" {
+  var line = with_hand_move()
+  line.send([each(Step.remove("d"), Step.reset("d"), moved("d", 0, 0))], :narrow)
+  line.send([resized("a", 6, 5)])
+  expect line.undo(3) == "" and rows(line.board, :narrow) == "a0 b5 d6* c7"
 }
 
-test "the order that was set comes back, though a tile has been retitled" {
-  var line = Timeline {}
-  line.send([added("a", 6, 2), added("b", 6, 2)])
-  line.send([moved("a", 0, 2)], :narrow)
-  for step in [Step.remove("b"), :retitle("a", "X")] { line.send([step]) }
-  expect line.undo(3) == "" and rows(line.board, :narrow) == "b0 a2*" and titles(line) == "aX b"
+test "it goes back between tiles that return with it" {
+  var line = with_hand_move()
+  line.send(["a", "b", "c", "d"].map(id => Step.remove(id)))
+  line.send([added("e", 6)])
+  expect line.undo(3) == "" and rows(line.board, :narrow) == "a0 b1 d2* c3 e4"
 }
+
+test "the other tiles keep an order that was set since" {
+  var line = with_hand_move()
+  line.send([:remove("d")])
+  line.send([moved("c", 0, 0)], :narrow)
+  expect line.undo(3) == "" and rows(line.board, :narrow) == "c0* a1 b2 d3*"
+}
+
+test "the top row stays with a later move, but not with a tile that only rose into it" {
+  var line = with_hand_move()
+  line.send([moved("c", 0, 0), moved("d", 0, 0)], :narrow)
+  line.send([:remove("d")])
+  (step, expected) = each((moved("c", 0, 0), "c0* d1* a2 b3"), (Step.reset("b"), "d0* c1* a2 b3"))
+  line.send([step], :narrow)
+  expect line.undo(4) == "" and rows(line.board, :narrow) == expected
+}
+
+test "a size that was set by hand goes or comes back, and the tile keeps its order" {
+  var line = with_hand_move()
+  for h in [2, 3] { line.send([resized("c", 2, h)], :narrow) }
+  line.send([added("e", 6)])
+  expect line.undo(4) == "" and rows(line.board, :narrow) == "a0 b1 d2* c3* e5"
+  expect line.undo(3) == "" and rows(line.board, :narrow) == "a0 b1 d2* c3 e4"
+}
+
+test "a pair that stands side by side outlasts an undo, and returns with its tile" {
+  var line = four_tiles(3)
+  line.send([moved("d", 0, 1)], :medium)
+  line.send([resized("b", 3, 1)], :medium)
+  line.send([resized("a", 3, 2)])
+  line.send([:remove(each("b", "d"))])
+  line.send([moved("a", 0, 0)], :narrow)
+  expect line.undo(5) == ""
+  line.send([resized("a", 3, 1)])
+  expect picture(line.board, :medium) == "aaabbb/dddccc"
+}
+
+test "a tile that ends up on its own side of a pin keeps that order" {
+  var line = Timeline {}
+  line.send([added("a", 3), added("b", 3), added("p", 12)])
+  line.send([moved("a", 0, 0), moved("p", 0, 1)], :medium)
+  line.toggle_pin("p")
+  line.send([:remove("a")])
+  line.send([resized("b", 2, 1)])
+  expect line.undo(4) == "" and picture(line.board, :medium) == "aaabb./pppppp"
+  expect order_on(line.board, :medium).sorted() == [("a", "p"), ("b", "p")]
+}
+
+test "a title that can't be taken back doesn't cost a hand-moved tile its order" {
+  var line = with_hand_move()
+  line.send([:remove("d"), :retitle("b", "X")])
+  line.send([resized("a", 6, 5), :retitle("b", "Y")])
+  expect line.undo(3) == "b changed_since" and rows(line.board, :narrow) == "a0 b5 d6* c7"
+  expect order_on(line.board, :narrow).has(("b", "d"))
+}
+
+// The pairs that a removal or a move on wide released.
 
 test "undoing a move on wide gives back the order that it released" {
   var line = Timeline {}
@@ -380,4 +373,25 @@ test "a pair comes back though its other tile was skipped, if that hasn't change
   line.send([:remove("c"), resized("a", 12, 2)])
   line.send([resized("a", 12, 3)])
   expect line.undo(3) == "a changed_since" and rows(line.board, :narrow) == "b0 c1 a2*"
+}
+
+// What a stale edit makes of an undo.
+
+test "to a stale edit, a tile that has returned is new, even once an earlier edit is undone" {
+  var line = four_tiles()
+  line.send([moved("d", 0, 0)])
+  line.send([:remove("d")])
+  expect line.undo(3) == "" and line.undo(2) == ""
+  line.send([:remove("d")], base: each(1, 2, 3))
+  expect picture(line.board) == "aaaaaabbbbbb/ccccccdddddd"
+}
+
+test "to a stale edit, a move that's taken back is a move, unless the tile now follows wide" {
+  (screen, expected) = each((Screen.wide, "d0 c1 a2"), (Screen.medium, "d0* a1 c2"))
+  var line = Timeline {}
+  line.send(["a", "c", "d"].map(id => added(id, 12)))
+  line.send([moved("c", 0, 0)], screen)
+  expect line.undo(2) == ""
+  line.send([moved("d", 0, 0)], screen, base: 2)
+  expect rows(line.board, screen) == expected
 }
