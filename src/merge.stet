@@ -9,7 +9,7 @@ import ./board {
   keeps_set_order, keeps_sides, keeps_top_row, max_tiles, only_row_differs, only_screen_differs,
   only_titles_differ, pinned, releases_only_exceptions,
 }
-import ./grid { apart, is_above, same_but_row }
+import ./grid { apart, same_but_row }
 import ./history { Effect }
 
 // Without a position, a new tile goes at the bottom.

@@ -1,12 +1,12 @@
 // A plain model of the order that's set by hand, from README.md's words. It follows a whole
 // session, and knows tiles only by their ids and cells.
 import random
-import ./board { Board, Screen, TileId }
+import ./board { Board, Screen }
 import ./grid { Rect }
 import ./helpers {
-  added, drawn_step, expect_order_kept, expect_tidy, is_anchored, moved, order_on, resized, stacked,
+  added, drawn_step, expect_order_kept, expect_tidy, is_anchored, order_on, stacked,
 }
-import ./merge { Edit, Skipped, Step }
+import ./merge { Edit, Skipped }
 
 // Each narrower screen's pairs of tiles whose order is set, with the upper one first.
 pub data OrderModel { pairs: Map<Screen, Set<(Text, Text)>> }

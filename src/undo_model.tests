@@ -1,7 +1,7 @@
 // Plays drawn sessions of edits, pins and undos, beside a plain model from README.md's words. The
 // model keeps its own history, and works out for itself which changes stand.
 import random
-import ./board { Board, Screen, Slot, Tile, TileId }
+import ./board { Board, Screen, Tile, TileId }
 import ./helpers {
   added, drawn_step, expect_order_kept, expect_tidy, is_above, is_anchored,
   has_same_places_and_records, leads_down, has_same_places, has_same_places_and_titles, moved,
