@@ -13,10 +13,10 @@ pub data Timeline {
   skips: List<Skipped> = [],  // What the latest revision skipped.
 }
 
-// At revision 1, with the usual width: aaaaaabbbbbb/ccccccdddddd
-pub fn four_tiles(w: Int = 6) -> Timeline {
+// At revision 1, with the usual size: aaaaaabbbbbb/ccccccdddddd
+pub fn four_tiles(w: Int = 6, h: Int = 1) -> Timeline {
   var line = Timeline {}
-  line.send(["a", "b", "c", "d"].map(id => added(id, w)))
+  line.send(["a", "b", "c", "d"].map(id => added(id, w, h)))
   line
 }
 

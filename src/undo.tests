@@ -88,6 +88,14 @@ test "a tile that has returned is the same tile, and one that only had its id is
   expect line.undo(3) == "a missing"
 }
 
+test "a tile that's back counts as missing, while a removal of it stands" {
+  var line = four_tiles(h: 2)
+  line.send([:remove("a")])
+  for revision in [2, 3, 2] { expect line.undo(revision) == "" }
+  expect line.undo(3) == "a missing" and line.board.find("a") is not none
+  expect line.undo(5) == "" and line.board.find("a") is none
+}
+
 test "a tile that was replaced returns once the one with its id has gone" {
   var line = four_tiles()
   line.send([:remove("a"), added("a", 1), added("x", 1), :remove("x")])
@@ -239,6 +247,14 @@ test "its neighbor follows it under a pin that's in its way" {
   expect line.undo(2) == "" and rows(line.board) == "p1 a2 b4"
 }
 
+test "its neighbors follow it under a later move that's in its way" {
+  var line = Timeline {}
+  line.send([added("a", 12, 2)] + ["b", "c", "d"].map(id => added(id, 12)))
+  line.send([:remove("a")])
+  line.send([moved("d", 0, 1)])
+  expect line.undo(2) == "" and rows(line.board) == "d0 a1 b3 c4"
+}
+
 test "if two neighbors have traded places, it gives way to just one of them" {
   var line = Timeline {}
   line.send([added("a", 6), added("c", 6), added("d", 12)])
@@ -365,6 +381,17 @@ test "a pair isn't given back after a later move or resize there, a reset or a p
 
   expect line.undo(3) == "" and not order_on(line.board, :narrow).has(("c", "a"))
   expect rows(line.board, :narrow).ends_with("c2")
+}
+
+test "a later move on wide gives its tile another place, even if it was already there" {
+  (is_moved, expected) = each((false, "b0 c5 a7*"), (true, "b0 a5* c7"))
+  var line = stack_of(["a", "b", "c"])
+  later = [resized("b", 12, 5), moved("c", 0, 5)]
+  line.send([moved("a", 0, 4)], :narrow)
+  line.send([:remove("a")])
+  line.send(copy later[..if is_moved { 2 } else { 1 }])
+  expect rows(line.board) == "b0 c5"
+  expect line.undo(3) == "" and rows(line.board, :narrow) == expected
 }
 
 test "a pair comes back though its other tile was skipped, if that hasn't changed places" {

@@ -3,8 +3,8 @@ import tasks
 import server/scenarios { kill, start }
 import ../main { with_server }
 import ./client {
-  add_action, add_once, corners, create_dashboard, invite, move_action, remove_action,
-  resize_action, send, sign_up, tiles,
+  Team, add_action, add_once, corners, create_dashboard, create_team, history_of, invite,
+  move_action, remove_action, resize_action, send, sign_up, stack, tiles,
 }
 
 with scenarios
@@ -37,6 +37,29 @@ test "tiles are added, moved, resized and removed, and outlast a crash" {
   })
 }
 
+test "a tile that's added at a position on narrow goes at the bottom of the other screens" {
+  with_server(() => {
+    Team { ann, path, .. } = create_team()
+    edited = send(ann, path, 1, add_action("e", 2, 1, at: (0, 0)), "narrow")
+    expect stack(edited, "narrow") == "e0* a1 b3 c5 d7"
+    expect corners(edited) == "a:0,0 b:6,0 c:0,2 d:6,2 e:0,4"
+    expect stack(edited, "medium") == "a0 b2 c4 d6 e8"
+    for screen in ["wide", "medium"] {
+      expect ["w", "h"].map(side => edited.int_at("layouts.{screen}.tiles.4.{side}")) == [2, 1]
+    }
+
+    expect history_of(ann, path)[0] == "2 ann narrow null: e added"
+  })
+}
+
+test "an edit that moves a tile on narrow doesn't wrap that screen, even if it removes the tile" {
+  with_server(() => {
+    Team { ann, path, .. } = create_team()
+    edited = send(ann, path, 1, "{move_action("a", 0, 7)},{remove_action("a")}", "narrow")
+    expect corners(edited) == "b:6,0 c:0,0 d:6,2" and stack(edited, "narrow") == "b0 c2 d4"
+  })
+}
+
 test "a bad edit is refused whole" {
   with_server(() => {
     ann = sign_up("ann")
@@ -56,6 +79,24 @@ test "a bad edit is refused whole" {
     expect send(ann, path, 2, good).text_at("error") == "unknown_base"
     expect send(invite(ann, path, "cy", "viewer"), path, 1, good).status() == 403
     expect ann.get(path).int_at("revision") == 1
+  })
+}
+
+test "an edit that's past a limit is refused, and a move to the last row isn't" {
+  with_server(() => {
+    Team { ann, path, .. } = create_team()
+    for bad in [
+      "",
+      List.filled(201, move_action("a", 0, 0)).join(","),
+      move_action("a", 0, 1_000_000_001),
+      resize_action("a", 6, 101),
+      add_action("x".repeat(65)),
+    ] {
+      expect send(ann, path, 1, bad).status() == 400 and ann.get(path).int_at("revision") == 1
+    }
+
+    moved = send(ann, path, 1, move_action("a", 0, 1_000_000_000))
+    expect corners(moved) == "a:0,2 b:6,0 c:0,0 d:6,2"
   })
 }
 

@@ -6,7 +6,7 @@ import server/scenarios { Reply }
 import ../main { with_server }
 import ./client {
   Team, add_action, corners, create_dashboard, create_team, history_of, layout, move_action,
-  remove_action, send, send_layout, sign_up, tiles,
+  remove_action, send, send_layout, sign_up, stack, tiles,
 }
 
 with scenarios
@@ -74,6 +74,18 @@ test "a stale layout brings its own move, and not the displacement that it shows
   })
 }
 
+test "a drag down a narrow stack is saved as sent, and the guess marks the tile that went up" {
+  with_server(() => {
+    Team { ann, path, .. } = create_team()
+    first = ann.get(path)
+    after = layout([("a", 0, 0), ("c", 0, 2), ("b", 0, 4), ("d", 0, 6)], w: 2)
+    merged = send_layout(ann, path, 1, first.json_at("layouts.narrow.tiles"), after, "narrow")
+    expect stack(merged, "narrow") == "a0 c2* b4 d6"
+    expect merged.json_at("layouts.wide") == first.json_at("layouts.wide")
+    expect history_of(ann, path)[0] == "2 ann narrow null: c moved"
+  })
+}
+
 test "a stale layout that widens a tile at the right edge keeps a move that its editor hadn't seen" {
   (unseen, expected) = each(
     (move_action("c", 6, 0), "a:0,0 b:4,2 c:6,0"),
@@ -115,6 +127,17 @@ test "a layout's new tile that's refused is skipped once" {
     merged = send_layout(ann, path, 1, layout([("a", 0, 0)]), layout([("a", 0, 0), ("z", 6, 0)]))
     expect merged.json_at("skipped")
       == "[{json.object().put("tile", "z").put("reason", reason).finish()}]"
+  })
+}
+
+// README.md gives this as a limit.
+test "a tile that `before` leaves out is reported as taken, and still moved" {
+  with_server(() => {
+    ann = sign_up("ann")
+    path = create_dashboard(ann, tiles("ab"))
+    merged = send_layout(ann, path, 1, layout([("a", 0, 0)]), layout([("a", 0, 0), ("b", 0, 2)]))
+    expect merged.json_at("skipped") == `[{"tile":"b","reason":"id_taken"}]`
+    expect corners(merged) == "a:0,0 b:0,2"
   })
 }
 

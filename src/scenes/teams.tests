@@ -1,10 +1,24 @@
 // Scenes about accounts, dashboards and their members.
 import tasks
-import server/scenarios { anonymous }
+import server/scenarios { anonymous, as_user, kill, start }
 import ../main { with_server }
 import ./client { create_dashboard, invite, set_role, sign_up }
 
 with scenarios
+
+test "logging out ends just that session, even after a restart" {
+  with_server(() => {
+    first = sign_up("ann")
+    path = create_dashboard(first)
+    expect anonymous().post("/login", `{"name":"ann","password":"wrong password"}`).status() == 401
+    logged_in = anonymous().post("/login", `{"name":"ann","password":"ann password"}`)
+    second = as_user("ann").with_login(logged_in)
+    expect first.post("/logout", "").status() == 204
+    kill()
+    start([])
+    expect first.get(path).status() == 401 and second.get(path).status() == 200
+  })
+}
 
 test "a signed-in user creates a named dashboard" {
   with_server(() => {
