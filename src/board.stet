@@ -1,5 +1,5 @@
 // A dashboard's tiles, and where each one is on every screen. Only this module can move one.
-part restore
+part restore, board_terms, board_lemmas
 
 import json { Json }
 import server/store
@@ -103,74 +103,6 @@ pub type Board {
 
 pub Board is store.Row
 
-pub spec fn pinned(tiles: [Tile]) -> [Tile] { tiles.filter(tile => tile.is_pinned) }
-
-proof fn same_are_pinned(before: [Tile], after: [Tile]) {
-  require after.size == before.size
-    and every i, was in before { after[i] == was or not (was.is_pinned or after[i].is_pinned) }
-  claim pinned(after) == pinned(before)
-
-  if before.size > 0 {
-    same_are_pinned(before[..before.size - 1], after[..after.size - 1])
-  }
-}
-
-pub proof fn pinned_are_kept(before: [Tile], after: [Tile]) {
-  require pinned(after) == pinned(before)
-  claim every was in before { not was.is_pinned or after.has(was) }
-}
-
-pub spec fn ids_differ(tiles: [Tile]) -> Bool {
-  every i in 0..tiles.size {
-    every j in 0..tiles.size { i == j or tiles[i].id != tiles[j].id }
-  }
-}
-
-// No tile extends past the grid, or overlaps another.
-pub spec fn is_sound(tiles: [Tile], screen: Screen) -> Bool {
-  every i in 0..tiles.size {
-    fits(tiles[i].on(screen).rect, screen) and every j in 0..tiles.size {
-      i == j or apart(tiles[i].on(screen).rect, tiles[j].on(screen).rect)
-    }
-  }
-}
-
-// Each anchored tile could return to its anchor, since no pin or other anchor is in the way.
-spec fn anchors_are_sound(tiles: [Tile], screen: Screen) -> Bool {
-  every i in 0..tiles.size {
-    if reserved(tiles[i], screen) is some(place) {
-      fits(place, screen) and every j in 0..tiles.size {
-        if i != j and reserved(tiles[j], screen) is some(other) { apart(place, other) }
-      }
-    }
-  }
-}
-
-spec fn reserved(tile: Tile, screen: Screen) -> Rect? {
-  slot = tile.on(screen)
-  if tile.is_pinned {
-    slot.rect
-  } else if slot.adjustment is :anchored(anchor) {
-    anchor
-  } else {
-    none
-  }
-}
-
-// None of the pairs is reversed.
-pub spec fn is_in_order(tiles: [Tile], screen: Screen, pairs: [Pair]) -> Bool {
-  opaque
-
-  every pair in pairs {
-    pair.upper < tiles.size
-      and pair.lower < tiles.size
-      and pair.upper != pair.lower
-      and not is_above(tiles[pair.lower].on(screen).rect, tiles[pair.upper].on(screen).rect)
-  }
-}
-
-pub spec fn fits(rect: Rect, screen: Screen) -> Bool { rect.x + rect.w <= screen.columns }
-
 pub fn Board.new() -> Board { Board {} }
 
 pub fn Board.find(self, id: Str) -> Size? {
@@ -180,100 +112,6 @@ pub fn Board.find(self, id: Str) -> Size? {
   }
 
   @tiles.find_where(tile => tile.id == id)
-}
-
-// Claims that span several operations find a tile by its id, since a removal shifts the indexes.
-pub spec fn Board.tile(self, id: Str) -> Tile? {
-  opaque
-
-  claim if result is some(tile) { tile.id == id and @tiles.has(tile) }
-  claim every tile in @tiles {
-    if tile.id == id { result == tile }
-  }
-
-  @tiles[try @tiles.find_where(tile => tile.id == id)]
-}
-
-// Both tiles are there, they share a column on that screen, and `upper` is higher in it.
-pub spec fn Board.has_above(self, upper: Str, lower: Str, screen: Screen) -> Bool {
-  @tile(upper) is some(a)
-    and @tile(lower) is some(b)
-    and is_above(a.on(screen).rect, b.on(screen).rect)
-}
-
-// The order that's set by hand on that screen has `upper` above `lower`. So whenever the two share
-// a column, it is.
-pub spec fn Board.has_set_above(self, upper: Str, lower: Str, screen: Screen) -> Bool {
-  opaque
-
-  claim if result {
-    @tile(upper) is not none and @tile(lower) is not none and not @has_above(lower, upper, screen)
-  }
-
-  if screen is :wide { return false }
-  match @order(screen) {
-    :as_it_stands => @has_above(upper, lower, screen)
-      and @tile(upper) is some(a)
-      and @tile(lower) is some(b)
-      and (is_hand_moved(a, screen) or is_hand_moved(b, screen))
-    :recorded(pairs) => any pair in pairs {
-      @tiles[pair.upper].id == upper and @tiles[pair.lower].id == lower
-    }
-  }
-}
-
-// The order that's set on that screen is just the one that it's in now.
-pub spec fn Board.is_set_as_it_stands(self, screen: Screen) -> Bool {
-  screen is not :wide and @order(screen) is :as_it_stands
-}
-
-// A recorded order is the same as before, for the tiles that are still there.
-pub spec fn keeps_set_order(before: Board, after: Board, screen: Screen) -> Bool {
-  after.is_set_as_it_stands(screen) == before.is_set_as_it_stands(screen) and every a: Str {
-    every b: Str {
-      before.is_set_as_it_stands(screen)
-        or after.has_set_above(a, b, screen)
-          == (before.has_set_above(a, b, screen)
-            and after.tile(a) is not none
-            and after.tile(b) is not none)
-    }
-  }
-}
-
-// The two have a set order and stood side by side, and one has got wider. Only then can that order
-// conflict with where the tiles were.
-pub spec fn is_crowded(
-  before: Board,
-  after: Board,
-  screen: Screen,
-  upper: Str,
-  lower: Str,
-) -> Bool {
-  after.has_set_above(upper, lower, screen)
-    and not before.has_above(upper, lower, screen)
-    and (is_wider(before, after, screen, upper) or is_wider(before, after, screen, lower))
-}
-
-pub spec fn is_wider(before: Board, after: Board, screen: Screen, id: Str) -> Bool {
-  before.tile(id) is some(was)
-    and after.tile(id) is some(now)
-    and now.on(screen).rect.w > was.on(screen).rect.w
-}
-
-pub spec fn has_crowded_pair(before: Board, after: Board, screen: Screen) -> Bool {
-  any a: Str {
-    any b: Str { is_crowded(before, after, screen, a, b) }
-  }
-}
-
-// If the tile was hand-moved and in the top row, it leaves only for one that's set above it.
-pub spec fn keeps_top_row(before: Board, after: Board, screen: Screen, id: Str) -> Bool {
-  if before.tile(id) is some(was)
-      and after.tile(id) is some(now)
-      and is_hand_moved(was, screen)
-      and was.on(screen).rect.y == 0 {
-    now.on(screen).rect.y == 0 or any upper: Str { is_crowded(before, after, screen, upper, id) }
-  }
 }
 
 pub fn Board.rects(self, screen: Screen) -> List<Rect> { @tiles.map(tile => tile.on(screen).rect) }
@@ -409,41 +247,6 @@ pub fn Board.take_out(edit self, index: Size) {
   @narrow_order.remove_tile(index)
 }
 
-proof fn renumbered(before: Board, after: Board, screen: Screen, index: Size) {
-  require index < before.tiles.size and after.tiles.size == before.tiles.size - 1
-  require every i, tile in after.tiles {
-    tile.id == before.tiles[if i < index { i } else { i + 1 }].id
-  }
-
-  require screen is :wide or after.order(screen).is_without(before.order(screen), index)
-  claim keeps_set_order(before, after, screen)
-
-  if screen is :wide { return }
-}
-
-// Nothing about the tile differs, but that it may be higher if it isn't pinned.
-pub spec fn has_only_risen(was: Tile, now: Tile) -> Bool {
-  is_same_tile(was, now)
-    and every screen: Screen { has_only_risen_on(was.on(screen), now.on(screen)) }
-}
-
-pub spec fn has_only_risen_on(was: Slot, now: Slot) -> Bool {
-  now == Slot { ..was, rect: Rect { ..was.rect, y: now.rect.y } } and now.rect.y <= was.rect.y
-}
-
-// The two differ at most in their slots, and not at all if they're pinned.
-pub spec fn is_same_tile(was: Tile, now: Tile) -> Bool {
-  now.title == was.title and is_same_but_title(was, now)
-}
-
-pub spec fn is_same_but_title(was: Tile, now: Tile) -> Bool {
-  now.id == was.id
-    and now.added_in == was.added_in
-    and now.first_added_in == was.first_added_in
-    and now.is_pinned == was.is_pinned
-    and (not was.is_pinned or now == was)
-}
-
 pub fn Board.retitle(edit self, index: Size, title: Title) {
   require index < @tiles.size and not @tiles[index].is_pinned
   claim only_titles_differ(old @tiles, @tiles)
@@ -459,22 +262,6 @@ pub fn Board.retitle(edit self, index: Size, title: Title) {
   claim every screen: Screen { keeps_set_order(old self, self, screen) }
 
   @tiles[index].title = title
-}
-
-pub spec fn only_titles_differ(before: [Tile], after: [Tile]) -> Bool {
-  after.size == before.size
-    and every i, was in before { after[i] == Tile { ..was, title: after[i].title } }
-}
-
-// Every tile has the same place, size and adjustments, and every screen the same set order.
-pub spec fn changes_only_titles(before: Board, after: Board) -> Bool {
-  only_titles_differ(before.tiles, after.tiles) and every screen: Screen {
-    every a: Str {
-      every b: Str {
-        after.has_set_above(a, b, screen) == before.has_set_above(a, b, screen)
-      }
-    }
-  }
 }
 
 // Fixes a tile where it is now, on every screen.
@@ -592,48 +379,8 @@ fn Board.set_wrapped(edit self, screen: Screen, newcomers: Set<TileId>, rects: [
   }
 }
 
-// A recorded pair is released just if one of the two takes a new place, or passes the other's pin.
-pub spec fn releases_only_exceptions(
-  before: Board,
-  after: Board,
-  screen: Screen,
-  newcomers: Set<TileId>,
-) -> Bool {
-  after.is_set_as_it_stands(screen) == before.is_set_as_it_stands(screen)
-    and (every other: Screen { other == screen or keeps_set_order(before, after, other) })
-    and every a: Str {
-      every b: Str {
-        lasts = before.has_set_above(a, b, screen)
-          and before.tile(a) is some(upper)
-          and before.tile(b) is some(lower)
-          and not takes_new_place(upper, screen, newcomers)
-          and not takes_new_place(lower, screen, newcomers)
-          and not ((upper.is_pinned or lower.is_pinned) and after.has_above(b, a, screen))
-        after.is_set_as_it_stands(screen) or after.has_set_above(a, b, screen) == lasts
-      }
-    }
-}
-
 fn Tile.takes_new_place(self, screen: Screen, newcomers: Set<TileId>) -> Bool {
   newcomers.has(@id) and @on(screen).adjustment is not :anchored(_)
-}
-
-proof fn same_pairs(before: Board, after: Board, screen: Screen) {
-  require after.tiles.size == before.tiles.size
-    and every i, was in before.tiles { after.tiles[i].id == was.id }
-  require screen is :wide or after.order(screen) == before.order(screen)
-  claim keeps_set_order(before, after, screen)
-}
-
-proof fn pairs_by_id(board: Board, screen: Screen) {
-  require screen is not :wide
-  claim every i, upper in board.tiles {
-    every j, lower in board.tiles {
-      board.is_set_as_it_stands(screen)
-        or board.has_set_above(upper.id, lower.id, screen)
-          == board.order(screen).pairs().has(Pair { upper: u8(i), lower: u8(j) })
-    }
-  }
 }
 
 // Returns a narrower screen's new layout, in which none of these pairs is reversed.
@@ -684,90 +431,12 @@ fn Board.wrapped(self, screen: Screen, newcomers: Set<TileId>, pairs: [Pair]) ->
   )
 }
 
-// `is_crowded`, for a layout that isn't on the board yet.
-spec fn crowds(tiles: [Tile], rects: [Rect], screen: Screen, pair: Pair) -> Bool {
-  if pair.upper >= tiles.size or pair.lower >= tiles.size or rects.size != tiles.size {
-    return false
-  }
-
-  (upper, lower) = (tiles[pair.upper].on(screen).rect, tiles[pair.lower].on(screen).rect)
-  not is_above(upper, lower) and (rects[pair.upper].w > upper.w or rects[pair.lower].w > lower.w)
-}
-
 // Returns the row that a hand-moved tile returns to. It stays under any pinned tile that it's
 // under.
 fn Board.anchor_row(self, slot: Slot, screen: Screen) -> Size {
   :anchored(anchor) = slot.adjustment else return slot.rect.y
   pins = @tiles.filter_map(tile => if tile.is_pinned { some(tile.on(screen).rect) } else { none })
   max(anchor.y, grid.ceiling(pins, slot.rect))
-}
-
-// Everything on wide counts as having been put there by hand.
-pub spec fn is_still_as_adjusted(was: Slot, now: Slot, screen: Screen) -> Bool {
-  (from, to) = (was.rect, now.rect)
-  now.adjustment == was.adjustment and now.moved_in == was.moved_in and match was.adjustment {
-    _ if screen is :wide => same_but_row(from, to) and to.y <= from.y
-    :automatic => true
-    :sized => to.w == from.w and to.h == from.h
-    :anchored(_) => same_but_row(from, to)
-  }
-}
-
-pub spec fn is_in_step(tile: Tile, screen: Screen, rect: Rect) -> Bool {
-  slot = tile.on(screen)
-  match slot.adjustment {
-    :automatic => rect.w == min(tile.wide.rect.w, screen.columns) and rect.h == tile.wide.rect.h
-    :sized => rect.w == slot.rect.w and rect.h == slot.rect.h
-    :anchored(_) => same_but_row(rect, slot.rect)
-  }
-}
-
-// The same tiles are there, with what was done to them by hand, and only that screen differs.
-pub spec fn keeps_each_tile(before: Board, after: Board, screen: Screen) -> Bool {
-  every id: Str {
-    if before.tile(id) is some(was) {
-      after.tile(id) is some(now)
-        and is_same_tile(was, now)
-        and is_still_as_adjusted(was.on(screen), now.on(screen), screen)
-        and every other: Screen { other == screen or now.on(other) == was.on(other) }
-    } else {
-      after.tile(id) is none
-    }
-  }
-}
-
-// No tile that was above a hand-moved one is now below it, nor the other way round, unless that
-// could conflict with the order that's set.
-pub spec fn keeps_sides(
-  before: Board,
-  after: Board,
-  screen: Screen,
-  newcomers: Set<TileId>,
-) -> Bool {
-  every a: Str {
-    every b: Str {
-      if before.tile(a) is some(upper)
-          and before.tile(b) is some(lower)
-          and (is_hand_moved(upper, screen) or is_hand_moved(lower, screen))
-          and not may_change_sides(upper, screen, newcomers)
-          and not may_change_sides(lower, screen, newcomers)
-          and before.has_above(a, b, screen) {
-        not after.has_above(b, a, screen) or has_crowded_pair(before, after, screen)
-      }
-    }
-  }
-}
-
-pub spec fn is_hand_moved(tile: Tile, screen: Screen) -> Bool {
-  tile.on(screen).adjustment is :anchored(_)
-}
-
-pub spec fn may_change_sides(tile: Tile, screen: Screen, newcomers: Set<TileId>) -> Bool {
-  tile.is_pinned or takes_new_place(tile, screen, newcomers)
-}
-
-pub spec fn takes_new_place(tile: Tile, screen: Screen, newcomers: Set<TileId>) -> Bool {
-  newcomers.has(tile.id) and not is_hand_moved(tile, screen)
 }
 
 fn Tile.item_to_flow(self, screen: Screen, is_newcomer: Bool) -> Item {
@@ -951,44 +620,6 @@ pub fn Board.place(edit self, screen: Screen, base: Size, changes: [Change]) {
   }
 }
 
-pub spec fn only_screen_differs(before: [Tile], after: [Tile], screen: Screen) -> Bool {
-  after.size == before.size and every i in 0..before.size {
-    after[i] == before[i].with_slot(screen, after[i].on(screen))
-      and (not before[i].is_pinned or after[i] == before[i])
-  }
-}
-
-pub spec fn only_row_differs(before: Slot, after: Slot) -> Bool {
-  same_but_row(before.rect, after.rect)
-    and after.moved_in == before.moved_in
-    and match before.adjustment {
-      :anchored(_) => after.adjustment is :anchored(_)
-      else => after.adjustment == before.adjustment
-    }
-}
-
-// Guesses aside, tile `i` isn't changed, and no other is moved or resized onto its cells. A guess
-// at a tile that was moved after `base` still resizes it, where it is.
-pub spec fn is_not_aimed_at(
-  tiles: [Tile],
-  screen: Screen,
-  base: Int,
-  changes: [Change],
-  i: Int,
-) -> Bool {
-  0 <= i < tiles.size
-    and changes.size == tiles.size
-    and changes[i].certain_part() == Change {}
-    and every j, change in changes {
-      change.certain_part() == Change {}
-        or (change.is_guess and tiles[j].on(screen).moved_in <= base)
-        or apart(
-          change.certain_part().applied_to(tiles[j].on(screen).rect, screen),
-          tiles[i].on(screen).rect,
-        )
-    }
-}
-
 fn Board.piece_for(self, tile: Tile, screen: Screen, base: Size, change: Change) -> Piece {
   slot = tile.on(screen)
   if tile.is_pinned { return Piece { rect: slot.rect, stance: :pinned } }
@@ -1067,17 +698,6 @@ fn Board.close_gaps(edit self, screen: Screen) {
   @set_rects(screen, rects)
 }
 
-// Each tile that was above another still is.
-pub spec fn keeps_all_order(before: [Tile], after: [Tile], screen: Screen) -> Bool {
-  after.size == before.size and every i, upper in before {
-    every j, lower in before {
-      if is_above(upper.on(screen).rect, lower.on(screen).rect) {
-        is_above(after[i].on(screen).rect, after[j].on(screen).rect)
-      }
-    }
-  }
-}
-
 fn Board.set_rects(edit self, screen: Screen, rects: [Rect]) {
   require rects.size == @tiles.size
   proved require all_apart(rects) and every rect in rects { fits(rect, screen) }
@@ -1094,15 +714,6 @@ fn Board.set_rects(edit self, screen: Screen, rects: [Rect]) {
   @tiles = List.filled_by(rects.size, i => {
     @tiles[i].with_slot(screen, Slot { ..@tiles[i].on(screen), rect: rects[i] })
   })
-}
-
-pub spec fn only_rects_differ(before: [Tile], after: [Tile], screen: Screen) -> Bool {
-  after.size == before.size and every i in 0..before.size {
-    after[i] == before[i].with_slot(screen, Slot {
-      ..before[i].on(screen),
-      rect: after[i].on(screen).rect,
-    }) and (not before[i].is_pinned or after[i] == before[i])
-  }
 }
 
 // A tile, as a client is shown it on one screen.

@@ -38,21 +38,6 @@ pub fn Board.go_back_to(
   self = Board { ..earlier, revision, tiles }
 }
 
-// Titles aside, the two have the same layouts, with the same adjustments and the same order set by
-// hand.
-pub spec fn looks_like(board: Board, earlier: Board) -> Bool {
-  board.tiles.size == earlier.tiles.size and every screen: Screen {
-    (screen is :wide or board.order(screen) == earlier.order(screen))
-      and every i, was in earlier.tiles {
-        now = board.tiles[i]
-        now.identity() == was.identity()
-          and now.is_pinned == was.is_pinned
-          and now.on(screen).rect == was.on(screen).rect
-          and now.on(screen).adjustment == was.on(screen).adjustment
-      }
-  }
-}
-
 // Returns a tile as it was, but with the revisions that a stale edit has to be compared with.
 fn Board.restored(self, was: Tile, revision: Size, moved_on: Screen?, keeps_title: Bool) -> Tile {
   if was.is_pinned { return was }
@@ -101,21 +86,6 @@ pub fn Board.bring_back(edit self, was: Tile) {
   @tiles[@tiles.size - 1].first_added_in = was.identity().first_added_in
 }
 
-// That's so from the start of a revision, until a move or a resize sets an order anew.
-pub spec fn has_recorded_order(board: Board) -> Bool {
-  every screen: Screen { not board.is_set_as_it_stands(screen) }
-}
-
-pub spec fn releases_no_pair(before: Board, after: Board) -> Bool {
-  has_recorded_order(after) and every screen: Screen {
-    every a: Str {
-      every b: Str {
-        if before.has_set_above(a, b, screen) { after.has_set_above(a, b, screen) }
-      }
-    }
-  }
-}
-
 // What an undo gives back to a tile on one screen, from the slot that it had. A place includes the
 // size.
 pub type Wish = stay | size(Slot) | place(Slot)
@@ -146,16 +116,6 @@ fn Wish.applied_to(self, rect: Rect, screen: Screen) -> Rect {
 // Whether the tile is to get a size that reaches other columns.
 pub fn Wish.widens(self, rect: Rect) -> Bool {
   self is :size(was) and (was.rect.x < rect.x or was.rect.x + was.rect.w > rect.x + rect.w)
-}
-
-// The tile has the column and size that were chosen for it, as far as any were on this screen.
-pub spec fn keeps_choices(was: Slot, now: Slot, screen: Screen) -> Bool {
-  match was.adjustment {
-    _ if screen is :wide => same_but_row(was.rect, now.rect)
-    :automatic => now.adjustment is :automatic
-    :sized => now.adjustment is :sized and now.rect.w == was.rect.w and now.rect.h == was.rect.h
-    :anchored(_) => now.adjustment is :anchored(_) and same_but_row(was.rect, now.rect)
-  }
 }
 
 // Records what was given back, once the tile is in its new place.
