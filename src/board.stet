@@ -1,5 +1,7 @@
 // A dashboard's tiles, and where each one is on every screen. Only this module can move one.
-part restore, board_terms, board_lemmas
+//
+// This file has the types, and adds, removes, retitles and pins tiles. Each other job has a part.
+part placing, wrapping, restore, board_terms, board_lemmas
 
 import json { Json }
 import server/store
@@ -321,358 +323,6 @@ pub fn Board.unpin(edit self, index: Size) {
   }
 
   @close_all_gaps()
-}
-
-// Lays a narrower screen out again, with the tiles in the wide layout's order and at its sizes,
-// apart from what was adjusted by hand. Only the `newcomers` may change sides of a hand-moved tile.
-pub fn Board.follow_wide(edit self, screen: Screen, newcomers: Set<TileId>) {
-  require screen is not :wide
-  claim only_rects_differ(old @tiles, @tiles, screen)
-  claim every i, tile in @tiles {
-    tile.is_pinned or is_in_step((old @tiles)[i], screen, tile.on(screen).rect)
-  }
-
-  claim keeps_each_tile(old self, self, screen)
-  claim keeps_sides(old self, self, screen, newcomers)
-  claim every id: Str { keeps_top_row(old self, self, screen, id) }
-  claim releases_only_exceptions(old self, self, screen, newcomers)
-
-  is_free = @tiles.map(tile => tile.is_pinned or tile.takes_new_place(screen, newcomers))
-  held = @order(screen).pairs().filter(pair => not is_free[pair.upper] and not is_free[pair.lower])
-  rects = @wrapped(screen, newcomers, held)
-  @set_wrapped(screen, newcomers, rects)
-  prove every pair in held {
-    (a, b) = ((old @tiles)[pair.upper].id, (old @tiles)[pair.lower].id)
-    (old self).has_set_above(a, b, screen)
-      and if crowds(old @tiles, rects, screen, pair) { is_crowded(old self, self, screen, a, b) }
-  }
-}
-
-// Moves the tiles, and releases the pairs that the two exceptions cover.
-fn Board.set_wrapped(edit self, screen: Screen, newcomers: Set<TileId>, rects: [Rect]) {
-  proved require screen is not :wide and rects.size == @tiles.size and all_apart(rects)
-  proved require every i, tile in @tiles {
-    fits(rects[i], screen) and if tile.is_pinned { rects[i] == tile.on(screen).rect }
-  }
-
-  proved require every pair in @order(screen).pairs() {
-    may_change_sides(@tiles[pair.upper], screen, newcomers)
-      or may_change_sides(@tiles[pair.lower], screen, newcomers)
-      or not is_above(rects[pair.lower], rects[pair.upper])
-  }
-
-  claim only_rects_differ(old @tiles, @tiles, screen)
-  claim every i, tile in @tiles { tile.on(screen).rect == rects[i] }
-  claim releases_only_exceptions(old self, self, screen, newcomers)
-
-  is_new = @tiles.map(tile => tile.takes_new_place(screen, newcomers))
-  var order = copy @order(screen)
-  order.retain(pair => not (is_new[pair.upper] or is_new[pair.lower] or pair.is_reversed(rects)))
-  @set_order(screen, order)
-  @set_rects(screen, rects)
-  proof pairs_by_id(old self, screen)
-  proof pairs_by_id(self, screen)
-  prove every other: Screen {
-    if other != screen { keeps_set_order(old self, self, other) }
-  } by {
-    same_pairs(old self, self, other)
-  }
-}
-
-fn Tile.takes_new_place(self, screen: Screen, newcomers: Set<TileId>) -> Bool {
-  newcomers.has(@id) and @on(screen).adjustment is not :anchored(_)
-}
-
-// Returns a narrower screen's new layout, in which none of these pairs is reversed.
-fn Board.wrapped(self, screen: Screen, newcomers: Set<TileId>, pairs: [Pair]) -> List<Rect> {
-  proved require screen is not :wide and is_in_order(@tiles, screen, pairs)
-  proved require every pair in pairs {
-    not may_change_sides(@tiles[pair.upper], screen, newcomers)
-      and not may_change_sides(@tiles[pair.lower], screen, newcomers)
-  }
-
-  claim result.size == @tiles.size and all_apart(result)
-  claim every i, tile in @tiles {
-    fits(result[i], screen)
-      and if tile.is_pinned {
-        result[i] == tile.on(screen).rect
-      } else {
-        is_in_step(tile, screen, result[i])
-      }
-  }
-
-  claim every pair in pairs { not is_above(result[pair.lower], result[pair.upper]) }
-  claim every i, tile in @tiles {
-    if is_hand_moved(tile, screen) and tile.on(screen).rect.y == 0 {
-      result[i].y == 0
-        or any pair in pairs { pair.lower == i and crowds(@tiles, result, screen, pair) }
-    }
-  }
-
-  claim (any pair in pairs { crowds(@tiles, result, screen, pair) }) or every i, upper in @tiles {
-    every j, lower in @tiles {
-      if (is_hand_moved(upper, screen) or is_hand_moved(lower, screen))
-          and not may_change_sides(upper, screen, newcomers)
-          and not may_change_sides(lower, screen, newcomers)
-          and is_above(upper.on(screen).rect, lower.on(screen).rect) {
-        not is_above(result[j], result[i])
-      }
-    }
-  }
-
-  items = @tiles.map(tile => tile.item_to_flow(screen, newcomers.has(tile.id)))
-  wide_order = grid.reading_order(@rects(:wide))
-  hand_order.wrap(
-    items,
-    wide_order,
-    screen.columns,
-    pairs,
-    i => @anchor_row(@tiles[i].on(screen), screen),
-  )
-}
-
-// Returns the row that a hand-moved tile returns to. It stays under any pinned tile that it's
-// under.
-fn Board.anchor_row(self, slot: Slot, screen: Screen) -> Size {
-  :anchored(anchor) = slot.adjustment else return slot.rect.y
-  pins = @tiles.filter_map(tile => if tile.is_pinned { some(tile.on(screen).rect) } else { none })
-  max(anchor.y, grid.ceiling(pins, slot.rect))
-}
-
-fn Tile.item_to_flow(self, screen: Screen, is_newcomer: Bool) -> Item {
-  Slot { rect: now, adjustment, .. } = @on(screen)
-  is_hand_moved = adjustment is :anchored(_)
-  is_fixed = @is_pinned or (is_hand_moved and now.y == 0)
-  rect = match adjustment {
-    _ if is_fixed => now
-    :automatic => Rect { x: 0, y: 0, w: min(@wide.rect.w, screen.columns), h: @wide.rect.h }
-    :sized => now
-    :anchored(anchor) => now.at_row(max(now.y, anchor.y))
-  }
-
-  keeps_side = is_hand_moved or not (@is_pinned or is_newcomer)
-  Item { rect, was: if keeps_side { now } else { none }, is_hand_moved, is_fixed }
-}
-
-// Forgets what was done by hand to a tile on a narrower screen, so that it can follow the wide one.
-pub fn Board.reset(edit self, screen: Screen, index: Size) {
-  require screen is not :wide and index < @tiles.size and not @tiles[index].is_pinned
-  claim only_screen_differs(old @tiles, @tiles, screen)
-  claim @tiles[index].on(screen).adjustment is :automatic and @tiles[index].on(screen).moved_in == 0
-  claim every other: Screen { keeps_set_order(old self, self, other) }
-  claim every id: Str {
-    was = (old @tiles)[index]
-    @tile(id)
-      == if id == was.id {
-        some(was.with_slot(screen, Slot { rect: was.on(screen).rect }))
-      } else {
-        (old self).tile(id)
-      }
-  }
-
-  @tiles[index] = @tiles[index].with_slot(screen, Slot { rect: @tiles[index].on(screen).rect })
-}
-
-pub data Position { x: Column, y: Size }
-pub data Extent { w: Width, h: Height }
-
-// What an editor deliberately did to one tile.
-pub data Change {
-  position: Position? = none,
-  extent: Extent? = none,
-  // The tile changed rows, and may only have been pushed. So its size is sure, but not its place.
-  is_guess: Bool = false,
-}
-
-pub fn Change.certain_part(self) -> Change {
-  claim result.extent == @extent and not result.is_guess
-  claim result.position == if @is_guess { none } else { @position }
-
-  if @is_guess { Change { extent: @extent } } else { self }
-}
-
-// Whether someone moved the tile after revision `base`, which this revision's editor started from.
-pub fn Board.has_unseen_move(self, slot: Slot, base: Size) -> Bool {
-  base < slot.moved_in < @revision
-}
-
-// A guess gives way to a move of the same tile that the editor hadn't seen.
-pub fn Board.accepted_part(self, slot: Slot, base: Size, change: Change) -> Change {
-  if @has_unseen_move(slot, base) { change.certain_part() } else { change }
-}
-
-// Makes the changes together, on one screen. There's one for each tile, and most are empty.
-pub fn Board.place(edit self, screen: Screen, base: Size, changes: [Change]) {
-  require changes.size == @tiles.size
-  claim only_screen_differs(old @tiles, @tiles, screen)
-
-  // A step that changes no tile leaves even the anchors alone.
-  claim self == old self or any i, was in old @tiles {
-    (old self).accepted_part(was.on(screen), base, changes[i]) != Change {}
-  }
-
-  // Any other sets the order on its own screen, and on that alone.
-  claim every other: Screen {
-    (other == screen and screen is not :wide) or keeps_set_order(old self, self, other)
-  }
-
-  claim every i, was in old @tiles {
-    if screen is not :wide
-        and (old self).accepted_part(was.on(screen), base, changes[i]) != Change {} {
-      @is_set_as_it_stands(screen)
-    }
-  }
-
-  // A deliberate change gives its tile the column and size that were asked for, and a move is
-  // recorded.
-  claim every i, was in old @tiles {
-    if not was.is_pinned and not changes[i].is_guess {
-      same_but_row(@tiles[i].on(screen).rect, changes[i].applied_to(was.on(screen).rect, screen))
-        and (changes[i].position is none or @tiles[i].on(screen).moved_in == @revision)
-    }
-  }
-
-  // A size is never in doubt.
-  claim every i, tile in @tiles {
-    if not tile.is_pinned and changes[i].extent is some(extent) {
-      tile.on(screen).rect.w == min(extent.w, screen.columns) and tile.on(screen).rect.h == extent.h
-    }
-  }
-
-  // A tile that the editor didn't touch keeps its column and size, and doesn't count as moved.
-  claim every i, was in old @tiles {
-    if changes[i] == Change {} { only_row_differs(was.on(screen), @tiles[i].on(screen)) }
-  }
-
-  // Nor does a guess take a tile from where an unseen move put it.
-  claim every i, was in old @tiles {
-    if base < was.on(screen).moved_in < @revision and changes[i].certain_part() == Change {} {
-      only_row_differs(was.on(screen), @tiles[i].on(screen))
-    }
-  }
-
-  // On a narrower screen, a move anchors its tile where it lands.
-  claim every i, tile in @tiles {
-    if screen is not :wide
-        and changes[i].certain_part().position is not none
-        and not tile.is_pinned {
-      tile.on(screen).adjustment == :anchored(tile.on(screen).rect)
-    }
-  }
-
-  // Any change there, but for a guess that gave way, marks its tile as adjusted by hand.
-  claim every i, was in old @tiles {
-    is_accepted = not changes[i].is_guess or not base < was.on(screen).moved_in < @revision
-    if screen is not :wide and not was.is_pinned {
-      (changes[i].extent is none or @tiles[i].on(screen).adjustment is not :automatic)
-        and (changes[i].position is none
-          or not is_accepted
-          or @tiles[i].on(screen).adjustment is :anchored(_))
-    }
-  }
-
-  // A move that the editor hadn't seen isn't pushed down, unless they aimed a tile right at it.
-  claim every i, was in old @tiles {
-    if base < was.on(screen).moved_in < @revision
-        and is_not_aimed_at(old @tiles, screen, base, changes, i) {
-      @tiles[i].on(screen).rect.y <= was.on(screen).rect.y
-    }
-  }
-
-  accepted =
-    List.filled_by(changes.size, i => @accepted_part(@tiles[i].on(screen), base, changes[i]))
-  if accepted.all(change => change == Change {}) { return }
-
-  @set_order(screen, :as_it_stands)
-  pieces = List.filled_by(changes.size, i => @piece_for(@tiles[i], screen, base, accepted[i]))
-
-  // An unseen move that nothing was aimed at has no rival for its cells.
-  prove every i, tile in @tiles {
-    if base < tile.on(screen).moved_in < @revision
-        and is_not_aimed_at(@tiles, screen, base, changes, i) {
-      pieces[i].rect == tile.on(screen).rect
-        and arrange.is_deliberate(pieces[i])
-        and arrange.is_uncontested(pieces, i)
-    }
-  }
-
-  @set_rects(screen, arrange.arrange(pieces))
-  @tiles = List.filled_by(changes.size, i => @tiles[i].noting(screen, accepted[i], @revision))
-  proof same_are_pinned(old @tiles, @tiles)  // Without this, the search takes far longer.
-
-  // Without these, the order needs the prover's longer search.
-  proof same_pairs(old self, self, :wide)
-  prove every other: Screen {
-    if other != screen { keeps_set_order(old self, self, other) }
-  } by {
-    same_pairs(old self, self, other)
-  }
-
-  // This screen's anchors are now where their tiles are, and the other screens' haven't changed.
-  prove every i, tile in @tiles {
-    every other: Screen {
-      if other != screen {
-        reserved(tile, other) == reserved((old @tiles)[i], other)
-      } else if reserved(tile, screen) is some(place) {
-        place == tile.on(screen).rect
-      }
-    }
-  }
-}
-
-fn Board.piece_for(self, tile: Tile, screen: Screen, base: Size, change: Change) -> Piece {
-  slot = tile.on(screen)
-  if tile.is_pinned { return Piece { rect: slot.rect, stance: :pinned } }
-
-  stance: Stance = if change.position is not none {
-    if change.is_guess { :guessed } else { :moved }
-  } else if change.extent is not none and not change.is_guess {
-    :resized
-  } else if @has_unseen_move(slot, base) {
-    :held
-  } else {
-    :loose
-  }
-
-  Piece { rect: change.applied_to(slot.rect, screen), stance }
-}
-
-// A move and a resize may each fit and not both together, so the result is shifted left to fit.
-pub fn Change.applied_to(self, rect: Rect, screen: Screen) -> Rect {
-  claim fits(result, screen)
-  claim if @extent is some(asked) {
-    result.h == asked.h and (asked.w > screen.columns or result.w == asked.w)
-  }
-
-  claim if @position is some(asked) {
-    result.y == asked.y and (asked.x + result.w > screen.columns or result.x == asked.x)
-  }
-
-  claim if @extent is none and fits(rect, screen) { result.w == rect.w and result.h == rect.h }
-  claim if @position is none {
-    result.y == rect.y and (rect.x + result.w > screen.columns or result.x == rect.x)
-  }
-
-  w = min(@extent?.w else rect.w, screen.columns)
-  x = min(@position?.x else rect.x, screen.columns - w)
-  Rect { x, y: @position?.y else rect.y, w, h: @extent?.h else rect.h }
-}
-
-// Records what was deliberate about a change, once the tile is in its new place. Being pushed only
-// takes an anchor along.
-fn Tile.noting(self, screen: Screen, change: Change, revision: Size) -> Tile {
-  if @is_pinned { return self }
-  var slot = @on(screen).reanchored()
-  if change.position is not none { slot.moved_in = revision }
-  if screen is not :wide {
-    if change.position is not none {
-      slot.adjustment = :anchored(slot.rect)
-    } else if change.extent is not none and slot.adjustment is :automatic {
-      slot.adjustment = :sized
-    }
-  }
-
-  @with_slot(screen, slot)
 }
 
 pub fn Board.close_all_gaps(edit self) {

@@ -1,0 +1,152 @@
+// How a board wraps a narrower screen, so that it follows the wide one.
+part of board
+
+// Forgets what was done by hand to a tile on a narrower screen, so that it can follow the wide one.
+pub fn Board.reset(edit self, screen: Screen, index: Size) {
+  require screen is not :wide and index < @tiles.size and not @tiles[index].is_pinned
+  claim only_screen_differs(old @tiles, @tiles, screen)
+  claim @tiles[index].on(screen).adjustment is :automatic and @tiles[index].on(screen).moved_in == 0
+  claim every other: Screen { keeps_set_order(old self, self, other) }
+  claim every id: Str {
+    was = (old @tiles)[index]
+    @tile(id)
+      == if id == was.id {
+        some(was.with_slot(screen, Slot { rect: was.on(screen).rect }))
+      } else {
+        (old self).tile(id)
+      }
+  }
+
+  @tiles[index] = @tiles[index].with_slot(screen, Slot { rect: @tiles[index].on(screen).rect })
+}
+
+// Lays a narrower screen out again, with the tiles in the wide layout's order and at its sizes,
+// apart from what was adjusted by hand. Only the `newcomers` may change sides of a hand-moved tile.
+pub fn Board.follow_wide(edit self, screen: Screen, newcomers: Set<TileId>) {
+  require screen is not :wide
+  claim only_rects_differ(old @tiles, @tiles, screen)
+  claim every i, tile in @tiles {
+    tile.is_pinned or is_in_step((old @tiles)[i], screen, tile.on(screen).rect)
+  }
+
+  claim keeps_each_tile(old self, self, screen)
+  claim keeps_sides(old self, self, screen, newcomers)
+  claim every id: Str { keeps_top_row(old self, self, screen, id) }
+  claim releases_only_exceptions(old self, self, screen, newcomers)
+
+  is_free = @tiles.map(tile => tile.is_pinned or tile.takes_new_place(screen, newcomers))
+  held = @order(screen).pairs().filter(pair => not is_free[pair.upper] and not is_free[pair.lower])
+  rects = @wrapped(screen, newcomers, held)
+  @set_wrapped(screen, newcomers, rects)
+  prove every pair in held {
+    (a, b) = ((old @tiles)[pair.upper].id, (old @tiles)[pair.lower].id)
+    (old self).has_set_above(a, b, screen)
+      and if crowds(old @tiles, rects, screen, pair) { is_crowded(old self, self, screen, a, b) }
+  }
+}
+
+// Returns a narrower screen's new layout, in which none of these pairs is reversed.
+fn Board.wrapped(self, screen: Screen, newcomers: Set<TileId>, pairs: [Pair]) -> List<Rect> {
+  proved require screen is not :wide and is_in_order(@tiles, screen, pairs)
+  proved require every pair in pairs {
+    not may_change_sides(@tiles[pair.upper], screen, newcomers)
+      and not may_change_sides(@tiles[pair.lower], screen, newcomers)
+  }
+
+  claim result.size == @tiles.size and all_apart(result)
+  claim every i, tile in @tiles {
+    fits(result[i], screen)
+      and if tile.is_pinned {
+        result[i] == tile.on(screen).rect
+      } else {
+        is_in_step(tile, screen, result[i])
+      }
+  }
+
+  claim every pair in pairs { not is_above(result[pair.lower], result[pair.upper]) }
+  claim every i, tile in @tiles {
+    if is_hand_moved(tile, screen) and tile.on(screen).rect.y == 0 {
+      result[i].y == 0
+        or any pair in pairs { pair.lower == i and crowds(@tiles, result, screen, pair) }
+    }
+  }
+
+  claim (any pair in pairs { crowds(@tiles, result, screen, pair) }) or every i, upper in @tiles {
+    every j, lower in @tiles {
+      if (is_hand_moved(upper, screen) or is_hand_moved(lower, screen))
+          and not may_change_sides(upper, screen, newcomers)
+          and not may_change_sides(lower, screen, newcomers)
+          and is_above(upper.on(screen).rect, lower.on(screen).rect) {
+        not is_above(result[j], result[i])
+      }
+    }
+  }
+
+  items = @tiles.map(tile => tile.item_to_flow(screen, newcomers.has(tile.id)))
+  wide_order = grid.reading_order(@rects(:wide))
+  hand_order.wrap(
+    items,
+    wide_order,
+    screen.columns,
+    pairs,
+    i => @anchor_row(@tiles[i].on(screen), screen),
+  )
+}
+
+// Moves the tiles, and releases the pairs that the two exceptions cover.
+fn Board.set_wrapped(edit self, screen: Screen, newcomers: Set<TileId>, rects: [Rect]) {
+  proved require screen is not :wide and rects.size == @tiles.size and all_apart(rects)
+  proved require every i, tile in @tiles {
+    fits(rects[i], screen) and if tile.is_pinned { rects[i] == tile.on(screen).rect }
+  }
+
+  proved require every pair in @order(screen).pairs() {
+    may_change_sides(@tiles[pair.upper], screen, newcomers)
+      or may_change_sides(@tiles[pair.lower], screen, newcomers)
+      or not is_above(rects[pair.lower], rects[pair.upper])
+  }
+
+  claim only_rects_differ(old @tiles, @tiles, screen)
+  claim every i, tile in @tiles { tile.on(screen).rect == rects[i] }
+  claim releases_only_exceptions(old self, self, screen, newcomers)
+
+  is_new = @tiles.map(tile => tile.takes_new_place(screen, newcomers))
+  var order = copy @order(screen)
+  order.retain(pair => not (is_new[pair.upper] or is_new[pair.lower] or pair.is_reversed(rects)))
+  @set_order(screen, order)
+  @set_rects(screen, rects)
+  proof pairs_by_id(old self, screen)
+  proof pairs_by_id(self, screen)
+  prove every other: Screen {
+    if other != screen { keeps_set_order(old self, self, other) }
+  } by {
+    same_pairs(old self, self, other)
+  }
+}
+
+fn Tile.takes_new_place(self, screen: Screen, newcomers: Set<TileId>) -> Bool {
+  newcomers.has(@id) and @on(screen).adjustment is not :anchored(_)
+}
+
+fn Tile.item_to_flow(self, screen: Screen, is_newcomer: Bool) -> Item {
+  Slot { rect: now, adjustment, .. } = @on(screen)
+  is_hand_moved = adjustment is :anchored(_)
+  is_fixed = @is_pinned or (is_hand_moved and now.y == 0)
+  rect = match adjustment {
+    _ if is_fixed => now
+    :automatic => Rect { x: 0, y: 0, w: min(@wide.rect.w, screen.columns), h: @wide.rect.h }
+    :sized => now
+    :anchored(anchor) => now.at_row(max(now.y, anchor.y))
+  }
+
+  keeps_side = is_hand_moved or not (@is_pinned or is_newcomer)
+  Item { rect, was: if keeps_side { now } else { none }, is_hand_moved, is_fixed }
+}
+
+// Returns the row that a hand-moved tile returns to. It stays under any pinned tile that it's
+// under.
+fn Board.anchor_row(self, slot: Slot, screen: Screen) -> Size {
+  :anchored(anchor) = slot.adjustment else return slot.rect.y
+  pins = @tiles.filter_map(tile => if tile.is_pinned { some(tile.on(screen).rect) } else { none })
+  max(anchor.y, grid.ceiling(pins, slot.rect))
+}
