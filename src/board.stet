@@ -365,48 +365,3 @@ fn Board.set_rects(edit self, screen: Screen, rects: [Rect]) {
     @tiles[i].with_slot(screen, Slot { ..@tiles[i].on(screen), rect: rects[i] })
   })
 }
-
-// A tile, as a client is shown it on one screen.
-pub data Placement is Json {
-  id: TileId,
-  title: Title,
-  x: Column,
-  y: Size,
-  w: Width,
-  h: Height,
-  pinned: Bool,
-  manual: Bool,
-}
-
-pub fn Placement.rect(self) -> Rect { Rect { x: @x, y: @y, w: @w, h: @h } }
-
-// The layout has each tile once, just as it is on that screen.
-pub spec fn shows(layout: [Placement], tiles: [Tile], screen: Screen) -> Bool {
-  layout.size == tiles.size and every i, tile in tiles {
-    (shown, slot) = (layout[i], tile.on(screen))
-    shown.id == tile.id
-      and shown.title == tile.title
-      and Rect { x: shown.x, y: shown.y, w: shown.w, h: shown.h } == slot.rect
-      and shown.pinned == tile.is_pinned
-      and shown.manual == (slot.adjustment is :sized | :anchored(_))
-  }
-}
-
-pub fn Board.layout(self, screen: Screen) -> List<Placement> {
-  claim shows(result, @tiles, screen)
-  claim result.size == @tiles.size
-  claim every i, shown in result {
-    shown.id == @tiles[i].id and shown.rect() == @tiles[i].on(screen).rect
-  }
-
-  claim every i, a in result {
-    fits(a.rect(), screen)
-      and every j, b in result { i == j or (a.id != b.id and apart(a.rect(), b.rect())) }
-  }
-
-  @tiles.map(tile => {
-    Rect { x, y, w, h } = tile.on(screen).rect
-    manual = tile.on(screen).adjustment is not :automatic
-    Placement { id: tile.id, title: tile.title, x, y, w, h, pinned: tile.is_pinned, manual }
-  })
-}

@@ -7,7 +7,7 @@ import server/private_rows { Private }
 import server/verbs { Verbs }
 import ./access { Member }
 import ./board {
-  Board, Change, Extent, Placement, Position, Screen, TileId, Title, max_tiles, pinned_are_kept,
+  Board, Change, Extent, Position, Screen, TileId, Title, max_tiles, pinned_are_kept,
 }
 import ./grid { Column, Height, Rect, Width }
 import ./history { Effect, Entry, Standing }
@@ -15,7 +15,7 @@ import ./intent { Seen }
 import ./merge { Edit, NewTile, Outcome, Skipped, Step }
 import ./state { State, database }
 import ./undo { Undo }
-import ./view { View }
+import ./view { Placement, View }
 
 pub fn add_routes(edit router: http.Router<Text>) {
   router.with(http.Options { max_body: 2 << 20, cpu: 1s }, group => {
@@ -121,7 +121,7 @@ fn outside_grid() -> error.Error {
   error.new(422, "That is outside the screen's columns.", code: "outside_grid")
 }
 
-// A tile as `board.Placement` shows it, so that a client can send back what it was given.
+// A tile as `view.Placement` shows it, so that a client can send back what it was given.
 data SentTile {
   id: TileId,
   title: Title? = none,
@@ -157,7 +157,7 @@ fn post_layout(caller: SignedIn<Text>, request: Request, id: Str, body: LayoutBo
   }
 
   current = database.read(request, state => {
-    access.reader_of(state, caller, id).board(state).layout(body.screen)
+    view.placements(access.reader_of(state, caller, id).board(state), body.screen)
   })
 
   before = checked_layout(body.before, body.screen, current)

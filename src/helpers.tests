@@ -1,9 +1,10 @@
 // What the tests of layouts share.
 import random
-import ./board { Board, Change, Extent, Placement, Position, Screen, Tile, TileId }
+import ./board { Board, Change, Extent, Position, Screen, Tile, TileId }
 import ./grid { Column, Height, Rect, Width }
 import ./intent { Seen }
 import ./merge { NewTile, Step }
+import ./view { Placement, placements }
 
 pub fn rect(x: Column, y: Size, w: Width, h: Height) -> Rect { Rect { x, y, w, h } }
 
@@ -11,7 +12,7 @@ pub fn rect(x: Column, y: Size, w: Width, h: Height) -> Rect { Rect { x, y, w, h
 // first letter of its id.
 pub fn picture(board: Board, screen: Screen = :wide) -> Text {
   var rows = List<List<u8>>()
-  for tile in board.layout(screen) {
+  for tile in placements(board, screen) {
     rows.grow_to(tile.y + tile.h, List.filled(screen.columns, u8('.')))
     for y in tile.y..tile.y + tile.h {
       for x in tile.x..tile.x + tile.w { rows[y][x] = tile.id[0] }
@@ -23,12 +24,12 @@ pub fn picture(board: Board, screen: Screen = :wide) -> Text {
 
 // Lists a screen's tiles in reading order, each with its row, and a star if it's manual.
 pub fn rows(board: Board, screen: Screen = :wide) -> Text {
-  tiles = board.layout(screen).sorted_by(tile => (tile.y, tile.x))
+  tiles = placements(board, screen).sorted_by(tile => (tile.y, tile.x))
   tiles.map(tile => "{tile.id}{tile.y}{if tile.manual { "*" } else { "" }}").join(" ")
 }
 
 pub fn seen_on(board: Board, screen: Screen) -> List<Seen> {
-  board.layout(screen).map(tile => {
+  placements(board, screen).map(tile => {
     Seen { id: tile.id, title: tile.title, rect: tile.rect(), is_pinned: tile.pinned }
   })
 }
@@ -42,14 +43,14 @@ pub fn order_on(board: Board, screen: Screen) -> List<(Text, Text)> {
 // Every screen shows the same tiles, titles aside, and has the same set order.
 pub fn has_same_places(a: Board, b: Board) -> Bool {
   Screen.all.all(screen => {
-    a.layout(screen).map(tile => Placement { ..tile, title: "" })
-        == b.layout(screen).map(tile => Placement { ..tile, title: "" })
+    placements(a, screen).map(tile => Placement { ..tile, title: "" })
+        == placements(b, screen).map(tile => Placement { ..tile, title: "" })
       and (screen is :wide or order_on(a, screen) == order_on(b, screen))
   })
 }
 
 pub fn has_same_places_and_titles(a: Board, b: Board) -> Bool {
-  has_same_places(a, b) and a.layout(:wide) == b.layout(:wide)
+  has_same_places(a, b) and placements(a, :wide) == placements(b, :wide)
 }
 
 // Nor do the records that no layout shows differ: the anchors, and when each tile was added and
@@ -96,7 +97,7 @@ pub fn cells(rect: Rect) -> Set<(Int, Int)> {
 }
 
 pub fn expect_tidy(board: Board, screen: Screen, live: Set<Text>) {
-  layout = board.layout(screen)
+  layout = placements(board, screen)
   expect layout.size == live.size and Set.of(layout.map(tile => Text(tile.id))) == live
 
   var taken = Set<(Int, Int)>()

@@ -5,6 +5,7 @@ import ./helpers {
 }
 import ./order_model { OrderModel }
 import ./timeline { Timeline, four_tiles }
+import ./view { placements }
 
 fn guessed(id: TileId, x: Column, y: Size) -> Step {
   :place([(id, Change { position: Position { x, y }, is_guess: true })])
@@ -164,7 +165,7 @@ test "a tile that's resized on a narrower screen keeps that size, and follows th
 test "a tile that was only pushed on a narrower screen still follows the wide one" {
   var line = four_tiles()
   line.send([moved("d", 0, 0)], :narrow)
-  expect line.board.layout(:narrow).map(tile => tile.manual) == [false, false, false, true]
+  expect placements(line.board, :narrow).map(tile => tile.manual) == [false, false, false, true]
   line.send([moved("c", 0, 0), added("e", 12)])
   expect picture(line.board, :narrow) == "dd/cc/bb/aa/ee"
 }
@@ -482,7 +483,7 @@ test "an edit does the same to every screen with or without its retitles" (round
 
 // Returns a screen's ids in reading order.
 fn ids_on(board: Board, screen: Screen) -> List<Text> {
-  board.layout(screen).sorted_by(tile => (tile.y, tile.x)).map(tile => Text(tile.id))
+  placements(board, screen).sorted_by(tile => (tile.y, tile.x)).map(tile => Text(tile.id))
 }
 
 // README.md's rule, for a screen that's one stack. `rank` gives each tile's place in the wide
@@ -525,7 +526,7 @@ test "a stack follows the wide order wherever the hand order lets it" (turns: Li
     if turn.deed is :remove | :reset { _ = by_hand.swap_remove(id) }
     if screen is :narrow and turn.deed is not :reset {
       by_hand.add(id)
-    } else if screen is :narrow or line.board.layout(:wide) != before.layout(:wide) {
+    } else if screen is :narrow or placements(line.board, :wide) != placements(before, :wide) {
       wide = ids_on(line.board, :wide)
       stack = ids_on(before, :narrow).filter(each => wide.has(each))
       is_newcomer = turn.deed is :add | :move | :reset and not by_hand.has(id)

@@ -7,6 +7,7 @@ import ./helpers {
   added, drawn_step, expect_order_kept, expect_tidy, is_anchored, order_on, stacked,
 }
 import ./merge { Edit, Skipped }
+import ./view { placements }
 
 // Each narrower screen's pairs of tiles whose order is set, with the upper one first.
 pub data OrderModel { pairs: Map<Screen, Set<(Text, Text)>> }
@@ -47,7 +48,7 @@ fn effect_of(before: Board, given: Edit) -> Effect {
 }
 
 fn places_on_wide(board: Board) -> Map<Text, Rect> {
-  Map.of(board.layout(:wide), tile => (Text(tile.id), tile.rect()))
+  Map.of(placements(board, :wide), tile => (Text(tile.id), tile.rect()))
 }
 
 // Merges an edit, and checks what it does to the order.

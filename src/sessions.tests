@@ -6,6 +6,7 @@ import ./helpers { added, columns_of, expect_order_kept, expect_tidy, moved, res
 import ./intent { Seen }
 import ./merge { Edit, NewTile, Skipped, Step }
 import ./order_model { OrderModel }
+import ./view { placements }
 
 type Key = Int where 0 <= it <= 6
 type Small = Int where 0 <= it <= 7
@@ -105,7 +106,7 @@ fn Model.change(edit self, id: TileId, change: Change, columns: Int) {
 fn model_of(before: Board, given: Edit) -> Model {
   columns = given.screen.columns
   var model = Model {
-    tiles: Map.of(before.layout(given.screen), tile => {
+    tiles: Map.of(placements(before, given.screen), tile => {
       (Text(tile.id), Expected { title: tile.title, x: tile.x, w: tile.w, h: tile.h })
     }),
   }
@@ -142,8 +143,8 @@ fn model_of(before: Board, given: Edit) -> Model {
 fn expect_same_tiles(before: Board, after: Board, model: Model) {
   for screen in Screen.all {
     expect_tidy(after, screen, Set.of(model.tiles.keys()))
-    for tile in after.layout(screen) {
-      was = before.layout(screen)
+    for tile in placements(after, screen) {
+      was = placements(before, screen)
         .first_where(shown => shown.id == tile.id and shown.pinned)
         .map(shown => copy shown)
       expect tile.title == model.tiles[tile.id].title and tile.pinned == (was is not none)
