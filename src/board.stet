@@ -3,6 +3,7 @@
 // This file has the types, and adds, removes, retitles and pins tiles. Each other job has a part.
 part placing, wrapping, restore, board_terms, board_lemmas
 
+import bytes { Bytes }
 import json { Json }
 import server/store
 import ./arrange { Piece, Stance }
@@ -31,9 +32,11 @@ pub type Title = Text where it.char_count() <= 200
 pub type Adjustment =
   | automatic
   | sized  // It keeps its size, and still follows the wide layout's order.
-  // It was moved by hand to this place, and keeps its column, its size and its order among the
-  // other tiles. It may go lower to do so. If it has risen, it returns when the gap fills.
-  | anchored(Rect)
+  // It keeps its column, its size and its order among the other tiles, and may go lower to do so.
+  // This is its anchor, the place where it was put. If it has risen, it returns when the gap fills.
+  | hand_moved(Rect)
+
+pub Adjustment is Bytes { hand_moved as "anchored" }  // That's its name in the saved data.
 
 // A tile's place on one screen.
 pub data Slot {
@@ -41,6 +44,8 @@ pub data Slot {
   moved_in: Size = 0,  // The last revision in which someone deliberately moved it.
   adjustment: Adjustment = :automatic,
 }
+
+pub fn Slot.is_hand_moved(self) -> Bool { @adjustment is :hand_moved(_) }
 
 pub data Tile {
   id: TileId,
@@ -145,8 +150,7 @@ pub fn Board.ordered_pairs(self, screen: Screen) -> List<Pair> {
   }
 
   if @order(screen) is :recorded(pairs) { return pairs }
-  is_anchored = @tiles.map(tile => tile.on(screen).adjustment is :anchored(_))
-  hand_order.stacked_pairs(@rects(screen), is_anchored)
+  hand_order.stacked_pairs(@rects(screen), @tiles.map(tile => tile.on(screen).is_hand_moved()))
 }
 
 // What follows, up to the next call, belongs to a new revision.
@@ -278,19 +282,19 @@ pub fn Board.pin(edit self, index: Size) {
 
   claim every screen: Screen { keeps_set_order(old self, self, screen) }
 
-  // The new pin may be on a place that an anchored tile has risen from.
+  // The new pin may be on a place that a hand-moved tile has risen from.
   @tiles = @tiles.map(tile => if tile.is_pinned {
     tile
   } else {
-    Tile { ..tile, medium: tile.medium.reanchored(), narrow: tile.narrow.reanchored() }
+    Tile { ..tile, medium: tile.medium.with_anchor_here(), narrow: tile.narrow.with_anchor_here() }
   })
 
   @tiles[index].is_pinned = true
 }
 
 // Moves the anchor, if there is one, to where the tile is now.
-fn Slot.reanchored(self) -> Slot {
-  if @adjustment is :anchored(_) { Slot { ..self, adjustment: :anchored(@rect) } } else { self }
+fn Slot.with_anchor_here(self) -> Slot {
+  if @is_hand_moved() { Slot { ..self, adjustment: :hand_moved(@rect) } } else { self }
 }
 
 pub fn Board.unpin(edit self, index: Size) {
@@ -305,8 +309,8 @@ pub fn Board.unpin(edit self, index: Size) {
     released = Tile {
       ..was,
       is_pinned: false,
-      medium: was.medium.reanchored(),
-      narrow: was.narrow.reanchored(),
+      medium: was.medium.with_anchor_here(),
+      narrow: was.narrow.with_anchor_here(),
     }
 
     has_only_risen(if i == index { released } else { was }, @tiles[i])
@@ -318,8 +322,8 @@ pub fn Board.unpin(edit self, index: Size) {
   @tiles[index] = Tile {
     ..tile,
     is_pinned: false,
-    medium: tile.medium.reanchored(),
-    narrow: tile.narrow.reanchored(),
+    medium: tile.medium.with_anchor_here(),
+    narrow: tile.narrow.with_anchor_here(),
   }
 
   @close_all_gaps()

@@ -21,7 +21,7 @@ pub spec fn is_sound(tiles: [Tile], screen: Screen) -> Bool {
 
 pub spec fn fits(rect: Rect, screen: Screen) -> Bool { rect.x + rect.w <= screen.columns }
 
-// Each anchored tile could return to its anchor, since no pin or other anchor is in the way.
+// Each hand-moved tile could return to its anchor, since no pin or other anchor is in the way.
 spec fn anchors_are_sound(tiles: [Tile], screen: Screen) -> Bool {
   every i in 0..tiles.size {
     if reserved(tiles[i], screen) is some(place) {
@@ -36,7 +36,7 @@ spec fn reserved(tile: Tile, screen: Screen) -> Rect? {
   slot = tile.on(screen)
   if tile.is_pinned {
     slot.rect
-  } else if slot.adjustment is :anchored(anchor) {
+  } else if slot.adjustment is :hand_moved(anchor) {
     anchor
   } else {
     none
@@ -60,7 +60,7 @@ pub spec fn is_in_order(tiles: [Tile], screen: Screen, pairs: [Pair]) -> Bool {
 pub spec fn pinned(tiles: [Tile]) -> [Tile] { tiles.filter(tile => tile.is_pinned) }
 
 pub spec fn is_hand_moved(tile: Tile, screen: Screen) -> Bool {
-  tile.on(screen).adjustment is :anchored(_)
+  tile.on(screen).adjustment is :hand_moved(_)
 }
 
 // Claims that span several operations find a tile by its id, since a removal shifts the indexes.
@@ -164,7 +164,7 @@ pub spec fn only_row_differs(before: Slot, after: Slot) -> Bool {
   same_but_row(before.rect, after.rect)
     and after.moved_in == before.moved_in
     and match before.adjustment {
-      :anchored(_) => after.adjustment is :anchored(_)
+      :hand_moved(_) => after.adjustment is :hand_moved(_)
       else => after.adjustment == before.adjustment
     }
 }
@@ -234,7 +234,7 @@ pub spec fn is_in_step(tile: Tile, screen: Screen, rect: Rect) -> Bool {
   match slot.adjustment {
     :automatic => rect.w == min(tile.wide.rect.w, screen.columns) and rect.h == tile.wide.rect.h
     :sized => rect.w == slot.rect.w and rect.h == slot.rect.h
-    :anchored(_) => same_but_row(rect, slot.rect)
+    :hand_moved(_) => same_but_row(rect, slot.rect)
   }
 }
 
@@ -245,7 +245,7 @@ pub spec fn is_still_as_adjusted(was: Slot, now: Slot, screen: Screen) -> Bool {
     _ if screen is :wide => same_but_row(from, to) and to.y <= from.y
     :automatic => true
     :sized => to.w == from.w and to.h == from.h
-    :anchored(_) => same_but_row(from, to)
+    :hand_moved(_) => same_but_row(from, to)
   }
 }
 
@@ -263,12 +263,14 @@ pub spec fn keeps_each_tile(before: Board, after: Board, screen: Screen) -> Bool
   }
 }
 
-pub spec fn takes_new_place(tile: Tile, screen: Screen, newcomers: Set<TileId>) -> Bool {
+// The `newcomers` are the tiles that a wrap is told may take a new place. merge_terms.stet says
+// which those are, for a whole edit.
+spec fn wrap_places_anew(tile: Tile, screen: Screen, newcomers: Set<TileId>) -> Bool {
   newcomers.has(tile.id) and not is_hand_moved(tile, screen)
 }
 
-pub spec fn may_change_sides(tile: Tile, screen: Screen, newcomers: Set<TileId>) -> Bool {
-  tile.is_pinned or takes_new_place(tile, screen, newcomers)
+spec fn wrap_may_reorder(tile: Tile, screen: Screen, newcomers: Set<TileId>) -> Bool {
+  tile.is_pinned or wrap_places_anew(tile, screen, newcomers)
 }
 
 // No tile that was above a hand-moved one is now below it, nor the other way round, unless that
@@ -284,8 +286,8 @@ pub spec fn keeps_sides(
       if before.tile(a) is some(upper)
           and before.tile(b) is some(lower)
           and (is_hand_moved(upper, screen) or is_hand_moved(lower, screen))
-          and not may_change_sides(upper, screen, newcomers)
-          and not may_change_sides(lower, screen, newcomers)
+          and not wrap_may_reorder(upper, screen, newcomers)
+          and not wrap_may_reorder(lower, screen, newcomers)
           and before.has_above(a, b, screen) {
         not after.has_above(b, a, screen) or has_crowded_pair(before, after, screen)
       }
@@ -317,8 +319,8 @@ pub spec fn releases_only_exceptions(
         lasts = before.has_set_above(a, b, screen)
           and before.tile(a) is some(upper)
           and before.tile(b) is some(lower)
-          and not takes_new_place(upper, screen, newcomers)
-          and not takes_new_place(lower, screen, newcomers)
+          and not wrap_places_anew(upper, screen, newcomers)
+          and not wrap_places_anew(lower, screen, newcomers)
           and not ((upper.is_pinned or lower.is_pinned) and after.has_above(b, a, screen))
         after.is_set_as_it_stands(screen) or after.has_set_above(a, b, screen) == lasts
       }
@@ -384,7 +386,7 @@ pub spec fn keeps_choices(was: Slot, now: Slot, screen: Screen) -> Bool {
     _ if screen is :wide => same_but_row(was.rect, now.rect)
     :automatic => now.adjustment is :automatic
     :sized => now.adjustment is :sized and now.rect.w == was.rect.w and now.rect.h == was.rect.h
-    :anchored(_) => now.adjustment is :anchored(_) and same_but_row(was.rect, now.rect)
+    :hand_moved(_) => now.adjustment is :hand_moved(_) and same_but_row(was.rect, now.rect)
   }
 }
 

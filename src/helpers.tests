@@ -113,8 +113,8 @@ pub fn expect_tidy(board: Board, screen: Screen, live: Set<Text>) {
   }
 }
 
-pub fn is_anchored(tile: Tile, screen: Screen) -> Bool {
-  tile.on(screen).adjustment is :anchored(_)
+pub fn is_hand_moved(tile: Tile, screen: Screen) -> Bool {
+  tile.on(screen).adjustment is :hand_moved(_)
 }
 
 pub fn columns_of(rect: Rect) -> Set<Int> { Set.of(cells(rect).map(((x, _)) => x)) }
@@ -130,7 +130,7 @@ pub fn stacked(board: Board, screen: Screen) -> Set<(Text, Text)> {
   var pairs = Set<(Text, Text)>()
   for a in board.tiles {
     for b in board.tiles {
-      if (is_anchored(a, screen) or is_anchored(b, screen)) and is_above(a, b, screen) == true {
+      if (is_hand_moved(a, screen) or is_hand_moved(b, screen)) and is_above(a, b, screen) == true {
         pairs.add((Text(a.id), Text(b.id)))
       }
     }
@@ -178,12 +178,12 @@ pub fn expect_order_kept(
       ((upper, lower)) => widened.has(upper) or widened.has(lower) or given_back.has((upper, lower))
     )
   for (was, now) in survivors {
-    if not is_anchored(was, screen) or (exempt.has(was.id) and not is_anchored(now, screen)) {
+    if not is_hand_moved(was, screen) or (exempt.has(was.id) and not is_hand_moved(now, screen)) {
       continue
     }
 
     (from, to) = (was.on(screen).rect, now.on(screen).rect)
-    expect is_anchored(now, screen) and to.at_row(0) == from.at_row(0)
+    expect is_hand_moved(now, screen) and to.at_row(0) == from.at_row(0)
     if from.y == 0 {
       expect to.y == 0 or crowded.any(pair => {
         pair.1 == was.id and (given_back.has(pair) or stacked(after, screen).has(pair))
@@ -196,7 +196,7 @@ pub fn expect_order_kept(
       }
 
       if now.is_pinned or other_now.is_pinned { continue }
-      if exempt.has(other_was.id) and not is_anchored(other_now, screen) { continue }
+      if exempt.has(other_was.id) and not is_hand_moved(other_now, screen) { continue }
       was_above = is_above(other_was, was, screen) else continue
       if (is_above(other_now, now, screen) else continue) == was_above { continue }
       (upper, lower) = if was_above { (now.id, other_now.id) } else { (other_now.id, now.id) }

@@ -212,7 +212,7 @@ test "a retitle doesn't wrap a screen again" {
 
 // Hand-moved tiles.
 
-test "an anchored tile rises into a gap, and returns when the gap fills" {
+test "a hand-moved tile rises into a gap, and returns when the gap fills" {
   var line = four_tiles()
   line.send([moved("a", 0, 2)], :narrow)
   line.send([:remove("b")])
@@ -229,7 +229,7 @@ test "an anchored tile rises into a gap, and returns when the gap fills" {
 }
 
 // An unchanged layout is sent as `:place([])`.
-test "an edit that moves nothing doesn't stop an anchored tile from returning" {
+test "an edit that moves nothing doesn't stop a hand-moved tile from returning" {
   var line = six_tiles()
   line.send([moved("f", 3, 2)], :medium)
   line.send([:remove("d"), :remove("e")])
@@ -240,14 +240,14 @@ test "an edit that moves nothing doesn't stop an anchored tile from returning" {
   expect picture(line.board, :medium) == "aaabbb/aaaccc/...fff"
 }
 
-test "tiles that were beside an anchored one go around it, and don't push it down" {
+test "tiles that were beside a hand-moved one go around it, and don't push it down" {
   var line = six_tiles()
   line.send([:remove("d"), guessed("e", 3, 0), resized("a", 3, 3)])
   expect picture(line.board) == "aaaeeeccc.../aaabbb....../aaafff......"
   expect picture(line.board, :medium) == "aaaeee/aaafff/aaaccc/bbb..."
 }
 
-test "a move on wide takes a tile past an anchored one, but a guess or a skipped step doesn't" {
+test "a move on wide takes a tile past a hand-moved one, but a guess or a skipped step doesn't" {
   for (step, narrow) in [
     (moved("c", 0, 0), "cc/bb/aa/dd"),
     (guessed("c", 0, 0), "bb/aa/cc/dd"),
@@ -270,7 +270,7 @@ test "a move that leaves wide as it was releases no pair, though its edit also r
   expect helpers.order_on(line.board, :narrow).has(("d", "a"))
 }
 
-test "a pin on the place that an anchored tile rose from doesn't send that tile under it" {
+test "a pin on the place that a hand-moved tile rose from doesn't send that tile under it" {
   var line = four_tiles()
   line.send([moved("a", 0, 2)], :narrow)
   line.send([:remove("b")])
@@ -279,7 +279,7 @@ test "a pin on the place that an anchored tile rose from doesn't send that tile 
   expect picture(line.board, :narrow) == "cc/aa/dd/ee"
 }
 
-test "an unpinned tile stays on its side of an anchored one" {
+test "an unpinned tile stays on its side of a hand-moved one" {
   var line = four_tiles()
   line.send([moved("a", 0, 1)], :narrow)
   line.toggle_pin("c")
@@ -289,7 +289,7 @@ test "an unpinned tile stays on its side of an anchored one" {
   expect picture(line.board, :narrow) == "bb/bb/cc/aa/dd"
 }
 
-test "no tile passes a pin for want of the room that an anchored tile has risen from" {
+test "no tile passes a pin for want of the room that a hand-moved tile has risen from" {
   var line = four_tiles()
   line.send([resized("b", 6, 3)])
   line.send([moved("a", 0, 3)], :narrow)

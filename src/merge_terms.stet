@@ -274,14 +274,14 @@ spec fn unseen_move(before: Board, given: Edit, steps: [Step], id: Str) -> Slot?
 }
 
 // Such a tile keeps its column and size, and still counts as moved. On a narrower screen, every
-// move has anchored its tile.
+// moved tile is marked as hand-moved.
 spec fn keeps_unseen_moves(before: Board, after: Board, given: Edit, steps: [Step]) -> Bool {
   every id: Str {
     if unseen_move(before, given, steps, id) is some(was) {
-      is_anchored = given.screen is :wide or was.adjustment is :anchored(_)
+      is_marked = given.screen is :wide or was.adjustment is :hand_moved(_)
       after.tile(id) is some(now)
         and now.on(given.screen).moved_in == was.moved_in
-        and (not is_anchored or only_row_differs(was, now.on(given.screen)))
+        and (not is_marked or only_row_differs(was, now.on(given.screen)))
     }
   }
 }
@@ -388,7 +388,7 @@ spec fn is_as_asked(slot: Slot, change: Change, screen: Screen, revision: Int) -
     and (change.position is not some(position)
       or (slot.rect.x == min(position.x, screen.columns - slot.rect.w)
         and slot.moved_in == revision
-        and (screen is :wide or slot.adjustment is :anchored(_))))
+        and (screen is :wide or slot.adjustment is :hand_moved(_))))
 }
 
 // Each tile that the editor may change ends up as they last asked. Of a guess, that is its size.
@@ -451,8 +451,8 @@ spec fn changes_only_pin(before: [Tile], after: [Tile], index: Int, is_pinned: B
 // Like `is_still_as_adjusted`, but an anchor may have been set to where its tile was.
 spec fn keeps_mark(was: Slot, now: Slot, screen: Screen) -> Bool {
   is_still_as_adjusted(was, now, screen)
-    or (was.adjustment is :anchored(_)
-      and is_still_as_adjusted(Slot { ..was, adjustment: :anchored(was.rect) }, now, screen))
+    or (was.adjustment is :hand_moved(_)
+      and is_still_as_adjusted(Slot { ..was, adjustment: :hand_moved(was.rect) }, now, screen))
 }
 
 // A pin or an unpin keeps the order as an edit of another screen does, for the tiles that aren't

@@ -4,7 +4,7 @@ import random
 import ./board { Board, Screen }
 import ./grid { Rect }
 import ./helpers {
-  added, drawn_step, expect_order_kept, expect_tidy, is_anchored, order_on, stacked,
+  added, drawn_step, expect_order_kept, expect_tidy, is_hand_moved, order_on, stacked,
 }
 import ./merge { Edit, Skipped }
 import ./view { placements }
@@ -88,7 +88,7 @@ fn follow(
 ) {
   var staying = Set<Text>(), pinned = Set<Text>()
   for tile in after.tiles {
-    takes_new_place = newcomers.has(tile.id) and not is_anchored(tile, screen)
+    takes_new_place = newcomers.has(tile.id) and not is_hand_moved(tile, screen)
     if tile.added_in <= before.revision and not takes_new_place { staying.add(tile.id) }
     if tile.is_pinned { pinned.add(tile.id) }
   }

@@ -100,12 +100,12 @@ pub fn Board.place(edit self, screen: Screen, base: Size, changes: [Change]) {
     }
   }
 
-  // On a narrower screen, a move anchors its tile where it lands.
+  // On a narrower screen, a tile that's moved is hand-moved, with its anchor where it lands.
   claim every i, tile in @tiles {
     if screen is not :wide
         and changes[i].certain_part().position is not none
         and not tile.is_pinned {
-      tile.on(screen).adjustment == :anchored(tile.on(screen).rect)
+      tile.on(screen).adjustment == :hand_moved(tile.on(screen).rect)
     }
   }
 
@@ -116,7 +116,7 @@ pub fn Board.place(edit self, screen: Screen, base: Size, changes: [Change]) {
       (changes[i].extent is none or @tiles[i].on(screen).adjustment is not :automatic)
         and (changes[i].position is none
           or not is_accepted
-          or @tiles[i].on(screen).adjustment is :anchored(_))
+          or @tiles[i].on(screen).adjustment is :hand_moved(_))
     }
   }
 
@@ -190,11 +190,11 @@ fn Board.piece_for(self, tile: Tile, screen: Screen, base: Size, change: Change)
 // takes an anchor along.
 fn Tile.noting(self, screen: Screen, change: Change, revision: Size) -> Tile {
   if @is_pinned { return self }
-  var slot = @on(screen).reanchored()
+  var slot = @on(screen).with_anchor_here()
   if change.position is not none { slot.moved_in = revision }
   if screen is not :wide {
     if change.position is not none {
-      slot.adjustment = :anchored(slot.rect)
+      slot.adjustment = :hand_moved(slot.rect)
     } else if change.extent is not none and slot.adjustment is :automatic {
       slot.adjustment = :sized
     }

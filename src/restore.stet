@@ -65,10 +65,7 @@ fn Tile.dated(self, added_in: Size, moved_in: fn(Screen) -> Size) -> Tile {
 
 // A tile that follows wide doesn't count as moved.
 fn Slot.dated(self, screen: Screen, moved_in: Size) -> Slot {
-  Slot {
-    ..self,
-    moved_in: if screen is :wide or @adjustment is :anchored(_) { moved_in } else { 0 },
-  }
+  Slot { ..self, moved_in: if screen is :wide or @is_hand_moved() { moved_in } else { 0 } }
 }
 
 // Adds a removed tile again, at the bottom of each screen.
@@ -97,9 +94,7 @@ pub fn Wish.slot(self) -> Slot? {
   }
 }
 
-pub fn Wish.follows_wide(self) -> Bool {
-  @slot() is some(was) and was.adjustment is not :anchored(_)
-}
+pub fn Wish.follows_wide(self) -> Bool { @slot() is some(was) and not was.is_hand_moved() }
 
 // A size comes with its column, since a resize may have shifted the tile.
 fn Wish.applied_to(self, rect: Rect, screen: Screen) -> Rect {
@@ -128,7 +123,7 @@ fn Tile.granted(self, screen: Screen, wish: Wish, revision: Size) -> Tile {
     :place(was) => Slot { ..was, rect: now.rect }.dated(screen, revision)
   }
 
-  @with_slot(screen, slot.reanchored())
+  @with_slot(screen, slot.with_anchor_here())
 }
 
 // Grants a wish for each tile. They push others as usual, but go around the firm ones as around
@@ -252,7 +247,7 @@ pub fn Board.follow_wide_in_order(
   claim keeps_each_tile(old self, self, screen)
   claim releases_only_exceptions(old self, self, screen, newcomers)
 
-  is_free = @tiles.map(tile => tile.is_pinned or tile.takes_new_place(screen, newcomers))
+  is_free = @tiles.map(tile => tile.is_pinned or tile.is_placed_anew(screen, newcomers))
   held = @order(screen).pairs().filter(pair => not is_free[pair.upper] and not is_free[pair.lower])
   unpinned =
     released.filter(pair => not (@tiles[pair.upper].is_pinned or @tiles[pair.lower].is_pinned))
@@ -289,7 +284,7 @@ fn Tile.layer(self, screen: Screen, wish: Wish) -> Layer {
   if @is_pinned { return Layer { rect: now, was: now, rank: :pinned } }
   rank: Rank = if wish is not :stay {
     :put_back
-  } else if adjustment is :anchored(_) {
+  } else if adjustment is :hand_moved(_) {
     :hand_moved
   } else {
     :other

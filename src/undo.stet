@@ -311,7 +311,7 @@ fn put_back_on_narrower(
     invariant every j, was in (old board).tiles { asked[j] is not :stay or board.tiles[j] == was }
 
     if not wish.follows_wide() { continue }
-    if board.tiles[i].on(screen).adjustment is :anchored(_) { newcomers.add(board.tiles[i].id) }
+    if board.tiles[i].on(screen).is_hand_moved() { newcomers.add(board.tiles[i].id) }
     board.reset(screen, i)
   }
 
@@ -331,9 +331,7 @@ fn put_back_on_narrower(
     given.before_wrap(board.tiles[i], screen, asked[i], partners.has(board.tiles[i].id))
   })
 
-  is_new = board.tiles.map(
-    tile => newcomers.has(tile.id) and tile.on(screen).adjustment is not :anchored(_)
-  )
+  is_new = board.tiles.map(tile => newcomers.has(tile.id) and not tile.on(screen).is_hand_moved())
   others = board.ordered_pairs(screen).filter(pair => {
     not (places_either(wishes, pair) or is_new[pair.upper] or is_new[pair.lower])
   })
@@ -358,7 +356,7 @@ fn put_back_on_narrower(
 // had by hand, and if it's a partner, its old position.
 fn Undo.before_wrap(self, tile: Tile, screen: Screen, asked: Wish, is_partner: Bool) -> Wish {
   slot = asked.slot() else tile.on(screen)
-  if slot.adjustment is :anchored(_) { return asked }
+  if slot.is_hand_moved() { return asked }
 
   var change = Change { extent: Extent { w: slot.rect.w, h: slot.rect.h } }
   if is_partner and @earlier.find_same(tile.identity()) is some(index) {
@@ -383,7 +381,7 @@ fn Undo.earlier_pairs(
     tile = was.identity()
     has_new_place = @later.has(tile, :moved, screen)
       or @later.has(tile, :reset, screen)
-      or (@later.has(tile, :moved, :wide) and was.on(screen).adjustment is not :anchored(_))
+      or (@later.has(tile, :moved, :wide) and not was.on(screen).is_hand_moved())
     if has_new_place or is_left_out(was) { none } else { board.find_same(tile) }
   })
 
@@ -422,7 +420,5 @@ fn Undo.released_pairs(
 
 // The revision moved the tile on wide, and so gave it a new place on this narrower screen.
 fn Undo.has_moved_on_wide(self, tile: Tile, screen: Screen) -> Bool {
-  @screen is :wide
-    and @has(tile.identity(), :moved)
-    and tile.on(screen).adjustment is not :anchored(_)
+  @screen is :wide and @has(tile.identity(), :moved) and not tile.on(screen).is_hand_moved()
 }

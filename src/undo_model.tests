@@ -3,7 +3,7 @@
 import random
 import ./board { Board, Screen, Tile, TileId }
 import ./helpers {
-  added, drawn_step, expect_order_kept, expect_tidy, is_above, is_anchored,
+  added, drawn_step, expect_order_kept, expect_tidy, is_above, is_hand_moved,
   has_same_places_and_records, leads_down, has_same_places, has_same_places_and_titles, moved,
   order_on, picture, resized, stacked,
 }
@@ -190,7 +190,7 @@ fn Model.undo(edit self, revision: Size) {
       is_moved = put_back.has(key.id)
         and [Kind.added, :moved, :reset].any(kind => past.deeds.has((key, kind)))
       expect now.on(screen).moved_in
-        == if screen is not :wide and not is_anchored(now, screen) {
+        == if screen is not :wide and not is_hand_moved(now, screen) {
           0
         } else if is_moved {
           after.revision
@@ -257,7 +257,7 @@ fn Model.released(
     .map(((key, kind)) => Later { key, kind, screen: undone.screen })
   var in_place = Set<Text>(), taken_back = Set<Text>()
   for key in @live().intersection(undone.live) {
-    follows_wide = not is_anchored(tile_in(earlier, key.id), screen)
+    follows_wide = not is_hand_moved(tile_in(earlier, key.id), screen)
     has_other_place = lasting.any(one => {
       one.key == key
         and one.kind is :moved | :reset
@@ -287,15 +287,15 @@ fn expect_given_back(
   (was_set, is_set) = (Set.of(order_on(before, screen)), Set.of(order_on(after, screen)))
   for (upper, lower) in released.difference(is_set) { expect leads_down(is_set, lower, upper) }
   expect was_set.union(released).has_all(is_set)
-    or put_back.any(id => is_anchored(tile_in(after, id), screen))
+    or put_back.any(id => is_hand_moved(tile_in(after, id), screen))
 }
 
 fn expect_as_adjusted(was: Tile, now: Tile, screen: Screen) {
   (from, to) = (was.on(screen), now.on(screen))
-  expect is_anchored(now, screen) == is_anchored(was, screen)
+  expect is_hand_moved(now, screen) == is_hand_moved(was, screen)
   if was.is_pinned or now.is_pinned {
     expect now == was
-  } else if screen is :wide or is_anchored(was, screen) {
+  } else if screen is :wide or is_hand_moved(was, screen) {
     expect to.rect.at_row(0) == from.rect.at_row(0)
   } else {
     size = if from.adjustment is :sized { from.rect } else { now.wide.rect }
@@ -314,7 +314,7 @@ fn expect_others_in_order(
 ) {
   var free = copy put_back
   for (key, kind) in past.deeds {
-    is_newcomer = after.find(key.id) is some(i) and not is_anchored(after.tiles[i], screen)
+    is_newcomer = after.find(key.id) is some(i) and not is_hand_moved(after.tiles[i], screen)
     if kind is :removed or (past.screen == :wide and kind is :moved and is_newcomer) {
       free.add(key.id)
     }

@@ -26,7 +26,7 @@ spec fn shows(layout: [Placement], tiles: [Tile], screen: Screen) -> Bool {
       and shown.title == tile.title
       and Rect { x: shown.x, y: shown.y, w: shown.w, h: shown.h } == slot.rect
       and shown.pinned == tile.is_pinned
-      and shown.manual == (slot.adjustment is :sized | :anchored(_))
+      and shown.manual == (slot.adjustment is :sized | :hand_moved(_))
   }
 }
 

@@ -34,7 +34,7 @@ pub fn Board.follow_wide(edit self, screen: Screen, newcomers: Set<TileId>) {
   claim every id: Str { keeps_top_row(old self, self, screen, id) }
   claim releases_only_exceptions(old self, self, screen, newcomers)
 
-  is_free = @tiles.map(tile => tile.is_pinned or tile.takes_new_place(screen, newcomers))
+  is_free = @tiles.map(tile => tile.is_pinned or tile.is_placed_anew(screen, newcomers))
   held = @order(screen).pairs().filter(pair => not is_free[pair.upper] and not is_free[pair.lower])
   rects = @wrapped(screen, newcomers, held)
   @set_wrapped(screen, newcomers, rects)
@@ -49,8 +49,8 @@ pub fn Board.follow_wide(edit self, screen: Screen, newcomers: Set<TileId>) {
 fn Board.wrapped(self, screen: Screen, newcomers: Set<TileId>, pairs: [Pair]) -> List<Rect> {
   proved require screen is not :wide and is_in_order(@tiles, screen, pairs)
   proved require every pair in pairs {
-    not may_change_sides(@tiles[pair.upper], screen, newcomers)
-      and not may_change_sides(@tiles[pair.lower], screen, newcomers)
+    not wrap_may_reorder(@tiles[pair.upper], screen, newcomers)
+      and not wrap_may_reorder(@tiles[pair.lower], screen, newcomers)
   }
 
   claim result.size == @tiles.size and all_apart(result)
@@ -74,8 +74,8 @@ fn Board.wrapped(self, screen: Screen, newcomers: Set<TileId>, pairs: [Pair]) ->
   claim (any pair in pairs { crowds(@tiles, result, screen, pair) }) or every i, upper in @tiles {
     every j, lower in @tiles {
       if (is_hand_moved(upper, screen) or is_hand_moved(lower, screen))
-          and not may_change_sides(upper, screen, newcomers)
-          and not may_change_sides(lower, screen, newcomers)
+          and not wrap_may_reorder(upper, screen, newcomers)
+          and not wrap_may_reorder(lower, screen, newcomers)
           and is_above(upper.on(screen).rect, lower.on(screen).rect) {
         not is_above(result[j], result[i])
       }
@@ -101,8 +101,8 @@ fn Board.set_wrapped(edit self, screen: Screen, newcomers: Set<TileId>, rects: [
   }
 
   proved require every pair in @order(screen).pairs() {
-    may_change_sides(@tiles[pair.upper], screen, newcomers)
-      or may_change_sides(@tiles[pair.lower], screen, newcomers)
+    wrap_may_reorder(@tiles[pair.upper], screen, newcomers)
+      or wrap_may_reorder(@tiles[pair.lower], screen, newcomers)
       or not is_above(rects[pair.lower], rects[pair.upper])
   }
 
@@ -110,7 +110,7 @@ fn Board.set_wrapped(edit self, screen: Screen, newcomers: Set<TileId>, rects: [
   claim every i, tile in @tiles { tile.on(screen).rect == rects[i] }
   claim releases_only_exceptions(old self, self, screen, newcomers)
 
-  is_new = @tiles.map(tile => tile.takes_new_place(screen, newcomers))
+  is_new = @tiles.map(tile => tile.is_placed_anew(screen, newcomers))
   var order = copy @order(screen)
   order.retain(pair => not (is_new[pair.upper] or is_new[pair.lower] or pair.is_reversed(rects)))
   @set_order(screen, order)
@@ -124,19 +124,20 @@ fn Board.set_wrapped(edit self, screen: Screen, newcomers: Set<TileId>, rects: [
   }
 }
 
-fn Tile.takes_new_place(self, screen: Screen, newcomers: Set<TileId>) -> Bool {
-  newcomers.has(@id) and @on(screen).adjustment is not :anchored(_)
+// Whether a wrap gives the tile a new place. A hand-moved one keeps its own, even as a newcomer.
+pub fn Tile.is_placed_anew(self, screen: Screen, newcomers: Set<TileId>) -> Bool {
+  newcomers.has(@id) and not @on(screen).is_hand_moved()
 }
 
 fn Tile.item_to_flow(self, screen: Screen, is_newcomer: Bool) -> Item {
   Slot { rect: now, adjustment, .. } = @on(screen)
-  is_hand_moved = adjustment is :anchored(_)
+  is_hand_moved = adjustment is :hand_moved(_)
   is_fixed = @is_pinned or (is_hand_moved and now.y == 0)
   rect = match adjustment {
     _ if is_fixed => now
     :automatic => Rect { x: 0, y: 0, w: min(@wide.rect.w, screen.columns), h: @wide.rect.h }
     :sized => now
-    :anchored(anchor) => now.at_row(max(now.y, anchor.y))
+    :hand_moved(anchor) => now.at_row(max(now.y, anchor.y))
   }
 
   keeps_side = is_hand_moved or not (@is_pinned or is_newcomer)
@@ -146,7 +147,7 @@ fn Tile.item_to_flow(self, screen: Screen, is_newcomer: Bool) -> Item {
 // Returns the row that a hand-moved tile returns to. It stays under any pinned tile that it's
 // under.
 fn Board.anchor_row(self, slot: Slot, screen: Screen) -> Size {
-  :anchored(anchor) = slot.adjustment else return slot.rect.y
+  :hand_moved(anchor) = slot.adjustment else return slot.rect.y
   pins = @tiles.filter_map(tile => if tile.is_pinned { some(tile.on(screen).rect) } else { none })
   max(anchor.y, grid.ceiling(pins, slot.rect))
 }
