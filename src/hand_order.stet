@@ -82,20 +82,22 @@ pub fn Pair.without(self, index: Size) -> Pair? {
   }
 }
 
-// Adds the `earlier` pairs to those that are `kept`, but for any that would lead in a circle, which
-// no wrap could lay out.
-pub fn joined(kept: [Pair], earlier: [Pair], size: Size) -> List<Pair> {
-  claim every pair in result { kept.has(pair) or earlier.has(pair) }
-  claim every pair in kept { result.has(pair) }
+// A set order mustn't lead in a circle, as a over b over c over a does, since no wrap could lay
+// that out. These two pick which `wanted` pairs may join those that are `kept`, and differ where
+// several would only make a circle together.
 
-  if earlier.is_empty() { return kept }
-  chains = Chains(kept + earlier, size)
-  kept + earlier.filter(pair => not chains.oppose(pair))
+// Leaves out every pair that's on a circle, and so favors none of them.
+pub fn clear_of_circles(kept: [Pair], wanted: [Pair], size: Size) -> List<Pair> {
+  claim every pair in result { wanted.has(pair) }
+
+  if wanted.is_empty() { return [] }
+  chains = Chains(kept + wanted, size)
+  wanted.filter(pair => not chains.oppose(pair))
 }
 
-// Returns the `wanted` pairs that aren't among those that are `kept`, and can be added to them. Of
-// several that would lead in a circle together, only the last is left out.
-pub fn fitting(kept: [Pair], wanted: [Pair], size: Size) -> List<Pair> {
+// Leaves out only the pair that would close a circle, and any that's already kept. So each one
+// that's missing is opposed by pairs that do hold.
+pub fn as_many_as_fit(kept: [Pair], wanted: [Pair], size: Size) -> List<Pair> {
   claim every pair in result { wanted.has(pair) }
 
   if wanted.is_empty() { return [] }
@@ -167,9 +169,23 @@ pub fn wrap(
 
   rects = flow.flow(items, order, columns)
   if not pairs.any(pair => pair.is_reversed(rects)) { return rects }
+  wrap_imposing(items, order, columns, pairs, anchor_row)
+}
+
+// Wraps the items with the pairs imposed from the start, wherever the items have been.
+pub fn wrap_imposing(
+  items: [Item],
+  order: [Size],
+  columns: Width,
+  pairs: [Pair],
+  anchor_row: fn(Size) -> Size,
+) -> List<Rect> {
+  proved require every item in items { is_plain(item, columns) }
+  proved require lists_all(order, items.size)
+  proved require placed_are_apart(items.map(item => item.rect), items.map(item => item.is_fixed))
+  proved require every pair in pairs { pair.upper < items.size and pair.lower < items.size }
 
   imposed = imposed_on(items, pairs, columns, List.filled_by(items.size, anchor_row))
-  prove if every pair in pairs { not pair.is_crowded(items) } { flow.has_no_conflict(imposed) }
   flow.flow(imposed, order, columns)
 }
 
@@ -205,7 +221,7 @@ pub spec fn Pair.is_crowded(self, items: [Item]) -> Bool {
 // Returns the items, changed so that `flow` reverses none of the pairs. A hand-moved one asks for
 // its anchor's row, so that the rows it was pushed down from don't go to a tile that's set under
 // it.
-pub fn imposed_on(items: [Item], pairs: [Pair], columns: Width, anchor_rows: [Size]) -> List<Item> {
+fn imposed_on(items: [Item], pairs: [Pair], columns: Width, anchor_rows: [Size]) -> List<Item> {
   proved require every item in items { is_plain(item, columns) }
   proved require every pair in pairs { pair.upper < items.size and pair.lower < items.size }
   claim result.size == items.size and every i, item in items {
@@ -229,6 +245,10 @@ pub fn imposed_on(items: [Item], pairs: [Pair], columns: Width, anchor_rows: [Si
         pair.lower == i and not are_beside(result[pair.upper].rect, result[i].rect)
       }
     }
+  }
+
+  claim if every pair in pairs { pair.has_held(items) and not pair.is_crowded(items) } {
+    flow.has_no_conflict(result)
   }
 
   var set_under = List.filled(items.size, Set<Size>())

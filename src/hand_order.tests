@@ -139,6 +139,6 @@ test "an earlier pair isn't set again if it would lead in a circle" {
     lower: u8(lower),
   })
 
-  expect joined(pairs[..1], pairs[1..], 4) == [pairs[0], pairs[3]]
-  expect fitting(pairs[..1], pairs[1..], 4) == [pairs[1], pairs[3]]
+  expect clear_of_circles(pairs[..1], pairs[1..], 4) == [pairs[3]]
+  expect as_many_as_fit(pairs[..1], pairs[1..], 4) == [pairs[1], pairs[3]]
 }

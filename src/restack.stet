@@ -110,7 +110,8 @@ pub fn arrange_in_order(pieces: [Piece], wanted: [Pair]) -> List<Rect> {
 
   rects = arrange.arrange(pieces)
   held = wanted.filter(pair => rects[pair.upper].is_over(rects[pair.lower]))
-  mended = hand_order.fitting(held, wanted.filter(pair => pair.is_reversed(rects)), pieces.size)
+  mended =
+    hand_order.as_many_as_fit(held, wanted.filter(pair => pair.is_reversed(rects)), pieces.size)
   if mended.is_empty() { return rects }
 
   layers = pieces.map(piece => match piece.stance {
@@ -120,7 +121,7 @@ pub fn arrange_in_order(pieces: [Piece], wanted: [Pair]) -> List<Rect> {
   })
 
   order = held + mended
-  restack(layers, order + hand_order.fitting(order, usual_order(pieces), pieces.size))
+  restack(layers, order + hand_order.as_many_as_fit(order, usual_order(pieces), pieces.size))
 }
 
 // The pieces that aren't moved stay on their sides of each other, and then one that's moved goes

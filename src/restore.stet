@@ -226,53 +226,11 @@ pub fn Board.set_again(edit self, screen: Screen, earlier: [Pair]) {
   (kept, rects) = (@ordered_pairs(screen), @rects(screen))
   known = Set.of(kept)
   missing = earlier.filter(pair => not known.has(pair) and not pair.is_reversed(rects))
-  @set_order(screen, :recorded(hand_order.joined(kept, missing, @tiles.size)))
+  @set_order(screen, :recorded(kept + hand_order.clear_of_circles(kept, missing, @tiles.size)))
   proof pairs_by_id(self, screen)
   prove every other: Screen {
     if other != screen { keeps_set_order(old self, self, other) }
   }
-}
-
-// Like `follow_wide`, but the `released` pairs end up in order too, wherever their tiles have been,
-// as far as the set order allows. Returns those that it had to see to, which aren't set yet.
-pub fn Board.follow_wide_in_order(
-  edit self,
-  screen: Screen,
-  newcomers: Set<TileId>,
-  released: [Pair],
-  earlier: Board,
-) -> List<Pair> {
-  require screen is not :wide
-  claim only_rects_differ(old @tiles, @tiles, screen)
-  claim keeps_each_tile(old self, self, screen)
-  claim releases_only_exceptions(old self, self, screen, newcomers)
-
-  is_free = @tiles.map(tile => tile.is_pinned or tile.is_placed_anew(screen, newcomers))
-  held = @order(screen).pairs().filter(pair => not is_free[pair.upper] and not is_free[pair.lower])
-  unpinned =
-    released.filter(pair => not (@tiles[pair.upper].is_pinned or @tiles[pair.lower].is_pinned))
-  lost = hand_order.fitting(held, unpinned, @tiles.size)
-  if lost.is_empty() {
-    @follow_wide(screen, newcomers)
-    return []
-  }
-
-  items = @tiles.map(tile => tile.item_to_put_back(screen, newcomers.has(tile.id), earlier))
-  anchor_rows = @tiles.map(tile => @anchor_row(tile.on(screen), screen))
-  imposed = hand_order.imposed_on(items, held + lost, screen.columns, anchor_rows)
-  wide_order = grid.reading_order(@rects(:wide))
-  @set_wrapped(screen, newcomers, flow.flow(imposed, wide_order, screen.columns))
-  lost
-}
-
-// A newcomer falls back on its old column, so a tile that has risen there makes way for it.
-fn Tile.item_to_put_back(self, screen: Screen, is_newcomer: Bool, earlier: Board) -> Item {
-  var item = @item_to_flow(screen, is_newcomer)
-  if item.was is none and not item.is_fixed and earlier.find_same(@identity()) is some(index) {
-    item.rect.x = min(earlier.tiles[index].on(screen).rect.x, screen.columns - item.rect.w)
-  }
-
-  item
 }
 
 pub fn places_either(wishes: [Wish], pair: Pair) -> Bool {

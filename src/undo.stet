@@ -348,7 +348,10 @@ fn put_back_on_narrower(
 
     // A tile may have been pushed past a pin only until the wrap.
     board.set_again(screen, others)
-    board.set_again(screen, hand_order.fitting(board.ordered_pairs(screen), lost, board.tiles.size))
+    board.set_again(
+      screen,
+      hand_order.as_many_as_fit(board.ordered_pairs(screen), lost, board.tiles.size),
+    )
   }
 }
 

@@ -34,8 +34,7 @@ pub fn Board.follow_wide(edit self, screen: Screen, newcomers: Set<TileId>) {
   claim every id: Str { keeps_top_row(old self, self, screen, id) }
   claim releases_only_exceptions(old self, self, screen, newcomers)
 
-  is_free = @tiles.map(tile => tile.is_pinned or tile.is_placed_anew(screen, newcomers))
-  held = @order(screen).pairs().filter(pair => not is_free[pair.upper] and not is_free[pair.lower])
+  held = @held_pairs(screen, newcomers)
   rects = @wrapped(screen, newcomers, held)
   @set_wrapped(screen, newcomers, rects)
   prove every pair in held {
@@ -44,6 +43,52 @@ pub fn Board.follow_wide(edit self, screen: Screen, newcomers: Set<TileId>) {
       and if crowds(old @tiles, rects, screen, pair) { is_crowded(old self, self, screen, a, b) }
   }
 }
+
+// Like `follow_wide`, for an undo. The `released` pairs end up in order too, wherever their tiles
+// have been, as far as the set order allows. Returns those that it imposed, which aren't set yet.
+pub fn Board.follow_wide_in_order(
+  edit self,
+  screen: Screen,
+  newcomers: Set<TileId>,
+  released: [Pair],
+  earlier: Board,
+) -> List<Pair> {
+  require screen is not :wide
+  claim only_rects_differ(old @tiles, @tiles, screen)
+  claim keeps_each_tile(old self, self, screen)
+  claim releases_only_exceptions(old self, self, screen, newcomers)
+
+  // Imposing a pair on a pinned tile could move it.
+  unpinned =
+    released.filter(pair => not (@tiles[pair.upper].is_pinned or @tiles[pair.lower].is_pinned))
+  held = @held_pairs(screen, newcomers)
+  imposed = hand_order.as_many_as_fit(held, unpinned, @tiles.size)
+  if imposed.is_empty() {
+    @follow_wide(screen, newcomers)
+    return []
+  }
+
+  items = @tiles.map(tile => tile.item_to_put_back(screen, newcomers.has(tile.id), earlier))
+  rects = hand_order.wrap_imposing(
+    items,
+    @wide_order(),
+    screen.columns,
+    held + imposed,
+    i => @anchor_row(i, screen),
+  )
+  @set_wrapped(screen, newcomers, rects)
+  imposed
+}
+
+// Returns the set pairs that a wrap has to keep, which are those that neither exception covers.
+fn Board.held_pairs(self, screen: Screen, newcomers: Set<TileId>) -> List<Pair> {
+  require screen is not :wide
+
+  is_free = @tiles.map(tile => tile.is_pinned or tile.is_placed_anew(screen, newcomers))
+  @order(screen).pairs().filter(pair => not is_free[pair.upper] and not is_free[pair.lower])
+}
+
+fn Board.wide_order(self) -> List<Size> { grid.reading_order(@rects(:wide)) }
 
 // Returns a narrower screen's new layout, in which none of these pairs is reversed.
 fn Board.wrapped(self, screen: Screen, newcomers: Set<TileId>, pairs: [Pair]) -> List<Rect> {
@@ -83,14 +128,7 @@ fn Board.wrapped(self, screen: Screen, newcomers: Set<TileId>, pairs: [Pair]) ->
   }
 
   items = @tiles.map(tile => tile.item_to_flow(screen, newcomers.has(tile.id)))
-  wide_order = grid.reading_order(@rects(:wide))
-  hand_order.wrap(
-    items,
-    wide_order,
-    screen.columns,
-    pairs,
-    i => @anchor_row(@tiles[i].on(screen), screen),
-  )
+  hand_order.wrap(items, @wide_order(), screen.columns, pairs, i => @anchor_row(i, screen))
 }
 
 // Moves the tiles, and releases the pairs that the two exceptions cover.
@@ -144,9 +182,20 @@ fn Tile.item_to_flow(self, screen: Screen, is_newcomer: Bool) -> Item {
   Item { rect, was: if keeps_side { now } else { none }, is_hand_moved, is_fixed }
 }
 
+// A newcomer falls back on its old column, so a tile that has risen there makes way for it.
+fn Tile.item_to_put_back(self, screen: Screen, is_newcomer: Bool, earlier: Board) -> Item {
+  var item = @item_to_flow(screen, is_newcomer)
+  if item.was is none and not item.is_fixed and earlier.find_same(@identity()) is some(index) {
+    item.rect.x = min(earlier.tiles[index].on(screen).rect.x, screen.columns - item.rect.w)
+  }
+
+  item
+}
+
 // Returns the row that a hand-moved tile returns to. It stays under any pinned tile that it's
 // under.
-fn Board.anchor_row(self, slot: Slot, screen: Screen) -> Size {
+fn Board.anchor_row(self, index: Size, screen: Screen) -> Size {
+  slot = @tiles[index].on(screen)
   :hand_moved(anchor) = slot.adjustment else return slot.rect.y
   pins = @tiles.filter_map(tile => if tile.is_pinned { some(tile.on(screen).rect) } else { none })
   max(anchor.y, grid.ceiling(pins, slot.rect))
