@@ -113,6 +113,14 @@ pub spec fn has_recorded_order(board: Board) -> Bool {
   every screen: Screen { not board.is_set_as_it_stands(screen) }
 }
 
+pub spec fn has_no_pin(tiles: [Tile], pairs: [Pair]) -> Bool {
+  every pair in pairs {
+    pair.upper < tiles.size
+      and pair.lower < tiles.size
+      and not (tiles[pair.upper].is_pinned or tiles[pair.lower].is_pinned)
+  }
+}
+
 // What a change leaves alone.
 
 // The two differ at most in their slots, and not at all if they're pinned.

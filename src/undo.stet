@@ -1,10 +1,10 @@
 // Takes back one revision, and keeps what has been done since.
-part undo_terms
+part undo_narrower, undo_terms
 
 import ./board {
   Board, Change, Extent, Identity, Position, Screen, Slot, Tile, TileId, Wish, changes_only_titles,
-  has_recorded_order, is_same_but_title, is_same_tile, keeps_choices, keeps_each_tile, looks_like,
-  only_screen_differs, pinned, places_either, releases_only_exceptions,
+  has_recorded_order, is_same_but_title, is_same_tile, keeps_choices, keeps_each_tile,
+  keeps_set_order, has_no_pin, looks_like, only_screen_differs, pinned, places_either,
 }
 import ./hand_order { Pair }
 import ./history { Effect, Kind, Standing }
@@ -279,149 +279,4 @@ fn Undo.order_on_wide(self, board: Board, wishes: [Wish], is_firm: [Bool]) -> Li
       and earlier[pair.lower] is some(lower)
       and upper.is_over(lower)
   })
-}
-
-// Gives tiles back what was adjusted by hand, and their order, and has the rest follow wide.
-fn put_back_on_narrower(
-  edit board: Board,
-  given: Undo,
-  refused: Map<Identity, Reason>,
-  screen: Screen,
-  placed_on_wide: Set<TileId>,
-  is_wide_changed: Bool,
-) {
-  proved require has_recorded_order(board)
-  proved require every id in placed_on_wide { names(given, id) }
-  claim keeps_others_order(old board, board, given)
-  claim board.revision == (old board).revision and pinned(board.tiles) == pinned((old board).tiles)
-  claim only_screen_differs((old board).tiles, board.tiles, screen)
-  claim keeps_the_rest((old board).tiles, board.tiles, given, refused, screen)
-
-  released = given.released_pairs(board, screen, refused)
-  is_behind = is_wide_changed or not Set.of(board.ordered_pairs(screen)).has_all(Set.of(released))
-  var newcomers = if is_behind { copy placed_on_wide } else { Set<TileId>() }
-  asked = given.wishes(board, screen, refused)
-  pairs = given.earlier_pairs(board, screen, was => {
-    refused.has(was.identity()) and not given.has_only_retitled(was.identity())
-  })
-
-  for i, wish in asked {
-    invariant only_screen_differs((old board).tiles, board.tiles, screen)
-    invariant keeps_others_order(old board, board, given)
-    invariant every j, was in (old board).tiles { asked[j] is not :stay or board.tiles[j] == was }
-
-    if not wish.follows_wide() { continue }
-    if board.tiles[i].on(screen).is_hand_moved() { newcomers.add(board.tiles[i].id) }
-    board.reset(screen, i)
-  }
-
-  // A hand-moved tile can only get its order back if the newcomers in it go back too.
-  var partners = Set<TileId>()
-  for Pair { upper, lower } in pairs {
-    for (i, j) in [(upper, lower), (lower, upper)] {
-      if asked[i] is :place(_)
-          and not asked[i].follows_wide()
-          and newcomers.swap_remove(board.tiles[j].id) {
-        partners.add(board.tiles[j].id)
-      }
-    }
-  }
-
-  wishes = List.filled_by(asked.size, i => {
-    given.before_wrap(board.tiles[i], screen, asked[i], partners.has(board.tiles[i].id))
-  })
-
-  is_new = board.tiles.map(tile => newcomers.has(tile.id) and not tile.on(screen).is_hand_moved())
-  others = board.ordered_pairs(screen).filter(pair => {
-    not (places_either(wishes, pair) or is_new[pair.upper] or is_new[pair.lower])
-  })
-
-  prove every id in newcomers { names(given, id) }
-  prove every i, tile in board.tiles { wishes[i] is :stay or names(given, tile.id) }
-  if wishes.any(wish => wish is not :stay) { board.put_back(screen, wishes, pairs) }
-  prove keeps_others_order(old board, board, given)
-  prove keeps_the_rest((old board).tiles, board.tiles, given, refused, screen)
-  if is_behind or asked.any(wish => wish.follows_wide()) {
-    spec unwrapped = board
-    lost = board.follow_wide_in_order(screen, newcomers, released, given.earlier)
-    proof wrap_keeps_others_order(old board, unwrapped, board, given, screen, newcomers)
-
-    // A tile may have been pushed past a pin only until the wrap.
-    board.set_again(screen, others)
-    board.set_again(
-      screen,
-      hand_order.as_many_as_fit(board.ordered_pairs(screen), lost, board.tiles.size),
-    )
-  }
-}
-
-// The wrap finds the place of a tile that follows wide. Until then it only needs any size that it
-// had by hand, and if it's a partner, its old position.
-fn Undo.before_wrap(self, tile: Tile, screen: Screen, asked: Wish, is_partner: Bool) -> Wish {
-  slot = asked.slot() else tile.on(screen)
-  if slot.is_hand_moved() { return asked }
-
-  var change = Change { extent: Extent { w: slot.rect.w, h: slot.rect.h } }
-  if is_partner and @earlier.find_same(tile.identity()) is some(index) {
-    Rect { x, y, .. } = @earlier.tiles[index].on(screen).rect
-    change.position = Position { x, y }
-  }
-
-  changed = Slot { ..slot, rect: change.applied_to(tile.on(screen).rect, screen) }
-  if is_partner { return :place(changed) }
-  if asked is not :stay and slot.adjustment is :sized { :size(changed) } else { :stay }
-}
-
-// Returns the pairs that were set before the revision, numbered for this board. It leaves out the
-// tiles that have been given another place since, and any others that `is_left_out` picks.
-fn Undo.earlier_pairs(
-  self,
-  board: Board,
-  screen: Screen,
-  is_left_out: fn(Tile) -> Bool,
-) -> List<Pair> {
-  indexes = @earlier.tiles.map(was => {
-    tile = was.identity()
-    has_new_place = @later.has(tile, :moved, screen)
-      or @later.has(tile, :reset, screen)
-      or (@later.has(tile, :moved, :wide) and not was.on(screen).is_hand_moved())
-    if has_new_place or is_left_out(was) { none } else { board.find_same(tile) }
-  })
-
-  @earlier.ordered_pairs(screen).filter_map(pair => {
-    some(Pair { upper: u8(try indexes[pair.upper]), lower: u8(try indexes[pair.lower]) })
-  })
-}
-
-// Returns the pairs to give back, which a removal or a move on wide has released.
-fn Undo.released_pairs(
-  self,
-  board: Board,
-  screen: Screen,
-  refused: Map<Identity, Reason>,
-) -> List<Pair> {
-  if @later.changes.any(((effect, on)) => on == screen and effect.kind is :moved | :resized) {
-    return []
-  }
-
-  is_taken_back = board.tiles.map(tile => {
-    not refused.has(tile.identity())
-      and (@has_removed(tile.identity()) or @has_moved_on_wide(tile, screen))
-  })
-
-  pairs = @earlier_pairs(board, screen, was => {
-    tile = was.identity()
-    is_placed_by_hand = screen == @screen and (@has(tile, :moved) or @has(tile, :reset))
-    refused.has(tile) and (is_placed_by_hand or @has_moved_on_wide(was, screen))
-  })
-
-  pairs.filter(pair => {
-    (is_taken_back[pair.upper] or is_taken_back[pair.lower])
-      and not (board.tiles[pair.upper].is_pinned or board.tiles[pair.lower].is_pinned)
-  })
-}
-
-// The revision moved the tile on wide, and so gave it a new place on this narrower screen.
-fn Undo.has_moved_on_wide(self, tile: Tile, screen: Screen) -> Bool {
-  @screen is :wide and @has(tile.identity(), :moved) and not tile.on(screen).is_hand_moved()
 }

@@ -160,6 +160,28 @@ spec fn lowers_no_move(before: [Tile], after: [Tile], given: Undo) -> Bool {
   }
 }
 
+// A set pair lasts, unless it's on this screen and has a pinned tile or a newcomer.
+spec fn keeps_held_pairs(
+  before: Board,
+  after: Board,
+  screen: Screen,
+  newcomers: Set<TileId>,
+) -> Bool {
+  has_recorded_order(after) and every other: Screen {
+    every a: Str {
+      every b: Str {
+        if before.has_set_above(a, b, other)
+            and before.tile(a) is some(upper)
+            and before.tile(b) is some(lower) {
+          is_free =
+            upper.is_pinned or lower.is_pinned or newcomers.has(upper.id) or newcomers.has(lower.id)
+          after.has_set_above(a, b, other) or (other == screen and is_free)
+        }
+      }
+    }
+  }
+}
+
 proof fn wrap_keeps_others_order(
   before: Board,
   unwrapped: Board,
@@ -171,7 +193,7 @@ proof fn wrap_keeps_others_order(
   require keeps_others_order(before, unwrapped, given)
   require only_screen_differs(before.tiles, unwrapped.tiles, screen)
   require keeps_each_tile(unwrapped, after, screen)
-  require releases_only_exceptions(unwrapped, after, screen, newcomers)
+  require keeps_held_pairs(unwrapped, after, screen, newcomers)
   require every id in newcomers { names(given, id) }
   claim keeps_others_order(before, after, given)
 }

@@ -54,15 +54,13 @@ pub fn Board.follow_wide_in_order(
   earlier: Board,
 ) -> List<Pair> {
   require screen is not :wide
+  proved require has_no_pin(@tiles, released)
   claim only_rects_differ(old @tiles, @tiles, screen)
   claim keeps_each_tile(old self, self, screen)
   claim releases_only_exceptions(old self, self, screen, newcomers)
 
-  // Imposing a pair on a pinned tile could move it.
-  unpinned =
-    released.filter(pair => not (@tiles[pair.upper].is_pinned or @tiles[pair.lower].is_pinned))
   held = @held_pairs(screen, newcomers)
-  imposed = hand_order.as_many_as_fit(held, unpinned, @tiles.size)
+  imposed = hand_order.as_many_as_fit(held, released, @tiles.size)
   if imposed.is_empty() {
     @follow_wide(screen, newcomers)
     return []
