@@ -85,7 +85,7 @@ spec fn Step.places_a_tile(self) -> Bool {
   (self is :add(new) and new.position is not none) or (self is :place(wanted) and wanted.size > 0)
 }
 
-// The edit is for another screen, or only adds at the bottom, removes and resets.
+// The edit is for another screen, or only adds at the bottom, removes, resets and retitles.
 spec fn Edit.places_nothing_on(self, screen: Screen) -> Bool {
   screen != @screen or not @steps.any(step => step.places_a_tile())
 }

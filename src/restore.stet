@@ -9,6 +9,7 @@ pub fn Board.find_same(self, tile: Identity) -> Size? {
 // Makes a new revision in which every screen is as it was on the `earlier` board. The `moved` tiles
 // count as deliberately moved on that screen, and the `retitled` ones keep the titles that they
 // have.
+// allow(slow-guard): an undo compares the pins once, and there are at most `max_tiles`
 pub fn Board.go_back_to(
   edit self,
   earlier: Board,
@@ -214,7 +215,8 @@ pub fn Board.put_back(edit self, screen: Screen, wishes: [Wish], earlier: [Pair]
   @set_again(screen, returning)
 }
 
-// Sets the order of these pairs too, but for any that's reversed or would lead in a circle.
+// Sets these pairs too, without moving a tile. It leaves out any that's reversed or on a circle.
+// allow(slow-guard): it goes through the pairs that it requires to be valid anyway
 pub fn Board.set_again(edit self, screen: Screen, earlier: [Pair]) {
   require screen is not :wide
   require earlier.all(

@@ -33,8 +33,8 @@ pub fn undo(edit board: Board, given: Undo) -> Outcome {
 
   claim if given.is_only_titles() { changes_only_titles(old board, board) }
 
-  // Changes that cancel out may still have left tiles elsewhere, and a title mustn't move them
-  // back.
+  // A revision that only retitled never goes back exactly, since that could move tiles. Two later
+  // moves that were undone oldest first no longer stand, but may have left tiles in new places.
   refused = if given.can_go_back() and not given.is_only_titles() {
     moves = given.effects.keys().filter(effect => effect.kind is :moved | :reset)
     moved = Set.of(moves.map(effect => copy effect.tile))
