@@ -123,6 +123,12 @@ pub fn Board.find(self, id: Str) -> Size? {
 
 pub fn Board.rects(self, screen: Screen) -> List<Rect> { @tiles.map(tile => tile.on(screen).rect) }
 
+// Whether this revision has changed the wide layout, which was `before`. A new tile counts even if
+// it's just where a removed one was.
+pub fn Board.is_wide_changed(self, before: [Rect]) -> Bool {
+  @rects(:wide) != before or @tiles.any(tile => tile.added_in == @revision)
+}
+
 fn Board.order(self, screen: Screen) -> read HandOrder {
   require screen is not :wide
 

@@ -124,9 +124,7 @@ pub fn merge(edit board: Board, given: Edit) -> Outcome {
 
   proof replayed(old board, board, given)
 
-  // A tile may have been removed, and another added just where it was.
-  is_wide_changed =
-    board.rects(:wide) != wide_before or board.tiles.any(tile => tile.added_in == board.revision)
+  is_wide_changed = board.is_wide_changed(wide_before)
   for done, screen in narrower_screens {
     invariant is_merged_so_far(old board, board, given, given.steps, skipped)
     invariant pushes_no_unseen_move(old board, board, given, given.steps)
@@ -168,18 +166,23 @@ pub fn merge(edit board: Board, given: Edit) -> Outcome {
     (screen == given.screen and is_rearranged) or has_kept_order(old board, board, given, screen)
   }
 
-  Outcome { effects, skipped: if given.is_whole_layout { once_each(skipped) } else { skipped } }
+  outcome = Outcome { effects, skipped }
+  if given.is_whole_layout { outcome.for_whole_layout(board.revision) } else { outcome }
 }
 
-// A whole layout may add, place and retitle a tile in separate steps, but its editor sent just the
-// tile. If it wasn't added, that's why the rest was skipped.
-fn once_each(skipped: [Skipped]) -> List<Skipped> {
-  claim every skip in skipped { skip.reason is not :full or result.has(skip) }
+// A whole layout adds, places and retitles a tile in separate steps, but its editor sent just the
+// tile. So a new tile's position isn't listed as a move, and a tile is only skipped once. If it
+// wasn't added, that's the reason.
+fn Outcome.for_whole_layout(self, revision: Size) -> Outcome {
+  claim every skip in @skipped { skip.reason is not :full or result.skipped.has(skip) }
 
+  effects =
+    @effects.filter(effect => effect.kind is not :moved or effect.tile.first_added_in != revision)
   not_added =
-    Set.of(skipped.filter(skip => skip.reason is :id_taken | :full).map(skip => copy skip.tile))
-  Set.of(skipped.filter(skip => skip.reason is :id_taken | :full or not not_added.has(skip.tile)))
-    .keys()
+    Set.of(@skipped.filter(skip => skip.reason is :id_taken | :full).map(skip => copy skip.tile))
+  skipped =
+    @skipped.filter(skip => skip.reason is :id_taken | :full or not not_added.has(skip.tile))
+  Outcome { effects, skipped: Set.of(skipped).keys() }
 }
 
 fn replay(
@@ -338,13 +341,8 @@ fn effects_of(board: Board, given: Edit, id: TileId, change: Change) -> List<Eff
   index = find(board, given.base, id) catch Skipped(_) { return [] }
   tile = board.tiles[index]
   accepted = board.accepted_part(tile.on(given.screen), given.base, change)
-
-  // A whole layout gives its new tiles their positions together with its moves.
-  is_part_of_add = given.is_whole_layout and tile.added_in == board.revision
   var effects = List<Effect>()
-  if accepted.position is not none and not is_part_of_add {
-    effects.push(Effect { tile: tile.identity(), kind: :moved })
-  }
+  if accepted.position is not none { effects.push(Effect { tile: tile.identity(), kind: :moved }) }
 
   if accepted.extent is not none {
     effects.push(Effect { tile: tile.identity(), kind: :resized })

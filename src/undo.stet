@@ -80,8 +80,7 @@ fn take_back(edit board: Board, given: Undo) -> Map<Identity, Reason> {
   if given.is_only_titles() { return refused }
 
   placed = put_back_on_wide(edit board, given, refused)
-  is_wide_changed =
-    board.rects(:wide) != wide_before or board.tiles.any(tile => tile.added_in == board.revision)
+  is_wide_changed = board.is_wide_changed(wide_before)
   for screen in narrower_screens {
     invariant has_the_right_tiles(old board, board, given)
     invariant overrides_nothing(old board, board, given)
