@@ -5,12 +5,12 @@ import json { Json }
 import ./board {
   Board, Change, Extent, Identity, Position, Screen, Slot, Tile, TileId, Title, changes_only_titles,
   has_crowded_pair, has_only_risen_on, is_crowded, is_hand_moved, is_not_aimed_at,
-  is_same_but_title, is_same_tile, is_still_as_adjusted, keeps_all_order, keeps_each_tile,
-  keeps_set_order, keeps_sides, keeps_top_row, max_tiles, only_row_differs, only_screen_differs,
-  only_titles_differ, pinned, releases_only_exceptions,
+  is_same_but_title, is_same_tile, is_still_as_adjusted, keeps_all_order, keeps_choices,
+  keeps_each_tile, keeps_set_order, keeps_sides, keeps_top_row, max_tiles, only_row_differs,
+  only_screen_differs, only_titles_differ, pinned, releases_only_exceptions,
 }
 import ./grid { apart, same_but_row }
-import ./history { Effect }
+import ./history { Effect, Kind }
 
 // Without a position, a new tile goes at the bottom.
 pub data NewTile { id: TileId, title: Title, extent: Extent, position: Position? = none }
@@ -31,7 +31,14 @@ pub type Reason = missing | pinned | moved_by_other | id_taken | full | changed_
 pub data Skipped is Json { tile: TileId, reason: Reason }
 
 // What a new revision did, and what it couldn't do.
-pub data Outcome { effects: List<Effect>, skipped: List<Skipped> }
+pub data Outcome { effects: List<Effect> = [], skipped: List<Skipped> = [] }
+
+// What an edit's steps have left for its wraps to see to.
+data Progress {
+  newcomers: Set<TileId> = Set(),  // The tiles that it has added, or surely moved on wide.
+  reset: Set<TileId> = Set(),      // Those that it has reset since its screen was last wrapped.
+  is_rearranged: Bool = false,     // One of its moves or resizes has taken effect.
+}
 
 pub const narrower_screens: List<Screen> = [:medium, :narrow]
 
@@ -73,69 +80,60 @@ pub fn merge(edit board: Board, given: Edit) -> Outcome {
 
   claim before changes_for(_, _, wanted, _) { given.steps.any(step => step.asks_for(wanted)) }
 
-  // The newcomers are the tiles that this edit adds, or surely moves on wide.
-  var skipped = List<Skipped>(), newcomers = Set<TileId>(), reset = Set<TileId>()
   wide_before = board.rects(:wide)
-  var effects = List<Effect>(), is_rearranged = false
+  var outcome = Outcome {}, progress = Progress {}
   board.start_revision()
   for done, step in given.steps {
-    invariant is_merged_so_far(old board, board, given, given.steps[..done], skipped)
+    invariant is_merged_so_far(old board, board, given, given.steps[..done], outcome.skipped)
     invariant pushes_no_unseen_move(old board, board, given, given.steps[..done])
-    invariant is_rearranged == has_placed_a_tile(given)
-    invariant if is_rearranged { not given.places_nothing_on(given.screen) }
-    invariant if only_places_or_retitles(old board, given) and not is_rearranged {
+    invariant progress.is_rearranged == has_placed_a_tile(given)
+    invariant if progress.is_rearranged { not given.places_nothing_on(given.screen) }
+    invariant if only_places_or_retitles(old board, given) and not progress.is_rearranged {
       only_titles_differ((old board).tiles, board.tiles)
     }
 
-    invariant reset.is_empty() or given.steps.any(each => each is :reset(_))
+    invariant progress.reset.is_empty() or not given.resets_nothing()
     invariant every screen: Screen {
       passes_no_tile(old board, board, given, given.steps[..done], screen)
     }
 
     invariant if sets_order(given) { board.is_set_as_it_stands(given.screen) }
     invariant every screen: Screen {
-      (screen == given.screen and is_rearranged)
+      (screen == given.screen and progress.is_rearranged)
         or keeps_survivors_order(old board, board, given, given.steps[..done], screen)
     }
 
-    invariant every id in newcomers {
+    invariant every id in progress.newcomers {
       if survivor(old board, given.base, given.steps[..done], id) is some(was) {
         is_moved_on_wide(old board, given, given.steps[..done], was)
       }
     }
 
-    invariant every id in reset {
+    invariant every id in progress.reset {
       if survivor(old board, given.base, given.steps[..done], id) is some(was) {
         is_reset(old board, given, given.steps[..done], was)
       }
     }
 
-    // The editor placed a tile on a screen that showed their resets. Otherwise those wait, since in
-    // two layouts a tile could get past a hand-moved one by way of another column.
-    if step.rearranges(board, given) {
-      if not reset.is_empty() { board.follow_wide(given.screen, reset) }
-      reset.clear()
-      is_rearranged = true
-    }
-
-    effects.append(step.effects(board, given))
-    skipped.append(replay(edit board, given, step, edit newcomers, edit reset))
+    Outcome { effects, skipped } = replay(edit board, given, step, edit progress)
+    outcome.effects.extend(effects)
+    outcome.skipped.extend(skipped)
   }
 
   proof replayed(old board, board, given)
 
   is_wide_changed = board.is_wide_changed(wide_before)
   for done, screen in narrower_screens {
-    invariant is_merged_so_far(old board, board, given, given.steps, skipped)
+    invariant is_merged_so_far(old board, board, given, given.steps, outcome.skipped)
     invariant pushes_no_unseen_move(old board, board, given, given.steps)
     invariant if sets_order(given) { board.is_set_as_it_stands(given.screen) }
-    invariant if only_places_or_retitles(old board, given) and not is_rearranged {
+    invariant if only_places_or_retitles(old board, given) and not progress.is_rearranged {
       not is_wide_changed and changes_only_titles(old board, board)
     }
 
     invariant every other: Screen {
       is_done = other != given.screen and narrower_screens[..done].has(other)
-      (other == given.screen and is_rearranged)
+      (other == given.screen and progress.is_rearranged)
         or (has_kept_order(old board, board, given, other)
           and (is_done or awaits_wrap(old board, board, given, other)))
     }
@@ -143,30 +141,30 @@ pub fn merge(edit board: Board, given: Edit) -> Outcome {
     if is_wide_changed and screen != given.screen {
       prove not narrower_screens[..done].has(screen)
       spec unwrapped = board
-      board.follow_wide(screen, newcomers)
-      proof wrap_after_edit(old board, unwrapped, board, given, screen, newcomers)
+      board.follow_wide(screen, progress.newcomers)
+      proof wrap_after_edit(old board, unwrapped, board, given, screen, progress.newcomers)
     }
   }
 
   // A screen that the editor has just rearranged stays as they saw it.
-  is_behind = not reset.is_empty() or (is_wide_changed and not is_rearranged)
+  is_behind = not progress.reset.is_empty() or (is_wide_changed and not progress.is_rearranged)
   if given.screen is not :wide and is_behind {
-    prove if reset.is_empty() {
-      not is_rearranged and not only_places_or_retitles(old board, given)
+    prove if progress.reset.is_empty() {
+      not progress.is_rearranged and not only_places_or_retitles(old board, given)
     }
 
-    newcomers.add_all(reset)
+    progress.newcomers.add_all(progress.reset)
     spec unwrapped = board
-    board.follow_wide(given.screen, newcomers)
-    proof wrap_after_edit(old board, unwrapped, board, given, given.screen, newcomers)
+    board.follow_wide(given.screen, progress.newcomers)
+    proof wrap_after_edit(old board, unwrapped, board, given, given.screen, progress.newcomers)
   }
 
   // Both claims about the order follow from this.
   prove every screen: Screen {
-    (screen == given.screen and is_rearranged) or has_kept_order(old board, board, given, screen)
+    (screen == given.screen and progress.is_rearranged)
+      or has_kept_order(old board, board, given, screen)
   }
 
-  outcome = Outcome { effects, skipped }
   if given.is_whole_layout { outcome.for_whole_layout(board.revision) } else { outcome }
 }
 
@@ -185,13 +183,9 @@ fn Outcome.for_whole_layout(self, revision: Size) -> Outcome {
   Outcome { effects, skipped: Set.of(skipped).keys() }
 }
 
-fn replay(
-  edit board: Board,
-  given: Edit,
-  step: Step,
-  edit newcomers: Set<TileId>,
-  edit reset: Set<TileId>,
-) -> List<Skipped> {
+// Does what the step asks, as far as it may, and says what it did and what it skipped.
+fn replay(edit board: Board, given: Edit, step: Step, edit progress: Progress) -> Outcome {
+  spec may_wrap = step.places_a_tile() and not (old progress).reset.is_empty()
   claim board.revision == (old board).revision
   claim pinned(board.tiles) == pinned((old board).tiles)
   claim every id: Str {
@@ -209,7 +203,8 @@ fn replay(
 
   claim if step is :add(new) {
     board.tile(new.id) is not none
-      or (board.tiles.size == max_tiles and result.has(Skipped { tile: new.id, reason: :full }))
+      or (board.tiles.size == max_tiles
+        and result.skipped.has(Skipped { tile: new.id, reason: :full }))
   }
 
   claim every screen: Screen {
@@ -239,14 +234,14 @@ fn replay(
 
   claim every id: Str {
     if not step.surely_changes(id) and not step.resets(id) {
-      keeps_unseen_move(old board, board, given, id)
+      keeps_unseen_move(old board, board, given, id, may_wrap)
     }
   }
 
   claim every id: Str {
     match step {
-      :place(wanted) => applies(old board, board, given, change_in(wanted, id), id)
-      else => step.resets(id) or applies(old board, board, given, none, id)
+      :place(wanted) => applies(old board, board, given, change_in(wanted, id), id, may_wrap)
+      else => step.resets(id) or applies(old board, board, given, none, id, may_wrap)
     }
   }
 
@@ -259,96 +254,73 @@ fn replay(
       and is_as_asked(slot, Change { position: new.position }, given.screen, board.revision)
   }
 
-  claim sets_or_keeps_order(old board, board, given, step.rearranges(old board, given))
+  claim sets_or_keeps_order(old board, board, given, has_placed_a_tile(given), may_wrap)
   claim if sets_order(given) { board.is_set_as_it_stands(given.screen) }
-  claim step is :reset(_) or reset == old reset
+  claim (step is :reset(_) and given.screen is not :wide)
+    or progress.reset.is_empty()
+    or progress.reset == (old progress).reset
   claim before changes_for(_, _, wanted, _) { step.asks_for(wanted) }
   claim has_placed_a_tile(given) == step.rearranges(old board, given)
+  claim progress.is_rearranged == ((old progress).is_rearranged or has_placed_a_tile(given))
   claim if step is :place(_) and not has_placed_a_tile(given) { board.tiles == (old board).tiles }
 
-  claim every id in newcomers {
-    (old newcomers).has(id)
+  claim every id in progress.newcomers {
+    (old progress).newcomers.has(id)
       or (old board).tile(id) is none
       or (given.screen is :wide
         and step.surely_moves(id)
         and is_changeable(old board, given.base, id))
   }
 
-  claim every id in reset {
-    (old reset).has(id) or (step.resets(id) and is_changeable(old board, given.base, id))
+  claim every id in progress.reset {
+    (old progress).reset.has(id) or (step.resets(id) and is_changeable(old board, given.base, id))
   }
 
   match step {
-    :add(tile) => {
-      add(edit board, tile)
-      newcomers.add(tile.id)
-      if tile.position is not none {
-        wanted: List<(TileId, Change)> = [(tile.id, Change { position: tile.position })]
-        prove change_in(wanted, tile.id) == Change { position: tile.position }
-        prove step.rearranges(old board, given)
-        return place(edit board, given, wanted, edit newcomers)
+    :add(new) => {
+      add(edit board, given.screen, new, edit progress)
+      if new.position is not none {
+        wanted: List<(TileId, Change)> = [(new.id, Change { position: new.position })]
+        prove change_in(wanted, new.id) == Change { position: new.position }
+        prove places_a_tile_on(board, given, wanted)
+        _ = place(edit board, given, wanted, edit progress)  // The history has just the add.
       }
+
+      outcome_of(Identity { id: new.id, first_added_in: board.revision }, :added)
     }
-    :remove(id) => board.remove(find(board, given.base, id))
+    :remove(id) => {
+      index = find(board, given.base, id)
+      tile = board.tiles[index].identity()
+      board.remove(index)
+      outcome_of(tile, :removed)
+    }
     :reset(id) => {
-      board.reset(given.screen, find(board, given.base, id))
-      reset.add(id)
+      index = find(board, given.base, id)
+      board.reset(given.screen, index)
+      progress.reset.add(id)
+      outcome_of(board.tiles[index].identity(), :reset)
     }
-    :retitle(id, title) => board.retitle(find(board, given.base, id), title)
-    :place(wanted) => return place(edit board, given, wanted, edit newcomers)
+    :retitle(id, title) => {
+      index = find(board, given.base, id)
+      board.retitle(index, title)
+      outcome_of(board.tiles[index].identity(), :retitled)
+    }
+    :place(wanted) => place(edit board, given, wanted, edit progress)
   } catch Skipped(skip) {
-    return [skip]
-  }
-
-  []
-}
-
-// Whether the step would move or resize a tile, and not be skipped.
-fn Step.rearranges(self, board: Board, given: Edit) -> Bool {
-  match self {
-    :add(tile) => tile.position is not none and why_not_added(board, tile.id) is none
-    :remove(_) | :reset(_) | :retitle(_, _) => false
-    :place(wanted) => wanted.any(((id, change)) => {
-      index = find(board, given.base, id) catch Skipped(_) { return false }
-      board.accepted_part(board.tiles[index].on(given.screen), given.base, change) != Change {}
-    })
+    Outcome { skipped: [skip] }
   }
 }
 
-// Returns what the step would do, apart from what would be skipped.
-fn Step.effects(self, board: Board, given: Edit) -> List<Effect> {
-  match self {
-    :add(new) if why_not_added(board, new.id) is not none => []
-    :add(new) => [
-      Effect { tile: Identity { id: new.id, first_added_in: board.revision }, kind: :added },
-    ]
-    :remove(id) => [
-      Effect { tile: board.tiles[find(board, given.base, id)].identity(), kind: :removed },
-    ]
-    :reset(id) => [
-      Effect { tile: board.tiles[find(board, given.base, id)].identity(), kind: :reset },
-    ]
-    :retitle(id, _) => [
-      Effect { tile: board.tiles[find(board, given.base, id)].identity(), kind: :retitled },
-    ]
-    :place(wanted) => wanted.flat_map(((id, change)) => effects_of(board, given, id, change))
-  } catch Skipped(_) {
-    []
-  }
+fn outcome_of(take tile: Identity, kind: Kind) -> Outcome {
+  Outcome { effects: [Effect { tile, kind }] }
 }
 
-fn effects_of(board: Board, given: Edit, id: TileId, change: Change) -> List<Effect> {
-  index = find(board, given.base, id) catch Skipped(_) { return [] }
-  tile = board.tiles[index]
-  accepted = board.accepted_part(tile.on(given.screen), given.base, change)
-  var effects = List<Effect>()
-  if accepted.position is not none { effects.push(Effect { tile: tile.identity(), kind: :moved }) }
-
-  if accepted.extent is not none {
-    effects.push(Effect { tile: tile.identity(), kind: :resized })
-  }
-
-  effects
+// The editor placed a tile on a screen that showed their resets, so it's wrapped for those first.
+// Otherwise they wait, since in two wraps a tile could pass a hand-moved one by way of another
+// column.
+fn wrap_for_resets(edit board: Board, screen: Screen, edit progress: Progress) {
+  if not progress.reset.is_empty() { board.follow_wide(screen, progress.reset) }
+  progress.reset.clear()
 }
 
 // Finds the tile that the editor meant, if it may be changed. One that someone else has added since
@@ -363,7 +335,9 @@ fn find(board: Board, base: Size, id: TileId) -> Size {
   index
 }
 
-fn add(edit board: Board, tile: NewTile) {
+// Adds the tile at the bottom, on a screen that's ready for it to be placed if it has a position.
+fn add(edit board: Board, edited: Screen, tile: NewTile, edit progress: Progress) {
+  spec may_wrap = tile.position is not none and not (old progress).reset.is_empty()
   claim fails == ((old board).tile(tile.id) is not none or (old board).tiles.size == max_tiles)
   claim if succeeds {
     board.tile(tile.id) is some(new) and every screen: Screen {
@@ -372,17 +346,24 @@ fn add(edit board: Board, tile: NewTile) {
     }
   }
 
-  claim every screen: Screen { keeps_set_order(old board, board, screen) }
+  claim every screen: Screen {
+    (may_wrap and screen == edited) or keeps_set_order(old board, board, screen)
+  }
+
   claim every screen: Screen {
     every a: Str {
       every b: Str {
-        if (old board).has_above(a, b, screen) { board.has_above(a, b, screen) }
+        if not (may_wrap and screen == edited) and (old board).has_above(a, b, screen) {
+          board.has_above(a, b, screen)
+        }
       }
     }
   }
 
   if why_not_added(board, tile.id) is some(reason) { fail Skipped { tile: tile.id, reason } }
+  if tile.position is not none { wrap_for_resets(edit board, edited, edit progress) }
   board.add(tile.id, tile.title, tile.extent.w, tile.extent.h)
+  progress.newcomers.add(tile.id)
 }
 
 pub fn why_not_added(board: Board, id: TileId) -> Reason? {
@@ -394,14 +375,17 @@ fn place(
   edit board: Board,
   given: Edit,
   wanted: [(TileId, Change)],
-  edit newcomers: Set<TileId>,
-) -> List<Skipped> {
+  edit progress: Progress,
+) -> Outcome {
+  spec may_wrap = not (old progress).reset.is_empty()
   claim board.revision == (old board).revision
   claim pinned(board.tiles) == pinned((old board).tiles)
   claim only_screen_differs((old board).tiles, board.tiles, given.screen)
   claim if not places_a_tile_on(old board, given, wanted) { board == old board }
   claim has_placed_a_tile(given) == places_a_tile_on(old board, given, wanted)
-  claim sets_or_keeps_order(old board, board, given, places_a_tile_on(old board, given, wanted))
+  claim progress.is_rearranged == ((old progress).is_rearranged or has_placed_a_tile(given))
+  claim progress.reset.is_empty() or progress.reset == (old progress).reset
+  claim sets_or_keeps_order(old board, board, given, has_placed_a_tile(given), may_wrap)
   claim if sets_order(given) { board.is_set_as_it_stands(given.screen) }
   claim every id: Str {
     if (old board).tile(id) is some(was) {
@@ -414,12 +398,16 @@ fn place(
   }
 
   claim every id: Str {
-    if not surely_changes(wanted, id) { keeps_unseen_move(old board, board, given, id) }
+    if not surely_changes(wanted, id) { keeps_unseen_move(old board, board, given, id, may_wrap) }
   }
 
-  claim every id: Str { applies(old board, board, given, change_in(wanted, id), id) }
   claim every id: Str {
-    if change_to(old board, given, wanted, id) is Change { extent: none, is_guess: false, .. }
+    applies(old board, board, given, change_in(wanted, id), id, may_wrap)
+  }
+
+  claim every id: Str {
+    if not may_wrap
+        and change_to(old board, given, wanted, id) is Change { extent: none, is_guess: false, .. }
         and (old board).tile(id) is some(was)
         and board.tile(id) is some(now) {
       (from, to) = (was.on(given.screen).rect, now.on(given.screen).rect)
@@ -427,40 +415,52 @@ fn place(
     }
   }
 
-  claim every id in newcomers {
-    (old newcomers).has(id)
+  claim every id in progress.newcomers {
+    (old progress).newcomers.has(id)
       or (given.screen is :wide
         and surely_moves(wanted, id)
         and is_changeable(old board, given.base, id))
   }
 
-  (changes, skipped) = changes_for(board, given, wanted, edit newcomers)
+  Plan { changes, outcome, rearranges } = changes_for(board, given, wanted, edit progress.newcomers)
   prove every i, tile in board.tiles {
     surely_changes(wanted, tile.id)
       or aims_at(board, given, wanted, tile.id)
       or is_not_aimed_at(board.tiles, given.screen, given.base, changes, i)
   }
 
+  if not rearranges { return outcome }
+  wrap_for_resets(edit board, given.screen, edit progress)
   board.place(given.screen, given.base, changes)
-  skipped
+  progress.is_rearranged = true
+  outcome
 }
 
-// Returns a change for each of the board's tiles, and what can't be done.
+// What a step's moves and resizes come to.
+data Plan {
+  changes: List<Change>,  // There's one for each of the board's tiles.
+  outcome: Outcome = Outcome {},
+  rearranges: Bool = false,  // Some change takes effect.
+}
+
 fn changes_for(
   board: Board,
   given: Edit,
   wanted: [(TileId, Change)],
   edit newcomers: Set<TileId>,
-) -> (List<Change>, List<Skipped>) {
-  claim result.0.size == board.tiles.size
-  claim every i, change in result.0 {
+) -> Plan {
+  claim result.changes.size == board.tiles.size
+  claim every i, change in result.changes {
     change == Change {} or any (id, asked) in wanted {
       id == board.tiles[i].id and asked == change and is_changeable(board, given.base, id)
     }
   }
 
-  claim every i, tile in board.tiles { result.0[i] == change_to(board, given, wanted, tile.id) }
+  claim every i, tile in board.tiles {
+    result.changes[i] == change_to(board, given, wanted, tile.id)
+  }
 
+  claim result.rearranges == places_a_tile_on(board, given, wanted)
   claim every id in newcomers {
     (old newcomers).has(id)
       or (given.screen is :wide
@@ -468,25 +468,37 @@ fn changes_for(
         and is_changeable(board, given.base, id))
   }
 
-  var changes = List.filled(board.tiles.size, Change {}), skipped = List<Skipped>()
+  var plan = Plan { changes: List.filled(board.tiles.size, Change {}) }
   for done, (id, change) in wanted {
-    invariant changes.size == board.tiles.size and every i, tile in board.tiles {
-      changes[i] == change_to(board, given, wanted[..done], tile.id)
+    invariant plan.rearranges == places_a_tile_on(board, given, wanted[..done])
+    invariant plan.changes.size == board.tiles.size and every i, tile in board.tiles {
+      plan.changes[i] == change_to(board, given, wanted[..done], tile.id)
     }
 
     index = find(board, given.base, id) catch Skipped(skip) {
-      skipped.push(skip)
+      plan.outcome.skipped.push(skip)
       continue
     }
 
-    changes[index] = change
+    plan.changes[index] = change
     if given.screen is :wide and change.certain_part().position is not none { newcomers.add(id) }
-    if change.is_guess and board.has_unseen_move(board.tiles[index].on(given.screen), given.base) {
-      skipped.push(Skipped { tile: id, reason: :moved_by_other })
-    }
+
+    tile = board.tiles[index]
+    accepted = board.accepted_part(tile.on(given.screen), given.base, change)
+    if accepted != Change {} { plan.rearranges = true }
+    plan.outcome.note(tile.identity(), change, accepted)
   }
 
-  (changes, skipped)
+  plan
+}
+
+// Notes what's `accepted` of a change. That's all of it, unless it's a guess that gave way.
+fn Outcome.note(edit self, tile: Identity, asked: Change, accepted: Change) {
+  if accepted.position is not none { @effects.push(Effect { tile, kind: :moved }) }
+  if accepted.extent is not none { @effects.push(Effect { tile, kind: :resized }) }
+  if accepted != asked {
+    @skipped.push(Skipped { tile: tile.id, reason: :moved_by_other })
+  }
 }
 
 // Makes a new revision, unless the tile is already as asked.

@@ -158,11 +158,19 @@ spec fn changes_a_tile(board: Board, given: Edit, wanted: [(TileId, Change)]) ->
   }
 }
 
-// One step keeps each screen's order, but may set it anew on its own if it rearranges that.
-spec fn sets_or_keeps_order(before: Board, after: Board, given: Edit, rearranges: Bool) -> Bool {
+// One step keeps each screen's order, but may set it anew on its own if it rearranges that. A wrap
+// for the resets before it may release pairs there.
+spec fn sets_or_keeps_order(
+  before: Board,
+  after: Board,
+  given: Edit,
+  rearranges: Bool,
+  may_wrap: Bool,
+) -> Bool {
   every screen: Screen {
-    keeps_set_order(before, after, screen)
-      or (rearranges and screen == given.screen and after.is_set_as_it_stands(screen))
+    is_changed =
+      after.is_set_as_it_stands(screen) or (may_wrap and not before.is_set_as_it_stands(screen))
+    keeps_set_order(before, after, screen) or (rearranges and screen == given.screen and is_changed)
   }
 }
 
@@ -318,6 +326,16 @@ spec fn places_a_tile_on(board: Board, given: Edit, wanted: [(TileId, Change)]) 
   }
 }
 
+// The step moves or resizes a tile, and isn't skipped.
+spec fn Step.rearranges(self, board: Board, given: Edit) -> Bool {
+  match self {
+    :add(new) =>
+      new.position is not none and board.tile(new.id) is none and board.tiles.size < max_tiles
+    :remove(_) | :reset(_) | :retitle(_, _) => false
+    :place(wanted) => places_a_tile_on(board, given, wanted)
+  }
+}
+
 // The change asks for something, and isn't just a guess that gives way to an unseen move.
 spec fn takes_effect(board: Board, given: Edit, tile: Tile, change: Change) -> Bool {
   is_sure(change)
@@ -345,13 +363,30 @@ spec fn pushes_no_unseen_move(before: Board, after: Board, given: Edit, steps: [
   }
 }
 
+// The tile has at most been pushed or risen. If the step first wrapped its screen, for the resets
+// before it, the tile keeps just what was chosen for it by hand.
+spec fn is_only_displaced(was: Slot, now: Slot, screen: Screen, may_wrap: Bool) -> Bool {
+  only_row_differs(was, now)
+    or (may_wrap
+      and screen is not :wide
+      and now.moved_in == was.moved_in
+      and keeps_choices(was, now, screen))
+}
+
 // Both of those rules, for one step.
-spec fn keeps_unseen_move(before: Board, after: Board, given: Edit, id: Str) -> Bool {
+spec fn keeps_unseen_move(
+  before: Board,
+  after: Board,
+  given: Edit,
+  id: Str,
+  may_wrap: Bool,
+) -> Bool {
   if before.tile(id) is some(was)
       and after.tile(id) is some(now)
       and given.base < was.on(given.screen).moved_in < before.revision {
     (from, to) = (was.on(given.screen), now.on(given.screen))
-    only_row_differs(from, to) and (to.rect.y <= from.rect.y or has_been_aimed_at(given, id))
+    is_only_displaced(from, to, given.screen, may_wrap)
+      and (may_wrap or to.rect.y <= from.rect.y or has_been_aimed_at(given, id))
   }
 }
 
@@ -420,11 +455,18 @@ spec fn is_merged_so_far(
     and keeps_unseen_moves(before, after, given, steps)
 }
 
-// One step does as it was asked with a tile, and at most pushes one that it doesn't name.
-spec fn applies(before: Board, after: Board, given: Edit, change: Change?, id: Str) -> Bool {
+// One step does as it was asked with a tile, and at most displaces one that it doesn't name.
+spec fn applies(
+  before: Board,
+  after: Board,
+  given: Edit,
+  change: Change?,
+  id: Str,
+  may_wrap: Bool,
+) -> Bool {
   if before.tile(id) is some(was) and after.tile(id) is some(now) {
     match change {
-      none => only_row_differs(was.on(given.screen), now.on(given.screen))
+      none => is_only_displaced(was.on(given.screen), now.on(given.screen), given.screen, may_wrap)
       some(asked) => not is_changeable(before, given.base, id)
         or is_as_asked(now.on(given.screen), asked.certain_part(), given.screen, after.revision)
     }
