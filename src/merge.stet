@@ -1,5 +1,6 @@
-// Replays what an editor did to a stale copy on the board as it is now.
-part merge_terms, merge_lemmas
+// Replays what an editor did to a stale copy on the board as it is now. merge_steps.stet goes
+// through the steps, and the narrower screens are then wrapped here.
+part merge_steps, merge_terms, merge_lemmas
 
 import json { Json }
 import ./board {
@@ -80,92 +81,80 @@ pub fn merge(edit board: Board, given: Edit) -> Outcome {
 
   claim before changes_for(_, _, wanted, _) { given.steps.any(step => step.asks_for(wanted)) }
 
+  spec arrived_at = board
   wide_before = board.rects(:wide)
-  var outcome = Outcome {}, progress = Progress {}
-  board.start_revision()
-  for done, step in given.steps {
-    invariant is_merged_so_far(old board, board, given, given.steps[..done], outcome.skipped)
-    invariant pushes_no_unseen_move(old board, board, given, given.steps[..done])
-    invariant progress.is_rearranged == has_placed_a_tile(given)
-    invariant if progress.is_rearranged { not given.places_nothing_on(given.screen) }
-    invariant if only_places_or_retitles(old board, given) and not progress.is_rearranged {
-      only_titles_differ((old board).tiles, board.tiles)
-    }
-
-    invariant progress.reset.is_empty() or not given.resets_nothing()
-    invariant every screen: Screen {
-      passes_no_tile(old board, board, given, given.steps[..done], screen)
-    }
-
-    invariant if sets_order(given) { board.is_set_as_it_stands(given.screen) }
-    invariant every screen: Screen {
-      (screen == given.screen and progress.is_rearranged)
-        or keeps_survivors_order(old board, board, given, given.steps[..done], screen)
-    }
-
-    invariant every id in progress.newcomers {
-      if survivor(old board, given.base, given.steps[..done], id) is some(was) {
-        is_moved_on_wide(old board, given, given.steps[..done], was)
-      }
-    }
-
-    invariant every id in progress.reset {
-      if survivor(old board, given.base, given.steps[..done], id) is some(was) {
-        is_reset(old board, given, given.steps[..done], was)
-      }
-    }
-
-    Outcome { effects, skipped } = replay(edit board, given, step, edit progress)
-    outcome.effects.extend(effects)
-    outcome.skipped.extend(skipped)
-  }
+  var progress = Progress {}
+  outcome = replay_steps(edit board, given, edit progress)
 
   proof replayed(old board, board, given)
-
+  spec unwrapped = board
   is_wide_changed = board.is_wide_changed(wide_before)
-  for done, screen in narrower_screens {
-    invariant is_merged_so_far(old board, board, given, given.steps, outcome.skipped)
-    invariant pushes_no_unseen_move(old board, board, given, given.steps)
-    invariant if sets_order(given) { board.is_set_as_it_stands(given.screen) }
-    invariant if only_places_or_retitles(old board, given) and not progress.is_rearranged {
-      not is_wide_changed and changes_only_titles(old board, board)
-    }
+  prove if only_places_or_retitles(old board, given) and not progress.is_rearranged {
+    not is_wide_changed and progress.reset.is_empty() and changes_only_titles(old board, board)
+  }
 
+  wrap_screens(edit board, given, progress, is_wide_changed, proof_only(arrived_at))
+  proof still_merged(old board, unwrapped, board, given, outcome.skipped)
+
+  if given.is_whole_layout { outcome.for_whole_layout(board.revision) } else { outcome }
+}
+
+// Has the narrower screens follow wide, once the steps have been replayed on the board `before`.
+fn wrap_screens(
+  edit board: Board,
+  given: Edit,
+  progress: Progress,
+  is_wide_changed: Bool,
+  before: ProofOnly<Board>,
+) {
+  proved require has_the_right_tiles(before, board, given.base, given.steps)
+  proved require keeps_adjustments(before, board, given, given.steps)
+  proved require progress.is_from(before, given, given.steps)
+  proved require every screen: Screen {
+    (screen == given.screen and progress.is_rearranged)
+      or (awaits_wrap(before, board, given, screen)
+        and has_kept_order(before, board, given, screen))
+  }
+
+  claim has_only_wrapped(old board, board)
+  claim if progress.reset.is_empty() and not is_wide_changed { board == old board }
+  claim if given.screen is :wide or (progress.reset.is_empty() and progress.is_rearranged) {
+    keeps_slots(old board, board, given.screen)
+  }
+
+  claim every screen: Screen {
+    (screen == given.screen and progress.is_rearranged)
+      or has_kept_order(before, board, given, screen)
+  }
+
+  for done, screen in narrower_screens {
+    invariant has_the_right_tiles(before, board, given.base, given.steps)
+    invariant keeps_adjustments(before, board, given, given.steps)
+    invariant has_only_wrapped(old board, board) and keeps_slots(old board, board, given.screen)
+    invariant is_wide_changed or board == old board
     invariant every other: Screen {
       is_done = other != given.screen and narrower_screens[..done].has(other)
       (other == given.screen and progress.is_rearranged)
-        or (has_kept_order(old board, board, given, other)
-          and (is_done or awaits_wrap(old board, board, given, other)))
+        or (has_kept_order(before, board, given, other)
+          and (is_done or awaits_wrap(before, board, given, other)))
     }
 
     if is_wide_changed and screen != given.screen {
       prove not narrower_screens[..done].has(screen)
       spec unwrapped = board
       board.follow_wide(screen, progress.newcomers)
-      proof wrap_after_edit(old board, unwrapped, board, given, screen, progress.newcomers)
+      proof wrap_after_edit(before, unwrapped, board, given, screen, progress.newcomers)
     }
   }
 
   // A screen that the editor has just rearranged stays as they saw it.
   is_behind = not progress.reset.is_empty() or (is_wide_changed and not progress.is_rearranged)
   if given.screen is not :wide and is_behind {
-    prove if progress.reset.is_empty() {
-      not progress.is_rearranged and not only_places_or_retitles(old board, given)
-    }
-
-    progress.newcomers.add_all(progress.reset)
+    newcomers = progress.newcomers.union(progress.reset)
     spec unwrapped = board
-    board.follow_wide(given.screen, progress.newcomers)
-    proof wrap_after_edit(old board, unwrapped, board, given, given.screen, progress.newcomers)
+    board.follow_wide(given.screen, newcomers)
+    proof wrap_after_edit(before, unwrapped, board, given, given.screen, newcomers)
   }
-
-  // Both claims about the order follow from this.
-  prove every screen: Screen {
-    (screen == given.screen and progress.is_rearranged)
-      or has_kept_order(old board, board, given, screen)
-  }
-
-  if given.is_whole_layout { outcome.for_whole_layout(board.revision) } else { outcome }
 }
 
 // A whole layout adds, places and retitles a tile in separate steps, but its editor sent just the
@@ -181,324 +170,6 @@ fn Outcome.for_whole_layout(self, revision: Size) -> Outcome {
   skipped =
     @skipped.filter(skip => skip.reason is :id_taken | :full or not not_added.has(skip.tile))
   Outcome { effects, skipped: Set.of(skipped).keys() }
-}
-
-// Does what the step asks, as far as it may, and says what it did and what it skipped.
-fn replay(edit board: Board, given: Edit, step: Step, edit progress: Progress) -> Outcome {
-  spec may_wrap = step.places_a_tile() and not (old progress).reset.is_empty()
-  claim board.revision == (old board).revision
-  claim pinned(board.tiles) == pinned((old board).tiles)
-  claim every id: Str {
-    if step.removes(id) and is_changeable(old board, given.base, id) {
-      board.tile(id) is none
-    } else if (old board).tile(id) is some(was) {
-      asked = if is_changeable(old board, given.base, id) { step.new_title(id) } else { none }
-      board.tile(id) is some(now)
-        and is_same_but_title(was, now)
-        and now.title == (asked else was.title)
-    } else if board.tile(id) is some(new) {
-      new.added_in == board.revision and step.adds(new) and step.adds_with(id, new.title)
-    }
-  }
-
-  claim if step is :add(new) {
-    board.tile(new.id) is not none
-      or (board.tiles.size == max_tiles
-        and result.skipped.has(Skipped { tile: new.id, reason: :full }))
-  }
-
-  claim every screen: Screen {
-    every id: Str {
-      is_undone = step.resets(id) and is_changeable(old board, given.base, id)
-      if (screen != given.screen or not step.places_a_tile())
-          and (old board).tile(id) is some(was)
-          and board.tile(id) is some(now) {
-        has_only_risen_on(was.on(screen), now.on(screen))
-          or (screen == given.screen and is_undone and now.on(screen).rect == was.on(screen).rect)
-      }
-    }
-  }
-
-  claim every screen: Screen {
-    every a: Str {
-      every b: Str {
-        if (screen != given.screen or not step.places_a_tile())
-            and (old board).has_above(a, b, screen)
-            and board.tile(a) is not none
-            and board.tile(b) is not none {
-          board.has_above(a, b, screen)
-        }
-      }
-    }
-  }
-
-  claim every id: Str {
-    if not step.surely_changes(id) and not step.resets(id) {
-      keeps_unseen_move(old board, board, given, id, may_wrap)
-    }
-  }
-
-  claim every id: Str {
-    match step {
-      :place(wanted) => applies(old board, board, given, change_in(wanted, id), id, may_wrap)
-      else => step.resets(id) or applies(old board, board, given, none, id, may_wrap)
-    }
-  }
-
-  claim if step is :add(new)
-      and (old board).tile(new.id) is none
-      and board.tile(new.id) is some(now) {
-    slot = now.on(given.screen)
-    slot.rect.w == min(new.extent.w, given.screen.columns)
-      and slot.rect.h == new.extent.h
-      and is_as_asked(slot, Change { position: new.position }, given.screen, board.revision)
-  }
-
-  claim sets_or_keeps_order(old board, board, given, has_placed_a_tile(given), may_wrap)
-  claim if sets_order(given) { board.is_set_as_it_stands(given.screen) }
-  claim (step is :reset(_) and given.screen is not :wide)
-    or progress.reset.is_empty()
-    or progress.reset == (old progress).reset
-  claim before changes_for(_, _, wanted, _) { step.asks_for(wanted) }
-  claim has_placed_a_tile(given) == step.rearranges(old board, given)
-  claim progress.is_rearranged == ((old progress).is_rearranged or has_placed_a_tile(given))
-  claim if step is :place(_) and not has_placed_a_tile(given) { board.tiles == (old board).tiles }
-
-  claim every id in progress.newcomers {
-    (old progress).newcomers.has(id)
-      or (old board).tile(id) is none
-      or (given.screen is :wide
-        and step.surely_moves(id)
-        and is_changeable(old board, given.base, id))
-  }
-
-  claim every id in progress.reset {
-    (old progress).reset.has(id) or (step.resets(id) and is_changeable(old board, given.base, id))
-  }
-
-  match step {
-    :add(new) => {
-      add(edit board, given.screen, new, edit progress)
-      if new.position is not none {
-        wanted: List<(TileId, Change)> = [(new.id, Change { position: new.position })]
-        prove change_in(wanted, new.id) == Change { position: new.position }
-        prove places_a_tile_on(board, given, wanted)
-        _ = place(edit board, given, wanted, edit progress)  // The history has just the add.
-      }
-
-      outcome_of(Identity { id: new.id, first_added_in: board.revision }, :added)
-    }
-    :remove(id) => {
-      index = find(board, given.base, id)
-      tile = board.tiles[index].identity()
-      board.remove(index)
-      outcome_of(tile, :removed)
-    }
-    :reset(id) => {
-      index = find(board, given.base, id)
-      board.reset(given.screen, index)
-      progress.reset.add(id)
-      outcome_of(board.tiles[index].identity(), :reset)
-    }
-    :retitle(id, title) => {
-      index = find(board, given.base, id)
-      board.retitle(index, title)
-      outcome_of(board.tiles[index].identity(), :retitled)
-    }
-    :place(wanted) => place(edit board, given, wanted, edit progress)
-  } catch Skipped(skip) {
-    Outcome { skipped: [skip] }
-  }
-}
-
-fn outcome_of(take tile: Identity, kind: Kind) -> Outcome {
-  Outcome { effects: [Effect { tile, kind }] }
-}
-
-// The editor placed a tile on a screen that showed their resets, so it's wrapped for those first.
-// Otherwise they wait, since in two wraps a tile could pass a hand-moved one by way of another
-// column.
-fn wrap_for_resets(edit board: Board, screen: Screen, edit progress: Progress) {
-  if not progress.reset.is_empty() { board.follow_wide(screen, progress.reset) }
-  progress.reset.clear()
-}
-
-// Finds the tile that the editor meant, if it may be changed. One that someone else has added since
-// `base` isn't it, though it has the same id.
-fn find(board: Board, base: Size, id: TileId) -> Size {
-  index = board.find(id) else fail Skipped { tile: id, reason: :missing }
-  if base < board.tiles[index].added_in < board.revision {
-    fail Skipped { tile: id, reason: :missing }
-  }
-
-  if board.tiles[index].is_pinned { fail Skipped { tile: id, reason: :pinned } }
-  index
-}
-
-// Adds the tile at the bottom, on a screen that's ready for it to be placed if it has a position.
-fn add(edit board: Board, edited: Screen, tile: NewTile, edit progress: Progress) {
-  spec may_wrap = tile.position is not none and not (old progress).reset.is_empty()
-  claim fails == ((old board).tile(tile.id) is not none or (old board).tiles.size == max_tiles)
-  claim if succeeds {
-    board.tile(tile.id) is some(new) and every screen: Screen {
-      new.on(screen).rect.w == min(tile.extent.w, screen.columns)
-        and new.on(screen).rect.h == tile.extent.h
-    }
-  }
-
-  claim every screen: Screen {
-    (may_wrap and screen == edited) or keeps_set_order(old board, board, screen)
-  }
-
-  claim every screen: Screen {
-    every a: Str {
-      every b: Str {
-        if not (may_wrap and screen == edited) and (old board).has_above(a, b, screen) {
-          board.has_above(a, b, screen)
-        }
-      }
-    }
-  }
-
-  if why_not_added(board, tile.id) is some(reason) { fail Skipped { tile: tile.id, reason } }
-  if tile.position is not none { wrap_for_resets(edit board, edited, edit progress) }
-  board.add(tile.id, tile.title, tile.extent.w, tile.extent.h)
-  progress.newcomers.add(tile.id)
-}
-
-pub fn why_not_added(board: Board, id: TileId) -> Reason? {
-  if board.find(id) is not none { return :id_taken }
-  if board.tiles.size >= max_tiles { :full } else { none }
-}
-
-fn place(
-  edit board: Board,
-  given: Edit,
-  wanted: [(TileId, Change)],
-  edit progress: Progress,
-) -> Outcome {
-  spec may_wrap = not (old progress).reset.is_empty()
-  claim board.revision == (old board).revision
-  claim pinned(board.tiles) == pinned((old board).tiles)
-  claim only_screen_differs((old board).tiles, board.tiles, given.screen)
-  claim if not places_a_tile_on(old board, given, wanted) { board == old board }
-  claim has_placed_a_tile(given) == places_a_tile_on(old board, given, wanted)
-  claim progress.is_rearranged == ((old progress).is_rearranged or has_placed_a_tile(given))
-  claim progress.reset.is_empty() or progress.reset == (old progress).reset
-  claim sets_or_keeps_order(old board, board, given, has_placed_a_tile(given), may_wrap)
-  claim if sets_order(given) { board.is_set_as_it_stands(given.screen) }
-  claim every id: Str {
-    if (old board).tile(id) is some(was) {
-      board.tile(id) is some(now)
-        and is_same_tile(was, now)
-        and every other: Screen { other == given.screen or now.on(other) == was.on(other) }
-    } else {
-      board.tile(id) is none
-    }
-  }
-
-  claim every id: Str {
-    if not surely_changes(wanted, id) { keeps_unseen_move(old board, board, given, id, may_wrap) }
-  }
-
-  claim every id: Str {
-    applies(old board, board, given, change_in(wanted, id), id, may_wrap)
-  }
-
-  claim every id: Str {
-    if not may_wrap
-        and change_to(old board, given, wanted, id) is Change { extent: none, is_guess: false, .. }
-        and (old board).tile(id) is some(was)
-        and board.tile(id) is some(now) {
-      (from, to) = (was.on(given.screen).rect, now.on(given.screen).rect)
-      to.w == from.w and to.h == from.h
-    }
-  }
-
-  claim every id in progress.newcomers {
-    (old progress).newcomers.has(id)
-      or (given.screen is :wide
-        and surely_moves(wanted, id)
-        and is_changeable(old board, given.base, id))
-  }
-
-  Plan { changes, outcome, rearranges } = changes_for(board, given, wanted, edit progress.newcomers)
-  prove every i, tile in board.tiles {
-    surely_changes(wanted, tile.id)
-      or aims_at(board, given, wanted, tile.id)
-      or is_not_aimed_at(board.tiles, given.screen, given.base, changes, i)
-  }
-
-  if not rearranges { return outcome }
-  wrap_for_resets(edit board, given.screen, edit progress)
-  board.place(given.screen, given.base, changes)
-  progress.is_rearranged = true
-  outcome
-}
-
-// What a step's moves and resizes come to.
-data Plan {
-  changes: List<Change>,  // There's one for each of the board's tiles.
-  outcome: Outcome = Outcome {},
-  rearranges: Bool = false,  // Some change takes effect.
-}
-
-fn changes_for(
-  board: Board,
-  given: Edit,
-  wanted: [(TileId, Change)],
-  edit newcomers: Set<TileId>,
-) -> Plan {
-  claim result.changes.size == board.tiles.size
-  claim every i, change in result.changes {
-    change == Change {} or any (id, asked) in wanted {
-      id == board.tiles[i].id and asked == change and is_changeable(board, given.base, id)
-    }
-  }
-
-  claim every i, tile in board.tiles {
-    result.changes[i] == change_to(board, given, wanted, tile.id)
-  }
-
-  claim result.rearranges == places_a_tile_on(board, given, wanted)
-  claim every id in newcomers {
-    (old newcomers).has(id)
-      or (given.screen is :wide
-        and surely_moves(wanted, id)
-        and is_changeable(board, given.base, id))
-  }
-
-  var plan = Plan { changes: List.filled(board.tiles.size, Change {}) }
-  for done, (id, change) in wanted {
-    invariant plan.rearranges == places_a_tile_on(board, given, wanted[..done])
-    invariant plan.changes.size == board.tiles.size and every i, tile in board.tiles {
-      plan.changes[i] == change_to(board, given, wanted[..done], tile.id)
-    }
-
-    index = find(board, given.base, id) catch Skipped(skip) {
-      plan.outcome.skipped.push(skip)
-      continue
-    }
-
-    plan.changes[index] = change
-    if given.screen is :wide and change.certain_part().position is not none { newcomers.add(id) }
-
-    tile = board.tiles[index]
-    accepted = board.accepted_part(tile.on(given.screen), given.base, change)
-    if accepted != Change {} { plan.rearranges = true }
-    plan.outcome.note(tile.identity(), change, accepted)
-  }
-
-  plan
-}
-
-// Notes what's `accepted` of a change. That's all of it, unless it's a guess that gave way.
-fn Outcome.note(edit self, tile: Identity, asked: Change, accepted: Change) {
-  if accepted.position is not none { @effects.push(Effect { tile, kind: :moved }) }
-  if accepted.extent is not none { @effects.push(Effect { tile, kind: :resized }) }
-  if accepted != asked {
-    @skipped.push(Skipped { tile: tile.id, reason: :moved_by_other })
-  }
 }
 
 // Makes a new revision, unless the tile is already as asked.

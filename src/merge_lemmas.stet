@@ -75,6 +75,18 @@ proof fn replayed(before: Board, unwrapped: Board, given: Edit) {
   }
 }
 
+proof fn still_merged(
+  before: Board,
+  unwrapped: Board,
+  after: Board,
+  given: Edit,
+  skipped: [Skipped],
+) {
+  require is_merged_so_far(before, unwrapped, given, given.steps, skipped)
+  require has_only_wrapped(unwrapped, after)
+  claim is_merged_so_far(before, after, given, given.steps, skipped)
+}
+
 // The screen awaits its wrap, and each of the newcomers is a tile that the edit adds or gives a new
 // place.
 spec fn is_ready_to_wrap(

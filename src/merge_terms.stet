@@ -455,6 +455,45 @@ spec fn is_merged_so_far(
     and keeps_unseen_moves(before, after, given, steps)
 }
 
+// Of the tiles that were there before, it has only those that these steps moved on wide, or reset.
+spec fn Progress.is_from(self, before: Board, given: Edit, steps: [Step]) -> Bool {
+  (@reset.is_empty() or not given.resets_nothing())
+    and (every id in @newcomers {
+      if survivor(before, given.base, steps, id) is some(was) {
+        is_moved_on_wide(before, given, steps, was)
+      }
+    })
+    and every id in @reset {
+      if survivor(before, given.base, steps, id) is some(was) {
+        is_reset(before, given, steps, was)
+      }
+    }
+}
+
+// The same tiles are there, with what was done to them by hand, and no order is set anew.
+spec fn has_only_wrapped(before: Board, after: Board) -> Bool {
+  after.revision == before.revision
+    and pinned(after.tiles) == pinned(before.tiles)
+    and (every screen: Screen {
+      after.is_set_as_it_stands(screen) == before.is_set_as_it_stands(screen)
+    })
+    and every id: Str {
+      match (before.tile(id), after.tile(id)) {
+        (some(was), some(now)) => is_same_tile(was, now)
+          and every screen: Screen { is_still_as_adjusted(was.on(screen), now.on(screen), screen) }
+        (was, now) => was is none and now is none
+      }
+    }
+}
+
+spec fn keeps_slots(before: Board, after: Board, screen: Screen) -> Bool {
+  every id: Str {
+    if before.tile(id) is some(was) and after.tile(id) is some(now) {
+      now.on(screen) == was.on(screen)
+    }
+  }
+}
+
 // One step does as it was asked with a tile, and at most displaces one that it doesn't name.
 spec fn applies(
   before: Board,
