@@ -7,10 +7,10 @@ import server/private_rows { Private }
 import server/verbs { Verbs }
 import ./access { Member }
 import ./board {
-  Board, Change, Extent, Position, Screen, TileId, Title, max_tiles, pinned_are_kept,
+  Board, Change, Extent, Position, Screen, TileId, Title, max_tiles, pinned, pinned_are_kept,
 }
 import ./grid { Column, Height, Rect, Width }
-import ./history { Effect, Entry, Standing }
+import ./history { Effect, Entry, Kind, Standing }
 import ./intent { Seen }
 import ./merge { Edit, NewTile, Outcome, Skipped, Step }
 import ./state { State, database }
@@ -53,15 +53,16 @@ type Actions = List<Action> where 1 <= it.size <= 200
 data ActionsBody is Json { base: Size, screen: Screen = :wide, actions: Actions }
 
 fn post_actions(caller: SignedIn<Text>, request: Request, id: Str, body: ActionsBody) -> Response {
-  claim before save(_, _, _, given) {
-    given.base == body.base
+  claim before revise(_, _, _, command) {
+    command is :merge(given)
+      and given.base == body.base
       and given.screen == body.screen
       and given.steps.size == body.actions.size
       and every i, action in body.actions { action.means(given.steps[i]) }
   }
 
   steps = body.actions.map(action => action.to_step(body.screen))
-  save(caller, request, id, Edit { base: body.base, screen: body.screen, steps })
+  revise(caller, request, id, :merge(Edit { base: body.base, screen: body.screen, steps }))
 }
 
 // An action is never a guess, and asks for nothing but what it names.
@@ -150,8 +151,9 @@ fn post_layout(caller: SignedIn<Text>, request: Request, id: Str, body: LayoutBo
     is_read_from(from, body.before) and is_read_from(to, body.after) and screen == body.screen
   }
 
-  claim before save(_, _, _, given) {
-    given.base == body.base
+  claim before revise(_, _, _, command) {
+    command is :merge(given)
+      and given.base == body.base
       and given.screen == body.screen
       and any intent.steps_between(_, _, _) returned steps { given.steps == steps }
   }
@@ -163,12 +165,8 @@ fn post_layout(caller: SignedIn<Text>, request: Request, id: Str, body: LayoutBo
   before = checked_layout(body.before, body.screen, current)
   after = checked_layout(body.after, body.screen, current)
   steps = request.compute(() => intent.steps_between(before, after, body.screen))
-  save(caller, request, id, Edit {
-    base: body.base,
-    screen: body.screen,
-    steps,
-    is_whole_layout: true,
-  })
+  given = Edit { base: body.base, screen: body.screen, steps, is_whole_layout: true }
+  revise(caller, request, id, :merge(given))
 }
 
 spec fn is_read_from(tiles: [Seen], sent: [SentTile]) -> Bool {
@@ -207,60 +205,94 @@ fn checked_layout(sent: [SentTile], screen: Screen, current: [Placement]) -> Lis
   tiles
 }
 
-data Merged is Json { dashboard: format.Flat<View>, skipped: List<Skipped> }
-
-fn save(caller: SignedIn<Text>, request: Request, id: Str, given: Edit) -> Response {
-  claim before merge.merge(_, merged) { merged == given }
-
-  database.write(request, caller, (state, tx) => {
-    member = access.writer_of(state, tx, id)
-    member.permit(:rearrange)
-    earlier = member.board(state)
-    if given.base > earlier.revision {
-      fail error.conflict("The dashboard has no such revision.", code: "unknown_base")
-    }
-
-    var board = copy earlier
-    Outcome { effects, skipped } = merge.merge(edit board, given)
-    proof pinned_are_kept(earlier.tiles, board.tiles)
-    entry = Entry {
-      revision: board.revision,
-      by: tx.user_id,
-      at: tx.now,
-      screen: given.screen,
-      effects,
-    }
-
-    state.record(id, entry, earlier)
-    dashboard = format.Flat(store_board(edit state, member, id, board))
-    http.json_of(200, Merged { dashboard, skipped })
-  })
-}
-
 data UndoBody is Json { revision: Size }
 
 fn post_undo(caller: SignedIn<Text>, request: Request, id: Str, body: UndoBody) -> Response {
+  revise(caller, request, id, :undo(body.revision))
+}
+
+fn pin(caller: SignedIn<Text>, request: Request, id: Str, tile: Str) -> Response {
+  revise(caller, request, id, :set_pinned(tile, true))
+}
+
+fn unpin(caller: SignedIn<Text>, request: Request, id: Str, tile: Str) -> Response {
+  revise(caller, request, id, :set_pinned(tile, false))
+}
+
+// What a route asks for.
+type Command = merge(Edit) | undo(Size) | set_pinned(Text, Bool)
+
+// What a command did. A pin or an unpin has nothing but its effect.
+data Report {
+  screen: Screen? = none,
+  undoes: Size? = none,
+  effects: List<Effect>,
+  skipped: List<Skipped>? = none,
+}
+
+data Revised is Json { dashboard: format.Flat<View>, skipped: List<Skipped>? }
+
+// Carries out a command on the stored board. It records the revision, if that makes one, stores the
+// board, and replies with it.
+fn revise(caller: SignedIn<Text>, request: Request, id: Str, command: Command) -> Response {
+  claim before merge.merge(_, merged) { command is :merge(given) and merged == given }
+
   database.write(request, caller, (state, tx) => {
     member = access.writer_of(state, tx, id)
-    member.permit(:rearrange)
-    earlier = member.board(state)
-    given = undo_of(state, member, body.revision, earlier.revision)
-    var board = copy earlier
-    Outcome { effects, skipped } = undo.undo(edit board, given)
-    proof pinned_are_kept(earlier.tiles, board.tiles)
-    entry = Entry {
-      revision: board.revision,
-      by: tx.user_id,
-      at: tx.now,
-      screen: given.screen,
-      undoes: body.revision,
-      effects,
+    member.permit(if command is :set_pinned(_, _) { :pin } else { :rearrange })
+    current = member.board(state)
+    var board = copy current
+    Report { screen, undoes, effects, skipped } = command.carry_out(edit board, state, member)
+    if board.revision != current.revision {
+      entry = Entry {
+        revision: board.revision,
+        by: tx.user_id,
+        at: tx.now,
+        screen,
+        undoes,
+        effects,
+      }
+
+      can_be_undone = screen is not none
+      state.record(id, entry, if can_be_undone { current } else { none })
     }
 
-    state.record(id, entry, earlier)
     dashboard = format.Flat(store_board(edit state, member, id, board))
-    http.json_of(200, Merged { dashboard, skipped })
+    http.json_of(200, Revised { dashboard, skipped })
   })
+}
+
+fn Command.carry_out(self, edit board: Board, state: State, member: Member) -> Report {
+  claim self is :set_pinned(_, _) or pinned(board.tiles) == pinned((old board).tiles)
+  claim board == old board or board.revision == (old board).revision + 1
+  claim every was in (old board).tiles {
+    not was.is_pinned
+      or any now in board.tiles { now.id == was.id and (now == was or not now.is_pinned) }
+  }
+
+  match self {
+    :merge(given) => {
+      if given.base > board.revision {
+        fail error.conflict("The dashboard has no such revision.", code: "unknown_base")
+      }
+
+      Outcome { effects, skipped } = merge.merge(edit board, given)
+      proof pinned_are_kept((old board).tiles, board.tiles)
+      Report { screen: given.screen, effects, skipped }
+    }
+    :undo(revision) => {
+      given = undo_of(state, member, revision, board.revision)
+      Outcome { effects, skipped } = undo.undo(edit board, given)
+      proof pinned_are_kept((old board).tiles, board.tiles)
+      Report { screen: given.screen, undoes: revision, effects, skipped }
+    }
+    :set_pinned(tile, is_pinned) => {
+      index = error.found(board.find(tile))
+      merge.set_pinned(edit board, index, is_pinned)
+      kind: Kind = if is_pinned { :pinned } else { :unpinned }
+      Report { effects: [Effect { tile: board.tiles[index].identity(), kind }] }
+    }
+  }
 }
 
 fn undo_of(state: State, member: Member, revision: Size, latest: Size) -> Undo {
@@ -292,47 +324,4 @@ fn store_board(edit state: State, member: Member, id: Str, take board: Board) ->
   dashboard = View(id, member.dashboard(state), board)
   state.boards.put(id, Private(id, board))
   dashboard
-}
-
-fn pin(caller: SignedIn<Text>, request: Request, id: Str, tile: Str) -> Response {
-  set_pinned(caller, request, id, tile, true)
-}
-
-fn unpin(caller: SignedIn<Text>, request: Request, id: Str, tile: Str) -> Response {
-  set_pinned(caller, request, id, tile, false)
-}
-
-fn set_pinned(
-  caller: SignedIn<Text>,
-  request: Request,
-  id: Str,
-  tile: Str,
-  is_pinned: Bool,
-) -> Response {
-  database.write(request, caller, (state, tx) => {
-    member = access.writer_of(state, tx, id)
-    member.permit(:pin)
-    earlier = member.board(state)
-    index = error.found(earlier.find(tile))
-    var board = copy earlier
-    merge.set_pinned(edit board, index, is_pinned)
-    if board.revision != earlier.revision {
-      effect = Effect {
-        tile: board.tiles[index].identity(),
-        kind: if is_pinned { :pinned } else { :unpinned },
-      }
-
-      entry = Entry {
-        revision: board.revision,
-        by: tx.user_id,
-        at: tx.now,
-        screen: none,
-        effects: [effect],
-      }
-
-      state.record(id, entry)
-    }
-
-    http.json_of(200, store_board(edit state, member, id, board))
-  })
 }
