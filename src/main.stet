@@ -1,12 +1,15 @@
 // A server for shared dashboards, which merges edits that were made on stale copies.
 //
 // An edit comes in by edits.stet, as actions or as a whole layout whose moves intent.stet works
-// out. merge.stet replays it on the Board of board.stet, whose claims hold the rules about tiles.
-// The geometry is in grid.stet (rising), arrange.stet (pushing) and flow.stet (wrapping), and
-// hand_order.stet keeps the order that was set by hand.
+// out. merge.stet replays it on the Board of board.stet, whose claims hold the rules about tiles,
+// and view.stet shows the result. The geometry is in grid.stet (rising), arrange.stet (pushing) and
+// flow.stet (wrapping), and hand_order.stet keeps the order that was set by hand.
 //
 // history.stet says what each revision did. undo.stet takes one back, through the Board's methods
-// in restore.stet, and restack.stet finds a tile's old place on a narrower screen.
+// in restore.stet, and restack.stet fits a tile back into its old order, on wide or any other
+// screen.
+//
+// A file whose name ends in _terms or _lemmas is for claims and their proofs.
 
 import cores
 import settings
