@@ -47,14 +47,12 @@ The rules about edits hold through an undo too, except for the changes that it t
 - A tile's `title` may be left out, but a null one gets 400.
 
 ### Pins
-- A pin fixes a tile where it is when the request arrives, on every screen. It has to be unpinned
-  before it can be changed or removed.
+- A pin fixes a tile where it is when the request arrives.
 - A tile that's dropped onto a pinned one, or grows into one, goes to the first free place below.
 - A hand-moved tile that has gone under a pinned one to find room stays under it, even after an unpin.
 
 ### The narrower screens
-- When the wide layout changes, the narrower ones are wrapped, with each tile at its size on wide or
-  the screen's width.
+- An automatic tile has its size on wide, or else the screen's width if that's less.
 - An edit wraps its own narrower screen if it resets a tile. That happens just before the edit's next
   move or resize, or else at its end. It also does if it adds or removes a tile, with no move or resize
   that takes effect. Either wrap may lower a move that the editor hadn't seen, but that tile keeps its
