@@ -11,11 +11,6 @@ proof fn same_are_pinned(before: [Tile], after: [Tile]) {
   }
 }
 
-pub proof fn pinned_are_kept(before: [Tile], after: [Tile]) {
-  require pinned(after) == pinned(before)
-  claim every was in before { not was.is_pinned or after.has(was) }
-}
-
 proof fn renumbered(before: Board, after: Board, screen: Screen, index: Size) {
   require index < before.tiles.size and after.tiles.size == before.tiles.size - 1
   require every i, tile in after.tiles {

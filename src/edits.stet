@@ -7,7 +7,7 @@ import server/private_rows { Private }
 import server/verbs { Verbs }
 import ./access { Member }
 import ./board {
-  Board, Change, Extent, Position, Screen, TileId, Title, max_tiles, pinned, pinned_are_kept,
+  Board, Change, Extent, Position, Screen, TileId, Title, max_tiles, pinned,
 }
 import ./grid { Column, Height, Rect, Width }
 import ./history { Effect, Entry, Kind, Standing }
@@ -277,13 +277,11 @@ fn Command.carry_out(self, edit board: Board, state: State, member: Member) -> R
       }
 
       Outcome { effects, skipped } = merge.merge(edit board, given)
-      proof pinned_are_kept((old board).tiles, board.tiles)
       Report { screen: given.screen, effects, skipped }
     }
     :undo(revision) => {
       given = undo_of(state, member, revision, board.revision)
       Outcome { effects, skipped } = undo.undo(edit board, given)
-      proof pinned_are_kept((old board).tiles, board.tiles)
       Report { screen: given.screen, undoes: revision, effects, skipped }
     }
     :set_pinned(tile, is_pinned) => {

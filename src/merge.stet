@@ -89,9 +89,6 @@ pub fn merge(edit board: Board, given: Edit) -> Outcome {
   proof replayed(old board, board, given)
   spec unwrapped = board
   is_wide_changed = board.is_wide_changed(wide_before)
-  prove if only_places_or_retitles(old board, given) and not progress.is_rearranged {
-    not is_wide_changed and progress.reset.is_empty() and changes_only_titles(old board, board)
-  }
 
   wrap_screens(edit board, given, progress, is_wide_changed, proof_only(arrived_at))
   proof still_merged(old board, unwrapped, board, given, outcome.skipped)

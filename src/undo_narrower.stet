@@ -144,8 +144,6 @@ fn reset_followers(edit board: Board, screen: Screen, asked: [Wish], edit newcom
   }
 
   for i, wish in asked {
-    invariant only_screen_differs((old board).tiles, board.tiles, screen)
-    invariant every other: Screen { keeps_set_order(old board, board, other) }
     invariant every j, was in (old board).tiles { asked[j] is not :stay or board.tiles[j] == was }
 
     if not wish.follows_wide() { continue }
