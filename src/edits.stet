@@ -6,9 +6,7 @@ import server/http { Request, Response, SignedIn }
 import server/private_rows { Private }
 import server/verbs { Verbs }
 import ./access { Member }
-import ./board {
-  Board, Change, Extent, Position, Screen, TileId, Title, max_tiles, pinned,
-}
+import ./board { Board, Change, Extent, Position, Screen, TileId, Title, max_tiles, pinned }
 import ./grid { Column, Height, Rect, Width }
 import ./history { Effect, Entry, Kind, Standing }
 import ./intent { Seen }
